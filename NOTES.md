@@ -1,0 +1,21 @@
+# Notes
+
+## Open questions about the spec
+- **Where does the doorway limit apply?** Taken as: along the doorway's opening. The bed may be
+  higher elsewhere, since it has to rise toward walls that are further from the drain than the door.
+- **Is the slope exact, or a minimum?** Taken as exact: the bed rises at that slope with the distance
+  from the grate, which needs the least mortar. So its edge isn't level along the walls. Some tilers
+  prefer a level edge with steeper short sides, which the program doesn't plan.
+- **Which matters more, mortar or doorway height?** Taken as mortar. The doorway height rejects a
+  drain, and otherwise only breaks a tie.
+- **Is the drain's own height fixed by its pipe?** Taken as adjustable: it's set as low as the
+  minimum thickness allows.
+
+## Rules that must always hold
+1. My mortar is never thinner than the minimum, at any grid point.
+2. My floor is no higher than it has to be: somewhere, the mortar is exactly the minimum.
+3. Water runs to the drain from everywhere, at the slope that I asked for.
+4. A drain that would put any part of my doorway above the limit is rejected, and no other is.
+5. I'm recommended the drain that needs the least mortar, of those that weren't rejected.
+6. I buy enough bags for the volume plus waste, and not one more.
+7. No printed figure is rounded in a way that leaves me short of mortar or over the doorway limit.
