@@ -1,0 +1,67 @@
+// The old floor: its measurements, and the heights that are filled in between them.
+import ./units { Height, Level, Position, micrometers }
+
+// The positions at which the floor was measured, from one wall to the opposite one.
+pub type Lines = List<Position>
+  where it.size >= 2 and it[0] == 0, "must begin with 0 and end at the opposite wall",
+    every i in 1..it.size { it[i - 1] < it[i] }, "must be in increasing order"
+
+// `heights[row][column]` was measured at `x[column]`, `y[row]`.
+pub data Floor { x: Lines, y: Lines, heights: List<List<Level>> }
+  where heights.size == y.size, "needs one row of heights for each y",
+    every row in heights { row.size == x.size }, "needs one height in each row for each x"
+
+pub fn Floor.width(self) -> Position { @x[@x.size - 1] }
+pub fn Floor.length(self) -> Position { @y[@y.size - 1] }
+
+// Interpolates between the four measurements around a grid point.
+pub fn Floor.height_at(self, x: Position, y: Position) -> Height {
+  require x <= @width(), y <= @length()
+
+  row = span_of(@y, y)
+  column = span_of(@x, x)
+  left = @height_on_line(column, row, y)
+  right = @height_on_line(column + 1, row, y)
+  blend(left, right, x - @x[column], @x[column + 1] - @x[column])
+}
+
+// Fills in a whole row of the grid, in vectors.
+pub simd fn Floor.fill_row(self, y: Position, edit out: [Height]) {
+  require y <= @length(), out.size == @width() + 1
+  tested claim every x in 0..out.size { out[x] == @height_at(x, y) }
+
+  row = span_of(@y, y)
+  for column in 0..@x.size - 1 {
+    left = @height_on_line(column, row, y)
+    right = @height_on_line(column + 1, row, y)
+
+    // A span's last point is also the next one's first, which overwrites it.
+    fill_ramp(left, right, edit out[@x[column]..@x[column + 1] + 1])
+  }
+}
+
+inline fn fill_ramp(from: Height, to: Height, edit out: [Height]) {
+  require 2 <= out.size <= units.max_side + 1
+
+  steps = out.size - 1
+  for step in 0..out.size { out[step] = blend(from, to, step, steps) }
+}
+
+// The height at `y` on a measured column, where `y` is between measured rows `row` and `row + 1`.
+fn Floor.height_on_line(self, column: Size, row: Size, y: Position) -> Height {
+  back = micrometers(@heights[row][column])
+  front = micrometers(@heights[row + 1][column])
+  blend(back, front, y - @y[row], @y[row + 1] - @y[row])
+}
+
+// Returns the index of the last line at or before the position, not counting the far wall.
+fn span_of(lines: Lines, position: Position) -> Size {
+  lines[1..lines.size - 1].partition_point(line => line <= position)
+}
+
+// The float's error is under half a micrometer, so both ends come out exactly. The result is
+// always between them, and the conversion only clamps because that's the form that vectorizes.
+inline fn blend(from: Height, to: Height, step: Position, steps: Position) -> Height {
+  height = F32(from) + F32(to - from) / F32(steps) * F32(step)
+  i32(height.round_half_even().to_int_clamped(-1_000_000, 1_000_000))
+}

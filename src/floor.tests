@@ -1,0 +1,52 @@
+import ./samples
+
+fn row_of(floor: Floor, y: Position) -> List<Height> {
+  var row = List<Height>()
+  row.grow_to(floor.width() + 1, 0)
+  floor.fill_row(y, edit row)
+  row
+}
+
+// Bilinear interpolation as a textbook has it, in micrometers.
+fn textbook_height(floor: Floor, x: Int, y: Int) -> F64 {
+  var column = 0, row = 0
+  while floor.x[column + 1] < x { column += 1 }
+  while floor.y[row + 1] < y { row += 1 }
+  u = F64(x - floor.x[column]) / F64(floor.x[column + 1] - floor.x[column])
+  v = F64(y - floor.y[row]) / F64(floor.y[row + 1] - floor.y[row])
+  back = (1.0 - u) * F64(floor.heights[row][column]) + u * F64(floor.heights[row][column + 1])
+  front =
+    (1.0 - u) * F64(floor.heights[row + 1][column]) + u * F64(floor.heights[row + 1][column + 1])
+  1000.0 * ((1.0 - v) * back + v * front)
+}
+
+test "a hump is filled in on every side" {
+  floor = Floor { x: [0, 2, 6], y: [0, 2, 3], heights: [[0, 0, 0], [0, 8, -4], [0, 0, 0]] }
+  expect row_of(floor, 1) == [0, 2000, 4000, 2500, 1000, -500, -2000]
+  expect row_of(floor, 2) == [0, 4000, 8000, 5000, 2000, -1000, -4000]
+  expect row_of(floor, 3) == [0, 0, 0, 0, 0, 0, 0]
+}
+
+test "every measurement is kept exactly" (_seed: u8) {
+  floor = samples.any_floor()
+  for row, y in floor.y {
+    for column, x in floor.x {
+      expect floor.height_at(x, y) == floor.heights[row][column].units * 100
+    }
+  }
+}
+
+// Each of the two blends rounds to a micrometer, and adds a little float error.
+test "rows match the textbook's interpolation" (_seed: u8) {
+  floor = samples.any_floor()
+  for y in 0..=floor.length() {
+    for x, height in row_of(floor, y) {
+      expect height == floor.height_at(x, y)
+      expect (F64(height) - textbook_height(floor, x, y)).abs() <= 1.5
+    }
+  }
+}
+
+test "the steepest floor reaches its far wall exactly, at any width" {
+  for width in 1..=units.max_side { expect blend(-1_000_000, 999_900, width, width) == 999_900 }
+}

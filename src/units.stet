@@ -1,0 +1,20 @@
+// The grid has a point at every millimeter, so a position is also an index into it. People give
+// heights in tenths of a millimeter, and the program works them out in whole micrometers.
+
+// Far larger than any shower, and small enough for a height to fit in a 32-bit vector lane.
+pub const max_side = 30_000
+
+// Millimeters from the left wall (x) or the back wall (y).
+pub type Position = Int where 0 <= it <= max_side
+
+pub type Millimeters = Decimal(1)
+
+// A height above the level line that the homeowner measured from. It's negative below that line.
+pub type Level = Millimeters where -1000 <= it <= 1000
+
+// A Level in micrometers.
+pub type Height = i32 where -1_000_000 <= it <= 1_000_000
+
+pub fn micrometers(level: Level) -> Height { i32(level.units * 100) }
+
+expect micrometers(-12.5) == -12_500
