@@ -1,7 +1,8 @@
 // Rooms for the other modules' tests.
 import sim
+import ./drain { Circle, Grate, Percent, Rectangle, Slope }
 import ./floor { Floor }
-import ./units { Level, Millimeters, Position }
+import ./units { Level, Millimeters, Position, Span }
 
 pub fn flat_floor(width: Position, length: Position) -> Floor {
   Floor { x: [0, width], y: [0, length], heights: [[0, 0], [0, 0]] }
@@ -23,4 +24,24 @@ fn any_lines(longest_span: Int) -> List<Position> {
 
 fn any_level() -> Level {
   Millimeters.units(sim.one_of([Sim.below(21) - 10, Sim.below(20_001) - 10_000]))
+}
+
+// A grate that's centered on the floor somewhere, though a round one may overlap a wall.
+pub fn any_grate(floor: Floor) -> Grate {
+  if Sim.below(2) == 0 {
+    return :channel(Rectangle { x: any_span(floor.width()), y: any_span(floor.length()) })
+  }
+
+  x = Sim.below(floor.width() + 1)
+  y = Sim.below(floor.length() + 1)
+  :round(Circle { x, y, diameter: 1 + Sim.below(6) })
+}
+
+pub fn any_span(side: Position) -> Span {
+  from = Sim.below(side)
+  (from, from + 1 + Sim.below(side - from))
+}
+
+pub fn any_slope() -> Slope {
+  Percent.units(sim.one_of([1, 200, 208, 1 + Sim.below(10_000)]))
 }

@@ -7,6 +7,9 @@ pub const max_side = 30_000
 // Millimeters from the left wall (x) or the back wall (y).
 pub type Position = Int where 0 <= it <= max_side
 
+// A stretch along x or y, with both of its ends.
+pub type Span = (Position, Position) where it.0 < it.1, "must go from a lower position to a higher"
+
 pub type Millimeters = Decimal(1)
 
 // A height above the level line that the homeowner measured from. It's negative below that line.

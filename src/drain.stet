@@ -1,0 +1,61 @@
+// A drain's grate, and the surface that slopes down to it.
+import ./units { Position, Span }
+
+pub type Grate = round(Circle) | channel(Rectangle)
+
+pub data Circle { x: Position, y: Position, diameter: Diameter }
+pub data Rectangle { x: Span, y: Span }
+pub type Diameter = Position where it >= 1
+
+pub type Percent = Decimal(2)
+pub type Slope = Percent where 0.01 <= it <= 100
+
+// No point is further from a grate than the largest floor's diagonal, which is under 43 m.
+pub const max_rise = 43_000_000
+
+// Micrometers above the grate.
+pub type Rise = i32 where 0 <= it <= max_rise
+
+pub fn Grate.fits(self, width: Position, length: Position) -> Bool {
+  match self {
+    :round(circle) => {
+      to_walls = [Int(circle.x), width - circle.x, Int(circle.y), length - circle.y]
+      to_walls.all(distance => 2 * distance >= circle.diameter)
+    }
+    :channel(rectangle) => rectangle.x.1 <= width and rectangle.y.1 <= length
+  }
+}
+
+// The shape of a bed's surface. Either kind of grate is all that's within `radius` of a rectangle,
+// so that one loop with no branches serves both.
+pub type Funnel {
+  pub readonly left: Position,
+  pub readonly right: Position,
+  pub readonly back: Position,
+  pub readonly front: Position,
+  radius: F32,
+  micrometers_per_mm: F32,
+}
+
+pub fn Funnel.new(grate: Grate, slope: Slope) -> Funnel {
+  ((left, right), (back, front), diameter) = match grate {
+    :round(circle) => ((circle.x, circle.x), (circle.y, circle.y), Int(circle.diameter))
+    :channel(rectangle) => (rectangle.x, rectangle.y, 0)
+  }
+
+  radius = F32(diameter) / 2.0
+  Funnel { left, right, back, front, radius, micrometers_per_mm: F32(slope.units) / 10.0 }
+}
+
+// The surface rises in proportion to the distance from the grate's edge, and is level under it.
+pub inline fn Funnel.rise_at(self, x: Position, y: Position) -> Rise {
+  dx = F32(gap(x, @left, @right))
+  dy = F32(gap(y, @back, @front))
+  distance = (dx * dx + dy * dy).sqrt() - @radius
+  i32((distance * @micrometers_per_mm).round_half_even().to_int_clamped(0, max_rise))
+}
+
+// This works in i32 so that a vector holds as many of these as it does floats.
+inline fn gap(position: Position, low: Position, high: Position) -> i32 {
+  max(max(i32(low) - i32(position), i32(position) - i32(high)), 0)
+}
