@@ -21,3 +21,8 @@ pub type Height = i32 where -1_000_000 <= it <= 1_000_000
 pub fn micrometers(level: Level) -> Height { i32(level.units * 100) }
 
 expect micrometers(-12.5) == -12_500
+
+// Volumes are exact. Their unit is a quarter of a square millimeter, one micrometer deep, since a
+// grid point in a corner of the floor stands for a quarter of a square millimeter.
+pub type Volume = Int where it >= 0
+pub const volume_per_liter = 4_000_000_000

@@ -1,0 +1,69 @@
+// Designs the mortar bed for one drain. All heights and depths here are in micrometers.
+import ./drain { Funnel }
+import ./floor { Floor }
+import ./units { Height, Level, Position, Volume, micrometers }
+
+pub type Thickness = Level where it >= 0
+
+pub type Bed {
+  pub readonly funnel: Funnel,
+  pub readonly drain_height: Int,
+  pub readonly greatest_depth: Int,
+  pub readonly volume: Volume,
+}
+
+pub fn Bed.height_at(self, x: Position, y: Position) -> Int {
+  @drain_height + @funnel.rise_at(x, y)
+}
+
+pub fn Bed.depth_at(self, floor: Floor, x: Position, y: Position) -> Int {
+  @height_at(x, y) - floor.height_at(x, y)
+}
+
+// Returns the lowest bed of this shape that's at least `minimum` thick everywhere.
+//
+// Lifting a bed adds the same depth at every point. So one pass over a trial bed, whose drain is at
+// height 0 and whose depths may be negative, is enough to find the lift and all of the totals.
+pub fn design(floor: Floor, funnel: Funnel, minimum: Thickness) -> Bed {
+  tested claim every y in 0..floor.length() + 1 {
+    every x in 0..floor.width() + 1 { result.depth_at(floor, x, y) >= minimum.units * 100 }
+  }
+
+  var old_heights = List<Height>()
+  old_heights.grow_to(floor.width() + 1, 0)
+
+  var least = i32.max_value(), greatest = i32.min_value(), trial_volume = 0
+  for y in 0..floor.length() + 1 {
+    floor.fill_row(y, edit old_heights)
+    row = trial_row(old_heights, funnel, y)
+    least = min(least, row.least)
+    greatest = max(greatest, row.greatest)
+    is_at_wall = y == 0 or y == floor.length()
+    trial_volume += if is_at_wall { row.section } else { 2 * row.section }
+  }
+
+  lift = Int(micrometers(minimum)) - least
+  volume = trial_volume + lift * 4 * floor.width() * floor.length()
+  Bed { funnel, drain_height: lift, greatest_depth: greatest + lift, volume }
+}
+
+// The trial bed's depths along a row. `section` is their sum with each point counted twice, apart
+// from the two at the walls, which is the trapezoid rule.
+data TrialRow { least: i32, greatest: i32, section: Int }
+
+simd fn trial_row(old_heights: [Height], funnel: Funnel, y: Position) -> TrialRow {
+  require 1 <= old_heights.size <= units.max_side + 1
+
+  var least = i32.max_value(), greatest = i32.min_value(), sum = 0
+  for x, old_height in old_heights {
+    depth = funnel.rise_at(x, y) - old_height
+    least = min(least, depth)
+    greatest = max(greatest, depth)
+    sum += depth
+  }
+
+  width = old_heights.size - 1
+  at_left_wall = funnel.rise_at(0, y) - old_heights[0]
+  at_right_wall = funnel.rise_at(width, y) - old_heights[width]
+  TrialRow { least, greatest, section: 2 * sum - at_left_wall - at_right_wall }
+}

@@ -1,0 +1,71 @@
+import ./drain { Circle, Rectangle }
+import ./samples
+import ./units { volume_per_liter }
+
+// The plain version goes a point at a time, and adds up the volume a square millimeter at a time.
+fn plain_design(floor: Floor, funnel: Funnel, minimum: Thickness) -> Bed {
+  var drain_height = Int.min_value()
+  for y in 0..=floor.length() {
+    for x in 0..=floor.width() {
+      needed = Int(floor.height_at(x, y)) + minimum.units * 100 - funnel.rise_at(x, y)
+      drain_height = max(drain_height, needed)
+    }
+  }
+
+  var greatest_depth = 0, volume = 0
+  for y in 0..floor.length() {
+    for x in 0..floor.width() {
+      for (corner_x, corner_y) in [(x, y), (x + 1, y), (x, y + 1), (x + 1, y + 1)] {
+        height = drain_height + funnel.rise_at(corner_x, corner_y)
+        depth = height - floor.height_at(corner_x, corner_y)
+        greatest_depth = max(greatest_depth, depth)
+        volume += depth
+      }
+    }
+  }
+
+  Bed { funnel, drain_height, greatest_depth, volume }
+}
+
+test "the vector code gives the plain version's bed" (minimum: Thickness) {
+  floor = samples.any_floor()
+  funnel = Funnel(samples.any_grate(floor), samples.any_slope())
+  expect design(floor, funnel, minimum) == plain_design(floor, funnel, minimum)
+}
+
+test "the thinnest mortar is exactly the minimum" (minimum: Thickness) {
+  floor = samples.any_floor()
+  bed = design(floor, Funnel(samples.any_grate(floor), samples.any_slope()), minimum)
+  var thinnest = Int.max_value()
+  for y in 0..=floor.length() {
+    for x in 0..=floor.width() { thinnest = min(thinnest, bed.depth_at(floor, x, y)) }
+  }
+
+  expect thinnest == minimum.units * 100
+}
+
+test "a channel along a whole wall makes a wedge" {
+  funnel = Funnel(:channel(Rectangle { x: (0, 100), y: (0, 50) }), 2)
+  bed = design(samples.flat_floor(100, 550), funnel, 20)
+  expect bed.drain_height == 20_000
+  expect bed.greatest_depth == 30_000
+
+  // A slab of 100 x 550 x 20 mm is 1.1 liters, and a wedge of 100 x 500 x 10 mm is 0.25.
+  expect bed.volume == volume_per_liter * 135 / 100
+}
+
+test "a round drain makes the volume that calculus gives" {
+  funnel = Funnel(:round(Circle { x: 100, y: 100, diameter: 2 }), 10)
+  bed = design(samples.flat_floor(200, 200), funnel, 0)
+
+  // The mean distance from the center of a square is 0.382598 of its side.
+  liters = 200.0 * 200.0 * (0.382598 * 200.0 - 1.0) * 0.1 / 1e6
+  expect (F64(bed.volume) / F64(volume_per_liter) - liters).abs() < 1e-5
+}
+
+test "a hump far from the drain lifts the whole bed" {
+  floor = Floor { x: [0, 37, 40], y: [0, 110, 120], heights: [[0, 0, 0], [0, 9, 0], [0, 0, 0]] }
+  bed = design(floor, Funnel(:channel(Rectangle { x: (0, 40), y: (0, 10) }), 2), 20)
+  expect bed.drain_height == 27_000
+  expect bed.depth_at(floor, 37, 110) == 20_000
+}
