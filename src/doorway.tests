@@ -1,0 +1,24 @@
+import ./drain { Circle, Funnel }
+import ./samples
+
+// The grate's rim is 1 mm from its center, and the bed rises 1 mm for each millimeter beyond that.
+fn highest_in(wall: Wall, opening: Span) -> Int {
+  floor = samples.flat_floor(80, 45)
+  funnel = Funnel(:round(Circle { x: 20, y: 15, diameter: 2 }), 100)
+  Doorway { wall, opening, max_height: 0 }.highest(floor, bed.design(floor, funnel, 0))
+}
+
+test "a doorway is highest at the end that's further from the drain" {
+  expect highest_in(:back, (0, 25)) == 24_000
+  expect highest_in(:front, (0, 60)) == 49_000
+  expect highest_in(:left, (0, 20)) == 24_000
+  expect highest_in(:right, (10, 40)) == 64_000
+}
+
+test "a doorway has to fit its own wall" {
+  floor = samples.flat_floor(80, 45)
+  across = Doorway { wall: each(:back, :front), opening: (0, 80), max_height: 0 }
+  along = Doorway { wall: each(:left, :right), opening: (0, 45), max_height: 0 }
+  expect across.fits(floor) and not Doorway { ..across, opening: (0, 81) }.fits(floor)
+  expect along.fits(floor) and not Doorway { ..along, opening: (0, 46) }.fits(floor)
+}
