@@ -1,7 +1,9 @@
 // A drain's grate, and the surface that slopes down to it.
+import json { Json }
 import ./units { Position, Span }
 
 pub type Grate = round(Circle) | channel(Rectangle)
+pub Grate is Json { tag = :member("shape") }
 
 pub data Circle { x: Position, y: Position, diameter: Diameter }
 pub data Rectangle { x: Span, y: Span }

@@ -1,0 +1,68 @@
+import ./drain { Circle, Rectangle }
+
+const bathroom: Str = embed "../examples/bathroom.json"
+
+// Returns the message for the example with one piece of its text replaced.
+fn complaint(from: Str, to: Str) -> Text {
+  _ = read(bathroom.replace(from, to)) catch e { return e.message }
+  "accepted"
+}
+
+test "the example is read" {
+  job = read(bathroom)
+  expect (job.floor.width(), job.floor.length()) == (1500, 900)
+  expect job.floor.heights[1][2] == 6.5
+  expect job.doorway == Doorway { wall: :front, opening: (100, 800), max_height: 40 }
+  expect job.drains[0].grate.value == :round(Circle { x: 750, y: 450, diameter: 110 })
+  expect job.drains[2].grate.value == :channel(Rectangle { x: (150, 1350), y: (20, 90) })
+}
+
+test "measurements have to make a full table, from wall to wall" {
+  expect complaint("[0, 375", "[5, 375")
+    == `"floor.x": must begin with 0 and end at the opposite wall`
+  expect complaint("[0, 300, 600, 900]", each("[]", "[0]"))
+    == `"floor.y": must begin with 0 and end at the opposite wall`
+  expect complaint("375", each("750", "800")) == `"floor.x": must be in increasing order`
+  expect complaint("600, ", "") == `"floor": needs one row of heights for each y`
+  expect complaint("6.5, ", "") == `"floor": needs one height in each row for each x`
+}
+
+test "numbers are refused outside their ranges, and never rounded" {
+  expect complaint("1500]", "30001]") == `"floor.x[4]": must be 0 to 30000`
+  expect complaint("6.5", "1000.1") == `"floor.heights[1][2]": must be -1000 to 1000`
+  expect complaint("6.5", "6.55").starts_with(`"floor.heights[1][2]": must have at most 1 digit`)
+  expect complaint(": 2,", ": 0,") == `"slope_percent": must be 0.01 to 100`
+  expect complaint(": 20,", ": -1,") == `"mortar.min_thickness": must be at least 0`
+  expect complaint("12.5", "0") == `"mortar.liters_per_bag": must be at least 0.01`
+  expect complaint(": 10}", ": -1}") == `"mortar.waste_percent": must be 0 to 100`
+  expect complaint(": 110", ": 0") == `"drains[0].diameter": must be at least 1`
+}
+
+test "the doorway and the drains have to be in the room" {
+  expect complaint("[100, 800]", "[100, 1500]") == "accepted"
+  expect complaint("[100, 800]", "[100, 1501]")
+    == "the doorway's opening goes past the end of its wall"
+  expect complaint("[100, 800]", "[800, 100]")
+    == `"doorway.opening": must go from a lower position to a higher`
+  expect complaint("1200", "1445") == "accepted"
+  expect complaint("1200", "1446") == `the drain "Old pipe" doesn't fit inside the floor`
+}
+
+test "names have to tell the drains apart, and be safe to print" {
+  expect complaint("Old pipe", "Center") == `two drains are named "Center"`
+  expect complaint("Old pipe", " ") == `"drains[1].name": can't be blank`
+  expect complaint("Old pipe", `\u001b[2J`) == `"drains[1].name": can't have control characters`
+}
+
+test "a job needs a drain" {
+  (room, _) = bathroom.cut_text(`"drains"`)
+  expect read(room + `"drains": []}`) fails InvalidJob {
+    message: `"drains": must list at least one drain`,
+  }
+}
+
+test "a misspelled name or bad syntax is pointed out" {
+  expect complaint("waste_percent", "waste").ends_with("Did you mean waste_percent?")
+  expect complaint("round", "square") == `"drains[0].shape": must be round or channel`
+  expect complaint("3, 8]", "3 8]") == "must be JSON, but has a syntax error at line 9, column 21"
+}
