@@ -1,0 +1,49 @@
+import format { Flat }
+import ./doorway { Doorway }
+import ./drain { Rectangle }
+import ./mortar { Mortar }
+import ./samples
+import ./units { Level, Span }
+
+fn channel(name: Name, y: Span) -> Drain {
+  Drain { name, grate: Flat(:channel(Rectangle { x: (0, 10), y })) }
+}
+
+// A flat strip that's 100 mm long, with a slope of 10% and the doorway at its front.
+fn strip(max_height: Level, drains: [Drain]) -> Job {
+  Job {
+    floor: samples.flat_floor(10, 100),
+    slope_percent: 10,
+    mortar: Mortar { min_thickness: 20, liters_per_bag: 0.01, waste_percent: 0 },
+    doorway: Doorway { wall: :front, opening: (2, 8), max_height },
+    drains: copy drains,
+  }
+}
+
+fn recommended(job: Job) -> Text {
+  best = recommend(compare(job)) else return "none"
+  best.name
+}
+
+const at_back = channel("back", (0, 10))
+const in_middle = channel("middle", (45, 55))
+const at_front = channel("front", (90, 100))
+
+test "each drain gets its own bed" {
+  candidates = compare(strip(24.5, [at_back, in_middle, at_front]))
+  expect candidates.map(candidate => candidate.doorway_height) == [29_000, 24_500, 20_000]
+  expect candidates.map(candidate => candidate.is_rejected) == [true, false, false]
+  expect candidates.map(candidate => candidate.bags) == [3, 3, 3]
+}
+
+test "the least mortar wins, as long as its doorway is no higher than the limit" {
+  expect recommended(strip(24.5, [at_back, at_front, in_middle])) == "middle"
+  expect recommended(strip(24.4, [at_back, at_front, in_middle])) == "front"
+  expect recommended(strip(19.9, [at_back, at_front, in_middle])) == "none"
+}
+
+test "a tie goes to the lower doorway, and then to the first drain" {
+  expect recommended(strip(50, [at_back, at_front])) == "front"
+  expect recommended(strip(50, [at_front, at_back])) == "front"
+  expect recommended(strip(50, [at_front, channel("twin", (90, 100))])) == "front"
+}
