@@ -11,7 +11,7 @@
   },
   "slope_percent": 2,
   "mortar": {"min_thickness": 20, "liters_per_bag": 12.5, "waste_percent": 10},
-  "doorway": {"wall": "front", "opening": [100, 800], "max_height": 40},
+  "doorway": {"wall": "front", "opening": [100, 800], "max_height": 41},
   "drains": [
     {"name": "Center", "shape": "round", "x": 750, "y": 450, "diameter": 110},
     {"name": "Old pipe", "shape": "round", "x": 1200, "y": 250, "diameter": 110},

@@ -12,7 +12,7 @@ test "the example is read" {
   job = read(bathroom)
   expect (job.floor.width(), job.floor.length()) == (1500, 900)
   expect job.floor.heights[1][2] == 6.5
-  expect job.doorway == Doorway { wall: :front, opening: (100, 800), max_height: 40 }
+  expect job.doorway == Doorway { wall: :front, opening: (100, 800), max_height: 41 }
   expect job.drains[0].grate.value == :round(Circle { x: 750, y: 450, diameter: 110 })
   expect job.drains[2].grate.value == :channel(Rectangle { x: (150, 1350), y: (20, 90) })
 }

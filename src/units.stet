@@ -22,6 +22,20 @@ pub fn micrometers(level: Level) -> Height { i32(level.units * 100) }
 
 expect micrometers(-12.5) == -12_500
 
+// For printing a height or a depth that's in micrometers.
+pub fn rounded_up(height: Int) -> Millimeters {
+  // Mortar that's laid to the printed figure is never thinner than planned.
+  claim height <= result.units * 100 < height + 100
+
+  // The printed figure is over a limit just when the true one is.
+  claim every limit: Level { (result > limit) == (height > limit.units * 100) }
+
+  Millimeters.units(height.ceil_div(100))
+}
+
+expect rounded_up(20_001) == 20.1
+expect rounded_up(-199) == -0.1
+
 // Volumes are exact. Their unit is a quarter of a square millimeter, one micrometer deep, since a
 // grid point in a corner of the floor stands for a quarter of a square millimeter.
 pub type Volume = Int where it >= 0
