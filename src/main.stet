@@ -1,6 +1,7 @@
 import cli
 import io
 import system
+import ./guides
 import ./job
 import ./plan
 import ./report
@@ -9,9 +10,10 @@ import ./report
 // Exits with 1 if every drain is rejected, and with 2 if the job can't be read.
 data Options {
   job_file: cli.FileOrDash,  // a JSON file of measurements and drains, or - for standard input
+  guide_spacing: guides.Spacing = 300,  // millimeters between guide points
 }
 
-Options is cli.Cli { job_file as "JOB" }
+Options is cli.Cli { job_file as "JOB", guide_spacing as "--guide-spacing MM" }
 
 fn read_job(file: cli.FileOrDash) -> job.Job {
   source = io.reader_or_stdin(file.path()).read_all()
@@ -33,7 +35,8 @@ fn main() -> u8 {
 
   candidates = plan.compare(shower)
   best = plan.recommend(candidates)
-  io.with_stdout(print => print(report.write(shower, candidates, best))) catch e {
+  text = report.write(shower, candidates, best, options.guide_spacing)
+  io.with_stdout(print => print(text)) catch e {
     return report_error(3, "the output is incomplete: {e}")
   }
 

@@ -51,6 +51,14 @@ test "when every drain is rejected, there's nothing to buy" with scenarios {
   })
 }
 
+test "the guides' spacing can be chosen" with scenarios {
+  with_tool(() => {
+    expect run_command("- --guide-spacing 60", input: small_job).stdout
+      .contains(`y \ x     0    60   100`)
+    expect run_command("- --guide-spacing 49", input: small_job).exit_code == 2
+  })
+}
+
 fn refusal(message: Str) -> CommandResult {
   CommandResult { exit_code: 2, stderr: "shower-slope: {message}\n" }
 }

@@ -1,14 +1,16 @@
 // The text that the command prints.
 import unicode
+import ./guides { Spacing }
 import ./job { Job }
 import ./mortar { liters }
 import ./plan { Candidate }
 import ./units { rounded_up }
 
-pub fn write(job: Job, candidates: [Candidate], best: Candidate?) -> Text {
+pub fn write(job: Job, candidates: [Candidate], best: Candidate?, guide_spacing: Spacing) -> Text {
   var sections: List<Text> = [heading(job), comparison(job, candidates, best)]
   if best is some(chosen) {
     sections.push(recommendation(job, chosen))
+    sections.push(guides.write(job.floor, chosen.bed, guide_spacing))
   } else {
     sections.push("No drain keeps the doorway at or below {job.doorway.max_height} mm.\n")
   }

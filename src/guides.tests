@@ -1,0 +1,28 @@
+import ./drain { Funnel, Rectangle }
+
+test "guides are at both walls, in line with the grate, and at the spacing, once each" {
+  expect positions(700, 300, [450, 450]) == [0, 300, 450, 600, 700]
+  expect positions(600, 300, [0, 70]) == [0, 70, 300, 600]
+  expect positions(1, 300, [0, 1]) == [0, 1]
+}
+
+test "heights and depths are rounded up" {
+  floor = Floor { x: [0, 10], y: [0, 110], heights: [[0, -3], [0, -3]] }
+  funnel = Funnel(:channel(Rectangle { x: (0, 10), y: (0, 10) }), 2.01)
+  expect write(floor, bed.design(floor, funnel, 20), 60) == """
+    Guide heights: the top of the mortar, in mm above your level line
+    y \\ x     0    10
+        0  20.0  20.0
+       10  20.0  20.0
+       60  21.1  21.1
+      110  22.1  22.1
+
+    Guide depths: the same points, in mm above the old floor
+    y \\ x     0    10
+        0  20.0  23.0
+       10  20.0  23.0
+       60  21.1  24.1
+      110  22.1  25.1
+
+    """
+}
