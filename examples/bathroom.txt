@@ -29,3 +29,35 @@ y \ x     0    20    90   300   600   900  1200  1500
   600  23.6  23.0  22.5  25.0  28.6  33.0  37.8  41.4
   850  25.3  24.7  24.1  26.7  30.3  34.3  38.3  40.6
   900  26.3  26.0  25.5  27.1  30.7  34.6  38.4  40.4
+
+Depth map: each character is 25 mm across and 50 mm down
++------------------------------------------------------------+
+|...........:::::::-------========+++++++********#######@@@@@|
+|OOOO.......::::::::--------=======+++++++*******#######@@@@@|
+|OOOO.......:::::::::---------======+++++++*******#######@@@@|
+|OOOO.......::::::::::----------======+++++*******#######@@@@|
+|OOOO........::::::::::----------=====++++++******#######@@@@|
+|OOOO........::::::::::::---------=====+++++*******#######@@@|
+|OOOO........:::::::::::::--------=====+++++*******#######@@@|
+|OOOO.......:::::::::::----------======+++++*******#######@@@|
+|OOOO.....:::::::::::-----------======++++++*******########@@|
+|OOOO....:::::::::::-----------======++++++*******#########@@|
+|OOOO...::::::::::-----------=======+++++++*******#########@@|
+|OOOO..::::::::::----------========+++++++********##########@|
+|OOOO.::::::::::----------========+++++++*********##########@|
+|OOOO::::::::::----------=========+++++++********############|
+|OOOO:::::::::----------=========+++++++*********############|
+|OOOO::::::::----------=========++++++++*********############|
+|OOOO:::::::----------=========++++++++*********#############|
+|:::::::::----------==========+++++++++********##############|
++----DDDDDDDDDDDDDDDDDDDDDDDDDDDD----------------------------+
+  .  20.0 to 23.0 mm
+  :  23.0 to 26.0 mm
+  -  26.0 to 29.0 mm
+  =  29.0 to 32.0 mm
+  +  32.0 to 35.0 mm
+  *  35.0 to 38.0 mm
+  #  38.0 to 41.0 mm
+  @  41.0 to 43.4 mm
+  O  drain
+  D  doorway

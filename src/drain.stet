@@ -57,6 +57,13 @@ pub inline fn Funnel.rise_at(self, x: Position, y: Position) -> Rise {
   i32((distance * @micrometers_per_mm).round_half_even().to_int_clamped(0, max_rise))
 }
 
+// Whether any of the grate is inside a part of the floor.
+pub fn Funnel.has_grate_in(self, x: Span, y: Span) -> Bool {
+  dx = max(@left - x.1, x.0 - @right)
+  dy = max(@back - y.1, y.0 - @front)
+  (dx < 0 and dy < 0) or F32(max(dx, 0)).hypot(F32(max(dy, 0))) < @radius
+}
+
 // This works in i32 so that a vector holds as many of these as it does floats.
 inline fn gap(position: Position, low: Position, high: Position) -> i32 {
   max(max(i32(low) - i32(position), i32(position) - i32(high)), 0)

@@ -1,5 +1,6 @@
 // The text that the command prints.
 import unicode
+import ./depth_map
 import ./guides { Spacing }
 import ./job { Job }
 import ./mortar { liters }
@@ -11,6 +12,7 @@ pub fn write(job: Job, candidates: [Candidate], best: Candidate?, guide_spacing:
   if best is some(chosen) {
     sections.push(recommendation(job, chosen))
     sections.push(guides.write(job.floor, chosen.bed, guide_spacing))
+    sections.push(depth_map.draw(job, chosen.bed))
   } else {
     sections.push("No drain keeps the doorway at or below {job.doorway.max_height} mm.\n")
   }
