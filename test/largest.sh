@@ -1,0 +1,30 @@
+#!/bin/sh
+# Runs the built program on the largest floor, which has 900 million grid points, with heights,
+# thickness, slope and waste at their limits too. Tests in Stet don't run the vector instructions.
+set -eu
+
+cat > job.json <<'JOB'
+{
+  "floor": {"x": [0, 30000], "y": [0, 30000], "heights": [[-1000, -1000], [1000, 1000]]},
+  "slope_percent": 100,
+  "mortar": {"min_thickness": 1000, "liters_per_bag": 0.01, "waste_percent": 100},
+  "doorway": {"wall": "back", "opening": [0, 30000], "max_height": 1000},
+  "drains": [
+    {"name": "Back", "shape": "channel", "x": [0, 30000], "y": [0, 15000]},
+    {"name": "Corner", "shape": "round", "x": 29999, "y": 29999, "diameter": 2}
+  ]
+}
+JOB
+"$PROGRAM" job.json > out
+
+expect_line() {
+  grep -qxF -- "$1" out || { echo "expected the line '$1' in:"; head -11 out; exit 1; }
+}
+
+# By hand: the floor is at height 0 under the channel's front edge, so the drain is at 1 m. The
+# floor averages 0 too, so the bed is a slab of 30 x 30 x 1 m and a wedge of 30 x 15 x 15 m.
+expect_line '  Set the drain at a height of 1000.0 mm.'
+expect_line '  The mortar is 1000.0 to 15000.0 mm deep.'
+expect_line '  It takes 4275000.00 L, or 8550000.00 L with 100% waste.'
+expect_line '  Buy 855,000,000 bags of 0.01 L.'
+grep -q '^Corner .* rejected' out
