@@ -20,13 +20,22 @@ pub fn Bed.depth_at(self, floor: Floor, x: Position, y: Position) -> Int {
   @height_at(x, y) - floor.height_at(x, y)
 }
 
+pub spec fn Bed.is_at_least(self, floor: Floor, thickness: Thickness) -> Bool {
+  every y in 0..floor.length() + 1 {
+    every x in 0..floor.width() + 1 { @depth_at(floor, x, y) >= thickness.units * 100 }
+  }
+}
+
 // Returns the lowest bed of this shape that's at least `minimum` thick everywhere.
 //
 // Lifting a bed adds the same depth at every point. So one pass over a trial bed, whose drain is at
 // height 0 and whose depths may be negative, is enough to find the lift and all of the totals.
 pub fn design(floor: Floor, funnel: Funnel, minimum: Thickness) -> Bed {
-  tested claim every y in 0..floor.length() + 1 {
-    every x in 0..floor.width() + 1 { result.depth_at(floor, x, y) >= minimum.units * 100 }
+  claim result.is_at_least(floor, minimum)
+
+  // A lower bed would be too thin somewhere.
+  claim any y in 0..floor.length() + 1 {
+    any x in 0..floor.width() + 1 { result.depth_at(floor, x, y) == minimum.units * 100 }
   }
 
   var old_heights = List<Height>()
@@ -34,6 +43,22 @@ pub fn design(floor: Floor, funnel: Funnel, minimum: Thickness) -> Bed {
 
   var least = i32.max_value(), greatest = i32.min_value(), trial_volume = 0
   for y in 0..floor.length() + 1 {
+    invariant every done in 0..y {
+      every x in 0..floor.width() + 1 {
+        least <= funnel.rise_at(x, done) - floor.height_at(x, done)
+      }
+    }
+
+    invariant if y == 0 {
+      least == i32.max_value()
+    } else {
+      any done in 0..y {
+        any x in 0..floor.width() + 1 {
+          least == funnel.rise_at(x, done) - floor.height_at(x, done)
+        }
+      }
+    }
+
     floor.fill_row(y, edit old_heights)
     row = trial_row(old_heights, funnel, y)
     least = min(least, row.least)
@@ -53,9 +78,17 @@ data TrialRow { least: i32, greatest: i32, section: Int }
 
 simd fn trial_row(old_heights: [Height], funnel: Funnel, y: Position) -> TrialRow {
   require 1 <= old_heights.size <= units.max_side + 1
+  claim every x in 0..old_heights.size { result.least <= funnel.rise_at(x, y) - old_heights[x] }
+  claim any x in 0..old_heights.size { result.least == funnel.rise_at(x, y) - old_heights[x] }
 
   var least = i32.max_value(), greatest = i32.min_value(), sum = 0
   for x, old_height in old_heights {
+    invariant if x == 0 {
+      least == i32.max_value()
+    } else {
+      any done in 0..x { least == funnel.rise_at(done, y) - old_heights[done] }
+    }
+
     depth = funnel.rise_at(x, y) - old_height
     least = min(least, depth)
     greatest = max(greatest, depth)

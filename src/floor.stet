@@ -28,10 +28,13 @@ pub fn Floor.height_at(self, x: Position, y: Position) -> Height {
 // Fills in a whole row of the grid, in vectors.
 pub simd fn Floor.fill_row(self, y: Position, edit out: [Height]) {
   require y <= @length(), out.size == @width() + 1
-  tested claim every x in 0..out.size { out[x] == @height_at(x, y) }
+  claim every x in 0..out.size { out[x] == @height_at(x, y) }
 
   row = span_of(@y, y)
   for column in 0..@x.size - 1 {
+    invariant every x in 0..@x[column] { out[x] == @height_at(x, y) }
+    invariant if column == @x.size - 1 { out[@width()] == @height_at(@width(), y) }
+
     left = @height_on_line(column, row, y)
     right = @height_on_line(column + 1, row, y)
 
@@ -42,6 +45,7 @@ pub simd fn Floor.fill_row(self, y: Position, edit out: [Height]) {
 
 inline fn fill_ramp(from: Height, to: Height, edit out: [Height]) {
   require 2 <= out.size <= units.max_side + 1
+  claim every step in 0..out.size { out[step] == blend(from, to, step, out.size - 1) }
 
   steps = out.size - 1
   for step in 0..out.size { out[step] = blend(from, to, step, steps) }
@@ -56,6 +60,9 @@ fn Floor.height_on_line(self, column: Size, row: Size, y: Position) -> Height {
 
 // Returns the index of the last line at or before the position, not counting the far wall.
 fn span_of(lines: Lines, position: Position) -> Size {
+  claim result < lines.size - 1 and lines[result] <= position
+  claim result == lines.size - 2 or position < lines[result + 1]
+
   lines[1..lines.size - 1].partition_point(line => line <= position)
 }
 
