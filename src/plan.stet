@@ -8,20 +8,31 @@ import ./units
 // What one drain would take. `doorway_height` is in micrometers.
 pub data Candidate { name: Name, bed: Bed, doorway_height: Int, bags: Int, is_rejected: Bool }
 
+// The spec's three rules, for one drain.
+spec fn Candidate.follows_rules(self, job: Job) -> Bool {
+  (from, to) = job.doorway.opening
+  is_too_high = any along in from..to + 1 {
+    job.doorway.height_at(job.floor, @bed, along) > job.doorway.max_height.units * 100
+  }
+
+  @bed.is_at_least(job.floor, job.mortar.min_thickness)
+    and @is_rejected == is_too_high
+    and job.mortar.covers(@bags, @bed.volume)
+    and not job.mortar.covers(@bags - 1, @bed.volume)
+}
+
 // Returns a candidate for each drain, in the job's order.
 pub fn compare(job: Job) -> List<Candidate> {
+  claim result.size == job.drains.size
+  claim every i, candidate in result {
+    candidate.name == job.drains[i].name and candidate.follows_rules(job)
+  }
+
   parallel.map(job.drains, drain => assess(job, drain))
 }
 
 fn assess(job: Job, drain: Drain) -> Candidate {
-  // A drain is rejected just when some point of the doorway would be above the limit.
-  claim result.is_rejected == any along in job.doorway.opening.0..job.doorway.opening.1 + 1 {
-    job.doorway.height_at(job.floor, result.bed, along) > job.doorway.max_height.units * 100
-  }
-
-  // The bags are for this bed.
-  claim job.mortar.covers(result.bags, result.bed.volume)
-  claim not job.mortar.covers(result.bags - 1, result.bed.volume)
+  claim result.name == drain.name and result.follows_rules(job)
 
   funnel = Funnel(drain.grate.value, job.slope_percent)
   bed = bed.design(job.floor, funnel, job.mortar.min_thickness)
