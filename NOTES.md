@@ -18,4 +18,18 @@
 4. A drain that would put any part of my doorway above the limit is rejected, and no other is.
 5. I'm recommended the drain that needs the least mortar, of those that weren't rejected.
 6. I buy enough bags for the volume plus waste, and not one more.
-7. No printed figure is rounded in a way that leaves me short of mortar or over the doorway limit.
+7. Rounding never leaves me short of mortar, or puts a printed height over the doorway limit.
+
+## Other rules
+- Between measurements, the old floor is interpolated bilinearly, so it's never higher or lower than
+  the four around it.
+- The bed is level under the grate. The minimum thickness applies there, and that mortar is counted.
+- A doorway that's exactly at the limit is accepted.
+- If drains need exactly the same volume, the lower doorway wins, and then the one listed first.
+- Printed heights and depths are rounded up to 0.1 mm, and volumes up to 0.01 L.
+- Guides are also put at each wall, and in line with a round drain's center or a channel's edges.
+- Each character of the map shows the depth at its middle, so a small hump may not show there.
+- If every drain is rejected, the comparison is printed with no guides, map or bags to buy.
+- The whole job is refused if a grate crosses a wall, the doorway is longer than its wall, two drains
+  have one name, a field is unknown, or a number has too many decimal places (one for heights, and two
+  for percentages and liters).
