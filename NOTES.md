@@ -10,6 +10,9 @@
   drain, and otherwise only breaks a tie.
 - **Is the drain's own height fixed by its pipe?** Taken as adjustable: it's set as low as the
   minimum thickness allows.
+- **Must the depth really be calculated everywhere for each drain?** Taken as yes, since the spec
+  says so. Skipping the parts of the floor that can't hold a drain's thinnest point would print the
+  same report, and should be many times faster when there are thousands of drains.
 
 ## Rules that must always hold
 1. My mortar is never thinner than the minimum, at any grid point.
