@@ -12,19 +12,17 @@ fn plain_design(floor: Floor, funnel: Funnel, minimum: Thickness) -> Bed {
     }
   }
 
-  var greatest_depth = 0, volume = 0
+  var volume = 0
   for y in 0..floor.length() {
     for x in 0..floor.width() {
       for (corner_x, corner_y) in [(x, y), (x + 1, y), (x, y + 1), (x + 1, y + 1)] {
         height = drain_height + funnel.rise_at(corner_x, corner_y)
-        depth = height - floor.height_at(corner_x, corner_y)
-        greatest_depth = max(greatest_depth, depth)
-        volume += depth
+        volume += height - floor.height_at(corner_x, corner_y)
       }
     }
   }
 
-  Bed { funnel, drain_height, greatest_depth, volume }
+  Bed { funnel, drain_height, volume }
 }
 
 test "the vector code gives the plain version's bed" (minimum: Thickness) {
@@ -33,22 +31,27 @@ test "the vector code gives the plain version's bed" (minimum: Thickness) {
   expect design(floor, funnel, minimum) == plain_design(floor, funnel, minimum)
 }
 
-test "the thinnest mortar is exactly the minimum" (minimum: Thickness) {
+test "the mortar goes from exactly the minimum to the greatest depth" (minimum: Thickness) {
   floor = samples.any_floor()
   bed = design(floor, Funnel(samples.any_grate(floor), samples.any_slope()), minimum)
-  var thinnest = Int.max_value()
+  var thinnest = Int.max_value(), thickest = Int.min_value()
   for y in 0..=floor.length() {
-    for x in 0..=floor.width() { thinnest = min(thinnest, bed.depth_at(floor, x, y)) }
+    for x in 0..=floor.width() {
+      thinnest = min(thinnest, bed.depth_at(floor, x, y))
+      thickest = max(thickest, bed.depth_at(floor, x, y))
+    }
   }
 
   expect thinnest == minimum.units * 100
+  expect thickest == bed.greatest_depth(floor)
 }
 
 test "a channel along a whole wall makes a wedge" {
   funnel = Funnel(:channel(Rectangle { x: (0, 100), y: (0, 50) }), 2)
-  bed = design(samples.flat_floor(100, 550), funnel, 20)
+  floor = samples.flat_floor(100, 550)
+  bed = design(floor, funnel, 20)
   expect bed.drain_height == 20_000
-  expect bed.greatest_depth == 30_000
+  expect bed.greatest_depth(floor) == 30_000
 
   // A slab of 100 x 550 x 20 mm is 1.1 liters, and a wedge of 100 x 500 x 10 mm is 0.25.
   expect bed.volume == volume_per_liter * 135 / 100

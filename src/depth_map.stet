@@ -17,11 +17,11 @@ fn Bands.new(thinnest: Int, greatest: Int) -> Bands {
 
 fn Bands.index(self, depth: Int) -> Int { (depth - @thinnest).floor_div(@step) }
 
-pub fn draw(job: Job, bed: Bed) -> Text {
+pub fn draw(job: Job, bed: Bed, greatest_depth: Int) -> Text {
   // A terminal's characters are about twice as tall as they're wide.
   cell_width = max(job.floor.width(), job.floor.length()).ceil_div(max_columns)
   columns = cells(job.floor.width(), cell_width)
-  bands = Bands(micrometers(job.mortar.min_thickness), bed.greatest_depth)
+  bands = Bands(micrometers(job.mortar.min_thickness), greatest_depth)
 
   var text = "Depth map: each character is {cell_width} mm across and {2 * cell_width} mm down\n"
   text.add(end_wall(job, :back, columns))
@@ -35,7 +35,7 @@ pub fn draw(job: Job, bed: Bed) -> Text {
     text.add("{wall_mark(job, :right, y)}\n")
   }
 
-  text + end_wall(job, :front, columns) + legend(bands, bed.greatest_depth)
+  text + end_wall(job, :front, columns) + legend(bands, greatest_depth)
 }
 
 // Cuts a side of the floor into cells. The last may be shorter.

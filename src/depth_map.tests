@@ -15,7 +15,8 @@ fn map_of(floor: Floor, grate: Grate, wall: Wall, opening: Span) -> Text {
     drains: [Drain { name: "A", grate: Flat(grate) }],
   }
 
-  draw(job, bed.design(floor, Funnel(grate, 100), 20))
+  designed = bed.design(floor, Funnel(grate, 100), 20)
+  draw(job, designed, designed.greatest_depth(floor))
 }
 
 test "the mortar deepens away from a channel" {

@@ -10,9 +10,10 @@ import ./units { rounded_up }
 pub fn write(job: Job, candidates: [Candidate], best: Candidate?, guide_spacing: Spacing) -> Text {
   var sections: List<Text> = [heading(job), comparison(job, candidates, best)]
   if best is some(chosen) {
-    sections.push(recommendation(job, chosen))
+    greatest_depth = chosen.bed.greatest_depth(job.floor)
+    sections.push(recommendation(job, chosen, greatest_depth))
     sections.push(guides.write(job.floor, chosen.bed, guide_spacing))
-    sections.push(depth_map.draw(job, chosen.bed))
+    sections.push(depth_map.draw(job, chosen.bed, greatest_depth))
   } else {
     sections.push("No drain keeps the doorway at or below {job.doorway.max_height} mm.\n")
   }
@@ -48,13 +49,13 @@ fn verdict(job: Job, candidate: Candidate, best: Candidate?) -> Text {
   if best?.name == candidate.name { "recommended" } else { "fits" }
 }
 
-fn recommendation(job: Job, best: Candidate) -> Text {
+fn recommendation(job: Job, best: Candidate, greatest_depth: Int) -> Text {
   waste = job.mortar.waste_percent
   with_waste = liters(best.bed.volume, waste)
   """
     Recommended: {best.name}
       Set the drain at a height of {rounded_up(best.bed.drain_height)} mm.
-      The mortar is {job.mortar.min_thickness} to {rounded_up(best.bed.greatest_depth)} mm deep.
+      The mortar is {job.mortar.min_thickness} to {rounded_up(greatest_depth)} mm deep.
       It takes {liters(best.bed.volume)} L, or {with_waste} L with {as_entered(waste)}% waste.
       Buy {best.bags.with_noun("bag")} of {as_entered(job.mortar.liters_per_bag)} L.
 
