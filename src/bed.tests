@@ -1,5 +1,6 @@
+import sim
 import ./drain { Circle, Rectangle }
-import ./samples
+import ./samples { design }
 import ./units { volume_per_liter }
 
 // The plain version goes a point at a time, and adds up the volume a square millimeter at a time.
@@ -29,6 +30,17 @@ test "the vector code gives the plain version's bed" (minimum: Thickness) {
   floor = samples.any_floor()
   funnel = Funnel(samples.any_grate(floor), samples.any_slope())
   expect design(floor, funnel, minimum) == plain_design(floor, funnel, minimum)
+}
+
+test "drains that share a floor get the plain version's beds, however the work is cut up" (
+  minimum: Thickness,
+) {
+  floor = samples.any_floor()
+  slope = samples.any_slope()
+  funnels = List.filled_by(1 + Sim.below(5), _ => Funnel(samples.any_grate(floor), slope))
+  sizes = trial.Sizes { band_bytes: Sim.below(4000) }
+  expect design_all(floor, funnels, minimum, sizes)
+    == funnels.map(funnel => plain_design(floor, funnel, minimum))
 }
 
 test "the mortar goes from exactly the minimum to the greatest depth" (minimum: Thickness) {

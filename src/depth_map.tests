@@ -15,7 +15,7 @@ fn map_of(floor: Floor, grate: Grate, wall: Wall, opening: Span) -> Text {
     drains: [Drain { name: "A", grate: Flat(grate) }],
   }
 
-  designed = bed.design(floor, Funnel(grate, 100), 20)
+  designed = samples.design(floor, Funnel(grate, 100), 20)
   draw(job, designed, designed.greatest_depth(floor))
 }
 

@@ -5,7 +5,7 @@ import ./samples
 fn highest_in(wall: Wall, opening: Span) -> Int {
   floor = samples.flat_floor(80, 45)
   funnel = Funnel(:round(Circle { x: 20, y: 15, diameter: 2 }), 100)
-  Doorway { wall, opening, max_height: 0 }.highest(floor, bed.design(floor, funnel, 0))
+  Doorway { wall, opening, max_height: 0 }.highest(floor, samples.design(floor, funnel, 0))
 }
 
 test "a doorway is highest at the end that's further from the drain" {

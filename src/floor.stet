@@ -14,6 +14,16 @@ pub data Floor { x: Lines, y: Lines, heights: List<List<Level>> }
 pub fn Floor.width(self) -> Position { @x[@x.size - 1] }
 pub fn Floor.length(self) -> Position { @y[@y.size - 1] }
 
+// The highest measurement. Nothing that's filled in is higher.
+pub fn Floor.highest(self) -> Height {
+  var highest = micrometers(@heights[0][0])
+  for row in @heights {
+    for level in row { highest = max(highest, micrometers(level)) }
+  }
+
+  highest
+}
+
 // Interpolates between the four measurements around a grid point.
 pub fn Floor.height_at(self, x: Position, y: Position) -> Height {
   require x <= @width(), y <= @length()

@@ -8,15 +8,14 @@ import ./units
 // What one drain would take. `doorway_height` is in micrometers.
 pub data Candidate { name: Name, bed: Bed, doorway_height: Int, bags: Int, is_rejected: Bool }
 
-// The spec's three rules, for one drain.
+// The spec's rules on the doorway and the bags, for one drain.
 spec fn Candidate.follows_rules(self, job: Job) -> Bool {
   (from, to) = job.doorway.opening
   is_too_high = any along in from..to + 1 {
     job.doorway.height_at(job.floor, @bed, along) > job.doorway.max_height.units * 100
   }
 
-  @bed.is_at_least(job.floor, job.mortar.min_thickness)
-    and @is_rejected == is_too_high
+  @is_rejected == is_too_high
     and job.mortar.covers(@bags, @bed.volume)
     and not job.mortar.covers(@bags - 1, @bed.volume)
 }
@@ -28,14 +27,18 @@ pub fn compare(job: Job) -> List<Candidate> {
     candidate.name == job.drains[i].name and candidate.follows_rules(job)
   }
 
-  parallel.map(job.drains, drain => assess(job, drain))
+  tested claim every candidate in result {
+    candidate.bed.is_at_least(job.floor, job.mortar.min_thickness)
+  }
+
+  funnels = job.drains.map(drain => Funnel(drain.grate.value, job.slope_percent))
+  beds = bed.design_all(job.floor, funnels, job.mortar.min_thickness)
+  parallel.filled_by(beds.size, i => assess(job, job.drains[i], beds[i]))
 }
 
-fn assess(job: Job, drain: Drain) -> Candidate {
+fn assess(job: Job, drain: Drain, bed: Bed) -> Candidate {
   claim result.name == drain.name and result.follows_rules(job)
 
-  funnel = Funnel(drain.grate.value, job.slope_percent)
-  bed = bed.design(job.floor, funnel, job.mortar.min_thickness)
   doorway_height = job.doorway.highest(job.floor, bed)
   Candidate {
     name: drain.name,

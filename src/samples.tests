@@ -1,11 +1,16 @@
 // Rooms for the other modules' tests.
 import sim
-import ./drain { Circle, Grate, Percent, Rectangle, Slope }
+import ./bed { Bed, Thickness }
+import ./drain { Circle, Funnel, Grate, Percent, Rectangle, Slope }
 import ./floor { Floor }
 import ./units { Level, Millimeters, Position, Span }
 
 pub fn flat_floor(width: Position, length: Position) -> Floor {
   Floor { x: [0, width], y: [0, length], heights: [[0, 0], [0, 0]] }
+}
+
+pub fn design(floor: Floor, funnel: Funnel, minimum: Thickness) -> Bed {
+  bed.design_all(floor, [funnel], minimum)[0]
 }
 
 // A floor that's small enough to check at every point, with rows that fill several vectors.

@@ -1,0 +1,90 @@
+// The old floor, filled in at every millimeter, for all of the drains to share. It holds a band of
+// rows at a time, so that the largest floor needs no more memory than a large bathroom.
+import parallel
+import ./floor { Floor }
+import ./units { Height, Position }
+
+// How far a point is below the floor's highest measurement, in micrometers.
+pub type Hollow = i32 where 0 <= it <= 2_000_000
+
+pub type Grid {
+  pub readonly width: Position,
+  pub readonly length: Position,
+  pub readonly top: Height,
+
+  // The band that's filled in, with both of its ends.
+  pub readonly first_row: Position = 0,
+  pub readonly last_row: Position = 0,
+
+  // The band's share of the volume between the floor and `top`, in Volume's unit.
+  pub readonly volume: Int = 0,
+  hollows: List<Hollow>,
+}
+
+// Makes room for bands of at most `max_bytes`, or of one row if that's more.
+pub fn Grid.new(floor: Floor, max_bytes: Size) -> Grid {
+  stride = floor.width() + 1
+  rows = floor.length() + 1
+  bands = rows.ceil_div(max(max_bytes / (4 * stride), 1))
+  hollows = List<Hollow>.filled(rows.ceil_div(bands) * stride, 0)
+  Grid { width: floor.width(), length: floor.length(), top: floor.highest(), hollows }
+}
+
+fn Grid.stride(self) -> Size { @width + 1 }
+
+pub fn Grid.rows_per_band(self) -> Size { @hollows.size / @stride() }
+
+pub fn Grid.row(self, y: Position) -> [Hollow] { @hollows.chunk(y - @first_row, @stride()) }
+
+// The rows that a core fills in at once.
+const rows_per_part = 32
+
+pub fn Grid.fill_band(edit self, floor: Floor, first_row: Position) {
+  rows = min(@rows_per_band(), @length + 1 - first_row)
+  (stride, top) = (@stride(), @top)
+  edit hollows = @hollows[..rows * stride]
+
+  var volumes = List.filled(rows.ceil_div(rows_per_part), 0)
+  parallel.each_index(volumes.size, part => {
+    edit out = hollows.chunk_up_to(part, rows_per_part * stride)
+    volumes[part] = fill_rows(floor, top, first_row + part * rows_per_part, stride, edit out)
+  })
+
+  (@first_row, @last_row, @volume) = (first_row, first_row + rows - 1, volumes.sum())
+}
+
+// Returns the rows' share of the volume.
+fn fill_rows(
+  floor: Floor,
+  top: Height,
+  first_row: Position,
+  stride: Size,
+  edit out: [Hollow],
+) -> Int {
+  var heights = List<Height>.filled(floor.width() + 1, 0), volume = 0
+  for row in 0..out.size / stride {
+    y = first_row + row
+    floor.fill_row(y, edit heights)
+    volume += weight(y, floor.length()) * store_row(heights, top, edit out.chunk(row, stride))
+  }
+
+  volume
+}
+
+// Returns the sum of the row's hollows, each times its weight.
+simd fn store_row(heights: [Height], top: Height, edit out: [Hollow]) -> Int {
+  require 2 <= heights.size <= units.max_side + 1, out.size == heights.size
+
+  var sum = 0
+  for x, height in heights {
+    out[x] = top - height
+    sum += top - height
+  }
+
+  2 * sum - out[0] - out[heights.size - 1]
+}
+
+// Volumes follow the trapezoid rule: along each side, a point counts twice unless it's at a wall.
+pub fn weight(position: Position, side: Position) -> Int {
+  if position == 0 or position == side { 1 } else { 2 }
+}

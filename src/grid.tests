@@ -1,0 +1,25 @@
+import sim
+import ./samples
+
+test "the bands cover the floor, with its heights and its volume" (_seed: u8) {
+  floor = samples.any_floor()
+  var grid = Grid(floor, Sim.below(4000)), next_row = 0, volume = 0, plain_volume = 0
+  while next_row <= floor.length() {
+    grid.fill_band(floor, next_row)
+    for y in grid.first_row..=grid.last_row {
+      for x in 0..=floor.width() { expect grid.top - grid.row(y)[x] == floor.height_at(x, y) }
+    }
+
+    (next_row, volume) = (grid.last_row + 1, volume + grid.volume)
+  }
+
+  for y in 0..floor.length() {
+    for x in 0..floor.width() {
+      for (corner_x, corner_y) in [(x, y), (x + 1, y), (x, y + 1), (x + 1, y + 1)] {
+        plain_volume += grid.top - floor.height_at(corner_x, corner_y)
+      }
+    }
+  }
+
+  expect volume == plain_volume
+}
