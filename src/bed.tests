@@ -38,7 +38,12 @@ test "drains that share a floor get the plain version's beds, however the work i
   floor = samples.any_floor()
   slope = samples.any_slope()
   funnels = List.filled_by(1 + Sim.below(5), _ => Funnel(samples.any_grate(floor), slope))
-  sizes = trial.Sizes { band_bytes: Sim.below(4000) }
+  sizes = trial.Sizes {
+    band_bytes: Sim.below(8000),
+    tile_width: 16 * (1 + Sim.below(3)),
+    tile_height: 1 + Sim.below(8),
+  }
+
   expect design_all(floor, funnels, minimum, sizes)
     == funnels.map(funnel => plain_design(floor, funnel, minimum))
 }

@@ -35,9 +35,11 @@ pub type Funnel {
   pub readonly right: Position,
   pub readonly back: Position,
   pub readonly front: Position,
-  radius: F32,
-  micrometers_per_mm: F32,
+  pub readonly profile: Profile,
 }
+
+// How a surface rises around its grate's rectangle, wherever that is.
+pub type Profile { pub readonly radius: F32, pub readonly micrometers_per_mm: F32 }
 
 pub fn Funnel.new(grate: Grate, slope: Slope) -> Funnel {
   ((left, right), (back, front), diameter) = match grate {
@@ -45,14 +47,17 @@ pub fn Funnel.new(grate: Grate, slope: Slope) -> Funnel {
     :channel(rectangle) => (rectangle.x, rectangle.y, 0)
   }
 
-  radius = F32(diameter) / 2.0
-  Funnel { left, right, back, front, radius, micrometers_per_mm: F32(slope.units) / 10.0 }
+  profile = Profile { radius: F32(diameter) / 2.0, micrometers_per_mm: F32(slope.units) / 10.0 }
+  Funnel { left, right, back, front, profile }
+}
+
+pub inline fn Funnel.rise_at(self, x: Position, y: Position) -> Rise {
+  @profile.rise(gap(x, @left, @right), gap(y, @back, @front))
 }
 
 // The surface rises in proportion to the distance from the grate's edge, and is level under it.
-pub inline fn Funnel.rise_at(self, x: Position, y: Position) -> Rise {
-  dx = F32(gap(x, @left, @right))
-  dy = F32(gap(y, @back, @front))
+pub inline fn Profile.rise(self, gap_x: i32, gap_y: i32) -> Rise {
+  (dx, dy) = (F32(gap_x), F32(gap_y))
   distance = (dx * dx + dy * dy).sqrt() - @radius
   i32((distance * @micrometers_per_mm).round_half_even().to_int_clamped(0, max_rise))
 }
@@ -61,10 +66,11 @@ pub inline fn Funnel.rise_at(self, x: Position, y: Position) -> Rise {
 pub fn Funnel.has_grate_in(self, x: Span, y: Span) -> Bool {
   dx = max(@left - x.1, x.0 - @right)
   dy = max(@back - y.1, y.0 - @front)
-  (dx < 0 and dy < 0) or F32(max(dx, 0)).hypot(F32(max(dy, 0))) < @radius
+  (dx < 0 and dy < 0) or F32(max(dx, 0)).hypot(F32(max(dy, 0))) < @profile.radius
 }
 
-// This works in i32 so that a vector holds as many of these as it does floats.
-inline fn gap(position: Position, low: Position, high: Position) -> i32 {
+// The distance to a grate along one side of the floor. This works in i32 so that a vector holds as
+// many of these as it does floats.
+pub inline fn gap(position: Position, low: Position, high: Position) -> i32 {
   max(max(i32(low) - i32(position), i32(position) - i32(high)), 0)
 }

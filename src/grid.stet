@@ -7,6 +7,9 @@ import ./units { Height, Position }
 // How far a point is below the floor's highest measurement, in micrometers.
 pub type Hollow = i32 where 0 <= it <= 2_000_000
 
+// Each row goes this far past both walls, at the wall's height, so that a vector may overhang one.
+pub const margin = 16
+
 pub type Grid {
   pub readonly width: Position,
   pub readonly length: Position,
@@ -23,18 +26,19 @@ pub type Grid {
 
 // Makes room for bands of at most `max_bytes`, or of one row if that's more.
 pub fn Grid.new(floor: Floor, max_bytes: Size) -> Grid {
-  stride = floor.width() + 1
+  stride = floor.width() + 1 + 2 * margin
   rows = floor.length() + 1
   bands = rows.ceil_div(max(max_bytes / (4 * stride), 1))
   hollows = List<Hollow>.filled(rows.ceil_div(bands) * stride, 0)
   Grid { width: floor.width(), length: floor.length(), top: floor.highest(), hollows }
 }
 
-fn Grid.stride(self) -> Size { @width + 1 }
+fn Grid.stride(self) -> Size { @width + 1 + 2 * margin }
 
 pub fn Grid.rows_per_band(self) -> Size { @hollows.size / @stride() }
 
-pub fn Grid.row(self, y: Position) -> [Hollow] { @hollows.chunk(y - @first_row, @stride()) }
+// The point at x is at index `margin + x`.
+pub inline fn Grid.row(self, y: Position) -> [Hollow] { @hollows.chunk(y - @first_row, @stride()) }
 
 // The rows that a core fills in at once.
 const rows_per_part = 32
@@ -73,18 +77,21 @@ fn fill_rows(
 
 // Returns the sum of the row's hollows, each times its weight.
 simd fn store_row(heights: [Height], top: Height, edit out: [Hollow]) -> Int {
-  require 2 <= heights.size <= units.max_side + 1, out.size == heights.size
+  require 2 <= heights.size <= units.max_side + 1, out.size == heights.size + 2 * margin
 
   var sum = 0
   for x, height in heights {
-    out[x] = top - height
+    out[margin + x] = top - height
     sum += top - height
   }
 
-  2 * sum - out[0] - out[heights.size - 1]
+  (at_left_wall, at_right_wall) = (top - heights[0], top - heights[heights.size - 1])
+  out[..margin].fill(at_left_wall)
+  out[margin + heights.size..].fill(at_right_wall)
+  2 * sum - at_left_wall - at_right_wall
 }
 
 // Volumes follow the trapezoid rule: along each side, a point counts twice unless it's at a wall.
-pub fn weight(position: Position, side: Position) -> Int {
+fn weight(position: Position, side: Position) -> Int {
   if position == 0 or position == side { 1 } else { 2 }
 }

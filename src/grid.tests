@@ -7,7 +7,9 @@ test "the bands cover the floor, with its heights and its volume" (_seed: u8) {
   while next_row <= floor.length() {
     grid.fill_band(floor, next_row)
     for y in grid.first_row..=grid.last_row {
-      for x in 0..=floor.width() { expect grid.top - grid.row(y)[x] == floor.height_at(x, y) }
+      for index, hollow in grid.row(y) {
+        expect grid.top - hollow == floor.height_at((index - margin).clamp(0, floor.width()), y)
+      }
     }
 
     (next_row, volume) = (grid.last_row + 1, volume + grid.volume)

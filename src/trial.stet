@@ -1,25 +1,34 @@
 // Lays a trial bed for each drain, with the drain at height 0, and works out its depth at every
 // grid point. Those depths may be negative. They're in micrometers.
+import parallel
 import ./drain { Funnel }
 import ./floor { Floor }
-import ./grid { Grid, Hollow }
-import ./units { Position }
+import ./grid { Grid }
+import ./rise_table { Gaps, RiseTable, Tile }
+import ./visit { Visit, reach }
 
 pub data Trial { least: Int, volume: Int }
 
 // How the work is cut up. It changes no answer, so tests pass small sizes to reach the seams.
-pub data Sizes { band_bytes: Size = 16 << 20 }
+pub data Sizes { band_bytes: Size = 16 << 20, tile_width: Size = 768, tile_height: Size = 160 }
 
 // Returns a trial for each funnel, in order.
 pub fn run(floor: Floor, funnels: [Funnel], sizes: Sizes) -> List<Trial> {
+  families = by_profile(funnels)
   var grid = Grid(floor, sizes.band_bytes)
   var trials = List.filled(funnels.size, Trial { least: Int.max_value(), volume: 0 })
   for first_row in 0..=floor.length() by grid.rows_per_band() {
     grid.fill_band(floor, first_row)
-    trials.parallel_each((i, edit trial) => {
-      trial.volume += grid.volume
-      for y in grid.first_row..=grid.last_row { trial.add_row(grid, funnels[i], y) }
-    })
+    for edit trial in trials { trial.volume += grid.volume }
+
+    tasks = families.flat_map(family => tasks_for(family, funnels, grid, sizes))
+    for findings in parallel.map(tasks, task => task.run(funnels, grid)) {
+      for finding in findings {
+        edit trial = trials[finding.drain]
+        trial.least = min(trial.least, finding.least)
+        trial.volume += finding.volume
+      }
+    }
   }
 
   // So far, the depths are those of beds whose drains are level with the grid's top.
@@ -31,15 +40,57 @@ pub fn run(floor: Floor, funnels: [Funnel], sizes: Sizes) -> List<Trial> {
   trials
 }
 
-simd fn Trial.add_row(edit self, floor: Grid, funnel: Funnel, y: Position) {
-  hollows: [Hollow] = floor.row(y)[..floor.width + 1]
-  var least = i32.max_value(), sum = 0
-  for x, hollow in hollows {
-    least = min(least, funnel.rise_at(x, y) + hollow)
-    sum += funnel.rise_at(x, y)
+// Groups the funnels' indexes into families that can share a table of rises.
+fn by_profile(funnels: [Funnel]) -> List<List<Size>> {
+  var families = Map<(u32, u32), List<Size>>()
+  for index, funnel in funnels {
+    key = (funnel.profile.radius.bits(), funnel.profile.micrometers_per_mm.bits())
+    families.get_or_insert(key, []).push(index)
   }
 
-  @least = min(@least, least)
-  at_walls = funnel.rise_at(0, y) + funnel.rise_at(floor.width, y)
-  @volume += grid.weight(y, floor.length) * (2 * sum - at_walls)
+  families.values()
+}
+
+// One core's work: a tile of a family's table, laid around each of that family's drains.
+data Task { family: [Size], tile: Tile }
+
+data Finding { drain: Size, least: i32, volume: Int }
+
+fn tasks_for(family: [Size], funnels: [Funnel], grid: Grid, sizes: Sizes) -> List<Task> {
+  from family
+
+  var furthest_x = 0, furthest_y = 0
+  for index in family {
+    funnel = funnels[index]
+    furthest_x = max(furthest_x, reach(funnel.left, funnel.right, grid.width))
+    furthest_y = max(furthest_y, reach(funnel.back, funnel.front, grid.length))
+  }
+
+  var tasks = List<Task>()
+  for x in 0..=furthest_x by sizes.tile_width {
+    for y in 0..=furthest_y by sizes.tile_height {
+      tile = Tile {
+        x: Gaps { from: x, to: min(x + sizes.tile_width, furthest_x + 1) },
+        y: Gaps { from: y, to: min(y + sizes.tile_height, furthest_y + 1) },
+      }
+
+      tasks.push(Task { family, tile })
+    }
+  }
+
+  tasks
+}
+
+fn Task.run(self, funnels: [Funnel], grid: Grid) -> List<Finding> {
+  var visits = List<Visit>()
+  for index in @family {
+    visit.add_visits(edit visits, grid, @tile, index, funnels[index])
+  }
+
+  if visits.is_empty() { return [] }
+
+  table = RiseTable(funnels[@family[0]].profile, visit.part_needed(visits, grid, @tile))
+  visit.find_least(edit visits, grid, table)
+  visit.find_volumes(edit visits, grid, table)
+  visits.map(done => Finding { drain: done.drain, least: done.least, volume: done.volume })
 }

@@ -1,0 +1,231 @@
+// Lays a tile of the rise table over the grid, for one drain after another, to find each bed's
+// least depth and its volume there.
+import ./drain { Funnel, Rise, gap }
+import ./grid { Grid, Hollow, margin }
+import ./rise_table { ColumnSums, Gaps, RiseTable, Tile, lanes }
+import ./units { Position }
+
+// Where some rows are from a grate. `step` is how the gap changes from one row to the next.
+table Place | step: Int {
+  behind    | -1
+  alongside | 0
+  in_front  | 1
+}
+
+// The rows of the grid, from `first` to `last`, that a tile covers in one place around one drain.
+pub type Visit {
+  pub readonly drain: Size,
+  place: Place,
+  first: Position,
+  last: Position,
+  first_gap: Position,
+  left: Position,
+  right: Position,
+
+  // What the visit found, for a bed whose drain is level with the grid's top.
+  pub readonly least: i32 = i32.max_value(),
+  pub readonly volume: Int = 0,
+}
+
+inline fn Visit.gap_at(self, y: Int) -> Int { @first_gap + @place.step * (y - @first) }
+
+// Adds one drain's visits to a tile. Over all of the tiles, they cover each point of the band once.
+pub fn add_visits(edit visits: List<Visit>, grid: Grid, tile: Tile, drain: Size, funnel: Funnel) {
+  if reach(funnel.left, funnel.right, grid.width) < tile.x.from { return }
+
+  (nearest, furthest) = (max(tile.y.from, 1), tile.y.to - 1)
+  for place in Place.all {
+    (from, to) = match place {
+      :behind => (funnel.back - furthest, funnel.back - nearest)
+      :alongside if tile.y.from == 0 => (Int(funnel.back), Int(funnel.front))
+      :alongside => continue
+      :in_front => (funnel.front + nearest, funnel.front + furthest)
+    }
+
+    (first, last) = (max(from, grid.first_row), min(to, grid.last_row))
+    if first > last { continue }
+    first_gap = Int(gap(first, funnel.back, funnel.front))
+    visits.push(Visit {
+      drain,
+      place,
+      first,
+      last,
+      first_gap,
+      left: funnel.left,
+      right: funnel.right,
+    })
+  }
+}
+
+// The greatest gap along a side of the floor, from a grate that goes from `low` to `high`.
+pub fn reach(low: Position, high: Position, side: Position) -> Position { max(low, side - high) }
+
+// Returns the part of a tile that some visits need, in whole vectors.
+pub fn part_needed(visits: [Visit], grid: Grid, tile: Tile) -> Tile {
+  require not visits.is_empty()
+
+  var furthest_x = 0, nearest_y = Int.max_value(), furthest_y = 0
+  for visit in visits {
+    furthest_x = max(furthest_x, reach(visit.left, visit.right, grid.width))
+    nearest_y = min(nearest_y, min(visit.first_gap, visit.gap_at(visit.last)))
+    furthest_y = max(furthest_y, max(visit.first_gap, visit.gap_at(visit.last)))
+  }
+
+  width = (min(tile.x.to, furthest_x + 1) - tile.x.from).round_up(lanes)
+  Tile {
+    x: Gaps { from: tile.x.from, to: tile.x.from + width },
+    y: Gaps { from: nearest_y, to: furthest_y + 1 },
+  }
+}
+
+// These rows of the grid stay in a core's nearest cache while every visit takes its turn on them.
+const block_rows = 4
+
+// Works out the depth at every point of every visit, and keeps each one's least.
+pub simd fn find_least(edit visits: [Visit], grid: Grid, table: RiseTable) {
+  // In this order, a visit needs nearly the same rows of the table as the one before it.
+  visits.sort_by_int(visit => (visit.first << 16) - visit.first_gap * visit.place.step)
+  var under_way = [List<Size>(), List<Size>(), List<Size>()], next: Size = 0
+
+  for block in grid.first_row..=grid.last_row by block_rows {
+    end = block + block_rows
+    while next < visits.size and visits[next].first < end {
+      under_way[Int(visits[next].place)].push(next)
+      next += 1
+    }
+
+    for edit in_one_place in under_way {
+      for index in in_one_place {
+        edit visit = visits[index]
+        visit.scan(grid, table, max(visit.first, block), min(visit.last + 1, end))
+      }
+
+      in_one_place.retain(index => visits[index].last >= end)
+    }
+  }
+}
+
+// The last vector on each side may go past the wall, into the grid's margin. That has the wall's
+// height, and the bed only rises from there, so no depth in it is less than the one at the wall.
+inline fn Visit.scan(edit self, grid: Grid, table: RiseTable, from: Int, to: Int) {
+  gaps = table.tile.x
+  to_right = gaps.count_up_to(grid.width - @right).round_up(lanes)
+  to_left = gaps.count_up_to(@left).round_up(lanes)
+  right_start = margin + @right + gaps.from
+  left_end = margin + @left - gaps.from + 1
+
+  var least = [i32.max_value(); lanes]
+  for y in from..to {
+    (rises, hollows) = (table.row(@gap_at(y)), grid.row(y))
+    if to_right > 0 {
+      lower(edit least, rises[..to_right], hollows[right_start..right_start + to_right])
+    }
+
+    if to_left > 0 {
+      lower_mirrored(edit least, rises[..to_left], hollows[left_end - to_left..left_end])
+    }
+
+    if gaps.from == 0 {
+      lower_level(edit least, rises[0], hollows[margin + @left..margin + @right])
+    }
+  }
+
+  var lowest = @least
+  for k in 0..lanes { lowest = min(lowest, least[k]) }
+  @least = lowest
+}
+
+inline fn lower(edit least: [i32; lanes], rises: [Rise], hollows: [Hollow]) {
+  require rises.size == hollows.size
+
+  var at: Size = 0
+  while at + lanes <= rises.size {
+    for k in 0..lanes { least[k] = min(least[k], rises[at + k] + hollows[at + k]) }
+    at += lanes
+  }
+}
+
+// To the left of a grate, the first rise is over the last hollow.
+inline fn lower_mirrored(edit least: [i32; lanes], rises: [Rise], hollows: [Hollow]) {
+  require rises.size == hollows.size
+
+  var at: Size = 0
+  while at + lanes <= rises.size {
+    start = hollows.size - lanes - at
+    for k in 0..lanes {
+      least[k] = min(least[k], rises[at + lanes - 1 - k] + hollows[start + k])
+    }
+
+    at += lanes
+  }
+}
+
+// Between a channel's ends, a whole row has the same rise.
+inline fn lower_level(edit least: [i32; lanes], rise: Rise, hollows: [Hollow]) {
+  if hollows.size < lanes {
+    for hollow in hollows {
+      for k in 0..lanes { least[k] = min(least[k], rise + hollow) }
+    }
+
+    return
+  }
+
+  var at: Size = 0
+  while at + lanes < hollows.size {
+    for k in 0..lanes { least[k] = min(least[k], rise + hollows[at + k]) }
+    at += lanes
+  }
+
+  // The last vector overlaps the one before it.
+  last = hollows.size - lanes
+  for k in 0..lanes { least[k] = min(least[k], rise + hollows[last + k]) }
+}
+
+// A visit's volume has `weight` times the sum of the table's rows that come before a gap.
+data Term { before: Int, weight: Int, visit: Size }
+
+// Adds up each visit's rises by the trapezoid rule. The hollows' part of the volume is the grid's.
+pub fn find_volumes(edit visits: [Visit], grid: Grid, table: RiseTable) {
+  var terms = List<Term>()
+  for index, visit in visits { visit.add_terms(edit terms, index, grid.length) }
+  terms.retain(term => term.before > table.tile.y.from)
+  terms.sort_by_int(term => term.before)
+
+  var sums = ColumnSums(table.tile)
+  for same_gap in terms.chunks_by(term => term.before) {
+    sums.add_rows_before(table, same_gap[0].before)
+    if same_gap.size > 8 { sums.prepare_for_many() }
+    for term in same_gap {
+      edit visit = visits[term.visit]
+      visit.volume += term.weight * visit.across(sums, table.tile.x, grid.width)
+    }
+  }
+}
+
+fn Visit.add_terms(self, edit terms: List<Term>, visit: Size, length: Position) {
+  (first_gap, last_gap) = (Int(@first_gap), @gap_at(@last))
+  times = if @place is :alongside { @last - @first + 1 } else { 1 }
+  add_rows(edit terms, visit, min(first_gap, last_gap), max(first_gap, last_gap), 2 * times)
+
+  // A row at a wall counts once and not twice.
+  if @first == 0 { add_rows(edit terms, visit, first_gap, first_gap, -1) }
+  if @last == length { add_rows(edit terms, visit, last_gap, last_gap, -1) }
+}
+
+fn add_rows(edit terms: List<Term>, visit: Size, nearest: Int, furthest: Int, weight: Int) {
+  terms.push(Term { before: furthest + 1, weight, visit })
+  terms.push(Term { before: nearest, weight: -weight, visit })
+}
+
+// Adds up the columns that the visit covers. A column counts twice each time that it's laid, or
+// once at a wall.
+fn Visit.across(self, sums: ColumnSums, gaps: Gaps, width: Position) -> Int {
+  // The first column is laid all along the grate, and each side below counts it twice more.
+  var total = if gaps.from == 0 { (2 * (@right - @left) - 2) * sums.at(0) } else { 0 }
+  for to_wall in [Int(@left), width - @right] {
+    total += 2 * sums.before(gaps.count_up_to(to_wall))
+    if gaps.from <= to_wall < gaps.to { total -= sums.at(to_wall - gaps.from) }
+  }
+
+  total
+}
