@@ -39,8 +39,8 @@ test "drains that share a floor get the plain version's beds, however the work i
   slope = samples.any_slope()
   funnels = List.filled_by(1 + Sim.below(5), _ => Funnel(samples.any_grate(floor), slope))
   sizes = trial.Sizes {
-    band_bytes: Sim.below(8000),
-    tile_width: 16 * (1 + Sim.below(3)),
+    band: Sim.below(4000),
+    tile_width: 1 + Sim.below(100),
     tile_height: 1 + Sim.below(8),
   }
 

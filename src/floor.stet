@@ -14,14 +14,16 @@ pub data Floor { x: Lines, y: Lines, heights: List<List<Level>> }
 pub fn Floor.width(self) -> Position { @x[@x.size - 1] }
 pub fn Floor.length(self) -> Position { @y[@y.size - 1] }
 
-// The highest measurement. Nothing that's filled in is higher.
-pub fn Floor.highest(self) -> Height {
-  var highest = micrometers(@heights[0][0])
+// The lowest and the highest measurements. All that's filled in is between them.
+pub fn Floor.extremes(self) -> (Height, Height) {
+  var lowest = @heights[0][0], highest = @heights[0][0]
   for row in @heights {
-    for level in row { highest = max(highest, micrometers(level)) }
+    for level in row {
+      (lowest, highest) = (min(lowest, level), max(highest, level))
+    }
   }
 
-  highest
+  (micrometers(lowest), micrometers(highest))
 }
 
 // Interpolates between the four measurements around a grid point.

@@ -2,15 +2,13 @@
 // rows at a time, so that the largest floor needs no more memory than a large bathroom.
 import parallel
 import ./floor { Floor }
+import ./lane { Lane, lanes }
 import ./units { Height, Position }
 
-// How far a point is below the floor's highest measurement, in micrometers.
-pub type Hollow = i32 where 0 <= it <= 2_000_000
-
 // Each row goes this far past both walls, at the wall's height, so that a vector may overhang one.
-pub const margin = 16
+pub const margin = lanes
 
-pub type Grid {
+pub type Grid<T: Lane + Plain> {
   pub readonly width: Position,
   pub readonly length: Position,
   pub readonly top: Height,
@@ -21,16 +19,18 @@ pub type Grid {
 
   // The band's share of the volume between the floor and `top`, in Volume's unit.
   pub readonly volume: Int = 0,
-  hollows: List<Hollow>,
+
+  // How far each point is below `top`.
+  hollows: List<T>,
 }
 
-// Makes room for bands of at most `max_bytes`, or of one row if that's more.
-pub fn Grid.new(floor: Floor, max_bytes: Size) -> Grid {
+// Makes room for bands of at most `max_points`, or of one row if that's more.
+pub fn Grid.new(floor: Floor, max_points: Size) -> Grid<T> {
   stride = floor.width() + 1 + 2 * margin
   rows = floor.length() + 1
-  bands = rows.ceil_div(max(max_bytes / (4 * stride), 1))
-  hollows = List<Hollow>.filled(rows.ceil_div(bands) * stride, 0)
-  Grid { width: floor.width(), length: floor.length(), top: floor.highest(), hollows }
+  bands = rows.ceil_div(max(max_points / stride, 1))
+  hollows = List.filled(rows.ceil_div(bands) * stride, T.of(0))
+  Grid { width: floor.width(), length: floor.length(), top: floor.extremes().1, hollows }
 }
 
 fn Grid.stride(self) -> Size { @width + 1 + 2 * margin }
@@ -38,7 +38,7 @@ fn Grid.stride(self) -> Size { @width + 1 + 2 * margin }
 pub fn Grid.rows_per_band(self) -> Size { @hollows.size / @stride() }
 
 // The point at x is at index `margin + x`.
-pub inline fn Grid.row(self, y: Position) -> [Hollow] { @hollows.chunk(y - @first_row, @stride()) }
+pub inline fn Grid.row(self, y: Position) -> [T] { @hollows.chunk(y - @first_row, @stride()) }
 
 // The rows that a core fills in at once.
 const rows_per_part = 32
@@ -58,12 +58,12 @@ pub fn Grid.fill_band(edit self, floor: Floor, first_row: Position) {
 }
 
 // Returns the rows' share of the volume.
-fn fill_rows(
+fn fill_rows<T: Lane + Plain>(
   floor: Floor,
   top: Height,
   first_row: Position,
   stride: Size,
-  edit out: [Hollow],
+  edit out: [T],
 ) -> Int {
   var heights = List<Height>.filled(floor.width() + 1, 0), volume = 0
   for row in 0..out.size / stride {
@@ -76,18 +76,18 @@ fn fill_rows(
 }
 
 // Returns the sum of the row's hollows, each times its weight.
-simd fn store_row(heights: [Height], top: Height, edit out: [Hollow]) -> Int {
+simd fn store_row<T: Lane + Plain>(heights: [Height], top: Height, edit out: [T]) -> Int {
   require 2 <= heights.size <= units.max_side + 1, out.size == heights.size + 2 * margin
 
   var sum = 0
   for x, height in heights {
-    out[margin + x] = top - height
+    out[margin + x] = T.of(top - height)
     sum += top - height
   }
 
   (at_left_wall, at_right_wall) = (top - heights[0], top - heights[heights.size - 1])
-  out[..margin].fill(at_left_wall)
-  out[margin + heights.size..].fill(at_right_wall)
+  out[..margin].fill(T.of(at_left_wall))
+  out[margin + heights.size..].fill(T.of(at_right_wall))
   2 * sum - at_left_wall - at_right_wall
 }
 

@@ -1,14 +1,16 @@
 import sim
+import ./lane { Wide }
 import ./samples
 
 test "the bands cover the floor, with its heights and its volume" (_seed: u8) {
   floor = samples.any_floor()
-  var grid = Grid(floor, Sim.below(4000)), next_row = 0, volume = 0, plain_volume = 0
+  var grid = Grid<Wide>.new(floor, Sim.below(1000)), next_row = 0, volume = 0, plain_volume = 0
   while next_row <= floor.length() {
     grid.fill_band(floor, next_row)
     for y in grid.first_row..=grid.last_row {
       for index, hollow in grid.row(y) {
-        expect grid.top - hollow == floor.height_at((index - margin).clamp(0, floor.width()), y)
+        expect grid.top - hollow.micrometers()
+          == floor.height_at((index - margin).clamp(0, floor.width()), y)
       }
     }
 

@@ -2,13 +2,11 @@
 // from the grate's rectangle in x and in y. So one table of rises serves every drain of that
 // radius, wherever it is, and on all four sides of it.
 import ./drain { Profile, Rise }
+import ./lane { Lane, lanes }
 import ./units { Position }
 
-// A table's rows hold whole vectors.
-pub const lanes = 16
-
 // The gaps from `from` up to `to`, which is left out.
-pub data Gaps { from: Position, to: Int where it <= units.max_side + lanes } where from < to
+pub data Gaps { from: Position, to: Int where it <= units.max_side + 1 } where from < to
 
 pub fn Gaps.size(self) -> Size { @to - @from }
 
@@ -18,28 +16,35 @@ pub fn Gaps.count_up_to(self, furthest: Int) -> Size { max(min(furthest + 1, @to
 // A piece of the table that's small enough to stay in a core's cache.
 pub data Tile { x: Gaps, y: Gaps }
 
-pub type RiseTable { pub readonly tile: Tile, rises: List<Rise> }
+// A row is filled out to a whole number of vectors, with the rises that come next.
+fn Tile.stride(self) -> Size { @x.size().round_up(lanes) }
 
-pub simd fn RiseTable.new(profile: Profile, tile: Tile) -> RiseTable {
-  require tile.x.size() % lanes == 0
+// The rises are measured from `base`, which is the least of them.
+pub type RiseTable<T: Lane + Plain> {
+  pub readonly tile: Tile,
+  pub readonly base: Rise,
+  rises: List<T>,
+}
 
-  width = tile.x.size()
-  var rises = List<Rise>.filled(width * tile.y.size(), 0)
+pub simd fn RiseTable.new(profile: Profile, tile: Tile) -> RiseTable<T> {
+  width = tile.stride()
+  base = profile.rise(i32(tile.x.from), i32(tile.y.from))
+  var rises = List.filled(width * tile.y.size(), T.of(0))
   for row in 0..tile.y.size() {
     edit out = rises.chunk(row, width)
     gap_y = i32(tile.y.from + row)
     for at in 0..width by lanes {
       var vector: [Rise; lanes] = [0; lanes]
       for k in 0..lanes { vector[k] = profile.rise(i32(tile.x.from + at + k), gap_y) }
-      for k in 0..lanes { out[at + k] = vector[k] }
+      for k in 0..lanes { out[at + k] = T.of(vector[k] - base) }
     }
   }
 
-  RiseTable { tile, rises }
+  RiseTable { tile, base, rises }
 }
 
-pub inline fn RiseTable.row(self, gap_y: Int) -> [Rise] {
-  @rises.chunk(gap_y - @tile.y.from, @tile.x.size())
+pub inline fn RiseTable.row(self, gap_y: Int) -> [T] {
+  @rises.chunk(gap_y - @tile.y.from, @tile.stride())
 }
 
 // The sum of each of a table's columns, over the rows that have been added so far.
@@ -48,14 +53,18 @@ pub type ColumnSums { pub readonly next_gap: Int, columns: List<Column>, running
 type Column = Int where 0 <= it < 1 << 42
 
 pub fn ColumnSums.new(tile: Tile) -> ColumnSums {
-  ColumnSums { next_gap: tile.y.from, columns: List.filled(tile.x.size(), 0), running: [] }
+  ColumnSums { next_gap: tile.y.from, columns: List.filled(tile.stride(), 0), running: [] }
 }
 
-pub simd fn ColumnSums.add_rows_before(edit self, table: RiseTable, gap_y: Int) {
+pub simd fn ColumnSums.add_rows_before<T: Lane + Plain>(
+  edit self,
+  table: RiseTable<T>,
+  gap_y: Int,
+) {
   for gap in @next_gap..gap_y {
     row = table.row(gap)
     edit columns = @columns[..row.size]
-    for i, rise in row { columns[i] += rise }
+    for i, rise in row { columns[i] += table.base + rise.micrometers() }
   }
 
   @next_gap = gap_y

@@ -1,21 +1,46 @@
 // Lays a trial bed for each drain, with the drain at height 0, and works out its depth at every
 // grid point. Those depths may be negative. They're in micrometers.
 import parallel
-import ./drain { Funnel }
+import ./drain { Funnel, Profile }
 import ./floor { Floor }
 import ./grid { Grid }
+import ./lane { Lane, Narrow, Wide, lanes, max_narrow }
 import ./rise_table { Gaps, RiseTable, Tile }
 import ./visit { Visit, reach }
 
 pub data Trial { least: Int, volume: Int }
 
-// How the work is cut up. It changes no answer, so tests pass small sizes to reach the seams.
-pub data Sizes { band_bytes: Size = 16 << 20, tile_width: Size = 768, tile_height: Size = 160 }
+// How the work is cut up, in grid points. It changes no answer, so tests pass small sizes to reach
+// the seams. These are for Narrows, and with Wides a band or a tile has half as many.
+pub data Sizes { band: Size = 8 << 20, tile_width: Size = 1536, tile_height: Size = 160 }
 
 // Returns a trial for each funnel, in order.
 pub fn run(floor: Floor, funnels: [Funnel], sizes: Sizes) -> List<Trial> {
+  (lowest, highest) = floor.extremes()
+  if highest - lowest <= max_narrow {
+    // A narrower tile has less of a rise across it. Past a point, its rows are too short to gain.
+    for parts in 1..=3 {
+      narrower = Sizes { ..sizes, tile_width: sizes.tile_width.ceil_div(parts) }
+      if funnels.all(funnel => fits_narrow(funnel.profile, narrower)) {
+        return run_in<Narrow>(floor, funnels, narrower)
+      }
+    }
+  }
+
+  halved = Sizes { ..sizes, band: sizes.band / 2, tile_width: sizes.tile_width.ceil_div(2) }
+  run_in<Wide>(floor, funnels, halved)
+}
+
+// No two of a tile's rises differ by more than the slope along its diagonal, apart from rounding.
+// That's at most a few micrometers, even at the far corner of the largest floor.
+fn fits_narrow(profile: Profile, sizes: Sizes) -> Bool {
+  diagonal = F32(sizes.tile_width.round_up(lanes)).hypot(F32(sizes.tile_height))
+  (diagonal + 1.0) * profile.micrometers_per_mm + 2.0 <= F32(max_narrow)
+}
+
+fn run_in<T: Lane + Plain>(floor: Floor, funnels: [Funnel], sizes: Sizes) -> List<Trial> {
   families = by_profile(funnels)
-  var grid = Grid(floor, sizes.band_bytes)
+  var grid = Grid<T>.new(floor, sizes.band)
   var trials = List.filled(funnels.size, Trial { least: Int.max_value(), volume: 0 })
   for first_row in 0..=floor.length() by grid.rows_per_band() {
     grid.fill_band(floor, first_row)
@@ -54,9 +79,14 @@ fn by_profile(funnels: [Funnel]) -> List<List<Size>> {
 // One core's work: a tile of a family's table, laid around each of that family's drains.
 data Task { family: [Size], tile: Tile }
 
-data Finding { drain: Size, least: i32, volume: Int }
+data Finding { drain: Size, least: Int, volume: Int }
 
-fn tasks_for(family: [Size], funnels: [Funnel], grid: Grid, sizes: Sizes) -> List<Task> {
+fn tasks_for<T: Lane + Plain>(
+  family: [Size],
+  funnels: [Funnel],
+  grid: Grid<T>,
+  sizes: Sizes,
+) -> List<Task> {
   from family
 
   var furthest_x = 0, furthest_y = 0
@@ -81,7 +111,7 @@ fn tasks_for(family: [Size], funnels: [Funnel], grid: Grid, sizes: Sizes) -> Lis
   tasks
 }
 
-fn Task.run(self, funnels: [Funnel], grid: Grid) -> List<Finding> {
+fn Task.run<T: Lane + Plain>(self, funnels: [Funnel], grid: Grid<T>) -> List<Finding> {
   var visits = List<Visit>()
   for index in @family {
     visit.add_visits(edit visits, grid, @tile, index, funnels[index])
@@ -89,7 +119,7 @@ fn Task.run(self, funnels: [Funnel], grid: Grid) -> List<Finding> {
 
   if visits.is_empty() { return [] }
 
-  table = RiseTable(funnels[@family[0]].profile, visit.part_needed(visits, grid, @tile))
+  table = RiseTable<T>.new(funnels[@family[0]].profile, visit.part_needed(visits, grid, @tile))
   visit.find_least(edit visits, grid, table)
   visit.find_volumes(edit visits, grid, table)
   visits.map(done => Finding { drain: done.drain, least: done.least, volume: done.volume })

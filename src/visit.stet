@@ -1,8 +1,9 @@
 // Lays a tile of the rise table over the grid, for one drain after another, to find each bed's
 // least depth and its volume there.
-import ./drain { Funnel, Rise, gap }
-import ./grid { Grid, Hollow, margin }
-import ./rise_table { ColumnSums, Gaps, RiseTable, Tile, lanes }
+import ./drain { Funnel, gap }
+import ./grid { Grid, margin }
+import ./lane { Lane, lanes }
+import ./rise_table { ColumnSums, Gaps, RiseTable, Tile }
 import ./units { Position }
 
 // Where some rows are from a grate. `step` is how the gap changes from one row to the next.
@@ -23,14 +24,20 @@ pub type Visit {
   right: Position,
 
   // What the visit found, for a bed whose drain is level with the grid's top.
-  pub readonly least: i32 = i32.max_value(),
+  pub readonly least: Int = Int.max_value(),
   pub readonly volume: Int = 0,
 }
 
 inline fn Visit.gap_at(self, y: Int) -> Int { @first_gap + @place.step * (y - @first) }
 
 // Adds one drain's visits to a tile. Over all of the tiles, they cover each point of the band once.
-pub fn add_visits(edit visits: List<Visit>, grid: Grid, tile: Tile, drain: Size, funnel: Funnel) {
+pub fn add_visits<T: Lane + Plain>(
+  edit visits: List<Visit>,
+  grid: Grid<T>,
+  tile: Tile,
+  drain: Size,
+  funnel: Funnel,
+) {
   if reach(funnel.left, funnel.right, grid.width) < tile.x.from { return }
 
   (nearest, furthest) = (max(tile.y.from, 1), tile.y.to - 1)
@@ -60,8 +67,8 @@ pub fn add_visits(edit visits: List<Visit>, grid: Grid, tile: Tile, drain: Size,
 // The greatest gap along a side of the floor, from a grate that goes from `low` to `high`.
 pub fn reach(low: Position, high: Position, side: Position) -> Position { max(low, side - high) }
 
-// Returns the part of a tile that some visits need, in whole vectors.
-pub fn part_needed(visits: [Visit], grid: Grid, tile: Tile) -> Tile {
+// Returns the part of a tile that some visits need.
+pub fn part_needed<T: Lane + Plain>(visits: [Visit], grid: Grid<T>, tile: Tile) -> Tile {
   require not visits.is_empty()
 
   var furthest_x = 0, nearest_y = Int.max_value(), furthest_y = 0
@@ -71,9 +78,8 @@ pub fn part_needed(visits: [Visit], grid: Grid, tile: Tile) -> Tile {
     furthest_y = max(furthest_y, max(visit.first_gap, visit.gap_at(visit.last)))
   }
 
-  width = (min(tile.x.to, furthest_x + 1) - tile.x.from).round_up(lanes)
   Tile {
-    x: Gaps { from: tile.x.from, to: tile.x.from + width },
+    x: Gaps { from: tile.x.from, to: min(tile.x.to, furthest_x + 1) },
     y: Gaps { from: nearest_y, to: furthest_y + 1 },
   }
 }
@@ -82,7 +88,7 @@ pub fn part_needed(visits: [Visit], grid: Grid, tile: Tile) -> Tile {
 const block_rows = 4
 
 // Works out the depth at every point of every visit, and keeps each one's least.
-pub simd fn find_least(edit visits: [Visit], grid: Grid, table: RiseTable) {
+pub simd fn find_least<T: Lane + Plain>(edit visits: [Visit], grid: Grid<T>, table: RiseTable<T>) {
   // In this order, a visit needs nearly the same rows of the table as the one before it.
   visits.sort_by_int(visit => (visit.first << 16) - visit.first_gap * visit.place.step)
   var under_way = [List<Size>(), List<Size>(), List<Size>()], next: Size = 0
@@ -107,14 +113,20 @@ pub simd fn find_least(edit visits: [Visit], grid: Grid, table: RiseTable) {
 
 // The last vector on each side may go past the wall, into the grid's margin. That has the wall's
 // height, and the bed only rises from there, so no depth in it is less than the one at the wall.
-inline fn Visit.scan(edit self, grid: Grid, table: RiseTable, from: Int, to: Int) {
+inline fn Visit.scan<T: Lane + Plain>(
+  edit self,
+  grid: Grid<T>,
+  table: RiseTable<T>,
+  from: Int,
+  to: Int,
+) {
   gaps = table.tile.x
   to_right = gaps.count_up_to(grid.width - @right).round_up(lanes)
   to_left = gaps.count_up_to(@left).round_up(lanes)
   right_start = margin + @right + gaps.from
   left_end = margin + @left - gaps.from + 1
 
-  var least = [i32.max_value(); lanes]
+  var least = [T.greatest_depth(); lanes]
   for y in from..to {
     (rises, hollows) = (table.row(@gap_at(y)), grid.row(y))
     if to_right > 0 {
@@ -130,30 +142,33 @@ inline fn Visit.scan(edit self, grid: Grid, table: RiseTable, from: Int, to: Int
     }
   }
 
-  var lowest = @least
+  var lowest = T.greatest_depth()
   for k in 0..lanes { lowest = min(lowest, least[k]) }
-  @least = lowest
+  @least = min(@least, table.base + T.depth_micrometers(lowest))
 }
 
-inline fn lower(edit least: [i32; lanes], rises: [Rise], hollows: [Hollow]) {
+inline fn lower<T: Lane + Plain>(edit least: [T.Depth; lanes], rises: [T], hollows: [T]) {
   require rises.size == hollows.size
 
   var at: Size = 0
   while at + lanes <= rises.size {
-    for k in 0..lanes { least[k] = min(least[k], rises[at + k] + hollows[at + k]) }
+    for k in 0..lanes {
+      least[k] = min(least[k], rises[at + k].plus(hollows[at + k]))
+    }
+
     at += lanes
   }
 }
 
 // To the left of a grate, the first rise is over the last hollow.
-inline fn lower_mirrored(edit least: [i32; lanes], rises: [Rise], hollows: [Hollow]) {
+inline fn lower_mirrored<T: Lane + Plain>(edit least: [T.Depth; lanes], rises: [T], hollows: [T]) {
   require rises.size == hollows.size
 
   var at: Size = 0
   while at + lanes <= rises.size {
     start = hollows.size - lanes - at
     for k in 0..lanes {
-      least[k] = min(least[k], rises[at + lanes - 1 - k] + hollows[start + k])
+      least[k] = min(least[k], rises[at + lanes - 1 - k].plus(hollows[start + k]))
     }
 
     at += lanes
@@ -161,10 +176,10 @@ inline fn lower_mirrored(edit least: [i32; lanes], rises: [Rise], hollows: [Holl
 }
 
 // Between a channel's ends, a whole row has the same rise.
-inline fn lower_level(edit least: [i32; lanes], rise: Rise, hollows: [Hollow]) {
+inline fn lower_level<T: Lane + Plain>(edit least: [T.Depth; lanes], rise: T, hollows: [T]) {
   if hollows.size < lanes {
     for hollow in hollows {
-      for k in 0..lanes { least[k] = min(least[k], rise + hollow) }
+      for k in 0..lanes { least[k] = min(least[k], rise.plus(hollow)) }
     }
 
     return
@@ -172,20 +187,20 @@ inline fn lower_level(edit least: [i32; lanes], rise: Rise, hollows: [Hollow]) {
 
   var at: Size = 0
   while at + lanes < hollows.size {
-    for k in 0..lanes { least[k] = min(least[k], rise + hollows[at + k]) }
+    for k in 0..lanes { least[k] = min(least[k], rise.plus(hollows[at + k])) }
     at += lanes
   }
 
   // The last vector overlaps the one before it.
   last = hollows.size - lanes
-  for k in 0..lanes { least[k] = min(least[k], rise + hollows[last + k]) }
+  for k in 0..lanes { least[k] = min(least[k], rise.plus(hollows[last + k])) }
 }
 
 // A visit's volume has `weight` times the sum of the table's rows that come before a gap.
 data Term { before: Int, weight: Int, visit: Size }
 
 // Adds up each visit's rises by the trapezoid rule. The hollows' part of the volume is the grid's.
-pub fn find_volumes(edit visits: [Visit], grid: Grid, table: RiseTable) {
+pub fn find_volumes<T: Lane + Plain>(edit visits: [Visit], grid: Grid<T>, table: RiseTable<T>) {
   var terms = List<Term>()
   for index, visit in visits { visit.add_terms(edit terms, index, grid.length) }
   terms.retain(term => term.before > table.tile.y.from)

@@ -1,0 +1,43 @@
+// The two widths of number that rises and hollows are kept in. Both hold exact micrometers,
+// measured from some base, but a vector has room for twice as many Narrows as Wides.
+import ./drain { Rise }
+
+// The grid and the table of rises are read this many points at a time.
+pub const lanes = 32
+
+pub trait Lane {
+  // Holds the sum of any two.
+  type Depth: Number + Plain
+
+  of(micrometers: i32) -> Self
+  micrometers(self) -> Rise
+  plus(self, other: Self) -> Self.Depth
+  greatest_depth() -> Self.Depth
+  depth_micrometers(depth: Self.Depth) -> Int
+}
+
+pub const max_narrow = 32_767
+
+pub type Narrow { value: u16 where it <= max_narrow }
+
+pub Narrow is Lane {
+  Depth = u16
+
+  inline fn of(micrometers: i32) -> Narrow { Narrow { value: u16(micrometers) } }
+  inline fn micrometers(self) -> Rise { i32(@value) }
+  inline fn plus(self, other: Narrow) -> u16 { @value + other.value }
+  inline fn greatest_depth() -> u16 { u16.max_value() }
+  inline fn depth_micrometers(depth: u16) -> Int { depth }
+}
+
+pub type Wide { value: Rise }
+
+pub Wide is Lane {
+  Depth = i32
+
+  inline fn of(micrometers: i32) -> Wide { Wide { value: micrometers } }
+  inline fn micrometers(self) -> Rise { @value }
+  inline fn plus(self, other: Wide) -> i32 { @value + other.value }
+  inline fn greatest_depth() -> i32 { i32.max_value() }
+  inline fn depth_micrometers(depth: i32) -> Int { depth }
+}
