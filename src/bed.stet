@@ -64,6 +64,7 @@ pub fn design_all(
   minimum: Thickness,
   sizes: trial.Sizes = trial.Sizes {},
 ) -> List<Bed> {
+  require funnels.all(funnel => funnel.right <= floor.width() and funnel.front <= floor.length())
   claim result.size == funnels.size
   tested claim every bed in result { bed.is_at_least(floor, minimum) }
 

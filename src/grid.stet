@@ -21,7 +21,7 @@ pub type Grid<T: Lane + Plain> {
   pub readonly volume: Int = 0,
 
   // How far each point is below `top`.
-  hollows: List<T>,
+  pub readonly hollows: List<T>,
 }
 
 // Makes room for bands of at most `max_points`, or of one row if that's more.
@@ -33,12 +33,12 @@ pub fn Grid.new(floor: Floor, max_points: Size) -> Grid<T> {
   Grid { width: floor.width(), length: floor.length(), top: floor.extremes().1, hollows }
 }
 
-fn Grid.stride(self) -> Size { @width + 1 + 2 * margin }
+pub fn Grid.stride(self) -> Size { @width + 1 + 2 * margin }
 
 pub fn Grid.rows_per_band(self) -> Size { @hollows.size / @stride() }
 
-// The point at x is at index `margin + x`.
-pub inline fn Grid.row(self, y: Position) -> [T] { @hollows.chunk(y - @first_row, @stride()) }
+// Where a row starts in `hollows`. The point at x is `margin + x` further on.
+pub fn Grid.start_of(self, y: Int) -> Int { (y - @first_row) * @stride() }
 
 // The rows that a core fills in at once.
 const rows_per_part = 32

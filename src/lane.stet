@@ -13,7 +13,7 @@ pub trait Lane {
   micrometers(self) -> Rise
   plus(self, other: Self) -> Self.Depth
   greatest_depth() -> Self.Depth
-  depth_micrometers(depth: Self.Depth) -> Int
+  depth_micrometers(depth: Self.Depth) -> i32
 }
 
 pub const max_narrow = 32_767
@@ -27,7 +27,7 @@ pub Narrow is Lane {
   inline fn micrometers(self) -> Rise { i32(@value) }
   inline fn plus(self, other: Narrow) -> u16 { @value + other.value }
   inline fn greatest_depth() -> u16 { u16.max_value() }
-  inline fn depth_micrometers(depth: u16) -> Int { depth }
+  inline fn depth_micrometers(depth: u16) -> i32 { depth }
 }
 
 pub type Wide { value: Rise }
@@ -39,5 +39,5 @@ pub Wide is Lane {
   inline fn micrometers(self) -> Rise { @value }
   inline fn plus(self, other: Wide) -> i32 { @value + other.value }
   inline fn greatest_depth() -> i32 { i32.max_value() }
-  inline fn depth_micrometers(depth: i32) -> Int { depth }
+  inline fn depth_micrometers(depth: i32) -> i32 { depth }
 }

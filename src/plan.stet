@@ -22,6 +22,7 @@ spec fn Candidate.follows_rules(self, job: Job) -> Bool {
 
 // Returns a candidate for each drain, in the job's order.
 pub fn compare(job: Job) -> List<Candidate> {
+  require job.drains.all(drain => drain.grate.value.fits(job.floor.width(), job.floor.length()))
   claim result.size == job.drains.size
   claim every i, candidate in result {
     candidate.name == job.drains[i].name and candidate.follows_rules(job)

@@ -17,13 +17,13 @@ pub fn Gaps.count_up_to(self, furthest: Int) -> Size { max(min(furthest + 1, @to
 pub data Tile { x: Gaps, y: Gaps }
 
 // A row is filled out to a whole number of vectors, with the rises that come next.
-fn Tile.stride(self) -> Size { @x.size().round_up(lanes) }
+pub fn Tile.stride(self) -> Size { @x.size().round_up(lanes) }
 
 // The rises are measured from `base`, which is the least of them.
 pub type RiseTable<T: Lane + Plain> {
   pub readonly tile: Tile,
   pub readonly base: Rise,
-  rises: List<T>,
+  pub readonly rises: List<T>,
 }
 
 pub simd fn RiseTable.new(profile: Profile, tile: Tile) -> RiseTable<T> {
@@ -43,7 +43,7 @@ pub simd fn RiseTable.new(profile: Profile, tile: Tile) -> RiseTable<T> {
   RiseTable { tile, base, rises }
 }
 
-pub inline fn RiseTable.row(self, gap_y: Int) -> [T] {
+inline fn RiseTable.row(self, gap_y: Int) -> [T] {
   @rises.chunk(gap_y - @tile.y.from, @tile.stride())
 }
 

@@ -12,7 +12,9 @@ pub data Trial { least: Int, volume: Int }
 
 // How the work is cut up, in grid points. It changes no answer, so tests pass small sizes to reach
 // the seams. These are for Narrows, and with Wides a band or a tile has half as many.
-pub data Sizes { band: Size = 8 << 20, tile_width: Size = 1536, tile_height: Size = 160 }
+pub data Sizes { band: Size = 8 << 20, tile_width: TileSide = 1536, tile_height: TileSide = 160 }
+
+type TileSide = Int where 1 <= it <= 4096
 
 // Returns a trial for each funnel, in order.
 pub fn run(floor: Floor, funnels: [Funnel], sizes: Sizes) -> List<Trial> {

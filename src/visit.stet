@@ -4,6 +4,7 @@ import ./drain { Funnel, gap }
 import ./grid { Grid, margin }
 import ./lane { Lane, lanes }
 import ./rise_table { ColumnSums, Gaps, RiseTable, Tile }
+import ./scan { Scan }
 import ./units { Position }
 
 // Where some rows are from a grate. `step` is how the gap changes from one row to the next.
@@ -84,116 +85,29 @@ pub fn part_needed<T: Lane + Plain>(visits: [Visit], grid: Grid<T>, tile: Tile) 
   }
 }
 
-// These rows of the grid stay in a core's nearest cache while every visit takes its turn on them.
-const block_rows = 4
-
 // Works out the depth at every point of every visit, and keeps each one's least.
-pub simd fn find_least<T: Lane + Plain>(edit visits: [Visit], grid: Grid<T>, table: RiseTable<T>) {
-  // In this order, a visit needs nearly the same rows of the table as the one before it.
+pub fn find_least<T: Lane + Plain>(edit visits: [Visit], grid: Grid<T>, table: RiseTable<T>) {
+  // In this order, a visit needs nearly the same rows of the table as the last one in its place.
   visits.sort_by_int(visit => (visit.first << 16) - visit.first_gap * visit.place.step)
-  var under_way = [List<Size>(), List<Size>(), List<Size>()], next: Size = 0
 
-  for block in grid.first_row..=grid.last_row by block_rows {
-    end = block + block_rows
-    while next < visits.size and visits[next].first < end {
-      under_way[Int(visits[next].place)].push(next)
-      next += 1
-    }
-
-    for edit in_one_place in under_way {
-      for index in in_one_place {
-        edit visit = visits[index]
-        visit.scan(grid, table, max(visit.first, block), min(visit.last + 1, end))
-      }
-
-      in_one_place.retain(index => visits[index].last >= end)
-    }
-  }
+  var scans = visits.map(visit => visit.scan(table.tile, grid.width))
+  scan.run_all(edit scans, grid, table)
+  for index, done in scans { visits[index].least = table.base + done.least }
 }
 
-// The last vector on each side may go past the wall, into the grid's margin. That has the wall's
-// height, and the bed only rises from there, so no depth in it is less than the one at the wall.
-inline fn Visit.scan<T: Lane + Plain>(
-  edit self,
-  grid: Grid<T>,
-  table: RiseTable<T>,
-  from: Int,
-  to: Int,
-) {
-  gaps = table.tile.x
-  to_right = gaps.count_up_to(grid.width - @right).round_up(lanes)
-  to_left = gaps.count_up_to(@left).round_up(lanes)
-  right_start = margin + @right + gaps.from
-  left_end = margin + @left - gaps.from + 1
-
-  var least = [T.greatest_depth(); lanes]
-  for y in from..to {
-    (rises, hollows) = (table.row(@gap_at(y)), grid.row(y))
-    if to_right > 0 {
-      lower(edit least, rises[..to_right], hollows[right_start..right_start + to_right])
-    }
-
-    if to_left > 0 {
-      lower_mirrored(edit least, rises[..to_left], hollows[left_end - to_left..left_end])
-    }
-
-    if gaps.from == 0 {
-      lower_level(edit least, rises[0], hollows[margin + @left..margin + @right])
-    }
+fn Visit.scan(self, tile: Tile, width: Position) -> Scan {
+  Scan {
+    first: @first,
+    last: @last,
+    queue: Int(@place),
+    table_origin: i32((@gap_at(0) - tile.y.from) * tile.stride()),
+    table_stride: i32(@place.step * tile.stride()),
+    left_end: i32(margin + @left - tile.x.from + 1),
+    left_count: u16(tile.x.count_up_to(@left).round_up(lanes)),
+    level_count: u16(if tile.x.from == 0 { @right - @left } else { 0 }),
+    right_start: i32(margin + @right + tile.x.from),
+    right_count: u16(tile.x.count_up_to(width - @right).round_up(lanes)),
   }
-
-  var lowest = T.greatest_depth()
-  for k in 0..lanes { lowest = min(lowest, least[k]) }
-  @least = min(@least, table.base + T.depth_micrometers(lowest))
-}
-
-inline fn lower<T: Lane + Plain>(edit least: [T.Depth; lanes], rises: [T], hollows: [T]) {
-  require rises.size == hollows.size
-
-  var at: Size = 0
-  while at + lanes <= rises.size {
-    for k in 0..lanes {
-      least[k] = min(least[k], rises[at + k].plus(hollows[at + k]))
-    }
-
-    at += lanes
-  }
-}
-
-// To the left of a grate, the first rise is over the last hollow.
-inline fn lower_mirrored<T: Lane + Plain>(edit least: [T.Depth; lanes], rises: [T], hollows: [T]) {
-  require rises.size == hollows.size
-
-  var at: Size = 0
-  while at + lanes <= rises.size {
-    start = hollows.size - lanes - at
-    for k in 0..lanes {
-      least[k] = min(least[k], rises[at + lanes - 1 - k].plus(hollows[start + k]))
-    }
-
-    at += lanes
-  }
-}
-
-// Between a channel's ends, a whole row has the same rise.
-inline fn lower_level<T: Lane + Plain>(edit least: [T.Depth; lanes], rise: T, hollows: [T]) {
-  if hollows.size < lanes {
-    for hollow in hollows {
-      for k in 0..lanes { least[k] = min(least[k], rise.plus(hollow)) }
-    }
-
-    return
-  }
-
-  var at: Size = 0
-  while at + lanes < hollows.size {
-    for k in 0..lanes { least[k] = min(least[k], rise.plus(hollows[at + k])) }
-    at += lanes
-  }
-
-  // The last vector overlaps the one before it.
-  last = hollows.size - lanes
-  for k in 0..lanes { least[k] = min(least[k], rise.plus(hollows[last + k])) }
 }
 
 // A visit's volume has `weight` times the sum of the table's rows that come before a gap.
