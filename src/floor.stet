@@ -43,15 +43,17 @@ pub simd fn Floor.fill_row(self, y: Position, edit out: [Height]) {
   claim every x in 0..out.size { out[x] == @height_at(x, y) }
 
   row = span_of(@y, y)
+  var left = @height_on_line(0, row, y)
   for column in 0..@x.size - 1 {
+    invariant left == @height_on_line(column, row, y)
     invariant every x in 0..@x[column] { out[x] == @height_at(x, y) }
     invariant if column == @x.size - 1 { out[@width()] == @height_at(@width(), y) }
 
-    left = @height_on_line(column, row, y)
     right = @height_on_line(column + 1, row, y)
 
     // A span's last point is also the next one's first, which overwrites it.
     fill_ramp(left, right, edit out[@x[column]..@x[column + 1] + 1])
+    left = right
   }
 }
 
@@ -60,7 +62,21 @@ inline fn fill_ramp(from: Height, to: Height, edit out: [Height]) {
   claim every step in 0..out.size { out[step] == blend(from, to, step, out.size - 1) }
 
   steps = out.size - 1
-  for step in 0..out.size { out[step] = blend(from, to, step, steps) }
+  if out.size < 16 {
+    for step in 0..out.size { out[step] = blend(from, to, step, steps) }
+    return
+  }
+
+  var done: Size = 0
+  while done < out.size {
+    invariant every step in 0..min(done, out.size) { out[step] == blend(from, to, step, steps) }
+
+    start = min(done, out.size - 16)  // The last vector overlaps the one before it.
+    var vector: [Height; 16] = [0; 16]
+    for k in 0..16 { vector[k] = blend(from, to, start + k, steps) }
+    for k in 0..16 { out[start + k] = vector[k] }
+    done += 16
+  }
 }
 
 // The height at `y` on a measured column, where `y` is between measured rows `row` and `row + 1`.
@@ -81,6 +97,6 @@ fn span_of(lines: Lines, position: Position) -> Size {
 // The float's error is under half a micrometer, so both ends come out exactly. The result is
 // always between them, and the conversion only clamps because that's the form that vectorizes.
 inline fn blend(from: Height, to: Height, step: Position, steps: Position) -> Height {
-  height = F32(from) + F32(to - from) / F32(steps) * F32(step)
+  height = F32(from) + F32(to - from) / F32(steps) * F32(i32(step))
   i32(height.round_half_even().to_int_clamped(-1_000_000, 1_000_000))
 }

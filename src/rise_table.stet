@@ -43,17 +43,18 @@ pub simd fn RiseTable.new(profile: Profile, tile: Tile) -> RiseTable<T> {
   RiseTable { tile, base, rises }
 }
 
-inline fn RiseTable.row(self, gap_y: Int) -> [T] {
-  @rises.chunk(gap_y - @tile.y.from, @tile.stride())
+// The sum of each of a table's columns, over the rows that have been added so far.
+pub type ColumnSums {
+  rows: Size = 0,
+  base: Rise,
+
+  // These two leave out the base. `running` is empty until it's asked for.
+  columns: List<u32>,
+  running: List<Int> = [],
 }
 
-// The sum of each of a table's columns, over the rows that have been added so far.
-pub type ColumnSums { pub readonly next_gap: Int, columns: List<Column>, running: List<Int> }
-
-type Column = Int where 0 <= it < 1 << 42
-
-pub fn ColumnSums.new(tile: Tile) -> ColumnSums {
-  ColumnSums { next_gap: tile.y.from, columns: List.filled(tile.stride(), 0), running: [] }
+pub fn ColumnSums.new<T: Lane + Plain>(table: RiseTable<T>) -> ColumnSums {
+  ColumnSums { base: table.base, columns: List.filled(table.tile.stride(), 0) }
 }
 
 pub simd fn ColumnSums.add_rows_before<T: Lane + Plain>(
@@ -61,17 +62,28 @@ pub simd fn ColumnSums.add_rows_before<T: Lane + Plain>(
   table: RiseTable<T>,
   gap_y: Int,
 ) {
-  for gap in @next_gap..gap_y {
-    row = table.row(gap)
-    edit columns = @columns[..row.size]
-    for i, rise in row { columns[i] += table.base + rise.micrometers() }
+  rows = gap_y - table.tile.y.from
+  for row in @rows..rows {
+    add_row(edit @columns, table.rises.chunk(row, @columns.size))
   }
 
-  @next_gap = gap_y
+  @rows = rows
   @running.clear()
 }
 
-// Speeds up `before` until more rows are added. It costs as much as about 16 calls do without it.
+inline fn add_row<T: Lane + Plain>(edit columns: [u32], rises: [T]) {
+  require rises.size == columns.size
+
+  var at: Size = 0
+  while at + lanes <= rises.size {
+    var sums = [u32(0); lanes]
+    for k in 0..lanes { sums[k] = columns[at + k] + u32(rises[at + k].micrometers()) }
+    for k in 0..lanes { columns[at + k] = sums[k] }
+    at += lanes
+  }
+}
+
+// Speeds up `before` until more rows are added. It's only worth it for more than a few calls.
 pub fn ColumnSums.prepare_for_many(edit self) {
   @running.grow_to(@columns.size + 1, 0)
   var sum = 0
@@ -83,13 +95,14 @@ pub fn ColumnSums.prepare_for_many(edit self) {
 
 // The sum of the first `count` columns.
 pub fn ColumnSums.before(self, count: Size) -> Int {
-  if @running.is_empty() { add_up(@columns[..count]) } else { @running[count] }
+  above_base = if @running.is_empty() { add_up(@columns[..count]) } else { @running[count] }
+  above_base + count * @rows * @base
 }
 
-pub fn ColumnSums.at(self, index: Size) -> Int { @columns[index] }
+pub fn ColumnSums.at(self, index: Size) -> Int { @columns[index] + @rows * @base }
 
-simd fn add_up(columns: [Column]) -> Int {
-  require columns.size <= 1 << 16
+simd fn add_up(columns: [u32]) -> Int {
+  require columns.size <= units.max_side + lanes
 
   var sum = 0
   for column in columns { sum += column }

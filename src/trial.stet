@@ -12,9 +12,11 @@ pub data Trial { least: Int, volume: Int }
 
 // How the work is cut up, in grid points. It changes no answer, so tests pass small sizes to reach
 // the seams. These are for Narrows, and with Wides a band or a tile has half as many.
-pub data Sizes { band: Size = 8 << 20, tile_width: TileSide = 1536, tile_height: TileSide = 160 }
+pub data Sizes { band: Size = 8 << 20, tile_width: TileWidth = 1536, tile_height: TileHeight = 160 }
 
-type TileSide = Int where 1 <= it <= 4096
+// At these sizes and the steepest slope, a column of a tile still adds up to a u32.
+type TileWidth = Int where 1 <= it <= 2048
+type TileHeight = Int where 1 <= it <= 512
 
 // Returns a trial for each funnel, in order.
 pub fn run(floor: Floor, funnels: [Funnel], sizes: Sizes) -> List<Trial> {
@@ -48,7 +50,9 @@ fn run_in<T: Lane + Plain>(floor: Floor, funnels: [Funnel], sizes: Sizes) -> Lis
     grid.fill_band(floor, first_row)
     for edit trial in trials { trial.volume += grid.volume }
 
-    tasks = families.flat_map(family => tasks_for(family, funnels, grid, sizes))
+    // Tiles near the grate have the most visits. Starting with them lets the cores finish together.
+    var tasks = families.flat_map(family => tasks_for(family, funnels, grid, sizes))
+    tasks.sort_by_int(task => task.tile.x.from + task.tile.y.from)
     for findings in parallel.map(tasks, task => task.run(funnels, grid)) {
       for finding in findings {
         edit trial = trials[finding.drain]

@@ -120,7 +120,7 @@ pub fn find_volumes<T: Lane + Plain>(edit visits: [Visit], grid: Grid<T>, table:
   terms.retain(term => term.before > table.tile.y.from)
   terms.sort_by_int(term => term.before)
 
-  var sums = ColumnSums(table.tile)
+  var sums = ColumnSums(table)
   for same_gap in terms.chunks_by(term => term.before) {
     sums.add_rows_before(table, same_gap[0].before)
     if same_gap.size > 8 { sums.prepare_for_many() }
