@@ -32,11 +32,60 @@ pub fn Doorway.height_at(self, floor: Floor, bed: Bed, along: Position) -> Int {
 }
 
 // Returns the bed's greatest height in the opening, in micrometers.
-pub fn Doorway.highest(self, floor: Floor, bed: Bed) -> Int {
+pub simd fn Doorway.highest(self, floor: Floor, bed: Bed) -> Int {
   claim every along in @opening.0..@opening.1 + 1 { @height_at(floor, bed, along) <= result }
   claim any along in @opening.0..@opening.1 + 1 { @height_at(floor, bed, along) == result }
 
-  var highest = @height_at(floor, bed, @opening.0)
-  for along in @opening.0..@opening.1 + 1 { highest = max(highest, @height_at(floor, bed, along)) }
-  highest
+  (from, to) = @opening
+  (x, y) = @point(floor, from)
+  rise = if @wall is :back | :front {
+    greatest(from, to, along => bed.funnel.rise_at(along, y))
+  } else {
+    greatest(from, to, along => bed.funnel.rise_at(x, along))
+  }
+
+  bed.drain_height + rise
+}
+
+// Takes the points 16 at a time, which makes the compiler use vectors.
+inline fn greatest(from: Position, to: Position, rise_at: pure fn(Position) -> i32) -> i32 {
+  require from <= to
+  claim every along in from..to + 1 { rise_at(along) <= result }
+  claim any along in from..to + 1 { rise_at(along) == result }
+
+  var best = rise_at(from), at: Size = from
+  spec var best_at: Int = from
+  while at + 16 <= to {
+    invariant from <= at <= to
+    invariant every done in from..at { rise_at(done) <= best }
+    invariant from <= best_at <= to and rise_at(best_at) == best
+
+    var rises = [i32(0); 16]
+    for k in 0..16 {
+      invariant every done in 0..k { rises[done] == rise_at(at + done) }
+
+      rises[k] = rise_at(at + k)
+    }
+
+    for k in 0..16 {
+      invariant every done in from..at + k { rise_at(done) <= best }
+      invariant from <= best_at <= to and rise_at(best_at) == best
+
+      spec best_at = if rises[k] > best { at + k } else { best_at }
+      best = max(best, rises[k])
+    }
+
+    at += 16
+  }
+
+  for next in at..to + 1 {
+    invariant every done in from..next { rise_at(done) <= best }
+    invariant from <= best_at <= to and rise_at(best_at) == best
+
+    rise = rise_at(next)
+    spec best_at = if rise > best { next } else { best_at }
+    best = max(best, rise)
+  }
+
+  best
 }

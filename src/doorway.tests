@@ -1,3 +1,4 @@
+import sim
 import ./drain { Circle, Funnel }
 import ./samples
 
@@ -13,6 +14,15 @@ test "a doorway is highest at the end that's further from the drain" {
   expect highest_in(:front, (0, 60)) == 49_000
   expect highest_in(:left, (0, 20)) == 24_000
   expect highest_in(:right, (10, 40)) == 64_000
+}
+
+test "any doorway's highest point is at one of its ends" (wall: Wall) {
+  floor = samples.any_floor()
+  designed = samples.design(floor, Funnel(samples.any_grate(floor), samples.any_slope()), 0)
+  opening = samples.any_span(if wall is :back | :front { floor.width() } else { floor.length() })
+  doorway = Doorway { wall, opening, max_height: 0 }
+  at_ends = [opening.0, opening.1].map(along => doorway.height_at(floor, designed, along))
+  expect doorway.highest(floor, designed) == at_ends.max()
 }
 
 test "a doorway has to fit its own wall" {
