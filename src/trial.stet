@@ -85,7 +85,8 @@ fn by_profile(funnels: [Funnel]) -> List<List<Size>> {
 // One core's work: a tile of a family's table, laid around each of that family's drains.
 data Task { family: [Size], tile: Tile }
 
-data Finding { drain: Size, least: Int, volume: Int }
+// A band's findings are all held at once, so they're kept small.
+data Finding { drain: u32, least: i32, volume: Int }
 
 fn tasks_for<T: Lane + Plain>(
   family: [Size],
@@ -128,5 +129,5 @@ fn Task.run<T: Lane + Plain>(self, funnels: [Funnel], grid: Grid<T>) -> List<Fin
   table = RiseTable<T>.new(funnels[@family[0]].profile, visit.part_needed(visits, grid, @tile))
   visit.find_least(edit visits, grid, table)
   visit.find_volumes(edit visits, grid, table)
-  visits.map(done => Finding { drain: done.drain, least: done.least, volume: done.volume })
+  visits.map(done => Finding { drain: u32(done.drain), least: done.least, volume: done.volume })
 }

@@ -25,7 +25,7 @@ pub type Visit {
   right: Position,
 
   // What the visit found, for a bed whose drain is level with the grid's top.
-  pub readonly least: Int = Int.max_value(),
+  pub readonly least: i32 = i32.max_value(),
   pub readonly volume: Int = 0,
 }
 
@@ -111,7 +111,7 @@ fn Visit.scan(self, tile: Tile, width: Position) -> Scan {
 }
 
 // A visit's volume has `weight` times the sum of the table's rows that come before a gap.
-data Term { before: Int, weight: Int, visit: Size }
+data Term { before: i32, weight: i32, visit: u32 }
 
 // Adds up each visit's rises by the trapezoid rule. The hollows' part of the volume is the grid's.
 pub fn find_volumes<T: Lane + Plain>(edit visits: [Visit], grid: Grid<T>, table: RiseTable<T>) {
@@ -142,8 +142,8 @@ fn Visit.add_terms(self, edit terms: List<Term>, visit: Size, length: Position) 
 }
 
 fn add_rows(edit terms: List<Term>, visit: Size, nearest: Int, furthest: Int, weight: Int) {
-  terms.push(Term { before: furthest + 1, weight, visit })
-  terms.push(Term { before: nearest, weight: -weight, visit })
+  terms.push(Term { before: i32(furthest + 1), weight: i32(weight), visit: u32(visit) })
+  terms.push(Term { before: i32(nearest), weight: i32(-weight), visit: u32(visit) })
 }
 
 // Adds up the columns that the visit covers. A column counts twice each time that it's laid, or
