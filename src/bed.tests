@@ -35,7 +35,7 @@ test "the vector code gives the plain version's bed" (minimum: Thickness) {
 test "drains that share a floor get the plain version's beds, however the work is cut up" (
   minimum: Thickness,
 ) {
-  floor = samples.any_floor()
+  floor = if Sim.below(2) == 0 { samples.any_even_floor() } else { samples.any_floor() }
   slope = samples.any_slope()
   funnels = List.filled_by(1 + Sim.below(5), _ => Funnel(samples.any_grate(floor), slope))
   sizes = trial.Sizes {

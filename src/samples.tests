@@ -21,6 +21,21 @@ pub fn any_floor() -> Floor {
   Floor { x, y, heights }
 }
 
+// A wider floor at any level, whose heights are close enough together for Narrows, or just too far.
+pub fn any_even_floor() -> Floor {
+  x = any_lines(50)
+  y = any_lines(6)
+  lowest = Sim.below(19_600) - 10_000
+  heights = y.map(_ => x.map(_ => {
+    above = sim.one_of([Sim.below(328), 0, 327, Sim.below(329)])
+    level(lowest + above)
+  }))
+
+  Floor { x, y, heights }
+}
+
+fn level(tenths: Int) -> Level { Millimeters.units(tenths) }
+
 fn any_lines(longest_span: Int) -> List<Position> {
   var lines: List<Position> = [0]
   for span in 0..1 + Sim.below(3) { lines.push(lines[span] + 1 + Sim.below(longest_span)) }
