@@ -88,6 +88,7 @@ data Task { family: [Size], tile: Tile }
 // A band's findings are all held at once, so they're kept small.
 data Finding { drain: u32, least: i32, volume: Int }
 
+// Cuts up the part of a family's table that the grid's band needs.
 fn tasks_for<T: Lane + Plain>(
   family: [Size],
   funnels: [Funnel],
@@ -96,16 +97,17 @@ fn tasks_for<T: Lane + Plain>(
 ) -> List<Task> {
   from family
 
-  var furthest_x = 0, furthest_y = 0
+  var furthest_x = 0, nearest_y = Int.max_value(), furthest_y = 0
   for index in family {
     funnel = funnels[index]
     furthest_x = max(furthest_x, reach(funnel.left, funnel.right, grid.width))
-    furthest_y = max(furthest_y, reach(funnel.back, funnel.front, grid.length))
+    nearest_y = min(nearest_y, max(funnel.back - grid.last_row, grid.first_row - funnel.front))
+    furthest_y = max(furthest_y, max(funnel.back - grid.first_row, grid.last_row - funnel.front))
   }
 
   var tasks = List<Task>()
   for x in 0..=furthest_x by sizes.tile_width {
-    for y in 0..=furthest_y by sizes.tile_height {
+    for y in max(nearest_y, 0)..=furthest_y by sizes.tile_height {
       tile = Tile {
         x: Gaps { from: x, to: min(x + sizes.tile_width, furthest_x + 1) },
         y: Gaps { from: y, to: min(y + sizes.tile_height, furthest_y + 1) },
