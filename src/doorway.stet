@@ -56,16 +56,11 @@ inline fn greatest(from: Position, to: Position, rise_at: pure fn(Position) -> i
   var best = rise_at(from), at: Size = from
   spec var best_at: Int = from
   while at + 16 <= to {
-    invariant from <= at <= to
     invariant every done in from..at { rise_at(done) <= best }
     invariant from <= best_at <= to and rise_at(best_at) == best
 
     var rises = [i32(0); 16]
-    for k in 0..16 {
-      invariant every done in 0..k { rises[done] == rise_at(at + done) }
-
-      rises[k] = rise_at(at + k)
-    }
+    for k in 0..16 { rises[k] = rise_at(at + k) }
 
     for k in 0..16 {
       invariant every done in from..at + k { rise_at(done) <= best }

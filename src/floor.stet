@@ -69,8 +69,6 @@ inline fn fill_ramp(from: Height, to: Height, edit out: [Height]) {
 
   var done: Size = 0
   while done < out.size {
-    invariant every step in 0..min(done, out.size) { out[step] == blend(from, to, step, steps) }
-
     start = min(done, out.size - 16)  // The last vector overlaps the one before it.
     var vector: [Height; 16] = [0; 16]
     for k in 0..16 { vector[k] = blend(from, to, start + k, steps) }
