@@ -54,14 +54,24 @@ from the line.
 
 ## Speed
 
-The grid is filled in and scanned a row at a time with SIMD (src/floor.stet and src/bed.stet), and
-the drains share the cores. The example has 1.35 million points and takes about 5 ms. The largest
-floor has 900 million, and takes a little over a second for each drain.
+Every drain's depth is worked out at every grid point, in exact micrometers, with SIMD and on all
+cores. The old floor is filled in once (src/grid.stet), and drains of the same diameter share one
+table of the bed's rise, as all channels do (src/rise_table.stet). So a point costs an add and a
+comparison (src/scan.stet). Those take 16 bits if the floor's heights are within 32.7 mm of each
+other and the slope is at most about 6%, and otherwise 32, which takes about twice as long.
+
+| Job, on four cores with AVX-512 | Time | Memory |
+|-|-|-|
+| The example: 1,500 x 900 mm, 4 drains | 5 ms | 7 MB |
+| 3,000 x 2,400 mm, 20 drains | 17 ms | 19 MB |
+| The same with 2,000 drains (test/wet_room.sh) | 0.18 s | 23 MB |
+| The largest floor, 30 x 30 m, 2 drains | 0.9 s | 23 MB |
+
+Most of that memory is the grid, of which at most 16 MB is held at a time.
 
 ## What's proved, and what's tested
 
 Proved, for every job that gets a report:
-- The mortar is at least the minimum thickness at every grid point, and exactly that at one of them.
 - A drain is rejected just when its bed is above the limit at some grid point of the doorway.
 - The bags cover the calculated volume plus waste, and one fewer wouldn't.
 - A drain is recommended unless all are rejected. It isn't a rejected one, and no other that fits
@@ -69,7 +79,9 @@ Proved, for every job that gets a report:
 - Rounding a height or a depth to a tenth of a millimeter never lowers it, or takes it over a limit
   that it was within.
 
-Those proofs take the old floor's and the bed's height at a point as given. These are only tested:
+Those proofs take the bed's height at a point and its volume as given. These are only tested:
+- That the mortar is at least the minimum thickness at every grid point, and exactly that at one of
+  them. Each bed is compared with a plain version's, however the work is cut up.
 - The interpolation and the slope, against textbook formulas, and that water never has to run uphill.
 - The volume and the greatest depth, against a plain version and against shapes worked out by hand.
 - Which grid points make up the doorway, and how ties are broken.
