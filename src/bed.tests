@@ -48,6 +48,15 @@ test "drains that share a floor get the plain version's beds, however the work i
     == funnels.map(funnel => plain_design(floor, funnel, minimum))
 }
 
+test "large floors get the plain version's beds, in tiles of the real size" (minimum: Thickness) {
+  set_time_limit(120s)
+  floor = samples.any_large_floor()
+  slope = samples.any_slope()
+  funnels = List.filled_by(2, _ => Funnel(samples.any_grate(floor), slope))
+  expect design_all(floor, funnels, minimum)
+    == funnels.map(funnel => plain_design(floor, funnel, minimum))
+}
+
 test "the mortar goes from exactly the minimum to the greatest depth" (minimum: Thickness) {
   floor = samples.any_floor()
   bed = design(floor, Funnel(samples.any_grate(floor), samples.any_slope()), minimum)

@@ -22,9 +22,9 @@ pub fn any_floor() -> Floor {
 }
 
 // A wider floor at any level, whose heights are close enough together for Narrows, or just too far.
-pub fn any_even_floor() -> Floor {
-  x = any_lines(50)
-  y = any_lines(6)
+pub fn any_even_floor(span_x: Int = 50, span_y: Int = 6) -> Floor {
+  x = any_lines(span_x)
+  y = any_lines(span_y)
   lowest = Sim.below(19_600) - 10_000
   heights = y.map(_ => x.map(_ => {
     above = sim.one_of([Sim.below(328), 0, 327, Sim.below(329)])
@@ -32,6 +32,12 @@ pub fn any_even_floor() -> Floor {
   }))
 
   Floor { x, y, heights }
+}
+
+// A floor that often takes several tiles of the real size, across it or down it.
+pub fn any_large_floor() -> Floor {
+  (span_x, span_y) = sim.one_of([(2500, 8), (25, 500), (150, 200)])
+  any_even_floor(span_x, span_y)
 }
 
 fn level(tenths: Int) -> Level { Millimeters.units(tenths) }

@@ -1,0 +1,191 @@
+// A job's whole report, worked out a point at a time, for drawn_jobs.stet. Its tables aren't lined
+// up. All that it shares with the program is the floor's height and the bed's rise at one point.
+import ../src/doorway { Wall }
+import ../src/drain { Funnel, Grate }
+import ../src/job { Drain, Job }
+
+// Heights and depths are in micrometers, and the volume is in quarters of a square millimeter by a
+// micrometer.
+data PlainBed {
+  drain: Drain,
+  funnel: Funnel,
+  drain_height: Int,
+  greatest_depth: Int,
+  doorway_height: Int,
+  volume: Int,
+}
+
+fn design(job: Job, old_heights: [List<i32>], drain: Drain) -> PlainBed {
+  (width, length) = (job.floor.width(), job.floor.length())
+  funnel = Funnel(drain.grate.value, job.slope_percent)
+  var least = Int.max_value(), greatest = Int.min_value(), doorway = Int.min_value(), volume = 0
+  for y, row in old_heights {
+    for x, old_height in row {
+      rise = Int(funnel.rise_at(x, y))
+      (least, greatest) = (min(least, rise - old_height), max(greatest, rise - old_height))
+      squares = (Int(x > 0) + Int(x < width)) * (Int(y > 0) + Int(y < length))
+      volume += squares * (rise - old_height)
+
+      (is_at_wall, along) = match job.doorway.wall {
+        :back => (y == 0, x)
+        :front => (y == length, x)
+        :left => (x == 0, y)
+        :right => (x == width, y)
+      }
+
+      if is_at_wall and job.doorway.opening.0 <= along <= job.doorway.opening.1 {
+        doorway = max(doorway, rise)
+      }
+    }
+  }
+
+  lift = job.mortar.min_thickness.units * 100 - least
+  PlainBed {
+    drain,
+    funnel,
+    drain_height: lift,
+    greatest_depth: greatest + lift,
+    doorway_height: doorway + lift,
+    volume: volume + 4 * width * length * lift,
+  }
+}
+
+pub fn write(job: Job, spacing: Int) -> Text {
+  old_heights = List.filled_by(job.floor.length() + 1, y => {
+    List.filled_by(job.floor.width() + 1, x => i32(job.floor.height_at(x, y)))
+  })
+
+  beds = job.drains.map(drain => design(job, old_heights, drain))
+  limit = job.doorway.max_height.units * 100
+  best = beds
+    .filter(bed => bed.doorway_height <= limit)
+    .sorted_by(bed => (bed.volume, bed.doorway_height))
+    .first()
+
+  var text = "Floor {job.floor.width()} x {job.floor.length()} mm, "
+  text.add("slope {short(job.slope_percent.text())}%, doorway limit {mm(limit)} mm\n\n")
+  text.add("Drain Mortar Bags At doorway Result\n")
+  for bed in beds {
+    text.add("{bed.drain.name} {liters(bed, 0)} L {bags(job, bed)} {mm(bed.doorway_height)} mm ")
+    if bed.doorway_height > limit {
+      text.add("rejected: {mm(bed.doorway_height - limit)} mm too high\n")
+    } else {
+      text.add(if best?.drain.name == bed.drain.name { "recommended\n" } else { "fits\n" })
+    }
+  }
+
+  bed = best else return text + "\nNo drain keeps the doorway at or below {mm(limit)} mm.\n"
+  text + recommendation(job, bed) + guides(job, bed, spacing) + map(job, bed)
+}
+
+fn recommendation(job: Job, bed: PlainBed) -> Text {
+  waste = job.mortar.waste_percent
+  with_waste = "{liters(bed, waste.units)} L with {short(waste.text())}% waste"
+  """
+
+    Recommended: {bed.drain.name}
+    Set the drain at a height of {mm(bed.drain_height)} mm.
+    The mortar is {job.mortar.min_thickness} to {mm(bed.greatest_depth)} mm deep.
+    It takes {liters(bed, 0)} L, or {with_waste}.
+    Buy {bags(job, bed).with_noun("bag")} of {short(job.mortar.liters_per_bag.text())} L.
+
+    """
+}
+
+fn guides(job: Job, bed: PlainBed, spacing: Int) -> Text {
+  (grate_x, grate_y, _) = outline(bed.drain.grate.value)
+  xs = guide_positions(job.floor.width(), spacing, grate_x)
+  var heights = "y \\ x {xs.map(x => "{x}").join(" ")}\n", depths = copy heights
+  for y in guide_positions(job.floor.length(), spacing, grate_y) {
+    heights.add("{y} {xs.map(x => mm(bed.drain_height + bed.funnel.rise_at(x, y))).join(" ")}\n")
+    depths.add("{y} {xs.map(x => mm(depth(job, bed, x, y))).join(" ")}\n")
+  }
+
+  "\nGuide heights: the top of the mortar, in mm above your level line\n{heights}"
+    + "\nGuide depths: the same points, in mm above the old floor\n{depths}"
+}
+
+fn guide_positions(side: Int, spacing: Int, grate: (Int, Int)) -> List<Int> {
+  List
+    .filled_by(side + 1, at => at)
+    .filter(at => at % spacing == 0 or at == side or at == grate.0 or at == grate.1)
+}
+
+fn map(job: Job, bed: PlainBed) -> Text {
+  (width, length) = (job.floor.width(), job.floor.length())
+  ((left, right), (back, front), diameter) = outline(bed.drain.grate.value)
+  across = max(width, length).ceil_div(60)
+  thinnest = job.mortar.min_thickness.units * 100
+  shades = ".:-=+*#@".char_list()
+  var step = 1000
+  while thinnest + 8 * step <= bed.greatest_depth { step += 1000 }
+
+  var back_wall = "+", front_wall = "+", rows = ""
+  for x in 0..width by across {
+    back_wall.add(wall(job, :back, x, x + across, "-"))
+    front_wall.add(wall(job, :front, x, x + across, "-"))
+  }
+
+  for y in 0..length by 2 * across {
+    y_end = min(y + 2 * across, length)
+    rows.add(wall(job, :left, y, y_end, "|"))
+    for x in 0..width by across {
+      x_end = min(x + across, width)
+      (dx, dy) = (max(max(left - x_end, x - right), 0), max(max(back - y_end, y - front), 0))
+      is_drain = (left < x_end and x < right and back < y_end and y < front)
+        or 4 * (dx * dx + dy * dy) < diameter * diameter
+      shade = (depth(job, bed, (x + x_end) / 2, (y + y_end) / 2) - thinnest) / step
+      rows.push_char(if is_drain { 'O' } else { shades[shade] })
+    }
+
+    rows.add(wall(job, :right, y, y_end, "|") + "\n")
+  }
+
+  var legend = ""
+  for index, shade in shades {
+    from = thinnest + index * step
+    if from > bed.greatest_depth { break }
+    legend.add("{shade} {mm(from)} to {mm(min(from + step, bed.greatest_depth))} mm\n")
+  }
+
+  "\nDepth map: each character is {across} mm across and {2 * across} mm down\n"
+    + "{back_wall}+\n{rows}{front_wall}+\n{legend}O drain\nD doorway\n"
+}
+
+fn wall(job: Job, which: Wall, from: Int, to: Int, solid: Str) -> Text {
+  opening = job.doorway.opening
+  if which == job.doorway.wall and opening.0 < to and from < opening.1 { "D" } else { solid }
+}
+
+fn outline(grate: Grate) -> ((Int, Int), (Int, Int), Int) {
+  match grate {
+    :round(circle) => ((circle.x, circle.x), (circle.y, circle.y), circle.diameter)
+    :channel(rectangle) => ((rectangle.x.0, rectangle.x.1), (rectangle.y.0, rectangle.y.1), 0)
+  }
+}
+
+fn depth(job: Job, bed: PlainBed, x: Int, y: Int) -> Int {
+  bed.drain_height + bed.funnel.rise_at(x, y) - job.floor.height_at(x, y)
+}
+
+// How many containers of some hundredths of a liter hold a bed and some hundredths of a percent.
+fn containers(bed: PlainBed, waste: Int, size: Int) -> Int {
+  each_holds = i128(size) * 40_000_000 * 10_000
+  Int((i128(bed.volume) * (10_000 + waste) + each_holds - 1) / each_holds)
+}
+
+fn bags(job: Job, bed: PlainBed) -> Int {
+  containers(bed, job.mortar.waste_percent.units, job.mortar.liters_per_bag.units)
+}
+
+fn liters(bed: PlainBed, waste: Int) -> Text {
+  hundredths = containers(bed, waste, 1)
+  "{hundredths / 100}.{(hundredths % 100).zero_pad(2)}"
+}
+
+fn mm(micrometers: Int) -> Text {
+  tenths = micrometers.ceil_div(100)
+  "{if tenths < 0 { "-" } else { "" }}{tenths.abs() / 10}.{tenths.abs() % 10}"
+}
+
+fn short(number: Text) -> Text { number.without_trailing_zeros() }
