@@ -28,7 +28,7 @@ pub fn Grate.fits(self, width: Position, length: Position) -> Bool {
   }
 }
 
-// The shape of a bed's surface. Either kind of grate is all that's within `radius` of a rectangle,
+// The shape of a bed's surface. Either kind of grate is all that's within a radius of a rectangle,
 // so that one loop with no branches serves both.
 pub type Funnel {
   pub readonly left: Position,
@@ -36,10 +36,13 @@ pub type Funnel {
   pub readonly back: Position,
   pub readonly front: Position,
   pub readonly profile: Profile,
-}
+} where left <= right, back <= front
 
-// How a surface rises around its grate's rectangle, wherever that is.
-pub type Profile { pub readonly radius: F32, pub readonly micrometers_per_mm: F32 }
+// How a surface rises around its grate's rectangle, wherever that is. A channel's diameter is 0.
+pub data Profile { diameter: Position, slope: Slope }
+
+inline fn Profile.radius(self) -> F32 { F32(i32(@diameter)) / 2.0 }
+pub inline fn Profile.micrometers_per_mm(self) -> F32 { F32(i32(@slope.units)) / 10.0 }
 
 pub fn Funnel.new(grate: Grate, slope: Slope) -> Funnel {
   ((left, right), (back, front), diameter) = match grate {
@@ -47,8 +50,7 @@ pub fn Funnel.new(grate: Grate, slope: Slope) -> Funnel {
     :channel(rectangle) => (rectangle.x, rectangle.y, 0)
   }
 
-  profile = Profile { radius: F32(diameter) / 2.0, micrometers_per_mm: F32(slope.units) / 10.0 }
-  Funnel { left, right, back, front, profile }
+  Funnel { left, right, back, front, profile: Profile { diameter, slope } }
 }
 
 pub inline fn Funnel.rise_at(self, x: Position, y: Position) -> Rise {
@@ -58,15 +60,15 @@ pub inline fn Funnel.rise_at(self, x: Position, y: Position) -> Rise {
 // The surface rises in proportion to the distance from the grate's edge, and is level under it.
 pub inline fn Profile.rise(self, gap_x: i32, gap_y: i32) -> Rise {
   (dx, dy) = (F32(gap_x), F32(gap_y))
-  distance = (dx * dx + dy * dy).sqrt() - @radius
-  i32((distance * @micrometers_per_mm).round_half_even().to_int_clamped(0, max_rise))
+  distance = (dx * dx + dy * dy).sqrt() - @radius()
+  i32((distance * @micrometers_per_mm()).round_half_even().to_int_clamped(0, max_rise))
 }
 
 // Whether any of the grate is inside a part of the floor.
 pub fn Funnel.has_grate_in(self, x: Span, y: Span) -> Bool {
   dx = max(@left - x.1, x.0 - @right)
   dy = max(@back - y.1, y.0 - @front)
-  (dx < 0 and dy < 0) or F32(max(dx, 0)).hypot(F32(max(dy, 0))) < @profile.radius
+  (dx < 0 and dy < 0) or F32(max(dx, 0)).hypot(F32(max(dy, 0))) < @profile.radius()
 }
 
 // The distance to a grate along one side of the floor. This works in i32 so that a vector holds as

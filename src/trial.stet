@@ -39,7 +39,7 @@ pub fn run(floor: Floor, funnels: [Funnel], sizes: Sizes) -> List<Trial> {
 // That's at most a few micrometers, even at the far corner of the largest floor.
 fn fits_narrow(profile: Profile, sizes: Sizes) -> Bool {
   diagonal = F32(sizes.tile_width.round_up(lanes)).hypot(F32(sizes.tile_height))
-  (diagonal + 1.0) * profile.micrometers_per_mm + 2.0 <= F32(max_narrow)
+  (diagonal + 1.0) * profile.micrometers_per_mm() + 2.0 <= F32(max_narrow)
 }
 
 fn run_in<T: Lane + Plain>(floor: Floor, funnels: [Funnel], sizes: Sizes) -> List<Trial> {
@@ -73,13 +73,8 @@ fn run_in<T: Lane + Plain>(floor: Floor, funnels: [Funnel], sizes: Sizes) -> Lis
 
 // Groups the funnels' indexes into families that can share a table of rises.
 fn by_profile(funnels: [Funnel]) -> List<List<Size>> {
-  var families = Map<(u32, u32), List<Size>>()
-  for index, funnel in funnels {
-    key = (funnel.profile.radius.bits(), funnel.profile.micrometers_per_mm.bits())
-    families.get_or_insert(key, []).push(index)
-  }
-
-  families.values()
+  indexes: List<Size> = List.filled_by(funnels.size, index => index)
+  indexes.group_by(index => funnels[index].profile).values()
 }
 
 // One core's work: a tile of a family's table, laid around each of that family's drains.
