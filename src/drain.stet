@@ -64,6 +64,15 @@ pub inline fn Profile.rise(self, gap_x: i32, gap_y: i32) -> Rise {
   i32((distance * @micrometers_per_mm()).round_half_even().to_int_clamped(0, max_rise))
 }
 
+// `Profile.rise` for proofs, which need a value for any gaps.
+pub spec fn Profile.rise_by(self, gap_x: Int, gap_y: Int) -> Int {
+  opaque
+
+  claim result >= 0
+
+  if i32.of(gap_x) is some(x) and i32.of(gap_y) is some(y) { @rise(x, y) } else { 0 }
+}
+
 // Whether any of the grate is inside a part of the floor.
 pub fn Funnel.has_grate_in(self, x: Span, y: Span) -> Bool {
   dx = max(@left - x.1, x.0 - @right)

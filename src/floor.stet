@@ -14,6 +14,10 @@ pub data Floor { x: Lines, y: Lines, heights: List<List<Level>> }
 pub fn Floor.width(self) -> Position { @x[@x.size - 1] }
 pub fn Floor.length(self) -> Position { @y[@y.size - 1] }
 
+pub spec fn Floor.has_point(self, x: Int, y: Int) -> Bool {
+  0 <= x <= @width() and 0 <= y <= @length()
+}
+
 // The lowest and the highest measurements. All that's filled in is between them.
 pub fn Floor.extremes(self) -> (Height, Height) {
   var lowest = @heights[0][0], highest = @heights[0][0]
@@ -35,6 +39,13 @@ pub fn Floor.height_at(self, x: Position, y: Position) -> Height {
   left = @height_on_line(column, row, y)
   right = @height_on_line(column + 1, row, y)
   blend(left, right, x - @x[column], @x[column + 1] - @x[column])
+}
+
+// `height_at` for proofs, which need a value at every point.
+pub spec fn Floor.old_height(self, x: Int, y: Int) -> Int {
+  opaque
+
+  if @has_point(x, y) { @height_at(x, y) } else { 0 }
 }
 
 // Fills in a whole row of the grid, in vectors.

@@ -2,10 +2,11 @@
 // rows at a time, so that the largest floor needs no more memory than a large bathroom.
 import parallel
 import ./floor { Floor }
-import ./lane { Lane, lanes }
+import ./lane { Lane, lane_at, lanes }
 import ./units { Height, Position }
 
-// Each row goes this far past both walls, at the wall's height, so that a vector may overhang one.
+// Each row goes this far past both walls, so that a vector may overhang one. The hollows there are
+// as deep as a lane can hold, so a bed is never thinner over them than it is at its grate.
 pub const margin = lanes
 
 pub type Grid<T: Lane + Plain> {
@@ -40,16 +41,53 @@ pub fn Grid.rows_per_band(self) -> Size { @hollows.size / @stride() }
 // Where a row starts in `hollows`. The point at x is `margin + x` further on.
 pub fn Grid.start_of(self, y: Int) -> Int { (y - @first_row) * @stride() }
 
+// The hollow at x, which may be in a margin.
+pub spec fn hollow<T: Lane + Plain>(floor: Floor, top: Int, x: Int, y: Int) -> Int {
+  if 0 <= x <= floor.width() { top - floor.old_height(x, y) } else { T.greatest().micrometers() }
+}
+
+// Whether some rows of a list have the floor's hollows, from `first_row` on.
+spec fn has_rows<T: Lane + Plain>(
+  hollows: [T],
+  floor: Floor,
+  top: Int,
+  first_row: Int,
+  rows: Int,
+) -> Bool {
+  stride = floor.width() + 1 + 2 * margin
+  every row in 0..rows {
+    every column in 0..stride {
+      lane_at(hollows, row * stride + column)
+        == hollow<T>(floor, top, column - margin, first_row + row)
+    }
+  }
+}
+
+// Whether the band has been filled in from this floor.
+pub spec fn Grid.holds(self, floor: Floor) -> Bool {
+  @width == floor.width()
+    and @length == floor.length()
+    and @first_row <= @last_row <= @length
+    and has_rows(@hollows, floor, @top, @first_row, @last_row + 1 - @first_row)
+}
+
 // The rows that a core fills in at once.
 const rows_per_part = 32
 
 pub fn Grid.fill_band(edit self, floor: Floor, first_row: Position) {
+  proved require @width == floor.width(), @length == floor.length(), first_row <= @length
+  proved require @rows_per_band() >= 1
+  claim @holds(floor) and @top == old @top and @hollows.size == old @hollows.size
+  claim @first_row == first_row and @last_row == min(first_row + @rows_per_band() - 1, @length)
+
   rows = min(@rows_per_band(), @length + 1 - first_row)
   (stride, top) = (@stride(), @top)
   edit hollows = @hollows[..rows * stride]
 
   var volumes = List.filled(rows.ceil_div(rows_per_part), 0)
   parallel.each_index(volumes.size, part => {
+    invariant has_rows(hollows, floor, top, first_row, min(part * rows_per_part, rows))
+
     edit out = hollows.chunk_up_to(part, rows_per_part * stride)
     volumes[part] = fill_rows(floor, top, first_row + part * rows_per_part, stride, edit out)
   })
@@ -65,8 +103,13 @@ fn fill_rows<T: Lane + Plain>(
   stride: Size,
   edit out: [T],
 ) -> Int {
+  proved require stride == floor.width() + 1 + 2 * margin
+  claim has_rows(out, floor, top, first_row, out.size / stride)
+
   var heights = List<Height>.filled(floor.width() + 1, 0), volume = 0
   for row in 0..out.size / stride {
+    invariant has_rows(out, floor, top, first_row, row)
+
     y = first_row + row
     floor.fill_row(y, edit heights)
     volume += weight(y, floor.length()) * store_row(heights, top, edit out.chunk(row, stride))
@@ -78,6 +121,10 @@ fn fill_rows<T: Lane + Plain>(
 // Returns the sum of the row's hollows, each times its weight.
 simd fn store_row<T: Lane + Plain>(heights: [Height], top: Height, edit out: [T]) -> Int {
   require 2 <= heights.size <= units.max_side + 1, out.size == heights.size + 2 * margin
+  claim every x, height in heights { out[margin + x].micrometers() == top - height }
+  claim every at in 0..out.size {
+    margin <= at < margin + heights.size or out[at] == T.greatest()
+  }
 
   var sum = 0
   for x, height in heights {
@@ -85,9 +132,10 @@ simd fn store_row<T: Lane + Plain>(heights: [Height], top: Height, edit out: [T]
     sum += top - height
   }
 
+  out[..margin].fill(T.greatest())
+  out[margin + heights.size..].fill(T.greatest())
+
   (at_left_wall, at_right_wall) = (top - heights[0], top - heights[heights.size - 1])
-  out[..margin].fill(T.of(at_left_wall))
-  out[margin + heights.size..].fill(T.of(at_right_wall))
   2 * sum - at_left_wall - at_right_wall
 }
 

@@ -9,8 +9,11 @@ test "the bands cover the floor, with its heights and its volume" (_seed: u8) {
     grid.fill_band(floor, next_row)
     for y in grid.first_row..=grid.last_row {
       for index, hollow in grid.hollows[grid.start_of(y)..grid.start_of(y + 1)] {
-        expect grid.top - hollow.micrometers()
-          == floor.height_at((index - margin).clamp(0, floor.width()), y)
+        if 0 <= index - margin <= floor.width() {
+          expect grid.top - hollow.micrometers() == floor.height_at(index - margin, y)
+        } else {
+          expect hollow == Wide.greatest()
+        }
       }
     }
 

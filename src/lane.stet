@@ -10,6 +10,7 @@ pub trait Lane {
   type Depth: Number + Plain
 
   of(micrometers: i32) -> Self
+  greatest() -> Self
   micrometers(self) -> Rise
   plus(self, other: Self) -> Self.Depth
   greatest_depth() -> Self.Depth
@@ -24,6 +25,7 @@ pub Narrow is Lane {
   Depth = u16
 
   inline fn of(micrometers: i32) -> Narrow { Narrow { value: u16(micrometers) } }
+  inline fn greatest() -> Narrow { Narrow { value: max_narrow } }
   inline fn micrometers(self) -> Rise { i32(@value) }
   inline fn plus(self, other: Narrow) -> u16 { @value + other.value }
   inline fn greatest_depth() -> u16 { u16.max_value() }
@@ -36,8 +38,14 @@ pub Wide is Lane {
   Depth = i32
 
   inline fn of(micrometers: i32) -> Wide { Wide { value: micrometers } }
+  inline fn greatest() -> Wide { Wide { value: drain.max_rise } }
   inline fn micrometers(self) -> Rise { @value }
   inline fn plus(self, other: Wide) -> i32 { @value + other.value }
   inline fn greatest_depth() -> i32 { i32.max_value() }
   inline fn depth_micrometers(depth: i32) -> i32 { depth }
+}
+
+// The micrometers at an index, for proofs, which need a value at every index.
+pub spec fn lane_at<T: Lane + Plain>(items: [T], at: Int) -> Int {
+  if 0 <= at < items.size { items[at].micrometers() } else { 0 }
 }

@@ -2,7 +2,7 @@
 // from the grate's rectangle in x and in y. So one table of rises serves every drain of that
 // radius, wherever it is, and on all four sides of it.
 import ./drain { Profile, Rise }
-import ./lane { Lane, lanes }
+import ./lane { Lane, lane_at, lanes }
 import ./units { Position }
 
 // The gaps from `from` up to `to`, which is left out.
@@ -26,21 +26,67 @@ pub type RiseTable<T: Lane + Plain> {
   pub readonly rises: List<T>,
 }
 
+// Whether a row of a table has a profile's rises.
+spec fn has_row<T: Lane + Plain>(
+  rises: [T],
+  base: Int,
+  profile: Profile,
+  tile: Tile,
+  row: Int,
+) -> Bool {
+  every column in 0..tile.stride() {
+    base + lane_at(rises, row * tile.stride() + column)
+      == profile.rise_by(tile.x.from + column, tile.y.from + row)
+  }
+}
+
+pub spec fn RiseTable.holds(self, profile: Profile) -> Bool {
+  every row in 0..@tile.y.size() { has_row(@rises, @base, profile, @tile, row) }
+}
+
 pub simd fn RiseTable.new(profile: Profile, tile: Tile) -> RiseTable<T> {
+  claim result.tile == tile and result.holds(profile)
+
   width = tile.stride()
   base = profile.rise(i32(tile.x.from), i32(tile.y.from))
   var rises = List.filled(width * tile.y.size(), T.of(0))
   for row in 0..tile.y.size() {
-    edit out = rises.chunk(row, width)
-    gap_y = i32(tile.y.from + row)
-    for at in 0..width by lanes {
-      var vector: [Rise; lanes] = [0; lanes]
-      for k in 0..lanes { vector[k] = profile.rise(i32(tile.x.from + at + k), gap_y) }
-      for k in 0..lanes { out[at + k] = T.of(vector[k] - base) }
-    }
+    invariant every done in 0..row { has_row(rises, base, profile, tile, done) }
+
+    fill_row(profile, tile.x.from, tile.y.from + row, base, edit rises.chunk(row, width))
   }
 
   RiseTable { tile, base, rises }
+}
+
+inline fn fill_row<T: Lane + Plain>(
+  profile: Profile,
+  first_gap: Position,
+  gap_y: Position,
+  base: Rise,
+  edit out: [T],
+) {
+  require out.size <= units.max_side + lanes
+  proved require out.size % lanes == 0
+  claim every i, rise in out {
+    base + rise.micrometers() == profile.rise_by(first_gap + i, gap_y)
+  }
+
+  var at: Size = 0
+  while at + lanes <= out.size {
+    invariant at % lanes == 0
+    invariant every i in 0..at {
+      base + out[i].micrometers() == profile.rise_by(first_gap + i, gap_y)
+    }
+
+    var vector: [Rise; lanes] = [0; lanes]
+    for k in 0..lanes {
+      vector[k] = profile.rise(i32(first_gap + at + k), i32(gap_y))
+    }
+
+    for k in 0..lanes { out[at + k] = T.of(vector[k] - base) }
+    at += lanes
+  }
 }
 
 // The sum of each of a table's columns, over the rows that have been added so far.

@@ -8,8 +8,7 @@ import ./units { Position }
 // The rows from `first` to `last` of one drain's visit to a tile, as indexes.
 //
 // The counts at the left and the right are whole vectors, so each side may go past its wall, into
-// the grid's margin. That has the wall's height, and a bed only rises from there, so no depth in it
-// is less than the one at the wall.
+// the grid's margin.
 pub data Scan {
   first: Position,
   last: Position,
