@@ -90,9 +90,8 @@ pub fn find_least<T: Lane + Plain>(edit visits: [Visit], grid: Grid<T>, table: R
   // In this order, a visit needs nearly the same rows of the table as the last one in its place.
   visits.sort_by_int(visit => (visit.first << 16) - visit.first_gap * visit.place.step)
 
-  var scans = visits.map(visit => visit.scan(table.tile, grid.width))
-  scan.run_all(edit scans, grid, table)
-  for index, done in scans { visits[index].least = table.base + done.least }
+  scans = visits.map(visit => visit.scan(table.tile, grid.width))
+  for index, least in scan.run_all(scans, grid, table) { visits[index].least = table.base + least }
 }
 
 fn Visit.scan(self, tile: Tile, width: Position) -> Scan {

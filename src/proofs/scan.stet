@@ -1,0 +1,80 @@
+// Terms and lemmas for the proof that each scan finds its least depth.
+part of scan
+
+// A scan that has no rows in a block needs no turn on it.
+proof fn skips<T: Lane + Plain>(
+  scan: Scan,
+  grid: Grid<T>,
+  table: RiseTable<T>,
+  block: Int,
+  least: Int,
+) {
+  require scan.has_covered(grid, table, 0, block, least)
+  claim if scan.last < block or scan.first >= block + block_rows {
+    scan.has_covered(grid, table, 0, block + block_rows, least)
+  }
+}
+
+proof fn joins<T: Lane + Plain>(
+  scan: Scan,
+  grid: Grid<T>,
+  table: RiseTable<T>,
+  from: Int,
+  middle: Int,
+  to: Int,
+  a: Int,
+  b: Int,
+) {
+  require scan.has_covered(grid, table, from, middle, a),
+    scan.has_covered(grid, table, middle, to, b)
+  claim scan.has_covered(grid, table, from, to, min(a, b))
+  claim scan.has_covered(grid, table, from, middle, min(a, b))
+}
+
+// The ways that rises are laid over a row of hollows.
+spec type Laying = rightward | leftward(count: Int) | level
+
+// Whether a row's depths are at least `bound` over the hollows in `from..to`.
+spec fn Laying.row_meets<T: Lane + Plain>(
+  self,
+  rises: Rows<T>,
+  hollows: Rows<T>,
+  row: Int,
+  from: Int,
+  to: Int,
+  bound: Int,
+) -> Bool {
+  every i in from..to {
+    column = match self {
+      :rightward => i
+      :leftward(count) => count - 1 - i
+      :level => 0
+    }
+
+    lane_at(rises.items, rises.start + row * rises.stride + column)
+        + lane_at(hollows.items, hollows.start + row * hollows.stride + i)
+      >= bound
+  }
+}
+
+spec fn lanes_meet<T: Lane + Plain>(least: [T.Depth; lanes], bound: Int) -> Bool {
+  every k in 0..lanes { T.depth_micrometers(least[k]) >= bound }
+}
+
+// Whether the lanes have taken in the depths of some rows, over the hollows in `from..to`.
+spec fn Laying.lowers<T: Lane + Plain>(
+  self,
+  before: [T.Depth; lanes],
+  after: [T.Depth; lanes],
+  rises: Rows<T>,
+  hollows: Rows<T>,
+  rows: Int,
+  from: Int,
+  to: Int,
+) -> Bool {
+  every bound: i32 {
+    lanes_meet<T>(after, bound)
+      == (lanes_meet<T>(before, bound)
+        and every row in 0..rows { @row_meets(rises, hollows, row, from, to, bound) })
+  }
+}
