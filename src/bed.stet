@@ -2,14 +2,15 @@
 import parallel
 import ./drain { Funnel }
 import ./floor { Floor }
-import ./trial
+import ./model
+import ./trial { Trial }
 import ./units { Height, Level, Position, Volume, micrometers }
 
 pub type Thickness = Level where it >= 0
 
 pub type Bed {
   pub readonly funnel: Funnel,
-  pub readonly drain_height: Int,
+  pub readonly drain_height: Int where -drain.max_rise - 1_000_000 <= it <= 2_000_000,
   pub readonly volume: Volume,
 }
 
@@ -54,6 +55,13 @@ pub spec fn Bed.is_at_least(self, floor: Floor, thickness: Thickness) -> Bool {
   }
 }
 
+// Whether the mortar is exactly this thick somewhere, so that a lower bed would be thinner.
+pub spec fn Bed.touches(self, floor: Floor, thickness: Thickness) -> Bool {
+  any y in 0..floor.length() + 1 {
+    any x in 0..floor.width() + 1 { @depth_at(floor, x, y) == thickness.units * 100 }
+  }
+}
+
 // Returns the lowest bed of each shape that's at least `minimum` thick everywhere.
 //
 // Lifting a bed adds the same depth at every point. So a trial bed is enough to find both the lift
@@ -66,19 +74,39 @@ pub fn design_all(
 ) -> List<Bed> {
   require funnels.all(funnel => funnel.right <= floor.width() and funnel.front <= floor.length())
   claim result.size == funnels.size
-  tested claim every bed in result { bed.is_at_least(floor, minimum) }
-
-  // A lower bed would be too thin somewhere.
-  tested claim every bed in result {
-    any y in 0..floor.length() + 1 {
-      any x in 0..floor.width() + 1 { bed.depth_at(floor, x, y) == minimum.units * 100 }
-    }
+  claim every i, bed in result { bed.funnel == funnels[i] }
+  claim every bed in result {
+    bed.is_at_least(floor, minimum) and bed.touches(floor, minimum)
   }
 
   trials = trial.run(floor, funnels, sizes)
-  List.filled_by(funnels.size, i => {
-    lift = Int(micrometers(minimum)) - trials[i].least
-    volume = trials[i].volume + lift * 4 * floor.width() * floor.length()
-    Bed { funnel: funnels[i], drain_height: lift, volume }
-  })
+  List.filled_by(funnels.size, i => lifted(trials[i], floor, funnels[i], minimum))
+}
+
+fn lifted(tried: Trial, floor: Floor, funnel: Funnel, minimum: Thickness) -> Bed {
+  proved require tried.least == model.least_depth(floor, funnel)
+  claim result.funnel == funnel
+  claim result.is_at_least(floor, minimum) and result.touches(floor, minimum)
+
+  lift = Int(micrometers(minimum)) - tried.least
+  volume = tried.volume + lift * 4 * floor.width() * floor.length()
+  bed = Bed { funnel, drain_height: lift, volume }
+
+  prove every y in 0..floor.length() + 1 {
+    every x in 0..floor.width() + 1 {
+      bed.depth_at(floor, x, y) == lift + model.trial_depth(floor, funnel, x, y)
+    }
+  } by {
+    is_trial_depth(bed, floor, x, y)
+  }
+
+  spec thinnest = model.thinnest_point(floor, funnel)
+  prove bed.depth_at(floor, thinnest.0, thinnest.1) == minimum.units * 100
+
+  bed
+}
+
+proof fn is_trial_depth(bed: Bed, floor: Floor, x: Position, y: Position) {
+  require floor.has_point(x, y)
+  claim bed.depth_at(floor, x, y) == bed.drain_height + model.trial_depth(floor, bed.funnel, x, y)
 }

@@ -57,18 +57,28 @@ pub inline fn Funnel.rise_at(self, x: Position, y: Position) -> Rise {
   @profile.rise(gap(x, @left, @right), gap(y, @back, @front))
 }
 
+pub spec fn Funnel.gap_x(self, x: Int) -> Int { max(max(@left - x, x - @right), 0) }
+pub spec fn Funnel.gap_y(self, y: Int) -> Int { max(max(@back - y, y - @front), 0) }
+
 // The surface rises in proportion to the distance from the grate's edge, and is level under it.
 pub inline fn Profile.rise(self, gap_x: i32, gap_y: i32) -> Rise {
-  (dx, dy) = (F32(gap_x), F32(gap_y))
-  distance = (dx * dx + dy * dy).sqrt() - @radius()
-  i32((distance * @micrometers_per_mm()).round_half_even().to_int_clamped(0, max_rise))
+  to_rise((diagonal(F32(gap_x), F32(gap_y)) - @radius()) * @micrometers_per_mm())
+}
+
+inline fn diagonal(dx: F32, dy: F32) -> F32 { (dx * dx + dy * dy).sqrt() }
+
+inline fn to_rise(micrometers: F32) -> Rise {
+  claim if -1e8 <= micrometers <= 0.0 { result == 0 }
+
+  i32(micrometers.round_half_even().to_int_clamped(0, max_rise))
 }
 
 // `Profile.rise` for proofs, which need a value for any gaps.
 pub spec fn Profile.rise_by(self, gap_x: Int, gap_y: Int) -> Int {
   opaque
 
-  claim result >= 0
+  claim 0 <= result <= max_rise
+  claim if gap_x == 0 and gap_y == 0 { result == 0 }
 
   if i32.of(gap_x) is some(x) and i32.of(gap_y) is some(y) { @rise(x, y) } else { 0 }
 }

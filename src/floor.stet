@@ -33,6 +33,7 @@ pub fn Floor.extremes(self) -> (Height, Height) {
 // Interpolates between the four measurements around a grid point.
 pub fn Floor.height_at(self, x: Position, y: Position) -> Height {
   require x <= @width(), y <= @length()
+  claim never panics
 
   row = span_of(@y, y)
   column = span_of(@x, x)
@@ -44,6 +45,8 @@ pub fn Floor.height_at(self, x: Position, y: Position) -> Height {
 // `height_at` for proofs, which need a value at every point.
 pub spec fn Floor.old_height(self, x: Int, y: Int) -> Int {
   opaque
+
+  claim -1_000_000 <= result <= 1_000_000
 
   if @has_point(x, y) { @height_at(x, y) } else { 0 }
 }

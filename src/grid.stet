@@ -10,6 +10,7 @@ import ./units { Height, Position }
 pub const margin = lanes
 
 pub type Grid<T: Lane + Plain> {
+  pub readonly floor: ProofOnly<Floor>,
   pub readonly width: Position,
   pub readonly length: Position,
   pub readonly top: Height,
@@ -24,14 +25,24 @@ pub type Grid<T: Lane + Plain> {
   // How far each point is below `top`.
   pub readonly hollows: List<T>,
 }
+  claim @width == @floor.width() and @length == @floor.length()
+  claim @hollows.size >= @width + 1 + 2 * margin
 
 // Makes room for bands of at most `max_points`, or of one row if that's more.
 pub fn Grid.new(floor: Floor, max_points: Size) -> Grid<T> {
+  claim result.floor == floor
+
   stride = floor.width() + 1 + 2 * margin
   rows = floor.length() + 1
   bands = rows.ceil_div(max(max_points / stride, 1))
   hollows = List.filled(rows.ceil_div(bands) * stride, T.of(0))
-  Grid { width: floor.width(), length: floor.length(), top: floor.extremes().1, hollows }
+  Grid {
+    floor: proof_only(floor),
+    width: floor.width(),
+    length: floor.length(),
+    top: floor.extremes().1,
+    hollows,
+  }
 }
 
 pub fn Grid.stride(self) -> Size { @width + 1 + 2 * margin }
@@ -63,21 +74,30 @@ spec fn has_rows<T: Lane + Plain>(
   }
 }
 
-// Whether the band has been filled in from this floor.
-pub spec fn Grid.holds(self, floor: Floor) -> Bool {
-  @width == floor.width()
-    and @length == floor.length()
-    and @first_row <= @last_row <= @length
-    and has_rows(@hollows, floor, @top, @first_row, @last_row + 1 - @first_row)
+// Whether the band has been filled in.
+pub spec fn Grid.is_filled(self) -> Bool {
+  @first_row <= @last_row <= @length
+    and has_rows(@hollows, @floor, @top, @first_row, @last_row + 1 - @first_row)
+}
+
+pub proof fn has_hollow<T: Lane + Plain>(grid: Grid<T>, x: Int, y: Int) {
+  require grid.is_filled(),
+    grid.first_row <= y <= grid.last_row,
+    -margin <= x <= grid.width + margin
+  claim lane_at(grid.hollows, (y - grid.first_row) * grid.stride() + (margin + x))
+    == hollow<T>(grid.floor, grid.top, x, y)
+  claim hollow<T>(grid.floor, grid.top, x, y) <= T.greatest().micrometers()
 }
 
 // The rows that a core fills in at once.
 const rows_per_part = 32
 
 pub fn Grid.fill_band(edit self, floor: Floor, first_row: Position) {
-  proved require @width == floor.width(), @length == floor.length(), first_row <= @length
-  proved require @rows_per_band() >= 1
-  claim @holds(floor) and @top == old @top and @hollows.size == old @hollows.size
+  proved require floor == @floor, first_row <= @length
+  claim @is_filled()
+    and @floor == old @floor
+    and @top == old @top
+    and @hollows.size == old @hollows.size
   claim @first_row == first_row and @last_row == min(first_row + @rows_per_band() - 1, @length)
 
   rows = min(@rows_per_band(), @length + 1 - first_row)

@@ -28,8 +28,9 @@ pub fn compare(job: Job) -> List<Candidate> {
     candidate.name == job.drains[i].name and candidate.follows_rules(job)
   }
 
-  tested claim every candidate in result {
+  claim every candidate in result {
     candidate.bed.is_at_least(job.floor, job.mortar.min_thickness)
+      and candidate.bed.touches(job.floor, job.mortar.min_thickness)
   }
 
   funnels = job.drains.map(drain => Funnel(drain.grate.value, job.slope_percent))
@@ -38,7 +39,7 @@ pub fn compare(job: Job) -> List<Candidate> {
 }
 
 fn assess(job: Job, drain: Drain, bed: Bed) -> Candidate {
-  claim result.name == drain.name and result.follows_rules(job)
+  claim result.name == drain.name and result.bed == bed and result.follows_rules(job)
 
   doorway_height = job.doorway.highest(job.floor, bed)
   Candidate {

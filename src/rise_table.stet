@@ -10,6 +10,8 @@ pub data Gaps { from: Position, to: Int where it <= units.max_side + 1 } where f
 
 pub fn Gaps.size(self) -> Size { @to - @from }
 
+pub spec fn Gaps.has(self, gap: Int) -> Bool { @from <= gap < @to }
+
 // How many of these are no greater than `furthest`.
 pub fn Gaps.count_up_to(self, furthest: Int) -> Size { max(min(furthest + 1, @to) - @from, 0) }
 
@@ -42,6 +44,23 @@ spec fn has_row<T: Lane + Plain>(
 
 pub spec fn RiseTable.holds(self, profile: Profile) -> Bool {
   every row in 0..@tile.y.size() { has_row(@rises, @base, profile, @tile, row) }
+}
+
+pub proof fn has_rise<T: Lane + Plain>(
+  table: RiseTable<T>,
+  profile: Profile,
+  gap_x: Int,
+  gap_y: Int,
+) {
+  require table.holds(profile),
+    table.tile.y.has(gap_y),
+    0 <= gap_x - table.tile.x.from < table.tile.stride()
+  claim table.base + lane_at(
+    table.rises,
+    (gap_y - table.tile.y.from) * table.tile.stride() + (gap_x - table.tile.x.from),
+  ) == profile.rise_by(gap_x, gap_y)
+
+  prove has_row(table.rises, table.base, profile, table.tile, gap_y - table.tile.y.from)
 }
 
 pub simd fn RiseTable.new(profile: Profile, tile: Tile) -> RiseTable<T> {

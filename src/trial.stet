@@ -1,10 +1,13 @@
 // Lays a trial bed for each drain, with the drain at height 0, and works out its depth at every
 // grid point. Those depths may be negative. They're in micrometers.
+part proofs/trial
+
 import parallel
 import ./drain { Funnel, Profile }
 import ./floor { Floor }
-import ./grid { Grid }
+import ./grid { Grid, has_hollow }
 import ./lane { Lane, Narrow, Wide, lanes, max_narrow }
+import ./model
 import ./rise_table { Gaps, RiseTable, Tile }
 import ./visit { Visit, reach }
 
@@ -18,8 +21,20 @@ pub data Sizes { band: Size = 8 << 20, tile_width: TileWidth = 1536, tile_height
 type TileWidth = Int where 1 <= it <= 2048
 type TileHeight = Int where 1 <= it <= 512
 
+pub spec fn all_fit(floor: Floor, funnels: [Funnel]) -> Bool {
+  every funnel in funnels { floor.has_point(funnel.right, funnel.front) }
+}
+
+pub spec fn are_right(trials: [Trial], floor: Floor, funnels: [Funnel]) -> Bool {
+  trials.size == funnels.size
+    and every i, funnel in funnels { trials[i].least == model.least_depth(floor, funnel) }
+}
+
 // Returns a trial for each funnel, in order.
 pub fn run(floor: Floor, funnels: [Funnel], sizes: Sizes) -> List<Trial> {
+  proved require all_fit(floor, funnels)
+  claim are_right(result, floor, funnels)
+
   (lowest, highest) = floor.extremes()
   if highest - lowest <= max_narrow {
     // A narrower tile has less of a rise across it. Past a point, its rows are too short to gain.
@@ -43,23 +58,27 @@ fn fits_narrow(profile: Profile, sizes: Sizes) -> Bool {
 }
 
 fn run_in<T: Lane + Plain>(floor: Floor, funnels: [Funnel], sizes: Sizes) -> List<Trial> {
-  families = by_profile(funnels)
-  var grid = Grid<T>.new(floor, sizes.band)
-  var trials = List.filled(funnels.size, Trial { least: Int.max_value(), volume: 0 })
-  for first_row in 0..=floor.length() by grid.rows_per_band() {
-    grid.fill_band(floor, first_row)
-    for edit trial in trials { trial.volume += grid.volume }
+  proved require all_fit(floor, funnels)
+  claim are_right(result, floor, funnels)
 
-    // Tiles near the grate have the most visits. Starting with them lets the cores finish together.
-    var tasks = families.flat_map(family => tasks_for(family, funnels, grid, sizes))
-    tasks.sort_by_int(task => task.tile.x.from + task.tile.y.from)
-    for findings in parallel.map(tasks, task => task.run(funnels, grid)) {
-      for finding in findings {
-        edit trial = trials[finding.drain]
-        trial.least = min(trial.least, finding.least)
-        trial.volume += finding.volume
-      }
+  families = by_profile(funnels)
+  var grid = Grid<T>.new(floor, sizes.band), first_row = 0
+  var trials = List.filled(funnels.size, Trial { least: Int.max_value(), volume: 0 })
+  while first_row <= floor.length() {
+    invariant grid.floor == floor
+      and trials.size == funnels.size
+      and 0 <= first_row <= floor.length() + 1
+    invariant every i, funnel in funnels { trials[i].has_rows_before(first_row, grid, funnel) }
+
+    grid.fill_band(floor, first_row)
+    prove every funnel in funnels {
+      if grid.first_row <= funnel.back <= grid.last_row { is_shallow(grid, funnel) }
+    } by {
+      grate_is_shallow(grid, funnel)
     }
+
+    add_band(edit trials, families, funnels, grid, sizes)
+    first_row = grid.last_row + 1
   }
 
   // So far, the depths are those of beds whose drains are level with the grid's top.
@@ -71,8 +90,69 @@ fn run_in<T: Lane + Plain>(floor: Floor, funnels: [Funnel], sizes: Sizes) -> Lis
   trials
 }
 
+fn add_band<T: Lane + Plain>(
+  edit trials: [Trial],
+  families: [List<Size>],
+  funnels: [Funnel],
+  grid: Grid<T>,
+  sizes: Sizes,
+) {
+  proved require grid.is_filled(), all_fit(grid.floor, funnels), are_families(families, funnels)
+  proved require trials.size == funnels.size
+  claim every i, funnel in funnels {
+    min((old trials)[i].least, lower_limit(grid, funnel))
+      <= trials[i].least
+      <= (old trials)[i].least
+  }
+
+  claim every i, funnel in funnels {
+    if is_in_band(grid, funnel) and is_shallow(grid, funnel) {
+      trials[i].least <= thinnest(grid, funnel)
+    }
+  }
+
+  for edit trial in trials { trial.volume += grid.volume }
+
+  tasks = tasks_in_band(families, funnels, grid, sizes)
+  all_findings = parallel.map(tasks, task => task.run(funnels, grid))
+  prove every at, task in tasks { task.is_done(all_findings[at], funnels, grid) }
+  for at, findings in all_findings {
+    invariant every i, funnel in funnels {
+      min((old trials)[i].least, lower_limit(grid, funnel))
+        <= trials[i].least
+        <= (old trials)[i].least
+    }
+
+    invariant every done in 0..at {
+      every finding in all_findings[done] { trials[finding.drain].least <= finding.least }
+    }
+
+    record(edit trials, findings)
+  }
+}
+
+fn record(edit trials: [Trial], findings: [Finding]) {
+  claim every finding in findings {
+    finding.drain < trials.size and trials[finding.drain].least <= finding.least
+  }
+
+  claim every i, trial in trials { trial.least <= (old trials)[i].least }
+  claim every i, trial in trials {
+    trial.least == (old trials)[i].least
+      or any finding in findings { finding.drain == i and finding.least == trial.least }
+  }
+
+  for finding in findings {
+    edit trial = trials[finding.drain]
+    trial.least = min(trial.least, finding.least)
+    trial.volume += finding.volume
+  }
+}
+
 // Groups the funnels' indexes into families that can share a table of rises.
 fn by_profile(funnels: [Funnel]) -> List<List<Size>> {
+  claim are_families(result, funnels)
+
   indexes: List<Size> = List.filled_by(funnels.size, index => index)
   indexes.group_by(index => funnels[index].profile).values()
 }
@@ -83,6 +163,42 @@ data Task { family: [Size], tile: Tile }
 // A band's findings are all held at once, so they're kept small.
 data Finding { drain: u32, least: i32, volume: Int }
 
+fn tasks_in_band<T: Lane + Plain>(
+  families: [List<Size>],
+  funnels: [Funnel],
+  grid: Grid<T>,
+  sizes: Sizes,
+) -> List<Task> {
+  from families
+  proved require grid.is_filled(), are_families(families, funnels)
+  claim every task in result { is_family(task.family, funnels) }
+  claim every i, funnel in funnels {
+    if is_in_band(grid, funnel) {
+      any task in result {
+        task.family.has(i) and has_thinnest(task.tile, grid.floor, funnel)
+      }
+    }
+  }
+
+  var tasks = List<Task>()
+  for at, family in families {
+    invariant every task in tasks { is_family(task.family, funnels) }
+    invariant every i, funnel in funnels {
+      if is_in_band(grid, funnel) and families[..at].any(done => done.has(i)) {
+        any task in tasks {
+          task.family.has(i) and has_thinnest(task.tile, grid.floor, funnel)
+        }
+      }
+    }
+
+    tasks.append(tasks_for(family, funnels, grid, sizes))
+  }
+
+  // Tiles near the grate have the most visits. Starting with them lets the cores finish together.
+  tasks.sort_by_int(task => task.tile.x.from + task.tile.y.from)
+  tasks
+}
+
 // Cuts up the part of a family's table that the grid's band needs.
 fn tasks_for<T: Lane + Plain>(
   family: [Size],
@@ -91,40 +207,97 @@ fn tasks_for<T: Lane + Plain>(
   sizes: Sizes,
 ) -> List<Task> {
   from family
+  proved require grid.is_filled()
+  claim every task in result { task.family == family }
+  claim every index in family {
+    if index < funnels.size and is_in_band(grid, funnels[index]) {
+      any task in result { has_thinnest(task.tile, grid.floor, funnels[index]) }
+    }
+  }
 
   var furthest_x = 0, nearest_y = Int.max_value(), furthest_y = 0
-  for index in family {
+  for at, index in family {
+    invariant every done in family[..at] {
+      done < funnels.size and needs_within(grid, funnels[done], furthest_x, nearest_y, furthest_y)
+    }
+
     funnel = funnels[index]
     furthest_x = max(furthest_x, reach(funnel.left, funnel.right, grid.width))
     nearest_y = min(nearest_y, max(funnel.back - grid.last_row, grid.first_row - funnel.front))
     furthest_y = max(furthest_y, max(funnel.back - grid.first_row, grid.last_row - funnel.front))
   }
 
-  var tasks = List<Task>()
-  for x in 0..=furthest_x by sizes.tile_width {
-    for y in max(nearest_y, 0)..=furthest_y by sizes.tile_height {
+  var tasks = List<Task>(), x = 0
+  while x <= furthest_x {
+    invariant x >= 0 and every task in tasks { task.family == family }
+    invariant every index in family {
+      if is_in_band(grid, funnels[index]) and thinnest_gaps(grid.floor, funnels[index]).0 < x {
+        any task in tasks { has_thinnest(task.tile, grid.floor, funnels[index]) }
+      }
+    }
+
+    var y = max(nearest_y, 0)
+    while y <= furthest_y {
+      invariant y >= 0 and every task in tasks { task.family == family }
+      invariant every index in family {
+        (gap_x, gap_y) = thinnest_gaps(grid.floor, funnels[index])
+        if is_in_band(grid, funnels[index])
+            and (gap_x < x or (gap_x < x + sizes.tile_width and gap_y < y)) {
+          any task in tasks { has_thinnest(task.tile, grid.floor, funnels[index]) }
+        }
+      }
+
       tile = Tile {
         x: Gaps { from: x, to: min(x + sizes.tile_width, furthest_x + 1) },
         y: Gaps { from: y, to: min(y + sizes.tile_height, furthest_y + 1) },
       }
 
       tasks.push(Task { family, tile })
+      y += sizes.tile_height
     }
+
+    x += sizes.tile_width
   }
 
   tasks
 }
 
 fn Task.run<T: Lane + Plain>(self, funnels: [Funnel], grid: Grid<T>) -> List<Finding> {
+  proved require grid.is_filled(), all_fit(grid.floor, funnels), is_family(@family, funnels)
+  claim @is_done(result, funnels, grid)
+
   var visits = List<Visit>()
-  for index in @family {
+  for at, index in @family {
+    invariant every made in visits { @includes(made, funnels) and made.is_within(grid, @tile) }
+    invariant every done in @family[..at] {
+      if is_in_band(grid, funnels[done]) and has_thinnest(@tile, grid.floor, funnels[done]) {
+        any made in visits {
+          made.drain == done and made.has_row(model.thinnest_point(grid.floor, funnels[done]).1)
+        }
+      }
+    }
+
     visit.add_visits(edit visits, grid, @tile, index, funnels[index])
   }
 
   if visits.is_empty() { return [] }
 
+  visit.sort(edit visits)
+  prove every made in visits { @includes(made, funnels) and made.is_within(grid, @tile) }
+  prove every index in @family {
+    if is_in_band(grid, funnels[index]) and has_thinnest(@tile, grid.floor, funnels[index]) {
+      any made in visits {
+        made.drain == index and made.has_row(model.thinnest_point(grid.floor, funnels[index]).1)
+      }
+    }
+  }
+
   table = RiseTable<T>.new(funnels[@family[0]].profile, visit.part_needed(visits, grid, @tile))
-  visit.find_least(edit visits, grid, table)
-  visit.find_volumes(edit visits, grid, table)
-  visits.map(done => Finding { drain: u32(done.drain), least: done.least, volume: done.volume })
+  leasts = visit.find_leasts(visits, grid, table)
+  volumes = visit.find_volumes(visits, grid, table)
+  List.filled_by(visits.size, i => Finding {
+    drain: u32(visits[i].drain),
+    least: leasts[i],
+    volume: volumes[i],
+  })
 }

@@ -1,8 +1,11 @@
 // Lays a tile of the rise table over the grid, for one drain after another, to find each bed's
 // least depth and its volume there.
+part proofs/visit
+
 import ./drain { Funnel, gap }
-import ./grid { Grid, margin }
+import ./grid { Grid, has_hollow, margin }
 import ./lane { Lane, lanes }
+import ./model
 import ./rise_table { ColumnSums, Gaps, RiseTable, Tile }
 import ./scan { Scan }
 import ./units { Position }
@@ -23,11 +26,26 @@ pub type Visit {
   first_gap: Position,
   left: Position,
   right: Position,
-
-  // What the visit found, for a bed whose drain is level with the grid's top.
-  pub readonly least: i32 = i32.max_value(),
-  pub readonly volume: Int = 0,
+  pub readonly funnel: ProofOnly<Funnel>,
 }
+  claim @first <= @last and @left == @funnel.left and @right == @funnel.right
+  claim match @place {
+    :behind => @last < @funnel.back and @first_gap == @funnel.back - @first
+    :alongside => @funnel.back <= @first and @last <= @funnel.front and @first_gap == 0
+    :in_front => @first > @funnel.front and @first_gap == @first - @funnel.front
+  }
+
+// Whether the visit is to this band and this tile.
+pub spec fn Visit.is_within<T: Lane + Plain>(self, grid: Grid<T>, tile: Tile) -> Bool {
+  grid.first_row <= @first
+    and @last <= grid.last_row
+    and @right <= grid.width
+    and tile.x.from <= max(@left, grid.width - @right)
+    and tile.y.has(@funnel.gap_y(@first))
+    and tile.y.has(@funnel.gap_y(@last))
+}
+
+pub spec fn Visit.has_row(self, y: Int) -> Bool { @first <= y <= @last }
 
 inline fn Visit.gap_at(self, y: Int) -> Int { @first_gap + @place.step * (y - @first) }
 
@@ -39,6 +57,18 @@ pub fn add_visits<T: Lane + Plain>(
   drain: Size,
   funnel: Funnel,
 ) {
+  proved require funnel.right <= grid.width, funnel.front <= grid.length
+  claim visits.size >= old visits.size and identical(visits[..old visits.size], old visits)
+  claim every i in old visits.size..visits.size {
+    visits[i].drain == drain and visits[i].funnel == funnel and visits[i].is_within(grid, tile)
+  }
+
+  claim every y in grid.first_row..grid.last_row + 1 {
+    if tile.y.has(funnel.gap_y(y)) and tile.x.from <= max(funnel.left, grid.width - funnel.right) {
+      any visit in visits { visit.drain == drain and visit.has_row(y) }
+    }
+  }
+
   if reach(funnel.left, funnel.right, grid.width) < tile.x.from { return }
 
   (nearest, furthest) = (max(tile.y.from, 1), tile.y.to - 1)
@@ -61,6 +91,7 @@ pub fn add_visits<T: Lane + Plain>(
       first_gap,
       left: funnel.left,
       right: funnel.right,
+      funnel: proof_only(funnel),
     })
   }
 }
@@ -68,12 +99,28 @@ pub fn add_visits<T: Lane + Plain>(
 // The greatest gap along a side of the floor, from a grate that goes from `low` to `high`.
 pub fn reach(low: Position, high: Position, side: Position) -> Position { max(low, side - high) }
 
+// Whether the visit gets to the same gaps in x, with either of these.
+pub spec fn Visit.has_same_columns(self, width: Int, part: Gaps, whole: Gaps) -> Bool {
+  part.to == whole.to or max(@left, width - @right) < min(part.to, whole.to)
+}
+
 // Returns the part of a tile that some visits need.
 pub fn part_needed<T: Lane + Plain>(visits: [Visit], grid: Grid<T>, tile: Tile) -> Tile {
   require not visits.is_empty()
+  proved require every visit in visits { visit.is_within(grid, tile) }
+  claim result.x.from == tile.x.from and result.x.to <= tile.x.to
+  claim every visit in visits {
+    visit.is_within(grid, result) and visit.has_same_columns(grid.width, result.x, tile.x)
+  }
 
   var furthest_x = 0, nearest_y = Int.max_value(), furthest_y = 0
-  for visit in visits {
+  for at, visit in visits {
+    invariant every done in visits[..at] {
+      max(done.left, grid.width - done.right) <= furthest_x
+        and nearest_y <= done.funnel.gap_y(done.first) <= furthest_y
+        and nearest_y <= done.funnel.gap_y(done.last) <= furthest_y
+    }
+
     furthest_x = max(furthest_x, reach(visit.left, visit.right, grid.width))
     nearest_y = min(nearest_y, min(visit.first_gap, visit.gap_at(visit.last)))
     furthest_y = max(furthest_y, max(visit.first_gap, visit.gap_at(visit.last)))
@@ -85,16 +132,62 @@ pub fn part_needed<T: Lane + Plain>(visits: [Visit], grid: Grid<T>, tile: Tile) 
   }
 }
 
-// Works out the depth at every point of every visit, and keeps each one's least.
-pub fn find_least<T: Lane + Plain>(edit visits: [Visit], grid: Grid<T>, table: RiseTable<T>) {
-  // In this order, a visit needs nearly the same rows of the table as the last one in its place.
+pub spec fn are_in_order(visits: [Visit]) -> Bool {
+  every j in 0..visits.size {
+    every i in 0..j { visits[i].first <= visits[j].first }
+  }
+}
+
+// In this order, a visit needs nearly the same rows of the table as the last one in its place.
+pub fn sort(edit visits: [Visit]) {
+  claim is_permutation(visits, old visits) and are_in_order(visits)
+
   visits.sort_by_int(visit => (visit.first << 16) - visit.first_gap * visit.place.step)
+}
+
+// Whether `least` is right for the visit: it's no less than the bed's least depth, and no greater
+// if the visit has the thinnest point. A depth over the grid's margin may stand in for a greater
+// one.
+pub spec fn Visit.has_found<T: Lane + Plain>(self, grid: Grid<T>, gaps: Gaps, least: Int) -> Bool {
+  (x, y) = model.thinnest_point(grid.floor, @funnel)
+  thinnest = model.least_depth(grid.floor, @funnel) + grid.top
+  deepest = T.greatest().micrometers()
+  least >= min(thinnest, deepest)
+    and (if thinnest <= deepest and @has_row(y) and gaps.has(@funnel.gap_x(x)) {
+      least <= thinnest
+    })
+}
+
+// Works out the depth at every point of every visit, for a bed whose drain is level with the grid's
+// top, and returns each visit's least.
+pub fn find_leasts<T: Lane + Plain>(
+  visits: [Visit],
+  grid: Grid<T>,
+  table: RiseTable<T>,
+) -> List<i32> {
+  proved require are_in_order(visits), grid.is_filled()
+  proved require every visit in visits {
+    visit.is_within(grid, table.tile) and table.holds(visit.funnel.profile)
+  }
+
+  claim result.size == visits.size
+  claim every i, visit in visits { visit.has_found(grid, table.tile.x, result[i]) }
 
   scans = visits.map(visit => visit.scan(table.tile, grid.width))
-  for index, least in scan.run_all(scans, grid, table) { visits[index].least = table.base + least }
+  prove every i, visit in visits { visit.is_scanned_by(scans[i], table.tile, grid.width) }
+  leasts = scan.run_all(scans, grid, table)
+  prove every i, visit in visits {
+    visit.has_found(grid, table.tile.x, table.base + leasts[i])
+  } by {
+    scan_finds(visit, scans[i], grid, table, leasts[i])
+  }
+
+  leasts.map(least => table.base + least)
 }
 
 fn Visit.scan(self, tile: Tile, width: Position) -> Scan {
+  claim @is_scanned_by(result, tile, width)
+
   Scan {
     first: @first,
     last: @last,
@@ -113,21 +206,26 @@ fn Visit.scan(self, tile: Tile, width: Position) -> Scan {
 data Term { before: i32, weight: i32, visit: u32 }
 
 // Adds up each visit's rises by the trapezoid rule. The hollows' part of the volume is the grid's.
-pub fn find_volumes<T: Lane + Plain>(edit visits: [Visit], grid: Grid<T>, table: RiseTable<T>) {
+pub fn find_volumes<T: Lane + Plain>(
+  visits: [Visit],
+  grid: Grid<T>,
+  table: RiseTable<T>,
+) -> List<Int> {
   var terms = List<Term>()
   for index, visit in visits { visit.add_terms(edit terms, index, grid.length) }
   terms.retain(term => term.before > table.tile.y.from)
   terms.sort_by_int(term => term.before)
 
-  var sums = ColumnSums(table)
+  var sums = ColumnSums(table), volumes = List.filled(visits.size, 0)
   for same_gap in terms.chunks_by(term => term.before) {
     sums.add_rows_before(table, same_gap[0].before)
     if same_gap.size > 8 { sums.prepare_for_many() }
     for term in same_gap {
-      edit visit = visits[term.visit]
-      visit.volume += term.weight * visit.across(sums, table.tile.x, grid.width)
+      volumes[term.visit] += term.weight * visits[term.visit].across(sums, table.tile.x, grid.width)
     }
   }
+
+  volumes
 }
 
 fn Visit.add_terms(self, edit terms: List<Term>, visit: Size, length: Position) {
