@@ -1,8 +1,11 @@
 // The old floor, filled in at every millimeter, for all of the drains to share. It holds a band of
 // rows at a time, so that the largest floor needs no more memory than a large bathroom.
+part proofs/grid
+
 import parallel
 import ./floor { Floor }
 import ./lane { Lane, lane_at, lanes }
+import ./model
 import ./units { Height, Position }
 
 // Each row goes this far past both walls, so that a vector may overhang one. The hollows there are
@@ -57,23 +60,6 @@ pub spec fn hollow<T: Lane + Plain>(floor: Floor, top: Int, x: Int, y: Int) -> I
   if 0 <= x <= floor.width() { top - floor.old_height(x, y) } else { T.greatest().micrometers() }
 }
 
-// Whether some rows of a list have the floor's hollows, from `first_row` on.
-spec fn has_rows<T: Lane + Plain>(
-  hollows: [T],
-  floor: Floor,
-  top: Int,
-  first_row: Int,
-  rows: Int,
-) -> Bool {
-  stride = floor.width() + 1 + 2 * margin
-  every row in 0..rows {
-    every column in 0..stride {
-      lane_at(hollows, row * stride + column)
-        == hollow<T>(floor, top, column - margin, first_row + row)
-    }
-  }
-}
-
 // Whether the band has been filled in.
 pub spec fn Grid.is_filled(self) -> Bool {
   @first_row <= @last_row <= @length
@@ -99,6 +85,7 @@ pub fn Grid.fill_band(edit self, floor: Floor, first_row: Position) {
     and @top == old @top
     and @hollows.size == old @hollows.size
   claim @first_row == first_row and @last_row == min(first_row + @rows_per_band() - 1, @length)
+  claim @volume == model.hollows(floor, @top, @last_row + 1) - model.hollows(floor, @top, first_row)
 
   rows = min(@rows_per_band(), @length + 1 - first_row)
   (stride, top) = (@stride(), @top)
@@ -107,6 +94,9 @@ pub fn Grid.fill_band(edit self, floor: Floor, first_row: Position) {
   var volumes = List.filled(rows.ceil_div(rows_per_part), 0)
   parallel.each_index(volumes.size, part => {
     invariant has_rows(hollows, floor, top, first_row, min(part * rows_per_part, rows))
+    invariant volumes[..part].sum()
+      == model.hollows(floor, top, first_row + min(part * rows_per_part, rows))
+        - model.hollows(floor, top, first_row)
 
     edit out = hollows.chunk_up_to(part, rows_per_part * stride)
     volumes[part] = fill_rows(floor, top, first_row + part * rows_per_part, stride, edit out)
@@ -125,13 +115,19 @@ fn fill_rows<T: Lane + Plain>(
 ) -> Int {
   proved require stride == floor.width() + 1 + 2 * margin
   claim has_rows(out, floor, top, first_row, out.size / stride)
+  claim result
+    == model.hollows(floor, top, first_row + out.size / stride)
+      - model.hollows(floor, top, first_row)
 
   var heights = List<Height>.filled(floor.width() + 1, 0), volume = 0
   for row in 0..out.size / stride {
     invariant has_rows(out, floor, top, first_row, row)
+    invariant volume
+      == model.hollows(floor, top, first_row + row) - model.hollows(floor, top, first_row)
 
     y = first_row + row
     floor.fill_row(y, edit heights)
+    proof row_adds_up(heights, floor, top, y, floor.width() + 1)
     volume += weight(y, floor.length()) * store_row(heights, top, edit out.chunk(row, stride))
   }
 
@@ -145,6 +141,11 @@ simd fn store_row<T: Lane + Plain>(heights: [Height], top: Height, edit out: [T]
   claim every at in 0..out.size {
     margin <= at < margin + heights.size or out[at] == T.greatest()
   }
+
+  claim result
+    == 2 * heights.sum(height => top - height)
+      - (top - heights[0])
+      - (top - heights[heights.size - 1])
 
   var sum = 0
   for x, height in heights {

@@ -1,7 +1,10 @@
 // What the tiles, bands and scans are proved to work out, put in terms of single grid points. None
 // of this is built. A trial bed has its drain at height 0.
+part proofs/model
+
 import ./drain { Funnel }
 import ./floor { Floor }
+import ./units
 
 pub spec fn trial_depth(floor: Floor, funnel: Funnel, x: Int, y: Int) -> Int {
   funnel.profile.rise_by(funnel.gap_x(x), funnel.gap_y(y)) - floor.old_height(x, y)
@@ -33,4 +36,75 @@ pub spec fn thinnest_point(floor: Floor, funnel: Funnel) -> (Int, Int) {
 pub spec fn least_depth(floor: Floor, funnel: Funnel) -> Int {
   (x, y) = thinnest_point(floor, funnel)
   trial_depth(floor, funnel, x, y)
+}
+
+// Volumes follow the trapezoid rule: along each side, a point counts twice unless it's at a wall.
+pub spec fn weighted(position: Int, side: Int, value: Int) -> Int {
+  if position == 0 or position == side { value } else { 2 * value }
+}
+
+// The sum of a row's hollows before x, each times its weight.
+pub spec fn row_hollows(floor: Floor, top: Int, y: Int, x: Int) -> Int {
+  if x <= 0 { return 0 }
+  row_hollows(floor, top, y, x - 1)
+    + weighted(x - 1, floor.width(), top - floor.old_height(x - 1, y))
+}
+
+// The volume between the floor and `top`, in the rows before y.
+pub spec fn hollows(floor: Floor, top: Int, y: Int) -> Int {
+  if y <= 0 { return 0 }
+  hollows(floor, top, y - 1)
+    + weighted(y - 1, floor.length(), row_hollows(floor, top, y - 1, floor.width() + 1))
+}
+
+// A range of gaps, which may be empty.
+pub spec data Range { from: Int, to: Int }
+
+pub spec fn Range.has(self, gap: Int) -> Bool { @from <= gap < @to }
+
+pub spec fn all_gaps() -> Range { Range { from: 0, to: units.max_side + 1 } }
+
+// The sum of a row's rises before x, each times its weight, at the points whose gap is in `across`.
+pub spec fn row_rises(floor: Floor, funnel: Funnel, across: Range, gap_y: Int, x: Int) -> Int {
+  if x <= 0 { return 0 }
+  gap_x = funnel.gap_x(x - 1)
+  rise = if across.has(gap_x) { funnel.profile.rise_by(gap_x, gap_y) } else { 0 }
+  row_rises(floor, funnel, across, gap_y, x - 1) + weighted(x - 1, floor.width(), rise)
+}
+
+// The volume between a bed's surface and the level of its drain, in the rows before y, at the
+// points whose gaps are in `across` and `down`.
+pub spec fn rises(floor: Floor, funnel: Funnel, across: Range, down: Range, y: Int) -> Int {
+  if y <= 0 { return 0 }
+  gap_y = funnel.gap_y(y - 1)
+  row = if down.has(gap_y) { row_rises(floor, funnel, across, gap_y, floor.width() + 1) } else { 0 }
+  rises(floor, funnel, across, down, y - 1) + weighted(y - 1, floor.length(), row)
+}
+
+// The same, for the rows in `first..end`.
+pub spec fn rises_in(
+  floor: Floor,
+  funnel: Funnel,
+  across: Range,
+  down: Range,
+  first: Int,
+  end: Int,
+) -> Int {
+  rises(floor, funnel, across, down, end) - rises(floor, funnel, across, down, first)
+}
+
+// The volume of a trial bed that has been lifted, in Volume's unit. Each square millimeter of the
+// floor counts at the mean of the depths at its four corners.
+pub spec fn volume(floor: Floor, funnel: Funnel, lift: Int) -> Int {
+  opaque
+
+  range_list(0, floor.length()).sum(y => {
+    range_list(0, floor.width()).sum(x => {
+      4 * lift
+        + trial_depth(floor, funnel, x, y)
+        + trial_depth(floor, funnel, x + 1, y)
+        + trial_depth(floor, funnel, x, y + 1)
+        + trial_depth(floor, funnel, x + 1, y + 1)
+    })
+  })
 }
