@@ -167,7 +167,7 @@ pub fn find_leasts<T: Lane + Plain>(
 ) -> List<i32> {
   proved require are_in_order(visits), grid.is_filled()
   proved require every visit in visits {
-    visit.is_within(grid, table.tile) and table.holds(visit.funnel.profile)
+    visit.is_within(grid, table.tile) and table.profile == visit.funnel.profile
   }
 
   claim result.size == visits.size

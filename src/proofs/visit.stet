@@ -28,7 +28,7 @@ spec fn Visit.is_laid<T: Lane + Plain>(
   table: RiseTable<T>,
 ) -> Bool {
   grid.is_filled()
-    and table.holds(@funnel.profile)
+    and table.profile == @funnel.profile
     and @is_within(grid, table.tile)
     and @is_scanned_by(scan, table.tile, grid.width)
 }
