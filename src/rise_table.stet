@@ -5,6 +5,7 @@ part proofs/rise_table
 
 import ./drain { Profile, Rise }
 import ./lane { Lane, lane_at, lanes }
+import ./model { Range }
 import ./units { Position }
 
 // The gaps from `from` up to `to`, which is left out.
@@ -13,6 +14,8 @@ pub data Gaps { from: Position, to: Int where it <= units.max_side + 1 } where f
 pub fn Gaps.size(self) -> Size { @to - @from }
 
 pub spec fn Gaps.has(self, gap: Int) -> Bool { @from <= gap < @to }
+
+pub spec fn Gaps.range(self) -> Range { Range { from: @from, to: @to } }
 
 // How many of these are no greater than `furthest`.
 pub fn Gaps.count_up_to(self, furthest: Int) -> Size { max(min(furthest + 1, @to) - @from, 0) }

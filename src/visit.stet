@@ -3,6 +3,7 @@
 part proofs/visit
 
 import ./drain { Funnel, gap }
+import ./floor { Floor }
 import ./grid { Grid, has_hollow, margin }
 import ./lane { Lane, lanes }
 import ./model
@@ -205,37 +206,109 @@ fn Visit.scan(self, tile: Tile, width: Position) -> Scan {
 // A visit's volume has `weight` times the sum of the table's rows that come before a gap.
 data Term { before: i32, weight: i32, visit: u32 }
 
+// The volume between the bed's surface and the level of its drain, in the visit's rows and at some
+// gaps in x.
+pub spec fn Visit.volume(self, floor: Floor, gaps: Gaps) -> Int {
+  model.rises_in(floor, @funnel, gaps.range(), model.all_gaps(), @first, @last + 1)
+}
+
 // Adds up each visit's rises by the trapezoid rule. The hollows' part of the volume is the grid's.
 pub fn find_volumes<T: Lane + Plain>(
   visits: [Visit],
   grid: Grid<T>,
   table: RiseTable<T>,
 ) -> List<Int> {
-  var terms = List<Term>()
-  for index, visit in visits { visit.add_terms(edit terms, index, grid.length) }
-  terms.retain(term => term.before > table.tile.y.from)
-  terms.sort_by_int(term => term.before)
+  proved require grid.is_filled()
+  proved require every visit in visits {
+    visit.is_within(grid, table.tile) and table.profile == visit.funnel.profile
+  }
 
+  claim result.size == visits.size
+  claim every i, visit in visits { result[i] == visit.volume(grid.floor, table.tile.x) }
+
+  terms = terms_of(visits, grid, table.tile)
   var sums = ColumnSums(table), volumes = List.filled(visits.size, 0)
-  for same_gap in terms.chunks_by(term => term.before) {
-    sums.add_rows_before(table, same_gap[0].before)
-    if same_gap.size > 8 { sums.prepare_for_many() }
-    for term in same_gap {
-      volumes[term.visit] += term.weight * visits[term.visit].across(sums, table.tile.x, grid.width)
+  for at, term in terms {
+    invariant sums.are_of(table) and volumes.size == visits.size
+    invariant every later in at..terms.size { table.tile.y.from + sums.rows <= terms[later].before }
+    invariant every i, visit in visits {
+      volumes[i] == total(terms[..at], i, grid.floor, visit.funnel, table.tile)
     }
+
+    if term.before > table.tile.y.from + sums.rows {
+      sums.add_rows_before(table, term.before)
+      if terms.get(at + 8)?.before == term.before { sums.prepare_for_many() }
+    }
+
+    volumes[term.visit] += term.weight
+      * visits[term.visit].across(sums, table.tile.x, grid.width, grid.floor)
   }
 
   volumes
 }
 
-fn Visit.add_terms(self, edit terms: List<Term>, visit: Size, length: Position) {
+// Returns the terms of all of the visits' volumes, in order of their gaps.
+fn terms_of<T: Lane + Plain>(visits: [Visit], grid: Grid<T>, tile: Tile) -> List<Term> {
+  proved require grid.is_filled(), every visit in visits { visit.is_within(grid, tile) }
+  claim every term in result { tile.y.from < term.before <= tile.y.to }
+  claim every j in 0..result.size {
+    every i in 0..j { result[i].before <= result[j].before }
+  }
+
+  claim every i, visit in visits {
+    total(result, i, grid.floor, visit.funnel, tile) == visit.volume(grid.floor, tile.x)
+  }
+
+  var terms = List<Term>()
+  for index, visit in visits {
+    invariant every term in terms { term.before <= tile.y.to }
+    invariant every i, other in visits {
+      total(terms, i, grid.floor, other.funnel, tile)
+        == if i < index { other.volume(grid.floor, tile.x) } else { 0 }
+    }
+
+    visit.add_terms(edit terms, index, grid, tile)
+  }
+
+  spec all = terms
+  terms.retain(term => term.before > tile.y.from)
+  prove every i, visit in visits {
+    total(terms, i, grid.floor, visit.funnel, tile) == total(all, i, grid.floor, visit.funnel, tile)
+  }
+
+  terms.sort_by_int(term => term.before)
+  terms
+}
+
+fn Visit.add_terms<T: Lane + Plain>(
+  self,
+  edit terms: List<Term>,
+  visit: Size,
+  grid: Grid<T>,
+  _tile: Tile,
+) {
+  proved require grid.is_filled(),
+    @is_within(grid, _tile),
+    every term in terms { term.before <= _tile.y.to }
+  claim every term in terms { term.before <= _tile.y.to }
+  claim total(terms, visit, grid.floor, @funnel, _tile)
+    == total(old terms, visit, grid.floor, @funnel, _tile) + @volume(grid.floor, _tile.x)
+  claim every other: Size {
+    every funnel: Funnel {
+      other == visit
+        or total(terms, other, grid.floor, funnel, _tile)
+          == total(old terms, other, grid.floor, funnel, _tile)
+    }
+  }
+
+  proof rows_add_up(self, grid.floor, _tile, @last + 1)
   (first_gap, last_gap) = (Int(@first_gap), @gap_at(@last))
   times = if @place is :alongside { @last - @first + 1 } else { 1 }
   add_rows(edit terms, visit, min(first_gap, last_gap), max(first_gap, last_gap), 2 * times)
 
   // A row at a wall counts once and not twice.
   if @first == 0 { add_rows(edit terms, visit, first_gap, first_gap, -1) }
-  if @last == length { add_rows(edit terms, visit, last_gap, last_gap, -1) }
+  if @last == grid.length { add_rows(edit terms, visit, last_gap, last_gap, -1) }
 }
 
 fn add_rows(edit terms: List<Term>, visit: Size, nearest: Int, furthest: Int, weight: Int) {
@@ -245,13 +318,27 @@ fn add_rows(edit terms: List<Term>, visit: Size, nearest: Int, furthest: Int, we
 
 // Adds up the columns that the visit covers. A column counts twice each time that it's laid, or
 // once at a wall.
-fn Visit.across(self, sums: ColumnSums, gaps: Gaps, width: Position) -> Int {
+fn Visit.across(
+  self,
+  sums: ColumnSums,
+  gaps: Gaps,
+  width: Position,
+  floor: ProofOnly<Floor>,
+) -> Int {
+  proved require gaps == sums.tile.x,
+    sums.profile == @funnel.profile,
+    width == floor.width(),
+    @right <= width
+  claim result == laid(floor, @funnel, sums.tile, sums.rows)
+
+  proof laid_by_blocks(floor, @funnel, sums.tile, sums.rows)
+
   // The first column is laid all along the grate, and each side below counts it twice more.
-  var total = if gaps.from == 0 { (2 * (@right - @left) - 2) * sums.at(0) } else { 0 }
+  var sum = if gaps.from == 0 { (2 * (@right - @left) - 2) * sums.at(0) } else { 0 }
   for to_wall in [Int(@left), width - @right] {
-    total += 2 * sums.before(gaps.count_up_to(to_wall))
-    if gaps.from <= to_wall < gaps.to { total -= sums.at(to_wall - gaps.from) }
+    sum += 2 * sums.before(gaps.count_up_to(to_wall))
+    if gaps.from <= to_wall < gaps.to { sum -= sums.at(to_wall - gaps.from) }
   }
 
-  total
+  sum
 }

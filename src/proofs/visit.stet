@@ -146,3 +146,124 @@ proof fn scan_finds<T: Lane + Plain>(
     row_has_point(visit, scan, grid, table, x, y, above)
   }
 }
+
+// The sum of a tile's first rows, each laid once across the floor.
+spec fn laid(floor: Floor, funnel: Funnel, tile: Tile, rows: Int) -> Int {
+  if rows <= 0 { return 0 }
+  laid(floor, funnel, tile, rows - 1)
+    + model.row_rises(floor, funnel, tile.x.range(), tile.y.from + rows - 1, floor.width() + 1)
+}
+
+// What some terms add to one visit's volume.
+spec fn total(terms: [Term], visit: Int, floor: Floor, funnel: Funnel, tile: Tile) -> Int {
+  terms.sum(term => {
+    if term.visit == visit {
+      term.weight * laid(floor, funnel, tile, term.before - tile.y.from)
+    } else {
+      0
+    }
+  })
+}
+
+// The sum of the rows whose gaps are in `from..to`.
+spec fn laid_between(floor: Floor, funnel: Funnel, tile: Tile, from: Int, to: Int) -> Int {
+  laid(floor, funnel, tile, to - tile.y.from) - laid(floor, funnel, tile, from - tile.y.from)
+}
+
+// A visit's rows before `end` are a run of the tile's rows, or one of them again and again.
+proof fn rows_add_up(visit: Visit, floor: Floor, tile: Tile, end: Int) {
+  require visit.first < end <= visit.last + 1 <= floor.length() + 1
+  require tile.y.has(visit.funnel.gap_y(visit.first)), tile.y.has(visit.funnel.gap_y(visit.last))
+  decreases end
+
+  spec funnel = visit.funnel
+  spec first_gap = funnel.gap_y(visit.first)
+  spec last_gap = funnel.gap_y(end - 1)
+  spec run =
+    laid_between(floor, funnel, tile, min(first_gap, last_gap), max(first_gap, last_gap) + 1)
+  claim model.rises_in(floor, funnel, tile.x.range(), model.all_gaps(), visit.first, end)
+    == (if visit.place is :alongside { 2 * (end - visit.first) * run } else { 2 * run })
+      - (if visit.first == 0 {
+        laid_between(floor, funnel, tile, first_gap, first_gap + 1)
+      } else {
+        0
+      })
+      - (if end - 1 == floor.length() {
+        laid_between(floor, funnel, tile, last_gap, last_gap + 1)
+      } else {
+        0
+      })
+
+  prove laid_between(floor, funnel, tile, last_gap, last_gap + 1)
+    == model.row_rises(floor, funnel, tile.x.range(), last_gap, floor.width() + 1)
+  if end > visit.first + 1 { rows_add_up(visit, floor, tile, end - 1) }
+}
+
+// The sum of the rises in one of a tile's rows, at the gaps that are less than `gap_x`.
+spec fn line_before(funnel: Funnel, tile: Tile, gap_y: Int, gap_x: Int) -> Int {
+  rise_table.line(funnel.profile, tile.x.from, max(min(gap_x, tile.x.to) - tile.x.from, 0), gap_y)
+}
+
+// The rise at one gap, or 0 if the tile doesn't have it.
+spec fn line_at(funnel: Funnel, tile: Tile, gap_y: Int, gap_x: Int) -> Int {
+  line_before(funnel, tile, gap_y, gap_x + 1) - line_before(funnel, tile, gap_y, gap_x)
+}
+
+// A row of the floor goes down a line of the table to the grate, stays level, and goes up it again.
+proof fn row_by_lines(floor: Floor, funnel: Funnel, tile: Tile, gap_y: Int, x: Int) {
+  require 0 <= x <= floor.width() + 1, funnel.right <= floor.width()
+  decreases x
+
+  spec to_grate = line_before(funnel, tile, gap_y, funnel.left + 1)
+  spec level = line_at(funnel, tile, gap_y, 0)
+  spec unweighted = if x <= funnel.left {
+    to_grate - line_before(funnel, tile, gap_y, funnel.left + 1 - x)
+  } else if x <= funnel.right {
+    to_grate + (x - funnel.left - 1) * level
+  } else {
+    to_grate
+      + (funnel.right - funnel.left - 1) * level
+      + line_before(funnel, tile, gap_y, x - funnel.right)
+  }
+
+  claim model.row_rises(floor, funnel, tile.x.range(), gap_y, x)
+    == 2 * unweighted
+      - (if x > 0 { line_at(funnel, tile, gap_y, funnel.left) } else { 0 })
+      - (if x > floor.width() {
+        line_at(funnel, tile, gap_y, floor.width() - funnel.right)
+      } else {
+        0
+      })
+
+  prove line_before(funnel, tile, gap_y, 0) == 0
+  if x > 0 {
+    row_by_lines(floor, funnel, tile, gap_y, x - 1)
+    gap_x = funnel.gap_x(x - 1)
+    prove line_at(funnel, tile, gap_y, gap_x)
+      == if tile.x.has(gap_x) { funnel.profile.rise_by(gap_x, gap_y) } else { 0 }
+  }
+}
+
+spec fn block_before(funnel: Funnel, tile: Tile, rows: Int, gap_x: Int) -> Int {
+  rise_table.block(funnel.profile, tile, max(min(gap_x, tile.x.to) - tile.x.from, 0), rows)
+}
+
+// The same is true of several rows at once.
+proof fn laid_by_blocks(floor: Floor, funnel: Funnel, tile: Tile, rows: Int) {
+  require funnel.right <= floor.width()
+  decreases rows
+
+  spec to_right = floor.width() - funnel.right
+  claim block_before(funnel, tile, rows, 0) == 0
+  claim laid(floor, funnel, tile, rows)
+    == (2 * (funnel.right - funnel.left) - 2) * block_before(funnel, tile, rows, 1)
+      + block_before(funnel, tile, rows, funnel.left + 1)
+      + block_before(funnel, tile, rows, funnel.left)
+      + block_before(funnel, tile, rows, to_right + 1)
+      + block_before(funnel, tile, rows, to_right)
+
+  if rows > 0 {
+    laid_by_blocks(floor, funnel, tile, rows - 1)
+    row_by_lines(floor, funnel, tile, tile.y.from + rows - 1, floor.width() + 1)
+  }
+}
