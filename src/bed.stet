@@ -62,6 +62,10 @@ pub spec fn Bed.touches(self, floor: Floor, thickness: Thickness) -> Bool {
   }
 }
 
+pub spec fn Bed.has_its_volume(self, floor: Floor) -> Bool {
+  @volume == model.volume(floor, @funnel, @drain_height)
+}
+
 // Returns the lowest bed of each shape that's at least `minimum` thick everywhere.
 //
 // Lifting a bed adds the same depth at every point. So a trial bed is enough to find both the lift
@@ -74,7 +78,7 @@ pub fn design_all(
 ) -> List<Bed> {
   require funnels.all(funnel => funnel.right <= floor.width() and funnel.front <= floor.length())
   claim result.size == funnels.size
-  claim every i, bed in result { bed.funnel == funnels[i] }
+  claim every i, bed in result { bed.funnel == funnels[i] and bed.has_its_volume(floor) }
   claim every bed in result {
     bed.is_at_least(floor, minimum) and bed.touches(floor, minimum)
   }
@@ -84,8 +88,8 @@ pub fn design_all(
 }
 
 fn lifted(tried: Trial, floor: Floor, funnel: Funnel, minimum: Thickness) -> Bed {
-  proved require tried.least == model.least_depth(floor, funnel)
-  claim result.funnel == funnel
+  proved require tried.is_right(floor, funnel)
+  claim result.funnel == funnel and result.has_its_volume(floor)
   claim result.is_at_least(floor, minimum) and result.touches(floor, minimum)
 
   lift = Int(micrometers(minimum)) - tried.least
@@ -102,6 +106,8 @@ fn lifted(tried: Trial, floor: Floor, funnel: Funnel, minimum: Thickness) -> Bed
 
   spec thinnest = model.thinnest_point(floor, funnel)
   prove bed.depth_at(floor, thinnest.0, thinnest.1) == minimum.units * 100
+  proof model.volume_by_parts(floor, funnel, 0, 0)
+  proof model.volume_by_parts(floor, funnel, lift, 0)
 
   bed
 }

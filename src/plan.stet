@@ -31,6 +31,7 @@ pub fn compare(job: Job) -> List<Candidate> {
   claim every candidate in result {
     candidate.bed.is_at_least(job.floor, job.mortar.min_thickness)
       and candidate.bed.touches(job.floor, job.mortar.min_thickness)
+      and candidate.bed.has_its_volume(job.floor)
   }
 
   funnels = job.drains.map(drain => Funnel(drain.grate.value, job.slope_percent))

@@ -7,7 +7,7 @@ import ./drain { Funnel, Profile }
 import ./floor { Floor }
 import ./grid { Grid, has_hollow }
 import ./lane { Lane, Narrow, Wide, lanes, max_narrow }
-import ./model
+import ./model { Range }
 import ./rise_table { Gaps, RiseTable, Tile }
 import ./visit { Visit, reach }
 
@@ -25,9 +25,12 @@ pub spec fn all_fit(floor: Floor, funnels: [Funnel]) -> Bool {
   every funnel in funnels { floor.has_point(funnel.right, funnel.front) }
 }
 
+pub spec fn Trial.is_right(self, floor: Floor, funnel: Funnel) -> Bool {
+  @least == model.least_depth(floor, funnel) and @volume == model.volume(floor, funnel, 0)
+}
+
 pub spec fn are_right(trials: [Trial], floor: Floor, funnels: [Funnel]) -> Bool {
-  trials.size == funnels.size
-    and every i, funnel in funnels { trials[i].least == model.least_depth(floor, funnel) }
+  trials.size == funnels.size and every i, funnel in funnels { trials[i].is_right(floor, funnel) }
 }
 
 // Returns a trial for each funnel, in order.
@@ -81,6 +84,13 @@ fn run_in<T: Lane + Plain>(floor: Floor, funnels: [Funnel], sizes: Sizes) -> Lis
     first_row = grid.last_row + 1
   }
 
+  prove every i, funnel in funnels {
+    trials[i].volume - 4 * floor.width() * floor.length() * grid.top
+      == model.volume(floor, funnel, 0)
+  } by {
+    model.volume_by_parts(floor, funnel, 0, grid.top)
+  }
+
   // So far, the depths are those of beds whose drains are level with the grid's top.
   for edit trial in trials {
     trial.least -= grid.top
@@ -111,6 +121,10 @@ fn add_band<T: Lane + Plain>(
     }
   }
 
+  claim every i, funnel in funnels {
+    trials[i].volume == (old trials)[i].volume + grid.volume + band_volume(grid, funnel)
+  }
+
   for edit trial in trials { trial.volume += grid.volume }
 
   tasks = tasks_in_band(families, funnels, grid, sizes)
@@ -127,6 +141,11 @@ fn add_band<T: Lane + Plain>(
       every finding in all_findings[done] { trials[finding.drain].least <= finding.least }
     }
 
+    invariant every i, funnel in funnels {
+      trials[i].volume
+        == (old trials)[i].volume + grid.volume + volume_due(tasks[..at], grid, i, funnel)
+    }
+
     record(edit trials, findings)
   }
 }
@@ -140,6 +159,10 @@ fn record(edit trials: [Trial], findings: [Finding]) {
   claim every i, trial in trials {
     trial.least == (old trials)[i].least
       or any finding in findings { finding.drain == i and finding.least == trial.least }
+  }
+
+  claim every i, trial in trials {
+    trial.volume == (old trials)[i].volume + volume_found(findings, i)
   }
 
   for finding in findings {
@@ -180,6 +203,10 @@ fn tasks_in_band<T: Lane + Plain>(
     }
   }
 
+  claim every i, funnel in funnels {
+    volume_due(result, grid, i, funnel) == band_volume(grid, funnel)
+  }
+
   var tasks = List<Task>()
   for at, family in families {
     invariant every task in tasks { is_family(task.family, funnels) }
@@ -191,6 +218,12 @@ fn tasks_in_band<T: Lane + Plain>(
       }
     }
 
+    invariant every i, funnel in funnels {
+      volume_due(tasks, grid, i, funnel)
+        == if families[..at].any(done => done.has(i)) { band_volume(grid, funnel) } else { 0 }
+    }
+
+    prove every i in family { not families[..at].any(done => done.has(i)) }
     tasks.append(tasks_for(family, funnels, grid, sizes))
   }
 
@@ -215,6 +248,10 @@ fn tasks_for<T: Lane + Plain>(
     }
   }
 
+  claim every i, funnel in funnels {
+    volume_due(result, grid, i, funnel) == if family.has(i) { band_volume(grid, funnel) } else { 0 }
+  }
+
   var furthest_x = 0, nearest_y = Int.max_value(), furthest_y = 0
   for at, index in family {
     invariant every done in family[..at] {
@@ -228,6 +265,10 @@ fn tasks_for<T: Lane + Plain>(
   }
 
   var tasks = List<Task>(), x = 0
+  prove every funnel in funnels { due_before(grid, funnel, 0) == 0 } by {
+    no_tiles(grid, funnel, range(0, 0), 0)
+  }
+
   while x <= furthest_x {
     invariant x >= 0 and every task in tasks { task.family == family }
     invariant every index in family {
@@ -236,9 +277,20 @@ fn tasks_for<T: Lane + Plain>(
       }
     }
 
+    invariant every i, funnel in funnels {
+      volume_due(tasks, grid, i, funnel)
+        == if family.has(i) { due_before(grid, funnel, x) } else { 0 }
+    }
+
+    across = Gaps { from: x, to: min(x + sizes.tile_width, furthest_x + 1) }
     var y = max(nearest_y, 0)
+    spec first_y = y
+    prove every funnel in funnels { in_band(grid, funnel, across.range(), range(y, y)) == 0 } by {
+      no_tiles(grid, funnel, across.range(), y)
+    }
+
     while y <= furthest_y {
-      invariant y >= 0 and every task in tasks { task.family == family }
+      invariant y >= first_y and every task in tasks { task.family == family }
       invariant every index in family {
         (gap_x, gap_y) = thinnest_gaps(grid.floor, funnels[index])
         if is_in_band(grid, funnels[index])
@@ -247,16 +299,46 @@ fn tasks_for<T: Lane + Plain>(
         }
       }
 
-      tile = Tile {
-        x: Gaps { from: x, to: min(x + sizes.tile_width, furthest_x + 1) },
-        y: Gaps { from: y, to: min(y + sizes.tile_height, furthest_y + 1) },
+      invariant every i, funnel in funnels {
+        volume_due(tasks, grid, i, funnel)
+          == if family.has(i) {
+            due_before(grid, funnel, x) + in_band(grid, funnel, across.range(), range(first_y, y))
+          } else {
+            0
+          }
+      }
+
+      tile = Tile { x: across, y: Gaps { from: y, to: min(y + sizes.tile_height, furthest_y + 1) } }
+      prove every i, funnel in funnels {
+        if family.has(i) {
+          in_band(grid, funnel, across.range(), range(first_y, y + sizes.tile_height))
+            == in_band(grid, funnel, across.range(), range(first_y, y))
+              + visit.tile_volume(grid, tile, funnel)
+        }
+      } by {
+        one_more_tile(grid, funnel, tile, first_y, y + sizes.tile_height)
       }
 
       tasks.push(Task { family, tile })
       y += sizes.tile_height
     }
 
+    prove every i, funnel in funnels {
+      if family.has(i) {
+        due_before(grid, funnel, x + sizes.tile_width)
+          == due_before(grid, funnel, x) + in_band(grid, funnel, across.range(), range(first_y, y))
+      }
+    } by {
+      one_more_column(grid, funnel, across.range(), range(first_y, y), x + sizes.tile_width)
+    }
+
     x += sizes.tile_width
+  }
+
+  prove every i, funnel in funnels {
+    if family.has(i) { due_before(grid, funnel, x) == band_volume(grid, funnel) }
+  } by {
+    all_columns(grid, funnel, x)
   }
 
   tasks
@@ -277,12 +359,22 @@ fn Task.run<T: Lane + Plain>(self, funnels: [Funnel], grid: Grid<T>) -> List<Fin
       }
     }
 
+    invariant every i, funnel in funnels {
+      visit.volume_for(visits, i, grid.floor, @tile.x)
+        == if @family[..at].has(i) { visit.tile_volume(grid, @tile, funnel) } else { 0 }
+    }
+
+    prove not @family[..at].has(index)
     visit.add_visits(edit visits, grid, @tile, index, funnels[index])
   }
 
   if visits.is_empty() { return [] }
 
   visit.sort(edit visits)
+  prove every i, funnel in funnels {
+    visit.volume_for(visits, i, grid.floor, @tile.x) == @volume_due(grid, i, funnel)
+  }
+
   prove every made in visits { @includes(made, funnels) and made.is_within(grid, @tile) }
   prove every index in @family {
     if is_in_band(grid, funnels[index]) and has_thinnest(@tile, grid.floor, funnels[index]) {
@@ -295,9 +387,21 @@ fn Task.run<T: Lane + Plain>(self, funnels: [Funnel], grid: Grid<T>) -> List<Fin
   table = RiseTable<T>.new(funnels[@family[0]].profile, visit.part_needed(visits, grid, @tile))
   leasts = visit.find_leasts(visits, grid, table)
   volumes = visit.find_volumes(visits, grid, table)
-  List.filled_by(visits.size, i => Finding {
+  findings = List.filled_by(visits.size, i => Finding {
     drain: u32(visits[i].drain),
     least: leasts[i],
     volume: volumes[i],
   })
+
+  prove every i, made in visits { findings[i].volume == made.volume(grid.floor, @tile.x) } by {
+    visit.same_volume(made, grid.floor, table.tile.x, @tile.x)
+  }
+
+  prove every i in 0..funnels.size {
+    volume_found(findings, i) == visit.volume_for(visits, i, grid.floor, @tile.x)
+  } by {
+    same_volumes(findings, visits, i, grid.floor, @tile.x)
+  }
+
+  findings
 }

@@ -50,6 +50,22 @@ pub spec fn Visit.has_row(self, y: Int) -> Bool { @first <= y <= @last }
 
 inline fn Visit.gap_at(self, y: Int) -> Int { @first_gap + @place.step * (y - @first) }
 
+// The volume between a bed's surface and the level of its drain, over a tile's part of the band.
+pub spec fn tile_volume<T: Lane + Plain>(grid: Grid<T>, tile: Tile, funnel: Funnel) -> Int {
+  model.rises_in(
+    grid.floor,
+    funnel,
+    tile.x.range(),
+    tile.y.range(),
+    grid.first_row,
+    grid.last_row + 1,
+  )
+}
+
+pub spec fn volume_for(visits: [Visit], drain: Int, floor: Floor, gaps: Gaps) -> Int {
+  visits.sum(visit => if visit.drain == drain { visit.volume(floor, gaps) } else { 0 })
+}
+
 // Adds one drain's visits to a tile. Over all of the tiles, they cover each point of the band once.
 pub fn add_visits<T: Lane + Plain>(
   edit visits: List<Visit>,
@@ -58,7 +74,7 @@ pub fn add_visits<T: Lane + Plain>(
   drain: Size,
   funnel: Funnel,
 ) {
-  proved require funnel.right <= grid.width, funnel.front <= grid.length
+  proved require grid.is_filled(), funnel.right <= grid.width, funnel.front <= grid.length
   claim visits.size >= old visits.size and identical(visits[..old visits.size], old visits)
   claim every i in old visits.size..visits.size {
     visits[i].drain == drain and visits[i].funnel == funnel and visits[i].is_within(grid, tile)
@@ -70,18 +86,60 @@ pub fn add_visits<T: Lane + Plain>(
     }
   }
 
-  if reach(funnel.left, funnel.right, grid.width) < tile.x.from { return }
+  claim every other: Size {
+    volume_for(visits, other, grid.floor, tile.x)
+      == volume_for(old visits, other, grid.floor, tile.x)
+        + (if other == drain { tile_volume(grid, tile, funnel) } else { 0 })
+  }
+
+  if reach(funnel.left, funnel.right, grid.width) < tile.x.from {
+    proof model.none_across(
+      grid.floor,
+      funnel,
+      tile.x.range(),
+      tile.y.range(),
+      grid.first_row,
+      grid.last_row + 1,
+    )
+    return
+  }
 
   (nearest, furthest) = (max(tile.y.from, 1), tile.y.to - 1)
-  for place in Place.all {
+  for at, place in Place.all {
+    invariant every other: Size {
+      volume_for(visits, other, grid.floor, tile.x)
+        == volume_for(old visits, other, grid.floor, tile.x)
+          + (if other == drain {
+            model.rises_in(
+              grid.floor,
+              funnel,
+              tile.x.range(),
+              tile.y.range(),
+              grid.first_row,
+              start_of_place(grid, funnel, at),
+            )
+          } else {
+            0
+          })
+    }
+
     (from, to) = match place {
       :behind => (funnel.back - furthest, funnel.back - nearest)
       :alongside if tile.y.from == 0 => (Int(funnel.back), Int(funnel.front))
-      :alongside => continue
+      :alongside => (0, -1)
       :in_front => (funnel.front + nearest, funnel.front + furthest)
     }
 
     (first, last) = (max(from, grid.first_row), min(to, grid.last_row))
+    proof place_is_covered(
+      grid.floor,
+      funnel,
+      tile,
+      start_of_place(grid, funnel, at),
+      start_of_place(grid, funnel, at + 1),
+      first,
+      last,
+    )
     if first > last { continue }
     first_gap = Int(gap(first, funnel.back, funnel.front))
     visits.push(Visit {

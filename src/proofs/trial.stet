@@ -2,14 +2,24 @@
 part of trial
 
 spec fn is_family(family: [Size], funnels: [Funnel]) -> Bool {
-  family.size > 0 and family[0] < funnels.size and every index in family {
-    index < funnels.size and funnels[index].profile == funnels[family[0]].profile
-  }
+  family.size > 0
+    and family[0] < funnels.size
+    and every index in family {
+      index < funnels.size and funnels[index].profile == funnels[family[0]].profile
+    }
+    and every j in 0..family.size {
+      every i in 0..j { family[i] < family[j] }
+    }
 }
 
 spec fn are_families(families: [List<Size>], funnels: [Funnel]) -> Bool {
   (every family in families { is_family(family, funnels) })
-    and every index in 0..funnels.size { families.any(family => family.has(index)) }
+    and (every index in 0..funnels.size { families.any(family => family.has(index)) })
+    and every j in 0..families.size {
+      every i in 0..j {
+        funnels[families[i][0]].profile != funnels[families[j][0]].profile
+      }
+    }
 }
 
 // The least depth of a bed whose drain is level with the grid's top.
@@ -72,7 +82,10 @@ spec fn Trial.has_rows_before<T: Lane + Plain>(
   grid: Grid<T>,
   funnel: Funnel,
 ) -> Bool {
-  @least >= lower_limit(grid, funnel)
+  @volume
+      == model.rises(grid.floor, funnel, model.all_gaps(), model.all_gaps(), row)
+        + model.hollows(grid.floor, grid.top, row)
+    and @least >= lower_limit(grid, funnel)
     and (if funnel.back < row { is_shallow(grid, funnel) })
     and (if is_shallow(grid, funnel) and model.thinnest_point(grid.floor, funnel).1 < row {
       @least <= thinnest(grid, funnel)
@@ -89,9 +102,10 @@ spec fn Task.is_done<T: Lane + Plain>(
   funnels: [Funnel],
   grid: Grid<T>,
 ) -> Bool {
-  (every finding in findings {
-    finding.drain < funnels.size and finding.least >= lower_limit(grid, funnels[finding.drain])
-  })
+  (every i, funnel in funnels { volume_found(findings, i) == @volume_due(grid, i, funnel) })
+    and (every finding in findings {
+      finding.drain < funnels.size and finding.least >= lower_limit(grid, funnels[finding.drain])
+    })
     and every i, funnel in funnels {
       if @family.has(i)
           and is_in_band(grid, funnel)
@@ -102,4 +116,143 @@ spec fn Task.is_done<T: Lane + Plain>(
         }
       }
     }
+}
+
+spec fn volume_found(findings: [Finding], drain: Int) -> Int {
+  findings.sum(finding => if finding.drain == drain { finding.volume } else { 0 })
+}
+
+// The volume that some tasks are to find for one drain.
+spec fn volume_due<T: Lane + Plain>(
+  tasks: [Task],
+  grid: Grid<T>,
+  drain: Int,
+  funnel: Funnel,
+) -> Int {
+  tasks.sum(task => task.volume_due(grid, drain, funnel))
+}
+
+spec fn Task.volume_due<T: Lane + Plain>(self, grid: Grid<T>, drain: Int, funnel: Funnel) -> Int {
+  if @family.has(drain) { visit.tile_volume(grid, @tile, funnel) } else { 0 }
+}
+
+// The volume between a bed's surface and the level of its drain, over some of the band's gaps.
+spec fn in_band<T: Lane + Plain>(grid: Grid<T>, funnel: Funnel, across: Range, down: Range) -> Int {
+  model.rises_in(grid.floor, funnel, across, down, grid.first_row, grid.last_row + 1)
+}
+
+spec fn band_volume<T: Lane + Plain>(grid: Grid<T>, funnel: Funnel) -> Int {
+  in_band(grid, funnel, model.all_gaps(), model.all_gaps())
+}
+
+spec fn range(from: Int, to: Int) -> Range { Range { from, to } }
+
+// The volume that's due to one drain of a family, from the tiles before x.
+spec fn due_before<T: Lane + Plain>(grid: Grid<T>, funnel: Funnel, x: Int) -> Int {
+  in_band(grid, funnel, range(0, x), model.all_gaps())
+}
+
+proof fn no_tiles<T: Lane + Plain>(grid: Grid<T>, funnel: Funnel, across: Range, y: Int) {
+  require grid.is_filled()
+  claim due_before(grid, funnel, 0) == 0 and in_band(grid, funnel, across, range(y, y)) == 0
+
+  model.none_across(
+    grid.floor,
+    funnel,
+    range(0, 0),
+    model.all_gaps(),
+    grid.first_row,
+    grid.last_row + 1,
+  )
+  model.none_down(grid.floor, funnel, across, range(y, y), grid.first_row, grid.last_row + 1)
+}
+
+proof fn one_more_tile<T: Lane + Plain>(
+  grid: Grid<T>,
+  funnel: Funnel,
+  tile: Tile,
+  from: Int,
+  to: Int,
+) {
+  require grid.is_filled(), from <= tile.y.from, tile.y.to <= to
+  require every y in grid.first_row..grid.last_row + 1 {
+    funnel.gap_y(y) < tile.y.to or to == tile.y.to
+  }
+
+  claim in_band(grid, funnel, tile.x.range(), range(from, to))
+    == in_band(grid, funnel, tile.x.range(), range(from, tile.y.from))
+      + visit.tile_volume(grid, tile, funnel)
+
+  model.joins_down(
+    grid.floor,
+    funnel,
+    tile.x.range(),
+    range(from, tile.y.from),
+    tile.y.range(),
+    range(from, to),
+    grid.first_row,
+    grid.last_row + 1,
+  )
+}
+
+proof fn one_more_column<T: Lane + Plain>(
+  grid: Grid<T>,
+  funnel: Funnel,
+  across: Range,
+  down: Range,
+  to: Int,
+) {
+  require grid.is_filled(), 0 <= across.from <= across.to <= to
+  require across.to == to or across.to >= model.gaps_across(grid.floor, funnel).to
+  require every y in grid.first_row..grid.last_row + 1 { down.has(funnel.gap_y(y)) }
+  claim due_before(grid, funnel, to)
+    == due_before(grid, funnel, across.from) + in_band(grid, funnel, across, down)
+
+  model.same_down(
+    grid.floor,
+    funnel,
+    across,
+    down,
+    model.all_gaps(),
+    grid.first_row,
+    grid.last_row + 1,
+  )
+  model.joins_across(
+    grid.floor,
+    funnel,
+    range(0, across.from),
+    across,
+    range(0, to),
+    model.all_gaps(),
+    grid.first_row,
+    grid.last_row + 1,
+  )
+}
+
+proof fn all_columns<T: Lane + Plain>(grid: Grid<T>, funnel: Funnel, x: Int) {
+  require grid.is_filled()
+  claim if x >= model.gaps_across(grid.floor, funnel).to {
+    due_before(grid, funnel, x) == band_volume(grid, funnel)
+  }
+
+  if x >= model.gaps_across(grid.floor, funnel).to {
+    model.same_across(
+      grid.floor,
+      funnel,
+      range(0, x),
+      model.all_gaps(),
+      model.all_gaps(),
+      grid.first_row,
+      grid.last_row + 1,
+    )
+  }
+}
+
+proof fn same_volumes(findings: [Finding], visits: [Visit], drain: Int, floor: Floor, gaps: Gaps) {
+  require findings.size == visits.size
+  require every i, made in visits {
+    findings[i].drain == made.drain and findings[i].volume == made.volume(floor, gaps)
+  }
+
+  claim volume_found(findings, drain) == visit.volume_for(visits, drain, floor, gaps)
 }

@@ -267,3 +267,67 @@ proof fn laid_by_blocks(floor: Floor, funnel: Funnel, tile: Tile, rows: Int) {
     row_by_lines(floor, funnel, tile, tile.y.from + rows - 1, floor.width() + 1)
   }
 }
+
+// The first of the band's rows that's in the place with this number, or in a later one.
+spec fn start_of_place<T: Lane + Plain>(grid: Grid<T>, funnel: Funnel, number: Int) -> Int {
+  row = match number {
+    0 => 0
+    1 => Int(funnel.back)
+    2 => funnel.front + 1
+    else => grid.last_row + 1
+  }
+
+  min(max(row, grid.first_row), grid.last_row + 1)
+}
+
+// Of the rows in `start..end`, the tile only has those from `first` to `last`.
+proof fn place_is_covered(
+  floor: Floor,
+  funnel: Funnel,
+  tile: Tile,
+  start: Int,
+  end: Int,
+  first: Int,
+  last: Int,
+) {
+  require 0 <= start <= end <= floor.length() + 1, first > last or (start <= first and last < end)
+  require every y in start..end { tile.y.has(funnel.gap_y(y)) == (first <= y <= last) }
+  claim model.rises_in(floor, funnel, tile.x.range(), tile.y.range(), start, end)
+    == if first <= last {
+      model.rises_in(floor, funnel, tile.x.range(), model.all_gaps(), first, last + 1)
+    } else {
+      0
+    }
+
+  if first <= last {
+    model.none_down(floor, funnel, tile.x.range(), tile.y.range(), start, first)
+    model.same_down(
+      floor,
+      funnel,
+      tile.x.range(),
+      tile.y.range(),
+      model.all_gaps(),
+      first,
+      last + 1,
+    )
+    model.none_down(floor, funnel, tile.x.range(), tile.y.range(), last + 1, end)
+  } else {
+    model.none_down(floor, funnel, tile.x.range(), tile.y.range(), start, end)
+  }
+}
+
+// Leaving out columns that a visit doesn't reach leaves its volume the same.
+pub proof fn same_volume(visit: Visit, floor: Floor, part: Gaps, whole: Gaps) {
+  require part.from == whole.from, visit.has_same_columns(floor.width(), part, whole)
+  claim visit.volume(floor, part) == visit.volume(floor, whole)
+
+  model.same_across(
+    floor,
+    visit.funnel,
+    part.range(),
+    whole.range(),
+    model.all_gaps(),
+    visit.first,
+    visit.last + 1,
+  )
+}
