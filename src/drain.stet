@@ -1,4 +1,6 @@
 // A drain's grate, and the surface that slopes down to it.
+part proofs/drain
+
 import json { Json }
 import ./units { Position, Span }
 
@@ -28,6 +30,33 @@ pub fn Grate.fits(self, width: Position, length: Position) -> Bool {
   }
 }
 
+// Where the water from a point is headed: a round grate's center, or a channel's nearest point.
+spec fn Grate.outlet_for(self, x: Position, y: Position) -> (Position, Position) {
+  match self {
+    :round(circle) => (circle.x, circle.y)
+    :channel(rectangle) =>
+      (x.clamp(rectangle.x.0, rectangle.x.1), y.clamp(rectangle.y.0, rectangle.y.1))
+  }
+}
+
+// The distance in millimeters to the nearest part of the grate.
+spec fn Grate.distance_from(self, x: Position, y: Position) -> F64 {
+  (outlet_x, outlet_y) = @outlet_for(x, y)
+  (dx, dy) = (F64((x - outlet_x).abs()), F64((y - outlet_y).abs()))
+  diameter = if self is :round(circle) { Int(circle.diameter) } else { 0 }
+  max((dx * dx + dy * dy).sqrt() - F64(diameter) / 2.0, 0.0)
+}
+
+// The next grid point on the way to the outlet, going in the direction that has further to go.
+spec fn Grate.step_from(self, x: Position, y: Position) -> (Position, Position) {
+  (outlet_x, outlet_y) = @outlet_for(x, y)
+  if (x - outlet_x).abs() >= (y - outlet_y).abs() {
+    (x + (outlet_x - x).sign(), y)
+  } else {
+    (x, y + (outlet_y - y).sign())
+  }
+}
+
 // The shape of a bed's surface. Either kind of grate is all that's within a radius of a rectangle,
 // so that one loop with no branches serves both.
 pub type Funnel {
@@ -44,13 +73,40 @@ pub data Profile { diameter: Position, slope: Slope }
 inline fn Profile.radius(self) -> F32 { F32(i32(@diameter)) / 2.0 }
 pub inline fn Profile.micrometers_per_mm(self) -> F32 { F32(i32(@slope.units)) / 10.0 }
 
+// Whether the surface at a point is the slope times the distance to the grate, to within 4
+// micrometers and the fall over 0.05 mm.
+spec fn Funnel.has_slope_at(self, grate: Grate, slope: Slope, x: Position, y: Position) -> Bool {
+  per_mm = F64(slope.units) / 10.0
+  (F64(@rise_at(x, y)) - grate.distance_from(x, y) * per_mm).abs() <= 4.0 + 0.05 * per_mm
+}
+
+// Whether water can leave a point for the grate without going uphill.
+spec fn Funnel.drains_at(self, grate: Grate, x: Position, y: Position) -> Bool {
+  (next_x, next_y) = grate.step_from(x, y)
+  @rise_at(next_x, next_y) <= @rise_at(x, y)
+}
+
+pub spec fn Funnel.slopes_to(self, grate: Grate, slope: Slope) -> Bool {
+  opaque
+
+  every x: Position {
+    every y: Position {
+      @has_slope_at(grate, slope, x, y) and @drains_at(grate, x, y)
+    }
+  }
+}
+
 pub fn Funnel.new(grate: Grate, slope: Slope) -> Funnel {
+  claim result.slopes_to(grate, slope)
+
   ((left, right), (back, front), diameter) = match grate {
     :round(circle) => ((circle.x, circle.x), (circle.y, circle.y), Int(circle.diameter))
     :channel(rectangle) => (rectangle.x, rectangle.y, 0)
   }
 
-  Funnel { left, right, back, front, profile: Profile { diameter, slope } }
+  funnel = Funnel { left, right, back, front, profile: Profile { diameter, slope } }
+  proof slopes_everywhere(funnel, grate)
+  funnel
 }
 
 pub inline fn Funnel.rise_at(self, x: Position, y: Position) -> Rise {

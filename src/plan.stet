@@ -25,7 +25,9 @@ pub fn compare(job: Job) -> List<Candidate> {
   require job.drains.all(drain => drain.grate.value.fits(job.floor.width(), job.floor.length()))
   claim result.size == job.drains.size
   claim every i, candidate in result {
-    candidate.name == job.drains[i].name and candidate.follows_rules(job)
+    candidate.name == job.drains[i].name
+      and candidate.bed.funnel.slopes_to(job.drains[i].grate.value, job.slope_percent)
+      and candidate.follows_rules(job)
   }
 
   claim every candidate in result {
