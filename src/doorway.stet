@@ -16,8 +16,31 @@ pub fn Doorway.fits(self, floor: Floor) -> Bool {
   }
 }
 
+// Whether a grid point is in the opening.
+pub spec fn Doorway.has_point(self, floor: Floor, x: Int, y: Int) -> Bool {
+  (from, to) = @opening
+  match @wall {
+    :back => y == 0 and from <= x <= to
+    :front => y == floor.length() and from <= x <= to
+    :left => x == 0 and from <= y <= to
+    :right => x == floor.width() and from <= y <= to
+  }
+}
+
+// Whether this is the bed's greatest height in the opening.
+pub spec fn Doorway.peaks_at(self, floor: Floor, bed: Bed, height: Int) -> Bool {
+  (every x: Position {
+    every y: Position {
+      if @has_point(floor, x, y) { bed.height_at(x, y) <= height }
+    }
+  })
+    and any x: Position {
+      any y: Position { @has_point(floor, x, y) and bed.height_at(x, y) == height }
+    }
+}
+
 // Returns the grid point at a position along the doorway's wall.
-pub fn Doorway.point(self, floor: Floor, along: Position) -> (Position, Position) {
+fn Doorway.point(self, floor: Floor, along: Position) -> (Position, Position) {
   match @wall {
     :back => (along, 0)
     :front => (along, floor.length())
@@ -26,15 +49,9 @@ pub fn Doorway.point(self, floor: Floor, along: Position) -> (Position, Position
   }
 }
 
-pub fn Doorway.height_at(self, floor: Floor, bed: Bed, along: Position) -> Int {
-  (x, y) = @point(floor, along)
-  bed.height_at(x, y)
-}
-
 // Returns the bed's greatest height in the opening, in micrometers.
 pub simd fn Doorway.highest(self, floor: Floor, bed: Bed) -> Int {
-  claim every along in @opening.0..@opening.1 + 1 { @height_at(floor, bed, along) <= result }
-  claim any along in @opening.0..@opening.1 + 1 { @height_at(floor, bed, along) == result }
+  claim @peaks_at(floor, bed, result)
 
   (from, to) = @opening
   (x, y) = @point(floor, from)
@@ -42,6 +59,11 @@ pub simd fn Doorway.highest(self, floor: Floor, bed: Bed) -> Int {
     greatest(from, to, along => bed.funnel.rise_at(along, y))
   } else {
     greatest(from, to, along => bed.funnel.rise_at(x, along))
+  }
+
+  prove any along in from..to + 1 {
+    (peak_x, peak_y) = @point(floor, along)
+    @has_point(floor, peak_x, peak_y) and bed.height_at(peak_x, peak_y) == bed.drain_height + rise
   }
 
   bed.drain_height + rise

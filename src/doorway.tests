@@ -2,6 +2,11 @@ import sim
 import ./drain { Circle, Funnel }
 import ./samples
 
+fn Doorway.height_at(self, floor: Floor, bed: Bed, along: Position) -> Int {
+  (x, y) = @point(floor, along)
+  bed.height_at(x, y)
+}
+
 // The grate's rim is 1 mm from its center, and the bed rises 1 mm for each millimeter beyond that.
 fn highest_in(wall: Wall, opening: Span) -> Int {
   floor = samples.flat_floor(80, 45)

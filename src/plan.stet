@@ -3,19 +3,22 @@ import parallel
 import ./bed { Bed }
 import ./drain { Funnel }
 import ./job { Drain, Job, Name }
-import ./units
+import ./units { Position }
 
 // What one drain would take. `doorway_height` is in micrometers.
 pub data Candidate { name: Name, bed: Bed, doorway_height: Int, bags: Int, is_rejected: Bool }
 
 // The spec's rules on the doorway and the bags, for one drain.
 spec fn Candidate.follows_rules(self, job: Job) -> Bool {
-  (from, to) = job.doorway.opening
-  is_too_high = any along in from..to + 1 {
-    job.doorway.height_at(job.floor, @bed, along) > job.doorway.max_height.units * 100
+  is_too_high = any x: Position {
+    any y: Position {
+      job.doorway.has_point(job.floor, x, y)
+        and @bed.height_at(x, y) > job.doorway.max_height.units * 100
+    }
   }
 
   @is_rejected == is_too_high
+    and job.doorway.peaks_at(job.floor, @bed, @doorway_height)
     and job.mortar.covers(@bags, @bed.volume)
     and not job.mortar.covers(@bags - 1, @bed.volume)
 }
@@ -64,6 +67,16 @@ pub fn recommend(candidates: [Candidate]) -> Candidate? {
 
   claim if result is some(best) {
     every other in candidates { other.is_rejected or best.bed.volume <= other.bed.volume }
+  }
+
+  claim if result is some(best) {
+    any at, candidate in candidates {
+      identical(candidate, best) and every other_at, other in candidates {
+        other.is_rejected
+          or (best.bed.volume, best.doorway_height, at)
+            <= (other.bed.volume, other.doorway_height, other_at)
+      }
+    }
   }
 
   accepted = candidates.filter(candidate => not candidate.is_rejected)
