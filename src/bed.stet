@@ -1,4 +1,6 @@
 // Designs a mortar bed for each drain. All heights and depths here are in micrometers.
+part proofs/bed
+
 import parallel
 import ./drain { Funnel }
 import ./floor { Floor }
@@ -24,28 +26,91 @@ pub fn Bed.depth_at(self, floor: Floor, x: Position, y: Position) -> Int {
 
 // This takes a pass over the grid of its own, since only the recommended bed needs it.
 pub fn Bed.greatest_depth(self, floor: Floor) -> Int {
+  claim @is_deepest_at(floor, result)
+
   rows = floor.length() + 1
   in_parts = parallel.filled_by(rows.ceil_div(rows_per_part), part => {
-    var old_heights = List<Height>(), greatest = i32.min_value()
-    old_heights.grow_to(floor.width() + 1, 0)
-    for y in part * rows_per_part..min((part + 1) * rows_per_part, rows) {
-      floor.fill_row(y, edit old_heights)
-      greatest = max(greatest, greatest_in_row(old_heights, @funnel, y))
-    }
-
-    greatest
+    greatest_in_rows(floor, @funnel, part * rows_per_part, min((part + 1) * rows_per_part, rows))
   })
 
-  @drain_height + (in_parts.max() else panic("a floor has rows"))
+  greatest = in_parts.max() else panic("a floor has rows")
+  prove every part, in_part in in_parts {
+    is_greatest(
+      in_part,
+      floor,
+      @funnel,
+      part * rows_per_part,
+      min((part + 1) * rows_per_part, rows),
+    )
+  }
+
+  prove every y in 0..rows {
+    in_parts[y / rows_per_part] <= greatest and row_is_at_most(greatest, floor, @funnel, y)
+  }
+
+  prove is_greatest(greatest, floor, @funnel, 0, rows)
+  prove every y in 0..rows {
+    every x in 0..floor.width() + 1 {
+      @depth_at(floor, x, y) == @drain_height + model.trial_depth(floor, @funnel, x, y)
+    }
+  } by {
+    is_trial_depth(self, floor, x, y)
+  }
+
+  @drain_height + greatest
+}
+
+pub spec fn Bed.is_deepest_at(self, floor: Floor, depth: Int) -> Bool {
+  (every y in 0..floor.length() + 1 {
+    every x in 0..floor.width() + 1 { @depth_at(floor, x, y) <= depth }
+  })
+    and any y in 0..floor.length() + 1 {
+      any x in 0..floor.width() + 1 { @depth_at(floor, x, y) == depth }
+    }
 }
 
 const rows_per_part = 32
 
+fn greatest_in_rows(floor: Floor, funnel: Funnel, first: Size, end: Size) -> i32 {
+  require first < end <= floor.length() + 1
+  claim is_greatest(result, floor, funnel, first, end)
+
+  var old_heights = List<Height>.filled(floor.width() + 1, 0), greatest = i32.min_value()
+  for y in first..end {
+    invariant old_heights.size == floor.width() + 1
+    invariant if y == first {
+      greatest == i32.min_value()
+    } else {
+      is_greatest(greatest, floor, funnel, first, y)
+    }
+
+    floor.fill_row(y, edit old_heights)
+    prove every x, old_height in old_heights {
+      funnel.rise_at(x, y) - old_height == model.trial_depth(floor, funnel, x, y)
+    }
+
+    greatest = max(greatest, greatest_in_row(old_heights, funnel, y))
+  }
+
+  greatest
+}
+
 simd fn greatest_in_row(old_heights: [Height], funnel: Funnel, y: Position) -> i32 {
-  require old_heights.size <= units.max_side + 1
+  require 1 <= old_heights.size <= units.max_side + 1
+  claim every x, old_height in old_heights { funnel.rise_at(x, y) - old_height <= result }
+  claim any x, old_height in old_heights { funnel.rise_at(x, y) - old_height == result }
 
   var greatest = i32.min_value()
-  for x, old_height in old_heights { greatest = max(greatest, funnel.rise_at(x, y) - old_height) }
+  for x, old_height in old_heights {
+    invariant if x == 0 {
+      greatest == i32.min_value()
+    } else {
+      any done in 0..x { funnel.rise_at(done, y) - old_heights[done] == greatest }
+    }
+
+    greatest = max(greatest, funnel.rise_at(x, y) - old_height)
+  }
+
   greatest
 }
 
@@ -112,7 +177,8 @@ fn lifted(tried: Trial, floor: Floor, funnel: Funnel, minimum: Thickness) -> Bed
   bed
 }
 
-proof fn is_trial_depth(bed: Bed, floor: Floor, x: Position, y: Position) {
+// The depths that the model adds up are the ones that the guides and the map show.
+pub proof fn is_trial_depth(bed: Bed, floor: Floor, x: Position, y: Position) {
   require floor.has_point(x, y)
   claim bed.depth_at(floor, x, y) == bed.drain_height + model.trial_depth(floor, bed.funnel, x, y)
 }

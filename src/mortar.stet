@@ -28,6 +28,9 @@ pub fn Mortar.bags_for(self, volume: Volume) -> Int {
 
 // Returns the volume plus waste, rounded up to a hundredth of a liter.
 pub fn liters(volume: Volume, waste: Waste = 0) -> Liters {
+  spec hundredth = 40_000_000 * 10_000
+  claim (result.units - 1) * hundredth < volume * (10_000 + waste.units) <= result.units * hundredth
+
   needed = i128(volume) * (10_000 + waste.units)
   per_hundredth = volume_per_liter / 100 * 10_000
   Liters.units(Int((needed + per_hundredth - 1) / per_hundredth))
