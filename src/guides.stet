@@ -7,26 +7,87 @@ import ./units { Position, rounded_up }
 // Millimeters between guide points. Any closer, and there'd be no room for a trowel between them.
 pub type Spacing = Int where 50 <= it <= units.max_side
 
+// Whether these are, in order, the walls, the grate's edges and each multiple of the spacing.
+spec fn are_guides(list: [Position], side: Int, spacing: Spacing, low: Int, high: Int) -> Bool {
+  (every i in 1..list.size { list[i - 1] < list[i] }) and every at: Position {
+    list.has(at) == (at == side or at == low or at == high or (at < side and at % spacing == 0))
+  }
+}
+
+// Whether a table is headed by these positions, and has each point's figure in its row and column.
+spec fn tabulates(
+  rows: [List<Text>],
+  xs: [Position],
+  ys: [Position],
+  micrometers_at: fn(Position, Position) -> Int,
+) -> Bool {
+  rows.size == ys.size + 1
+    and (every row in rows { row.size == xs.size + 1 })
+    and (every i, x in xs { rows[0][i + 1] == "{x}" })
+    and every j, y in ys {
+      rows[j + 1][0] == "{y}"
+        and every i, x in xs { rows[j + 1][i + 1] == "{rounded_up(micrometers_at(x, y))}" }
+    }
+}
+
+// Whether the text has this bed's heights and its depths, each under its own title.
+pub spec fn are_for(text: Str, floor: Floor, bed: Bed, spacing: Spacing) -> Bool {
+  opaque
+
+  any xs: List<Position> {
+    any ys: List<Position> {
+      are_guides(xs, floor.width(), spacing, bed.funnel.left, bed.funnel.right)
+        and are_guides(ys, floor.length(), spacing, bed.funnel.back, bed.funnel.front)
+        and any heights: List<List<Text>> {
+          any depths: List<List<Text>> {
+            tabulates(heights, xs, ys, (x, y) => bed.height_at(x, y))
+              and tabulates(depths, xs, ys, (x, y) => bed.depth_at(floor, x, y))
+              and text == "{heights_title}\n{lined_up(heights)}\n{depths_title}\n{lined_up(depths)}"
+          }
+        }
+    }
+  }
+}
+
+const heights_title = "Guide heights: the top of the mortar, in mm above your level line"
+const depths_title = "Guide depths: the same points, in mm above the old floor"
+
 pub fn write(floor: Floor, bed: Bed, spacing: Spacing) -> Text {
-  xs = positions(floor.width(), spacing, [bed.funnel.left, bed.funnel.right])
-  ys = positions(floor.length(), spacing, [bed.funnel.back, bed.funnel.front])
+  claim are_for(result, floor, bed, spacing)
+
+  xs = positions(floor.width(), spacing, bed.funnel.left, bed.funnel.right)
+  ys = positions(floor.length(), spacing, bed.funnel.back, bed.funnel.front)
   heights = tabulate(xs, ys, (x, y) => bed.height_at(x, y))
   depths = tabulate(xs, ys, (x, y) => bed.depth_at(floor, x, y))
-  "Guide heights: the top of the mortar, in mm above your level line\n{heights}\n"
-    + "Guide depths: the same points, in mm above the old floor\n{depths}"
+  "{heights_title}\n{lined_up(heights)}\n{depths_title}\n{lined_up(depths)}"
 }
 
 // The slope changes direction at the grate, so a straightedge needs guides in line with it too.
-fn positions(side: Position, spacing: Spacing, at_grate: [Position]) -> List<Position> {
-  var all: List<Position> = [side]
-  all.extend(at_grate)
-  for position in 0..side by spacing { all.push(position) }
+fn positions(side: Position, spacing: Spacing, low: Position, high: Position) -> List<Position> {
+  claim are_guides(result, side, spacing, low, high)
+
+  var all: List<Position> = [side, low, high]
+  for step in 0..side.ceil_div(spacing) {
+    invariant every at: Position {
+      all.has(at)
+        == (at == side or at == low or at == high or (at / spacing < step and at % spacing == 0))
+    }
+
+    all.push(step * spacing)
+  }
+
   all.sort()
   all.dedup()
   all
 }
 
-fn tabulate(xs: [Position], ys: [Position], micrometers_at: fn(Position, Position) -> Int) -> Text {
+fn tabulate(
+  xs: [Position],
+  ys: [Position],
+  micrometers_at: pure fn(Position, Position) -> Int,
+) -> List<List<Text>> {
+  claim tabulates(result, xs, ys, micrometers_at)
+
   var heading: List<Text> = [`y \ x`]
   for x in xs { heading.push("{x}") }
 
@@ -37,5 +98,9 @@ fn tabulate(xs: [Position], ys: [Position], micrometers_at: fn(Position, Positio
     rows.push(row)
   }
 
-  unicode.format_table(rows, List.filled(xs.size + 1, unicode.Align.right))
+  rows
+}
+
+fn lined_up(rows: [List<Text>]) -> Text {
+  unicode.format_table(rows, List.filled(rows[0].size, unicode.Align.right))
 }

@@ -2,9 +2,9 @@ import ./drain { Funnel, Rectangle }
 import ./samples
 
 test "guides are at both walls, in line with the grate, and at the spacing, once each" {
-  expect positions(700, 300, [450, 450]) == [0, 300, 450, 600, 700]
-  expect positions(600, 300, [0, 70]) == [0, 70, 300, 600]
-  expect positions(1, 300, [0, 1]) == [0, 1]
+  expect positions(700, 300, 450, 450) == [0, 300, 450, 600, 700]
+  expect positions(600, 300, 0, 70) == [0, 70, 300, 600]
+  expect positions(1, 300, 0, 1) == [0, 1]
 }
 
 test "heights and depths are rounded up" {
