@@ -7,7 +7,82 @@ import ./mortar { liters }
 import ./plan { Candidate }
 import ./units { rounded_up }
 
+// Whether a row of the comparison has a drain's own figures, and what became of it.
+spec fn is_row_for(row: [Text], candidate: Candidate, best: Candidate?) -> Bool {
+  row.size == 5
+    and row[0] == candidate.name
+    and row[1] == "{liters(candidate.bed.volume)} L"
+    and row[2] == "{candidate.bags}"
+    and row[3] == "{rounded_up(candidate.doorway_height)} mm"
+    and row[4].starts_with("rejected") == candidate.is_rejected
+    and (row[4] == "recommended") == (not candidate.is_rejected and best?.name == candidate.name)
+}
+
+spec fn compares(text: Str, candidates: [Candidate], best: Candidate?) -> Bool {
+  opaque
+
+  any rows: List<List<Text>> {
+    text == lined_up(rows)
+      and rows.size == candidates.size + 1
+      and every i, candidate in candidates { is_row_for(rows[i + 1], candidate, best) }
+  }
+}
+
+// Whether the text has what's needed to build and buy for this drain.
+spec fn recommends(text: Str, job: Job, best: Candidate) -> Bool {
+  opaque
+
+  (mortar, volume) = (job.mortar, best.bed.volume)
+  any greatest_depth: Int {
+    best.bed.is_deepest_at(job.floor, greatest_depth)
+      and text
+        == "Recommended: {best.name}\n"
+          + "  Set the drain at a height of {rounded_up(best.bed.drain_height)} mm.\n"
+          + "  The mortar is {mortar.min_thickness} to {rounded_up(greatest_depth)} mm deep.\n"
+          + "  It takes {liters(volume)} L, or {liters(volume, mortar.waste_percent)} L"
+          + " with {as_entered(mortar.waste_percent)}% waste.\n"
+          + "  Buy {best.bags.with_noun("bag")} of {as_entered(mortar.liters_per_bag)} L.\n"
+  }
+}
+
+spec fn are_sections(
+  sections: [Text],
+  job: Job,
+  candidates: [Candidate],
+  best: Candidate?,
+  spacing: Spacing,
+) -> Bool {
+  sections.size == (if best is none { 3 } else { 5 })
+    and compares(sections[1], candidates, best)
+    and if best is some(chosen) {
+      recommends(sections[2], job, chosen)
+        and guides.are_for(sections[3], job.floor, chosen.bed, spacing)
+        and depth_map.is_of(sections[4], job, chosen.bed)
+    }
+}
+
+// Whether the text is a report of these candidates, with the best one's figures to build from.
+pub spec fn is_true(
+  text: Str,
+  job: Job,
+  candidates: [Candidate],
+  best: Candidate?,
+  spacing: Spacing,
+) -> Bool {
+  opaque
+
+  any sections: List<Text> {
+    are_sections(sections, job, candidates, best, spacing) and text == sections.join("\n")
+  }
+}
+
 pub fn write(job: Job, candidates: [Candidate], best: Candidate?, guide_spacing: Spacing) -> Text {
+  proved require if best is some(chosen) {
+    chosen.bed.is_at_least(job.floor, job.mortar.min_thickness)
+  }
+
+  claim is_true(result, job, candidates, best, guide_spacing)
+
   var sections: List<Text> = [heading(job), comparison(job, candidates, best)]
   if best is some(chosen) {
     greatest_depth = chosen.bed.greatest_depth(job.floor)
@@ -18,6 +93,7 @@ pub fn write(job: Job, candidates: [Candidate], best: Candidate?, guide_spacing:
     sections.push("No drain keeps the doorway at or below {job.doorway.max_height} mm.\n")
   }
 
+  prove are_sections(sections, job, candidates, best, guide_spacing)
   sections.join("\n")
 }
 
@@ -27,8 +103,13 @@ fn heading(job: Job) -> Text {
 }
 
 fn comparison(job: Job, candidates: [Candidate], best: Candidate?) -> Text {
+  claim compares(result, candidates, best)
+
   var rows: List<List<Text>> = [["Drain", "Mortar", "Bags", "At doorway", "Result"]]
-  for candidate in candidates {
+  for at, candidate in candidates {
+    invariant rows.size == at + 1
+      and every i in 0..at { is_row_for(rows[i + 1], candidates[i], best) }
+
     rows.push([
       candidate.name,
       "{liters(candidate.bed.volume)} L",
@@ -38,6 +119,10 @@ fn comparison(job: Job, candidates: [Candidate], best: Candidate?) -> Text {
     ])
   }
 
+  lined_up(rows)
+}
+
+fn lined_up(rows: [List<Text>]) -> Text {
   unicode.format_table(rows, [:left, :right, :right, :right, :left])
 }
 
@@ -50,6 +135,9 @@ fn verdict(job: Job, candidate: Candidate, best: Candidate?) -> Text {
 }
 
 fn recommendation(job: Job, best: Candidate, greatest_depth: Int) -> Text {
+  proved require best.bed.is_deepest_at(job.floor, greatest_depth)
+  claim recommends(result, job, best)
+
   waste = job.mortar.waste_percent
   with_waste = liters(best.bed.volume, waste)
   """
