@@ -26,7 +26,16 @@ pub type Name = Text
 
 pub data InvalidJob { message: Text }
 
+pub spec fn Job.is_valid(self) -> Bool {
+  (every drain in @drains { drain.grate.value.fits(@floor.width(), @floor.length()) })
+    and every j, later in @drains {
+      every i in 0..j { @drains[i].name != later.name }
+    }
+}
+
 pub fn read(source: Str) -> Job {
+  claim if succeeds { result.is_valid() }
+
   job = json.decode_strict<Job>(source) catch e { fail InvalidJob { message: "{e}" } }
 
   var names = Set<Str>()

@@ -3,7 +3,7 @@ import io
 import system
 import ./guides
 import ./job
-import ./plan
+import ./plan { Candidate }
 import ./report
 
 // Designs a sloping mortar bed over an uneven shower floor, and compares drains for it.
@@ -24,7 +24,33 @@ fn report_error(exit_code: u8, message: Str) -> u8 {
   io.report(exit_code, "shower-slope: {system.unquoted_line(message)}")
 }
 
+// Whether the output is the report on a job's own plan, and the exit code says if a drain fits.
+spec fn answers(shower: job.Job, spacing: guides.Spacing, output: [u8], exit_code: u8) -> Bool {
+  opaque
+
+  any candidates: List<Candidate> {
+    any best: Candidate? {
+      plan.are_for(candidates, shower)
+        and plan.is_best(best, candidates)
+        and report.is_true(output, shower, candidates, best, spacing)
+        and exit_code == (if best is none { 1 } else { 0 })
+    }
+  }
+}
+
 fn main() -> u8 {
+  // Once a job is read, its report is printed, with the guides that were asked for.
+  claim print_report.calls.size <= 1
+  claim never uses Stdout except [print_report, cli.read, cli.report]
+  claim if succeeds {
+    after read_job(_) returned _ { print_report returned result }
+  }
+
+  claim before print_report(shower, spacing) {
+    (last read_job returned read and identical(read, shower))
+      and any cli.read<Options>(_, _, _, _, _) returned options { options.guide_spacing == spacing }
+  }
+
   options = cli.read<Options>("shower-slope") catch e { return cli.report(e) }
   shower = read_job(options.job_file) catch e {
     return match e {
@@ -33,12 +59,24 @@ fn main() -> u8 {
     }
   }
 
+  print_report(shower, options.guide_spacing)
+}
+
+fn print_report(shower: job.Job, guide_spacing: guides.Spacing) -> u8 {
+  proved require shower.is_valid()
+  claim result == 3
+    or (io.printed() is some(output) and answers(shower, guide_spacing, output, result))
+
   candidates = plan.compare(shower)
   best = plan.recommend(candidates)
-  text = report.write(shower, candidates, best, options.guide_spacing)
+  text = report.write(shower, candidates, best, guide_spacing)
+  exit_code: u8 = if best is none { 1 } else { 0 }
+  prove answers(shower, guide_spacing, text, exit_code)
+
   io.with_stdout(print => print(text)) catch e {
     return report_error(3, "the output is incomplete: {e}")
   }
 
-  if best is none { 1 } else { 0 }
+  prove io.printed() == text.bytes
+  exit_code
 }

@@ -23,21 +23,21 @@ spec fn Candidate.follows_rules(self, job: Job) -> Bool {
     and not job.mortar.covers(@bags - 1, @bed.volume)
 }
 
-// Returns a candidate for each drain, in the job's order.
-pub fn compare(job: Job) -> List<Candidate> {
-  require job.drains.all(drain => drain.grate.value.fits(job.floor.width(), job.floor.length()))
-  claim result.size == job.drains.size
-  claim every i, candidate in result {
+// Whether each drain has a candidate, in the job's order, whose bed keeps all of the rules.
+pub spec fn are_for(candidates: [Candidate], job: Job) -> Bool {
+  candidates.size == job.drains.size and every i, candidate in candidates {
     candidate.name == job.drains[i].name
       and candidate.bed.funnel.slopes_to(job.drains[i].grate.value, job.slope_percent)
-      and candidate.follows_rules(job)
-  }
-
-  claim every candidate in result {
-    candidate.bed.is_at_least(job.floor, job.mortar.min_thickness)
+      and candidate.bed.is_at_least(job.floor, job.mortar.min_thickness)
       and candidate.bed.touches(job.floor, job.mortar.min_thickness)
       and candidate.bed.has_its_volume(job.floor)
+      and candidate.follows_rules(job)
   }
+}
+
+pub fn compare(job: Job) -> List<Candidate> {
+  require job.drains.all(drain => drain.grate.value.fits(job.floor.width(), job.floor.length()))
+  claim are_for(result, job)
 
   funnels = job.drains.map(drain => Funnel(drain.grate.value, job.slope_percent))
   beds = bed.design_all(job.floor, funnels, job.mortar.min_thickness)
@@ -57,26 +57,25 @@ fn assess(job: Job, drain: Drain, bed: Bed) -> Candidate {
   }
 }
 
-// Picks the least mortar. A tie goes to the lower doorway, and then to the drain that's listed
-// first.
-pub fn recommend(candidates: [Candidate]) -> Candidate? {
-  claim (result is none) == candidates.all(candidate => candidate.is_rejected)
-  claim if result is some(best) {
-    not best.is_rejected and any candidate in candidates { identical(candidate, best) }
+// Whether this is the drain that needs the least mortar, of those that fit. A tie goes to the lower
+// doorway, and then to the drain that's listed first.
+pub spec fn is_best(best: Candidate?, candidates: [Candidate]) -> Bool {
+  chosen = best else return candidates.all(candidate => candidate.is_rejected)
+  not chosen.is_rejected and any at, candidate in candidates {
+    identical(candidate, chosen) and every other_at, other in candidates {
+      other.is_rejected
+        or (chosen.bed.volume, chosen.doorway_height, at)
+          <= (other.bed.volume, other.doorway_height, other_at)
+    }
   }
+}
 
+pub fn recommend(candidates: [Candidate]) -> Candidate? {
+  claim is_best(result, candidates)
+
+  // Nobody is told to buy more mortar than a drain that fits would take.
   claim if result is some(best) {
     every other in candidates { other.is_rejected or best.bed.volume <= other.bed.volume }
-  }
-
-  claim if result is some(best) {
-    any at, candidate in candidates {
-      identical(candidate, best) and every other_at, other in candidates {
-        other.is_rejected
-          or (best.bed.volume, best.doorway_height, at)
-            <= (other.bed.volume, other.doorway_height, other_at)
-      }
-    }
   }
 
   accepted = candidates.filter(candidate => not candidate.is_rejected)

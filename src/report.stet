@@ -63,7 +63,7 @@ spec fn are_sections(
 
 // Whether the text is a report of these candidates, with the best one's figures to build from.
 pub spec fn is_true(
-  text: Str,
+  text: [u8],
   job: Job,
   candidates: [Candidate],
   best: Candidate?,
