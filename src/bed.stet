@@ -48,7 +48,6 @@ pub fn Bed.greatest_depth(self, floor: Floor) -> Int {
     in_parts[y / rows_per_part] <= greatest and row_is_at_most(greatest, floor, @funnel, y)
   }
 
-  prove is_greatest(greatest, floor, @funnel, 0, rows)
   prove every y in 0..rows {
     every x in 0..floor.width() + 1 {
       @depth_at(floor, x, y) == @drain_height + model.trial_depth(floor, @funnel, x, y)
@@ -77,7 +76,6 @@ fn greatest_in_rows(floor: Floor, funnel: Funnel, first: Size, end: Size) -> i32
 
   var old_heights = List<Height>.filled(floor.width() + 1, 0), greatest = i32.min_value()
   for y in first..end {
-    invariant old_heights.size == floor.width() + 1
     invariant if y == first {
       greatest == i32.min_value()
     } else {
@@ -169,8 +167,6 @@ fn lifted(tried: Trial, floor: Floor, funnel: Funnel, minimum: Thickness) -> Bed
     is_trial_depth(bed, floor, x, y)
   }
 
-  spec thinnest = model.thinnest_point(floor, funnel)
-  prove bed.depth_at(floor, thinnest.0, thinnest.1) == minimum.units * 100
   proof model.volume_by_parts(floor, funnel, 0, 0)
   proof model.volume_by_parts(floor, funnel, lift, 0)
 

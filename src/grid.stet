@@ -121,10 +121,6 @@ fn fill_rows<T: Lane + Plain>(
 
   var heights = List<Height>.filled(floor.width() + 1, 0), volume = 0
   for row in 0..out.size / stride {
-    invariant has_rows(out, floor, top, first_row, row)
-    invariant volume
-      == model.hollows(floor, top, first_row + row) - model.hollows(floor, top, first_row)
-
     y = first_row + row
     floor.fill_row(y, edit heights)
     proof row_adds_up(heights, floor, top, y, floor.width() + 1)

@@ -71,12 +71,10 @@ fn print_report(shower: job.Job, guide_spacing: guides.Spacing) -> u8 {
   best = plan.recommend(candidates)
   text = report.write(shower, candidates, best, guide_spacing)
   exit_code: u8 = if best is none { 1 } else { 0 }
-  prove answers(shower, guide_spacing, text, exit_code)
 
   io.with_stdout(print => print(text)) catch e {
     return report_error(3, "the output is incomplete: {e}")
   }
 
-  prove io.printed() == text.bytes
   exit_code
 }

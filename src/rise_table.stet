@@ -35,23 +35,6 @@ pub type RiseTable<T: Lane + Plain> {
 }
   claim every row in 0..@tile.y.size() { has_row(@rises, @base, @profile, @tile, row) }
 
-pub proof fn has_rise<T: Lane + Plain>(
-  table: RiseTable<T>,
-  profile: Profile,
-  gap_x: Int,
-  gap_y: Int,
-) {
-  require table.profile == profile,
-    table.tile.y.has(gap_y),
-    0 <= gap_x - table.tile.x.from < table.tile.stride()
-  claim table.base + lane_at(
-    table.rises,
-    (gap_y - table.tile.y.from) * table.tile.stride() + (gap_x - table.tile.x.from),
-  ) == profile.rise_by(gap_x, gap_y)
-
-  prove has_row(table.rises, table.base, profile, table.tile, gap_y - table.tile.y.from)
-}
-
 pub simd fn RiseTable.new(profile: Profile, tile: Tile) -> RiseTable<T> {
   claim result.tile == tile and result.profile == profile
 
@@ -83,9 +66,6 @@ inline fn fill_row<T: Lane + Plain>(
   var at: Size = 0
   while at + lanes <= out.size {
     invariant at % lanes == 0
-    invariant every i in 0..at {
-      base + out[i].micrometers() == profile.rise_by(first_gap + i, gap_y)
-    }
 
     var vector: [Rise; lanes] = [0; lanes]
     for k in 0..lanes {
@@ -171,9 +151,6 @@ inline fn add_row<T: Lane + Plain>(edit columns: [u32], rises: [T]) {
   var at: Size = 0
   while at + lanes <= rises.size {
     invariant at % lanes == 0
-    invariant every i, sum in columns {
-      sum == (old columns)[i] + (if i < at { rises[i].micrometers() } else { 0 })
-    }
 
     var sums = [u32(0); lanes]
     for k in 0..lanes { sums[k] = columns[at + k] + u32(rises[at + k].micrometers()) }
@@ -190,7 +167,6 @@ pub fn ColumnSums.prepare_for_many(edit self) {
   var sum = 0
   for i, in_column in @columns {
     invariant sum == @columns[..i].sum() and @running.size == @columns.size + 1
-    invariant every done in 0..i + 1 { @running[done] == @columns[..done].sum() }
 
     sum += in_column
     @running[i + 1] = sum

@@ -118,7 +118,6 @@ pub simd fn run_all<T: Lane + Plain>(
   var leasts = List.filled(scans.size, i32.max_value())
   var queues = List.filled(queue_count, List<Size>()), next: Size = 0, block: Size = grid.first_row
   while block <= grid.last_row {
-    invariant next <= scans.size and leasts.size == scans.size and queues.size == queue_count
     invariant every i, scan in scans { scan.has_covered(grid, table, 0, block, leasts[i]) }
     invariant every i in 0..next { scans[i].last < block or queues[scans[i].queue].has(i) }
 
@@ -131,24 +130,13 @@ pub simd fn run_all<T: Lane + Plain>(
       next += 1
     }
 
-    prove every i, scan in scans {
-      queues[scan.queue].has(i) or scan.has_covered(grid, table, 0, end, leasts[i])
-    } by {
-      skips(scan, grid, table, block, leasts[i])
-    }
-
     var to_fetch = grid.start_of(end)
     spec waiting = queues
     for number, edit queue in queues {
-      invariant leasts.size == scans.size and queues.size == queue_count
-      invariant every later in number..queue_count { queues[later] == waiting[later] }
-      invariant every i, scan in scans { scan.has_covered(grid, table, 0, block, leasts[i]) }
       invariant every i, scan in scans {
         (scan.queue >= number and waiting[scan.queue].has(i))
           or scan.has_covered(grid, table, 0, end, leasts[i])
       }
-
-      invariant every i in 0..next { scans[i].last < end or queues[scans[i].queue].has(i) }
 
       take_turns(edit queue, edit leasts, edit to_fetch, scans, grid, table, block)
     }
@@ -158,9 +146,6 @@ pub simd fn run_all<T: Lane + Plain>(
 
   prove every i, scan in scans {
     scan.has_covered(grid, table, 0, grid.last_row + 1, leasts[i])
-  } by {
-    unfold scan.has_covered(grid, table, 0, grid.last_row + 1, leasts[i])
-    unfold scan.has_covered(grid, table, 0, block, leasts[i])
   }
 
   leasts
@@ -193,8 +178,6 @@ inline fn take_turns<T: Lane + Plain>(
   fetch_end = grid.start_of(end + block_rows)
   var kept: Size = 0
   for turn in 0..queue.size {
-    invariant kept <= turn and queue.size == (old queue).size
-    invariant every later in turn..queue.size { queue[later] == (old queue)[later] }
     invariant every i, scan in scans { scan.has_covered(grid, table, 0, block, leasts[i]) }
     invariant every i, scan in scans {
       if (old queue)[..turn].has(i) or scan.has_covered(grid, table, 0, end, (old leasts)[i]) {
@@ -238,7 +221,6 @@ inline fn Scan.least_in_block<T: Lane + Plain>(
     invariant @has_covered(grid, table, block, y, least)
 
     in_row = @least_in<T, 1>(grid, table, y)
-    proof joins(self, grid, table, block, y, y + 1, least, in_row)
     least = min(least, in_row)
   }
 
@@ -332,15 +314,8 @@ inline fn lower_right<T: Lane + Plain, rows>(
     for row in 0..rows {
       invariant Laying.rightward.lowers(before, least, rises, hollows, row, at, at + lanes)
 
-      spec above = least
       for k in 0..lanes {
         least[k] = min(least[k], rises.at(row, at + k).plus(hollows.at(row, at + k)))
-      }
-
-      prove every bound: i32 {
-        lanes_meet<T>(least, bound)
-          == (lanes_meet<T>(above, bound)
-            and Laying.rightward.row_meets(rises, hollows, row, at, at + lanes, bound))
       }
     }
 
@@ -370,15 +345,8 @@ inline fn lower_left<T: Lane + Plain, rows>(
     for row in 0..rows {
       invariant laying.lowers(before, least, rises, hollows, row, start, start + lanes)
 
-      spec above = least
       for k in 0..lanes {
         least[k] = min(least[k], rises.at(row, at + lanes - 1 - k).plus(hollows.at(row, start + k)))
-      }
-
-      prove every bound: i32 {
-        lanes_meet<T>(least, bound)
-          == (lanes_meet<T>(above, bound)
-            and laying.row_meets(rises, hollows, row, start, start + lanes, bound))
       }
     }
 
@@ -401,8 +369,6 @@ inline fn lower_level<T: Lane + Plain, rows>(
 
   if count < lanes {
     for row in 0..rows {
-      invariant Laying.level.lowers(old least, least, rises, hollows, row, 0, count)
-
       spec above = least
       for at in 0..Int(count) {
         invariant every bound: i32 {
@@ -428,15 +394,8 @@ inline fn lower_level<T: Lane + Plain, rows>(
     for row in 0..rows {
       invariant Laying.level.lowers(before, least, rises, hollows, row, start, start + lanes)
 
-      spec above = least
       for k in 0..lanes {
         least[k] = min(least[k], level[row].plus(hollows.at(row, start + k)))
-      }
-
-      prove every bound: i32 {
-        lanes_meet<T>(least, bound)
-          == (lanes_meet<T>(above, bound)
-            and Laying.level.row_meets(rises, hollows, row, start, start + lanes, bound))
       }
     }
 

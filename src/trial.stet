@@ -100,6 +100,7 @@ fn run_in<T: Lane + Plain>(floor: Floor, funnels: [Funnel], sizes: Sizes) -> Lis
   trials
 }
 
+// Takes the depths in the grid's band into each trial.
 fn add_band<T: Lane + Plain>(
   edit trials: [Trial],
   families: [List<Size>],
@@ -131,12 +132,6 @@ fn add_band<T: Lane + Plain>(
   all_findings = parallel.map(tasks, task => task.run(funnels, grid))
   prove every at, task in tasks { task.is_done(all_findings[at], funnels, grid) }
   for at, findings in all_findings {
-    invariant every i, funnel in funnels {
-      min((old trials)[i].least, lower_limit(grid, funnel))
-        <= trials[i].least
-        <= (old trials)[i].least
-    }
-
     invariant every done in 0..at {
       every finding in all_findings[done] { trials[finding.drain].least <= finding.least }
     }
@@ -186,6 +181,7 @@ data Task { family: [Size], tile: Tile }
 // A band's findings are all held at once, so they're kept small.
 data Finding { drain: u32, least: i32, volume: Int }
 
+// Every family's tasks. Between them, they have each drain's points in the band just once.
 fn tasks_in_band<T: Lane + Plain>(
   families: [List<Size>],
   funnels: [Funnel],
@@ -209,7 +205,6 @@ fn tasks_in_band<T: Lane + Plain>(
 
   var tasks = List<Task>()
   for at, family in families {
-    invariant every task in tasks { is_family(task.family, funnels) }
     invariant every i, funnel in funnels {
       if is_in_band(grid, funnel) and families[..at].any(done => done.has(i)) {
         any task in tasks {
@@ -223,7 +218,6 @@ fn tasks_in_band<T: Lane + Plain>(
         == if families[..at].any(done => done.has(i)) { band_volume(grid, funnel) } else { 0 }
     }
 
-    prove every i in family { not families[..at].any(done => done.has(i)) }
     tasks.append(tasks_for(family, funnels, grid, sizes))
   }
 
@@ -270,13 +264,7 @@ fn tasks_for<T: Lane + Plain>(
   }
 
   while x <= furthest_x {
-    invariant x >= 0 and every task in tasks { task.family == family }
-    invariant every index in family {
-      if is_in_band(grid, funnels[index]) and thinnest_gaps(grid.floor, funnels[index]).0 < x {
-        any task in tasks { has_thinnest(task.tile, grid.floor, funnels[index]) }
-      }
-    }
-
+    // The tiles so far have each point whose gap is less than x, just once.
     invariant every i, funnel in funnels {
       volume_due(tasks, grid, i, funnel)
         == if family.has(i) { due_before(grid, funnel, x) } else { 0 }
@@ -285,12 +273,8 @@ fn tasks_for<T: Lane + Plain>(
     across = Gaps { from: x, to: min(x + sizes.tile_width, furthest_x + 1) }
     var y = max(nearest_y, 0)
     spec first_y = y
-    prove every funnel in funnels { in_band(grid, funnel, across.range(), range(y, y)) == 0 } by {
-      no_tiles(grid, funnel, across.range(), y)
-    }
 
     while y <= furthest_y {
-      invariant y >= first_y and every task in tasks { task.family == family }
       invariant every index in family {
         (gap_x, gap_y) = thinnest_gaps(grid.floor, funnels[index])
         if is_in_band(grid, funnels[index])

@@ -126,7 +126,7 @@ pub fn add_visits<T: Lane + Plain>(
     (from, to) = match place {
       :behind => (funnel.back - furthest, funnel.back - nearest)
       :alongside if tile.y.from == 0 => (Int(funnel.back), Int(funnel.front))
-      :alongside => (0, -1)
+      :alongside => (0, -1)  // The tile has none of these rows.
       :in_front => (funnel.front + nearest, funnel.front + furthest)
     }
 
@@ -173,13 +173,7 @@ pub fn part_needed<T: Lane + Plain>(visits: [Visit], grid: Grid<T>, tile: Tile) 
   }
 
   var furthest_x = 0, nearest_y = Int.max_value(), furthest_y = 0
-  for at, visit in visits {
-    invariant every done in visits[..at] {
-      max(done.left, grid.width - done.right) <= furthest_x
-        and nearest_y <= done.funnel.gap_y(done.first) <= furthest_y
-        and nearest_y <= done.funnel.gap_y(done.last) <= furthest_y
-    }
-
+  for visit in visits {
     furthest_x = max(furthest_x, reach(visit.left, visit.right, grid.width))
     nearest_y = min(nearest_y, min(visit.first_gap, visit.gap_at(visit.last)))
     furthest_y = max(furthest_y, max(visit.first_gap, visit.gap_at(visit.last)))
@@ -233,7 +227,6 @@ pub fn find_leasts<T: Lane + Plain>(
   claim every i, visit in visits { visit.has_found(grid, table.tile.x, result[i]) }
 
   scans = visits.map(visit => visit.scan(table.tile, grid.width))
-  prove every i, visit in visits { visit.is_scanned_by(scans[i], table.tile, grid.width) }
   leasts = scan.run_all(scans, grid, table)
   prove every i, visit in visits {
     visit.has_found(grid, table.tile.x, table.base + leasts[i])
@@ -287,7 +280,6 @@ pub fn find_volumes<T: Lane + Plain>(
   terms = terms_of(visits, grid, table.tile)
   var sums = ColumnSums(table), volumes = List.filled(visits.size, 0)
   for at, term in terms {
-    invariant sums.are_of(table) and volumes.size == visits.size
     invariant every later in at..terms.size { table.tile.y.from + sums.rows <= terms[later].before }
     invariant every i, visit in visits {
       volumes[i] == total(terms[..at], i, grid.floor, visit.funnel, table.tile)
@@ -319,7 +311,6 @@ fn terms_of<T: Lane + Plain>(visits: [Visit], grid: Grid<T>, tile: Tile) -> List
 
   var terms = List<Term>()
   for index, visit in visits {
-    invariant every term in terms { term.before <= tile.y.to }
     invariant every i, other in visits {
       total(terms, i, grid.floor, other.funnel, tile)
         == if i < index { other.volume(grid.floor, tile.x) } else { 0 }

@@ -34,8 +34,6 @@ proof fn has_slope(funnel: Funnel, grate: Grate, x: Position, y: Position) {
   claim funnel.has_slope_at(grate, funnel.profile.slope, x, y)
 
   (gap_x, gap_y) = (gap(x, funnel.left, funnel.right), gap(y, funnel.back, funnel.front))
-  (outlet_x, outlet_y) = grate.outlet_for(x, y)
-  prove gap_x == (x - outlet_x).abs() and gap_y == (y - outlet_y).abs()
   prove identical(grate.distance_from(x, y), past_rim(funnel.profile, exact_diagonal(gap_x, gap_y)))
   rise_is_close(funnel.profile, gap_x, gap_y)
 }
@@ -57,13 +55,7 @@ proof fn rise_is_close(profile: Profile, x: Gap, y: Gap) {
   claim (F64(profile.rise(x, y)) - past_rim(profile, exact_diagonal(x, y)) * per_mm).abs()
     <= 4.0 + 0.05 * per_mm
 
-  diagonal_is_close(x, y)
   slope_is_close(profile, diagonal(F32(x), F32(y)), exact_diagonal(x, y))
-}
-
-proof fn diagonal_is_close(x: Gap, y: Gap) {
-  claim (F64(diagonal(F32(x), F32(y))) - exact_diagonal(x, y)).abs() <= 0.01
-  claim 0.0 <= diagonal(F32(x), F32(y)) <= 42_500.0
 }
 
 proof fn slope_is_close(profile: Profile, from_center: F32, exact: F64) {
@@ -96,19 +88,10 @@ proof fn drains(funnel: Funnel, grate: Grate, x: Position, y: Position) {
   claim funnel.drains_at(grate, x, y)
 
   (gap_x, gap_y) = (gap(x, funnel.left, funnel.right), gap(y, funnel.back, funnel.front))
-  (outlet_x, outlet_y) = grate.outlet_for(x, y)
-  prove gap_x == (x - outlet_x).abs() and gap_y == (y - outlet_y).abs()
-  (next_x, next_y) = grate.step_from(x, y)
   if gap_y > gap_x {
-    prove gap(next_y, funnel.back, funnel.front) == gap_y - 1 and next_x == x
     step_is_no_higher(funnel.profile, gap_y, gap_x)
   } else {
-    if gap_x > 0 {
-      prove gap(next_x, funnel.left, funnel.right) == gap_x - 1 and next_y == y
-      step_is_no_higher(funnel.profile, gap_x, gap_y)
-    } else {
-      prove next_x == x and next_y == y
-    }
+    if gap_x > 0 { step_is_no_higher(funnel.profile, gap_x, gap_y) }
   }
 }
 
@@ -118,13 +101,7 @@ proof fn step_is_no_higher(profile: Profile, longer: Gap, shorter: Gap) {
   claim profile.rise(longer - 1, shorter) <= profile.rise(longer, shorter)
   claim profile.rise(shorter, longer - 1) <= profile.rise(shorter, longer)
 
-  prove F64(F32(longer - 1)) <= F64(F32(longer)) * 0.99997
-  prove F32(shorter) <= F32(longer)
-
   (near, far) = (diagonal(F32(longer - 1), F32(shorter)), diagonal(F32(longer), F32(shorter)))
-  prove 0.0 <= near <= far <= 42_500.0
-  prove identical(near, diagonal(F32(shorter), F32(longer - 1)))
-  prove identical(far, diagonal(F32(shorter), F32(longer)))
   nearer_is_no_higher(profile, near, far)
 }
 

@@ -8,7 +8,6 @@ proof fn cell_is_close(floor: Floor, row: Size, column: Size, x: Position, y: Po
   (back, front) = (floor.heights[row], floor.heights[row + 1])
   (down, rows) = (y - floor.y[row], floor.y[row + 1] - floor.y[row])
   (across, columns) = (x - floor.x[column], floor.x[column + 1] - floor.x[column])
-  prove 0 <= down <= rows and 0 <= across <= columns and rows >= 1 and columns >= 1
   blends_are_close(
     micrometers(back[column]),
     micrometers(front[column]),
@@ -87,8 +86,6 @@ proof fn blend_is_close(from: Height, to: Height, step: Position, steps: Positio
   claim (F64(blend(from, to, step, steps)) - exact).abs() <= 3.4
 
   height = F32(from) + F32(to - from) / F32(steps) * F32(i32(step))
-  prove 0.0 <= F64(step) / F64(steps) <= 1.000001
-  prove (F64(height) - exact).abs() <= 1.0
   prove exact.abs() <= 1_000_000.1
   rounding_is_close(height, exact)
 }

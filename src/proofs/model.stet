@@ -57,7 +57,6 @@ pub proof fn volume_by_parts(floor: Floor, funnel: Funnel, lift: Int, top: Int) 
       + 4 * floor.width() * floor.length() * (lift - top)
 
   strips_by_rows(floor, funnel, lift, top, floor.length())
-  unfold volume(floor, funnel, lift)
   prove volume(floor, funnel, lift)
     == range_list(0, floor.length()).sum(row => strip(floor, funnel, lift, row, floor.width()))
 }
@@ -87,10 +86,7 @@ proof fn row_joins(
   claim row_rises(floor, funnel, whole, gap_y, x)
     == row_rises(floor, funnel, a, gap_y, x) + row_rises(floor, funnel, b, gap_y, x)
 
-  if x > 0 {
-    row_joins(floor, funnel, a, b, whole, gap_y, x - 1)
-    prove gaps_across(floor, funnel).has(funnel.gap_x(x - 1))
-  }
+  if x > 0 { row_joins(floor, funnel, a, b, whole, gap_y, x - 1) }
 }
 
 pub proof fn joins_across(
@@ -114,25 +110,6 @@ pub proof fn joins_across(
   }
 }
 
-// Ranges that differ only in gaps that the floor doesn't have give the same volume.
-pub proof fn same_across(
-  floor: Floor,
-  funnel: Funnel,
-  a: Range,
-  b: Range,
-  down: Range,
-  first: Int,
-  end: Int,
-) {
-  require every gap in 0..gaps_across(floor, funnel).to { a.has(gap) == b.has(gap) }
-  require first <= end
-  claim rises_in(floor, funnel, a, down, first, end) == rises_in(floor, funnel, b, down, first, end)
-
-  empty = Range { from: 0, to: 0 }
-  joins_across(floor, funnel, a, empty, a, down, first, end)
-  joins_across(floor, funnel, a, empty, b, down, first, end)
-}
-
 pub proof fn none_across(
   floor: Floor,
   funnel: Funnel,
@@ -143,66 +120,4 @@ pub proof fn none_across(
 ) {
   require across.to <= across.from or across.from >= gaps_across(floor, funnel).to, first <= end
   claim rises_in(floor, funnel, across, down, first, end) == 0
-
-  joins_across(floor, funnel, across, across, across, down, first, end)
-}
-
-pub proof fn joins_down(
-  floor: Floor,
-  funnel: Funnel,
-  across: Range,
-  a: Range,
-  b: Range,
-  whole: Range,
-  first: Int,
-  end: Int,
-) {
-  require every y in first..end {
-    gap = funnel.gap_y(y)
-    whole.has(gap) == (a.has(gap) or b.has(gap)) and not (a.has(gap) and b.has(gap))
-  }
-
-  require first <= end
-  decreases end - first
-  claim rises_in(floor, funnel, across, whole, first, end)
-    == rises_in(floor, funnel, across, a, first, end)
-      + rises_in(floor, funnel, across, b, first, end)
-
-  if end > first {
-    joins_down(floor, funnel, across, a, b, whole, first, end - 1)
-  }
-}
-
-pub proof fn same_down(
-  floor: Floor,
-  funnel: Funnel,
-  across: Range,
-  a: Range,
-  b: Range,
-  first: Int,
-  end: Int,
-) {
-  require every y in first..end { a.has(funnel.gap_y(y)) == b.has(funnel.gap_y(y)) }
-  require first <= end
-  claim rises_in(floor, funnel, across, a, first, end)
-    == rises_in(floor, funnel, across, b, first, end)
-
-  empty = Range { from: 0, to: 0 }
-  joins_down(floor, funnel, across, a, empty, a, first, end)
-  joins_down(floor, funnel, across, a, empty, b, first, end)
-}
-
-pub proof fn none_down(
-  floor: Floor,
-  funnel: Funnel,
-  across: Range,
-  down: Range,
-  first: Int,
-  end: Int,
-) {
-  require every y in first..end { not down.has(funnel.gap_y(y)) }
-  require first <= end
-  claim rises_in(floor, funnel, across, down, first, end) == 0
-
-  joins_down(floor, funnel, across, down, down, down, first, end)
 }

@@ -1,20 +1,6 @@
 // Terms and lemmas for the proof that each scan finds its least depth.
 part of scan
 
-// A scan that has no rows in a block needs no turn on it.
-proof fn skips<T: Lane + Plain>(
-  scan: Scan,
-  grid: Grid<T>,
-  table: RiseTable<T>,
-  block: Int,
-  least: Int,
-) {
-  require scan.has_covered(grid, table, 0, block, least)
-  claim if scan.last < block or scan.first >= block + block_rows {
-    scan.has_covered(grid, table, 0, block + block_rows, least)
-  }
-}
-
 proof fn joins<T: Lane + Plain>(
   scan: Scan,
   grid: Grid<T>,

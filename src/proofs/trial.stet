@@ -41,11 +41,7 @@ proof fn grate_is_shallow<T: Lane + Plain>(grid: Grid<T>, funnel: Funnel) {
   require grid.is_filled(), funnel.right <= grid.width
   claim if grid.first_row <= funnel.back <= grid.last_row { is_shallow(grid, funnel) }
 
-  if grid.first_row <= funnel.back <= grid.last_row {
-    has_hollow(grid, funnel.left, funnel.back)
-    prove model.trial_depth(grid.floor, funnel, funnel.left, funnel.back) + grid.top
-      <= T.greatest().micrometers()
-  }
+  if grid.first_row <= funnel.back <= grid.last_row { has_hollow(grid, funnel.left, funnel.back) }
 }
 
 // Whether the band has the bed's thinnest point.
@@ -164,7 +160,6 @@ proof fn no_tiles<T: Lane + Plain>(grid: Grid<T>, funnel: Funnel, across: Range,
     grid.first_row,
     grid.last_row + 1,
   )
-  model.none_down(grid.floor, funnel, across, range(y, y), grid.first_row, grid.last_row + 1)
 }
 
 proof fn one_more_tile<T: Lane + Plain>(
@@ -182,17 +177,6 @@ proof fn one_more_tile<T: Lane + Plain>(
   claim in_band(grid, funnel, tile.x.range(), range(from, to))
     == in_band(grid, funnel, tile.x.range(), range(from, tile.y.from))
       + visit.tile_volume(grid, tile, funnel)
-
-  model.joins_down(
-    grid.floor,
-    funnel,
-    tile.x.range(),
-    range(from, tile.y.from),
-    tile.y.range(),
-    range(from, to),
-    grid.first_row,
-    grid.last_row + 1,
-  )
 }
 
 proof fn one_more_column<T: Lane + Plain>(
@@ -208,15 +192,6 @@ proof fn one_more_column<T: Lane + Plain>(
   claim due_before(grid, funnel, to)
     == due_before(grid, funnel, across.from) + in_band(grid, funnel, across, down)
 
-  model.same_down(
-    grid.floor,
-    funnel,
-    across,
-    down,
-    model.all_gaps(),
-    grid.first_row,
-    grid.last_row + 1,
-  )
   model.joins_across(
     grid.floor,
     funnel,
@@ -233,18 +208,6 @@ proof fn all_columns<T: Lane + Plain>(grid: Grid<T>, funnel: Funnel, x: Int) {
   require grid.is_filled()
   claim if x >= model.gaps_across(grid.floor, funnel).to {
     due_before(grid, funnel, x) == band_volume(grid, funnel)
-  }
-
-  if x >= model.gaps_across(grid.floor, funnel).to {
-    model.same_across(
-      grid.floor,
-      funnel,
-      range(0, x),
-      model.all_gaps(),
-      model.all_gaps(),
-      grid.first_row,
-      grid.last_row + 1,
-    )
   }
 }
 

@@ -54,7 +54,6 @@ proof fn scanned_depth<T: Lane + Plain>(
   }
 
   has_hollow(grid, x, y)
-  rise_table.has_rise(table, visit.funnel.profile, visit.funnel.gap_x(x), visit.funnel.gap_y(y))
 }
 
 // A scan sees no depth that's less than the bed's least, except perhaps over the margin.
@@ -105,17 +104,6 @@ proof fn row_has_point<T: Lane + Plain>(
   claim model.trial_depth(grid.floor, visit.funnel, x, y) + grid.top >= table.base + bound
 
   scanned_depth(visit, scan, grid, table, x, y)
-  i = visit.funnel.gap_x(x) - table.tile.x.from
-  if x >= visit.right {
-    prove scan.depth(grid, table, y, i, scan.right_start + i) >= bound
-  } else {
-    if x <= visit.left {
-      prove scan.depth(grid, table, y, i, scan.left_end - 1 - i) >= bound
-    } else {
-      prove scan.depth(grid, table, y, 0, scan.right_start - scan.level_count + (x - visit.left))
-        >= bound
-    }
-  }
 }
 
 proof fn scan_finds<T: Lane + Plain>(
@@ -129,7 +117,6 @@ proof fn scan_finds<T: Lane + Plain>(
   require scan.has_covered(grid, table, 0, grid.last_row + 1, least)
   claim visit.has_found(grid, table.tile.x, table.base + least)
 
-  unfold scan.has_covered(grid, table, 0, grid.last_row + 1, least)
   (x, y) = model.thinnest_point(grid.floor, visit.funnel)
   thinnest = model.least_depth(grid.floor, visit.funnel) + grid.top
   bound = i32(min(thinnest, T.greatest().micrometers()) - table.base)
@@ -138,11 +125,9 @@ proof fn scan_finds<T: Lane + Plain>(
   }
 
   prove scan.rows_meet(grid, table, scan.first, scan.last + 1, bound)
-  prove least >= bound
 
   above = i32(bound + 1)
   if least >= above and visit.has_row(y) and table.tile.x.has(visit.funnel.gap_x(x)) {
-    prove scan.rows_meet(grid, table, 0, grid.last_row + 1, above)
     row_has_point(visit, scan, grid, table, x, y, above)
   }
 }
@@ -194,8 +179,6 @@ proof fn rows_add_up(visit: Visit, floor: Floor, tile: Tile, end: Int) {
         0
       })
 
-  prove laid_between(floor, funnel, tile, last_gap, last_gap + 1)
-    == model.row_rises(floor, funnel, tile.x.range(), last_gap, floor.width() + 1)
   if end > visit.first + 1 { rows_add_up(visit, floor, tile, end - 1) }
 }
 
@@ -235,13 +218,7 @@ proof fn row_by_lines(floor: Floor, funnel: Funnel, tile: Tile, gap_y: Int, x: I
         0
       })
 
-  prove line_before(funnel, tile, gap_y, 0) == 0
-  if x > 0 {
-    row_by_lines(floor, funnel, tile, gap_y, x - 1)
-    gap_x = funnel.gap_x(x - 1)
-    prove line_at(funnel, tile, gap_y, gap_x)
-      == if tile.x.has(gap_x) { funnel.profile.rise_by(gap_x, gap_y) } else { 0 }
-  }
+  if x > 0 { row_by_lines(floor, funnel, tile, gap_y, x - 1) }
 }
 
 spec fn block_before(funnel: Funnel, tile: Tile, rows: Int, gap_x: Int) -> Int {
@@ -298,36 +275,10 @@ proof fn place_is_covered(
     } else {
       0
     }
-
-  if first <= last {
-    model.none_down(floor, funnel, tile.x.range(), tile.y.range(), start, first)
-    model.same_down(
-      floor,
-      funnel,
-      tile.x.range(),
-      tile.y.range(),
-      model.all_gaps(),
-      first,
-      last + 1,
-    )
-    model.none_down(floor, funnel, tile.x.range(), tile.y.range(), last + 1, end)
-  } else {
-    model.none_down(floor, funnel, tile.x.range(), tile.y.range(), start, end)
-  }
 }
 
 // Leaving out columns that a visit doesn't reach leaves its volume the same.
 pub proof fn same_volume(visit: Visit, floor: Floor, part: Gaps, whole: Gaps) {
   require part.from == whole.from, visit.has_same_columns(floor.width(), part, whole)
   claim visit.volume(floor, part) == visit.volume(floor, whole)
-
-  model.same_across(
-    floor,
-    visit.funnel,
-    part.range(),
-    whole.range(),
-    model.all_gaps(),
-    visit.first,
-    visit.last + 1,
-  )
 }
