@@ -173,6 +173,14 @@ fn lifted(tried: Trial, floor: Floor, funnel: Funnel, minimum: Thickness) -> Bed
   bed
 }
 
+// A bed's height is its drain's plus its rise, and its depth is measured from the old floor. The
+// claims share these two functions with the code, so this pins them down.
+pub proof fn heights_and_depths(bed: Bed, floor: Floor, x: Position, y: Position) {
+  require floor.has_point(x, y)
+  claim bed.height_at(x, y) - bed.drain_height == bed.funnel.rise_at(x, y)
+  claim floor.height_at(x, y) + bed.depth_at(floor, x, y) == bed.height_at(x, y)
+}
+
 // The depths that the model adds up are the ones that the guides and the map show.
 pub proof fn is_trial_depth(bed: Bed, floor: Floor, x: Position, y: Position) {
   require floor.has_point(x, y)

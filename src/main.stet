@@ -64,6 +64,7 @@ fn main() -> u8 {
 
 fn print_report(shower: job.Job, guide_spacing: guides.Spacing) -> u8 {
   proved require shower.is_valid()
+  claim (result == 3) == (io.with_stdout failed _)
   claim result == 3
     or (io.printed() is some(output) and answers(shower, guide_spacing, output, result))
 
