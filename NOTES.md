@@ -10,6 +10,10 @@
   drain, and otherwise only breaks a tie.
 - **Is the drain's own height fixed by its pipe?** Taken as adjustable: it's set as low as the
   minimum thickness allows.
+- **Should the bags allow for the guides being rounded up?** Taken as no: they cover the calculated
+  volume, as the spec says. A bed that's laid to the printed guides can take up to 0.1 L more for
+  each square meter, and more where a straightedge bridges the curve between two guides. Only the
+  waste covers that, so with none, a homeowner could run short.
 - **Must the depth really be calculated everywhere for each drain?** Taken as yes, since the spec
   says so. Skipping the parts of the floor that can't hold a drain's thinnest point would print the
   same report, and should be many times faster when there are thousands of drains.
@@ -22,6 +26,7 @@
 5. I'm recommended the drain that needs the least mortar, of those that weren't rejected.
 6. I buy enough bags for the volume plus waste, and not one more.
 7. Rounding never leaves me short of mortar, or puts a printed height over the doorway limit.
+8. The guides, depths and bags that I build from are those of the bed that's recommended.
 
 ## Other rules
 - Between measurements, the old floor is interpolated bilinearly, so it's never higher or lower than

@@ -71,21 +71,46 @@ Most of that memory is the grid, of which at most 16 MB is held at a time.
 
 ## What's proved, and what's tested
 
-Proved, for every job that gets a report:
-- A drain is rejected just when its bed is above the limit at some grid point of the doorway.
-- The bags cover the calculated volume plus waste, and one fewer wouldn't.
-- A drain is recommended unless all are rejected. It isn't a rejected one, and no other that fits
-  needs less mortar.
-- Rounding a height or a depth to a tenth of a millimeter never lowers it, or takes it over a limit
-  that it was within.
+Proved of every drain, for every job that gets a report:
+- The mortar is at least the minimum thickness at every grid point, and exactly that at one of them.
+- The old floor's height at a grid point is within 0.007 mm of bilinear interpolation between the
+  four measurements around it.
+- The bed's height above the drain is the slope times the distance to the grate, to within 0.004 mm
+  plus the fall over 0.05 mm. From every grid point, water has a way to the grate that never goes
+  uphill. Heights are whole micrometers, so at the gentlest slopes some of its steps are level.
+- The volume is the sum, over every square millimeter, of the mean of the depths at its corners.
+- The bags cover that volume plus waste, and one fewer wouldn't.
+- It's rejected just when its bed is above the limit at some grid point of the doorway.
 
-Those proofs take the bed's height at a point and its volume as given. These are only tested:
-- That the mortar is at least the minimum thickness at every grid point, and exactly that at one of
-  them. Each bed is compared with a plain version's, however the work is cut up.
-- The interpolation and the slope, against textbook formulas, and that water never has to run uphill.
-- The volume and the greatest depth, against a plain version and against shapes worked out by hand.
-- Which grid points make up the doorway, and how ties are broken.
-- Reading the job, and all that's printed, including the guides and the map.
+Proved of the report:
+- A drain is recommended unless all are rejected, and the exit code says which, unless the output
+  couldn't be written. It's the one that needs the least mortar, of those that fit. A tie goes to
+  the lower doorway, and then to the one that's listed first.
+- Each row of the comparison has that drain's own volume, bags, doorway height and result.
+- The drain's height, the range of depths, the liters and the bags to buy are the recommended bed's.
+- So is each figure in the two tables of guides, for the x and y that head its column and row. The
+  guides are at the walls, in line with the grate and at each multiple of the spacing.
+- Each shade on the map stands for a range that has the bed's depth at the middle of its cell.
+- Heights and depths are rounded up to the next tenth of a millimeter, which never takes one over a
+  limit that it was within. Liters are rounded up to the next hundredth.
+- That report, on the job that was read, is what the command prints.
 
-Overflow and indexes that aren't proved safe are checked at run time. NOTES.md has the choices made
-where the spec is silent.
+The proofs start from the job as it's been read, and stop where figures are laid out. They don't say
+that a job gets a report. These are only tested:
+- Reading the job, and refusing a bad one.
+- That each measurement is kept exactly, and that nothing between them is higher or lower.
+- That a valid job doesn't stop the program. Overflow and indexes that aren't proved safe are
+  checked at run time, and so is that a number fits its 16-bit lane. A failed check prints no
+  report.
+- How tables are lined up and headed, the report's first line, by how much a rejected drain is too
+  high, and how the waste and a bag's size are written.
+- How the map is cut into cells, where it shows the drain and the doorway, and the text of its
+  legend.
+- That the vector instructions do what the code says. test/drawn_jobs.stet runs the built program on
+  268 drawn jobs, on floors up to 5 x 4 m and strips up to 30 m long, and compares each whole report
+  with a plain version's. Other tests compare exact beds with a plain version's, however the work is
+  cut up, and with shapes that were worked out by hand.
+
+To read the claims, start at `answers` in src/main.stet, `are_for` in src/plan.stet and
+`follows_measurements` in src/floor.stet. src/model.stet defines the volume, and src/proofs/ has
+lemmas. NOTES.md has the choices made where the spec is silent.
