@@ -59,6 +59,34 @@ test "the guides' spacing can be chosen" with scenarios {
   })
 }
 
+const square_job = `
+  {
+    "floor": {"x": [0, 900], "y": [0, 900], "heights": [[0, 0], [0, 0]]},
+    "slope_percent": 2,
+    "mortar": {"min_thickness": 20, "liters_per_bag": 12.5, "waste_percent": 10},
+    "doorway": {"wall": "front", "opening": [150, 750], "max_height": 29.8},
+    "drains": [{"name": "Center", "shape": "round", "x": 450, "y": 450, "diameter": 110}]
+  }
+  `
+
+// Returns the height of a straightedge that's laid on the front wall's guides, in a square_job.
+fn straightedge_at(report: Str, x: Int) -> F64 {
+  lines = report.lines().map(line => line.words().list())
+  heading = lines.first_where(words => words.first() == "y") else panic("it has no guides")
+  front = lines.first_where(words => words.first() == "900") else panic("it has no front wall")
+  (xs, heights) = (heading[3..].filter_map(Str.to_float), front[1..].filter_map(Str.to_float))
+  at = xs.partition_point(guide => guide <= F64(x)) - 1
+  heights[at] + (heights[at + 1] - heights[at]) * (F64(x) - xs[at]) / (xs[at + 1] - xs[at])
+}
+
+test "a floor that's screeded to the guides is within the doorway's limit" with scenarios {
+  with_tool(() => {
+    result = run_command("- --guide-spacing {each(300, 600)}", input: square_job)
+    expect result.exit_code == 0
+    for x in 150..=750 { expect straightedge_at(result.stdout, x) <= 29.8 }
+  })
+}
+
 fn refusal(message: Str) -> CommandResult {
   CommandResult { exit_code: 2, stderr: "shower-slope: {message}\n" }
 }
