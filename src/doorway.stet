@@ -27,6 +27,15 @@ pub spec fn Doorway.has_point(self, floor: Floor, x: Int, y: Int) -> Bool {
   }
 }
 
+// Whether the bed is within the limit all through the opening.
+pub spec fn Doorway.admits(self, floor: Floor, bed: Bed) -> Bool {
+  every x: Position {
+    every y: Position {
+      if @has_point(floor, x, y) { bed.height_at(x, y) <= @max_height.units * 100 }
+    }
+  }
+}
+
 // Whether this is the bed's greatest height in the opening.
 pub spec fn Doorway.peaks_at(self, floor: Floor, bed: Bed, height: Int) -> Bool {
   (every x: Position {
@@ -40,7 +49,7 @@ pub spec fn Doorway.peaks_at(self, floor: Floor, bed: Bed, height: Int) -> Bool 
 }
 
 // Returns the grid point at a position along the doorway's wall.
-fn Doorway.point(self, floor: Floor, along: Position) -> (Position, Position) {
+pub fn Doorway.point(self, floor: Floor, along: Position) -> (Position, Position) {
   match @wall {
     :back => (along, 0)
     :front => (along, floor.length())

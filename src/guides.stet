@@ -1,6 +1,7 @@
 // Guide points, where the homeowner sets pegs or strips to screed the mortar to.
 import unicode
 import ./bed { Bed }
+import ./doorway { Doorway }
 import ./floor { Floor }
 import ./units { Position, rounded_up }
 
@@ -30,14 +31,51 @@ spec fn tabulates(
     }
 }
 
+// The printed height, in tenths of a millimeter, of a guide that's on the doorway's wall.
+spec fn height_on_wall(floor: Floor, doorway: Doorway, bed: Bed, along: Position) -> Int {
+  (x, y) = doorway.point(floor, along)
+  rounded_up(bed.height_at(x, y)).units
+}
+
+// Whether a straightedge that's laid on two of those guides is within the limit, wherever it
+// crosses the opening.
+spec fn straightedge_fits(
+  floor: Floor,
+  doorway: Doorway,
+  bed: Bed,
+  from: Position,
+  to: Position,
+) -> Bool {
+  every at in max(from, doorway.opening.0)..min(to, doorway.opening.1) + 1 {
+    height_on_wall(floor, doorway, bed, from) * (to - at)
+        + height_on_wall(floor, doorway, bed, to) * (at - from)
+      <= doorway.max_height.units * (to - from)
+  }
+}
+
+// Whether mortar that's screeded from each guide to the next keeps the doorway within its limit.
+spec fn keep_doorway(
+  xs: [Position],
+  ys: [Position],
+  floor: Floor,
+  doorway: Doorway,
+  bed: Bed,
+) -> Bool {
+  on_wall = if doorway.wall is :back | :front { xs } else { ys }
+  every i in 1..on_wall.size {
+    straightedge_fits(floor, doorway, bed, on_wall[i - 1], on_wall[i])
+  }
+}
+
 // Whether the text has this bed's heights and its depths, each under its own title.
-pub spec fn are_for(text: Str, floor: Floor, bed: Bed, spacing: Spacing) -> Bool {
+pub spec fn are_for(text: Str, floor: Floor, doorway: Doorway, bed: Bed, spacing: Spacing) -> Bool {
   opaque
 
   any xs: List<Position> {
     any ys: List<Position> {
       are_guides(xs, floor.width(), spacing, bed.funnel.left, bed.funnel.right)
         and are_guides(ys, floor.length(), spacing, bed.funnel.back, bed.funnel.front)
+        and keep_doorway(xs, ys, floor, doorway, bed)
         and any heights: List<List<Text>> {
           any depths: List<List<Text>> {
             tabulates(heights, xs, ys, (x, y) => bed.height_at(x, y))
@@ -52,8 +90,9 @@ pub spec fn are_for(text: Str, floor: Floor, bed: Bed, spacing: Spacing) -> Bool
 const heights_title = "Guide heights: the top of the mortar, in mm above your level line"
 const depths_title = "Guide depths: the same points, in mm above the old floor"
 
-pub fn write(floor: Floor, bed: Bed, spacing: Spacing) -> Text {
-  claim are_for(result, floor, bed, spacing)
+pub fn write(floor: Floor, doorway: Doorway, bed: Bed, spacing: Spacing) -> Text {
+  proved require doorway.admits(floor, bed)
+  claim are_for(result, floor, doorway, bed, spacing)
 
   xs = positions(floor.width(), spacing, bed.funnel.left, bed.funnel.right)
   ys = positions(floor.length(), spacing, bed.funnel.back, bed.funnel.front)

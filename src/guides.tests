@@ -10,7 +10,8 @@ test "guides are at both walls, in line with the grate, and at the spacing, once
 test "heights and depths are rounded up" {
   floor = Floor { x: [0, 10], y: [0, 110], heights: [[0, -3], [0, -3]] }
   funnel = Funnel(:channel(Rectangle { x: (0, 10), y: (0, 10) }), 2.01)
-  expect write(floor, samples.design(floor, funnel, 20), 60) == """
+  doorway = Doorway { wall: :front, opening: (0, 10), max_height: 30 }
+  expect write(floor, doorway, samples.design(floor, funnel, 20), 60) == """
     Guide heights: the top of the mortar, in mm above your level line
     y \\ x     0    10
         0  20.0  20.0

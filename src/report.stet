@@ -56,7 +56,7 @@ spec fn are_sections(
     and compares(sections[1], candidates, best)
     and if best is some(chosen) {
       recommends(sections[2], job, chosen)
-        and guides.are_for(sections[3], job.floor, chosen.bed, spacing)
+        and guides.are_for(sections[3], job.floor, job.doorway, chosen.bed, spacing)
         and depth_map.is_of(sections[4], job, chosen.bed)
     }
 }
@@ -79,6 +79,7 @@ pub spec fn is_true(
 pub fn write(job: Job, candidates: [Candidate], best: Candidate?, guide_spacing: Spacing) -> Text {
   proved require if best is some(chosen) {
     chosen.bed.is_at_least(job.floor, job.mortar.min_thickness)
+      and job.doorway.admits(job.floor, chosen.bed)
   }
 
   claim is_true(result, job, candidates, best, guide_spacing)
@@ -87,7 +88,7 @@ pub fn write(job: Job, candidates: [Candidate], best: Candidate?, guide_spacing:
   if best is some(chosen) {
     greatest_depth = chosen.bed.greatest_depth(job.floor)
     sections.push(recommendation(job, chosen, greatest_depth))
-    sections.push(guides.write(job.floor, chosen.bed, guide_spacing))
+    sections.push(guides.write(job.floor, job.doorway, chosen.bed, guide_spacing))
     sections.push(depth_map.draw(job, chosen.bed, greatest_depth))
   } else {
     sections.push("No drain keeps the doorway at or below {job.doorway.max_height} mm.\n")
