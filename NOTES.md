@@ -35,7 +35,8 @@
 - A doorway that's exactly at the limit is accepted.
 - If drains need exactly the same volume, the lower doorway wins, and then the one listed first.
 - Printed heights and depths are rounded up to 0.1 mm, and volumes up to 0.01 L.
-- Guides are also put at each wall, and in line with a round drain's center or a channel's edges.
+- Guides are also put at each wall, at each end of the doorway's opening, and in line with a round
+  drain's center or a channel's edges.
 - Each character of the map shows the depth at its middle, so a small hump may not show there.
 - If every drain is rejected, the comparison is printed with no guides, map or bags to buy.
 - The whole job is refused if a grate crosses a wall, the doorway is longer than its wall, two drains

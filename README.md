@@ -89,7 +89,10 @@ Proved of the report:
 - Each row of the comparison has that drain's own volume, bags, doorway height and result.
 - The drain's height, the range of depths, the liters and the bags to buy are the recommended bed's.
 - So is each figure in the two tables of guides, for the x and y that head its column and row. The
-  guides are at the walls, in line with the grate and at each multiple of the spacing.
+  guides are at the walls, at both ends of the doorway, in line with the grate and at each multiple
+  of the spacing.
+- Along the doorway, a straightedge that's laid from one guide height to the next is never above the
+  limit.
 - Each shade on the map stands for a range that has the bed's depth at the middle of its cell.
 - Heights and depths are rounded up to the next tenth of a millimeter, which never takes one over a
   limit that it was within. Liters are rounded up to the next hundredth.

@@ -13,22 +13,22 @@ Recommended: Left channel
   Buy 4 bags of 12.5 L.
 
 Guide heights: the top of the mortar, in mm above your level line
-y \ x     0    20    90   300   600   900  1200  1500
-    0  21.3  21.2  21.2  24.5  30.5  36.4  42.4  48.4
-   50  20.6  20.2  20.2  24.4  30.4  36.4  42.4  48.4
-  300  20.6  20.2  20.2  24.4  30.4  36.4  42.4  48.4
-  600  20.6  20.2  20.2  24.4  30.4  36.4  42.4  48.4
-  850  20.6  20.2  20.2  24.4  30.4  36.4  42.4  48.4
-  900  21.3  21.2  21.2  24.5  30.5  36.4  42.4  48.4
+y \ x     0    20    90   100   300   600   800   900  1200  1500
+    0  21.3  21.2  21.2  21.2  24.5  30.5  34.4  36.4  42.4  48.4
+   50  20.6  20.2  20.2  20.4  24.4  30.4  34.4  36.4  42.4  48.4
+  300  20.6  20.2  20.2  20.4  24.4  30.4  34.4  36.4  42.4  48.4
+  600  20.6  20.2  20.2  20.4  24.4  30.4  34.4  36.4  42.4  48.4
+  850  20.6  20.2  20.2  20.4  24.4  30.4  34.4  36.4  42.4  48.4
+  900  21.3  21.2  21.2  21.2  24.5  30.5  34.4  36.4  42.4  48.4
 
 Guide depths: the same points, in mm above the old floor
-y \ x     0    20    90   300   600   900  1200  1500
-    0  21.3  21.1  21.0  23.7  28.9  33.6  38.2  43.4
-   50  20.8  20.3  20.0  23.5  28.3  33.1  38.0  43.2
-  300  21.6  21.0  20.5  23.0  25.7  30.5  37.2  42.4
-  600  23.6  23.0  22.5  25.0  28.6  33.0  37.8  41.4
-  850  25.3  24.7  24.1  26.7  30.3  34.3  38.3  40.6
-  900  26.3  26.0  25.5  27.1  30.7  34.6  38.4  40.4
+y \ x     0    20    90   100   300   600   800   900  1200  1500
+    0  21.3  21.1  21.0  21.0  23.7  28.9  32.2  33.6  38.2  43.4
+   50  20.8  20.3  20.0  20.2  23.5  28.3  31.5  33.1  38.0  43.2
+  300  21.6  21.0  20.5  20.6  23.0  25.7  28.1  30.5  37.2  42.4
+  600  23.6  23.0  22.5  22.6  25.0  28.6  31.3  33.0  37.8  41.4
+  850  25.3  24.7  24.1  24.3  26.7  30.3  32.8  34.3  38.3  40.6
+  900  26.3  26.0  25.5  25.4  27.1  30.7  33.2  34.6  38.4  40.4
 
 Depth map: each character is 25 mm across and 50 mm down
 +------------------------------------------------------------+

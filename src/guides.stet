@@ -1,4 +1,6 @@
 // Guide points, where the homeowner sets pegs or strips to screed the mortar to.
+part proofs/guides
+
 import unicode
 import ./bed { Bed }
 import ./doorway { Doorway }
@@ -8,10 +10,10 @@ import ./units { Position, rounded_up }
 // Millimeters between guide points. Any closer, and there'd be no room for a trowel between them.
 pub type Spacing = Int where 50 <= it <= units.max_side
 
-// Whether these are, in order, the walls, the grate's edges and each multiple of the spacing.
-spec fn are_guides(list: [Position], side: Int, spacing: Spacing, low: Int, high: Int) -> Bool {
+// Whether these are, in order, the walls, the landmarks and each multiple of the spacing.
+spec fn are_guides(list: [Position], side: Int, spacing: Spacing, landmarks: [Position]) -> Bool {
   (every i in 1..list.size { list[i - 1] < list[i] }) and every at: Position {
-    list.has(at) == (at == side or at == low or at == high or (at < side and at % spacing == 0))
+    list.has(at) == (at == side or landmarks.has(at) or (at < side and at % spacing == 0))
   }
 }
 
@@ -71,10 +73,16 @@ spec fn keep_doorway(
 pub spec fn are_for(text: Str, floor: Floor, doorway: Doorway, bed: Bed, spacing: Spacing) -> Bool {
   opaque
 
+  (start, end) = (doorway.point(floor, doorway.opening.0), doorway.point(floor, doorway.opening.1))
   any xs: List<Position> {
     any ys: List<Position> {
-      are_guides(xs, floor.width(), spacing, bed.funnel.left, bed.funnel.right)
-        and are_guides(ys, floor.length(), spacing, bed.funnel.back, bed.funnel.front)
+      are_guides(xs, floor.width(), spacing, [bed.funnel.left, bed.funnel.right, start.0, end.0])
+        and are_guides(ys, floor.length(), spacing, [
+          bed.funnel.back,
+          bed.funnel.front,
+          start.1,
+          end.1,
+        ])
         and keep_doorway(xs, ys, floor, doorway, bed)
         and any heights: List<List<Text>> {
           any depths: List<List<Text>> {
@@ -94,22 +102,26 @@ pub fn write(floor: Floor, doorway: Doorway, bed: Bed, spacing: Spacing) -> Text
   proved require doorway.admits(floor, bed)
   claim are_for(result, floor, doorway, bed, spacing)
 
-  xs = positions(floor.width(), spacing, bed.funnel.left, bed.funnel.right)
-  ys = positions(floor.length(), spacing, bed.funnel.back, bed.funnel.front)
+  // The slope changes direction at the grate, so a straightedge needs guides in line with it. And
+  // the bed curves up along a wall, so one that rested outside the doorway would be too high in it.
+  (start, end) = (doorway.point(floor, doorway.opening.0), doorway.point(floor, doorway.opening.1))
+  xs = positions(floor.width(), spacing, [bed.funnel.left, bed.funnel.right, start.0, end.0])
+  ys = positions(floor.length(), spacing, [bed.funnel.back, bed.funnel.front, start.1, end.1])
+  proof ends_keep_doorway(xs, ys, floor, doorway, bed)
   heights = tabulate(xs, ys, (x, y) => bed.height_at(x, y))
   depths = tabulate(xs, ys, (x, y) => bed.depth_at(floor, x, y))
   "{heights_title}\n{lined_up(heights)}\n{depths_title}\n{lined_up(depths)}"
 }
 
-// The slope changes direction at the grate, so a straightedge needs guides in line with it too.
-fn positions(side: Position, spacing: Spacing, low: Position, high: Position) -> List<Position> {
-  claim are_guides(result, side, spacing, low, high)
+fn positions(side: Position, spacing: Spacing, landmarks: [Position]) -> List<Position> {
+  claim are_guides(result, side, spacing, landmarks)
 
-  var all: List<Position> = [side, low, high]
+  var all: List<Position> = [side]
+  all.extend(landmarks)
   for step in 0..side.ceil_div(spacing) {
     invariant every at: Position {
       all.has(at)
-        == (at == side or at == low or at == high or (at / spacing < step and at % spacing == 0))
+        == (at == side or landmarks.has(at) or (at / spacing < step and at % spacing == 0))
     }
 
     all.push(step * spacing)

@@ -94,9 +94,17 @@ fn recommendation(job: Job, bed: PlainBed) -> Text {
 
 fn guides(job: Job, bed: PlainBed, spacing: Int) -> Text {
   (grate_x, grate_y, _) = outline(bed.drain.grate.value)
-  xs = guide_positions(job.floor.width(), spacing, grate_x)
+  (from, to) = job.doorway.opening
+  var marks_x: List<Int> = [grate_x.0, grate_x.1], marks_y: List<Int> = [grate_y.0, grate_y.1]
+  if job.doorway.wall is :back | :front {
+    marks_x.extend([from, to])
+  } else {
+    marks_y.extend([from, to])
+  }
+
+  xs = guide_positions(job.floor.width(), spacing, marks_x)
   var heights = "y \\ x {xs.map(x => "{x}").join(" ")}\n", depths = copy heights
-  for y in guide_positions(job.floor.length(), spacing, grate_y) {
+  for y in guide_positions(job.floor.length(), spacing, marks_y) {
     heights.add("{y} {xs.map(x => mm(bed.drain_height + bed.funnel.rise_at(x, y))).join(" ")}\n")
     depths.add("{y} {xs.map(x => mm(depth(job, bed, x, y))).join(" ")}\n")
   }
@@ -105,10 +113,8 @@ fn guides(job: Job, bed: PlainBed, spacing: Int) -> Text {
     + "\nGuide depths: the same points, in mm above the old floor\n{depths}"
 }
 
-fn guide_positions(side: Int, spacing: Int, grate: (Int, Int)) -> List<Int> {
-  List
-    .filled_by(side + 1, at => at)
-    .filter(at => at % spacing == 0 or at == side or at == grate.0 or at == grate.1)
+fn guide_positions(side: Int, spacing: Int, marks: [Int]) -> List<Int> {
+  List.filled_by(side + 1, at => at).filter(at => at % spacing == 0 or at == side or marks.has(at))
 }
 
 fn map(job: Job, bed: PlainBed) -> Text {
