@@ -54,6 +54,15 @@ test "names have to tell the drains apart, and be safe to print" {
   expect complaint("Old pipe", `\u001b[2J`) == `"drains[1].name": can't have control characters`
 }
 
+test "a stray space, or an accent that's typed another way, doesn't make a name different" {
+  stray = each("Center ", " Center", "Center\u{a0}")
+  expect complaint("Old pipe", stray) == "two drains are named \"{stray}\""
+
+  accented = bathroom.replace("Center", "Entr\u{e9}e").replace("Old pipe", "Entre\u{301}e")
+  expect read(accented) fails InvalidJob { message: "two drains are named \"Entre\u{301}e\"" }
+  expect read(accented.replace("\u{301}", "")).drains[1].name == "Entree"
+}
+
 test "a job needs a drain" {
   (room, _) = bathroom.cut_text(`"drains"`)
   expect read(room + `"drains": []}`) fails InvalidJob {
