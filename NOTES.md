@@ -42,3 +42,5 @@
 - The whole job is refused if a grate crosses a wall, the doorway is longer than its wall, two drains
   have one name, a field is unknown, or a number has too many decimal places (one for heights, and two
   for percentages and liters).
+- Two names count as one if they differ only in case, in spaces at either end, or in how an accent
+  was typed.

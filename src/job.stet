@@ -1,6 +1,7 @@
 // All that the homeowner enters, as it's written in a job file.
 import format { Flat }
 import json { Json }
+import unicode { name_key }
 import ./doorway { Doorway }
 import ./drain { Grate, Slope }
 import ./floor { Floor }
@@ -29,7 +30,7 @@ pub data InvalidJob { message: Text }
 pub spec fn Job.is_valid(self) -> Bool {
   (every drain in @drains { drain.grate.value.fits(@floor.width(), @floor.length()) })
     and every j, later in @drains {
-      every i in 0..j { @drains[i].name != later.name }
+      every i in 0..j { name_key(@drains[i].name) != name_key(later.name) }
     }
 }
 
@@ -38,9 +39,9 @@ pub fn read(source: Str) -> Job {
 
   job = json.decode_strict<Job>(source) catch e { fail InvalidJob { message: "{e}" } }
 
-  var names = Set<Str>()
+  var names = Set<Text>()
   for drain in job.drains {
-    if not names.add(drain.name) {
+    if not names.add(name_key(drain.name)) {
       fail InvalidJob { message: "two drains are named \"{drain.name}\"" }
     }
 

@@ -50,6 +50,7 @@ test "the doorway and the drains have to be in the room" {
 
 test "names have to tell the drains apart, and be safe to print" {
   expect complaint("Old pipe", "Center") == `two drains are named "Center"`
+  expect complaint("Old pipe", "center") == `two drains are named "center"`
   expect complaint("Old pipe", " ") == `"drains[1].name": can't be blank`
   expect complaint("Old pipe", `\u001b[2J`) == `"drains[1].name": can't have control characters`
 }
