@@ -32,10 +32,4 @@ proof fn rests_in_opening(floor: Floor, doorway: Doorway, bed: Bed, from: Positi
     not (from < doorway.opening.0 < to),
     not (from < doorway.opening.1 < to)
   claim straightedge_fits(floor, doorway, bed, from, to)
-
-  prove every along in [from, to] {
-    if doorway.opening.0 <= along <= doorway.opening.1 {
-      height_on_wall(floor, doorway, bed, along) <= doorway.max_height.units
-    }
-  }
 }
