@@ -1,6 +1,12 @@
 # Notes
 
 ## Open questions about the spec
+- **Should the bags cover the bed as it's screeded to the guides?** Taken as no: they cover the
+  calculated volume, as the spec says. The guides are rounded up, and a straightedge bridges the
+  curve between them, so the real bed takes more. On a flat 900 x 900 mm floor with a round drain in
+  the middle, 20.90 L becomes 21.10 L, or 21.57 L with guides 1,000 mm apart. Only the waste covers
+  that: with none, the report says to buy two bags of 10.5 L, and the homeowner runs short. The
+  program could count the screeded volume instead, or warn when the bags don't cover it.
 - **Where does the doorway limit apply?** Taken as: along the doorway's opening. The bed may be
   higher elsewhere, since it has to rise toward walls that are further from the drain than the door.
 - **Is the slope exact, or a minimum?** Taken as exact: the bed rises at that slope with the distance
@@ -10,10 +16,6 @@
   drain, and otherwise only breaks a tie.
 - **Is the drain's own height fixed by its pipe?** Taken as adjustable: it's set as low as the
   minimum thickness allows.
-- **Should the bags allow for the guides being rounded up?** Taken as no: they cover the calculated
-  volume, as the spec says. A bed that's laid to the printed guides can take up to 0.1 L more for
-  each square meter, and more where a straightedge bridges the curve between two guides. Only the
-  waste covers that, so with none, a homeowner could run short.
 - **Must the depth really be calculated everywhere for each drain?** Taken as yes, since the spec
   says so. Skipping the parts of the floor that can't hold a drain's thinnest point would print the
   same report, and should be many times faster when there are thousands of drains.
@@ -25,8 +27,10 @@
 4. A drain that would put any part of my doorway above the limit is rejected, and no other is.
 5. I'm recommended the drain that needs the least mortar, of those that weren't rejected.
 6. I buy enough bags for the volume plus waste, and not one more.
-7. Rounding never leaves me short of mortar, or puts a printed height over the doorway limit.
+7. Rounding never leaves me short of the calculated volume, or puts a printed height over the
+   doorway limit.
 8. The guides, depths and bags that I build from are those of the bed that's recommended.
+9. If I screed from one guide to the next, my doorway is within its limit.
 
 ## Other rules
 - Between measurements, the old floor is interpolated bilinearly, so it's never higher or lower than

@@ -27,7 +27,8 @@ The report begins like this. All of it is in [examples/bathroom.txt](examples/ba
 
 Guide points are 300 mm apart, unless `--guide-spacing` says otherwise (50 mm or more). Name `-` to
 read the job from standard input. The exit code is 0 if a drain is recommended, 1 if all are
-rejected, 2 for a bad job or command line, and 3 if the output couldn't be written.
+rejected, 2 for a bad job or command line, and 3 if the output couldn't be written. A closed pipe,
+as after `| head`, gives the usual 141.
 
 ## Writing a job
 
@@ -46,7 +47,7 @@ from the line.
 | `slope_percent` | The fall toward the drain, from 0.01 to 100. A quarter inch per foot is 2.08 |
 | `mortar.min_thickness` | The thinnest that the mortar may be, from 0 to 1,000 |
 | `mortar.liters_per_bag` | How much mixed mortar a bag makes |
-| `mortar.waste_percent` | The extra to allow for, from 0 to 100 |
+| `mortar.waste_percent` | The extra to allow for, from 0 to 100. Always allow some: a bed that's screeded between guides takes a little more than is calculated, such as 1% in a small shower, and more if they're further apart |
 | `doorway.wall` | `back`, `front`, `left` or `right` |
 | `doorway.opening` | `[from, to]`, in x for the back and front walls and in y for the others |
 | `doorway.max_height` | The highest that the top of the mortar may be in the opening. Take off the tile and its adhesive first |
@@ -98,6 +99,9 @@ Proved of the report:
   limit that it was within. Liters are rounded up to the next hundredth.
 - That report, on the job that was read, is what the command prints.
 
+Apart from the straightedge at the doorway, all of that is about the calculated bed. One that's
+screeded between guides is a little higher, and the bags aren't proved to cover it.
+
 The proofs start from the job as it's been read, and stop where figures are laid out. They don't say
 that a job gets a report. These are only tested:
 - Reading the job, and refusing a bad one.
@@ -106,7 +110,7 @@ that a job gets a report. These are only tested:
   checked at run time, and so is that a number fits its 16-bit lane. A failed check prints no
   report.
 - How tables are lined up and headed, the report's first line, by how much a rejected drain is too
-  high, and how the waste and a bag's size are written.
+  high, the line that says that no drain fits, and how the waste and a bag's size are written.
 - How the map is cut into cells, where it shows the drain and the doorway, and the text of its
   legend.
 - That the vector instructions do what the code says. test/drawn_jobs.stet runs the built program on
