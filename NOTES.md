@@ -1,44 +1,45 @@
 # Notes
 
 ## Open questions about the spec
-- **Should the bags cover the bed as it's screeded to the guides?** Taken as no: they cover the
-  calculated volume, as the spec says. The guides are rounded up, and a straightedge bridges the
-  curve between them, so the real bed takes more. On a flat 900 x 900 mm floor with a round drain in
-  the middle, 20.90 L becomes 21.10 L, or 21.57 L with guides 1,000 mm apart. Only the waste covers
-  that: with none, the report says to buy two bags of 10.5 L, and the homeowner runs short. The
-  program could count the screeded volume instead, or warn when the bags don't cover it.
-- **Where does the doorway limit apply?** Taken as: along the doorway's opening. The bed may be
-  higher elsewhere, since it has to rise toward walls that are further from the drain than the door.
-- **Is the slope exact, or a minimum?** Taken as exact: the bed rises at that slope with the distance
-  from the grate, which needs the least mortar. So its edge isn't level along the walls. Some tilers
-  prefer a level edge with steeper short sides, which the program doesn't plan.
-- **Which matters more, mortar or doorway height?** Taken as mortar. The doorway height rejects a
-  drain, and otherwise only breaks a tie.
-- **Is the drain's own height fixed by its pipe?** Taken as adjustable: it's set as low as the
-  minimum thickness allows.
-- **Must the depth really be calculated everywhere for each drain?** Taken as yes, since the spec
-  says so. Skipping the parts of the floor that can't hold a drain's thinnest point would print the
-  same report, and should be many times faster when there are thousands of drains.
+- **Is a level edge's steepest slope worked out from the exact fall, or from the fall to the nearest
+  micrometer?** Taken as exact, so that rounding a height never decides whether a drain is rejected.
 
 ## Rules that must always hold
-1. My mortar is never thinner than the minimum, at any grid point.
+1. With either kind of edge, my mortar is never thinner than the minimum, at any grid point.
 2. My floor is no higher than it has to be: somewhere, the mortar is exactly the minimum.
-3. Water runs to the drain from everywhere, at the slope that I asked for.
-4. A drain that would put any part of my doorway above the limit is rejected, and no other is.
+3. Water runs to the drain from everywhere, at the slope that I asked for. If the edge is level, it
+   runs at no less than that slope.
+4. A drain is rejected just when it would put part of my doorway above the limit, or is steeper than
+   I allow.
 5. I'm recommended the drain that needs the least mortar, of those that weren't rejected.
 6. I buy enough bags for the volume plus waste, and not one more.
 7. Rounding never leaves me short of the calculated volume, or puts a printed height over the
    doorway limit.
 8. The guides, depths and bags that I build from are those of the bed that's recommended.
 9. If I screed from one guide to the next, my doorway is within its limit.
+10. A level edge is at one height along all four walls.
 
 ## Other rules
+- The bags cover the calculated volume plus waste, and not the bed as it's screeded to the guides.
+- The doorway limit applies along the opening only. The bed may be higher elsewhere.
+- The program chooses the drain's height: as low as the minimum thickness allows.
+- Every grid point is calculated for each drain, even where it can't be the thinnest.
 - Between measurements, the old floor is interpolated bilinearly, so it's never higher or lower than
   the four around it.
 - The bed is level under the grate. The minimum thickness applies there, and that mortar is counted.
-- A doorway that's exactly at the limit is accepted.
-- If drains need exactly the same volume, the lower doorway wins, and then the one listed first.
-- Printed heights and depths are rounded up to 0.1 mm, and volumes up to 0.01 L.
+- A level edge is above the drain by the fall, which is `slope_percent` of the distance from the grate
+  to the furthest corner. The bed rises evenly from the grate's rim to the wall, along each straight
+  line from a round grate's center or a channel's nearest point. Its heights are to the nearest
+  micrometer.
+- A level edge's steepest slope is the fall divided by the distance from the grate to the nearest
+  wall. Any other bed's is `slope_percent`.
+- A doorway or a steepest slope that's exactly at its limit is accepted.
+- Mortar outranks doorway height. If drains need exactly the same volume, the lower doorway wins, and
+  then the one listed first. The kind of edge and the steepest slope don't count.
+- Printed heights and depths are rounded up to 0.1 mm, volumes up to 0.01 L, and the steepest slope up
+  to 0.01%.
+- The report only mentions the greatest slope allowed, and each drain's steepest, if some drain has a
+  level edge. It only gives a height to mark on the walls if the recommended drain has one.
 - Guides are also put at each wall, at each end of the doorway's opening, and in line with a round
   drain's center or a channel's edges.
 - Each character of the map shows the depth at its middle, so a small hump may not show there.
@@ -46,5 +47,7 @@
 - The whole job is refused if a grate crosses a wall, the doorway is longer than its wall, two drains
   have one name, a field is unknown, or a number has too many decimal places (one for heights, and two
   for percentages and liters).
+- It's also refused if a level-edged drain's grate touches a wall, or if there's such a drain and no
+  `max_slope_percent`. One that's out of range is refused even if no drain has a level edge.
 - Two names count as one if they differ only in case, in spaces at either end, or in how an accent
   was typed.
