@@ -1,5 +1,5 @@
 // A drain's grate, and the surface that slopes down to it.
-part proofs/drain
+part level_edge, proofs/drain
 
 import json { Json }
 import ./units { Position, Span }
@@ -65,9 +65,13 @@ pub type Funnel {
   pub readonly back: Position,
   pub readonly front: Position,
   pub readonly profile: Profile,
+
+  // The walls that the surface meets at one height, if it has a level edge.
+  pub readonly level_edge: Walls? = none,
 } where left <= right, back <= front
 
-// How a surface rises around its grate's rectangle, wherever that is. A channel's diameter is 0.
+// How a surface rises around its grate's rectangle, wherever that is, unless its edge is level. A
+// channel's diameter is 0.
 pub data Profile { diameter: Position, slope: Slope }
 
 inline fn Profile.radius(self) -> F32 { F32(i32(@diameter)) / 2.0 }
@@ -97,7 +101,7 @@ pub spec fn Funnel.slopes_to(self, grate: Grate, slope: Slope) -> Bool {
 }
 
 pub fn Funnel.new(grate: Grate, slope: Slope) -> Funnel {
-  claim result.slopes_to(grate, slope)
+  claim result.slopes_to(grate, slope) and result.level_edge is none
 
   ((left, right), (back, front), diameter) = match grate {
     :round(circle) => ((circle.x, circle.x), (circle.y, circle.y), Int(circle.diameter))
@@ -110,6 +114,7 @@ pub fn Funnel.new(grate: Grate, slope: Slope) -> Funnel {
 }
 
 pub inline fn Funnel.rise_at(self, x: Position, y: Position) -> Rise {
+  if @level_edge is some(walls) { return @rise_to_edge(walls, x, y) }
   @profile.rise(gap(x, @left, @right), gap(y, @back, @front))
 }
 

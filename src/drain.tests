@@ -1,3 +1,4 @@
+import sim
 import ./samples
 
 const round_grate = Grate.round(Circle { x: 500, y: 400, diameter: 100 })
@@ -70,4 +71,116 @@ test "a grate may touch a wall, but not cross it" {
   expect channel_grate.fits(900, 70)
   expect not channel_grate.fits(899, 70)
   expect not channel_grate.fits(900, 69)
+}
+
+test "a grate is clear of the walls if it's even half a millimeter from each" {
+  expect round_grate.is_clear_of(Walls { width: 551, length: 451 })
+  expect not round_grate.is_clear_of(Walls { width: 550, length: 451 })
+  expect not round_grate.is_clear_of(Walls { width: 551, length: 450 })
+
+  walls = Walls { width: 900, length: 900 }
+  (x, y) = each((50, 400), (400, 50))
+  expect Grate.round(Circle { x, y, diameter: 99 }).is_clear_of(walls)
+  expect not Grate.round(Circle { x, y, diameter: 100 }).is_clear_of(walls)
+
+  touching = each((0, 899), (1, 900))
+  expect Grate.channel(Rectangle { x: (1, 899), y: (1, 899) }).is_clear_of(walls)
+  expect not Grate.channel(Rectangle { x: touching, y: (1, 899) }).is_clear_of(walls)
+  expect not Grate.channel(Rectangle { x: (1, 899), y: touching }).is_clear_of(walls)
+}
+
+test "with a level edge, a round drain's surface rises evenly from its rim to each wall" {
+  // The furthest corner is 800 mm across and 600 mm down, so it's 950 mm from the rim.
+  funnel = Funnel.with_level_edge(round_grate, 2, Walls { width: 1300, length: 1000 })
+  expect funnel.rise_at(each(0, 1300), each(0, 400, 1000)) == 19_000
+  expect funnel.rise_at(each(500, 550), 400) == 0
+  expect funnel.rise_at(500, 175) == 9500
+  expect funnel.rise_at(625, 400) == 1900
+  expect funnel.rise_at(900, 700) == 9000
+}
+
+test "with a level edge, a channel's surface is four planes" {
+  square = Grate.channel(Rectangle { x: (400, 510), y: (300, 410) })
+  funnel = Funnel.with_level_edge(square, 2.1, Walls { width: 910, length: 710 })
+  expect funnel.rise_at(each(400, 510), each(300, 410)) == 0
+  expect funnel.rise_at(each(200, 450, 710), each(150, 560)) == 5250
+  expect funnel.rise_at(each(100, 810), each(75, 300, 635)) == 7875
+}
+
+// The ticket's rule, a step at a time: finds where the line through the point meets a wall.
+fn rise_on_line(grate: Grate, slope: Slope, walls: Walls, x: Int, y: Int) -> F64 {
+  if distance_to(grate, x, y) == 0.0 { return 0.0 }
+
+  var furthest = 0.0
+  for corner_x in [0, Int(walls.width)] {
+    for corner_y in [0, Int(walls.length)] {
+      furthest = max(furthest, distance_to(grate, corner_x, corner_y))
+    }
+  }
+
+  (from_x, from_y) = match grate {
+    :round(circle) => (Int(circle.x), Int(circle.y))
+    :channel(rectangle) =>
+      (Int(x.clamp(rectangle.x.0, rectangle.x.1)), Int(y.clamp(rectangle.y.0, rectangle.y.1)))
+  }
+
+  (dx, dy) = (F64(x - from_x), F64(y - from_y))
+  var times = F64.infinity()
+  if dx != 0.0 {
+    times = min(times, F64((if dx < 0.0 { 0 } else { walls.width }) - from_x) / dx)
+  }
+
+  if dy != 0.0 {
+    times = min(times, F64((if dy < 0.0 { 0 } else { walls.length }) - from_y) / dy)
+  }
+
+  rim_to_wall = distance_to(grate, x, y) + (times - 1.0) * dx.hypot(dy)
+  furthest * F64(slope) * 10.0 * distance_to(grate, x, y) / rim_to_wall
+}
+
+fn expect_level_edge_at(grate: Grate, slope: Slope, walls: Walls, x: Position, y: Position) {
+  funnel = Funnel.with_level_edge(grate, slope, walls)
+  rise = funnel.rise_at(x, y)
+  expect (F64(rise) - rise_on_line(grate, slope, walls, x, y)).abs() <= 0.501
+  expect F64(rise) >= distance_to(grate, x, y) * F64(slope) * 10.0 - 0.501
+
+  for (wall_x, wall_y) in [(0, y), (walls.width, y), (x, 0), (x, walls.length)] {
+    expect funnel.rise_at(wall_x, wall_y) == funnel.rise_at(0, 0)
+  }
+
+  expect funnel.rise_at(x + (x.clamp(funnel.left, funnel.right) - x).sign(), y) <= rise
+  expect funnel.rise_at(x, y + (y.clamp(funnel.back, funnel.front) - y).sign()) <= rise
+}
+
+test "a level edge has one height, and the bed falls from it evenly, at the slope or more" (
+  _seed: u8,
+) {
+  floor = samples.any_floor()
+  grate = samples.any_clear_grate(floor) else return
+  slope = samples.any_slope()
+  for y in 0..=floor.length() {
+    for x in 0..=floor.width() {
+      expect_level_edge_at(grate, slope, samples.walls_of(floor), x, y)
+    }
+  }
+}
+
+test "a level edge keeps those rules on floors up to the largest" (walls: Walls) {
+  grate = samples.any_clear_grate(samples.flat_floor(max(walls.width, 1), max(walls.length, 1)))
+    else return
+  slope = samples.any_slope()
+  for _ in 0..100 {
+    (x, y) = (Sim.below(walls.width + 1), Sim.below(walls.length + 1))
+    expect_level_edge_at(grate, slope, walls, x, y)
+  }
+}
+
+// Every fourth column here is exactly half a micrometer from a whole one.
+test "heights that could round either way make no bumps along a level line" {
+  square = Grate.channel(Rectangle { x: (400, 510), y: (300, 410) })
+  for x in 2..400 by 4 {
+    for y in 0..300 by 7 {
+      expect_level_edge_at(square, 2.1, Walls { width: 910, length: 710 }, x, y)
+    }
+  }
 }

@@ -1,7 +1,7 @@
 // Rooms for the other modules' tests.
 import sim
 import ./bed { Bed, Thickness }
-import ./drain { Circle, Funnel, Grate, Percent, Rectangle, Slope }
+import ./drain { Circle, Funnel, Grate, Percent, Rectangle, Slope, Walls }
 import ./floor { Floor }
 import ./units { Level, Millimeters, Position, Span }
 
@@ -62,6 +62,22 @@ pub fn any_grate(floor: Floor) -> Grate {
   y = Sim.below(floor.length() + 1)
   :round(Circle { x, y, diameter: 1 + Sim.below(6) })
 }
+
+// A grate that touches no wall, if the floor has room for one.
+pub fn any_clear_grate(floor: Floor) -> Grate? {
+  (width, length) = (floor.width(), floor.length())
+  if min(width, length) < 2 { return none }
+  if min(width, length) > 2 and Sim.below(2) == 0 {
+    (x, y) = (any_span(width - 2), any_span(length - 2))
+    return :channel(Rectangle { x: (x.0 + 1, x.1 + 1), y: (y.0 + 1, y.1 + 1) })
+  }
+
+  (x, y) = (1 + Sim.below(width - 1), 1 + Sim.below(length - 1))
+  widest = 2 * min(min(x, width - x), min(y, length - y)) - 1
+  :round(Circle { x, y, diameter: sim.one_of([widest, 1 + Sim.below(widest)]) })
+}
+
+pub fn walls_of(floor: Floor) -> Walls { Walls { width: floor.width(), length: floor.length() } }
 
 pub fn any_span(side: Position) -> Span {
   from = Sim.below(side)

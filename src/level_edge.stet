@@ -1,0 +1,74 @@
+// A surface that meets all four walls at one height, and is steeper toward the nearer ones.
+part of drain
+
+// The right wall is at x = `width`, and the front wall at y = `length`.
+pub data Walls { width: Position, length: Position }
+
+// Whether there's some floor between the grate and each wall, for the bed to rise over.
+pub fn Grate.is_clear_of(self, walls: Walls) -> Bool {
+  match self {
+    :round(circle) => {
+      to_walls = [Int(circle.x), walls.width - circle.x, Int(circle.y), walls.length - circle.y]
+      to_walls.all(distance => 2 * distance > circle.diameter)
+    }
+    :channel(rectangle) => {
+      0 < rectangle.x.0
+        and rectangle.x.1 < walls.width
+        and 0 < rectangle.y.0
+        and rectangle.y.1 < walls.length
+    }
+  }
+}
+
+pub fn Funnel.with_level_edge(grate: Grate, slope: Slope, walls: Walls) -> Funnel {
+  require grate.is_clear_of(walls)
+
+  Funnel { ..Funnel(grate, slope), level_edge: walls }
+}
+
+// The gaps from the grate's rectangle to the furthest corner of the floor.
+inline fn Funnel.furthest_gaps(self, walls: Walls) -> (i32, i32) {
+  (
+    max(i32(@left), i32(walls.width) - i32(@right)),
+    max(i32(@back), i32(walls.length) - i32(@front)),
+  )
+}
+
+// These use F64s, since an F32 is several micrometers out on a large floor.
+inline fn Profile.past_rim(self, gap_x: i32, gap_y: i32) -> F64 {
+  (F64(gap_x) * F64(gap_x) + F64(gap_y) * F64(gap_y)).sqrt() - F64(@diameter) / 2.0
+}
+
+// The edge's height above the drain, in micrometers.
+inline fn Funnel.fall(self, walls: Walls) -> F64 {
+  (gap_x, gap_y) = @furthest_gaps(walls)
+  @profile.past_rim(gap_x, gap_y) * F64(@profile.slope.units) / 10.0
+}
+
+inline fn Funnel.rise_to_edge(self, walls: Walls, x: Position, y: Position) -> Rise {
+  (gap_x, gap_y) = (gap(x, @left, @right), gap(y, @back, @front))
+  to_wall_x = if i32(x) < i32(@left) { i32(x) } else { i32(walls.width) - i32(x) }
+  to_wall_y = if i32(y) < i32(@back) { i32(y) } else { i32(walls.length) - i32(y) }
+
+  // The line through the point ends at whichever wall it gets to first.
+  ahead = min(still_to_go(to_wall_x, gap_x), still_to_go(to_wall_y, gap_y))
+  radius = F64(@profile.diameter) / 2.0
+  to_micrometer(part_way_up(@fall(walls), radius, @profile.past_rim(gap_x, gap_y), ahead))
+}
+
+// How far a line still has to go to a wall, as a multiple of how far it has come. One that's
+// parallel to the wall never gets there, and no other has as much as `max_side` times to go.
+inline fn still_to_go(to_wall: i32, gap: i32) -> F64 {
+  if gap == 0 { F64(units.max_side) } else { F64(to_wall) / F64(gap) }
+}
+
+// This is `fall * past_rim / (past_rim + to_wall)`, where `to_wall` is `ahead` times the distance
+// from the outlet. It's arranged to use `past_rim` and `ahead` once each. That way, rounding can't
+// put a point above one that's further out, or make a wall's height vary.
+inline fn part_way_up(fall: F64, radius: F64, past_rim: F64, ahead: F64) -> F64 {
+  if past_rim > 0.0 { fall / (1.0 + ahead * (1.0 + radius / past_rim)) } else { 0.0 }
+}
+
+inline fn to_micrometer(micrometers: F64) -> Rise {
+  i32(micrometers.round_half_even().to_int_clamped(0, max_rise))
+}
