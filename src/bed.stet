@@ -5,6 +5,7 @@ import parallel
 import ./drain { Funnel }
 import ./floor { Floor }
 import ./model
+import ./sweep
 import ./trial { Trial }
 import ./units { Height, Level, Position, Volume, micrometers }
 
@@ -146,8 +147,18 @@ pub fn design_all(
     bed.is_at_least(floor, minimum) and bed.touches(floor, minimum)
   }
 
-  trials = trial.run(floor, funnels, sizes)
-  List.filled_by(funnels.size, i => lifted(trials[i], floor, funnels[i], minimum))
+  from_tables = trial.run(floor, funnels.filter(funnel => funnel.level_edge is none), sizes)
+  var beds = List<Bed>(), next = 0
+  for funnel in funnels {
+    if funnel.level_edge is none {
+      beds.push(lifted(from_tables[next], floor, funnel, minimum))
+      next += 1
+    } else {
+      beds.push(lifted(sweep.run(floor, funnel), floor, funnel, minimum))
+    }
+  }
+
+  beds
 }
 
 fn lifted(tried: Trial, floor: Floor, funnel: Funnel, minimum: Thickness) -> Bed {

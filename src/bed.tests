@@ -57,9 +57,7 @@ test "large floors get the plain version's beds, in tiles of the real size" (min
     == funnels.map(funnel => plain_design(floor, funnel, minimum))
 }
 
-test "the mortar goes from exactly the minimum to the greatest depth" (minimum: Thickness) {
-  floor = samples.any_floor()
-  bed = design(floor, Funnel(samples.any_grate(floor), samples.any_slope()), minimum)
+fn depth_range(floor: Floor, bed: Bed) -> (Int, Int) {
   var thinnest = Int.max_value(), thickest = Int.min_value()
   for y in 0..=floor.length() {
     for x in 0..=floor.width() {
@@ -68,8 +66,46 @@ test "the mortar goes from exactly the minimum to the greatest depth" (minimum: 
     }
   }
 
-  expect thinnest == minimum.units * 100
-  expect thickest == bed.greatest_depth(floor)
+  (thinnest, thickest)
+}
+
+test "the mortar goes from exactly the minimum to the greatest depth" (minimum: Thickness) {
+  floor = samples.any_floor()
+  bed = design(floor, Funnel(samples.any_grate(floor), samples.any_slope()), minimum)
+  expect depth_range(floor, bed) == (minimum.units * 100, bed.greatest_depth(floor))
+}
+
+test "drains with both kinds of edge get the plain version's beds, in any order" (
+  minimum: Thickness,
+) {
+  floor = if Sim.below(2) == 0 { samples.any_even_floor(20, 30) } else { samples.any_floor() }
+  slope = samples.any_slope()
+  funnels = List.filled_by(1 + Sim.below(4), _ => {
+    sim.one_of([samples.any_level_funnel(floor, slope), Funnel(samples.any_grate(floor), slope)])
+  })
+
+  expect design_all(floor, funnels, minimum)
+    == funnels.map(funnel => plain_design(floor, funnel, minimum))
+}
+
+test "with a level edge, the mortar goes from exactly the minimum to the greatest depth" (
+  minimum: Thickness,
+) {
+  floor = samples.any_floor()
+  bed = design(floor, samples.any_level_funnel(floor, samples.any_slope()), minimum)
+  expect depth_range(floor, bed) == (minimum.units * 100, bed.greatest_depth(floor))
+}
+
+test "a channel with a level edge leaves a hollow like an upside-down hipped roof" {
+  floor = samples.flat_floor(910, 710)
+  square = Rectangle { x: (400, 510), y: (300, 410) }
+  bed = design(floor, Funnel.with_level_edge(:channel(square), 2.1, samples.walls_of(floor)), 16)
+  expect (bed.drain_height, bed.greatest_depth(floor)) == (16_000, 26_500)
+
+  // By the prismoid formula, from the hollow's areas at its top, middle and bottom.
+  hollow = 10.5 * (910.0 * 710.0 + 4.0 * 510.0 * 410.0 + 110.0 * 110.0) / 6.0
+  liters = (26.5 * 910.0 * 710.0 - hollow) / 1e6
+  expect (F64(bed.volume) / F64(volume_per_liter) - liters).abs() < 1e-4
 }
 
 test "a channel along a whole wall makes a wedge" {

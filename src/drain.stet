@@ -144,6 +144,23 @@ pub spec fn Profile.rise_by(self, gap_x: Int, gap_y: Int) -> Int {
   if i32.of(gap_x) is some(x) and i32.of(gap_y) is some(y) { @rise(x, y) } else { 0 }
 }
 
+// `Funnel.rise_at` for proofs, which need a value at any point.
+pub spec fn Funnel.rise_over(self, x: Int, y: Int) -> Int {
+  if @level_edge is none { @profile.rise_by(@gap_x(x), @gap_y(y)) } else { @rise_by_edge(x, y) }
+}
+
+spec fn Funnel.rise_by_edge(self, x: Int, y: Int) -> Int {
+  opaque
+
+  claim 0 <= result <= max_rise
+
+  if Position.of(x) is some(at_x) and Position.of(y) is some(at_y) {
+    @rise_at(at_x, at_y)
+  } else {
+    0
+  }
+}
+
 // Whether any of the grate is inside a part of the floor.
 pub fn Funnel.has_grate_in(self, x: Span, y: Span) -> Bool {
   dx = max(@left - x.1, x.0 - @right)

@@ -157,6 +157,6 @@ simd fn store_row<T: Lane + Plain>(heights: [Height], top: Height, edit out: [T]
 }
 
 // Volumes follow the trapezoid rule: along each side, a point counts twice unless it's at a wall.
-fn weight(position: Position, side: Position) -> Int {
+pub fn weight(position: Position, side: Position) -> Int {
   if position == 0 or position == side { 1 } else { 2 }
 }

@@ -7,7 +7,7 @@ import ./floor { Floor }
 import ./units
 
 pub spec fn trial_depth(floor: Floor, funnel: Funnel, x: Int, y: Int) -> Int {
-  funnel.profile.rise_by(funnel.gap_x(x), funnel.gap_y(y)) - floor.old_height(x, y)
+  funnel.rise_over(x, y) - floor.old_height(x, y)
 }
 
 // A point where a bed is as thin as it gets.

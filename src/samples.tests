@@ -79,6 +79,12 @@ pub fn any_clear_grate(floor: Floor) -> Grate? {
 
 pub fn walls_of(floor: Floor) -> Walls { Walls { width: floor.width(), length: floor.length() } }
 
+// This has a level edge, unless the floor is too narrow for one.
+pub fn any_level_funnel(floor: Floor, slope: Slope) -> Funnel {
+  grate = any_clear_grate(floor) else return Funnel(any_grate(floor), slope)
+  Funnel.with_level_edge(grate, slope, walls_of(floor))
+}
+
 pub fn any_span(side: Position) -> Span {
   from = Sim.below(side)
   (from, from + 1 + Sim.below(side - from))

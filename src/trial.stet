@@ -22,7 +22,9 @@ type TileWidth = Int where 1 <= it <= 2048
 type TileHeight = Int where 1 <= it <= 512
 
 pub spec fn all_fit(floor: Floor, funnels: [Funnel]) -> Bool {
-  every funnel in funnels { floor.has_point(funnel.right, funnel.front) }
+  every funnel in funnels {
+    floor.has_point(funnel.right, funnel.front) and funnel.level_edge is none
+  }
 }
 
 pub spec fn Trial.is_right(self, floor: Floor, funnel: Funnel) -> Bool {
@@ -33,7 +35,7 @@ pub spec fn are_right(trials: [Trial], floor: Floor, funnels: [Funnel]) -> Bool 
   trials.size == funnels.size and every i, funnel in funnels { trials[i].is_right(floor, funnel) }
 }
 
-// Returns a trial for each funnel, in order.
+// Returns a trial for each funnel, in order. One with a level edge has to use `sweep.run`.
 pub fn run(floor: Floor, funnels: [Funnel], sizes: Sizes) -> List<Trial> {
   proved require all_fit(floor, funnels)
   claim are_right(result, floor, funnels)
