@@ -184,3 +184,38 @@ test "heights that could round either way make no bumps along a level line" {
     }
   }
 }
+
+test "without a level edge, the steepest slope is the one that was asked for" {
+  expect Funnel(each(round_grate, channel_grate), 2.08).steepest() == 2.08
+}
+
+test "the steepest slope is rounded up, unless it's exact" {
+  // The furthest corner is 500 mm away, and the nearest wall 300 mm.
+  square = Grate.channel(Rectangle { x: (400, 510), y: (300, 410) })
+  walls = Walls { width: 910, length: 710 }
+  expect Funnel.with_level_edge(square, 2.1, walls).steepest() == 3.5
+  expect Funnel.with_level_edge(square, 2, walls).steepest() == 3.34
+
+  // From the rim, they're 950 and 350 mm away.
+  room = Walls { width: 1300, length: 1000 }
+  expect Funnel.with_level_edge(round_grate, 0.07, room).steepest() == 0.19
+}
+
+test "the steepest slope of all is half a millimeter from a corner of the largest floor" {
+  grate = Grate.round(Circle { x: 1, y: 1, diameter: 1 })
+  walls = Walls { width: units.max_side, length: units.max_side }
+  expect Funnel.with_level_edge(grate, 100, walls).steepest() == 8_484_898.54
+}
+
+test "the steepest slope is the fall over the distance to the nearest wall" (walls: Walls) {
+  floor = samples.flat_floor(max(walls.width, 1), max(walls.length, 1))
+  grate = samples.any_clear_grate(floor) else return
+  slope = samples.any_slope()
+  funnel = Funnel.with_level_edge(grate, slope, walls)
+
+  (x, y) = (funnel.left, funnel.back)
+  on_walls: List<(Int, Int)> = [(0, y), (walls.width, y), (x, 0), (x, walls.length)]
+  nearest = on_walls.map(point => distance_to(grate, point.0, point.1)).min() else panic("it has 4")
+  percent = rise_on_line(grate, slope, walls, 0, 0) / nearest / 10.0
+  expect percent - 1e-7 <= F64(funnel.steepest()) < percent + 0.01 + 1e-7
+}

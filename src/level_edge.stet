@@ -72,3 +72,21 @@ inline fn part_way_up(fall: F64, radius: F64, past_rim: F64, ahead: F64) -> F64 
 inline fn to_micrometer(micrometers: F64) -> Rise {
   i32(micrometers.round_half_even().to_int_clamped(0, max_rise))
 }
+
+// Returns the fall divided by the distance from the grate to the nearest wall, rounded up. It's
+// worked out in whole numbers, so that a slope that's exactly at a limit is never taken as over it.
+pub fn Funnel.steepest(self) -> Percent {
+  walls = @level_edge else return @profile.slope
+  (gap_x, gap_y) = @furthest_gaps(walls)
+  nearest = min(min(@left, walls.width - @right), min(@back, walls.length - @front))
+
+  // Lengths are doubled, so that the radius is whole. Rounding the root up first loses nothing.
+  (slope, diameter) = (@profile.slope.units, Int(@profile.diameter))
+  to_corner = root_rounded_up(4 * slope * slope * (Int(gap_x) * gap_x + Int(gap_y) * gap_y))
+  Percent.units((to_corner - slope * diameter).ceil_div(2 * nearest - diameter))
+}
+
+fn root_rounded_up(square: Int) -> Int {
+  root = square.isqrt()
+  if root * root == square { root } else { root + 1 }
+}
