@@ -3,23 +3,29 @@ import format { Flat }
 import json { Json }
 import unicode { name_key }
 import ./doorway { Doorway }
-import ./drain { Grate, Slope }
+import ./drain { Grate, Percent, Slope, Walls }
 import ./floor { Floor }
 import ./mortar { Mortar }
 
 pub data Job {
   floor: Floor,
   slope_percent: Slope,
+  max_slope_percent: Percent? = none,
   mortar: Mortar,
   doorway: Doorway,
   drains: Drains,
-} where doorway.fits(floor), "the doorway's opening goes past the end of its wall"
+}
+  where doorway.fits(floor), "the doorway's opening goes past the end of its wall",
+    if max_slope_percent is some(steepest) { slope_percent <= steepest <= 100 } else { true },
+    `"max_slope_percent": must be from slope_percent to 100`,
+    max_slope_percent is not none or not drains.any(drain => drain.level_edge),
+    `"max_slope_percent": is needed when a drain has a level edge`
 
 Job is Json
 
 pub type Drains = List<Drain> where it.size >= 1, "must list at least one drain"
 
-pub data Drain { name: Name, grate: Flat<Grate> }
+pub data Drain { name: Name, grate: Flat<Grate>, level_edge: Bool = false }
 
 pub type Name = Text
   where not it.is_blank(), "can't be blank",
@@ -27,8 +33,13 @@ pub type Name = Text
 
 pub data InvalidJob { message: Text }
 
+pub fn Job.walls(self) -> Walls { Walls { width: @floor.width(), length: @floor.length() } }
+
 pub spec fn Job.is_valid(self) -> Bool {
-  (every drain in @drains { drain.grate.value.fits(@floor.width(), @floor.length()) })
+  (every drain in @drains {
+    drain.grate.value.fits(@floor.width(), @floor.length())
+      and (if drain.level_edge { drain.grate.value.is_clear_of(@walls()) })
+  })
     and every j, later in @drains {
       every i in 0..j { name_key(@drains[i].name) != name_key(later.name) }
     }
@@ -47,6 +58,12 @@ pub fn read(source: Str) -> Job {
 
     if not drain.grate.value.fits(job.floor.width(), job.floor.length()) {
       fail InvalidJob { message: "the drain \"{drain.name}\" doesn't fit inside the floor" }
+    }
+
+    if drain.level_edge and not drain.grate.value.is_clear_of(job.walls()) {
+      fail InvalidJob {
+        message: "the drain \"{drain.name}\" has a level edge, so its grate can't touch a wall",
+      }
     }
   }
 

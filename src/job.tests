@@ -76,3 +76,40 @@ test "a misspelled name or bad syntax is pointed out" {
   expect complaint("round", "square") == `"drains[0].shape": must be round or channel`
   expect complaint("3, 8]", "3 8]") == "must be JSON, but has a syntax error at line 9, column 21"
 }
+
+fn with_max_slope(percent: Str) -> Text {
+  bathroom.replace(`"mortar"`, "\"max_slope_percent\": {percent}, \"mortar\"")
+}
+
+test "the greatest slope goes from the slope up to 100, even if no edge is level" {
+  expect read(bathroom).max_slope_percent is none
+  expect read(with_max_slope("2")).max_slope_percent == 2
+  expect read(with_max_slope("100")).max_slope_percent == 100
+  expect read(with_max_slope(each("1.99", "0", "-4", "100.01"))) fails InvalidJob {
+    message: `"max_slope_percent": must be from slope_percent to 100`,
+  }
+
+  expect complaint(": 2,", `: 2, "max_slope_percent": 4.125,`)
+    .starts_with(`"max_slope_percent": must have at most 2 digits`)
+  expect complaint(": 2,", `: 2, "max_slope_percent": 1e30,`).starts_with(`"max_slope_percent": `)
+}
+
+test "a level edge needs a greatest slope" {
+  name = each(`"Center",`, `"Left channel",`)
+  expect complaint(name, name + `"level_edge": false,`) == "accepted"
+  expect complaint(name, name + `"level_edge": true,`)
+    == `"max_slope_percent": is needed when a drain has a level edge`
+
+  job = read(with_max_slope("4").replace(name, name + `"level_edge": true,`))
+  expect job.drains.count(drain => drain.level_edge) == 1
+}
+
+test "a grate can't touch a wall if its edge is level" {
+  level = with_max_slope("4").replace(`"shape"`, `"level_edge": true, "shape"`)
+  expect read(level.replace("1200", "1444").replace("1350", "1499")).drains.size == 4
+
+  (from, to, name) = each(("1200", "1445", "Old pipe"), ("1350", "1500", "Back channel"))
+  expect read(level.replace(from, to)) fails InvalidJob {
+    message: "the drain \"{name}\" has a level edge, so its grate can't touch a wall",
+  }
+}

@@ -1,12 +1,22 @@
 // Compares the drains, and recommends one.
 import parallel
 import ./bed { Bed }
-import ./drain { Funnel }
+import ./drain { Funnel, Percent }
 import ./job { Drain, Job, Name }
 import ./units { Position }
 
 // What one drain would take. `doorway_height` is in micrometers.
-pub data Candidate { name: Name, bed: Bed, doorway_height: Int, bags: Int, is_rejected: Bool }
+pub data Candidate {
+  name: Name,
+  bed: Bed,
+  doorway_height: Int,
+  steepest: Percent,
+  bags: Int,
+  is_too_high: Bool,
+  is_too_steep: Bool,
+}
+
+pub fn Candidate.is_rejected(self) -> Bool { @is_too_high or @is_too_steep }
 
 // The spec's rules on the doorway and the bags, for one drain.
 spec fn Candidate.follows_rules(self, job: Job) -> Bool {
@@ -17,7 +27,7 @@ spec fn Candidate.follows_rules(self, job: Job) -> Bool {
     }
   }
 
-  @is_rejected == is_too_high
+  @is_too_high == is_too_high
     and job.doorway.peaks_at(job.floor, @bed, @doorway_height)
     and job.mortar.covers(@bags, @bed.volume)
     and not job.mortar.covers(@bags - 1, @bed.volume)
@@ -39,31 +49,42 @@ pub fn compare(job: Job) -> List<Candidate> {
   require job.drains.all(drain => drain.grate.value.fits(job.floor.width(), job.floor.length()))
   claim are_for(result, job)
 
-  funnels = job.drains.map(drain => Funnel(drain.grate.value, job.slope_percent))
+  funnels = job.drains.map(drain => funnel_for(job, drain))
   beds = bed.design_all(job.floor, funnels, job.mortar.min_thickness)
   parallel.filled_by(beds.size, i => assess(job, job.drains[i], beds[i]))
+}
+
+fn funnel_for(job: Job, drain: Drain) -> Funnel {
+  if drain.level_edge {
+    Funnel.with_level_edge(drain.grate.value, job.slope_percent, job.walls())
+  } else {
+    Funnel(drain.grate.value, job.slope_percent)
+  }
 }
 
 fn assess(job: Job, drain: Drain, bed: Bed) -> Candidate {
   claim result.name == drain.name and result.bed == bed and result.follows_rules(job)
 
   doorway_height = job.doorway.highest(job.floor, bed)
+  steepest = bed.funnel.steepest()
   Candidate {
     name: drain.name,
     bed,
     doorway_height,
+    steepest,
     bags: job.mortar.bags_for(bed.volume),
-    is_rejected: doorway_height > units.micrometers(job.doorway.max_height),
+    is_too_high: doorway_height > units.micrometers(job.doorway.max_height),
+    is_too_steep: job.max_slope_percent is some(limit) and steepest > limit,
   }
 }
 
 // Whether this is the drain that needs the least mortar, of those that fit. A tie goes to the lower
 // doorway, and then to the drain that's listed first.
 pub spec fn is_best(best: Candidate?, candidates: [Candidate]) -> Bool {
-  chosen = best else return candidates.all(candidate => candidate.is_rejected)
-  not chosen.is_rejected and any at, candidate in candidates {
+  chosen = best else return candidates.all(candidate => candidate.is_rejected())
+  not chosen.is_rejected() and any at, candidate in candidates {
     identical(candidate, chosen) and every other_at, other in candidates {
-      other.is_rejected
+      other.is_rejected()
         or (chosen.bed.volume, chosen.doorway_height, at)
           <= (other.bed.volume, other.doorway_height, other_at)
     }
@@ -75,9 +96,9 @@ pub fn recommend(candidates: [Candidate]) -> Candidate? {
 
   // Nobody is told to buy more mortar than a drain that fits would take.
   claim if result is some(best) {
-    every other in candidates { other.is_rejected or best.bed.volume <= other.bed.volume }
+    every other in candidates { other.is_rejected() or best.bed.volume <= other.bed.volume }
   }
 
-  accepted = candidates.filter(candidate => not candidate.is_rejected)
+  accepted = candidates.filter(candidate => not candidate.is_rejected())
   accepted.min_by(candidate => (candidate.bed.volume, candidate.doorway_height))
 }

@@ -32,7 +32,7 @@ const at_front = channel("front", (90, 100))
 test "each drain gets its own bed" {
   candidates = compare(strip(24.5, [at_back, in_middle, at_front]))
   expect candidates.map(candidate => candidate.doorway_height) == [29_000, 24_500, 20_000]
-  expect candidates.map(candidate => candidate.is_rejected) == [true, false, false]
+  expect candidates.map(candidate => candidate.is_rejected()) == [true, false, false]
   expect candidates.map(candidate => candidate.bags) == [3, 3, 3]
 }
 
@@ -46,4 +46,31 @@ test "a tie goes to the lower doorway, and then to the first drain" {
   expect recommended(strip(50, [at_back, at_front])) == "front"
   expect recommended(strip(50, [at_front, at_back])) == "front"
   expect recommended(strip(50, [at_front, channel("twin", (90, 100))])) == "front"
+}
+
+// On the strip, the furthest corner from this is 45.1 mm away, and the nearest wall 3 mm.
+const level = Drain {
+  name: "level",
+  grate: Flat(:channel(Rectangle { x: (3, 7), y: (45, 55) })),
+  level_edge: true,
+}
+
+fn level_strip(max_height: Level, max_slope_percent: Percent, drains: [Drain]) -> Job {
+  Job { ..strip(max_height, [at_back]), slope_percent: 2, max_slope_percent, drains: copy drains }
+}
+
+test "a level edge is rejected for its doorway, its slope or both" {
+  (is_too_high, is_too_steep) = (each(false, true), each(false, true))
+  max_height: Level = if is_too_high { 20.9 } else { 21 }
+  max_slope: Percent = if is_too_steep { 30.06 } else { 30.07 }
+  candidate = compare(level_strip(max_height, max_slope, [level]))[0]
+  expect (candidate.doorway_height, candidate.steepest) == (20_902, 30.07)
+  expect (candidate.is_too_high, candidate.is_too_steep) == (is_too_high, is_too_steep)
+  expect candidate.is_rejected() == (is_too_high or is_too_steep)
+}
+
+test "both kinds of edge compete on mortar, and only a level one can be too steep" {
+  expect recommended(level_strip(50, 31, [at_back, level])) == "level"
+  expect recommended(level_strip(50, 31, [at_back, level, in_middle])) == "middle"
+  expect recommended(level_strip(50, 2, [at_back, level])) == "back"
 }

@@ -14,8 +14,8 @@ spec fn is_row_for(row: [Text], candidate: Candidate, best: Candidate?) -> Bool 
     and row[1] == "{liters(candidate.bed.volume)} L"
     and row[2] == "{candidate.bags}"
     and row[3] == "{rounded_up(candidate.doorway_height)} mm"
-    and row[4].starts_with("rejected") == candidate.is_rejected
-    and (row[4] == "recommended") == (not candidate.is_rejected and best?.name == candidate.name)
+    and row[4].starts_with("rejected") == candidate.is_rejected()
+    and (row[4] == "recommended") == (not candidate.is_rejected() and best?.name == candidate.name)
 }
 
 spec fn compares(text: Str, candidates: [Candidate], best: Candidate?) -> Bool {
@@ -128,9 +128,12 @@ fn lined_up(rows: [List<Text>]) -> Text {
 }
 
 fn verdict(job: Job, candidate: Candidate, best: Candidate?) -> Text {
-  if candidate.is_rejected {
-    return "rejected: {rounded_up(candidate.doorway_height) - job.doorway.max_height} mm too high"
+  if candidate.is_too_high {
+    excess = rounded_up(candidate.doorway_height) - job.doorway.max_height
+    return "rejected: {excess} mm too high{if candidate.is_too_steep { ", too steep" } else { "" }}"
   }
+
+  if candidate.is_too_steep { return "rejected: too steep" }
 
   if best?.name == candidate.name { "recommended" } else { "fits" }
 }
