@@ -35,6 +35,11 @@ pub data InvalidJob { message: Text }
 
 pub fn Job.walls(self) -> Walls { Walls { width: @floor.width(), length: @floor.length() } }
 
+// The steepest slope that's allowed, if any drain could be steeper than `slope_percent`.
+pub fn Job.slope_limit(self) -> Percent? {
+  if @drains.any(drain => drain.level_edge) { @max_slope_percent } else { none }
+}
+
 pub spec fn Job.is_valid(self) -> Bool {
   (every drain in @drains {
     drain.grate.value.fits(@floor.width(), @floor.length())

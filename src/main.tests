@@ -102,3 +102,148 @@ test "a job that can't be read is refused" with scenarios {
     expect run_command("").exit_code == 2
   })
 }
+
+const level_edge: Str = embed "../examples/level_edge.json"
+const level_edge_report: Str = embed "../examples/level_edge.txt"
+
+test "the level-edged example's report" with scenarios {
+  with_tool(() => {
+    expect run_command("- --guide-spacing 600", input: level_edge)
+      == CommandResult { stdout: level_edge_report }
+  })
+}
+
+test "a greatest slope changes nothing if no edge is level" with scenarios {
+  with_tool(() => {
+    expect run_command("-", input: bathroom.replace(": 2,", `: 2, "max_slope_percent": 2,`))
+      == CommandResult { stdout: bathroom_report }
+  })
+}
+
+const level_square_job = `
+  {
+    "floor": {"x": [0, 910], "y": [0, 710], "heights": [[0, 0], [0, 0]]},
+    "slope_percent": 2.1,
+    "max_slope_percent": 3.5,
+    "mortar": {"min_thickness": 16, "liters_per_bag": 12.5, "waste_percent": 10},
+    "doorway": {"wall": "back", "opening": [150, 750], "max_height": 26.5},
+    "drains": [
+      {"name": "Square", "shape": "channel", "x": [400, 510], "y": [300, 410], "level_edge": true}
+    ]
+  }
+  `
+
+test "a level edge that's exactly as steep as allowed is accepted" with scenarios {
+  stdout = """
+    Floor 910 x 710 mm, slope 2.1% to 3.5%, doorway limit 26.5 mm
+
+    Drain    Mortar  Bags  At doorway  Steepest  Result
+    Square  14.51 L     2     26.5 mm     3.50%  recommended
+
+    Recommended: Square
+      Set the drain at a height of 16.0 mm.
+      Mark the edge at a height of 26.5 mm on every wall.
+      The mortar is 16.0 to 26.5 mm deep.
+      It takes 14.51 L, or 15.96 L with 10% waste.
+      Buy 2 bags of 12.5 L.
+
+    Guide heights: the top of the mortar, in mm above your level line
+    y \\ x     0   150   300   400   510   600   750   900   910
+        0  26.5  26.5  26.5  26.5  26.5  26.5  26.5  26.5  26.5
+      300  26.5  22.6  18.7  16.0  16.0  18.4  22.3  26.3  26.5
+      410  26.5  22.6  18.7  16.0  16.0  18.4  22.3  26.3  26.5
+      600  26.5  22.7  22.7  22.7  22.7  22.7  22.7  26.3  26.5
+      710  26.5  26.5  26.5  26.5  26.5  26.5  26.5  26.5  26.5
+
+    Guide depths: the same points, in mm above the old floor
+    y \\ x     0   150   300   400   510   600   750   900   910
+        0  26.5  26.5  26.5  26.5  26.5  26.5  26.5  26.5  26.5
+      300  26.5  22.6  18.7  16.0  16.0  18.4  22.3  26.3  26.5
+      410  26.5  22.6  18.7  16.0  16.0  18.4  22.3  26.3  26.5
+      600  26.5  22.7  22.7  22.7  22.7  22.7  22.7  26.3  26.5
+      710  26.5  26.5  26.5  26.5  26.5  26.5  26.5  26.5  26.5
+
+    Depth map: each character is 16 mm across and 32 mm down
+    +---------DDDDDDDDDDDDDDDDDDDDDDDDDDDDDDDDDDDDDD----------+
+    |*+++++++++++++++++++++++++++++++++++++++++++++++++++++++*|
+    |*+++++++++++++++++++++++++++++++++++++++++++++++++++++++*|
+    |*+++++=============================================+++++*|
+    |*+++++=============================================+++++*|
+    |*+++++=====-----------------------------------=====+++++*|
+    |*+++++=====-----------------------------------=====+++++*|
+    |*+++++=====----::::::::::::::::::::::::::-----=====+++++*|
+    |*+++++=====----::::::::::::::::::::::::::-----=====+++++*|
+    |*+++++=====----:::::.................::::-----=====+++++*|
+    |*+++++=====----:::::.....OOOOOOO.....::::-----=====+++++*|
+    |*+++++=====----:::::.....OOOOOOO.....::::-----=====+++++*|
+    |*+++++=====----:::::.....OOOOOOO.....::::-----=====+++++*|
+    |*+++++=====----:::::.....OOOOOOO.....::::-----=====+++++*|
+    |*+++++=====----:::::.................::::-----=====+++++*|
+    |*+++++=====----:::::.................::::-----=====+++++*|
+    |*+++++=====----::::::::::::::::::::::::::-----=====+++++*|
+    |*+++++=====-----------------------------------=====+++++*|
+    |*+++++=====-----------------------------------=====+++++*|
+    |*+++++=============================================+++++*|
+    |*+++++=============================================+++++*|
+    |*+++++++++++++++++++++++++++++++++++++++++++++++++++++++*|
+    |*+++++++++++++++++++++++++++++++++++++++++++++++++++++++*|
+    |*********************************************************|
+    +---------------------------------------------------------+
+      .  16.0 to 18.0 mm
+      :  18.0 to 20.0 mm
+      -  20.0 to 22.0 mm
+      =  22.0 to 24.0 mm
+      +  24.0 to 26.0 mm
+      *  26.0 to 26.5 mm
+      O  drain
+      D  doorway
+
+    """
+  with_tool(() => {
+    expect run_command("-", input: level_square_job) == CommandResult { stdout }
+  })
+}
+
+test "if a level edge is too steep, the last line gives both limits" with scenarios {
+  stdout = """
+    Floor 910 x 710 mm, slope 2.1% to 3.49%, doorway limit 26.5 mm
+
+    Drain    Mortar  Bags  At doorway  Steepest  Result
+    Square  14.51 L     2     26.5 mm     3.50%  rejected: too steep
+
+    No drain keeps the doorway at or below 26.5 mm and the slope at or below 3.49%.
+
+    """
+  with_tool(() => {
+    expect run_command("-", input: level_square_job.replace("3.5", "3.49"))
+      == CommandResult { exit_code: 1, stdout }
+  })
+}
+
+test "a level_edge of false is the same as none" with scenarios {
+  stdout = """
+    Floor 910 x 710 mm, slope 2.1%, doorway limit 24.0 mm
+
+    Drain    Mortar  Bags  At doorway  Result
+    Square  13.64 L     2     24.3 mm  rejected: 0.3 mm too high
+
+    No drain keeps the doorway at or below 24.0 mm.
+
+    """
+  with_tool(() => {
+    expect run_command("-", input: level_square_job.replace("true", "false").replace("26.5", "24"))
+      == CommandResult { exit_code: 1, stdout }
+  })
+}
+
+test "a level edge is refused without a greatest slope, or with its grate at a wall"
+    with scenarios {
+  at_wall =
+    `{"name": "Wallside", "shape": "round", "x": 55, "y": 350, "diameter": 110, "level_edge": true`
+  with_tool(() => {
+    expect run_command("-", input: level_square_job.replace(`"max_slope_percent": 3.5,`, ""))
+      == refusal(`"max_slope_percent": is needed when a drain has a level edge`)
+    expect run_command("-", input: level_square_job.replace("true", "true}, " + at_wall))
+      == refusal(`the drain "Wallside" has a level edge, so its grate can't touch a wall`)
+  })
+}

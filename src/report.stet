@@ -1,5 +1,6 @@
 // The text that the command prints.
 import unicode
+import ./bed { Bed }
 import ./depth_map
 import ./guides { Spacing }
 import ./job { Job }
@@ -8,23 +9,27 @@ import ./plan { Candidate }
 import ./units { rounded_up }
 
 // Whether a row of the comparison has a drain's own figures, and what became of it.
-spec fn is_row_for(row: [Text], candidate: Candidate, best: Candidate?) -> Bool {
-  row.size == 5
+spec fn is_row_for(row: [Text], job: Job, candidate: Candidate, best: Candidate?) -> Bool {
+  has_steepest = job.drains.any(drain => drain.level_edge)
+  last = if has_steepest { 5 } else { 4 }
+  row.size == last + 1
     and row[0] == candidate.name
     and row[1] == "{liters(candidate.bed.volume)} L"
     and row[2] == "{candidate.bags}"
     and row[3] == "{rounded_up(candidate.doorway_height)} mm"
-    and row[4].starts_with("rejected") == candidate.is_rejected()
-    and (row[4] == "recommended") == (not candidate.is_rejected() and best?.name == candidate.name)
+    and (if has_steepest { row[4] == "{candidate.steepest}%" })
+    and row[last].starts_with("rejected") == candidate.is_rejected()
+    and (row[last] == "recommended")
+      == (not candidate.is_rejected() and best?.name == candidate.name)
 }
 
-spec fn compares(text: Str, candidates: [Candidate], best: Candidate?) -> Bool {
+spec fn compares(text: Str, job: Job, candidates: [Candidate], best: Candidate?) -> Bool {
   opaque
 
   any rows: List<List<Text>> {
     text == lined_up(rows)
       and rows.size == candidates.size + 1
-      and every i, candidate in candidates { is_row_for(rows[i + 1], candidate, best) }
+      and every i, candidate in candidates { is_row_for(rows[i + 1], job, candidate, best) }
   }
 }
 
@@ -38,6 +43,7 @@ spec fn recommends(text: Str, job: Job, best: Candidate) -> Bool {
       and text
         == "Recommended: {best.name}\n"
           + "  Set the drain at a height of {rounded_up(best.bed.drain_height)} mm.\n"
+          + edge_line(best.bed)
           + "  The mortar is {mortar.min_thickness} to {rounded_up(greatest_depth)} mm deep.\n"
           + "  It takes {liters(volume)} L, or {liters(volume, mortar.waste_percent)} L"
           + " with {as_entered(mortar.waste_percent)}% waste.\n"
@@ -53,7 +59,7 @@ spec fn are_sections(
   spacing: Spacing,
 ) -> Bool {
   sections.size == (if best is none { 3 } else { 5 })
-    and compares(sections[1], candidates, best)
+    and compares(sections[1], job, candidates, best)
     and if best is some(chosen) {
       recommends(sections[2], job, chosen)
         and guides.are_for(sections[3], job.floor, job.doorway, chosen.bed, spacing)
@@ -91,7 +97,7 @@ pub fn write(job: Job, candidates: [Candidate], best: Candidate?, guide_spacing:
     sections.push(guides.write(job.floor, job.doorway, chosen.bed, guide_spacing))
     sections.push(depth_map.draw(job, chosen.bed, greatest_depth))
   } else {
-    sections.push("No drain keeps the doorway at or below {job.doorway.max_height} mm.\n")
+    sections.push(none_fits(job))
   }
 
   prove are_sections(sections, job, candidates, best, guide_spacing)
@@ -100,31 +106,50 @@ pub fn write(job: Job, candidates: [Candidate], best: Candidate?, guide_spacing:
 
 fn heading(job: Job) -> Text {
   size = "{job.floor.width()} x {job.floor.length()} mm"
-  "Floor {size}, slope {as_entered(job.slope_percent)}%, doorway limit {job.doorway.max_height} mm\n"
+  var slope = "{as_entered(job.slope_percent)}%"
+  if job.slope_limit() is some(limit) { slope.add(" to {as_entered(limit)}%") }
+  "Floor {size}, slope {slope}, doorway limit {job.doorway.max_height} mm\n"
+}
+
+fn none_fits(job: Job) -> Text {
+  var text = "No drain keeps the doorway at or below {job.doorway.max_height} mm"
+  if job.slope_limit() is some(limit) {
+    text.add(" and the slope at or below {as_entered(limit)}%")
+  }
+
+  text + ".\n"
 }
 
 fn comparison(job: Job, candidates: [Candidate], best: Candidate?) -> Text {
-  claim compares(result, candidates, best)
+  claim compares(result, job, candidates, best)
 
-  var rows: List<List<Text>> = [["Drain", "Mortar", "Bags", "At doorway", "Result"]]
+  has_steepest = job.slope_limit() is not none
+  var titles: List<Text> = ["Drain", "Mortar", "Bags", "At doorway", "Result"]
+  if has_steepest { titles.insert(4, "Steepest") }
+
+  var rows: List<List<Text>> = [titles]
   for at, candidate in candidates {
     invariant rows.size == at + 1
-      and every i in 0..at { is_row_for(rows[i + 1], candidates[i], best) }
+      and every i in 0..at { is_row_for(rows[i + 1], job, candidates[i], best) }
 
-    rows.push([
+    var row: List<Text> = [
       candidate.name,
       "{liters(candidate.bed.volume)} L",
       "{candidate.bags}",
       "{rounded_up(candidate.doorway_height)} mm",
       verdict(job, candidate, best),
-    ])
+    ]
+
+    if has_steepest { row.insert(4, "{candidate.steepest}%") }
+    rows.push(row)
   }
 
   lined_up(rows)
 }
 
 fn lined_up(rows: [List<Text>]) -> Text {
-  unicode.format_table(rows, [:left, :right, :right, :right, :left])
+  figures = List.filled(rows[0].size - 2, unicode.Align.right)
+  unicode.format_table(rows, [unicode.Align.left] + figures + [unicode.Align.left])
 }
 
 fn verdict(job: Job, candidate: Candidate, best: Candidate?) -> Text {
@@ -147,11 +172,23 @@ fn recommendation(job: Job, best: Candidate, greatest_depth: Int) -> Text {
   """
     Recommended: {best.name}
       Set the drain at a height of {rounded_up(best.bed.drain_height)} mm.
-      The mortar is {job.mortar.min_thickness} to {rounded_up(greatest_depth)} mm deep.
+    {edge_line(best.bed)}  The mortar is {job.mortar.min_thickness} to {rounded_up(greatest_depth)} mm deep.
       It takes {liters(best.bed.volume)} L, or {with_waste} L with {as_entered(waste)}% waste.
       Buy {best.bags.with_noun("bag")} of {as_entered(job.mortar.liters_per_bag)} L.
 
     """
+}
+
+fn edge_line(bed: Bed) -> Text {
+  claim result
+    == if bed.funnel.level_edge is none {
+      ""
+    } else {
+      "  Mark the edge at a height of {rounded_up(bed.height_at(0, 0))} mm on every wall.\n"
+    }
+
+  if bed.funnel.level_edge is none { return "" }
+  "  Mark the edge at a height of {rounded_up(bed.height_at(0, 0))} mm on every wall.\n"
 }
 
 fn as_entered<D: Decimal>(number: D) -> Text { number.text().without_trailing_zeros() }
