@@ -247,3 +247,183 @@ test "a level edge is refused without a greatest slope, or with its grate at a w
       == refusal(`the drain "Wallside" has a level edge, so its grate can't touch a wall`)
   })
 }
+
+const hump_job = `
+  {
+    "floor": {
+      "x": [0, 600, 1200],
+      "y": [0, 150, 800],
+      "heights": [
+        [-0.2, 13, 1.1],
+        [-0.8, 0.6, 1.5],
+        [-1.6, -0.6, -0.1]
+      ]
+    },
+    "slope_percent": 2.08,
+    "max_slope_percent": 4.17,
+    "mortar": {"min_thickness": 20, "liters_per_bag": 12.5, "waste_percent": 10},
+    "doorway": {"wall": "left", "opening": [100, 700], "max_height": 40},
+    "drains": [
+      {"name": "Channel",
+       "shape": "channel", "x": [380, 860], "y": [330, 400], "level_edge": false},
+      {"name": "Channel, level",
+       "shape": "channel", "x": [380, 860], "y": [330, 400], "level_edge": true}
+    ]
+  }
+  `
+
+test "a level edge can need less mortar, over a hump near a wall" with scenarios {
+  stdout = """
+    Floor 1200 x 800 mm, slope 2.08% to 4.17%, doorway limit 40.0 mm
+
+    Drain            Mortar  Bags  At doorway  Steepest  Result
+    Channel         29.13 L     3     36.3 mm     2.08%  fits
+    Channel, level  26.44 L     3     33.0 mm     3.48%  recommended
+
+    Recommended: Channel, level
+      Set the drain at a height of 21.6 mm.
+      Mark the edge at a height of 33.0 mm on every wall.
+      The mortar is 20.0 to 34.6 mm deep.
+      It takes 26.44 L, or 29.08 L with 10% waste.
+      Buy 3 bags of 12.5 L.
+
+    Guide heights: the top of the mortar, in mm above your level line
+    y \\ x     0   380   600   860  1200
+        0  33.0  33.0  33.0  33.0  33.0
+      100  33.0  29.6  29.6  29.6  33.0
+      330  33.0  21.6  21.6  21.6  33.0
+      400  33.0  21.6  21.6  21.6  33.0
+      600  33.0  27.3  27.3  27.3  33.0
+      700  33.0  30.2  30.2  30.2  33.0
+      800  33.0  33.0  33.0  33.0  33.0
+
+    Guide depths: the same points, in mm above the old floor
+    y \\ x     0   380   600   860  1200
+        0  33.2  24.9  20.0  25.2  31.9
+      100  33.6  26.8  24.8  26.3  31.7
+      330  34.1  21.8  21.3  21.0  32.0
+      400  34.2  21.9  21.4  21.1  32.2
+      600  34.4  28.0  27.5  27.3  32.7
+      700  34.5  31.0  30.6  30.4  32.9
+      800  34.6  34.0  33.6  33.4  33.1
+
+    Depth map: each character is 20 mm across and 40 mm down
+    +------------------------------------------------------------+
+    |##*****+++++=====-----:::::......::::::------======++++++***|
+    |##***+++++++=======-------:::::::::---------=========+++++**|
+    D##***+++++++===========------------------==============+++**|
+    D###***++++++===========================================+++**|
+    D###***+++============================--------------===++++**|
+    D###***+++===---------------------------------------===+++***|
+    D###***+++===--------::::::::::::::::::::::::::::---===+++***|
+    D###***+++===---::::::::::::::::::::::::......:::---===+++***|
+    D###***+++===----:::OOOOOOOOOOOOOOOOOOOOOOOO..:::---===+++***|
+    D###***+++====---:::OOOOOOOOOOOOOOOOOOOOOOOO..:::---===+++***|
+    D###***++++===---::::::::::::::..............:::----===+++***|
+    D###***++++===---:::::::::::::::::::::::::::::::---===++++***|
+    D###****+++===-------------------------------------===+++***#|
+    D####***+++===========-----------------------------===+++***#|
+    D@###***+++===========================================+++***#|
+    D@###***++++++++++++++++++++++++++++==================+++***#|
+    D@###*******+++++++++++++++++++++++++++++++++++++++++++++***#|
+    D@###*******************************************************#|
+    |@######################************************************#|
+    |@###########################################################|
+    +------------------------------------------------------------+
+      .  20.0 to 22.0 mm
+      :  22.0 to 24.0 mm
+      -  24.0 to 26.0 mm
+      =  26.0 to 28.0 mm
+      +  28.0 to 30.0 mm
+      *  30.0 to 32.0 mm
+      #  32.0 to 34.0 mm
+      @  34.0 to 34.6 mm
+      O  drain
+      D  doorway
+
+    """
+  with_tool(() => {
+    expect run_command("- --guide-spacing 600", input: hump_job) == CommandResult { stdout }
+  })
+}
+
+const two_edges_job = `
+  {
+    "floor": {"x": [0, 1000], "y": [0, 700], "heights": [[-0.4, 2.3], [-1.2, 2.8]]},
+    "slope_percent": 2,
+    "max_slope_percent": 4.5,
+    "mortar": {"min_thickness": 20, "liters_per_bag": 12.5, "waste_percent": 10},
+    "doorway": {"wall": "right", "opening": [0, 700], "max_height": 40},
+    "drains": [
+      {"name": "Center, level",
+       "shape": "round", "x": 500, "y": 350, "diameter": 100, "level_edge": true},
+      {"name": "Center", "shape": "round", "x": 500, "y": 350, "diameter": 100}
+    ]
+  }
+  `
+
+test "there's no edge to mark if the recommended drain's isn't level" with scenarios {
+  stdout = """
+    Floor 1000 x 700 mm, slope 2% to 4.5%, doorway limit 40.0 mm
+
+    Drain           Mortar  Bags  At doorway  Steepest  Result
+    Center, level  19.05 L     2     32.3 mm     3.74%  fits
+    Center         18.02 L     2     32.3 mm     2.00%  recommended
+
+    Recommended: Center
+      Set the drain at a height of 21.1 mm.
+      The mortar is 20.0 to 33.5 mm deep.
+      It takes 18.02 L, or 19.82 L with 10% waste.
+      Buy 2 bags of 12.5 L.
+
+    Guide heights: the top of the mortar, in mm above your level line
+    y \\ x     0   500  1000
+        0  32.3  27.1  32.3
+      350  30.1  21.1  30.1
+      700  32.3  27.1  32.3
+
+    Guide depths: the same points, in mm above the old floor
+    y \\ x     0   500  1000
+        0  32.7  26.1  30.0
+      350  30.9  20.2  27.5
+      700  33.5  26.3  29.5
+
+    Depth map: each character is 17 mm across and 34 mm down
+    +-----------------------------------------------------------+
+    |#*******+++++++===========------------=============++++++++D
+    |*******++++++=========---------------------==========++++++D
+    |*****+++++++=======---------------------------=========++++D
+    |*****+++++=======---------:::::::::::-----------========+++D
+    |****+++++======--------:::::::::::::::::----------=======++D
+    |***++++++=====-------::::::::::::::::::::::--------=======+D
+    |***+++++=====------::::::::........:::::::::--------=======D
+    |**++++++=====-----::::::.............::::::::--------======D
+    |**+++++=====------:::::.....OOO........:::::::-------======D
+    |**+++++=====-----:::::....OOOOOOO......:::::::-------======D
+    |**+++++=====-----:::::....OOOOOOO......::::::::-------=====D
+    |**+++++=====------:::::...OOOOOO.......:::::::--------=====D
+    |***+++++=====-----::::::..............::::::::-------======D
+    |***+++++=====------::::::...........:::::::::--------======D
+    |****+++++=====------::::::::::::::::::::::::--------=======D
+    |****++++++=====-------::::::::::::::::::::---------========D
+    |*****++++++======--------::::::::::::::-----------========+D
+    |#*****++++++=======-----------------------------=========++D
+    |##*****+++++++=======-------------------------==========+++D
+    |###******+++++++=========-----------------============+++++D
+    |####******+++++++=============-------===============+++++++D
+    +-----------------------------------------------------------+
+      .  20.0 to 22.0 mm
+      :  22.0 to 24.0 mm
+      -  24.0 to 26.0 mm
+      =  26.0 to 28.0 mm
+      +  28.0 to 30.0 mm
+      *  30.0 to 32.0 mm
+      #  32.0 to 33.5 mm
+      O  drain
+      D  doorway
+
+    """
+  with_tool(() => {
+    expect run_command("- --guide-spacing 1000", input: two_edges_job) == CommandResult { stdout }
+  })
+}
