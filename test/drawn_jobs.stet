@@ -6,20 +6,21 @@ import random { Rng }
 import ../src/job
 import ./plain_report
 
-// Each kind of room is drawn `count` times, with sides from half of these sizes up to them.
-table Room | count: Int | width: Int | length: Int {
-  tiny     | 60         | 6          | 6
+// Each kind of room is drawn `count` times without level edges and `level_count` times with them.
+// Its sides are from half of these sizes up to them.
+table Room | count: Int | level_count: Int | width: Int | length: Int {
+  tiny     | 60         | 60               | 6          | 6
   // Near a vector's width.
-  small    | 100        | 70         | 70
-  shower   | 60         | 1800       | 1200
+  small    | 100        | 100              | 70         | 70
+  shower   | 60         | 23               | 1800       | 1200
   // Several tiles across, or several down.
-  wide     | 20         | 30_000     | 40
-  long     | 20         | 40         | 30_000
+  wide     | 20         | 8                | 30_000     | 40
+  long     | 20         | 8                | 40         | 30_000
   // Most have several bands.
-  wet_room | 8          | 5000       | 4000
+  wet_room | 8          | 1                | 5000       | 4000
 }
 
-fn any_job(edit rng: Rng, room: Room) -> Text {
+fn any_job(edit rng: Rng, room: Room, has_level_edges: Bool) -> Text {
   width = rng.between(room.width / 2, room.width)
   length = rng.between(room.length / 2, room.length)
   (xs, ys) = (any_lines(edit rng, width), any_lines(edit rng, length))
@@ -40,13 +41,25 @@ fn any_job(edit rng: Rng, room: Room) -> Text {
   limit =
     min(lowest + spread + thickness + rng.between(0, slope * max(width, length) / 700), 10_000)
   drains = List.filled_by(one_of(edit rng, [1, 3, 12]), index => {
-    "\{\"name\": \"Drain {index}\", {any_grate(edit rng, width, length)}}"
+    grate = if has_level_edges and rng.chance(0.7) {
+      any_grate(edit rng, width, length, 1) + `, "level_edge": true`
+    } else {
+      any_grate(edit rng, width, length, 0)
+    }
+
+    "\{\"name\": \"Drain {index}\", {grate}}"
   })
+
+  var slopes = "\"slope_percent\": {hundredths(slope)}"
+  if has_level_edges {
+    max_slope = one_of(edit rng, [min(4 * slope, 10_000), rng.between(slope, 10_000), 10_000])
+    slopes.add(", \"max_slope_percent\": {hundredths(max_slope)}")
+  }
 
   """
     \{
       "floor": \{"x": {xs}, "y": {ys}, "heights": [{heights.join(", ")}]},
-      "slope_percent": {hundredths(slope)},
+      {slopes},
       "mortar": \{
         "min_thickness": {tenths(thickness)},
         "liters_per_bag": {hundredths(one_of(edit rng, [1, 1250, rng.between(1, 3000)]))},
@@ -71,15 +84,17 @@ fn any_lines(edit rng: Rng, side: Int) -> List<Int> {
   lines
 }
 
-fn any_grate(edit rng: Rng, width: Int, length: Int) -> Text {
+// If `clear` is 1 and not 0, the grate touches no wall.
+fn any_grate(edit rng: Rng, width: Int, length: Int, clear: Int) -> Text {
   if rng.chance(0.5) {
-    (x, y) = (any_span(edit rng, width), any_span(edit rng, length))
+    x = any_span(edit rng, width - 2 * clear).map(at => at + clear)
+    y = any_span(edit rng, length - 2 * clear).map(at => at + clear)
     return "\"shape\": \"channel\", \"x\": {x}, \"y\": {y}"
   }
 
   radius = min(one_of(edit rng, [1, 55]), min(width, length) / 2)
   (x, y) = (rng.between(radius, width - radius), rng.between(radius, length - radius))
-  "\"shape\": \"round\", \"x\": {x}, \"y\": {y}, \"diameter\": {2 * radius - rng.below(2)}"
+  "\"shape\": \"round\", \"x\": {x}, \"y\": {y}, \"diameter\": {2 * radius - max(rng.below(2), clear)}"
 }
 
 fn any_span(edit rng: Rng, side: Int) -> List<Int> {
@@ -123,12 +138,14 @@ fn mistake_in(source: Str, spacing: Int) -> Text? {
 
 fn main() -> u8 {
   var rng = random.new(1)
-  for room in Room.all {
-    for _ in 0..room.count {
-      (source, spacing) = (any_job(edit rng, room), rng.between(50, 400))
-      if mistake_in(source, spacing) is some(mistake) {
-        Console.print("{source}\nOn that job, with guides {spacing} mm apart, {mistake}")
-        return 1
+  for has_level_edges in [false, true] {
+    for room in Room.all {
+      for _ in 0..(if has_level_edges { room.level_count } else { room.count }) {
+        (source, spacing) = (any_job(edit rng, room, has_level_edges), rng.between(50, 400))
+        if mistake_in(source, spacing) is some(mistake) {
+          Console.print("{source}\nOn that job, with guides {spacing} mm apart, {mistake}")
+          return 1
+        }
       }
     }
   }

@@ -1,7 +1,7 @@
 // A job's whole report, worked out a point at a time, for drawn_jobs.stet. Its tables aren't lined
 // up. All that it shares with the program is the floor's height and the bed's rise at one point.
 import ../src/doorway { Wall }
-import ../src/drain { Funnel, Grate }
+import ../src/drain { Funnel, Grate, Walls }
 import ../src/job { Drain, Job }
 
 // Heights and depths are in micrometers, and the volume is in quarters of a square millimeter by a
@@ -13,11 +13,17 @@ data PlainBed {
   greatest_depth: Int,
   doorway_height: Int,
   volume: Int,
+  steepest: Int,  // in hundredths of a percent
 }
 
 fn design(job: Job, old_heights: [List<i32>], drain: Drain) -> PlainBed {
   (width, length) = (job.floor.width(), job.floor.length())
-  funnel = Funnel(drain.grate.value, job.slope_percent)
+  funnel = if drain.level_edge {
+    Funnel.with_level_edge(drain.grate.value, job.slope_percent, Walls { width, length })
+  } else {
+    Funnel(drain.grate.value, job.slope_percent)
+  }
+
   var least = Int.max_value(), greatest = Int.min_value(), doorway = Int.min_value(), volume = 0
   for y, row in old_heights {
     for x, old_height in row {
@@ -47,7 +53,30 @@ fn design(job: Job, old_heights: [List<i32>], drain: Drain) -> PlainBed {
     greatest_depth: greatest + lift,
     doorway_height: doorway + lift,
     volume: volume + 4 * width * length * lift,
+    steepest: if drain.level_edge { steepest(job, drain) } else { job.slope_percent.units },
   }
+}
+
+// Counts up to the first slope at which the nearest wall is as high as the furthest corner.
+fn steepest(job: Job, drain: Drain) -> Int {
+  ((left, right), (back, front), diameter) = outline(drain.grate.value)
+  (to_right, to_front) = (job.floor.width() - right, job.floor.length() - front)
+  slope = i128(job.slope_percent.units)
+  var hundredths = 0
+  for to_wall in [left, to_right, back, to_front] {
+    for (dx, dy) in [(left, back), (to_right, back), (left, to_front), (to_right, to_front)] {
+      // This is `hundredths * (to_wall - radius) >= slope * (hypot(dx, dy) - radius)`, squared.
+      for step in [1_000_000, 1000, 1] {
+        loop {
+          doubled = (hundredths + step - 1) * (2 * to_wall - diameter) + slope * diameter
+          if doubled * doubled >= 4 * slope * slope * (dx * dx + dy * dy) { break }
+          hundredths += step
+        }
+      }
+    }
+  }
+
+  hundredths
 }
 
 pub fn write(job: Job, spacing: Int) -> Text {
@@ -57,34 +86,53 @@ pub fn write(job: Job, spacing: Int) -> Text {
 
   beds = job.drains.map(drain => design(job, old_heights, drain))
   limit = job.doorway.max_height.units * 100
+  max_slope = job.max_slope_percent else job.slope_percent
+  is_any_level = job.drains.any(drain => drain.level_edge)
   best = beds
-    .filter(bed => bed.doorway_height <= limit)
+    .filter(bed => bed.doorway_height <= limit and bed.steepest <= max_slope.units)
     .sorted_by(bed => (bed.volume, bed.doorway_height))
     .first()
 
   var text = "Floor {job.floor.width()} x {job.floor.length()} mm, "
-  text.add("slope {short(job.slope_percent.text())}%, doorway limit {mm(limit)} mm\n\n")
-  text.add("Drain Mortar Bags At doorway Result\n")
+  text.add("slope {short(job.slope_percent.text())}%")
+  if is_any_level { text.add(" to {short(max_slope.text())}%") }
+  text.add(", doorway limit {mm(limit)} mm\n\n")
+  text.add("Drain Mortar Bags At doorway {if is_any_level { "Steepest" } else { "" }} Result\n")
   for bed in beds {
     text.add("{bed.drain.name} {liters(bed, 0)} L {bags(job, bed)} {mm(bed.doorway_height)} mm ")
-    if bed.doorway_height > limit {
-      text.add("rejected: {mm(bed.doorway_height - limit)} mm too high\n")
+    if is_any_level {
+      text.add("{bed.steepest / 100}.{(bed.steepest % 100).zero_pad(2)}% ")
+    }
+
+    var faults = List<Text>()
+    if bed.doorway_height > limit { faults.push("{mm(bed.doorway_height - limit)} mm too high") }
+    if bed.steepest > max_slope.units { faults.push("too steep") }
+    if not faults.is_empty() {
+      text.add("rejected: {faults.join(", ")}\n")
     } else {
       text.add(if best?.drain.name == bed.drain.name { "recommended\n" } else { "fits\n" })
     }
   }
 
-  bed = best else return text + "\nNo drain keeps the doorway at or below {mm(limit)} mm.\n"
+  and_slope = if is_any_level {
+    " and the slope at or below {short(max_slope.text())}%"
+  } else {
+    ""
+  }
+
+  bed = best
+    else return text + "\nNo drain keeps the doorway at or below {mm(limit)} mm{and_slope}.\n"
   text + recommendation(job, bed) + guides(job, bed, spacing) + map(job, bed)
 }
 
 fn recommendation(job: Job, bed: PlainBed) -> Text {
   waste = job.mortar.waste_percent
   with_waste = "{liters(bed, waste.units)} L with {short(waste.text())}% waste"
+  mark = "\nMark the edge at a height of {mm(bed.doorway_height)} mm on every wall."
   """
 
     Recommended: {bed.drain.name}
-    Set the drain at a height of {mm(bed.drain_height)} mm.
+    Set the drain at a height of {mm(bed.drain_height)} mm.{if bed.drain.level_edge { mark } else { "" }}
     The mortar is {job.mortar.min_thickness} to {mm(bed.greatest_depth)} mm deep.
     It takes {liters(bed, 0)} L, or {with_waste}.
     Buy {bags(job, bed).with_noun("bag")} of {short(job.mortar.liters_per_bag.text())} L.

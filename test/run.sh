@@ -1,10 +1,13 @@
 #!/bin/sh
-# Runs the built program, $PROGRAM, on the example. It starts in an empty folder.
+# Runs the built program, $PROGRAM, on the examples. It starts in an empty folder.
 set -eu
 examples=$(dirname "$0")/../examples
 
 "$PROGRAM" "$examples/bathroom.json" > out
 diff "$examples/bathroom.txt" out
+
+"$PROGRAM" "$examples/level_edge.json" --guide-spacing 600 > out
+diff "$examples/level_edge.txt" out
 
 code=0
 "$PROGRAM" "$examples/bathroom.json" > /dev/full 2> err || code=$?
