@@ -147,10 +147,19 @@ pub fn design_all(
     bed.is_at_least(floor, minimum) and bed.touches(floor, minimum)
   }
 
-  from_tables = trial.run(floor, funnels.filter(funnel => funnel.level_edge is none), sizes)
+  tabled = funnels.filter(funnel => funnel.level_edge is none)
+  from_tables = trial.run(floor, tabled, sizes)
   var beds = List<Bed>(), next = 0
-  for funnel in funnels {
+  for at, funnel in funnels {
+    invariant beds.size == at and 0 <= next <= tabled.size
+    invariant tabled[next..] == funnels[at..].filter(later => later.level_edge is none)
+    invariant every i, bed in beds { bed.funnel == funnels[i] and bed.has_its_volume(floor) }
+    invariant every bed in beds {
+      bed.is_at_least(floor, minimum) and bed.touches(floor, minimum)
+    }
+
     if funnel.level_edge is none {
+      prove next < tabled.size and tabled[next] == funnel
       beds.push(lifted(from_tables[next], floor, funnel, minimum))
       next += 1
     } else {
@@ -178,8 +187,8 @@ fn lifted(tried: Trial, floor: Floor, funnel: Funnel, minimum: Thickness) -> Bed
     is_trial_depth(bed, floor, x, y)
   }
 
-  proof model.volume_by_parts(floor, funnel, 0, 0)
-  proof model.volume_by_parts(floor, funnel, lift, 0)
+  proof model.volume_by_rows(floor, funnel, 0, 0)
+  proof model.volume_by_rows(floor, funnel, lift, 0)
 
   bed
 }

@@ -43,6 +43,20 @@ pub spec fn weighted(position: Int, side: Int, value: Int) -> Int {
   if position == 0 or position == side { value } else { 2 * value }
 }
 
+// The sum of a row's depths before x, each times its weight, for a bed whose drain is at `top`.
+pub spec fn row_depths(floor: Floor, funnel: Funnel, top: Int, y: Int, x: Int) -> Int {
+  if x <= 0 { return 0 }
+  row_depths(floor, funnel, top, y, x - 1)
+    + weighted(x - 1, floor.width(), top + trial_depth(floor, funnel, x - 1, y))
+}
+
+// The volume of that bed, in the rows before y.
+pub spec fn depths(floor: Floor, funnel: Funnel, top: Int, y: Int) -> Int {
+  if y <= 0 { return 0 }
+  depths(floor, funnel, top, y - 1)
+    + weighted(y - 1, floor.length(), row_depths(floor, funnel, top, y - 1, floor.width() + 1))
+}
+
 // The sum of a row's hollows before x, each times its weight.
 pub spec fn row_hollows(floor: Floor, top: Int, y: Int, x: Int) -> Int {
   if x <= 0 { return 0 }

@@ -27,7 +27,7 @@ spec fn compares(text: Str, job: Job, candidates: [Candidate], best: Candidate?)
   opaque
 
   any rows: List<List<Text>> {
-    text == lined_up(rows)
+    text == lined_up(rows, job)
       and rows.size == candidates.size + 1
       and every i, candidate in candidates { is_row_for(rows[i + 1], job, candidate, best) }
   }
@@ -144,12 +144,13 @@ fn comparison(job: Job, candidates: [Candidate], best: Candidate?) -> Text {
     rows.push(row)
   }
 
-  lined_up(rows)
+  lined_up(rows, job)
 }
 
-fn lined_up(rows: [List<Text>]) -> Text {
-  figures = List.filled(rows[0].size - 2, unicode.Align.right)
-  unicode.format_table(rows, [unicode.Align.left] + figures + [unicode.Align.left])
+fn lined_up(rows: [List<Text>], job: Job) -> Text {
+  var aligns: List<unicode.Align> = [:left, :right, :right, :right, :left]
+  if job.slope_limit() is not none { aligns.insert(4, :right) }
+  unicode.format_table(rows, aligns)
 }
 
 fn verdict(job: Job, candidate: Candidate, best: Candidate?) -> Text {

@@ -1,9 +1,12 @@
 // Lays a trial bed for one drain, a row at a time. A bed with a level edge needs this, since its
 // rises depend on where the walls are, and so it can't share a table of them.
+part proofs/sweep
+
 import parallel
 import ./drain { Funnel }
 import ./floor { Floor }
 import ./grid { weight }
+import ./model
 import ./trial { Trial }
 import ./units { Height, Position }
 
@@ -11,27 +14,47 @@ import ./units { Height, Position }
 const rows_per_part = 32
 
 pub fn run(floor: Floor, funnel: Funnel) -> Trial {
+  claim result.is_right(floor, funnel)
+
   rows = floor.length() + 1
   in_parts = parallel.filled_by(rows.ceil_div(rows_per_part), part => {
     in_rows(floor, funnel, part * rows_per_part, min((part + 1) * rows_per_part, rows))
   })
 
   var trial = Trial { least: Int.max_value(), volume: 0 }
-  for in_part in in_parts {
+  for part, in_part in in_parts {
+    invariant has_rows(trial, floor, funnel, 0, min(part * rows_per_part, rows))
+
+    prove has_rows(
+      in_part,
+      floor,
+      funnel,
+      part * rows_per_part,
+      min((part + 1) * rows_per_part, rows),
+    )
     trial.least = min(trial.least, in_part.least)
     trial.volume += in_part.volume
   }
 
+  proof model.volume_by_rows(floor, funnel, 0, 0)
   trial
 }
 
 // Returns the least depth in some rows, and their share of the volume.
 fn in_rows(floor: Floor, funnel: Funnel, first: Size, end: Size) -> Trial {
   require first < end <= floor.length() + 1
+  claim has_rows(result, floor, funnel, first, end)
 
   var old_heights = List<Height>.filled(floor.width() + 1, 0), least = Int.max_value(), volume = 0
   for y in first..end {
+    invariant has_rows(Trial { least, volume }, floor, funnel, first, y)
+
     floor.fill_row(y, edit old_heights)
+    prove every x, old_height in old_heights {
+      funnel.rise_at(x, y) - old_height == model.trial_depth(floor, funnel, x, y)
+    }
+
+    proof row_adds_up(old_heights, floor, funnel, y, floor.width() + 1)
     row = in_row(old_heights, funnel, y)
     least = min(least, row.least)
     volume += weight(y, floor.length()) * row.volume
@@ -43,9 +66,22 @@ fn in_rows(floor: Floor, funnel: Funnel, first: Size, end: Size) -> Trial {
 // Returns a row's least depth, and the sum of its depths, each times its weight.
 simd fn in_row(old_heights: [Height], funnel: Funnel, y: Position) -> Trial {
   require 2 <= old_heights.size <= units.max_side + 1
+  claim every x, old_height in old_heights { funnel.rise_at(x, y) - old_height >= result.least }
+  claim any x, old_height in old_heights { funnel.rise_at(x, y) - old_height == result.least }
+  claim result.volume
+    == 2 * sum_before(old_heights, funnel, y, old_heights.size)
+      - depth_over(old_heights, funnel, 0, y)
+      - depth_over(old_heights, funnel, old_heights.size - 1, y)
 
   var least = i32.max_value(), sum = 0
   for x, old_height in old_heights {
+    invariant sum == sum_before(old_heights, funnel, y, x)
+    invariant if x == 0 {
+      least == i32.max_value()
+    } else {
+      any done in 0..x { funnel.rise_at(done, y) - old_heights[done] == least }
+    }
+
     depth = funnel.rise_at(x, y) - old_height
     least = min(least, depth)
     sum += depth

@@ -29,6 +29,7 @@ pub type Visit {
   right: Position,
   pub readonly funnel: ProofOnly<Funnel>,
 }
+  claim @funnel.level_edge is none
   claim @first <= @last and @left == @funnel.left and @right == @funnel.right
   claim match @place {
     :behind => @last < @funnel.back and @first_gap == @funnel.back - @first
@@ -75,6 +76,7 @@ pub fn add_visits<T: Lane + Plain>(
   funnel: Funnel,
 ) {
   proved require grid.is_filled(), funnel.right <= grid.width, funnel.front <= grid.length
+  proved require funnel.level_edge is none
   claim visits.size >= old visits.size and identical(visits[..old visits.size], old visits)
   claim every i in old visits.size..visits.size {
     visits[i].drain == drain and visits[i].funnel == funnel and visits[i].is_within(grid, tile)

@@ -16,7 +16,7 @@ spec fn Funnel.is_around(self, grate: Grate) -> Bool {
 }
 
 proof fn slopes_everywhere(funnel: Funnel, grate: Grate) {
-  require funnel.is_around(grate)
+  require funnel.is_around(grate), funnel.level_edge is none
   claim funnel.slopes_to(grate, funnel.profile.slope)
 
   prove every x: Position {
@@ -30,7 +30,7 @@ proof fn slopes_everywhere(funnel: Funnel, grate: Grate) {
 }
 
 proof fn has_slope(funnel: Funnel, grate: Grate, x: Position, y: Position) {
-  require funnel.is_around(grate)
+  require funnel.is_around(grate), funnel.level_edge is none
   claim funnel.has_slope_at(grate, funnel.profile.slope, x, y)
 
   (gap_x, gap_y) = (gap(x, funnel.left, funnel.right), gap(y, funnel.back, funnel.front))
@@ -84,7 +84,7 @@ proof fn rounding_is_close(micrometers: F32) {
 }
 
 proof fn drains(funnel: Funnel, grate: Grate, x: Position, y: Position) {
-  require funnel.is_around(grate)
+  require funnel.is_around(grate), funnel.level_edge is none
   claim funnel.drains_at(grate, x, y)
 
   (gap_x, gap_y) = (gap(x, funnel.left, funnel.right), gap(y, funnel.back, funnel.front))

@@ -1,11 +1,6 @@
 // Lemmas on how the model's volumes add up.
 part of model
 
-// The sum of a row's trial depths before x, counting a point as `weighted` does.
-spec fn row_depths(floor: Floor, funnel: Funnel, top: Int, y: Int, x: Int) -> Int {
-  row_rises(floor, funnel, all_gaps(), funnel.gap_y(y), x) + row_hollows(floor, top, y, x)
-}
-
 spec fn strip(floor: Floor, funnel: Funnel, lift: Int, y: Int, width: Int) -> Int {
   range_list(0, width).sum(x => {
     4 * lift
@@ -34,8 +29,7 @@ proof fn strips_by_rows(floor: Floor, funnel: Funnel, lift: Int, top: Int, y: In
   require 0 <= y <= floor.length()
   decreases y
   claim range_list(0, y).sum(row => strip(floor, funnel, lift, row, floor.width()))
-    == rises(floor, funnel, all_gaps(), all_gaps(), y)
-      + hollows(floor, top, y)
+    == depths(floor, funnel, top, y)
       + (if y > 0 { row_depths(floor, funnel, top, y, floor.width() + 1) } else { 0 })
       + 4 * floor.width() * y * (lift - top)
 
@@ -49,16 +43,48 @@ proof fn strips_by_rows(floor: Floor, funnel: Funnel, lift: Int, top: Int, y: In
   }
 }
 
-// A bed's volume is its rises and the floor's hollows, and a slab from `top` to the drain.
-pub proof fn volume_by_parts(floor: Floor, funnel: Funnel, lift: Int, top: Int) {
+// A bed's volume is that of one whose drain is at `top`, and a slab from there to its own drain.
+pub proof fn volume_by_rows(floor: Floor, funnel: Funnel, lift: Int, top: Int) {
   claim volume(floor, funnel, lift)
-    == rises(floor, funnel, all_gaps(), all_gaps(), floor.length() + 1)
-      + hollows(floor, top, floor.length() + 1)
+    == depths(floor, funnel, top, floor.length() + 1)
       + 4 * floor.width() * floor.length() * (lift - top)
 
   strips_by_rows(floor, funnel, lift, top, floor.length())
   prove volume(floor, funnel, lift)
     == range_list(0, floor.length()).sum(row => strip(floor, funnel, lift, row, floor.width()))
+}
+
+proof fn row_by_parts(floor: Floor, funnel: Funnel, top: Int, y: Int, x: Int) {
+  require funnel.level_edge is none, x <= floor.width() + 1
+  decreases x
+  claim row_depths(floor, funnel, top, y, x)
+    == row_rises(floor, funnel, all_gaps(), funnel.gap_y(y), x) + row_hollows(floor, top, y, x)
+
+  if x > 0 { row_by_parts(floor, funnel, top, y, x - 1) }
+}
+
+proof fn rows_by_parts(floor: Floor, funnel: Funnel, top: Int, y: Int) {
+  require funnel.level_edge is none, y <= floor.length() + 1
+  decreases y
+  claim depths(floor, funnel, top, y)
+    == rises(floor, funnel, all_gaps(), all_gaps(), y) + hollows(floor, top, y)
+
+  if y > 0 {
+    rows_by_parts(floor, funnel, top, y - 1)
+    row_by_parts(floor, funnel, top, y - 1, floor.width() + 1)
+  }
+}
+
+// A bed's volume is its rises and the floor's hollows, and a slab from `top` to the drain.
+pub proof fn volume_by_parts(floor: Floor, funnel: Funnel, lift: Int, top: Int) {
+  require funnel.level_edge is none
+  claim volume(floor, funnel, lift)
+    == rises(floor, funnel, all_gaps(), all_gaps(), floor.length() + 1)
+      + hollows(floor, top, floor.length() + 1)
+      + 4 * floor.width() * floor.length() * (lift - top)
+
+  volume_by_rows(floor, funnel, lift, top)
+  rows_by_parts(floor, funnel, top, floor.length() + 1)
 }
 
 // Whether two ranges of gaps make up a third, as far as the gaps in `used` go.

@@ -38,7 +38,7 @@ spec fn lower_limit<T: Lane + Plain>(grid: Grid<T>, funnel: Funnel) -> Int {
 
 // The depth at the grate is just a hollow, and that fits in a lane.
 proof fn grate_is_shallow<T: Lane + Plain>(grid: Grid<T>, funnel: Funnel) {
-  require grid.is_filled(), funnel.right <= grid.width
+  require grid.is_filled(), funnel.right <= grid.width, funnel.level_edge is none
   claim if grid.first_row <= funnel.back <= grid.last_row { is_shallow(grid, funnel) }
 
   if grid.first_row <= funnel.back <= grid.last_row { has_hollow(grid, funnel.left, funnel.back) }
