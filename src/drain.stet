@@ -1,5 +1,5 @@
 // A drain's grate, and the surface that slopes down to it.
-part level_edge, proofs/drain
+part level_edge, proofs/drain, proofs/level_edge
 
 import json { Json }
 import ./units { Position, Span }
@@ -69,6 +69,10 @@ pub type Funnel {
   // The walls that the surface meets at one height, if it has a level edge.
   pub readonly level_edge: Walls? = none,
 } where left <= right, back <= front
+  // A level edge has some floor between the grate and each wall.
+  claim if @level_edge is some(walls) {
+    2 * min(min(@left, walls.width - @right), min(@back, walls.length - @front)) > @profile.diameter
+  }
 
 // How a surface rises around its grate's rectangle, wherever that is, unless its edge is level. A
 // channel's diameter is 0.
@@ -76,6 +80,18 @@ pub data Profile { diameter: Position, slope: Slope }
 
 inline fn Profile.radius(self) -> F32 { F32(i32(@diameter)) / 2.0 }
 pub inline fn Profile.micrometers_per_mm(self) -> F32 { F32(i32(@slope.units)) / 10.0 }
+
+pub spec fn Funnel.is_around(self, grate: Grate) -> Bool {
+  match grate {
+    :round(circle) => {
+      (@left, @right, @back, @front) == (circle.x, circle.x, circle.y, circle.y)
+        and @profile.diameter == circle.diameter
+    }
+    :channel(rectangle) => {
+      (@left, @right) == rectangle.x and (@back, @front) == rectangle.y and @profile.diameter == 0
+    }
+  }
+}
 
 // Whether the surface at a point is the slope times the distance to the grate, to within 4
 // micrometers and the fall over 0.05 mm.
@@ -101,7 +117,8 @@ pub spec fn Funnel.slopes_to(self, grate: Grate, slope: Slope) -> Bool {
 }
 
 pub fn Funnel.new(grate: Grate, slope: Slope) -> Funnel {
-  claim result.slopes_to(grate, slope) and result.level_edge is none
+  claim result.slopes_to(grate, slope)
+  claim result.is_around(grate) and result.profile.slope == slope and result.level_edge is none
 
   ((left, right), (back, front), diameter) = match grate {
     :round(circle) => ((circle.x, circle.x), (circle.y, circle.y), Int(circle.diameter))

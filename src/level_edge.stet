@@ -22,6 +22,7 @@ pub fn Grate.is_clear_of(self, walls: Walls) -> Bool {
 
 pub fn Funnel.with_level_edge(grate: Grate, slope: Slope, walls: Walls) -> Funnel {
   require grate.is_clear_of(walls)
+  claim result.is_around(grate) and result.profile.slope == slope and result.level_edge == walls
 
   Funnel { ..Funnel(grate, slope), level_edge: walls }
 }
@@ -73,20 +74,67 @@ inline fn to_micrometer(micrometers: F64) -> Rise {
   i32(micrometers.round_half_even().to_int_clamped(0, max_rise))
 }
 
+// Whether a slope of `limit` hundredths of a percent is enough to climb the fall on the way to the
+// nearest wall. That's `slope * (to_corner - radius) <= limit * (to_wall - radius)`, which is
+// doubled and squared here to make it exact.
+pub spec fn Funnel.is_no_steeper(self, walls: Walls, limit: Int) -> Bool {
+  (slope, diameter) = (@profile.slope.units, @profile.diameter)
+  reaches_root(
+    limit * (2 * @to_nearest(walls) - diameter) + slope * diameter,
+    @corner_squared(walls),
+  )
+}
+
+spec fn Funnel.to_nearest(self, walls: Walls) -> Int {
+  min(min(@left, walls.width - @right), min(@back, walls.length - @front))
+}
+
+// The square of `2 * slope * to_corner`, for the furthest corner.
+spec fn Funnel.corner_squared(self, walls: Walls) -> Int {
+  (across, down) = (max(@left, walls.width - @right), max(@back, walls.length - @front))
+  4 * @profile.slope.units * @profile.slope.units * (across * across + down * down)
+}
+
+// Whether a number is at least the square root of another.
+spec fn reaches_root(number: Int, square: Int) -> Bool {
+  opaque
+
+  number >= 0 and number * number >= square
+}
+
+// Whether this is the steepest slope, rounded up.
+pub spec fn Funnel.has_steepest(self, steepest: Percent) -> Bool {
+  walls = @level_edge else return steepest == @profile.slope
+  every limit: Int { @is_no_steeper(walls, limit) == (steepest.units <= limit) }
+}
+
 // Returns the fall divided by the distance from the grate to the nearest wall, rounded up. It's
 // worked out in whole numbers, so that a slope that's exactly at a limit is never taken as over it.
 pub fn Funnel.steepest(self) -> Percent {
+  claim @has_steepest(result)
+
   walls = @level_edge else return @profile.slope
   (gap_x, gap_y) = @furthest_gaps(walls)
   nearest = min(min(@left, walls.width - @right), min(@back, walls.length - @front))
 
   // Lengths are doubled, so that the radius is whole. Rounding the root up first loses nothing.
   (slope, diameter) = (@profile.slope.units, Int(@profile.diameter))
-  to_corner = root_rounded_up(4 * slope * slope * (Int(gap_x) * gap_x + Int(gap_y) * gap_y))
-  Percent.units((to_corner - slope * diameter).ceil_div(2 * nearest - diameter))
+  square = 4 * slope * slope * (Int(gap_x) * gap_x + Int(gap_y) * gap_y)
+  to_corner = root_rounded_up(square)
+  steepest = (to_corner - slope * diameter).ceil_div(2 * nearest - diameter)
+  prove 2 * nearest - diameter >= 1
+  prove square == @corner_squared(walls)
+  prove nearest == @to_nearest(walls)
+  prove every limit: Int { @is_no_steeper(walls, limit) == (steepest <= limit) } by {
+    ceilings_join(square, to_corner, slope * diameter, 2 * nearest - diameter, steepest, limit)
+  }
+
+  Percent.units(steepest)
 }
 
 fn root_rounded_up(square: Int) -> Int {
+  claim is_root(result, square)
+
   root = square.isqrt()
   if root * root == square { root } else { root + 1 }
 }

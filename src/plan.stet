@@ -18,7 +18,7 @@ pub data Candidate {
 
 pub fn Candidate.is_rejected(self) -> Bool { @is_too_high or @is_too_steep }
 
-// The spec's rules on the doorway and the bags, for one drain.
+// The rules on the doorway, the steepest slope and the bags, for one drain.
 spec fn Candidate.follows_rules(self, job: Job) -> Bool {
   is_too_high = any x: Position {
     any y: Position {
@@ -27,17 +27,35 @@ spec fn Candidate.follows_rules(self, job: Job) -> Bool {
     }
   }
 
-  @is_too_high == is_too_high
+  is_too_steep = @bed.funnel.level_edge is some(walls)
+    and job.max_slope_percent is some(limit)
+    and not @bed.funnel.is_no_steeper(walls, limit.units)
+
+  @is_rejected() == (is_too_high or is_too_steep)
+    and (@is_too_high, @is_too_steep) == (is_too_high, is_too_steep)
+    and @bed.funnel.has_steepest(@steepest)
     and job.doorway.peaks_at(job.floor, @bed, @doorway_height)
     and job.mortar.covers(@bags, @bed.volume)
     and not job.mortar.covers(@bags - 1, @bed.volume)
+}
+
+// Whether a surface has the shape that the job asks for, around this drain.
+spec fn is_shaped_for(funnel: Funnel, job: Job, drain: Drain) -> Bool {
+  (grate, slope) = (drain.grate.value, job.slope_percent)
+  funnel.is_around(grate)
+    and funnel.profile.slope == slope
+    and if drain.level_edge {
+      funnel.level_edge == job.walls()
+    } else {
+      funnel.level_edge is none and funnel.slopes_to(grate, slope)
+    }
 }
 
 // Whether each drain has a candidate, in the job's order, whose bed keeps all of the rules.
 pub spec fn are_for(candidates: [Candidate], job: Job) -> Bool {
   candidates.size == job.drains.size and every i, candidate in candidates {
     candidate.name == job.drains[i].name
-      and candidate.bed.funnel.slopes_to(job.drains[i].grate.value, job.slope_percent)
+      and is_shaped_for(candidate.bed.funnel, job, job.drains[i])
       and candidate.bed.is_at_least(job.floor, job.mortar.min_thickness)
       and candidate.bed.touches(job.floor, job.mortar.min_thickness)
       and candidate.bed.has_its_volume(job.floor)
@@ -55,6 +73,8 @@ pub fn compare(job: Job) -> List<Candidate> {
 }
 
 fn funnel_for(job: Job, drain: Drain) -> Funnel {
+  claim is_shaped_for(result, job, drain)
+
   if drain.level_edge {
     Funnel.with_level_edge(drain.grate.value, job.slope_percent, job.walls())
   } else {
@@ -63,6 +83,7 @@ fn funnel_for(job: Job, drain: Drain) -> Funnel {
 }
 
 fn assess(job: Job, drain: Drain, bed: Bed) -> Candidate {
+  proved require bed.funnel.profile.slope == job.slope_percent
   claim result.name == drain.name and result.bed == bed and result.follows_rules(job)
 
   doorway_height = job.doorway.highest(job.floor, bed)

@@ -3,18 +3,6 @@ part of drain
 
 type Gap = i32 where 0 <= it <= units.max_side
 
-spec fn Funnel.is_around(self, grate: Grate) -> Bool {
-  match grate {
-    :round(circle) => {
-      (@left, @right, @back, @front) == (circle.x, circle.x, circle.y, circle.y)
-        and @profile.diameter == circle.diameter
-    }
-    :channel(rectangle) => {
-      (@left, @right) == rectangle.x and (@back, @front) == rectangle.y and @profile.diameter == 0
-    }
-  }
-}
-
 proof fn slopes_everywhere(funnel: Funnel, grate: Grate) {
   require funnel.is_around(grate), funnel.level_edge is none
   claim funnel.slopes_to(grate, funnel.profile.slope)
