@@ -20,11 +20,84 @@ pub fn Grate.is_clear_of(self, walls: Walls) -> Bool {
   }
 }
 
+// A point that's this close to a grate's rim, in millimeters, is on it. No grid point that's
+// outside a grate is as close.
+const on_rim = 1e-6
+
+spec fn Grate.furthest_distance(self, walls: Walls) -> F64 {
+  (left, back) = @outlet_for(0, 0)
+  (right, front) = @outlet_for(walls.width, walls.length)
+  @distance_from(
+    if left >= walls.width - right { 0 } else { walls.width },
+    if back >= walls.length - front { 0 } else { walls.length },
+  )
+}
+
+// How many times as far again a line has to go, after it passes `at`, to get to 0 or to `side`.
+spec fn times_further(from: Position, at: Position, side: Position) -> F64 {
+  if at == from { return F64(units.max_side) }
+  if at < from { F64(at) / F64(from - at) } else { F64(side - at) / F64(at - from) }
+}
+
+// The length, from the grate's rim to a wall, of the straight line from a point's outlet through
+// it.
+spec fn Grate.run_through(self, walls: Walls, x: Position, y: Position) -> F64 {
+  (from_x, from_y) = @outlet_for(x, y)
+  times = min(times_further(from_x, x, walls.width), times_further(from_y, y, walls.length))
+  diameter = if self is :round(circle) { Int(circle.diameter) } else { 0 }
+  @distance_from(x, y) + times * (@distance_from(x, y) + F64(diameter) / 2.0)
+}
+
+// Whether the surface at a point has risen by the same share of the fall as the point is of the way
+// from the rim to the wall, to within 2 micrometers.
+spec fn Funnel.rises_evenly_at(self, grate: Grate, walls: Walls, x: Position, y: Position) -> Bool {
+  fall = grate.furthest_distance(walls) * F64(@profile.slope.units) / 10.0
+  distance = grate.distance_from(x, y)
+  if distance < on_rim { return @rise_at(x, y) == 0 }
+  (F64(@rise_at(x, y)) - fall * distance / grate.run_through(walls, x, y)).abs() <= 2.0
+}
+
+// Whether a point's line has no further to go than the distance that the fall was taken over, and
+// the surface there is as high as the slope needs, to within 4 micrometers.
+spec fn Funnel.is_steep_enough_at(
+  self,
+  grate: Grate,
+  walls: Walls,
+  x: Position,
+  y: Position,
+) -> Bool {
+  distance = grate.distance_from(x, y)
+  distance < on_rim
+    or (grate.run_through(walls, x, y) <= grate.furthest_distance(walls) + 0.002
+      and F64(@rise_at(x, y)) >= distance * F64(@profile.slope.units) / 10.0 - 4.0)
+}
+
+spec fn Funnel.is_level_at(self, walls: Walls, x: Position, y: Position) -> Bool {
+  is_at_wall = x == 0 or x == walls.width or y == 0 or y == walls.length
+  not is_at_wall or @rise_at(x, y) == @rise_at(0, 0)
+}
+
+pub spec fn Funnel.falls_from_edge(self, grate: Grate, walls: Walls) -> Bool {
+  opaque
+
+  every x in 0..walls.width + 1 {
+    every y in 0..walls.length + 1 {
+      @is_level_at(walls, x, y)
+        and @drains_at(grate, x, y)
+        and @rises_evenly_at(grate, walls, x, y)
+        and @is_steep_enough_at(grate, walls, x, y)
+    }
+  }
+}
+
 pub fn Funnel.with_level_edge(grate: Grate, slope: Slope, walls: Walls) -> Funnel {
   require grate.is_clear_of(walls)
   claim result.is_around(grate) and result.profile.slope == slope and result.level_edge == walls
+  claim result.falls_from_edge(grate, walls)
 
-  Funnel { ..Funnel(grate, slope), level_edge: walls }
+  funnel = Funnel { ..Funnel(grate, slope), level_edge: walls }
+  proof falls_everywhere(funnel, grate, walls)
+  funnel
 }
 
 // The gaps from the grate's rectangle to the furthest corner of the floor.
@@ -47,27 +120,29 @@ inline fn Funnel.fall(self, walls: Walls) -> F64 {
 }
 
 inline fn Funnel.rise_to_edge(self, walls: Walls, x: Position, y: Position) -> Rise {
-  (gap_x, gap_y) = (gap(x, @left, @right), gap(y, @back, @front))
-  to_wall_x = if i32(x) < i32(@left) { i32(x) } else { i32(walls.width) - i32(x) }
-  to_wall_y = if i32(y) < i32(@back) { i32(y) } else { i32(walls.length) - i32(y) }
-
-  // The line through the point ends at whichever wall it gets to first.
-  ahead = min(still_to_go(to_wall_x, gap_x), still_to_go(to_wall_y, gap_y))
+  past_rim = @profile.past_rim(gap(x, @left, @right), gap(y, @back, @front))
   radius = F64(@profile.diameter) / 2.0
-  to_micrometer(part_way_up(@fall(walls), radius, @profile.past_rim(gap_x, gap_y), ahead))
+  to_micrometer(part_way_up(@fall(walls), radius, past_rim, @ahead_of(walls, x, y)))
+}
+
+// The line through a point ends at whichever wall it gets to first.
+inline fn Funnel.ahead_of(self, walls: Walls, x: Position, y: Position) -> F64 {
+  min(still_to_go(x, @left, @right, walls.width), still_to_go(y, @back, @front, walls.length))
 }
 
 // How far a line still has to go to a wall, as a multiple of how far it has come. One that's
 // parallel to the wall never gets there, and no other has as much as `max_side` times to go.
-inline fn still_to_go(to_wall: i32, gap: i32) -> F64 {
-  if gap == 0 { F64(units.max_side) } else { F64(to_wall) / F64(gap) }
+inline fn still_to_go(position: Position, low: Position, high: Position, side: Position) -> F64 {
+  so_far = gap(position, low, high)
+  to_wall = if i32(position) < i32(low) { i32(position) } else { i32(side) - i32(position) }
+  if so_far == 0 { F64(units.max_side) } else { F64(to_wall) / F64(so_far) }
 }
 
 // This is `fall * past_rim / (past_rim + to_wall)`, where `to_wall` is `ahead` times the distance
 // from the outlet. It's arranged to use `past_rim` and `ahead` once each. That way, rounding can't
 // put a point above one that's further out, or make a wall's height vary.
 inline fn part_way_up(fall: F64, radius: F64, past_rim: F64, ahead: F64) -> F64 {
-  if past_rim > 0.0 { fall / (1.0 + ahead * (1.0 + radius / past_rim)) } else { 0.0 }
+  if past_rim >= on_rim { fall / (1.0 + ahead * (1.0 + radius / past_rim)) } else { 0.0 }
 }
 
 inline fn to_micrometer(micrometers: F64) -> Rise {

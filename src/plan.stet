@@ -1,7 +1,7 @@
 // Compares the drains, and recommends one.
 import parallel
 import ./bed { Bed }
-import ./drain { Funnel, Percent }
+import ./drain { Funnel, Percent, Walls }
 import ./job { Drain, Job, Name }
 import ./units { Position }
 
@@ -45,7 +45,8 @@ spec fn is_shaped_for(funnel: Funnel, job: Job, drain: Drain) -> Bool {
   funnel.is_around(grate)
     and funnel.profile.slope == slope
     and if drain.level_edge {
-      funnel.level_edge == job.walls()
+      walls = Walls { width: job.floor.width(), length: job.floor.length() }
+      funnel.level_edge == walls and funnel.falls_from_edge(grate, walls)
     } else {
       funnel.level_edge is none and funnel.slopes_to(grate, slope)
     }
