@@ -197,9 +197,6 @@ pub fn Funnel.steepest(self) -> Percent {
   square = 4 * slope * slope * (Int(gap_x) * gap_x + Int(gap_y) * gap_y)
   to_corner = root_rounded_up(square)
   steepest = (to_corner - slope * diameter).ceil_div(2 * nearest - diameter)
-  prove 2 * nearest - diameter >= 1
-  prove square == @corner_squared(walls)
-  prove nearest == @to_nearest(walls)
   prove every limit: Int { @is_no_steeper(walls, limit) == (steepest <= limit) } by {
     ceilings_join(square, to_corner, slope * diameter, 2 * nearest - diameter, steepest, limit)
   }

@@ -25,13 +25,6 @@ pub fn run(floor: Floor, funnel: Funnel) -> Trial {
   for part, in_part in in_parts {
     invariant has_rows(trial, floor, funnel, 0, min(part * rows_per_part, rows))
 
-    prove has_rows(
-      in_part,
-      floor,
-      funnel,
-      part * rows_per_part,
-      min((part + 1) * rows_per_part, rows),
-    )
     trial.least = min(trial.least, in_part.least)
     trial.volume += in_part.volume
   }

@@ -65,9 +65,6 @@ proof fn point_is_in_range(funnel: Funnel, walls: Walls, x: Position, y: Positio
   require funnel.level_edge == walls, x <= walls.width, y <= walls.length
   claim 0.0 <= funnel.ahead_of(walls, x, y) <= 30_000.0
   claim -15_001.0 <= funnel.past_rim_at(x, y) <= 42_500.0
-
-  to_go_is_in_range(x, funnel.left, funnel.right, walls.width)
-  to_go_is_in_range(y, funnel.back, funnel.front, walls.length)
 }
 
 // At a wall, a line has nowhere left to go.
@@ -77,11 +74,7 @@ proof fn has_whole_fall(funnel: Funnel, walls: Walls, x: Position, y: Position) 
   claim funnel.rise_at(x, y) == to_micrometer(funnel.fall(walls))
 
   fall_is_in_range(funnel, walls)
-  point_is_in_range(funnel, walls, x, y)
-  to_go_is_in_range(x, funnel.left, funnel.right, walls.width)
-  to_go_is_in_range(y, funnel.back, funnel.front, walls.length)
   is_off_grate(funnel.profile, gap(x, funnel.left, funnel.right), gap(y, funnel.back, funnel.front))
-  prove funnel.ahead_of(walls, x, y) == 0.0
   is_all_the_way_up(
     funnel.fall(walls),
     funnel.profile.half(),
@@ -98,9 +91,6 @@ proof fn is_all_the_way_up(fall: F64, radius: F64, past_rim: F64, ahead: F64) {
   claim to_micrometer(part_way_up(fall, radius, past_rim, ahead)) == to_micrometer(fall)
 
   prove part_way_up(fall, radius, past_rim, ahead) == fall
-
-  rounds_in_order(part_way_up(fall, radius, past_rim, ahead), fall)
-  rounds_in_order(fall, part_way_up(fall, radius, past_rim, ahead))
 }
 
 proof fn is_level(funnel: Funnel, walls: Walls, x: Position, y: Position) {
@@ -131,8 +121,6 @@ proof fn rises_in_order(fall: F64, radius: F64, near: F64, far: F64, more: F64, 
 
   if near >= on_rim {
     prove 1.0 <= 1.0 + radius / far <= 1.0 + radius / near <= 2e10
-    prove 0.0 <= less * (1.0 + radius / far) <= more * (1.0 + radius / near) <= 1e15
-    prove 1.0 <= 1.0 + less * (1.0 + radius / far) <= 1.0 + more * (1.0 + radius / near) <= 2e15
     rounds_in_order(low, high)
   } else {
     prove to_micrometer(low) == 0
@@ -154,7 +142,6 @@ proof fn has_more_to_go(
   require low <= high <= side, far <= side, is_no_further(near, far, low, high)
   claim still_to_go(far, low, high, side) <= still_to_go(near, low, high, side)
 
-  to_go_is_in_range(far, low, high, side)
   cases far < low
 }
 
@@ -189,8 +176,6 @@ proof fn step_is_down(
   fall_is_in_range(funnel, walls)
   point_is_in_range(funnel, walls, x, y)
   point_is_in_range(funnel, walls, next_x, next_y)
-  to_go_is_in_range(x, funnel.left, funnel.right, walls.width)
-  to_go_is_in_range(y, funnel.back, funnel.front, walls.length)
   has_more_to_go(next_x, x, funnel.left, funnel.right, walls.width)
   has_more_to_go(next_y, y, funnel.back, funnel.front, walls.length)
   is_nearer(
@@ -235,11 +220,6 @@ proof fn same_line(funnel: Funnel, grate: Grate, walls: Walls, x: Position, y: P
   fall_is_in_range(funnel, walls)
   point_is_in_range(funnel, walls, x, y)
   same_distance(funnel, grate, x, y)
-  corner_x: Position = if funnel.left >= walls.width - funnel.right { 0 } else { walls.width }
-  corner_y: Position = if funnel.back >= walls.length - funnel.front { 0 } else { walls.length }
-  same_distance(funnel, grate, corner_x, corner_y)
-  prove identical(funnel.past_rim_at(corner_x, corner_y), funnel.furthest(walls))
-  prove identical(grate.furthest_distance(walls), grate.distance_from(corner_x, corner_y))
   (from_x, from_y) = grate.outlet_for(x, y)
   prove identical(
     times_further(from_x, x, walls.width),
@@ -259,8 +239,6 @@ proof fn share_is_close(fall: F64, radius: F64, past_rim: F64, ahead: F64) {
   spec share = fall * past_rim / run_of(radius, past_rim, ahead)
   claim (F64(to_micrometer(unrounded)) - share).abs() <= 1.7
 
-  prove (unrounded - share).abs() <= 0.01
-  prove 0.0 <= unrounded <= 4.295e7
   rounds_closely(unrounded)
 }
 
@@ -301,13 +279,6 @@ proof fn run_is_within(profile: Profile, x: Gap, y: Gap, far_x: Gap, far_y: Gap,
     <= profile.past_rim(far_x, far_y) + 0.002
 
   diagonal_is_within(F64(x), F64(y), F64(far_x), F64(far_y), times)
-  run_is_shorter(hypot(F64(x), F64(y)), hypot(F64(far_x), F64(far_y)), profile.half(), ahead)
-}
-
-proof fn run_is_shorter(near: F64, far: F64, radius: F64, ahead: F64) {
-  require 0.0 <= near <= 42_500.0, 0.0 <= far <= 42_500.0, 0.0 <= radius <= 15_000.0
-  require 0.0 <= ahead <= 30_000.0, (1.0 + ahead) * near <= far + 1e-3
-  claim run_of(radius, near - radius, ahead) <= far - radius + 0.002
 }
 
 proof fn diagonal_is_within(x: F64, y: F64, far_x: F64, far_y: F64, times: F64) {
@@ -319,13 +290,6 @@ proof fn diagonal_is_within(x: F64, y: F64, far_x: F64, far_y: F64, times: F64) 
   (end_x, end_y) = (times * x, times * y)
   prove 0.0 <= end_x * end_x <= far_x * far_x + 1e-4
   prove 0.0 <= end_y * end_y <= far_y * far_y + 1e-4
-  prove hypot(end_x, end_y) <= hypot(far_x, far_y) + 5e-4
-  diagonal_scales(x, y, times)
-}
-
-proof fn diagonal_scales(x: F64, y: F64, times: F64) {
-  require 0.0 <= x <= 30_000.0, 0.0 <= y <= 30_000.0, x + y >= 1.0, 1.0 <= times <= 30_001.0
-  claim times * hypot(x, y) <= hypot(times * x, times * y) + 1e-4
 }
 
 proof fn ends_within(
@@ -339,36 +303,11 @@ proof fn ends_within(
   require 0.0 <= ahead <= 30_000.0, ahead <= still_to_go(position, low, high, side)
   claim (1.0 + ahead) * F64(gap(position, low, high))
     <= F64(max(i32(low), i32(side) - i32(high))) + 1e-9
-
-  if position < low {
-    ends_at_wall(
-      i32(position),
-      gap(position, low, high),
-      max(i32(low), i32(side) - i32(high)),
-      ahead,
-    )
-  }
-
-  if position > high {
-    ends_at_wall(
-      i32(side) - i32(position),
-      gap(position, low, high),
-      max(i32(low), i32(side) - i32(high)),
-      ahead,
-    )
-  }
-}
-
-proof fn ends_at_wall(to_wall: Gap, so_far: Gap, furthest: Gap, ahead: F64) {
-  require so_far >= 1, to_wall + so_far <= furthest, 0.0 <= ahead <= F64(to_wall) / F64(so_far)
-  claim (1.0 + ahead) * F64(so_far) <= F64(furthest) + 1e-9
 }
 
 proof fn run_is_longer(radius: F64, past_rim: F64, ahead: F64) {
   require 0.0 <= radius <= 15_000.0, on_rim <= past_rim <= 42_500.0, 0.0 <= ahead <= 30_000.0
   claim run_of(radius, past_rim, ahead) >= past_rim
-
-  prove 0.0 <= ahead * (past_rim + radius) <= 2e9
 }
 
 proof fn short_run_is_steep(furthest: F64, slope: F64, distance: F64, run: F64, rise: F64) {
@@ -376,8 +315,6 @@ proof fn short_run_is_steep(furthest: F64, slope: F64, distance: F64, run: F64, 
   require 1.0 <= slope <= 10_000.0, 0.0 <= rise <= 5e7
   require (rise - furthest * slope / 10.0 * distance / run).abs() <= 1.7
   claim rise >= distance * slope / 10.0 - 4.0
-
-  prove furthest * slope / 10.0 * distance / run >= distance * slope / 10.0 - 2.1
 }
 
 proof fn is_steep_enough(funnel: Funnel, grate: Grate, walls: Walls, x: Position, y: Position) {
@@ -427,5 +364,4 @@ proof fn ceilings_join(square: Int, root: Int, less: Int, divisor: Int, quotient
   claim reaches_root(allowed, square) == (quotient <= limit)
 
   prove (root <= allowed) == (quotient <= limit)
-  prove (root <= allowed) == reaches_root(allowed, square)
 }
