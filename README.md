@@ -2,8 +2,8 @@
 
 Designs a sloping mortar bed over an uneven old floor. You give it measured heights and some
 possible drains. It works out the bed for each drain at every millimeter, rejects those that are too
-high at the doorway, and recommends the one that needs the least mortar. For that one it prints
-guide heights, a depth map and the number of bags to buy.
+high at the doorway or too steep, and recommends the one that needs the least mortar. For that one it
+prints guide heights, a depth map and the number of bags to buy.
 
     stet build -o tmp/shower-slope
     tmp/shower-slope examples/bathroom.json
@@ -32,9 +32,9 @@ as after `| head`, gives the usual 141.
 
 ## Writing a job
 
-Copy [examples/bathroom.json](examples/bathroom.json). Every field is needed, and lengths are in
-millimeters. The floor is a rectangle. x runs from the left wall and y from the back wall, in whole
-millimeters up to 30,000.
+Copy [examples/bathroom.json](examples/bathroom.json). Every field is needed, apart from the two for a
+level edge, and lengths are in millimeters. The floor is a rectangle. x runs from the left wall and y
+from the back wall, in whole millimeters up to 30,000.
 
 Measure all heights from one level line, such as a laser's. Up is positive, so if you measure down
 from the laser, enter negative numbers. Heights can have one decimal place, and be up to 1,000 mm
@@ -45,13 +45,38 @@ from the line.
 | `floor.x`, `floor.y` | Where you measured, from 0 to the opposite wall. They needn't be evenly spaced, so add a line through any hump: the program only knows of those that you measure |
 | `floor.heights` | A row for each y, with a height for each x |
 | `slope_percent` | The fall toward the drain, from 0.01 to 100. A quarter inch per foot is 2.08 |
+| `max_slope_percent` | The steepest that a bed with a level edge may be, from `slope_percent` to 100. It's needed if a drain has one |
 | `mortar.min_thickness` | The thinnest that the mortar may be, from 0 to 1,000 |
 | `mortar.liters_per_bag` | How much mixed mortar a bag makes |
-| `mortar.waste_percent` | The extra to allow for, from 0 to 100. Always allow some: a bed that's screeded between guides takes a little more than is calculated, such as 1% in a small shower, and more if they're further apart |
+| `mortar.waste_percent` | The extra to allow for, from 0 to 100. Always allow some: a bed that's screeded between guides takes a little more than is calculated, such as 1% in a small shower or 2% with a level edge, and more if they're further apart |
 | `doorway.wall` | `back`, `front`, `left` or `right` |
 | `doorway.opening` | `[from, to]`, in x for the back and front walls and in y for the others |
 | `doorway.max_height` | The highest that the top of the mortar may be in the opening. Take off the tile and its adhesive first |
-| `drains` | Each has a `name` and a `shape`. A `round` one has its center's `x` and `y`, and a `diameter`. A `channel` has the `[from, to]` of its grate in `x` and in `y` |
+| `drains` | Each has a `name` and a `shape`. A `round` one has its center's `x` and `y`, and a `diameter`. A `channel` has the `[from, to]` of its grate in `x` and in `y`. Either may have `"level_edge": true`, if its grate touches no wall |
+
+## A level edge
+
+A bed normally rises at exactly `slope_percent`, so it meets the walls along a curve. With
+`"level_edge": true` it meets all four at one height, which you mark on them and screed down from.
+That height is above the drain by `slope_percent` of the distance from the grate to the furthest
+corner, so the bed is steeper toward the nearer walls. If it's steeper than `max_slope_percent` toward
+the nearest, the drain is rejected. To compare both kinds of edge, list a drain twice, under two names.
+
+    tmp/shower-slope examples/level_edge.json --guide-spacing 600
+
+That prints [examples/level_edge.txt](examples/level_edge.txt), which begins:
+
+    Floor 1200 x 900 mm, slope 2% to 4%, doorway limit 39.0 mm
+
+    Drain          Mortar  Bags  At doorway  Steepest  Result
+    Near center   33.81 L     3     38.8 mm     3.74%  recommended
+    Off center    38.99 L     4     45.0 mm     7.40%  rejected: 6.0 mm too high, too steep
+    Old pipe      40.23 L     4     47.7 mm    15.70%  rejected: 8.7 mm too high, too steep
+    Back channel  31.57 L     3     40.3 mm     2.00%  rejected: 1.3 mm too high
+
+    Recommended: Near center
+      Set the drain at a height of 24.5 mm.
+      Mark the edge at a height of 38.8 mm on every wall.
 
 ## Speed
 
@@ -61,12 +86,17 @@ table of the bed's rise, as all channels do (src/rise_table.stet). So a point co
 comparison (src/scan.stet). Those take 16 bits if the floor's heights are within 32.7 mm of each
 other and the slope is at most about 6%, and otherwise 32, which takes about twice as long.
 
+A bed with a level edge depends on where the walls are, so it can't share a table. Each of its points
+takes a square root and three divisions, in 64-bit floats (src/sweep.stet).
+
 | Job, on four cores with AVX-512 | Time | Memory |
 |-|-|-|
 | The example: 1,500 x 900 mm, 4 drains | 5 ms | 7 MB |
 | 3,000 x 2,400 mm, 20 drains | 17 ms | 19 MB |
 | The same with 2,000 drains (test/wet_room.sh) | 0.18 s | 23 MB |
 | The largest floor, 30 x 30 m, 2 drains | 0.9 s | 23 MB |
+| 3,000 x 2,400 mm, 20 drains with level edges | 0.17 s | 17 MB |
+| The largest floor, 2 drains with level edges | 3 s | 20 MB |
 
 Most of that memory is the grid, of which at most 16 MB is held at a time.
 
@@ -76,19 +106,28 @@ Proved of every drain, for every job that gets a report:
 - The mortar is at least the minimum thickness at every grid point, and exactly that at one of them.
 - The old floor's height at a grid point is within 0.007 mm of bilinear interpolation between the
   four measurements around it.
-- The bed's height above the drain is the slope times the distance to the grate, to within 0.004 mm
-  plus the fall over 0.05 mm. From every grid point, water has a way to the grate that never goes
-  uphill. Heights are whole micrometers, so at the gentlest slopes some of its steps are level.
+- Without a level edge, the bed's height above the drain is the slope times the distance to the
+  grate, to within 0.004 mm plus the fall over 0.05 mm.
+- With one, the bed has exactly one height along all four walls, and is level under the grate. It
+  rises evenly along each line from the grate to a wall, to within 0.002 mm. None of those lines is
+  more than 0.002 mm longer than the one to the furthest corner, and the bed's height above the drain
+  is at least the slope times the distance to the grate, less 0.004 mm.
+- From every grid point, water has a way to the grate that never goes uphill. That way follows the
+  grid, so some of its steps are level: at the gentlest slopes, or across the slope of a bed with a
+  level edge.
 - The volume is the sum, over every square millimeter, of the mean of the depths at its corners.
 - The bags cover that volume plus waste, and one fewer wouldn't.
-- It's rejected just when its bed is above the limit at some grid point of the doorway.
+- It's rejected just when its bed is above the limit at some grid point of the doorway, or has a level
+  edge and is steeper than allowed. That comparison is exact.
 
 Proved of the report:
 - A drain is recommended unless all are rejected, and the exit code says which, unless the output
   couldn't be written. It's the one that needs the least mortar, of those that fit. A tie goes to
   the lower doorway, and then to the one that's listed first.
-- Each row of the comparison has that drain's own volume, bags, doorway height and result.
+- Each row of the comparison has that drain's own volume, bags, doorway height and result. If any
+  drain has a level edge, it also has its steepest slope, rounded up to the next 0.01%.
 - The drain's height, the range of depths, the liters and the bags to buy are the recommended bed's.
+  So is the height to mark on the walls, which is given just when that bed has a level edge.
 - So is each figure in the two tables of guides, for the x and y that head its column and row. The
   guides are at the walls, at both ends of the doorway, in line with the grate and at each multiple
   of the spacing.
@@ -100,24 +139,25 @@ Proved of the report:
 - That report, on the job that was read, is what the command prints.
 
 Apart from the straightedge at the doorway, all of that is about the calculated bed. One that's
-screeded between guides is a little higher, and the bags aren't proved to cover it.
+screeded between guides is mostly a little higher, and the bags aren't proved to cover it.
 
 The proofs start from the job as it's been read, and stop where figures are laid out. They don't say
 that a job gets a report. These are only tested:
 - Reading the job, and refusing a bad one.
 - That each measurement is kept exactly, and that nothing between them is higher or lower.
+- That the heights of a bed with a level edge are rounded to the very nearest micrometer.
 - That a valid job doesn't stop the program. Overflow and indexes that aren't proved safe are
   checked at run time, and so is that a number fits its 16-bit lane. A failed check prints no
   report.
-- How tables are lined up and headed, the report's first line, by how much a rejected drain is too
-  high, the line that says that no drain fits, and how the waste and a bag's size are written.
+- How tables are lined up and headed, the report's first line, the reasons that a rejected drain is
+  given, the line that says that no drain fits, and how the waste and a bag's size are written.
 - How the map is cut into cells, where it shows the drain and the doorway, and the text of its
   legend.
 - That the vector instructions do what the code says. test/drawn_jobs.stet runs the built program on
-  268 drawn jobs, on floors up to 5 x 4 m and strips up to 30 m long, and compares each whole report
-  with a plain version's. Other tests compare exact beds with a plain version's, however the work is
-  cut up, and with shapes that were worked out by hand.
+  268 drawn jobs, and 200 more that mix both kinds of edge, on floors up to 5 x 4 m and strips up to
+  30 m long. It compares each whole report with a plain version's. Other tests compare exact beds with
+  a plain version's, however the work is cut up, and with shapes that were worked out by hand.
 
-To read the claims, start at `answers` in src/main.stet, `are_for` in src/plan.stet and
-`follows_measurements` in src/floor.stet. src/model.stet defines the volume, and src/proofs/ has
-lemmas. NOTES.md has the choices made where the spec is silent.
+To read the claims, start at `answers` in src/main.stet, `are_for` in src/plan.stet,
+`falls_from_edge` in src/level_edge.stet and `follows_measurements` in src/floor.stet. src/model.stet
+defines the volume, and src/proofs/ has lemmas. NOTES.md has the choices made where the spec is silent.
