@@ -1,12 +1,15 @@
 # Notes
 
 ## Open questions about the spec
-- **Is a level edge's steepest slope worked out from the exact fall, or from the fall to the nearest
-  micrometer?** Taken as exact, so that rounding a height never decides whether a drain is rejected.
+- **What if a drain's `height` is so low that its mortar would be thinner than the minimum?** Taken as
+  a job to refuse (exit 2), naming the drain and the lowest height that would do. Letting it compete
+  would break rule 1, rejecting it rule 4, and raising it rule 11. If you'd rather see it rejected in
+  the comparison, beside the other drains, rule 4 needs a third reason.
 
 ## Rules that must always hold
 1. With either kind of edge, my mortar is never thinner than the minimum, at any grid point.
-2. My floor is no higher than it has to be: somewhere, the mortar is exactly the minimum.
+2. A drain with no height is set no higher than it has to be: somewhere, its mortar is exactly the
+   minimum.
 3. Water runs to the drain from everywhere, at the slope that I asked for. If the edge is level, it
    runs at no less than that slope.
 4. A drain is rejected just when it would put part of my doorway above the limit, or is steeper than
@@ -18,11 +21,13 @@
 8. The guides, depths and bags that I build from are those of the bed that's recommended.
 9. If I screed from one guide to the next, my doorway is within its limit.
 10. A level edge is at one height along all four walls.
+11. If a drain with a height is recommended, I'm told to set it at exactly that height, and every guide
+    belongs to the bed that rises from there.
 
 ## Other rules
 - The bags cover the calculated volume plus waste, and not the bed as it's screeded to the guides.
 - The doorway limit applies along the opening only. The bed may be higher elsewhere.
-- The program chooses the drain's height: as low as the minimum thickness allows.
+- A drain's bed has the same shape with a `height` as without, and it competes like any other.
 - Every grid point is calculated for each drain, even where it can't be the thinnest.
 - Between measurements, the old floor is interpolated bilinearly, so it's never higher or lower than
   the four around it.
@@ -32,12 +37,15 @@
   line from a round grate's center or a channel's nearest point. Its heights are to the nearest
   micrometer.
 - A level edge's steepest slope is the fall divided by the distance from the grate to the nearest
-  wall. Any other bed's is `slope_percent`.
+  wall. That's the exact fall, and not the one to the nearest micrometer. Any other bed's steepest
+  slope is `slope_percent`.
 - A doorway or a steepest slope that's exactly at its limit is accepted.
 - Mortar outranks doorway height. If drains need exactly the same volume, the lower doorway wins, and
   then the one listed first. The kind of edge and the steepest slope don't count.
 - Printed heights and depths are rounded up to 0.1 mm, volumes up to 0.01 L, and the steepest slope up
-  to 0.01%.
+  to 0.01%. But the recommended bed's least depth is rounded down to 0.1 mm.
+- The map's shades start from that least depth, as it's printed. Each is the fewest whole millimeters
+  that let eight of them reach past the greatest depth.
 - The report only mentions the greatest slope allowed, and each drain's steepest, if some drain has a
   level edge. It only gives a height to mark on the walls if the recommended drain has one.
 - Guides are also put at each wall, at each end of the doorway's opening, and in line with a round
@@ -49,5 +57,7 @@
   for percentages and liters).
 - It's also refused if a level-edged drain's grate touches a wall, or if there's such a drain and no
   `max_slope_percent`. One that's out of range is refused even if no drain has a level edge.
+- A `height` that's too low refuses the job even if that drain would have been rejected. The message
+  names the first such drain. A height that leaves exactly the minimum thickness is accepted.
 - Two names count as one if they differ only in case, in spaces at either end, or in how an accent
   was typed.
