@@ -14,6 +14,7 @@ pub type Thickness = Level where it >= 0
 pub type Bed {
   pub readonly funnel: Funnel,
   pub readonly drain_height: Int where -drain.max_rise - 1_000_000 <= it <= 2_000_000,
+  pub readonly least_depth: Size,
   pub readonly volume: Volume,
 }
 
@@ -177,7 +178,7 @@ fn lifted(tried: Trial, floor: Floor, funnel: Funnel, minimum: Thickness) -> Bed
 
   lift = Int(micrometers(minimum)) - tried.least
   volume = tried.volume + lift * 4 * floor.width() * floor.length()
-  bed = Bed { funnel, drain_height: lift, volume }
+  bed = Bed { funnel, drain_height: lift, least_depth: micrometers(minimum), volume }
 
   prove every y in 0..floor.length() + 1 {
     every x in 0..floor.width() + 1 {
@@ -191,6 +192,19 @@ fn lifted(tried: Trial, floor: Floor, funnel: Funnel, minimum: Thickness) -> Bed
   proof model.volume_by_rows(floor, funnel, lift, 0)
 
   bed
+}
+
+// Returns the bed of the same shape whose drain is at `height`, which adds a slab to this one.
+pub fn Bed.raised_to(self, floor: Floor, height: Level) -> Bed {
+  require micrometers(height) >= @drain_height
+
+  slab = Int(micrometers(height)) - @drain_height
+  Bed {
+    funnel: @funnel,
+    drain_height: micrometers(height),
+    least_depth: @least_depth + slab,
+    volume: @volume + slab * 4 * floor.width() * floor.length(),
+  }
 }
 
 // A bed's height is its drain's plus its rise, and its depth is measured from the old floor. The

@@ -1,7 +1,7 @@
 import sim
 import ./drain { Circle, Rectangle }
 import ./samples { design }
-import ./units { volume_per_liter }
+import ./units { Millimeters, rounded_up, volume_per_liter }
 
 // The plain version goes a point at a time, and adds up the volume a square millimeter at a time.
 fn plain_design(floor: Floor, funnel: Funnel, minimum: Thickness) -> Bed {
@@ -13,17 +13,23 @@ fn plain_design(floor: Floor, funnel: Funnel, minimum: Thickness) -> Bed {
     }
   }
 
-  var volume = 0
+  plain_bed(floor, funnel, drain_height)
+}
+
+fn plain_bed(floor: Floor, funnel: Funnel, drain_height: Int) -> Bed {
+  var least_depth = Int.max_value(), volume = 0
   for y in 0..floor.length() {
     for x in 0..floor.width() {
       for (corner_x, corner_y) in [(x, y), (x + 1, y), (x, y + 1), (x + 1, y + 1)] {
         height = drain_height + funnel.rise_at(corner_x, corner_y)
-        volume += height - floor.height_at(corner_x, corner_y)
+        depth = height - floor.height_at(corner_x, corner_y)
+        least_depth = min(least_depth, depth)
+        volume += depth
       }
     }
   }
 
-  Bed { funnel, drain_height, volume }
+  Bed { funnel, drain_height, least_depth, volume }
 }
 
 test "the vector code gives the plain version's bed" (minimum: Thickness) {
@@ -133,4 +139,25 @@ test "a hump far from the drain lifts the whole bed" {
   bed = design(floor, Funnel(:channel(Rectangle { x: (0, 40), y: (0, 10) }), 2), 20)
   expect bed.drain_height == 27_000
   expect bed.depth_at(floor, 37, 110) == 20_000
+}
+
+test "a raised bed is the plain version's at that height, with either kind of edge" {
+  (floor, slope) = (samples.any_floor(), samples.any_slope())
+  funnel =
+    sim.one_of([samples.any_level_funnel(floor, slope), Funnel(samples.any_grate(floor), slope)])
+  lowest = design(floor, funnel, 0)
+  from = rounded_up(lowest.drain_height).units
+  tenths = sim.one_of([from, from + Sim.below(10_001 - from), 10_000])
+  expect lowest.raised_to(floor, Millimeters.units(tenths))
+    == plain_bed(floor, funnel, tenths * 100)
+}
+
+test "raising a wedge adds a slab" {
+  floor = samples.flat_floor(100, 550)
+  wedge = design(floor, Funnel(:channel(Rectangle { x: (0, 100), y: (0, 50) }), 2), 20)
+  bed = wedge.raised_to(floor, 30)
+  expect (bed.drain_height, bed.least_depth, bed.greatest_depth(floor)) == (30_000, 30_000, 40_000)
+
+  // A slab of 100 x 550 x 10 mm is 0.55 liters.
+  expect bed.volume - wedge.volume == volume_per_liter * 55 / 100
 }

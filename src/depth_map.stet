@@ -3,12 +3,12 @@ import ./bed { Bed }
 import ./doorway { Wall }
 import ./floor { Floor }
 import ./job { Job }
-import ./units { Position, Span, micrometers, rounded_up }
+import ./units { Position, Span, rounded_down, rounded_up }
 
 const shades = ['.', ':', '-', '=', '+', '*', '#', '@']
 const max_columns = 60
 
-// Each shade stands for `step` micrometers of depth, starting from the minimum thickness.
+// Each shade stands for `step` micrometers of depth, starting from `thinnest`.
 data Bands { thinnest: Size, greatest: Size, step: Size }
   where 0 <= greatest - thinnest < shades.size * step
 
@@ -75,7 +75,7 @@ pub fn draw(job: Job, bed: Bed, greatest_depth: Int) -> Text {
   cell_width = max(job.floor.width(), job.floor.length()).ceil_div(max_columns)
   (columns, rows) =
     (cells(job.floor.width(), cell_width), cells(job.floor.length(), 2 * cell_width))
-  bands = Bands(micrometers(job.mortar.min_thickness), greatest_depth)
+  bands = Bands(rounded_down(bed.least_depth).units * 100, greatest_depth)
 
   marks = rows.map(y => columns.map(x => mark_at(job.floor, bed, bands, x, y)))
   picture = Picture { cell_width, columns, rows, marks }

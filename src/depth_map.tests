@@ -5,8 +5,9 @@ import ./floor { Floor }
 import ./job { Drain }
 import ./mortar { Mortar }
 import ./samples
+import ./units { Level }
 
-fn map_of(floor: Floor, grate: Grate, wall: Wall, opening: Span) -> Text {
+fn map_of(floor: Floor, grate: Grate, wall: Wall, opening: Span, height: Level? = none) -> Text {
   job = Job {
     floor,
     slope_percent: 100,
@@ -15,7 +16,8 @@ fn map_of(floor: Floor, grate: Grate, wall: Wall, opening: Span) -> Text {
     drains: [Drain { name: "A", grate: Flat(grate) }],
   }
 
-  designed = samples.design(floor, Funnel(grate, 100), 20)
+  var designed = samples.design(floor, Funnel(grate, 100), 20)
+  if height is some(given) { designed = designed.raised_to(floor, given) }
   draw(job, designed, designed.greatest_depth(floor))
 }
 
@@ -33,6 +35,26 @@ test "the mortar deepens away from a channel" {
       -  24.0 to 26.0 mm
       =  26.0 to 28.0 mm
       +  28.0 to 29.0 mm
+      O  drain
+      D  doorway
+
+    """
+}
+
+test "a raised bed's shades start from its least depth, rounded down" {
+  // The floor is 0.133 mm high at the channel's edge, so the depths go from 29.867 to 37.8 mm.
+  // That's under 8 mm, but eight shades of 1 mm from 29.8 wouldn't reach past it.
+  floor = Floor { x: [0, 3, 10], y: [0, 2], heights: [[0, 0.2, 0.2], [0, 0.2, 0.2]] }
+  expect map_of(floor, :channel(Rectangle { x: (0, 2), y: (0, 2) }), :right, (0, 2), 30) == """
+    Depth map: each character is 1 mm across and 2 mm down
+    +----------+
+    |OO..::--==D
+    +----------+
+      .  29.8 to 31.8 mm
+      :  31.8 to 33.8 mm
+      -  33.8 to 35.8 mm
+      =  35.8 to 37.8 mm
+      +  37.8 to 37.8 mm
       O  drain
       D  doorway
 

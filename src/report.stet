@@ -6,7 +6,7 @@ import ./guides { Spacing }
 import ./job { Job }
 import ./mortar { liters }
 import ./plan { Candidate }
-import ./units { rounded_up }
+import ./units { rounded_down, rounded_up }
 
 // Whether a row of the comparison has a drain's own figures, and what became of it.
 spec fn is_row_for(row: [Text], job: Job, candidate: Candidate, best: Candidate?) -> Bool {
@@ -38,13 +38,14 @@ spec fn recommends(text: Str, job: Job, best: Candidate) -> Bool {
   opaque
 
   (mortar, volume) = (job.mortar, best.bed.volume)
+  least_depth = rounded_down(best.bed.least_depth)
   any greatest_depth: Int {
     best.bed.is_deepest_at(job.floor, greatest_depth)
       and text
         == "Recommended: {best.name}\n"
           + "  Set the drain at a height of {rounded_up(best.bed.drain_height)} mm.\n"
           + edge_line(best.bed)
-          + "  The mortar is {mortar.min_thickness} to {rounded_up(greatest_depth)} mm deep.\n"
+          + "  The mortar is {least_depth} to {rounded_up(greatest_depth)} mm deep.\n"
           + "  It takes {liters(volume)} L, or {liters(volume, mortar.waste_percent)} L"
           + " with {as_entered(mortar.waste_percent)}% waste.\n"
           + "  Buy {best.bags.with_noun("bag")} of {as_entered(mortar.liters_per_bag)} L.\n"
@@ -170,10 +171,11 @@ fn recommendation(job: Job, best: Candidate, greatest_depth: Int) -> Text {
 
   waste = job.mortar.waste_percent
   with_waste = liters(best.bed.volume, waste)
+  least_depth = rounded_down(best.bed.least_depth)
   """
     Recommended: {best.name}
       Set the drain at a height of {rounded_up(best.bed.drain_height)} mm.
-    {edge_line(best.bed)}  The mortar is {job.mortar.min_thickness} to {rounded_up(greatest_depth)} mm deep.
+    {edge_line(best.bed)}  The mortar is {least_depth} to {rounded_up(greatest_depth)} mm deep.
       It takes {liters(best.bed.volume)} L, or {with_waste} L with {as_entered(waste)}% waste.
       Buy {best.bags.with_noun("bag")} of {as_entered(job.mortar.liters_per_bag)} L.
 

@@ -36,6 +36,16 @@ pub fn rounded_up(height: Int) -> Millimeters {
 expect rounded_up(20_001) == 20.1
 expect rounded_up(-199) == -0.1
 
+// For printing a least depth, which the mortar is then never thinner than.
+pub fn rounded_down(depth: Int) -> Millimeters {
+  claim result.units * 100 <= depth < result.units * 100 + 100
+
+  Millimeters.units(depth.floor_div(100))
+}
+
+expect rounded_down(23_199) == 23.1
+expect rounded_down(20_000) == 20
+
 // Volumes are exact. Their unit is a quarter of a square millimeter, one micrometer deep, since a
 // grid point in a corner of the floor stands for a quarter of a square millimeter.
 pub type Volume = Int where it >= 0
