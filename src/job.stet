@@ -6,6 +6,7 @@ import ./doorway { Doorway }
 import ./drain { Grate, Percent, Slope, Walls }
 import ./floor { Floor }
 import ./mortar { Mortar }
+import ./units { Level }
 
 pub data Job {
   floor: Floor,
@@ -25,7 +26,8 @@ Job is Json
 
 pub type Drains = List<Drain> where it.size >= 1, "must list at least one drain"
 
-pub data Drain { name: Name, grate: Flat<Grate>, level_edge: Bool = false }
+// `height` is the top of the mortar at the grate. If there's none, the program chooses it.
+pub data Drain { name: Name, grate: Flat<Grate>, level_edge: Bool = false, height: Level? = none }
 
 pub type Name = Text
   where not it.is_blank(), "can't be blank",

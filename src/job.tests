@@ -113,3 +113,24 @@ test "a grate can't touch a wall if its edge is level" {
     message: "the drain \"{name}\" has a level edge, so its grate can't touch a wall",
   }
 }
+
+fn with_height(name: Str, height: Str) -> Text { "\"{name}\", \"height\": {height}" }
+
+test "a drain of either shape may have a height" {
+  expect read(bathroom).drains.all(drain => drain.height is none)
+
+  (at, name) = each((1, "Old pipe"), (2, "Back channel"))
+  height: Level = each(-1000, 0, 27.5, 1000)
+  job = read(bathroom.replace("\"{name}\"", with_height(name, "{height}")))
+  expect job.drains[at].height == height
+  expect job.drains.count(drain => drain.height is none) == 3
+}
+
+test "a drain's height is refused outside its range, and never rounded" {
+  expect complaint(`"Old pipe"`, with_height("Old pipe", each("1000.1", "-1000.1")))
+    == `"drains[1].height": must be -1000 to 1000`
+  expect complaint(`"Old pipe"`, with_height("Old pipe", "33.05"))
+    .starts_with(`"drains[1].height": must have at most 1 digit`)
+  expect complaint(`"Old pipe"`, with_height("Old pipe", each("1e30", "true", `"high"`)))
+    .starts_with(`"drains[1].height": `)
+}

@@ -7,7 +7,7 @@ import ./plan { Candidate }
 import ./report
 
 // Designs a sloping mortar bed over an uneven shower floor, and compares drains for it.
-// Exits with 1 if every drain is rejected, and with 2 if the job can't be read.
+// Exits with 1 if every drain is rejected, and with 2 if the job is refused.
 data Options {
   job_file: cli.FileOrDash,  // a JSON file of measurements and drains, or - for standard input
   guide_spacing: guides.Spacing = 300,  // millimeters between guide points
@@ -68,7 +68,14 @@ fn print_report(shower: job.Job, guide_spacing: guides.Spacing) -> u8 {
   claim result == 3
     or (io.printed() is some(output) and answers(shower, guide_spacing, output, result))
 
-  candidates = plan.compare(shower)
+  candidates = plan.compare(shower) catch low {
+    return report_error(
+      2,
+      "the drain \"{low.name}\" is too low for the mortar's minimum thickness: "
+        + "its height must be at least {low.least_height} mm",
+    )
+  }
+
   best = plan.recommend(candidates)
   text = report.write(shower, candidates, best, guide_spacing)
   exit_code: u8 = if best is none { 1 } else { 0 }

@@ -427,3 +427,17 @@ test "there's no edge to mark if the recommended drain's isn't level" with scena
     expect run_command("- --guide-spacing 1000", input: two_edges_job) == CommandResult { stdout }
   })
 }
+
+test "a drain that's too low is refused, with the lowest height that would do" with scenarios {
+  message = `the drain "Left channel" is too low for the mortar's minimum thickness: `
+    + "its height must be at least 20.2 mm"
+  name = `"Left channel",`
+  with_tool(() => {
+    expect run_command("-", input: bathroom.replace(name, name + `"height": 20.1,`))
+      == refusal(message)
+
+    result = run_command("-", input: bathroom.replace(name, name + `"height": 20.2,`))
+    expect result.exit_code == 0
+    expect result.stdout.contains("Left channel\n  Set the drain at a height of 20.2 mm.\n")
+  })
+}

@@ -3,7 +3,7 @@ import parallel
 import ./bed { Bed }
 import ./drain { Funnel, Percent, Walls }
 import ./job { Drain, Job, Name }
-import ./units { Position }
+import ./units { Millimeters, Position, micrometers, rounded_up }
 
 // What one drain would take. `doorway_height` is in micrometers.
 pub data Candidate {
@@ -15,6 +15,10 @@ pub data Candidate {
   is_too_high: Bool,
   is_too_steep: Bool,
 }
+
+// A drain whose height would leave its mortar thinner than the minimum, and the least that
+// wouldn't.
+pub data TooLow { name: Name, least_height: Millimeters }
 
 pub fn Candidate.is_rejected(self) -> Bool { @is_too_high or @is_too_steep }
 
@@ -52,13 +56,22 @@ spec fn is_shaped_for(funnel: Funnel, job: Job, drain: Drain) -> Bool {
     }
 }
 
+// Whether a bed rises from exactly its drain's height, or is no higher than it has to be.
+spec fn is_set_for(bed: Bed, job: Job, drain: Drain) -> Bool {
+  if drain.height is some(height) {
+    bed.drain_height == height.units * 100
+  } else {
+    bed.touches(job.floor, job.mortar.min_thickness)
+  }
+}
+
 // Whether each drain has a candidate, in the job's order, whose bed keeps all of the rules.
 pub spec fn are_for(candidates: [Candidate], job: Job) -> Bool {
   candidates.size == job.drains.size and every i, candidate in candidates {
     candidate.name == job.drains[i].name
       and is_shaped_for(candidate.bed.funnel, job, job.drains[i])
       and candidate.bed.is_at_least(job.floor, job.mortar.min_thickness)
-      and candidate.bed.touches(job.floor, job.mortar.min_thickness)
+      and is_set_for(candidate.bed, job, job.drains[i])
       and candidate.bed.has_its_volume(job.floor)
       and candidate.follows_rules(job)
   }
@@ -66,10 +79,13 @@ pub spec fn are_for(candidates: [Candidate], job: Job) -> Bool {
 
 pub fn compare(job: Job) -> List<Candidate> {
   require job.drains.all(drain => drain.grate.value.fits(job.floor.width(), job.floor.length()))
-  claim are_for(result, job)
+  claim if succeeds { are_for(result, job) }
 
   funnels = job.drains.map(drain => funnel_for(job, drain))
-  beds = bed.design_all(job.floor, funnels, job.mortar.min_thickness)
+  lowest = bed.design_all(job.floor, funnels, job.mortar.min_thickness)
+  var beds = List<Bed>()
+  for i, drain in job.drains { beds.push(bed_for(job, drain, lowest[i])) }
+
   parallel.filled_by(beds.size, i => assess(job, job.drains[i], beds[i]))
 }
 
@@ -81,6 +97,16 @@ fn funnel_for(job: Job, drain: Drain) -> Funnel {
   } else {
     Funnel(drain.grate.value, job.slope_percent)
   }
+}
+
+// Returns the bed that rises from a drain's own height, or else the lowest of its shape.
+fn bed_for(job: Job, drain: Drain, lowest: Bed) -> Bed {
+  height = drain.height else return lowest
+  if micrometers(height) < lowest.drain_height {
+    fail TooLow { name: drain.name, least_height: rounded_up(lowest.drain_height) }
+  }
+
+  lowest.raised_to(job.floor, height)
 }
 
 fn assess(job: Job, drain: Drain, bed: Bed) -> Candidate {
@@ -95,7 +121,7 @@ fn assess(job: Job, drain: Drain, bed: Bed) -> Candidate {
     doorway_height,
     steepest,
     bags: job.mortar.bags_for(bed.volume),
-    is_too_high: doorway_height > units.micrometers(job.doorway.max_height),
+    is_too_high: doorway_height > micrometers(job.doorway.max_height),
     is_too_steep: job.max_slope_percent is some(limit) and steepest > limit,
   }
 }

@@ -1,6 +1,7 @@
 import format { Flat }
 import ./doorway { Doorway }
 import ./drain { Rectangle }
+import ./floor { Floor }
 import ./mortar { Mortar }
 import ./samples
 import ./units { Level, Span }
@@ -73,4 +74,48 @@ test "both kinds of edge compete on mortar, and only a level one can be too stee
   expect recommended(level_strip(50, 31, [at_back, level])) == "level"
   expect recommended(level_strip(50, 31, [at_back, level, in_middle])) == "middle"
   expect recommended(level_strip(50, 2, [at_back, level])) == "back"
+}
+
+fn at_height(drain: Drain, height: Level) -> Drain { Drain { ..drain, height } }
+
+test "a drain with a height gets the bed that rises from there, and the others keep theirs" {
+  candidates = compare(strip(24.5, [at_back, at_height(in_middle, 20.1), at_height(at_front, 24)]))
+  expect candidates.map(candidate => candidate.bed.drain_height) == [20_000, 20_100, 24_000]
+  expect candidates.map(candidate => candidate.doorway_height) == [29_000, 24_600, 24_000]
+  expect candidates.map(candidate => candidate.is_rejected()) == [true, true, false]
+}
+
+test "a drain with a height competes on its own bed's mortar" {
+  // The middle's lowest bed is 2.025 mm thinner than the front's, on average.
+  expect recommended(strip(50, [at_front, at_height(in_middle, 22)])) == "middle"
+  expect recommended(strip(50, [at_front, at_height(in_middle, 22.1)])) == "front"
+}
+
+test "a height that leaves exactly the minimum is the same as none, and a lower one is refused" {
+  drain = each(in_middle, level)
+  expect compare(level_strip(50, 31, [at_height(drain, 20)]))
+    == compare(level_strip(50, 31, [drain]))
+  expect compare(level_strip(50, 31, [
+    at_back,
+    at_height(drain, each(19.9, 0, -1000)),
+  ])) fails TooLow { name: drain.name, least_height: 20 }
+}
+
+test "a drain is too low if a hump anywhere is, even by a few micrometers" {
+  // The hump is 9 mm high and 50 mm from the grate. The bed rises 5.005 mm to it, or 4.995.
+  floor = Floor { x: [0, 10], y: [0, 60, 100], heights: [[0, 0], [0, 9], [0, 0]] }
+  over_hump = Job { ..strip(50, [at_height(at_back, 24)]), floor, slope_percent: 10.01 }
+  expect compare(over_hump)[0].bed.least_depth == 20_005
+  expect compare(Job { ..over_hump, slope_percent: 9.99 }) fails TooLow {
+    name: "back",
+    least_height: 24.1,
+  }
+}
+
+test "the first drain that's too low is named, even if it would be rejected" {
+  expect compare(strip(20, [
+    at_front,
+    at_height(at_back, 19),
+    at_height(in_middle, 5),
+  ])) fails TooLow { name: "back", least_height: 20 }
 }
