@@ -441,3 +441,277 @@ test "a drain that's too low is refused, with the lowest height that would do" w
     expect result.stdout.contains("Left channel\n  Set the drain at a height of 20.2 mm.\n")
   })
 }
+
+const old_pipe: Str = embed "../examples/old_pipe.json"
+const old_pipe_report: Str = embed "../examples/old_pipe.txt"
+
+test "the report on the example with drain heights" with scenarios {
+  with_tool(() => {
+    expect run_command("- --guide-spacing 600", input: old_pipe)
+      == CommandResult { stdout: old_pipe_report }
+  })
+}
+
+test "a drain that's placed freely can beat those with heights" with scenarios {
+  stdout = """
+    Floor 1400 x 700 mm, slope 2%, doorway limit 46.3 mm
+
+    Drain      Mortar  Bags  At doorway  Result
+    Old pipe  31.83 L     3     41.4 mm  fits
+    New pipe  27.71 L     3     31.2 mm  recommended
+    Channel   43.55 L     4     46.3 mm  fits
+
+    Recommended: New pipe
+      Set the drain at a height of 21.8 mm.
+      The mortar is 20.0 to 38.6 mm deep.
+      It takes 27.71 L, or 30.48 L with 10% waste.
+      Buy 3 bags of 12.5 L.
+
+    Guide heights: the top of the mortar, in mm above your level line
+    y \\ x     0   100   420   600   700  1200  1400
+        0  30.8  29.2  26.3  27.3  28.6  37.2  41.1
+      280  29.1  27.1  21.8  24.3  26.3  36.3  40.3
+      600  31.2  29.7  27.1  28.0  29.2  37.5  41.3
+      700  32.5  31.2  29.1  29.8  30.8  38.4  42.0
+
+    Guide depths: the same points, in mm above the old floor
+    y \\ x     0   100   420   600   700  1200  1400
+        0  31.0  29.2  25.7  26.5  27.6  35.2  38.6
+      280  30.4  27.8  20.4  21.8  23.2  32.3  36.0
+      600  33.9  31.8  27.3  27.2  27.8  32.9  35.3
+      700  35.6  33.8  30.0  29.8  30.3  33.6  35.5
+
+    Depth map: each character is 24 mm across and 48 mm down
+    +-----------------------------------------------------------+
+    |====--------:::::::::::::----------========+++++++********#|
+    |===-------:::::::::::::::::::--------========+++++++*******|
+    |==------:::::::::...:::::::::::--------=======+++++++******|
+    |==-----::::::............::::::::-------=======+++++++*****|
+    |==-----:::::...OOOOO.......:::::::-------=======+++++++****|
+    |==-----:::::...OOOOO........:::::::-------=======+++++++***|
+    |==-----:::::...OOOOO.........:::::::-------=======+++++++**|
+    |===----:::::.................:::::::-------=======+++++++**|
+    |====-----:::::............:::::::::--------=======+++++++**|
+    |=====-----:::::::::::::::::::::::---------========++++++++*|
+    |+=====-------::::::::::::::::::---------=========+++++++++*|
+    |++======---------::::::::-------------==========++++++++++*|
+    |++++=======-------------------------===========++++++++++**|
+    |++++++=========---------------===============++++++++++++**|
+    |*+++++++===================================++++++++++++++**|
+    +----DDDDDDDDDDDDDDDDDDDDDDDDDD-----------------------------+
+      .  20.0 to 23.0 mm
+      :  23.0 to 26.0 mm
+      -  26.0 to 29.0 mm
+      =  29.0 to 32.0 mm
+      +  32.0 to 35.0 mm
+      *  35.0 to 38.0 mm
+      #  38.0 to 38.6 mm
+      O  drain
+      D  doorway
+
+    """
+  input = old_pipe.replace(`1165, "y": 210`, `420, "y": 280`).replace(": 46}", ": 46.3}")
+  with_tool(() => {
+    expect run_command("- --guide-spacing 600", input: input) == CommandResult { stdout }
+  })
+}
+
+const level_height_job = `
+  {
+    "floor": {
+      "x": [0, 450, 900],
+      "y": [0, 400, 800],
+      "heights": [[-0.1, 2.1, 3.5], [-1.4, 4.3, 4.8], [-3.3, 0.0, 5.8]]
+    },
+    "slope_percent": 2,
+    "max_slope_percent": 4,
+    "mortar": {"min_thickness": 20, "liters_per_bag": 12.5, "waste_percent": 10},
+    "doorway": {"wall": "front", "opening": [100, 700], "max_height": 45},
+    "drains": [
+      {"name": "Center",
+       "shape": "round", "x": 450, "y": 380, "diameter": 115, "level_edge": true, "height": 33}
+    ]
+  }
+  `
+
+test "a level edge is marked from the drain's own height" with scenarios {
+  stdout = """
+    Floor 900 x 800 mm, slope 2% to 4%, doorway limit 45.0 mm
+
+    Drain    Mortar  Bags  At doorway  Steepest  Result
+    Center  27.23 L     3     44.2 mm     3.47%  recommended
+
+    Recommended: Center
+      Set the drain at a height of 33.0 mm.
+      Mark the edge at a height of 44.2 mm on every wall.
+      The mortar is 28.6 to 47.5 mm deep.
+      It takes 27.23 L, or 29.95 L with 10% waste.
+      Buy 3 bags of 12.5 L.
+
+    Guide heights: the top of the mortar, in mm above your level line
+    y \\ x     0   100   450   600   700   900
+        0  44.2  44.2  44.2  44.2  44.2  44.2
+      380  44.2  41.4  33.0  35.7  38.5  44.2
+      600  44.2  41.4  38.1  38.2  38.7  44.2
+      800  44.2  44.2  44.2  44.2  44.2  44.2
+
+    Guide depths: the same points, in mm above the old floor
+    y \\ x     0   100   450   600   700   900
+        0  44.3  43.8  42.1  41.6  41.3  40.7
+      380  45.5  41.5  28.9  31.3  34.0  39.5
+      600  46.6  42.8  35.9  35.0  34.8  38.9
+      800  47.5  46.8  44.2  42.3  41.0  38.4
+
+    Depth map: each character is 15 mm across and 30 mm down
+    +------------------------------------------------------------+
+    |***++++++++++++++++++++++++++++++++++++++++++++++===========|
+    |**++++++++++++++++++++++++==================================|
+    |**+++++++++++++=============================================|
+    |**++++++==============================---------------=======|
+    |**++++++==============-------------------------------=======|
+    |**++++++=======--------------------------------------=======|
+    |**++++++=====--------------:::::::::::::::::::--------======|
+    |***+++++=====--------:::::::::::::::::::::::::--------======|
+    |***+++++=====------::::::::::::::::::::::::::::-------======|
+    |***+++++=====-----::::::::.............::::::::--------=====|
+    |***+++++=====-----::::::....OOOO........:::::::--------=====|
+    |***+++++=====-----:::::...OOOOOOOO......::::::::-------=====|
+    |***+++++=====-----:::::...OOOOOOOO.......:::::::--------====|
+    |***+++++=====-----:::::...OOOOOOOO.......:::::::--------====|
+    |****++++=====-----::::::...OOOOOO.......::::::::--------====|
+    |****+++++=====-----::::::...............::::::::--------====|
+    |****+++++=====------:::::::::..........:::::::::--------====|
+    |****++++++=====------::::::::::::::::::::::::::---------====|
+    |*****+++++=====-----------:::::::::::::::::::::---------====|
+    |*****+++++======----------------------::::::::----------====|
+    |*****++++++============---------------------------------====|
+    |******+++++====================-------------------------====|
+    |#*****+++++++++++++=====================----------------====|
+    |#*****+++++++++++++++++++++=====================--------====|
+    |#************++++++++++++++++++++++===================--====|
+    |#*********************++++++++++++++++++++==================|
+    |#####**************************++++++++++++++++=============|
+    +------DDDDDDDDDDDDDDDDDDDDDDDDDDDDDDDDDDDDDDDDD-------------+
+      .  28.6 to 31.6 mm
+      :  31.6 to 34.6 mm
+      -  34.6 to 37.6 mm
+      =  37.6 to 40.6 mm
+      +  40.6 to 43.6 mm
+      *  43.6 to 46.6 mm
+      #  46.6 to 47.5 mm
+      O  drain
+      D  doorway
+
+    """
+  with_tool(() => {
+    expect run_command("- --guide-spacing 600", input: level_height_job) == CommandResult { stdout }
+  })
+}
+
+test "a height that's too fine or too far from the line is refused" with scenarios {
+  with_tool(() => {
+    result = run_command("-", input: level_height_job.replace("33}", each("33.05}", "1000.1}")))
+    expect (result.exit_code, result.stdout) == (2, "")
+    expect result.stderr.starts_with(`shower-slope: "drains[0].height": must `)
+  })
+}
+
+const below_line_job = `
+  {
+    "floor": {
+      "x": [0, 400, 800],
+      "y": [0, 600],
+      "heights": [[-512.0, -509.1, -506.8], [-515.4, -511.1, -510.0]]
+    },
+    "slope_percent": 2,
+    "mortar": {"min_thickness": 25, "liters_per_bag": 12.5, "waste_percent": 10},
+    "doorway": {"wall": "front", "opening": [100, 700], "max_height": -460.5},
+    "drains": [
+      {"name": "Channel", "shape": "channel", "x": [60, 735], "y": [30, 100], "height": -470.5}
+    ]
+  }
+  `
+
+test "a height below the line that puts the doorway at its limit is accepted" with scenarios {
+  stdout = """
+    Floor 800 x 600 mm, slope 2%, doorway limit -460.5 mm
+
+    Drain     Mortar  Bags  At doorway  Result
+    Channel  21.26 L     2   -460.5 mm  recommended
+
+    Recommended: Channel
+      Set the drain at a height of -470.5 mm.
+      The mortar is 36.8 to 55.0 mm deep.
+      It takes 21.26 L, or 23.39 L with 10% waste.
+      Buy 2 bags of 12.5 L.
+
+    Guide heights: the top of the mortar, in mm above your level line
+    y \\ x       0      60     100     600     700     735     800
+        0  -469.1  -469.9  -469.9  -469.9  -469.9  -469.9  -469.0
+       30  -469.3  -470.5  -470.5  -470.5  -470.5  -470.5  -469.2
+      100  -469.3  -470.5  -470.5  -470.5  -470.5  -470.5  -469.2
+      600  -460.4  -460.5  -460.5  -460.5  -460.5  -460.5  -460.4
+
+    Guide depths: the same points, in mm above the old floor
+    y \\ x     0    60   100   600   700   735   800
+        0  42.9  41.7  41.4  38.1  37.5  37.3  37.8
+       30  42.9  41.3  41.0  37.6  37.1  36.9  37.8
+      100  43.3  41.6  41.3  37.9  37.4  37.2  38.2
+      600  55.0  54.3  53.9  50.1  49.8  49.7  49.6
+
+    Depth map: each character is 14 mm across and 28 mm down
+    +----------------------------------------------------------+
+    |::::::::::::::::::::......................................|
+    |::::OOOOOOOOOOOOOOOOOOOOOOOOOOOOOOOOOOOOOOOOOOOOOOOOO.....|
+    |-:::OOOOOOOOOOOOOOOOOOOOOOOOOOOOOOOOOOOOOOOOOOOOOOOOO.....|
+    |-:::OOOOOOOOOOOOOOOOOOOOOOOOOOOOOOOOOOOOOOOOOOOOOOOOO.....|
+    |--::::::::::::::::::::::::................................|
+    |------::::::::::::::::::::::::::::........................|
+    |------------::::::::::::::::::::::::::::::::..............|
+    |------------------::::::::::::::::::::::::::::::::::::::::|
+    |-----------------------:::::::::::::::::::::::::::::::::::|
+    |====-------------------------:::::::::::::::::::::::::::::|
+    |==========------------------------------::::::::::::::::::|
+    |===============------------------------------------:::::::|
+    |=====================-------------------------------------|
+    |+++=======================--------------------------------|
+    |++++++++==========================------------------------|
+    |+++++++++++++==================================-----------|
+    |++++++++++++++++++========================================|
+    |**+++++++++++++++++++++===================================|
+    |*******+++++++++++++++++++++==============================|
+    |************+++++++++++++++++++++++++++++=================|
+    |****************++++++++++++++++++++++++++++++++++++++++++|
+    |********************++++++++++++++++++++++++++++++++++++++|
+    +-------DDDDDDDDDDDDDDDDDDDDDDDDDDDDDDDDDDDDDDDDDDD--------+
+      .  36.8 to 39.8 mm
+      :  39.8 to 42.8 mm
+      -  42.8 to 45.8 mm
+      =  45.8 to 48.8 mm
+      +  48.8 to 51.8 mm
+      *  51.8 to 54.8 mm
+      #  54.8 to 55.0 mm
+      O  drain
+      D  doorway
+
+    """
+  with_tool(() => {
+    expect run_command("- --guide-spacing 600", input: below_line_job) == CommandResult { stdout }
+  })
+}
+
+test "a drain isn't lowered from its height to fit the doorway" with scenarios {
+  stdout = """
+    Floor 800 x 600 mm, slope 2%, doorway limit -460.5 mm
+
+    Drain     Mortar  Bags  At doorway  Result
+    Channel  21.31 L     2   -460.4 mm  rejected: 0.1 mm too high
+
+    No drain keeps the doorway at or below -460.5 mm.
+
+    """
+  with_tool(() => {
+    expect run_command("-", input: below_line_job.replace("-470.5", "-470.4"))
+      == CommandResult { exit_code: 1, stdout }
+  })
+}

@@ -9,6 +9,9 @@ diff "$examples/bathroom.txt" out
 "$PROGRAM" "$examples/level_edge.json" --guide-spacing 600 > out
 diff "$examples/level_edge.txt" out
 
+"$PROGRAM" "$examples/old_pipe.json" --guide-spacing 600 > out
+diff "$examples/old_pipe.txt" out
+
 code=0
 "$PROGRAM" "$examples/bathroom.json" > /dev/full 2> err || code=$?
 test "$code" = 3
