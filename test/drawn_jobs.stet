@@ -6,21 +6,25 @@ import random { Rng }
 import ../src/job
 import ./plain_report
 
-// Each kind of room is drawn `count` times without level edges and `level_count` times with them.
-// Its sides are from half of these sizes up to them.
-table Room | count: Int | level_count: Int | width: Int | length: Int {
-  tiny     | 60         | 60               | 6          | 6
+// What a job's drains may have, besides their grates.
+type Extras = nothing | level_edges | edges_and_heights
+
+// Each kind of room is drawn `counts` times, for each of the Extras in turn. Its sides are from
+// half of these sizes up to them.
+table Room | counts: [Int; 3] | width: Int | length: Int {
+  tiny     | [60, 60, 60]     | 6          | 6
   // Near a vector's width.
-  small    | 100        | 100              | 70         | 70
-  shower   | 60         | 23               | 1800       | 1200
+  small    | [100, 100, 130]  | 70         | 70
+  shower   | [60, 23, 6]      | 1800       | 1200
   // Several tiles across, or several down.
-  wide     | 20         | 8                | 30_000     | 40
-  long     | 20         | 8                | 40         | 30_000
+  wide     | [20, 8, 2]       | 30_000     | 40
+  long     | [20, 8, 2]       | 40         | 30_000
   // Most have several bands.
-  wet_room | 8          | 1                | 5000       | 4000
+  wet_room | [8, 1, 0]        | 5000       | 4000
 }
 
-fn any_job(edit rng: Rng, room: Room, has_level_edges: Bool) -> Text {
+fn any_job(edit rng: Rng, room: Room, extras: Extras) -> Text {
+  (has_level_edges, has_heights) = (extras is not :nothing, extras is :edges_and_heights)
   width = rng.between(room.width / 2, room.width)
   length = rng.between(room.length / 2, room.length)
   (xs, ys) = (any_lines(edit rng, width), any_lines(edit rng, length))
@@ -38,8 +42,16 @@ fn any_job(edit rng: Rng, room: Room, has_level_edges: Bool) -> Text {
   wall = ["back", "front", "left", "right"][rng.below(4)]
   opening = any_span(edit rng, if wall == "back" or wall == "front" { width } else { length })
   thickness = one_of(edit rng, [0, 200, rng.below(500)])
-  limit =
-    min(lowest + spread + thickness + rng.between(0, slope * max(width, length) / 700), 10_000)
+
+  // A drain at this height is never too low.
+  safe = lowest + spread + thickness
+  (below_safe, above_safe) = if has_heights {
+    (one_of(edit rng, [0, 0, 0, 1, spread]), one_of(edit rng, [0, 3, 30, 400]))
+  } else {
+    (0, 0)
+  }
+
+  limit = min(safe + above_safe + rng.between(0, slope * max(width, length) / 700), 10_000)
   drains = List.filled_by(one_of(edit rng, [1, 3, 12]), index => {
     grate = if has_level_edges and rng.chance(0.7) {
       any_grate(edit rng, width, length, 1) + `, "level_edge": true`
@@ -47,7 +59,13 @@ fn any_job(edit rng: Rng, room: Room, has_level_edges: Bool) -> Text {
       any_grate(edit rng, width, length, 0)
     }
 
-    "\{\"name\": \"Drain {index}\", {grate}}"
+    height = if has_heights and rng.chance(0.7) {
+      ", \"height\": {tenths(rng.between(max(safe - below_safe, -10_000), safe + above_safe))}"
+    } else {
+      ""
+    }
+
+    "\{\"name\": \"Drain {index}\", {grate}{height}}"
   })
 
   var slopes = "\"slope_percent\": {hundredths(slope)}"
@@ -122,11 +140,14 @@ fn mistake_in(source: Str, spacing: Int) -> Text? {
   run = exec.run(command, timeout: 60s)
 
   plain = plain_report.write(job.read(source), spacing)
-  if run.status != :exited(if plain.contains("Recommended") { 0 } else { 1 }) {
+  is_refused = plain.starts_with("shower-slope:")
+  if run.status
+      != :exited(if is_refused { 2 } else if plain.contains("Recommended") { 0 } else { 1 }) {
     return "it ended with {run.status}"
   }
 
-  (printed, expected) = (single_spaced(run.unchecked_output.utf8_lossy()), single_spaced(plain))
+  output = if is_refused { run.unchecked_output + run.error } else { run.unchecked_output }
+  (printed, expected) = (single_spaced(output.utf8_lossy()), single_spaced(plain))
   for at, line in expected {
     if printed.get(at) != line {
       return "it printed\n{printed.get(at) else ""}\nand not\n{line}"
@@ -138,10 +159,10 @@ fn mistake_in(source: Str, spacing: Int) -> Text? {
 
 fn main() -> u8 {
   var rng = random.new(1)
-  for has_level_edges in [false, true] {
+  for extras in Extras.all {
     for room in Room.all {
-      for _ in 0..(if has_level_edges { room.level_count } else { room.count }) {
-        (source, spacing) = (any_job(edit rng, room, has_level_edges), rng.between(50, 400))
+      for _ in 0..room.counts[Int(extras)] {
+        (source, spacing) = (any_job(edit rng, room, extras), rng.between(50, 400))
         if mistake_in(source, spacing) is some(mistake) {
           Console.print("{source}\nOn that job, with guides {spacing} mm apart, {mistake}")
           return 1

@@ -51,3 +51,24 @@ expect_line '  Mark the edge at a height of 440.0 mm on every wall.'
 expect_line '  The mortar is 400.0 to 1440.0 mm deep.'
 grep -q '^Middle  *807200\.0[01] L .* 20\.80%  recommended$' out
 grep -q '^Corner .* 678791\.89%  rejected: 1794\.0 mm too high, too steep$' out
+
+# The same floor, with the drains' heights as far from it as they can be.
+cat > job.json <<'JOB'
+{
+  "floor": {"x": [0, 30000], "y": [0, 30000], "heights": [[-1000, -1000], [-1000, -1000]]},
+  "slope_percent": 100,
+  "mortar": {"min_thickness": 0, "liters_per_bag": 0.01, "waste_percent": 100},
+  "doorway": {"wall": "back", "opening": [0, 30000], "max_height": 1000},
+  "drains": [
+    {"name": "Back", "shape": "channel", "x": [0, 30000], "y": [0, 15000], "height": 1000},
+    {"name": "Corner", "shape": "round", "x": 29999, "y": 29999, "diameter": 2, "height": -1000}
+  ]
+}
+JOB
+"$PROGRAM" job.json > out
+
+# By hand: the bed is a slab of 30 x 30 x 2 m and a wedge of 30 x 15 x 15 m.
+expect_line '  Set the drain at a height of 1000.0 mm.'
+expect_line '  The mortar is 2000.0 to 17000.0 mm deep.'
+expect_line '  It takes 5175000.00 L, or 10350000.00 L with 100% waste.'
+grep -q '^Corner .* rejected' out

@@ -10,6 +10,7 @@ data PlainBed {
   drain: Drain,
   funnel: Funnel,
   drain_height: Int,
+  least_depth: Int,
   greatest_depth: Int,
   doorway_height: Int,
   volume: Int,
@@ -45,11 +46,17 @@ fn design(job: Job, old_heights: [List<i32>], drain: Drain) -> PlainBed {
     }
   }
 
-  lift = job.mortar.min_thickness.units * 100 - least
+  lift = if drain.height is some(height) {
+    height.units * 100
+  } else {
+    job.mortar.min_thickness.units * 100 - least
+  }
+
   PlainBed {
     drain,
     funnel,
     drain_height: lift,
+    least_depth: least + lift,
     greatest_depth: greatest + lift,
     doorway_height: doorway + lift,
     volume: volume + 4 * width * length * lift,
@@ -79,12 +86,21 @@ fn steepest(job: Job, drain: Drain) -> Int {
   hundredths
 }
 
+// If a drain is too low, this returns the message that the job is refused with.
 pub fn write(job: Job, spacing: Int) -> Text {
   old_heights = List.filled_by(job.floor.length() + 1, y => {
     List.filled_by(job.floor.width() + 1, x => i32(job.floor.height_at(x, y)))
   })
 
   beds = job.drains.map(drain => design(job, old_heights, drain))
+  for bed in beds {
+    shortfall = job.mortar.min_thickness.units * 100 - bed.least_depth
+    if shortfall > 0 {
+      return "shower-slope: the drain \"{bed.drain.name}\" is too low for the mortar's minimum "
+        + "thickness: its height must be at least {mm(bed.drain_height + shortfall)} mm\n"
+    }
+  }
+
   limit = job.doorway.max_height.units * 100
   max_slope = job.max_slope_percent else job.slope_percent
   is_any_level = job.drains.any(drain => drain.level_edge)
@@ -133,7 +149,7 @@ fn recommendation(job: Job, bed: PlainBed) -> Text {
 
     Recommended: {bed.drain.name}
     Set the drain at a height of {mm(bed.drain_height)} mm.{if bed.drain.level_edge { mark } else { "" }}
-    The mortar is {job.mortar.min_thickness} to {mm(bed.greatest_depth)} mm deep.
+    The mortar is {mm(bed.least_depth / 100 * 100)} to {mm(bed.greatest_depth)} mm deep.
     It takes {liters(bed, 0)} L, or {with_waste}.
     Buy {bags(job, bed).with_noun("bag")} of {short(job.mortar.liters_per_bag.text())} L.
 
@@ -169,7 +185,7 @@ fn map(job: Job, bed: PlainBed) -> Text {
   (width, length) = (job.floor.width(), job.floor.length())
   ((left, right), (back, front), diameter) = outline(bed.drain.grate.value)
   across = max(width, length).ceil_div(60)
-  thinnest = job.mortar.min_thickness.units * 100
+  thinnest = bed.least_depth / 100 * 100
   shades = ".:-=+*#@".char_list()
   var step = 1000
   while thinnest + 8 * step <= bed.greatest_depth { step += 1000 }
