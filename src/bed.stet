@@ -127,6 +127,15 @@ pub spec fn Bed.touches(self, floor: Floor, thickness: Thickness) -> Bool {
   }
 }
 
+pub spec fn Bed.has_its_least_depth(self, floor: Floor) -> Bool {
+  (every y in 0..floor.length() + 1 {
+    every x in 0..floor.width() + 1 { @depth_at(floor, x, y) >= @least_depth }
+  })
+    and any y in 0..floor.length() + 1 {
+      any x in 0..floor.width() + 1 { @depth_at(floor, x, y) == @least_depth }
+    }
+}
+
 pub spec fn Bed.has_its_volume(self, floor: Floor) -> Bool {
   @volume == model.volume(floor, @funnel, @drain_height)
 }
@@ -148,6 +157,8 @@ pub fn design_all(
     bed.is_at_least(floor, minimum) and bed.touches(floor, minimum)
   }
 
+  claim every bed in result { bed.least_depth == minimum.units * 100 }
+
   tabled = funnels.filter(funnel => funnel.level_edge is none)
   from_tables = trial.run(floor, tabled, sizes)
   var beds = List<Bed>(), next = 0
@@ -155,6 +166,7 @@ pub fn design_all(
     invariant beds.size == at and 0 <= next <= tabled.size
     invariant tabled[next..] == funnels[at..].filter(later => later.level_edge is none)
     invariant every i, bed in beds { bed.funnel == funnels[i] and bed.has_its_volume(floor) }
+    invariant every bed in beds { bed.least_depth == minimum.units * 100 }
     invariant every bed in beds {
       bed.is_at_least(floor, minimum) and bed.touches(floor, minimum)
     }
@@ -175,6 +187,7 @@ fn lifted(tried: Trial, floor: Floor, funnel: Funnel, minimum: Thickness) -> Bed
   proved require tried.is_right(floor, funnel)
   claim result.funnel == funnel and result.has_its_volume(floor)
   claim result.is_at_least(floor, minimum) and result.touches(floor, minimum)
+  claim result.least_depth == minimum.units * 100
 
   lift = Int(micrometers(minimum)) - tried.least
   volume = tried.volume + lift * 4 * floor.width() * floor.length()
@@ -197,6 +210,13 @@ fn lifted(tried: Trial, floor: Floor, funnel: Funnel, minimum: Thickness) -> Bed
 // Returns the bed of the same shape whose drain is at `height`, which adds a slab to this one.
 pub fn Bed.raised_to(self, floor: Floor, height: Level) -> Bed {
   require micrometers(height) >= @drain_height
+  proved require @has_its_volume(floor), @has_its_least_depth(floor)
+  claim result.funnel == @funnel and result.drain_height == height.units * 100
+  claim result.has_its_volume(floor) and result.has_its_least_depth(floor)
+  claim result.least_depth >= @least_depth
+
+  proof model.volume_by_rows(floor, @funnel, @drain_height, 0)
+  proof model.volume_by_rows(floor, @funnel, height.units * 100, 0)
 
   slab = Int(micrometers(height)) - @drain_height
   Bed {

@@ -34,6 +34,15 @@ spec fn Bands.explains(self, shade: Char, depth: Int) -> Bool {
   }
 }
 
+// Whether the shades start from the bed's least depth as it's printed, and each is the fewest whole
+// millimeters that let eight of them reach past its greatest.
+spec fn Bands.are_for(self, floor: Floor, bed: Bed) -> Bool {
+  @thinnest == rounded_down(bed.least_depth).units * 100
+    and bed.is_deepest_at(floor, @greatest)
+    and @step % 1000 == 0
+    and @thinnest + 8 * (@step - 1000) <= @greatest < @thinnest + 8 * @step
+}
+
 // Whether a cell is marked as the drain, or else by a shade for the depth at its middle.
 spec fn is_marked(mark: Char, floor: Floor, bed: Bed, bands: Bands, x: Span, y: Span) -> Bool {
   (middle_x, middle_y) = ((x.0 + x.1) / 2, (y.0 + y.1) / 2)
@@ -58,7 +67,9 @@ pub spec fn is_of(text: Str, job: Job, bed: Bed) -> Bool {
 
   any bands: Bands {
     any picture: Picture {
-      picture.is_of(job.floor, bed, bands) and text == picture.framed(job) + legend(bands)
+      bands.are_for(job.floor, bed)
+        and picture.is_of(job.floor, bed, bands)
+        and text == picture.framed(job) + legend(bands)
     }
   }
 }
@@ -67,7 +78,7 @@ pub spec fn is_of(text: Str, job: Job, bed: Bed) -> Bool {
 data Picture { cell_width: Int, columns: List<Span>, rows: List<Span>, marks: List<List<Char>> }
 
 pub fn draw(job: Job, bed: Bed, greatest_depth: Int) -> Text {
-  proved require bed.is_at_least(job.floor, job.mortar.min_thickness)
+  proved require bed.has_its_least_depth(job.floor)
   proved require bed.is_deepest_at(job.floor, greatest_depth)
   claim is_of(result, job, bed)
 

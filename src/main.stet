@@ -39,14 +39,17 @@ spec fn answers(shower: job.Job, spacing: guides.Spacing, output: [u8], exit_cod
 }
 
 fn main() -> u8 {
-  // Once a job is read, its report is printed, with the guides that were asked for.
+  // Once a job is read, its report is printed with the guides that were asked for, unless a drain
+  // is too low.
   claim print_report.calls.size <= 1
   claim never uses Stdout except [print_report, cli.read, cli.report]
   claim if succeeds {
-    after read_job(_) returned _ { print_report returned result }
+    after read_job(_) returned shower {
+      print_report returned result or (result == 2 and plan.has_low_drain(shower))
+    }
   }
 
-  claim before print_report(shower, spacing) {
+  claim before print_report(shower, _, spacing) {
     (last read_job returned read and identical(read, shower))
       and any cli.read<Options>(_, _, _, _, _) returned options { options.guide_spacing == spacing }
   }
@@ -59,15 +62,6 @@ fn main() -> u8 {
     }
   }
 
-  print_report(shower, options.guide_spacing)
-}
-
-fn print_report(shower: job.Job, guide_spacing: guides.Spacing) -> u8 {
-  proved require shower.is_valid()
-  claim (result == 3) == (io.with_stdout failed _)
-  claim result == 3
-    or (io.printed() is some(output) and answers(shower, guide_spacing, output, result))
-
   candidates = plan.compare(shower) catch low {
     return report_error(
       2,
@@ -75,6 +69,15 @@ fn print_report(shower: job.Job, guide_spacing: guides.Spacing) -> u8 {
         + "its height must be at least {low.least_height} mm",
     )
   }
+
+  print_report(shower, candidates, options.guide_spacing)
+}
+
+fn print_report(shower: job.Job, candidates: List<Candidate>, guide_spacing: guides.Spacing) -> u8 {
+  proved require shower.is_valid(), plan.are_for(candidates, shower)
+  claim (result == 3) == (io.with_stdout failed _)
+  claim result == 3
+    or (io.printed() is some(output) and answers(shower, guide_spacing, output, result))
 
   best = plan.recommend(candidates)
   text = report.write(shower, candidates, best, guide_spacing)

@@ -56,13 +56,17 @@ spec fn is_shaped_for(funnel: Funnel, job: Job, drain: Drain) -> Bool {
     }
 }
 
-// Whether a bed rises from exactly its drain's height, or is no higher than it has to be.
-spec fn is_set_for(bed: Bed, job: Job, drain: Drain) -> Bool {
-  if drain.height is some(height) {
-    bed.drain_height == height.units * 100
-  } else {
-    bed.touches(job.floor, job.mortar.min_thickness)
-  }
+// Whether a bed is thick enough and has the right figures, and either rises from exactly its
+// drain's height or, if there's none, is no higher than it has to be.
+spec fn is_laid_for(bed: Bed, job: Job, drain: Drain) -> Bool {
+  bed.is_at_least(job.floor, job.mortar.min_thickness)
+    and bed.has_its_least_depth(job.floor)
+    and bed.has_its_volume(job.floor)
+    and if drain.height is some(height) {
+      bed.drain_height == height.units * 100
+    } else {
+      bed.touches(job.floor, job.mortar.min_thickness)
+    }
 }
 
 // Whether each drain has a candidate, in the job's order, whose bed keeps all of the rules.
@@ -70,21 +74,47 @@ pub spec fn are_for(candidates: [Candidate], job: Job) -> Bool {
   candidates.size == job.drains.size and every i, candidate in candidates {
     candidate.name == job.drains[i].name
       and is_shaped_for(candidate.bed.funnel, job, job.drains[i])
-      and candidate.bed.is_at_least(job.floor, job.mortar.min_thickness)
-      and is_set_for(candidate.bed, job, job.drains[i])
-      and candidate.bed.has_its_volume(job.floor)
+      and is_laid_for(candidate.bed, job, job.drains[i])
       and candidate.follows_rules(job)
+  }
+}
+
+// Whether a surface that rose from its drain's own height would leave the mortar too thin
+// somewhere.
+spec fn is_too_low(funnel: Funnel, job: Job, drain: Drain) -> Bool {
+  drain.height is some(height) and any y in 0..job.floor.length() + 1 {
+    any x in 0..job.floor.width() + 1 {
+      height.units * 100 + funnel.rise_at(x, y) - job.floor.height_at(x, y)
+        < job.mortar.min_thickness.units * 100
+    }
+  }
+}
+
+pub spec fn has_low_drain(job: Job) -> Bool {
+  opaque
+
+  any drain in job.drains {
+    any funnel: Funnel {
+      is_shaped_for(funnel, job, drain) and is_too_low(funnel, job, drain)
+    }
   }
 }
 
 pub fn compare(job: Job) -> List<Candidate> {
   require job.drains.all(drain => drain.grate.value.fits(job.floor.width(), job.floor.length()))
-  claim if succeeds { are_for(result, job) }
+  claim if succeeds { are_for(result, job) } else { has_low_drain(job) }
 
   funnels = job.drains.map(drain => funnel_for(job, drain))
   lowest = bed.design_all(job.floor, funnels, job.mortar.min_thickness)
   var beds = List<Bed>()
-  for i, drain in job.drains { beds.push(bed_for(job, drain, lowest[i])) }
+  for at, drain in job.drains {
+    invariant beds.size == at
+    invariant every i, bed in beds {
+      bed.funnel == funnels[i] and is_laid_for(bed, job, job.drains[i])
+    }
+
+    beds.push(bed_for(job, drain, lowest[at]))
+  }
 
   parallel.filled_by(beds.size, i => assess(job, job.drains[i], beds[i]))
 }
@@ -101,6 +131,15 @@ fn funnel_for(job: Job, drain: Drain) -> Funnel {
 
 // Returns the bed that rises from a drain's own height, or else the lowest of its shape.
 fn bed_for(job: Job, drain: Drain, lowest: Bed) -> Bed {
+  proved require lowest.is_at_least(job.floor, job.mortar.min_thickness),
+    lowest.touches(job.floor, job.mortar.min_thickness),
+    lowest.least_depth == job.mortar.min_thickness.units * 100,
+    lowest.has_its_volume(job.floor)
+  claim fails == is_too_low(lowest.funnel, job, drain)
+  claim if succeeds {
+    result.funnel == lowest.funnel and is_laid_for(result, job, drain)
+  }
+
   height = drain.height else return lowest
   if micrometers(height) < lowest.drain_height {
     fail TooLow { name: drain.name, least_height: rounded_up(lowest.drain_height) }

@@ -85,8 +85,7 @@ pub spec fn is_true(
 
 pub fn write(job: Job, candidates: [Candidate], best: Candidate?, guide_spacing: Spacing) -> Text {
   proved require if best is some(chosen) {
-    chosen.bed.is_at_least(job.floor, job.mortar.min_thickness)
-      and job.doorway.admits(job.floor, chosen.bed)
+    chosen.bed.has_its_least_depth(job.floor) and job.doorway.admits(job.floor, chosen.bed)
   }
 
   claim is_true(result, job, candidates, best, guide_spacing)

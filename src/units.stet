@@ -30,6 +30,11 @@ pub fn rounded_up(height: Int) -> Millimeters {
   // The printed figure is over a limit just when the true one is.
   claim every limit: Level { (result > limit) == (height > limit.units * 100) }
 
+  // A height that was entered is printed just as it was.
+  claim every level: Level {
+    if height == level.units * 100 { result == level }
+  }
+
   Millimeters.units(height.ceil_div(100))
 }
 
