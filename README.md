@@ -32,9 +32,9 @@ as after `| head`, gives the usual 141.
 
 ## Writing a job
 
-Copy [examples/bathroom.json](examples/bathroom.json). Every field is needed, apart from the two for a
-level edge, and lengths are in millimeters. The floor is a rectangle. x runs from the left wall and y
-from the back wall, in whole millimeters up to 30,000.
+Copy [examples/bathroom.json](examples/bathroom.json). Every field is needed, apart from a drain's
+`height` and the two for a level edge, and lengths are in millimeters. The floor is a rectangle. x runs
+from the left wall and y from the back wall, in whole millimeters up to 30,000.
 
 Measure all heights from one level line, such as a laser's. Up is positive, so if you measure down
 from the laser, enter negative numbers. Heights can have one decimal place, and be up to 1,000 mm
@@ -53,6 +53,7 @@ from the line.
 | `doorway.opening` | `[from, to]`, in x for the back and front walls and in y for the others |
 | `doorway.max_height` | The highest that the top of the mortar may be in the opening. Take off the tile and its adhesive first |
 | `drains` | Each has a `name` and a `shape`. A `round` one has its center's `x` and `y`, and a `diameter`. A `channel` has the `[from, to]` of its grate in `x` and in `y`. Either may have `"level_edge": true`, if its grate touches no wall |
+| A drain's `height` | The top of the mortar at its grate, if you can't choose that. Take off the tile and its adhesive first. Without it, the drain is set as low as the minimum thickness allows |
 
 ## A level edge
 
@@ -77,6 +78,31 @@ That prints [examples/level_edge.txt](examples/level_edge.txt), which begins:
     Recommended: Near center
       Set the drain at a height of 24.5 mm.
       Mark the edge at a height of 38.8 mm on every wall.
+
+## A drain whose height is fixed
+
+If a pipe is already in the slab, give its drain a height from your level line, as in
+`"height": 27.5`. It may have either shape and either kind of edge. Its bed has the usual shape and
+rises from there, so it may be thicker than the minimum everywhere. It's compared like any other.
+
+    tmp/shower-slope examples/old_pipe.json --guide-spacing 600
+
+That prints [examples/old_pipe.txt](examples/old_pipe.txt), which begins:
+
+    Floor 1400 x 700 mm, slope 2%, doorway limit 46.0 mm
+
+    Drain      Mortar  Bags  At doorway  Result
+    Old pipe  31.83 L     3     41.4 mm  recommended
+    New pipe  31.81 L     3     46.2 mm  rejected: 0.2 mm too high
+    Channel   43.55 L     4     46.3 mm  rejected: 0.3 mm too high
+
+    Recommended: Old pipe
+      Set the drain at a height of 27.0 mm.
+      The mortar is 23.1 to 46.3 mm deep.
+
+If a height would leave the mortar thinner than the minimum anywhere, the job is refused, and the
+message gives the lowest height that would do. To compare the other drains, take that one out of the
+job, or leave out its height.
 
 ## Speed
 
@@ -103,7 +129,9 @@ Most of that memory is the grid, of which at most 16 MB is held at a time.
 ## What's proved, and what's tested
 
 Proved of every drain, for every job that gets a report:
-- The mortar is at least the minimum thickness at every grid point, and exactly that at one of them.
+- The mortar is at least the minimum thickness at every grid point. If the drain has no `height`, it's
+  exactly that at one of them.
+- If the drain has a `height`, its bed rises from exactly there.
 - The old floor's height at a grid point is within 0.007 mm of bilinear interpolation between the
   four measurements around it.
 - Without a level edge, the bed's height above the drain is the slope times the distance to the
@@ -127,16 +155,21 @@ Proved of the report:
 - Each row of the comparison has that drain's own volume, bags, doorway height and result. If any
   drain has a level edge, it also has its steepest slope, rounded up to the next 0.01%.
 - The drain's height, the range of depths, the liters and the bags to buy are the recommended bed's.
-  So is the height to mark on the walls, which is given just when that bed has a level edge.
+  So is the height to mark on the walls, which is given just when that bed has a level edge. A drain's
+  own `height` is printed just as it was entered.
 - So is each figure in the two tables of guides, for the x and y that head its column and row. The
   guides are at the walls, at both ends of the doorway, in line with the grate and at each multiple
   of the spacing.
 - Along the doorway, a straightedge that's laid from one guide height to the next is never above the
   limit.
-- Each shade on the map stands for a range that has the bed's depth at the middle of its cell.
+- Each shade on the map stands for a range that has the bed's depth at the middle of its cell. The
+  shades start from the least depth that's printed, and each is the fewest whole millimeters that let
+  eight of them reach past the greatest.
 - Heights and depths are rounded up to the next tenth of a millimeter, which never takes one over a
-  limit that it was within. Liters are rounded up to the next hundredth.
-- That report, on the job that was read, is what the command prints.
+  limit that it was within. Only the least depth is rounded down. Liters are rounded up to the next
+  hundredth.
+- That report, on the job that was read, is what the command prints. A job that has been read is
+  refused only if some drain's `height` would leave its mortar thinner than the minimum.
 
 Apart from the straightedge at the doorway, all of that is about the calculated bed. One that's
 screeded between guides is mostly a little higher, and the bags aren't proved to cover it.
@@ -144,6 +177,7 @@ screeded between guides is mostly a little higher, and the bags aren't proved to
 The proofs start from the job as it's been read, and stop where figures are laid out. They don't say
 that a job gets a report. These are only tested:
 - Reading the job, and refusing a bad one.
+- The message on a drain that's too low, with its name and the lowest height that would do.
 - That each measurement is kept exactly, and that nothing between them is higher or lower.
 - That the heights of a bed with a level edge are rounded to the very nearest micrometer.
 - That a valid job doesn't stop the program. Overflow and indexes that aren't proved safe are
@@ -154,9 +188,10 @@ that a job gets a report. These are only tested:
 - How the map is cut into cells, where it shows the drain and the doorway, and the text of its
   legend.
 - That the vector instructions do what the code says. test/drawn_jobs.stet runs the built program on
-  268 drawn jobs, and 200 more that mix both kinds of edge, on floors up to 5 x 4 m and strips up to
-  30 m long. It compares each whole report with a plain version's. Other tests compare exact beds with
-  a plain version's, however the work is cut up, and with shapes that were worked out by hand.
+  268 drawn jobs, 200 more that mix both kinds of edge and 200 that also mix in drain heights, on
+  floors up to 5 x 4 m and strips up to 30 m long. It compares each whole report with a plain
+  version's. Other tests compare exact beds with a plain version's, however the work is cut up, and
+  with shapes that were worked out by hand.
 
 To read the claims, start at `answers` in src/main.stet, `are_for` in src/plan.stet,
 `falls_from_edge` in src/level_edge.stet and `follows_measurements` in src/floor.stet. src/model.stet
