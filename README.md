@@ -128,38 +128,47 @@ Most of that memory is the grid, of which at most 16 MB is held at a time.
 
 ## What's proved, and what's tested
 
+The proofs are about the calculated bed, which has a height at every millimeter (a grid point). That
+leaves two gaps:
+- The bed that you screed between guides isn't quite that one. It's mostly higher, by up to 3 mm in the
+  examples at the usual spacing, and the bags aren't proved to cover it. With a steep level edge it can
+  also be lower, and so thinner than the minimum. Only its height at the doorway is proved.
+- Calculated heights can be out by a few thousandths of a millimeter. So a drain that's exactly at the
+  minimum thickness or the doorway limit on paper can be refused or rejected. And of two drains that
+  need the same mortar on paper, the one with the higher doorway can win. REVIEWS.md has examples.
+
 Proved of every drain, for every job that gets a report:
 - The mortar is at least the minimum thickness at every grid point. If the drain has no `height`, it's
   exactly that at one of them.
 - If the drain has a `height`, its bed rises from exactly there.
 - The old floor's height at a grid point is within 0.007 mm of bilinear interpolation between the
   four measurements around it.
-- Without a level edge, the bed's height above the drain is the slope times the distance to the
-  grate, to within 0.004 mm plus the fall over 0.05 mm.
+- Without a level edge, the bed rises from the grate at the slope that you asked for. Its heights are
+  right to within 0.005 mm at a slope of 2%, and 0.054 mm at 100%.
 - With one, the bed has exactly one height along all four walls, and is level under the grate. It
-  rises evenly along each line from the grate to a wall, to within 0.002 mm. None of those lines is
-  more than 0.002 mm longer than the one to the furthest corner, and the bed's height above the drain
-  is at least the slope times the distance to the grate, less 0.004 mm.
+  rises evenly along each line from the grate to a wall, at no less than your slope. Its heights are
+  right to within 0.004 mm.
 - From every grid point, water has a way to the grate that never goes uphill. That way follows the
   grid, so some of its steps are level: at the gentlest slopes, or across the slope of a bed with a
   level edge.
 - The volume is the sum, over every square millimeter, of the mean of the depths at its corners.
 - The bags cover that volume plus waste, and one fewer wouldn't.
-- It's rejected just when its bed is above the limit at some grid point of the doorway, or has a level
-  edge and is steeper than allowed. That comparison is exact.
+- The drain is rejected just when its bed is above the limit at some grid point of the doorway, or has
+  a level edge and is steeper than allowed toward the nearest wall.
 
 Proved of the report:
 - A drain is recommended unless all are rejected, and the exit code says which, unless the output
-  couldn't be written. It's the one that needs the least mortar, of those that fit. A tie goes to
-  the lower doorway, and then to the one that's listed first.
+  couldn't be written. It's the one that needs the least mortar, of those that fit. If calculated
+  volumes are exactly equal, and not just as printed, the lower doorway wins, and then the drain that's
+  listed first.
 - Each row of the comparison has that drain's own volume, bags, doorway height and result. If any
   drain has a level edge, it also has its steepest slope, rounded up to the next 0.01%.
 - The drain's height, the range of depths, the liters and the bags to buy are the recommended bed's.
   So is the height to mark on the walls, which is given just when that bed has a level edge. A drain's
   own `height` is printed just as it was entered.
-- So is each figure in the two tables of guides, for the x and y that head its column and row. The
-  guides are at the walls, at both ends of the doorway, in line with the grate and at each multiple
-  of the spacing.
+- Each guide has the recommended bed's height and depth, at the x and y that head its column and row.
+  The guides are at the walls, at both ends of the doorway, in line with the grate and at each
+  multiple of the spacing.
 - Along the doorway, a straightedge that's laid from one guide height to the next is never above the
   limit.
 - Each shade on the map stands for a range that has the bed's depth at the middle of its cell. The
@@ -170,9 +179,6 @@ Proved of the report:
   hundredth.
 - That report, on the job that was read, is what the command prints. A job that has been read is
   refused only if some drain's `height` would leave its mortar thinner than the minimum.
-
-Apart from the straightedge at the doorway, all of that is about the calculated bed. One that's
-screeded between guides is mostly a little higher, and the bags aren't proved to cover it.
 
 The proofs start from the job as it's been read, and stop where figures are laid out. They don't say
 that a job gets a report. These are only tested:
