@@ -62,3 +62,53 @@ that the mortar is screeded straight from one to the next.
    leaves 19.1 mm over the hump. In beds no steeper than 11%, the dips that I saw were under 0.1 mm.
 3. **Should one drain that's too low refuse the whole job?** This is the open question in NOTES.md.
    With 23.8 for the old pipe's height in examples/old_pipe.json, you see no comparison at all.
+
+## 2027-01-07, a second review, at 15792f6
+
+One more small bug, which is also at the exact edge of a rule. It costs a bag, and the bed is right.
+The code hasn't changed since the review above, so its two bugs and three questions are still open.
+
+### Tried
+- 30,000 everyday jobs with a channel from wall to wall, against exact fractions. The drain's height
+  and the range of depths always agreed. The liters were 0.01 over in 2,750 and 0.01 under in 10. Of
+  the 49 that need an exact number of bags, 24 got one too many (bug 3).
+- 17,000 jobs with extreme shapes: floors from 1 mm to 30 m, grates that fill the floor or are 1 mm
+  from a wall, and heights and slopes where 16 bits run out. None panicked, and every map showed its
+  drain and doorway. On all but the 40 largest floors, I ran the recommended drain again by itself,
+  and got the same bed. Its printed height was never refused as a `height`, and 0.1 mm less always was.
+- 200 jobs on one core, and under valgrind, which has no AVX-512. The reports were identical.
+- Bad command lines, closed or slow standard streams, files as Windows saves them, numbers in quotes,
+  nulls, one shape's fields on the other, and names in other scripts. Each was handled properly.
+- A 3 x 2.4 m floor that's measured every 5 mm, with 100 level edges, took 2 s. The largest floor took
+  8 s with a measurement at every x, and 15 s with 200 drains.
+
+### Bug 3: a bed that needs an exact number of bags can get one too many
+    {"floor": {"x": [0, 1000], "y": [0, 1000], "heights": [[0, 0], [0, 4]]},
+     "slope_percent": 2,
+     "mortar": {"min_thickness": 30, "liters_per_bag": 12.5, "waste_percent": 0},
+     "doorway": {"wall": "front", "opening": [100, 700], "max_height": 50},
+     "drains": [{"name": "C", "shape": "channel", "x": [0, 1000], "y": [0, 100]}]}
+
+**Right answer:** 37.50 L, and 3 bags. The old floor is 0.4 mm at the channel's front right corner, so
+the drain is at 30.4 mm. That makes a slab of 30.4 L and a wedge of 8.1 L (1000 x 900 x 18 mm, halved),
+less 1.0 L for the old floor, whose mean height is 1 mm. Rule 6 in NOTES.md says "and not one more".
+
+**The program** prints `It takes 37.51 L, or 37.51 L with 0% waste.` and `Buy 4 bags of 12.5 L.` For
+the same room in a mirror, with heights of `[[0, 0], [4, 0]]`, it prints 37.50 L and 3 bags. It happens
+with waste too: on a floor and channel 800 mm wide, with 10% and 11 L bags, it's 4 bags for 33 L.
+
+The bags do match the program's own volume, which is what's proved. README.md warns that calculated
+heights can be slightly out, but doesn't say that this can change the liters or the bags.
+
+### For the owner to decide
+These follow README.md and NOTES.md, but could hurt a user.
+
+4. **Should a drain still fit once it's set where the report said?** In examples/bathroom.json, make
+   the doorway limit 34.4. Left channel is recommended, and you're told to set it at 20.2 mm. Set it
+   there, give it `"height": 20.2` and run the job again. Now it's `rejected: 0.1 mm too high`, and no
+   drain fits. The printed height is rounded up, but the first report's doorway and liters are for the
+   height before rounding. Its guides do stay within the limit.
+5. **Should README.md advise more waste for a thin bed?** This adds to question 1. It says that
+   screeding takes about 1% more, or 2% with a level edge, which holds for a 20 mm minimum. Take a flat
+   1200 x 900 floor, a 110 mm drain in its center, a slope of 2% and a 5 mm minimum. Screeding takes
+   2.7% more, or 4.5% with a level edge. With guides 600 mm apart, those are 6.1% and 8.8%.
