@@ -715,3 +715,102 @@ test "a drain isn't lowered from its height to fit the doorway" with scenarios {
       == CommandResult { exit_code: 1, stdout }
   })
 }
+
+// The old floor is 1.5 mm high all along the channel's left edge, which is 300 mm from the doorway.
+const at_limits_job = `
+  {
+    "floor": {"x": [0, 1200], "y": [0, 1200], "heights": [[2, 0], [3, -3]]},
+    "slope_percent": 2,
+    "mortar": {"min_thickness": 20, "liters_per_bag": 12.5, "waste_percent": 10},
+    "doorway": {"wall": "left", "opening": [100, 1100], "max_height": 27.5},
+    "drains": [{"name": "C", "shape": "channel", "x": [300, 350], "y": [100, 1100], "height": 21.5}]
+  }
+  `
+
+test "a drain that's exactly at the minimum and the doorway limit is recommended" with scenarios {
+  stdout = """
+    Floor 1200 x 1200 mm, slope 2%, doorway limit 27.5 mm
+
+    Drain   Mortar  Bags  At doorway  Result
+    C      40.05 L     4     27.5 mm  recommended
+
+    Recommended: C
+      Set the drain at a height of 21.5 mm.
+      The mortar is 20.0 to 41.7 mm deep.
+      It takes 40.05 L, or 44.05 L with 10% waste.
+      Buy 4 bags of 12.5 L.
+
+    Guide heights: the top of the mortar, in mm above your level line
+    y \\ x     0   300   350   600  1200
+        0  27.9  23.5  23.5  26.9  38.7
+      100  27.5  21.5  21.5  26.5  38.5
+      600  27.5  21.5  21.5  26.5  38.5
+     1100  27.5  21.5  21.5  26.5  38.5
+     1200  27.9  23.5  23.5  26.9  38.7
+
+    Guide depths: the same points, in mm above the old floor
+    y \\ x     0   300   350   600  1200
+        0  25.9  22.0  22.1  25.9  38.7
+      100  25.5  20.0  20.1  25.6  38.8
+      600  25.0  20.0  20.2  26.0  40.0
+     1100  24.6  20.0  20.3  26.5  41.3
+     1200  24.9  22.0  22.3  26.9  41.7
+
+    Depth map: each character is 20 mm across and 40 mm down
+    +------------------------------------------------------------+
+    |::::::::...............::::::::-------=======+++++++*******#|
+    |:::::::.................:::::::-------=======+++++++******##|
+    D:::::::........OOO......:::::::-------=======++++++*******##|
+    D:::::::........OOO......:::::::-------======+++++++*******##|
+    D:::::::........OOO......:::::::-------======+++++++*******##|
+    D:::::::........OOO......:::::::------=======+++++++*******##|
+    D::::::.........OOO......:::::::------=======+++++++******###|
+    D::::::.........OOO......:::::::------=======+++++++******###|
+    D::::::.........OOO......::::::-------=======++++++*******###|
+    D::::::.........OOO......::::::-------=======++++++*******###|
+    D::::::.........OOO......::::::-------======+++++++*******###|
+    D::::::.........OOO......::::::-------======+++++++******####|
+    D::::::.........OOO......::::::-------======+++++++******####|
+    D::::::.........OOO......::::::-------======+++++++******####|
+    D::::::.........OOO......::::::------=======++++++*******####|
+    D::::::.........OOO......::::::------=======++++++*******####|
+    D::::::.........OOO......::::::------=======++++++******#####|
+    D::::::.........OOO.....:::::::------=======++++++******#####|
+    D::::::.........OOO.....:::::::------======+++++++******#####|
+    D::::::.........OOO.....:::::::------======+++++++******#####|
+    D::::::.........OOO.....:::::::------======++++++*******#####|
+    D::::::.........OOO.....:::::::------======++++++******######|
+    D::::::.........OOO.....::::::-------======++++++******######|
+    D:::::..........OOO.....::::::-------======++++++******######|
+    D:::::..........OOO.....::::::-------======++++++******######|
+    D:::::..........OOO.....::::::------=======++++++******######|
+    D:::::..........OOO.....::::::------======+++++++******######|
+    D:::::..........OOO.....::::::------======++++++******######@|
+    |:::::..................::::::------======++++++******######@|
+    |::::::................::::::-------======++++++******######@|
+    +------------------------------------------------------------+
+      .  20.0 to 23.0 mm
+      :  23.0 to 26.0 mm
+      -  26.0 to 29.0 mm
+      =  29.0 to 32.0 mm
+      +  32.0 to 35.0 mm
+      *  35.0 to 38.0 mm
+      #  38.0 to 41.0 mm
+      @  41.0 to 41.7 mm
+      O  drain
+      D  doorway
+
+    """
+  input = at_limits_job.replace(`, "height": 21.5`, each(`, "height": 21.5`, ""))
+  with_tool(() => {
+    expect run_command("- --guide-spacing 600", input: input) == CommandResult { stdout }
+  })
+}
+
+test "a drain that's a tenth below that is refused, and told the exact height" with scenarios {
+  message = `the drain "C" is too low for the mortar's minimum thickness: `
+    + "its height must be at least 21.5 mm"
+  with_tool(() => {
+    expect run_command("-", input: at_limits_job.replace("21.5", "21.4")) == refusal(message)
+  })
+}
