@@ -2,7 +2,7 @@
 part level_edge, proofs/drain, proofs/level_edge
 
 import json { Json }
-import ./units { Position, Span }
+import ./units { Fraction, Position, Span }
 
 pub type Grate = round(Circle) | channel(Rectangle)
 pub Grate is Json { tag = :member("shape") }
@@ -93,11 +93,29 @@ pub spec fn Funnel.is_around(self, grate: Grate) -> Bool {
   }
 }
 
-// Whether the surface at a point is the slope times the distance to the grate, to within 4
-// micrometers and the fall over 0.05 mm.
+// This has the sign of the surface's rise on paper, less a height that isn't negative. The rise is
+// `slope * (to_center - radius)`. Both sides are scaled and squared here, to make it exact.
+pub spec fn Profile.rise_past(self, gap_x: Int, gap_y: Int, height: Fraction) -> Int {
+  (slope, scale) = (@slope.units, height.scale)
+  from_center = 20 * height.scaled + slope * @diameter * scale
+  4 * slope * slope * (gap_x * gap_x + gap_y * gap_y) * scale * scale - from_center * from_center
+}
+
+// Whether this is the rise on paper to the nearest micrometer, or the even one of two that are as
+// near.
+pub spec fn Profile.rounds_to(self, gap_x: Int, gap_y: Int, rise: Int) -> Bool {
+  past_lower = @rise_past(gap_x, gap_y, Fraction { scaled: 2 * rise - 1, scale: 2 })
+  past_upper = @rise_past(gap_x, gap_y, Fraction { scaled: 2 * rise + 1, scale: 2 })
+  (rise == 0 or past_lower > 0 or (past_lower == 0 and rise % 2 == 0))
+    and (past_upper < 0 or (past_upper == 0 and rise % 2 == 0))
+}
+
+// Whether the surface at a point is the slope times the distance to the grate, to the nearest
+// micrometer.
 spec fn Funnel.has_slope_at(self, grate: Grate, slope: Slope, x: Position, y: Position) -> Bool {
-  per_mm = F64(slope.units) / 10.0
-  (F64(@rise_at(x, y)) - grate.distance_from(x, y) * per_mm).abs() <= 4.0 + 0.05 * per_mm
+  (outlet_x, outlet_y) = grate.outlet_for(x, y)
+  diameter = if grate is :round(circle) { Int(circle.diameter) } else { 0 }
+  Profile { diameter, slope }.rounds_to((x - outlet_x).abs(), (y - outlet_y).abs(), @rise_at(x, y))
 }
 
 // Whether water can leave a point for the grate without going uphill.

@@ -33,15 +33,14 @@ test "a channel's surface is a plane in front of it, and curves around its ends"
   expect funnel.rise_at(960, 150) == 2080
 }
 
-// The rise is rounded to a micrometer, and an F32 is good for about seven digits.
-test "the rise is the slope times the distance" (
+test "the rise is the slope times the distance, to the nearest micrometer" (
   grate: Grate,
   slope: Slope,
   x: Position,
   y: Position,
 ) {
   exact = distance_to(grate, x, y) * F64(slope) * 10.0
-  expect (F64(Funnel(grate, slope).rise_at(x, y)) - exact).abs() <= 0.5 + 0.15 * F64(slope)
+  expect (F64(Funnel(grate, slope).rise_at(x, y)) - exact).abs() <= 0.500001
 }
 
 test "the furthest corner at the steepest slope is below the largest rise" {

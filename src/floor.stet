@@ -1,7 +1,5 @@
 // The old floor: its measurements, and the heights that are filled in between them.
-part proofs/floor
-
-import ./units { Height, Level, Position, micrometers }
+import ./units { Fraction, Height, Level, Position, micrometers }
 
 // The positions at which the floor was measured, from one wall to the opposite one.
 pub type Lines = List<Position>
@@ -44,39 +42,37 @@ pub fn Floor.height_at(self, x: Position, y: Position) -> Height {
   blend(left, right, x - @x[column], @x[column + 1] - @x[column])
 }
 
-// The point that's a fraction of the way from one number to another.
-spec fn mix(from: F64, to: F64, fraction: F64) -> F64 { from + (to - from) * fraction }
-
-spec fn fraction_at(lines: Lines, span: Size, position: Position) -> F64 {
-  require span + 1 < lines.size
-
-  F64(position - lines[span]) / F64(lines[span + 1] - lines[span])
-}
-
-// Bilinear interpolation as a textbook has it, in micrometers, from the cell of measurements whose
-// back left corner is `heights[row][column]`.
-spec fn Floor.bilinear(self, row: Size, column: Size, x: Position, y: Position) -> F64 {
+// Bilinear interpolation as a textbook has it, from the cell of measurements whose back left corner
+// is `heights[row][column]`.
+spec fn Floor.bilinear(self, row: Size, column: Size, x: Position, y: Position) -> Fraction {
   require row + 1 < @y.size, column + 1 < @x.size
 
   (back, front) = (@heights[row], @heights[row + 1])
-  down = fraction_at(@y, row, y)
-  left = mix(F64(back[column].units * 100), F64(front[column].units * 100), down)
-  right = mix(F64(back[column + 1].units * 100), F64(front[column + 1].units * 100), down)
-  mix(left, right, fraction_at(@x, column, x))
+  (to_left, to_right) = (x - @x[column], @x[column + 1] - x)
+  (to_back, to_front) = (y - @y[row], @y[row + 1] - y)
+  tenths = back[column].units * to_right * to_front
+    + back[column + 1].units * to_left * to_front
+    + front[column].units * to_right * to_back
+    + front[column + 1].units * to_left * to_back
+  Fraction { scaled: 100 * tenths, scale: (to_left + to_right) * (to_back + to_front) }
 }
 
-// The old floor's height is within 7 micrometers of what the four measurements around it give.
+// The old floor's height on paper, from the four measurements around a grid point.
+pub spec fn Floor.on_paper(self, x: Position, y: Position) -> Fraction {
+  require @has_point(x, y)
+
+  spec row = span_of(@y, y)
+  spec column = span_of(@x, x)
+  claim @y[row] <= y <= @y[row + 1] and @x[column] <= x <= @x[column + 1]
+  claim result.scale >= 1
+
+  @bilinear(span_of(@y, y), span_of(@x, x), x, y)
+}
+
+// The old floor's height is its height on paper, to the nearest micrometer.
 pub proof fn follows_measurements(floor: Floor, x: Position, y: Position) {
   require floor.has_point(x, y)
-  claim any row in 0..floor.y.size - 1 {
-    any column in 0..floor.x.size - 1 {
-      floor.y[row] <= y <= floor.y[row + 1]
-        and floor.x[column] <= x <= floor.x[column + 1]
-        and (F64(floor.height_at(x, y)) - floor.bilinear(row, column, x, y)).abs() <= 7.0
-    }
-  }
-
-  cell_is_close(floor, span_of(floor.y, y), span_of(floor.x, x), x, y)
+  claim floor.on_paper(x, y).rounds_to(floor.height_at(x, y))
 }
 
 // `height_at` for proofs, which need a value at every point.

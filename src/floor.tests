@@ -37,13 +37,12 @@ test "every measurement is kept exactly" (_seed: u8) {
   }
 }
 
-// Each of the two blends rounds to a micrometer, and adds a little float error.
-test "rows match the textbook's interpolation" (_seed: u8) {
+test "rows are the textbook's interpolation, to the nearest micrometer" (_seed: u8) {
   floor = samples.any_floor()
   for y in 0..=floor.length() {
     for x, height in row_of(floor, y) {
       expect height == floor.height_at(x, y)
-      expect (F64(height) - textbook_height(floor, x, y)).abs() <= 1.5
+      expect (F64(height) - textbook_height(floor, x, y)).abs() <= 0.500001
     }
   }
 }

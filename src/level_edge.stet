@@ -49,12 +49,13 @@ spec fn Grate.run_through(self, walls: Walls, x: Position, y: Position) -> F64 {
 }
 
 // Whether the surface at a point has risen by the same share of the fall as the point is of the way
-// from the rim to the wall, to within 2 micrometers.
+// from the rim to the wall, to the nearest micrometer. A half has to go up, with room to spare for
+// the floats' errors, so that the surface never rounds down where the old floor rounds up.
 spec fn Funnel.rises_evenly_at(self, grate: Grate, walls: Walls, x: Position, y: Position) -> Bool {
   fall = grate.furthest_distance(walls) * F64(@profile.slope.units) / 10.0
   distance = grate.distance_from(x, y)
   if distance < on_rim { return @rise_at(x, y) == 0 }
-  (F64(@rise_at(x, y)) - fall * distance / grate.run_through(walls, x, y)).abs() <= 2.0
+  -0.49991 <= F64(@rise_at(x, y)) - fall * distance / grate.run_through(walls, x, y) <= 0.50011
 }
 
 // Whether a point's line has no further to go than the distance that the fall was taken over, and

@@ -1,10 +1,11 @@
 import format { Flat }
+import sim
 import ./doorway { Doorway }
 import ./drain { Rectangle }
 import ./floor { Floor }
 import ./mortar { Mortar }
 import ./samples
-import ./units { Level, Span }
+import ./units { Level, Millimeters, Span }
 
 fn channel(name: Name, y: Span) -> Drain {
   Drain { name, grate: Flat(:channel(Rectangle { x: (0, 10), y })) }
@@ -118,4 +119,51 @@ test "the first drain that's too low is named, even if it would be rejected" {
     at_height(at_back, 19),
     at_height(in_middle, 5),
   ])) fails TooLow { name: "back", least_height: 20 }
+}
+
+// The old floor is a valley that rises by `fall` tenths on both sides of a channel, just as the bed
+// does. So on paper the mortar is exactly the minimum all across it, whichever way a height rounds.
+fn valley(run: Position, length: Position, channel_y: Span, fall: Int, slope: Int) -> Job {
+  (bottom, minimum) = (Sim.below(10_000) - 9000, Sim.below(300))
+  (high, low) = (Millimeters.units(bottom + fall), Millimeters.units(bottom))
+  row: List<Level> = [high, low, low, high]
+  grate = Rectangle { x: (run, run + 3), y: channel_y }
+  Job {
+    floor: Floor { x: [0, run, run + 3, 2 * run + 3], y: [0, length], heights: [row, row] },
+    slope_percent: Percent.units(slope),
+    max_slope_percent: 100,
+    mortar: Mortar {
+      min_thickness: Millimeters.units(minimum),
+      liters_per_bag: 1,
+      waste_percent: 0,
+    },
+    doorway: Doorway {
+      wall: :left,
+      opening: channel_y,
+      max_height: Millimeters.units(bottom + minimum + fall),
+    },
+    drains: [Drain { name: "valley", grate: Flat(:channel(grate)) }],
+  }
+}
+
+fn expect_fits_exactly(job: Job, drain: Drain) {
+  height = job.floor.heights[0][1] + job.mortar.min_thickness
+  for candidate in compare(Job { ..job, drains: [drain, at_height(drain, height)] }) {
+    expect candidate.bed.drain_height == height.units * 100
+    expect candidate.doorway_height == job.doorway.max_height.units * 100
+    expect not candidate.is_rejected()
+  }
+}
+
+test "a bed that's exactly at its limits on paper is neither refused nor rejected" (_seed: u8) {
+  (run, times) = (sim.one_of([8, 40, 200, 1000]), 1 + Sim.below(80))
+  job = valley(run, 2, (0, 2), times, times * 1000 / run)
+  expect_fits_exactly(job, job.drains[0])
+}
+
+test "nor is one with a level edge" (_seed: u8) {
+  // The corners are 4 units across and 3 down from the channel, so the fall is over 5.
+  (unit, times) = (sim.one_of([2, 4, 8, 10]), 1 + Sim.below(50))
+  job = valley(4 * unit, 6 * unit + 1, (3 * unit, 3 * unit + 1), times, times * 200 / unit)
+  expect_fits_exactly(job, Drain { ..job.drains[0], level_edge: true })
 }

@@ -22,6 +22,15 @@ pub fn micrometers(level: Level) -> Height { i32(level.units * 100) }
 
 expect micrometers(-12.5) == -12_500
 
+// A height in micrometers that hasn't been rounded. It's `scaled / scale`.
+pub spec data Fraction { scaled: Int, scale: Int }
+
+// Whether this is the nearest whole number, or the even one of two that are as near.
+pub spec fn Fraction.rounds_to(self, whole: Int) -> Bool {
+  twice_off = 2 * (whole * @scale - @scaled).abs()
+  twice_off < @scale or (twice_off == @scale and whole % 2 == 0)
+}
+
 // For printing a height or a depth that's in micrometers.
 pub fn rounded_up(height: Int) -> Millimeters {
   // Mortar that's laid to the printed figure is never thinner than planned.
