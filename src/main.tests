@@ -814,3 +814,24 @@ test "a drain that's a tenth below that is refused, and told the exact height" w
     expect run_command("-", input: at_limits_job.replace("21.5", "21.4")) == refusal(message)
   })
 }
+
+const mirrored_drains_job = `
+  {
+    "floor": {"x": [0, 600, 1200], "y": [0, 800], "heights": [[4, -5, 4], [3, -2, 3]]},
+    "slope_percent": 2,
+    "mortar": {"min_thickness": 20, "liters_per_bag": 12.5, "waste_percent": 10},
+    "doorway": {"wall": "left", "opening": [100, 700], "max_height": 40},
+    "drains": [
+      {"name": "Left", "shape": "round", "x": 300, "y": 400, "diameter": 100},
+      {"name": "Right", "shape": "round", "x": 900, "y": 400, "diameter": 100}
+    ]
+  }
+  `
+
+test "of two drains that are mirror images, the one with the lower doorway wins" with scenarios {
+  with_tool(() => {
+    result = run_command("- --guide-spacing 600", input: mirrored_drains_job)
+    expect result.stdout.contains("28.1 mm  recommended\n")
+    expect result.stdout.contains("38.6 mm  fits\n")
+  })
+}
