@@ -23,6 +23,9 @@
 10. A level edge is at one height along all four walls.
 11. If a drain with a height is recommended, I'm told to set it at exactly that height, and every guide
     belongs to the bed that rises from there.
+12. A drain that keeps the minimum thickness and the doorway limit on paper is never refused or
+    rejected over them.
+13. A room and its mirror image, left to right or back to front, get the same comparison of drains.
 
 ## Other rules
 - The bags cover the calculated volume plus waste, and not the bed as it's screeded to the guides.

@@ -1,7 +1,7 @@
 import format { Flat }
 import sim
-import ./doorway { Doorway }
-import ./drain { Rectangle }
+import ./doorway { Doorway, Wall }
+import ./drain { Circle, Grate, Rectangle }
 import ./floor { Floor }
 import ./mortar { Mortar }
 import ./samples
@@ -166,4 +166,110 @@ test "nor is one with a level edge" (_seed: u8) {
   (unit, times) = (sim.one_of([2, 4, 8, 10]), 1 + Sim.below(50))
   job = valley(4 * unit, 6 * unit + 1, (3 * unit, 3 * unit + 1), times, times * 200 / unit)
   expect_fits_exactly(job, Drain { ..job.drains[0], level_edge: true })
+}
+
+// A small room with drains of both shapes and both kinds of edge, none of which has a height.
+fn any_job() -> Job {
+  floor = if Sim.below(2) == 0 { samples.any_even_floor(20, 20) } else { samples.any_floor() }
+  var drains: List<Drain> = [
+    Drain {
+      name: "plain",
+      grate: Flat(:channel(Rectangle {
+        x: samples.any_span(floor.width()),
+        y: samples.any_span(floor.length()),
+      })),
+    },
+  ]
+
+  for level_edge in [false, true] {
+    grate = samples.any_clear_grate(floor) else break
+    drains.push(Drain { name: "{level_edge}", grate: Flat(grate), level_edge })
+  }
+
+  wall = sim.one_of(Wall.all)
+  opening = samples.any_span(if wall is :back | :front { floor.width() } else { floor.length() })
+  Job {
+    floor,
+    slope_percent: samples.any_slope(),
+    max_slope_percent: 100,
+    mortar: Mortar {
+      min_thickness: Millimeters.units(sim.one_of([0, 200, Sim.below(10_001)])),
+      liters_per_bag: 0.01,
+      waste_percent: 10,
+    },
+    doorway: Doorway { wall, opening, max_height: sim.one_of([0, 1000]) },
+    drains,
+  }
+}
+
+fn reflected(span: Span, side: Position) -> Span { (side - span.1, side - span.0) }
+
+fn mirrored_left_to_right(job: Job) -> Job {
+  (floor, doorway, width) = (job.floor, job.doorway, job.floor.width())
+  Job {
+    ..job,
+    floor: Floor {
+      x: floor.x.reversed().map(x => width - x),
+      y: floor.y,
+      heights: floor.heights.map(row => row.reversed()),
+    },
+    doorway: match doorway.wall {
+      :left => Doorway { ..doorway, wall: :right }
+      :right => Doorway { ..doorway, wall: :left }
+      :back | :front => Doorway { ..doorway, opening: reflected(doorway.opening, width) }
+    },
+    drains: job.drains.map(drain => {
+      grate: Grate = match drain.grate.value {
+        :round(circle) => :round(Circle { ..circle, x: width - circle.x })
+        :channel(rectangle) => :channel(Rectangle { ..rectangle, x: reflected(rectangle.x, width) })
+      }
+
+      Drain { ..drain, grate: Flat(grate) }
+    }),
+  }
+}
+
+fn mirrored_back_to_front(job: Job) -> Job {
+  (floor, doorway, length) = (job.floor, job.doorway, job.floor.length())
+  Job {
+    ..job,
+    floor: Floor {
+      x: floor.x,
+      y: floor.y.reversed().map(y => length - y),
+      heights: floor.heights.reversed(),
+    },
+    doorway: match doorway.wall {
+      :back => Doorway { ..doorway, wall: :front }
+      :front => Doorway { ..doorway, wall: :back }
+      :left | :right => Doorway { ..doorway, opening: reflected(doorway.opening, length) }
+    },
+    drains: job.drains.map(drain => {
+      grate: Grate = match drain.grate.value {
+        :round(circle) => :round(Circle { ..circle, y: length - circle.y })
+        :channel(rectangle) =>
+          :channel(Rectangle { ..rectangle, y: reflected(rectangle.y, length) })
+      }
+
+      Drain { ..drain, grate: Flat(grate) }
+    }),
+  }
+}
+
+// All that the comparison is printed from and decided by, before it's rounded.
+fn comparison(job: Job) -> List<List<Int>> {
+  compare(job).map(candidate => [
+    candidate.bed.drain_height,
+    candidate.bed.volume,
+    candidate.bags,
+    candidate.doorway_height,
+    candidate.steepest.units,
+    Int(candidate.is_too_high),
+    Int(candidate.is_too_steep),
+  ])
+}
+
+test "a room and its mirror images get exactly the same comparison" (_seed: u8) {
+  job = any_job()
+  expect comparison(mirrored_left_to_right(job)) == comparison(job)
+  expect comparison(mirrored_back_to_front(job)) == comparison(job)
 }
