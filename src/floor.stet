@@ -1,4 +1,5 @@
 // The old floor: its measurements, and the heights that are filled in between them.
+import ./ramp { Ramp }
 import ./units { Fraction, Height, Level, Position, micrometers }
 
 // The positions at which the floor was measured, from one wall to the opposite one.
@@ -37,9 +38,7 @@ pub fn Floor.height_at(self, x: Position, y: Position) -> Height {
 
   row = span_of(@y, y)
   column = span_of(@x, x)
-  left = @height_on_line(column, row, y)
-  right = @height_on_line(column + 1, row, y)
-  blend(left, right, x - @x[column], @x[column + 1] - @x[column])
+  @ramp(row, column, y).height_at(x - @x[column])
 }
 
 // Bilinear interpolation as a textbook has it, from the cell of measurements whose back left corner
@@ -73,6 +72,10 @@ pub spec fn Floor.on_paper(self, x: Position, y: Position) -> Fraction {
 pub proof fn follows_measurements(floor: Floor, x: Position, y: Position) {
   require floor.has_point(x, y)
   claim floor.on_paper(x, y).rounds_to(floor.height_at(x, y))
+
+  (row, column) = (span_of(floor.y, y), span_of(floor.x, x))
+  prove floor.on_paper(x, y) == floor.ramp(row, column, y).on_paper(x - floor.x[column])
+  ramp.is_nearest(floor.ramp(row, column, y), x - floor.x[column])
 }
 
 // `height_at` for proofs, which need a value at every point.
@@ -90,45 +93,16 @@ pub simd fn Floor.fill_row(self, y: Position, edit out: [Height]) {
   claim every x in 0..out.size { out[x] == @height_at(x, y) }
 
   row = span_of(@y, y)
-  var left = @height_on_line(0, row, y)
   for column in 0..@x.size - 1 {
-    invariant left == @height_on_line(column, row, y)
     invariant every x in 0..@x[column] { out[x] == @height_at(x, y) }
     invariant if column == @x.size - 1 { out[@width()] == @height_at(@width(), y) }
 
-    right = @height_on_line(column + 1, row, y)
+    prove every x in @x[column]..@x[column + 1] { span_of(@x, x) == column }
+    prove span_of(@x, @width()) == @x.size - 2
 
     // A span's last point is also the next one's first, which overwrites it.
-    fill_ramp(left, right, edit out[@x[column]..@x[column + 1] + 1])
-    left = right
+    @ramp(row, column, y).fill(edit out[@x[column]..@x[column + 1] + 1])
   }
-}
-
-inline fn fill_ramp(from: Height, to: Height, edit out: [Height]) {
-  require 2 <= out.size <= units.max_side + 1
-  claim every step in 0..out.size { out[step] == blend(from, to, step, out.size - 1) }
-
-  steps = out.size - 1
-  if out.size < 16 {
-    for step in 0..out.size { out[step] = blend(from, to, step, steps) }
-    return
-  }
-
-  var done: Size = 0
-  while done < out.size {
-    start = min(done, out.size - 16)  // The last vector overlaps the one before it.
-    var vector: [Height; 16] = [0; 16]
-    for k in 0..16 { vector[k] = blend(from, to, start + k, steps) }
-    for k in 0..16 { out[start + k] = vector[k] }
-    done += 16
-  }
-}
-
-// The height at `y` on a measured column, where `y` is between measured rows `row` and `row + 1`.
-fn Floor.height_on_line(self, column: Size, row: Size, y: Position) -> Height {
-  back = micrometers(@heights[row][column])
-  front = micrometers(@heights[row + 1][column])
-  blend(back, front, y - @y[row], @y[row + 1] - @y[row])
 }
 
 // Returns the index of the last line at or before the position, not counting the far wall.
@@ -139,9 +113,16 @@ fn span_of(lines: Lines, position: Position) -> Size {
   lines[1..lines.size - 1].partition_point(line => line <= position)
 }
 
-// The float's error is under half a micrometer, so both ends come out exactly. The result is
-// always between them, and the conversion only clamps because that's the form that vectorizes.
-inline fn blend(from: Height, to: Height, step: Position, steps: Position) -> Height {
-  height = F32(from) + F32(to - from) / F32(steps) * F32(i32(step))
-  i32(height.round_half_even().to_int_clamped(-1_000_000, 1_000_000))
+// The ramp at `y` across the cell whose back left corner is `heights[row][column]`.
+inline fn Floor.ramp(self, row: Size, column: Size, y: Position) -> Ramp {
+  require row + 1 < @y.size, column + 1 < @x.size, @y[row] <= y <= @y[row + 1]
+
+  (back, front) = (@heights[row], @heights[row + 1])
+  (to_back, to_front) = (y - @y[row], @y[row + 1] - y)
+  Ramp {
+    from: micrometers(back[column]) * to_front + micrometers(front[column]) * to_back,
+    to: micrometers(back[column + 1]) * to_front + micrometers(front[column + 1]) * to_back,
+    scale: to_back + to_front,
+    steps: @x[column + 1] - @x[column],
+  }
 }

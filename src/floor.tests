@@ -1,4 +1,3 @@
-import ./units { Span }
 import ./samples
 
 fn row_of(floor: Floor, y: Position) -> List<Height> {
@@ -44,17 +43,5 @@ test "rows are the textbook's interpolation, to the nearest micrometer" (_seed: 
       expect height == floor.height_at(x, y)
       expect (F64(height) - textbook_height(floor, x, y)).abs() <= 0.500001
     }
-  }
-}
-
-test "the steepest floor reaches its far wall exactly, at any width" {
-  for width in 1..=units.max_side { expect blend(-1_000_000, 999_900, width, width) == 999_900 }
-}
-
-// The grid counts on this, since a hollow can't be negative.
-test "a blend is never outside its two ends" (from: Height, to: Height, span: Span) {
-  steps = span.1
-  for step in [0, 1, span.0, steps - 1, steps] {
-    expect min(from, to) <= blend(from, to, step, steps) <= max(from, to)
   }
 }

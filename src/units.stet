@@ -31,6 +31,18 @@ pub spec fn Fraction.rounds_to(self, whole: Int) -> Bool {
   twice_off < @scale or (twice_off == @scale and whole % 2 == 0)
 }
 
+// Rounds a number that's less than 1 from `below + 1/2`, which leaves two whole numbers to choose
+// from. `past_half` has the sign of the number less that half. An exact half goes to the even one.
+pub inline fn nearest(below: i32, past_half: i32) -> i32 {
+  require below < i32.max_value()
+  claim result == below + Int(past_half > 0 or (past_half == 0 and below % 2 != 0))
+
+  if past_half > -(below & 1) { below + 1 } else { below }
+}
+
+expect [nearest(2, -1), nearest(2, 0), nearest(2, 1)] == [2, 2, 3]
+expect [nearest(-3, -1), nearest(-3, 0), nearest(-3, 1)] == [-3, -2, -2]
+
 // For printing a height or a depth that's in micrometers.
 pub fn rounded_up(height: Int) -> Millimeters {
   // Mortar that's laid to the printed figure is never thinner than planned.
