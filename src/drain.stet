@@ -2,7 +2,7 @@
 part level_edge, proofs/drain, proofs/level_edge
 
 import json { Json }
-import ./units { Fraction, Position, Span }
+import ./units { Fraction, Position, Span, nearest }
 
 pub type Grate = round(Circle) | channel(Rectangle)
 pub Grate is Json { tag = :member("shape") }
@@ -14,8 +14,16 @@ pub type Diameter = Position where it >= 1
 pub type Percent = Decimal(2)
 pub type Slope = Percent where 0.01 <= it <= 100
 
-// No point is further from a grate than the largest floor's diagonal, which is under 43 m.
-pub const max_rise = 43_000_000
+// A distance from a grate's rectangle, in x or in y. A table of rises goes a little past the walls.
+// It's an i32 so that a vector holds as many of these as it does floats, and so is a Square.
+pub type Gap = i32 where 0 <= it <= max_gap
+pub const max_gap = 32_767
+
+// The square of two gaps' diagonal.
+type Square = i32 where 0 <= it <= 2 * max_gap * max_gap
+
+// No two gaps have a diagonal of as much as 47 m.
+pub const max_rise = 47_000_000
 
 // Micrometers above the grate.
 pub type Rise = i32 where 0 <= it <= max_rise
@@ -157,16 +165,49 @@ pub spec fn Funnel.gap_x(self, x: Int) -> Int { max(max(@left - x, x - @right), 
 pub spec fn Funnel.gap_y(self, y: Int) -> Int { max(max(@back - y, y - @front), 0) }
 
 // The surface rises in proportion to the distance from the grate's edge, and is level under it.
-pub inline fn Profile.rise(self, gap_x: i32, gap_y: i32) -> Rise {
-  to_rise((diagonal(F32(gap_x), F32(gap_y)) - @radius()) * @micrometers_per_mm())
+// A float finds the two nearest micrometers, and whole numbers choose between them.
+pub inline fn Profile.rise(self, gap_x: Gap, gap_y: Gap) -> Rise {
+  square = gap_x * gap_x + gap_y * gap_y
+  slope = i32(@slope.units)
+  rise = if slope <= max_gentle_slope {
+    below = i32(@quick_estimate(square).to_int_clamped(0, max_estimate))
+
+    // The products may wrap, but their difference is small enough to come out exactly.
+    nearest(below, (4 * slope * slope) *% square -% @half_above(below) *% @half_above(below))
+  } else {
+    below = i32(@estimate(square).to_int_clamped(0, max_estimate))
+    past_half = Int(4 * slope * slope) * square - Int(@half_above(below)) * @half_above(below)
+    nearest(below, i32(past_half.clamp(-1, 1)))
+  }
+
+  if square <= i32(@diameter * @diameter / 4) { 0 } else { rise }
 }
 
-inline fn diagonal(dx: F32, dy: F32) -> F32 { (dx * dx + dy * dy).sqrt() }
+// Up to this many hundredths of a percent, 32 bits are enough, and a vector holds twice as many.
+const max_gentle_slope = 450
 
-inline fn to_rise(micrometers: F32) -> Rise {
-  claim if -1e8 <= micrometers <= 0.0 { result == 0 }
+// No estimate gets to this. A conversion only vectorizes if it clamps, at a number that an F32 has.
+const max_estimate = max_rise - 8
 
-  i32(micrometers.round_half_even().to_int_clamped(0, max_rise))
+// The rise, to within half a micrometer. It's negative under a round grate.
+inline fn Profile.estimate(self, square: Square) -> F64 {
+  (F64(square) * @gain_squared()).sqrt() - @gain_to_rim()
+}
+
+// The same, for a gentle slope.
+inline fn Profile.quick_estimate(self, square: Square) -> F32 {
+  (F32(square) * F32(@gain_squared())).sqrt() - F32(@gain_to_rim())
+}
+
+// The square of the micrometers that the slope gains in a millimeter.
+inline fn Profile.gain_squared(self) -> F64 { F64(@slope.units * @slope.units) / 100.0 }
+
+// The micrometers that it would gain from a grate's center to its rim.
+inline fn Profile.gain_to_rim(self) -> F64 { F64(@slope.units * @diameter) / 20.0 }
+
+// Half a micrometer above a rise, in twentieths of one, as if the slope started from the center.
+inline fn Profile.half_above(self, rise: Rise) -> i32 {
+  20 * rise + i32(10 + @slope.units * @diameter)
 }
 
 // `Profile.rise` for proofs, which need a value for any gaps.
@@ -176,7 +217,7 @@ pub spec fn Profile.rise_by(self, gap_x: Int, gap_y: Int) -> Int {
   claim 0 <= result <= max_rise
   claim if gap_x == 0 and gap_y == 0 { result == 0 }
 
-  if i32.of(gap_x) is some(x) and i32.of(gap_y) is some(y) { @rise(x, y) } else { 0 }
+  if Gap.of(gap_x) is some(x) and Gap.of(gap_y) is some(y) { @rise(x, y) } else { 0 }
 }
 
 // `Funnel.rise_at` for proofs, which need a value at any point.
@@ -203,8 +244,7 @@ pub fn Funnel.has_grate_in(self, x: Span, y: Span) -> Bool {
   (dx < 0 and dy < 0) or F32(max(dx, 0)).hypot(F32(max(dy, 0))) < @profile.radius()
 }
 
-// The distance to a grate along one side of the floor. This works in i32 so that a vector holds as
-// many of these as it does floats.
-pub inline fn gap(position: Position, low: Position, high: Position) -> i32 {
+// The distance to a grate along one side of the floor.
+pub inline fn gap(position: Position, low: Position, high: Position) -> Gap {
   max(max(i32(low) - i32(position), i32(position) - i32(high)), 0)
 }

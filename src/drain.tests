@@ -43,6 +43,12 @@ test "the rise is the slope times the distance, to the nearest micrometer" (
   expect (F64(Funnel(grate, slope).rise_at(x, y)) - exact).abs() <= 0.500001
 }
 
+test "a rise that's half way between two micrometers goes to the even one" {
+  // The slopes are on both sides of `max_gentle_slope`.
+  expect [5, 15].map(gap => Funnel(channel_grate, 2.01).rise_at(500, 70 + gap)) == [100, 302]
+  expect [5, 15].map(gap => Funnel(channel_grate, 20.01).rise_at(500, 70 + gap)) == [1000, 3002]
+}
+
 test "the furthest corner at the steepest slope is below the largest rise" {
   funnel = Funnel(:round(Circle { x: 0, y: 0, diameter: 1 }), 100)
   expect 42_425_900 < funnel.rise_at(units.max_side, units.max_side) < 42_425_915

@@ -57,7 +57,7 @@ inline fn fill_row<T: Lane + Plain>(
   base: Rise,
   edit out: [T],
 ) {
-  require out.size <= units.max_side + lanes
+  require first_gap + out.size <= drain.max_gap
   proved require out.size % lanes == 0
   claim every i, rise in out {
     base + rise.micrometers() == profile.rise_by(first_gap + i, gap_y)

@@ -1,8 +1,6 @@
 // Lemmas on how a bed's rise is rounded.
 part of drain
 
-type Gap = i32 where 0 <= it <= units.max_side
-
 proof fn slopes_everywhere(funnel: Funnel, grate: Grate) {
   require funnel.is_around(grate), funnel.level_edge is none
   claim funnel.slopes_to(grate, funnel.profile.slope)
@@ -21,87 +19,174 @@ proof fn has_slope(funnel: Funnel, grate: Grate, x: Position, y: Position) {
   require funnel.is_around(grate), funnel.level_edge is none
   claim funnel.has_slope_at(grate, funnel.profile.slope, x, y)
 
-  (gap_x, gap_y) = (gap(x, funnel.left, funnel.right), gap(y, funnel.back, funnel.front))
-  prove identical(grate.distance_from(x, y), past_rim(funnel.profile, exact_diagonal(gap_x, gap_y)))
-  rise_is_close(funnel.profile, gap_x, gap_y)
+  rise_is_nearest(
+    funnel.profile,
+    gap(x, funnel.left, funnel.right),
+    gap(y, funnel.back, funnel.front),
+  )
 }
 
-spec fn exact_diagonal(x: Position, y: Position) -> F64 {
-  (F64(x) * F64(x) + F64(y) * F64(y)).sqrt()
+// `Profile.rise_past`, for a whole number of twentieths from the center.
+spec fn Profile.past(self, square: Int, twentieths: Int) -> Int {
+  4 * @slope.units * @slope.units * square - twentieths * twentieths
 }
 
-spec fn past_rim(profile: Profile, from_center: F64) -> F64 {
-  max(from_center - F64(profile.diameter) / 2.0, 0.0)
+// Whether the rise on paper is less than 1 from `below + 1/2`.
+spec fn Profile.is_near(self, square: Int, below: Int) -> Bool {
+  half = 20 * below + 10 + @slope.units * @diameter
+  (below == 0 or @past(square, half - 20) > 0) and @past(square, half + 20) < 0
 }
 
-spec fn Profile.unrounded(self, from_center: F32) -> F32 {
-  (from_center - @radius()) * @micrometers_per_mm()
+proof fn rise_is_nearest(profile: Profile, x: Gap, y: Gap) {
+  claim profile.rounds_to(x, y, profile.rise(x, y))
+
+  square = x * x + y * y
+  slope = profile.slope.units
+  if 4 * square <= profile.diameter * profile.diameter {
+    is_under_grate(profile, x, y)
+  } else if slope <= max_gentle_slope {
+    below = i32(profile.quick_estimate(square).to_int_clamped(0, max_estimate))
+    quick_estimate_is_near(profile, square)
+    is_small(profile, square, below)
+    wraps_back(i32(4 * slope * slope), square, profile.half_above(below))
+    chooses(profile, x, y, below, profile.rise(x, y))
+  } else {
+    below = i32(profile.estimate(square).to_int_clamped(0, max_estimate))
+    estimate_is_near(profile, square)
+    chooses(profile, x, y, below, profile.rise(x, y))
+  }
 }
 
-proof fn rise_is_close(profile: Profile, x: Gap, y: Gap) {
-  spec per_mm = F64(profile.slope.units) / 10.0
-  claim (F64(profile.rise(x, y)) - past_rim(profile, exact_diagonal(x, y)) * per_mm).abs()
-    <= 4.0 + 0.05 * per_mm
+proof fn is_under_grate(profile: Profile, x: Gap, y: Gap) {
+  require 4 * (x * x + y * y) <= profile.diameter * profile.diameter
+  claim profile.rounds_to(x, y, 0)
 
-  slope_is_close(profile, diagonal(F32(x), F32(y)), exact_diagonal(x, y))
+  rim = profile.slope.units * profile.diameter
+  prove profile.past(x * x + y * y, rim) <= 0
 }
 
-proof fn slope_is_close(profile: Profile, from_center: F32, exact: F64) {
-  require 0.0 <= from_center <= 42_500.0, (F64(from_center) - exact).abs() <= 0.01
+proof fn quick_estimate_is_near(profile: Profile, square: Square) {
+  require profile.slope.units <= max_gentle_slope, 4 * square > profile.diameter * profile.diameter
 
-  spec per_mm = F64(profile.slope.units) / 10.0
-  claim (F64(to_rise(profile.unrounded(from_center))) - past_rim(profile, exact) * per_mm).abs()
-    <= 4.0 + 0.05 * per_mm
+  spec below = profile.quick_estimate(square).to_int_clamped(0, max_estimate)
+  claim profile.is_near(square, below) and below <= 2_100_000
 
-  unrounded = profile.unrounded(from_center)
-  prove -2e7 <= unrounded <= 4.29e7
-  prove (F64(unrounded) - (exact - F64(profile.diameter) / 2.0) * per_mm).abs() <= 0.03 * per_mm
-  prove F64(unrounded) <= 42_600.0 * per_mm
-  if unrounded > 0.0 { rounding_is_close(unrounded) } else { prove to_rise(unrounded) == 0 }
-  cases exact - F64(profile.diameter) / 2.0 >= 0.0
+  gain = (F64(square) * profile.gain_squared()).sqrt()
+  prove gain <= 2_085_300.0
+  quick_root = (F32(square) * F32(profile.gain_squared())).sqrt()
+  prove (F64(quick_root) - gain).abs() <= 0.315
+  prove (F64(F32(profile.gain_to_rim())) - profile.gain_to_rim()).abs() <= 0.041
+  subtracts_closely(quick_root, F32(profile.gain_to_rim()))
+  prove (F64(profile.quick_estimate(square)) - profile.estimate(square)).abs() <= 0.49
+  prove profile.quick_estimate(square) <= 2_090_000.0
+  is_near_estimate(profile, square, below)
 }
 
-proof fn rounding_is_close(micrometers: F32) {
-  require 0.0 <= micrometers <= 4.29e7
-  claim (F64(to_rise(micrometers)) - F64(micrometers)).abs() <= 3.0 + 4e-7 * F64(micrometers)
+proof fn subtracts_closely(a: F32, b: F32) {
+  require 0.0 <= a <= 2_085_400.0, 0.0 <= b <= 700_000.0
+  claim (F64(a - b) - (F64(a) - F64(b))).abs() <= 0.126
 
-  rounded = micrometers.round_half_even()
-  prove (F64(rounded) - F64(micrometers)).abs() <= 1.6 + 4e-7 * F64(micrometers)
-  prove 0.0 <= rounded <= 4.295e7
-  prove (F64(rounded.to_int_clamped(0, max_rise)) - F64(rounded)).abs() <= 1.01
+  cases a - b >= 0.0
+}
+
+proof fn estimate_is_near(profile: Profile, square: Square) {
+  require 4 * square > profile.diameter * profile.diameter
+  claim profile.is_near(square, profile.estimate(square).to_int_clamped(0, max_estimate))
+
+  prove -2e7 <= profile.estimate(square) <= 4.64e7
+
+  is_near_estimate(profile, square, profile.estimate(square).to_int_clamped(0, max_estimate))
+}
+
+proof fn is_near_estimate(profile: Profile, square: Square, below: Int) {
+  require 0 <= below <= max_rise, profile.estimate(square) <= F64(below) + 1.495
+  require below == 0 or profile.estimate(square) >= F64(below) - 0.495
+  claim profile.is_near(square, below)
+
+  half = 20 * below + 10 + profile.slope.units * profile.diameter
+  whole = 4 * profile.slope.units * profile.slope.units * square
+  root = 20.0 * (F64(square) * profile.gain_squared()).sqrt()
+  prove (root - F64(whole).sqrt()).abs() <= 0.001
+  root_is_less(whole, half + 20)
+  if below > 0 { root_is_more(whole, half - 20) }
+}
+
+proof fn root_is_less(square: Int, whole: Int) {
+  require 0 <= square <= 1 << 60, 0 <= whole <= 1 << 31, F64(square).sqrt() <= F64(whole) - 0.01
+  claim square < whole * whole
+}
+
+proof fn root_is_more(square: Int, whole: Int) {
+  require 0 <= square <= 1 << 60, 0 <= whole <= 1 << 31, F64(square).sqrt() >= F64(whole) + 0.01
+  claim square > whole * whole
+}
+
+proof fn is_small(profile: Profile, square: Square, below: Rise) {
+  require profile.slope.units <= max_gentle_slope, 4 * square > profile.diameter * profile.diameter
+  require profile.is_near(square, below), below <= 2_100_000
+  claim profile.past(square, profile.half_above(below)).abs() < 1 << 31
+
+  half = profile.half_above(below)
+  prove profile.past(square, profile.slope.units * profile.diameter) > 0
+  prove profile.past(square, 0) <= 41_706_000 * 41_706_000
+  prove half <= 41_706_020
+}
+
+proof fn wraps_back(a: i32, b: i32, c: i32) {
+  require (a * b - c * c).abs() < 1 << 31
+  claim a *% b -% c *% c == a * b - c * c
+}
+
+proof fn chooses(profile: Profile, x: Gap, y: Gap, below: Rise, rise: Int) {
+  spec past_half = profile.past(x * x + y * y, profile.half_above(below))
+
+  require profile.is_near(x * x + y * y, below)
+  require rise == below + Int(past_half > 0 or (past_half == 0 and below % 2 != 0))
+
+  claim profile.rounds_to(x, y, rise)
 }
 
 proof fn drains(funnel: Funnel, grate: Grate, x: Position, y: Position) {
   require funnel.is_around(grate), funnel.level_edge is none
   claim funnel.drains_at(grate, x, y)
 
-  (gap_x, gap_y) = (gap(x, funnel.left, funnel.right), gap(y, funnel.back, funnel.front))
-  if gap_y > gap_x {
-    step_is_no_higher(funnel.profile, gap_y, gap_x)
-  } else {
-    if gap_x > 0 { step_is_no_higher(funnel.profile, gap_x, gap_y) }
-  }
+  (next_x, next_y) = grate.step_from(x, y)
+  nearer_is_no_higher(
+    funnel.profile,
+    gap(next_x, funnel.left, funnel.right),
+    gap(next_y, funnel.back, funnel.front),
+    gap(x, funnel.left, funnel.right),
+    gap(y, funnel.back, funnel.front),
+  )
 }
 
-// A step along the longer gap shortens the diagonal by more than its rounding can make up.
-proof fn step_is_no_higher(profile: Profile, longer: Gap, shorter: Gap) {
-  require 1 <= longer, shorter <= longer
-  claim profile.rise(longer - 1, shorter) <= profile.rise(longer, shorter)
-  claim profile.rise(shorter, longer - 1) <= profile.rise(shorter, longer)
+proof fn nearer_is_no_higher(profile: Profile, x: Gap, y: Gap, far_x: Gap, far_y: Gap) {
+  require x <= far_x, y <= far_y
+  claim profile.rise(x, y) <= profile.rise(far_x, far_y)
 
-  (near, far) = (diagonal(F32(longer - 1), F32(shorter)), diagonal(F32(longer), F32(shorter)))
-  nearer_is_no_higher(profile, near, far)
+  rise_is_nearest(profile, x, y)
+  rise_is_nearest(profile, far_x, far_y)
+  rounds_in_turn(profile, x, y, far_x, far_y, profile.rise(x, y), profile.rise(far_x, far_y))
 }
 
-proof fn nearer_is_no_higher(profile: Profile, near: F32, far: F32) {
-  require 0.0 <= near <= far <= 42_500.0
-  claim to_rise(profile.unrounded(near)) <= to_rise(profile.unrounded(far))
+proof fn rounds_in_turn(
+  profile: Profile,
+  x: Gap,
+  y: Gap,
+  far_x: Gap,
+  far_y: Gap,
+  near: Rise,
+  far: Rise,
+) {
+  require x <= far_x,
+    y <= far_y,
+    profile.rounds_to(x, y, near),
+    profile.rounds_to(far_x, far_y, far)
+  claim near <= far
 
-  (low, high) = (profile.unrounded(near), profile.unrounded(far))
-  prove -1e8 <= low <= high <= 5e7
-  if low > 0.0 {
-    prove 0.0 <= low.round_half_even() <= high.round_half_even() <= 1e8
-  } else {
-    prove to_rise(low) == 0
-  }
+  prove profile.past(x * x + y * y, 0) <= profile.past(far_x * far_x + far_y * far_y, 0)
+
+  rim = profile.slope.units * profile.diameter
+  (lower, upper) = (20 * near - 10 + rim, 20 * far + 10 + rim)
+  if near > far + 1 { prove upper * upper < lower * lower }
 }

@@ -1,6 +1,9 @@
 // Lemmas on a level edge's heights and its steepest slope.
 part of drain
 
+// A gap between a grate and a point of the floor.
+type OnFloor = Gap where it <= units.max_side
+
 spec fn Funnel.is_level_around(self, grate: Grate, walls: Walls) -> Bool {
   @is_around(grate) and @level_edge == walls
 }
@@ -43,7 +46,7 @@ proof fn fall_is_in_range(funnel: Funnel, walls: Walls) {
   }
 }
 
-proof fn is_off_grate(profile: Profile, x: Gap, y: Gap) {
+proof fn is_off_grate(profile: Profile, x: OnFloor, y: OnFloor) {
   require 2 * x > profile.diameter or 2 * y > profile.diameter
   claim profile.past_rim(x, y) >= 0.4
 
@@ -145,11 +148,11 @@ proof fn has_more_to_go(
   cases far < low
 }
 
-proof fn is_nearer(profile: Profile, x: Gap, y: Gap, far_x: Gap, far_y: Gap) {
+proof fn is_nearer(profile: Profile, x: OnFloor, y: OnFloor, far_x: OnFloor, far_y: OnFloor) {
   require x <= far_x, y <= far_y
   claim profile.past_rim(x, y) <= profile.past_rim(far_x, far_y)
 
-  prove exact_diagonal(x, y) <= exact_diagonal(far_x, far_y)
+  prove hypot(F64(x), F64(y)) <= hypot(F64(far_x), F64(far_y))
 }
 
 proof fn drains_from_edge(funnel: Funnel, grate: Grate, walls: Walls, x: Position, y: Position) {
@@ -269,7 +272,14 @@ proof fn rises_evenly(funnel: Funnel, grate: Grate, walls: Walls, x: Position, y
 spec fn hypot(x: F64, y: F64) -> F64 { (x * x + y * y).sqrt() }
 
 // A line that ends within some gaps is no longer than their diagonal.
-proof fn run_is_within(profile: Profile, x: Gap, y: Gap, far_x: Gap, far_y: Gap, ahead: F64) {
+proof fn run_is_within(
+  profile: Profile,
+  x: OnFloor,
+  y: OnFloor,
+  far_x: OnFloor,
+  far_y: OnFloor,
+  ahead: F64,
+) {
   spec times = 1.0 + ahead
 
   require 0.0 <= ahead <= 30_000.0, x + y >= 1, far_x >= 1, far_y >= 1
