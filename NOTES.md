@@ -37,8 +37,10 @@
 - The bed is level under the grate. The minimum thickness applies there, and that mortar is counted.
 - A level edge is above the drain by the fall, which is `slope_percent` of the distance from the grate
   to the furthest corner. The bed rises evenly from the grate's rim to the wall, along each straight
-  line from a round grate's center or a channel's nearest point. Its heights are to the nearest
-  micrometer.
+  line from a round grate's center or a channel's nearest point.
+- At each grid point, the old floor and the bed's rise are each taken to the nearest micrometer. An
+  exact half goes to the even one. But with a level edge, a rise that's within 0.0001 micrometers of
+  a half goes up.
 - A level edge's steepest slope is the fall divided by the distance from the grate to the nearest
   wall. That's the exact fall, and not the one to the nearest micrometer. Any other bed's steepest
   slope is `slope_percent`.

@@ -146,8 +146,10 @@ inline fn part_way_up(fall: F64, radius: F64, past_rim: F64, ahead: F64) -> F64 
   if past_rim >= on_rim { fall / (1.0 + ahead * (1.0 + radius / past_rim)) } else { 0.0 }
 }
 
+// Rounds to the nearest. Floats can't tell an exact half from a hair under one, so both go up. If
+// either went down where the old floor went up, a bed at its minimum on paper would be too thin.
 inline fn to_micrometer(micrometers: F64) -> Rise {
-  i32(micrometers.round_half_even().to_int_clamped(0, max_rise))
+  i32((micrometers + 0.5001).to_int_clamped(0, max_rise))
 }
 
 // Whether a slope of `limit` hundredths of a percent is enough to climb the fall on the way to the

@@ -109,8 +109,6 @@ proof fn is_level(funnel: Funnel, walls: Walls, x: Position, y: Position) {
 proof fn rounds_in_order(low: F64, high: F64) {
   require 0.0 <= low <= high <= 4.295e7
   claim to_micrometer(low) <= to_micrometer(high)
-
-  prove 0.0 <= low.round_half_even() <= high.round_half_even() <= 1e8
 }
 
 // Each operation keeps the order of two points, however it rounds.
@@ -240,14 +238,14 @@ proof fn share_is_close(fall: F64, radius: F64, past_rim: F64, ahead: F64) {
 
   spec unrounded = part_way_up(fall, radius, past_rim, ahead)
   spec share = fall * past_rim / run_of(radius, past_rim, ahead)
-  claim (F64(to_micrometer(unrounded)) - share).abs() <= 1.7
+  claim -0.49991 <= F64(to_micrometer(unrounded)) - share <= 0.50011
 
   rounds_closely(unrounded)
 }
 
 proof fn rounds_closely(micrometers: F64) {
   require 0.0 <= micrometers <= 4.295e7
-  claim (F64(to_micrometer(micrometers)) - micrometers).abs() <= 1.6
+  claim -0.499901 <= F64(to_micrometer(micrometers)) - micrometers <= 0.500101
 }
 
 proof fn rises_evenly(funnel: Funnel, grate: Grate, walls: Walls, x: Position, y: Position) {
