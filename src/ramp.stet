@@ -49,6 +49,7 @@ pub inline fn Ramp.fill(self, edit out: [Height]) {
     start = min(done, out.size - 16)  // The last vector overlaps the one before it.
     var vector: [Height; 16] = [0; 16]
     for k in 0..16 { vector[k] = @height_at(start + k) }
+    prove every step in start..start + 16 { vector[step - start] == @height_at(step) }
     for k in 0..16 { out[start + k] = vector[k] }
     done += 16
   }

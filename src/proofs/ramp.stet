@@ -25,6 +25,18 @@ proof fn estimate_is_close(ramp: Ramp, step: Position) {
     start + per_step * F64(step) - F64(from * steps + (to - from) * step) / F64(scale * steps)
   ).abs() <= 0.001
   sum_is_close(start, per_step, step)
+  stays_close(
+    ramp.estimate(step),
+    start + per_step * F64(step),
+    F64(from * steps + (to - from) * step) / F64(scale * steps),
+  )
+}
+
+proof fn stays_close(estimated: F32, between: F64, exact: F64) {
+  require exact.abs() <= 2e6,
+    (F64(estimated) - between).abs() <= 0.49,
+    (between - exact).abs() <= 0.001
+  claim (F64(estimated) - exact).abs() <= 0.495
 }
 
 proof fn sum_is_close(start: F64, per_step: F64, step: Position) {
@@ -41,6 +53,18 @@ proof fn sum_is_close(start: F64, per_step: F64, step: Position) {
   prove (F64(gained) - per_step * F64(step)).abs() <= 0.36 by { cases per_step >= 0.0 }
   prove (F64(F32(start)) - start).abs() <= 0.061
   adds_closely(F32(start), gained)
+  errors_add(F32(start) + gained, F32(start), gained, start, per_step * F64(step))
+}
+
+proof fn errors_add(sum: F32, a: F32, b: F32, exact_a: F64, exact_b: F64) {
+  require sum.abs() <= 3e6,
+    exact_a.abs() <= 3e6,
+    exact_b.abs() <= 3e6,
+    a.abs() <= 3e6,
+    b.abs() <= 3e6
+  require (F64(a) - exact_a).abs() <= 0.061, (F64(b) - exact_b).abs() <= 0.36
+  require (F64(sum) - (F64(a) + F64(b))).abs() <= 0.061
+  claim (F64(sum) - (exact_a + exact_b)).abs() <= 0.49
 }
 
 proof fn adds_closely(a: F32, b: F32) {
