@@ -835,3 +835,70 @@ test "of two drains that are mirror images, the one with the lower doorway wins"
     expect result.stdout.contains("38.6 mm  fits\n")
   })
 }
+
+// A slab of 30.4 L and a wedge of 8.1 L, less 1 L for the old floor.
+const three_bags_job = `
+  {
+    "floor": {"x": [0, 1000], "y": [0, 1000], "heights": [[0, 0], [0, 4]]},
+    "slope_percent": 2,
+    "mortar": {"min_thickness": 30, "liters_per_bag": 12.5, "waste_percent": 0},
+    "doorway": {"wall": "front", "opening": [100, 700], "max_height": 50},
+    "drains": [{"name": "C", "shape": "channel", "x": [0, 1000], "y": [0, 100]}]
+  }
+  `
+
+test "a bed of exactly three bags takes three, and so does its mirror image" with scenarios {
+  start = """
+    Floor 1000 x 1000 mm, slope 2%, doorway limit 50.0 mm
+
+    Drain   Mortar  Bags  At doorway  Result
+    C      37.50 L     3     48.4 mm  recommended
+
+    Recommended: C
+      Set the drain at a height of 30.4 mm.
+      The mortar is 30.0 to 48.4 mm deep.
+      It takes 37.50 L, or 37.50 L with 0% waste.
+      Buy 3 bags of 12.5 L.
+
+    """
+  input = three_bags_job.replace("[0, 4]", each("[0, 4]", "[4, 0]"))
+  with_tool(() => {
+    expect run_command("- --guide-spacing 600", input: input).stdout.starts_with(start)
+  })
+}
+
+test "a bed that's exactly three bags with its waste takes three" with scenarios {
+  start = """
+    Floor 800 x 1000 mm, slope 2%, doorway limit 50.0 mm
+
+    Drain   Mortar  Bags  At doorway  Result
+    C      30.00 L     3     48.4 mm  recommended
+
+    Recommended: C
+      Set the drain at a height of 30.4 mm.
+      The mortar is 30.0 to 48.4 mm deep.
+      It takes 30.00 L, or 33.00 L with 10% waste.
+      Buy 3 bags of 11 L.
+
+    """
+  input = three_bags_job
+    .replace(`"x": [0, 1000]`, `"x": [0, 800]`)
+    .replace(`12.5, "waste_percent": 0`, `11, "waste_percent": 10`)
+  with_tool(() => {
+    expect run_command("- --guide-spacing 600", input: input).stdout.starts_with(start)
+  })
+}
+
+test "a bed of exactly four bags takes four, though its floor's heights don't round evenly"
+    with scenarios {
+  // A slab of 38.4 L and a wedge of 12.1 L, less 1.5 L for the old floor.
+  input = three_bags_job
+    .replace(`[0, 1000], "heights": [[0, 0], [0, 4]]`, `[0, 1200], "heights": [[0, 0], [0, 5]]`)
+    .replace("12.5", "12.25")
+    .replace(`"max_height": 50`, `"max_height": 54`)
+    .replace("[0, 100]}", `[0, 100], "height": 32}`)
+  with_tool(() => {
+    expect run_command("-", input: input).stdout
+      .contains("49.00 L with 0% waste.\n  Buy 4 bags of 12.25 L.\n")
+  })
+}
