@@ -26,6 +26,8 @@
 12. A drain that keeps the minimum thickness and the doorway limit on paper is never refused or
     rejected over them.
 13. A room and its mirror image, left to right or back to front, get the same comparison of drains.
+14. With a channel from wall to wall, at a slope of up to 10% in whole tenths, my liters and bags are
+    those of exact arithmetic, on any old floor.
 
 ## Other rules
 - The bags cover the calculated volume plus waste, and not the bed as it's screeded to the guides.

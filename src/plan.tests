@@ -273,3 +273,64 @@ test "a room and its mirror images get exactly the same comparison" (_seed: u8) 
   expect comparison(mirrored_left_to_right(job)) == comparison(job)
   expect comparison(mirrored_back_to_front(job)) == comparison(job)
 }
+
+// A room with one channel from wall to wall, in either direction, at up to 10% in whole tenths.
+fn any_wall_to_wall_job() -> Job {
+  job = any_job()
+  (width, length) = (job.floor.width(), job.floor.length())
+  grate = sim.one_of([
+    Rectangle { x: (0, width), y: samples.any_span(length) },
+    Rectangle { x: samples.any_span(width), y: (0, length) },
+  ])
+
+  Job {
+    ..job,
+    slope_percent: Percent.units(10 * (1 + Sim.below(100))),
+    drains: [Drain { name: "channel", grate: Flat(:channel(grate)) }],
+  }
+}
+
+// The depth of such a room's bed at a point of a cell of measurements, times the cell's area.
+fn scaled_depth(job: Job, drain_height: Int, row: Size, column: Size, x: Int, y: Int) -> Int {
+  :channel(grate) = job.drains[0].grate.value else panic("it has a channel")
+  distance = (x - x.clamp(grate.x.0, grate.x.1)).abs() + (y - y.clamp(grate.y.0, grate.y.1)).abs()
+  height = drain_height + distance * job.slope_percent.units / 10
+
+  var scaled = 0
+  for (down, across) in [(0, 0), (0, 1), (1, 0), (1, 1)] {
+    share = (job.floor.x[column + 1 - across] - x).abs() * (job.floor.y[row + 1 - down] - y).abs()
+    scaled += share * (height - job.floor.heights[row + down][column + across].units * 100)
+  }
+
+  scaled
+}
+
+// Goes a square millimeter at a time, with nothing rounded.
+fn volume_on_paper(job: Job, drain_height: Int) -> Int {
+  (xs, ys) = (job.floor.x, job.floor.y)
+  var volume = 0
+  for row in 0..ys.size - 1 {
+    for column in 0..xs.size - 1 {
+      var scaled = 0
+      for y in ys[row]..ys[row + 1] {
+        for x in xs[column]..xs[column + 1] {
+          for (corner_x, corner_y) in [(x, y), (x + 1, y), (x, y + 1), (x + 1, y + 1)] {
+            scaled += scaled_depth(job, drain_height, row, column, corner_x, corner_y)
+          }
+        }
+      }
+
+      area = (xs[column + 1] - xs[column]) * (ys[row + 1] - ys[row])
+      expect scaled % area == 0
+      volume += scaled / area
+    }
+  }
+
+  volume
+}
+
+test "a channel from wall to wall gets the volume of exact arithmetic, on any floor" (_seed: u8) {
+  job = any_wall_to_wall_job()
+  bed = compare(job)[0].bed
+  expect bed.volume == volume_on_paper(job, bed.drain_height)
+}
