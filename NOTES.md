@@ -36,6 +36,7 @@
 - Every grid point is calculated for each drain, even where it can't be the thinnest.
 - Between measurements, the old floor is interpolated bilinearly, so it's never higher or lower than
   the four around it.
+- A bed's volume has the old floor exactly as it's interpolated, with no rounding.
 - The bed is level under the grate. The minimum thickness applies there, and that mortar is counted.
 - A level edge is above the drain by the fall, which is `slope_percent` of the distance from the grate
   to the furthest corner. The bed rises evenly from the grate's rim to the wall, along each straight

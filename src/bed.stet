@@ -161,6 +161,7 @@ pub fn design_all(
 
   tabled = funnels.filter(funnel => funnel.level_edge is none)
   from_tables = trial.run(floor, tabled, sizes)
+  floor_volume = floor.volume()
   var beds = List<Bed>(), next = 0
   for at, funnel in funnels {
     invariant beds.size == at and 0 <= next <= tabled.size
@@ -173,24 +174,30 @@ pub fn design_all(
 
     if funnel.level_edge is none {
       prove next < tabled.size and tabled[next] == funnel
-      beds.push(lifted(from_tables[next], floor, funnel, minimum))
+      beds.push(lifted(from_tables[next], floor, floor_volume, funnel, minimum))
       next += 1
     } else {
-      beds.push(lifted(sweep.run(floor, funnel), floor, funnel, minimum))
+      beds.push(lifted(sweep.run(floor, funnel), floor, floor_volume, funnel, minimum))
     }
   }
 
   beds
 }
 
-fn lifted(tried: Trial, floor: Floor, funnel: Funnel, minimum: Thickness) -> Bed {
-  proved require tried.is_right(floor, funnel)
+fn lifted(
+  tried: Trial,
+  floor: Floor,
+  floor_volume: Int,
+  funnel: Funnel,
+  minimum: Thickness,
+) -> Bed {
+  proved require tried.is_right(floor, funnel), floor_volume == floor.volume_on_paper()
   claim result.funnel == funnel and result.has_its_volume(floor)
   claim result.is_at_least(floor, minimum) and result.touches(floor, minimum)
   claim result.least_depth == minimum.units * 100
 
   lift = Int(micrometers(minimum)) - tried.least
-  volume = tried.volume + lift * 4 * floor.width() * floor.length()
+  volume = lift * 4 * floor.width() * floor.length() + tried.volume - floor_volume
   bed = Bed { funnel, drain_height: lift, least_depth: micrometers(minimum), volume }
 
   prove every y in 0..floor.length() + 1 {
@@ -200,9 +207,6 @@ fn lifted(tried: Trial, floor: Floor, funnel: Funnel, minimum: Thickness) -> Bed
   } by {
     is_trial_depth(bed, floor, x, y)
   }
-
-  proof model.volume_by_rows(floor, funnel, 0, 0)
-  proof model.volume_by_rows(floor, funnel, lift, 0)
 
   bed
 }
@@ -214,9 +218,6 @@ pub fn Bed.raised_to(self, floor: Floor, height: Level) -> Bed {
   claim result.funnel == @funnel and result.drain_height == height.units * 100
   claim result.has_its_volume(floor) and result.has_its_least_depth(floor)
   claim result.least_depth >= @least_depth
-
-  proof model.volume_by_rows(floor, @funnel, @drain_height, 0)
-  proof model.volume_by_rows(floor, @funnel, height.units * 100, 0)
 
   slab = Int(micrometers(height)) - @drain_height
   Bed {
@@ -235,7 +236,7 @@ pub proof fn heights_and_depths(bed: Bed, floor: Floor, x: Position, y: Position
   claim floor.height_at(x, y) + bed.depth_at(floor, x, y) == bed.height_at(x, y)
 }
 
-// The depths that the model adds up are the ones that the guides and the map show.
+// The model's depths are the ones that the guides and the map show.
 pub proof fn is_trial_depth(bed: Bed, floor: Floor, x: Position, y: Position) {
   require floor.has_point(x, y)
   claim bed.depth_at(floor, x, y) == bed.drain_height + model.trial_depth(floor, bed.funnel, x, y)

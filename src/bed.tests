@@ -4,6 +4,7 @@ import ./samples { design }
 import ./units { Millimeters, rounded_up, volume_per_liter }
 
 // The plain version goes a point at a time, and adds up the volume a square millimeter at a time.
+// floor.tests checks the old floor's volume.
 fn plain_design(floor: Floor, funnel: Funnel, minimum: Thickness) -> Bed {
   var drain_height = Int.min_value()
   for y in 0..=floor.length() {
@@ -17,14 +18,13 @@ fn plain_design(floor: Floor, funnel: Funnel, minimum: Thickness) -> Bed {
 }
 
 fn plain_bed(floor: Floor, funnel: Funnel, drain_height: Int) -> Bed {
-  var least_depth = Int.max_value(), volume = 0
+  var least_depth = Int.max_value(), volume = -floor.volume()
   for y in 0..floor.length() {
     for x in 0..floor.width() {
       for (corner_x, corner_y) in [(x, y), (x + 1, y), (x, y + 1), (x + 1, y + 1)] {
         height = drain_height + funnel.rise_at(corner_x, corner_y)
-        depth = height - floor.height_at(corner_x, corner_y)
-        least_depth = min(least_depth, depth)
-        volume += depth
+        least_depth = min(least_depth, height - floor.height_at(corner_x, corner_y))
+        volume += height
       }
     }
   }
@@ -160,4 +160,9 @@ test "raising a wedge adds a slab" {
 
   // A slab of 100 x 550 x 10 mm is 0.55 liters.
   expect bed.volume - wedge.volume == volume_per_liter * 55 / 100
+}
+
+test "a bed with no depth on paper takes no mortar, though its heights are rounded" {
+  floor = Floor { x: [0, 7], y: [0, 10, 50], heights: [[0, 0], [0, 0], [0.5, 0.5]] }
+  expect design(floor, Funnel(:channel(Rectangle { x: (0, 7), y: (0, 10) }), 1.25), 0).volume == 0
 }

@@ -78,6 +78,45 @@ pub proof fn follows_measurements(floor: Floor, x: Position, y: Position) {
   ramp.is_nearest(floor.ramp(row, column, y), x - floor.x[column])
 }
 
+// The volume between the level line and the old floor on paper, in Volume's unit. A bilinear cell's
+// mean height is that of its four corners.
+pub spec fn Floor.volume_on_paper(self) -> Int {
+  opaque
+
+  range_list(0, @y.size - 1).sum(row => {
+    range_list(0, @x.size - 1).sum(column => @cell_volume(row, column))
+  })
+}
+
+spec fn Floor.cell_volume(self, row: Int, column: Int) -> Int {
+  if not (0 <= row < @y.size - 1 and 0 <= column < @x.size - 1) { return 0 }
+  (back, front) = (@heights[row], @heights[row + 1])
+  corners =
+    back[column].units + back[column + 1].units + front[column].units + front[column + 1].units
+  (@y[row + 1] - @y[row]) * (@x[column + 1] - @x[column]) * 100 * corners
+}
+
+// This goes by the measurements, since the errors in the grid's rounded heights needn't cancel.
+pub fn Floor.volume(self) -> Int {
+  claim result == @volume_on_paper()
+
+  var volume = 0
+  for row in 0..@y.size - 1 {
+    (back, front) = (@heights[row], @heights[row + 1])
+    var strip = 0
+    for column in 0..@x.size - 1 {
+      invariant strip == range_list(0, column).sum(done => @cell_volume(row, done))
+
+      corners = back[column] + back[column + 1] + front[column] + front[column + 1]
+      strip += (@y[row + 1] - @y[row]) * (@x[column + 1] - @x[column]) * 100 * corners.units
+    }
+
+    volume += strip
+  }
+
+  volume
+}
+
 // `height_at` for proofs, which need a value at every point.
 pub spec fn Floor.old_height(self, x: Int, y: Int) -> Int {
   opaque

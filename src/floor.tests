@@ -45,3 +45,17 @@ test "rows are the textbook's interpolation, to the nearest micrometer" (_seed: 
     }
   }
 }
+
+test "the floor's volume is that of the textbook's heights, with none of them rounded" (_seed: u8) {
+  floor = samples.any_floor()
+  var volume = 0.0
+  for y in 0..floor.length() {
+    for x in 0..floor.width() {
+      for (corner_x, corner_y) in [(x, y), (x + 1, y), (x, y + 1), (x + 1, y + 1)] {
+        volume += textbook_height(floor, corner_x, corner_y)
+      }
+    }
+  }
+
+  expect floor.volume() == volume.round().to_int()
+}

@@ -5,7 +5,6 @@ part proofs/grid
 import parallel
 import ./floor { Floor }
 import ./lane { Lane, lane_at, lanes }
-import ./model
 import ./units { Height, Position }
 
 // Each row goes this far past both walls, so that a vector may overhang one. The hollows there are
@@ -21,9 +20,6 @@ pub type Grid<T: Lane + Plain> {
   // The band that's filled in, with both of its ends.
   pub readonly first_row: Position = 0,
   pub readonly last_row: Position = 0,
-
-  // The band's share of the volume between the floor and `top`, in Volume's unit.
-  pub readonly volume: Int = 0,
 
   // How far each point is below `top`.
   pub readonly hollows: List<T>,
@@ -85,78 +81,46 @@ pub fn Grid.fill_band(edit self, floor: Floor, first_row: Position) {
     and @top == old @top
     and @hollows.size == old @hollows.size
   claim @first_row == first_row and @last_row == min(first_row + @rows_per_band() - 1, @length)
-  claim @volume == model.hollows(floor, @top, @last_row + 1) - model.hollows(floor, @top, first_row)
 
   rows = min(@rows_per_band(), @length + 1 - first_row)
   (stride, top) = (@stride(), @top)
   edit hollows = @hollows[..rows * stride]
 
-  var volumes = List.filled(rows.ceil_div(rows_per_part), 0)
-  parallel.each_index(volumes.size, part => {
+  parallel.each_index(rows.ceil_div(rows_per_part), part => {
     invariant has_rows(hollows, floor, top, first_row, min(part * rows_per_part, rows))
-    invariant volumes[..part].sum()
-      == model.hollows(floor, top, first_row + min(part * rows_per_part, rows))
-        - model.hollows(floor, top, first_row)
 
     edit out = hollows.chunk_up_to(part, rows_per_part * stride)
-    volumes[part] = fill_rows(floor, top, first_row + part * rows_per_part, stride, edit out)
+    fill_rows(floor, top, first_row + part * rows_per_part, stride, edit out)
   })
 
-  (@first_row, @last_row, @volume) = (first_row, first_row + rows - 1, volumes.sum())
+  (@first_row, @last_row) = (first_row, first_row + rows - 1)
 }
 
-// Returns the rows' share of the volume.
 fn fill_rows<T: Lane + Plain>(
   floor: Floor,
   top: Height,
   first_row: Position,
   stride: Size,
   edit out: [T],
-) -> Int {
+) {
   proved require stride == floor.width() + 1 + 2 * margin
   claim has_rows(out, floor, top, first_row, out.size / stride)
-  claim result
-    == model.hollows(floor, top, first_row + out.size / stride)
-      - model.hollows(floor, top, first_row)
 
-  var heights = List<Height>.filled(floor.width() + 1, 0), volume = 0
+  var heights = List<Height>.filled(floor.width() + 1, 0)
   for row in 0..out.size / stride {
-    y = first_row + row
-    floor.fill_row(y, edit heights)
-    proof row_adds_up(heights, floor, top, y, floor.width() + 1)
-    volume += weight(y, floor.length()) * store_row(heights, top, edit out.chunk(row, stride))
+    floor.fill_row(first_row + row, edit heights)
+    store_row(heights, top, edit out.chunk(row, stride))
   }
-
-  volume
 }
 
-// Returns the sum of the row's hollows, each times its weight.
-simd fn store_row<T: Lane + Plain>(heights: [Height], top: Height, edit out: [T]) -> Int {
+simd fn store_row<T: Lane + Plain>(heights: [Height], top: Height, edit out: [T]) {
   require 2 <= heights.size <= units.max_side + 1, out.size == heights.size + 2 * margin
   claim every x, height in heights { out[margin + x].micrometers() == top - height }
   claim every at in 0..out.size {
     margin <= at < margin + heights.size or out[at] == T.greatest()
   }
 
-  claim result
-    == 2 * heights.sum(height => top - height)
-      - (top - heights[0])
-      - (top - heights[heights.size - 1])
-
-  var sum = 0
-  for x, height in heights {
-    out[margin + x] = T.of(top - height)
-    sum += top - height
-  }
-
+  for x, height in heights { out[margin + x] = T.of(top - height) }
   out[..margin].fill(T.greatest())
   out[margin + heights.size..].fill(T.greatest())
-
-  (at_left_wall, at_right_wall) = (top - heights[0], top - heights[heights.size - 1])
-  2 * sum - at_left_wall - at_right_wall
-}
-
-// Volumes follow the trapezoid rule: along each side, a point counts twice unless it's at a wall.
-pub fn weight(position: Position, side: Position) -> Int {
-  if position == 0 or position == side { 1 } else { 2 }
 }

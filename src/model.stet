@@ -43,32 +43,17 @@ pub spec fn weighted(position: Int, side: Int, value: Int) -> Int {
   if position == 0 or position == side { value } else { 2 * value }
 }
 
-// The sum of a row's depths before x, each times its weight, for a bed whose drain is at `top`.
-pub spec fn row_depths(floor: Floor, funnel: Funnel, top: Int, y: Int, x: Int) -> Int {
+// The sum of a row's rises before x, each times its weight.
+pub spec fn row_surface(floor: Floor, funnel: Funnel, y: Int, x: Int) -> Int {
   if x <= 0 { return 0 }
-  row_depths(floor, funnel, top, y, x - 1)
-    + weighted(x - 1, floor.width(), top + trial_depth(floor, funnel, x - 1, y))
+  row_surface(floor, funnel, y, x - 1) + weighted(x - 1, floor.width(), funnel.rise_over(x - 1, y))
 }
 
-// The volume of that bed, in the rows before y.
-pub spec fn depths(floor: Floor, funnel: Funnel, top: Int, y: Int) -> Int {
+// The volume between a bed's surface and the level of its drain, in the rows before y.
+pub spec fn surface(floor: Floor, funnel: Funnel, y: Int) -> Int {
   if y <= 0 { return 0 }
-  depths(floor, funnel, top, y - 1)
-    + weighted(y - 1, floor.length(), row_depths(floor, funnel, top, y - 1, floor.width() + 1))
-}
-
-// The sum of a row's hollows before x, each times its weight.
-pub spec fn row_hollows(floor: Floor, top: Int, y: Int, x: Int) -> Int {
-  if x <= 0 { return 0 }
-  row_hollows(floor, top, y, x - 1)
-    + weighted(x - 1, floor.width(), top - floor.old_height(x - 1, y))
-}
-
-// The volume between the floor and `top`, in the rows before y.
-pub spec fn hollows(floor: Floor, top: Int, y: Int) -> Int {
-  if y <= 0 { return 0 }
-  hollows(floor, top, y - 1)
-    + weighted(y - 1, floor.length(), row_hollows(floor, top, y - 1, floor.width() + 1))
+  surface(floor, funnel, y - 1)
+    + weighted(y - 1, floor.length(), row_surface(floor, funnel, y - 1, floor.width() + 1))
 }
 
 // A range of gaps, which may be empty.
@@ -107,18 +92,25 @@ pub spec fn rises_in(
   rises(floor, funnel, across, down, end) - rises(floor, funnel, across, down, first)
 }
 
-// The volume of a trial bed that has been lifted, in Volume's unit. Each square millimeter of the
-// floor counts at the mean of the depths at its four corners.
-pub spec fn volume(floor: Floor, funnel: Funnel, lift: Int) -> Int {
+// The volume between a bed's surface and the level of its drain, in Volume's unit. Each square
+// millimeter of the floor counts at the mean of the rises at its four corners.
+pub spec fn volume_of_rises(floor: Floor, funnel: Funnel) -> Int {
   opaque
 
   range_list(0, floor.length()).sum(y => {
     range_list(0, floor.width()).sum(x => {
-      4 * lift
-        + trial_depth(floor, funnel, x, y)
-        + trial_depth(floor, funnel, x + 1, y)
-        + trial_depth(floor, funnel, x, y + 1)
-        + trial_depth(floor, funnel, x + 1, y + 1)
+      funnel.rise_over(x, y)
+        + funnel.rise_over(x + 1, y)
+        + funnel.rise_over(x, y + 1)
+        + funnel.rise_over(x + 1, y + 1)
     })
   })
+}
+
+// A bed is a slab from the level line up to its drain, and the rises above that, less the old
+// floor.
+pub spec fn volume(floor: Floor, funnel: Funnel, drain_height: Int) -> Int {
+  4 * floor.width() * floor.length() * drain_height
+    + volume_of_rises(floor, funnel)
+    - floor.volume_on_paper()
 }

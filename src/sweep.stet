@@ -5,7 +5,6 @@ part proofs/sweep
 import parallel
 import ./drain { Funnel }
 import ./floor { Floor }
-import ./grid { weight }
 import ./model
 import ./trial { Trial }
 import ./units { Height, Position }
@@ -29,7 +28,7 @@ pub fn run(floor: Floor, funnel: Funnel) -> Trial {
     trial.volume += in_part.volume
   }
 
-  proof model.volume_by_rows(floor, funnel, 0, 0)
+  proof model.volume_by_rows(floor, funnel)
   trial
 }
 
@@ -47,7 +46,7 @@ fn in_rows(floor: Floor, funnel: Funnel, first: Size, end: Size) -> Trial {
       funnel.rise_at(x, y) - old_height == model.trial_depth(floor, funnel, x, y)
     }
 
-    proof row_adds_up(old_heights, floor, funnel, y, floor.width() + 1)
+    proof row_adds_up(floor, funnel, y, floor.width() + 1)
     row = in_row(old_heights, funnel, y)
     least = min(least, row.least)
     volume += weight(y, floor.length()) * row.volume
@@ -56,31 +55,35 @@ fn in_rows(floor: Floor, funnel: Funnel, first: Size, end: Size) -> Trial {
   Trial { least, volume }
 }
 
-// Returns a row's least depth, and the sum of its depths, each times its weight.
+// Returns a row's least depth, and the sum of its rises, each times its weight.
 simd fn in_row(old_heights: [Height], funnel: Funnel, y: Position) -> Trial {
   require 2 <= old_heights.size <= units.max_side + 1
   claim every x, old_height in old_heights { funnel.rise_at(x, y) - old_height >= result.least }
   claim any x, old_height in old_heights { funnel.rise_at(x, y) - old_height == result.least }
   claim result.volume
-    == 2 * sum_before(old_heights, funnel, y, old_heights.size)
-      - depth_over(old_heights, funnel, 0, y)
-      - depth_over(old_heights, funnel, old_heights.size - 1, y)
+    == 2 * sum_before(funnel, y, old_heights.size)
+      - funnel.rise_over(0, y)
+      - funnel.rise_over(old_heights.size - 1, y)
 
   var least = i32.max_value(), sum = 0
   for x, old_height in old_heights {
-    invariant sum == sum_before(old_heights, funnel, y, x)
+    invariant sum == sum_before(funnel, y, x)
     invariant if x == 0 {
       least == i32.max_value()
     } else {
       any done in 0..x { funnel.rise_at(done, y) - old_heights[done] == least }
     }
 
-    depth = funnel.rise_at(x, y) - old_height
-    least = min(least, depth)
-    sum += depth
+    rise = funnel.rise_at(x, y)
+    least = min(least, rise - old_height)
+    sum += rise
   }
 
-  width = old_heights.size - 1
-  at_walls = funnel.rise_at(0, y) - old_heights[0] + funnel.rise_at(width, y) - old_heights[width]
+  at_walls = funnel.rise_at(0, y) + funnel.rise_at(old_heights.size - 1, y)
   Trial { least, volume: 2 * sum - at_walls }
+}
+
+// Volumes follow the trapezoid rule: along each side, a point counts twice unless it's at a wall.
+fn weight(position: Position, side: Position) -> Int {
+  if position == 0 or position == side { 1 } else { 2 }
 }

@@ -11,6 +11,7 @@ import ./model { Range }
 import ./rise_table { Gaps, RiseTable, Tile }
 import ./visit { Visit, reach }
 
+// `volume` is between the bed's surface and the level of its drain.
 pub data Trial { least: Int, volume: Int }
 
 // How the work is cut up, in grid points. It changes no answer, so tests pass small sizes to reach
@@ -28,7 +29,7 @@ pub spec fn all_fit(floor: Floor, funnels: [Funnel]) -> Bool {
 }
 
 pub spec fn Trial.is_right(self, floor: Floor, funnel: Funnel) -> Bool {
-  @least == model.least_depth(floor, funnel) and @volume == model.volume(floor, funnel, 0)
+  @least == model.least_depth(floor, funnel) and @volume == model.volume_of_rises(floor, funnel)
 }
 
 pub spec fn are_right(trials: [Trial], floor: Floor, funnels: [Funnel]) -> Bool {
@@ -86,18 +87,12 @@ fn run_in<T: Lane + Plain>(floor: Floor, funnels: [Funnel], sizes: Sizes) -> Lis
     first_row = grid.last_row + 1
   }
 
-  prove every i, funnel in funnels {
-    trials[i].volume - 4 * floor.width() * floor.length() * grid.top
-      == model.volume(floor, funnel, 0)
-  } by {
-    model.volume_by_parts(floor, funnel, 0, grid.top)
+  prove every i, funnel in funnels { trials[i].volume == model.volume_of_rises(floor, funnel) } by {
+    model.volume_by_gaps(floor, funnel)
   }
 
   // So far, the depths are those of beds whose drains are level with the grid's top.
-  for edit trial in trials {
-    trial.least -= grid.top
-    trial.volume -= 4 * floor.width() * floor.length() * grid.top
-  }
+  for edit trial in trials { trial.least -= grid.top }
 
   trials
 }
@@ -125,10 +120,8 @@ fn add_band<T: Lane + Plain>(
   }
 
   claim every i, funnel in funnels {
-    trials[i].volume == (old trials)[i].volume + grid.volume + band_volume(grid, funnel)
+    trials[i].volume == (old trials)[i].volume + band_volume(grid, funnel)
   }
-
-  for edit trial in trials { trial.volume += grid.volume }
 
   tasks = tasks_in_band(families, funnels, grid, sizes)
   all_findings = parallel.map(tasks, task => task.run(funnels, grid))
@@ -139,8 +132,7 @@ fn add_band<T: Lane + Plain>(
     }
 
     invariant every i, funnel in funnels {
-      trials[i].volume
-        == (old trials)[i].volume + grid.volume + volume_due(tasks[..at], grid, i, funnel)
+      trials[i].volume == (old trials)[i].volume + volume_due(tasks[..at], grid, i, funnel)
     }
 
     record(edit trials, findings)

@@ -30,6 +30,6 @@ test "a pit is found exactly, whether or not it's too deep for Narrows" {
   [trial] = run(floor, [whole_floor], Sizes {}) else panic("there's one drain")
   expect trial.least == 0
 
-  // The pit's corner takes a quarter of its depth from the floor, to within rounding.
-  expect (trial.volume - 40 * pit * 100).abs() <= 40
+  // The pit's corner takes a quarter of its depth from the floor.
+  expect trial.volume - floor.volume() == 40 * pit * 100
 }

@@ -265,7 +265,7 @@ pub spec fn Visit.volume(self, floor: Floor, gaps: Gaps) -> Int {
   model.rises_in(floor, @funnel, gaps.range(), model.all_gaps(), @first, @last + 1)
 }
 
-// Adds up each visit's rises by the trapezoid rule. The hollows' part of the volume is the grid's.
+// Adds up each visit's rises by the trapezoid rule.
 pub fn find_volumes<T: Lane + Plain>(
   visits: [Visit],
   grid: Grid<T>,

@@ -3,6 +3,7 @@
 import ../src/doorway { Wall }
 import ../src/drain { Funnel, Grate, Walls }
 import ../src/job { Drain, Job }
+import ../src/units { Position }
 
 // Heights and depths are in micrometers, and the volume is in quarters of a square millimeter by a
 // micrometer.
@@ -31,7 +32,7 @@ fn design(job: Job, old_heights: [List<i32>], drain: Drain) -> PlainBed {
       rise = Int(funnel.rise_at(x, y))
       (least, greatest) = (min(least, rise - old_height), max(greatest, rise - old_height))
       squares = (Int(x > 0) + Int(x < width)) * (Int(y > 0) + Int(y < length))
-      volume += squares * (rise - old_height)
+      volume += squares * rise
 
       (is_at_wall, along) = match job.doorway.wall {
         :back => (y == 0, x)
@@ -59,9 +60,26 @@ fn design(job: Job, old_heights: [List<i32>], drain: Drain) -> PlainBed {
     least_depth: least + lift,
     greatest_depth: greatest + lift,
     doorway_height: doorway + lift,
-    volume: volume + 4 * width * length * lift,
+    volume: volume + 4 * width * length * lift - floor_volume(job),
     steepest: if drain.level_edge { steepest(job, drain) } else { job.slope_percent.units },
   }
+}
+
+// Each measurement stands for a quarter of every cell that it's a corner of.
+fn floor_volume(job: Job) -> Int {
+  var volume = 0
+  for row, heights in job.floor.heights {
+    for column, height in heights {
+      volume += between_neighbors(job.floor.y, row) * between_neighbors(job.floor.x, column)
+        * height.units * 100
+    }
+  }
+
+  volume
+}
+
+fn between_neighbors(lines: [Position], at: Size) -> Int {
+  lines[min(at + 1, lines.size - 1)] - lines[max(at - 1, 0)]
 }
 
 // Counts up to the first slope at which the nearest wall is as high as the furthest corner.

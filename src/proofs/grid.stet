@@ -1,4 +1,4 @@
-// Terms and lemmas for the proof that a band has the floor's hollows and their volume.
+// Terms for the proof that a band has the floor's hollows.
 part of grid
 
 // Whether some rows of a list have the floor's hollows, from `first_row` on.
@@ -16,16 +16,4 @@ spec fn has_rows<T: Lane + Plain>(
         == hollow<T>(floor, top, column - margin, first_row + row)
     }
   }
-}
-
-proof fn row_adds_up(heights: [Height], floor: Floor, top: Int, y: Int, x: Int) {
-  require heights.size == floor.width() + 1, 1 <= x <= heights.size
-  require every at, height in heights { height == floor.old_height(at, y) }
-  decreases x
-  claim model.row_hollows(floor, top, y, x)
-    == 2 * heights[..x].sum(height => top - height)
-      - (top - heights[0])
-      - (if x == heights.size { top - heights[x - 1] } else { 0 })
-
-  if x > 1 { row_adds_up(heights, floor, top, y, x - 1) }
 }

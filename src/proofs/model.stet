@@ -1,90 +1,78 @@
 // Lemmas on how the model's volumes add up.
 part of model
 
-spec fn strip(floor: Floor, funnel: Funnel, lift: Int, y: Int, width: Int) -> Int {
+spec fn strip(funnel: Funnel, y: Int, width: Int) -> Int {
   range_list(0, width).sum(x => {
-    4 * lift
-      + trial_depth(floor, funnel, x, y)
-      + trial_depth(floor, funnel, x + 1, y)
-      + trial_depth(floor, funnel, x, y + 1)
-      + trial_depth(floor, funnel, x + 1, y + 1)
+    funnel.rise_over(x, y)
+      + funnel.rise_over(x + 1, y)
+      + funnel.rise_over(x, y + 1)
+      + funnel.rise_over(x + 1, y + 1)
   })
 }
 
-proof fn strip_by_rows(floor: Floor, funnel: Funnel, lift: Int, top: Int, y: Int, x: Int) {
+proof fn strip_by_rows(floor: Floor, funnel: Funnel, y: Int, x: Int) {
   require 0 <= x <= floor.width()
   decreases x
 
-  spec edge = 2 * top + trial_depth(floor, funnel, x, y) + trial_depth(floor, funnel, x, y + 1)
-  claim strip(floor, funnel, lift, y, x)
-    == row_depths(floor, funnel, top, y, x)
-      + row_depths(floor, funnel, top, y + 1, x)
+  spec edge = funnel.rise_over(x, y) + funnel.rise_over(x, y + 1)
+  claim strip(funnel, y, x)
+    == row_surface(floor, funnel, y, x)
+      + row_surface(floor, funnel, y + 1, x)
       + (if x > 0 { edge } else { 0 })
-      + 4 * x * (lift - top)
 
-  if x > 0 { strip_by_rows(floor, funnel, lift, top, y, x - 1) }
+  if x > 0 { strip_by_rows(floor, funnel, y, x - 1) }
 }
 
-proof fn strips_by_rows(floor: Floor, funnel: Funnel, lift: Int, top: Int, y: Int) {
+proof fn strips_by_rows(floor: Floor, funnel: Funnel, y: Int) {
   require 0 <= y <= floor.length()
   decreases y
-  claim range_list(0, y).sum(row => strip(floor, funnel, lift, row, floor.width()))
-    == depths(floor, funnel, top, y)
-      + (if y > 0 { row_depths(floor, funnel, top, y, floor.width() + 1) } else { 0 })
-      + 4 * floor.width() * y * (lift - top)
+  claim range_list(0, y).sum(row => strip(funnel, row, floor.width()))
+    == surface(floor, funnel, y)
+      + (if y > 0 { row_surface(floor, funnel, y, floor.width() + 1) } else { 0 })
 
   if y > 0 {
-    strips_by_rows(floor, funnel, lift, top, y - 1)
-    strip_by_rows(floor, funnel, lift, top, y - 1, floor.width())
-    prove strip(floor, funnel, lift, y - 1, floor.width())
-      == row_depths(floor, funnel, top, y - 1, floor.width() + 1)
-        + row_depths(floor, funnel, top, y, floor.width() + 1)
-        + 4 * floor.width() * (lift - top)
+    strips_by_rows(floor, funnel, y - 1)
+    strip_by_rows(floor, funnel, y - 1, floor.width())
+    prove strip(funnel, y - 1, floor.width())
+      == row_surface(floor, funnel, y - 1, floor.width() + 1)
+        + row_surface(floor, funnel, y, floor.width() + 1)
   }
 }
 
-// A bed's volume is that of one whose drain is at `top`, and a slab from there to its own drain.
-pub proof fn volume_by_rows(floor: Floor, funnel: Funnel, lift: Int, top: Int) {
-  claim volume(floor, funnel, lift)
-    == depths(floor, funnel, top, floor.length() + 1)
-      + 4 * floor.width() * floor.length() * (lift - top)
+pub proof fn volume_by_rows(floor: Floor, funnel: Funnel) {
+  claim volume_of_rises(floor, funnel) == surface(floor, funnel, floor.length() + 1)
 
-  strips_by_rows(floor, funnel, lift, top, floor.length())
-  prove volume(floor, funnel, lift)
-    == range_list(0, floor.length()).sum(row => strip(floor, funnel, lift, row, floor.width()))
+  strips_by_rows(floor, funnel, floor.length())
+  prove volume_of_rises(floor, funnel)
+    == range_list(0, floor.length()).sum(row => strip(funnel, row, floor.width()))
 }
 
-proof fn row_by_parts(floor: Floor, funnel: Funnel, top: Int, y: Int, x: Int) {
+proof fn row_by_gaps(floor: Floor, funnel: Funnel, y: Int, x: Int) {
   require funnel.level_edge is none, x <= floor.width() + 1
   decreases x
-  claim row_depths(floor, funnel, top, y, x)
-    == row_rises(floor, funnel, all_gaps(), funnel.gap_y(y), x) + row_hollows(floor, top, y, x)
+  claim row_surface(floor, funnel, y, x) == row_rises(floor, funnel, all_gaps(), funnel.gap_y(y), x)
 
-  if x > 0 { row_by_parts(floor, funnel, top, y, x - 1) }
+  if x > 0 { row_by_gaps(floor, funnel, y, x - 1) }
 }
 
-proof fn rows_by_parts(floor: Floor, funnel: Funnel, top: Int, y: Int) {
+proof fn rows_by_gaps(floor: Floor, funnel: Funnel, y: Int) {
   require funnel.level_edge is none, y <= floor.length() + 1
   decreases y
-  claim depths(floor, funnel, top, y)
-    == rises(floor, funnel, all_gaps(), all_gaps(), y) + hollows(floor, top, y)
+  claim surface(floor, funnel, y) == rises(floor, funnel, all_gaps(), all_gaps(), y)
 
   if y > 0 {
-    rows_by_parts(floor, funnel, top, y - 1)
-    row_by_parts(floor, funnel, top, y - 1, floor.width() + 1)
+    rows_by_gaps(floor, funnel, y - 1)
+    row_by_gaps(floor, funnel, y - 1, floor.width() + 1)
   }
 }
 
-// A bed's volume is its rises and the floor's hollows, and a slab from `top` to the drain.
-pub proof fn volume_by_parts(floor: Floor, funnel: Funnel, lift: Int, top: Int) {
+pub proof fn volume_by_gaps(floor: Floor, funnel: Funnel) {
   require funnel.level_edge is none
-  claim volume(floor, funnel, lift)
+  claim volume_of_rises(floor, funnel)
     == rises(floor, funnel, all_gaps(), all_gaps(), floor.length() + 1)
-      + hollows(floor, top, floor.length() + 1)
-      + 4 * floor.width() * floor.length() * (lift - top)
 
-  volume_by_rows(floor, funnel, lift, top)
-  rows_by_parts(floor, funnel, top, floor.length() + 1)
+  volume_by_rows(floor, funnel)
+  rows_by_gaps(floor, funnel, floor.length() + 1)
 }
 
 // Whether two ranges of gaps make up a third, as far as the gaps in `used` go.

@@ -78,9 +78,7 @@ spec fn Trial.has_rows_before<T: Lane + Plain>(
   grid: Grid<T>,
   funnel: Funnel,
 ) -> Bool {
-  @volume
-      == model.rises(grid.floor, funnel, model.all_gaps(), model.all_gaps(), row)
-        + model.hollows(grid.floor, grid.top, row)
+  @volume == model.rises(grid.floor, funnel, model.all_gaps(), model.all_gaps(), row)
     and @least >= lower_limit(grid, funnel)
     and (if funnel.back < row { is_shallow(grid, funnel) })
     and (if is_shallow(grid, funnel) and model.thinnest_point(grid.floor, funnel).1 < row {
