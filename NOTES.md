@@ -8,8 +8,9 @@
 
 ## Rules that must always hold
 1. With either kind of edge, my mortar is never thinner than the minimum, at any grid point.
-2. A drain with no height is set no higher than it has to be: somewhere, its mortar is exactly the
-   minimum.
+2. A drain with no height is set at the lowest whole tenth of a millimeter that leaves the minimum
+   thickness everywhere, and all of its figures belong to the bed that rises from there. If I enter
+   that height, and it's in range, I get the same report. At 0.1 mm less, the job is refused.
 3. Water runs to the drain from everywhere, at the slope that I asked for. If the edge is level, it
    runs at no less than that slope.
 4. A drain is rejected just when it would put part of my doorway above the limit, or is steeper than
@@ -33,6 +34,7 @@
 - The bags cover the calculated volume plus waste, and not the bed as it's screeded to the guides.
 - The doorway limit applies along the opening only. The bed may be higher elsewhere.
 - A drain's bed has the same shape with a `height` as without, and it competes like any other.
+- A drain with no height may be set more than 1,000 mm from the level line.
 - Every grid point is calculated for each drain, even where it can't be the thinnest.
 - Between measurements, the old floor is interpolated bilinearly, so it's never higher or lower than
   the four around it.

@@ -56,8 +56,19 @@ spec fn is_shaped_for(funnel: Funnel, job: Job, drain: Drain) -> Bool {
     }
 }
 
-// Whether a bed is thick enough and has the right figures, and either rises from exactly its
-// drain's height or, if there's none, is no higher than it has to be.
+// Whether a surface that rose from this height, in micrometers, would leave the mortar too thin
+// somewhere.
+spec fn is_too_thin(funnel: Funnel, job: Job, height: Int) -> Bool {
+  any y in 0..job.floor.length() + 1 {
+    any x in 0..job.floor.width() + 1 {
+      height + funnel.rise_at(x, y) - job.floor.height_at(x, y)
+        < job.mortar.min_thickness.units * 100
+    }
+  }
+}
+
+// Whether a bed is thick enough and has the right figures, and rises from exactly its drain's
+// height or, if there's none, from the lowest whole tenth of a millimeter that would do.
 spec fn is_laid_for(bed: Bed, job: Job, drain: Drain) -> Bool {
   bed.is_at_least(job.floor, job.mortar.min_thickness)
     and bed.has_its_least_depth(job.floor)
@@ -65,7 +76,7 @@ spec fn is_laid_for(bed: Bed, job: Job, drain: Drain) -> Bool {
     and if drain.height is some(height) {
       bed.drain_height == height.units * 100
     } else {
-      bed.touches(job.floor, job.mortar.min_thickness)
+      bed.drain_height % 100 == 0 and is_too_thin(bed.funnel, job, bed.drain_height - 100)
     }
 }
 
@@ -79,15 +90,8 @@ pub spec fn are_for(candidates: [Candidate], job: Job) -> Bool {
   }
 }
 
-// Whether a surface that rose from its drain's own height would leave the mortar too thin
-// somewhere.
 spec fn is_too_low(funnel: Funnel, job: Job, drain: Drain) -> Bool {
-  drain.height is some(height) and any y in 0..job.floor.length() + 1 {
-    any x in 0..job.floor.width() + 1 {
-      height.units * 100 + funnel.rise_at(x, y) - job.floor.height_at(x, y)
-        < job.mortar.min_thickness.units * 100
-    }
-  }
+  drain.height is some(height) and is_too_thin(funnel, job, height.units * 100)
 }
 
 pub spec fn has_low_drain(job: Job) -> Bool {

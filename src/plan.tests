@@ -334,3 +334,19 @@ test "a channel from wall to wall gets the volume of exact arithmetic, on any fl
   bed = compare(job)[0].bed
   expect bed.volume == volume_on_paper(job, bed.drain_height)
 }
+
+test "entering the height that a drain was told changes nothing, and a tenth less is refused" (
+  _seed: u8,
+) {
+  job = any_job()
+  candidates = compare(job)
+  for at, candidate in candidates {
+    told = Level.of(rounded_up(candidate.bed.drain_height)) else continue
+    var entered = copy job
+    entered.drains[at].height = told
+    expect compare(entered) == candidates
+
+    entered.drains[at].height = Level.of(told - 0.1) else continue
+    expect compare(entered) fails TooLow { name: candidate.name, least_height: told }
+  }
+}
