@@ -1,55 +1,55 @@
 Floor 1500 x 900 mm, slope 2%, doorway limit 41.0 mm
 
 Drain          Mortar  Bags  At doorway  Result
-Center        41.89 L     4     40.2 mm  fits
-Old pipe      45.98 L     5     49.8 mm  rejected: 8.8 mm too high
+Center        41.90 L     4     40.2 mm  fits
+Old pipe      46.03 L     5     49.8 mm  rejected: 8.8 mm too high
 Back channel  40.04 L     4     41.2 mm  rejected: 0.2 mm too high
-Left channel  41.57 L     4     34.4 mm  recommended
+Left channel  41.64 L     4     34.5 mm  recommended
 
 Recommended: Left channel
   Set the drain at a height of 20.2 mm.
-  The mortar is 20.0 to 43.4 mm deep.
-  It takes 41.57 L, or 45.73 L with 10% waste.
+  The mortar is 20.0 to 43.5 mm deep.
+  It takes 41.64 L, or 45.80 L with 10% waste.
   Buy 4 bags of 12.5 L.
 
 Guide heights: the top of the mortar, in mm above your level line
 y \ x     0    20    90   100   300   600   800   900  1200  1500
-    0  21.3  21.2  21.2  21.2  24.5  30.5  34.4  36.4  42.4  48.4
+    0  21.3  21.2  21.2  21.3  24.6  30.5  34.5  36.5  42.5  48.5
    50  20.6  20.2  20.2  20.4  24.4  30.4  34.4  36.4  42.4  48.4
   300  20.6  20.2  20.2  20.4  24.4  30.4  34.4  36.4  42.4  48.4
   600  20.6  20.2  20.2  20.4  24.4  30.4  34.4  36.4  42.4  48.4
   850  20.6  20.2  20.2  20.4  24.4  30.4  34.4  36.4  42.4  48.4
-  900  21.3  21.2  21.2  21.2  24.5  30.5  34.4  36.4  42.4  48.4
+  900  21.3  21.2  21.2  21.3  24.6  30.5  34.5  36.5  42.5  48.5
 
 Guide depths: the same points, in mm above the old floor
 y \ x     0    20    90   100   300   600   800   900  1200  1500
-    0  21.3  21.1  21.0  21.0  23.7  28.9  32.2  33.6  38.2  43.4
-   50  20.8  20.3  20.0  20.2  23.5  28.3  31.5  33.1  38.0  43.2
-  300  21.6  21.0  20.5  20.6  23.0  25.7  28.1  30.5  37.2  42.4
-  600  23.6  23.0  22.5  22.6  25.0  28.6  31.3  33.0  37.8  41.4
-  850  25.3  24.7  24.1  24.3  26.7  30.3  32.8  34.3  38.3  40.6
-  900  26.3  26.0  25.5  25.4  27.1  30.7  33.2  34.6  38.4  40.4
+    0  21.3  21.2  21.0  21.0  23.8  28.9  32.2  33.7  38.3  43.5
+   50  20.8  20.3  20.1  20.3  23.5  28.3  31.5  33.1  38.1  43.3
+  300  21.6  21.1  20.5  20.6  23.0  25.7  28.1  30.5  37.2  42.4
+  600  23.6  23.1  22.5  22.6  25.0  28.6  31.3  33.0  37.8  41.4
+  850  25.3  24.8  24.2  24.3  26.7  30.3  32.9  34.4  38.3  40.6
+  900  26.3  26.1  25.5  25.5  27.2  30.7  33.2  34.7  38.5  40.5
 
 Depth map: each character is 25 mm across and 50 mm down
 +------------------------------------------------------------+
 |...........:::::::-------========+++++++********#######@@@@@|
 |OOOO.......::::::::--------=======+++++++*******#######@@@@@|
-|OOOO.......:::::::::---------======+++++++*******#######@@@@|
-|OOOO.......::::::::::----------======+++++*******#######@@@@|
+|OOOO.......:::::::::--------=======+++++++*******######@@@@@|
+|OOOO.......::::::::::---------======++++++*******#######@@@@|
 |OOOO........::::::::::----------=====++++++******#######@@@@|
 |OOOO........::::::::::::---------=====+++++*******#######@@@|
-|OOOO........:::::::::::::--------=====+++++*******#######@@@|
-|OOOO.......:::::::::::----------======+++++*******#######@@@|
-|OOOO.....:::::::::::-----------======++++++*******########@@|
+|OOOO.......:::::::::::::---------=====+++++*******#######@@@|
+|OOOO......::::::::::::----------======+++++*******#######@@@|
+|OOOO.....:::::::::::-----------======++++++******########@@@|
 |OOOO....:::::::::::-----------======++++++*******#########@@|
 |OOOO...::::::::::-----------=======+++++++*******#########@@|
-|OOOO..::::::::::----------========+++++++********##########@|
+|OOOO..::::::::::----------========+++++++********#########@@|
 |OOOO.::::::::::----------========+++++++*********##########@|
-|OOOO::::::::::----------=========+++++++********############|
+|OOOO::::::::::----------=========+++++++********###########@|
 |OOOO:::::::::----------=========+++++++*********############|
-|OOOO::::::::----------=========++++++++*********############|
-|OOOO:::::::----------=========++++++++*********#############|
-|:::::::::----------==========+++++++++********##############|
+|OOOO:::::::----------==========++++++++********#############|
+|OOOO::::::----------==========++++++++*********#############|
+|:::::::::----------==========++++++++*********##############|
 +----DDDDDDDDDDDDDDDDDDDDDDDDDDDD----------------------------+
   .  20.0 to 23.0 mm
   :  23.0 to 26.0 mm
@@ -58,6 +58,6 @@ Depth map: each character is 25 mm across and 50 mm down
   +  32.0 to 35.0 mm
   *  35.0 to 38.0 mm
   #  38.0 to 41.0 mm
-  @  41.0 to 43.4 mm
+  @  41.0 to 43.5 mm
   O  drain
   D  doorway

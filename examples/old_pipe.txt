@@ -2,7 +2,7 @@ Floor 1400 x 700 mm, slope 2%, doorway limit 46.0 mm
 
 Drain      Mortar  Bags  At doorway  Result
 Old pipe  31.83 L     3     41.4 mm  recommended
-New pipe  31.81 L     3     46.2 mm  rejected: 0.2 mm too high
+New pipe  31.83 L     3     46.2 mm  rejected: 0.2 mm too high
 Channel   43.55 L     4     46.3 mm  rejected: 0.3 mm too high
 
 Recommended: Old pipe

@@ -7,7 +7,7 @@ import ./floor { Floor }
 import ./model
 import ./sweep
 import ./trial { Trial }
-import ./units { Height, Level, Position, Volume, micrometers }
+import ./units { Height, Level, Millimeters, Position, Volume, micrometers }
 
 pub type Thickness = Level where it >= 0
 
@@ -212,17 +212,17 @@ fn lifted(
 }
 
 // Returns the bed of the same shape whose drain is at `height`, which adds a slab to this one.
-pub fn Bed.raised_to(self, floor: Floor, height: Level) -> Bed {
-  require micrometers(height) >= @drain_height
+pub fn Bed.raised_to(self, floor: Floor, height: Millimeters) -> Bed {
+  require height.units * 100 >= @drain_height
   proved require @has_its_volume(floor), @has_its_least_depth(floor)
   claim result.funnel == @funnel and result.drain_height == height.units * 100
   claim result.has_its_volume(floor) and result.has_its_least_depth(floor)
   claim result.least_depth >= @least_depth
 
-  slab = Int(micrometers(height)) - @drain_height
+  slab = height.units * 100 - @drain_height
   Bed {
     funnel: @funnel,
-    drain_height: micrometers(height),
+    drain_height: height.units * 100,
     least_depth: @least_depth + slab,
     volume: @volume + slab * 4 * floor.width() * floor.length(),
   }

@@ -1,7 +1,7 @@
 import sim
 import ./drain { Circle, Rectangle }
 import ./samples { design }
-import ./units { Millimeters, rounded_up, volume_per_liter }
+import ./units { rounded_up, volume_per_liter }
 
 // The plain version goes a point at a time, and adds up the volume a square millimeter at a time.
 // floor.tests checks the old floor's volume.

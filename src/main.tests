@@ -277,58 +277,58 @@ test "a level edge can need less mortar, over a hump near a wall" with scenarios
     Floor 1200 x 800 mm, slope 2.08% to 4.17%, doorway limit 40.0 mm
 
     Drain            Mortar  Bags  At doorway  Steepest  Result
-    Channel         29.13 L     3     36.3 mm     2.08%  fits
-    Channel, level  26.44 L     3     33.0 mm     3.48%  recommended
+    Channel         29.19 L     3     36.3 mm     2.08%  fits
+    Channel, level  26.51 L     3     33.1 mm     3.48%  recommended
 
     Recommended: Channel, level
       Set the drain at a height of 21.6 mm.
-      Mark the edge at a height of 33.0 mm on every wall.
-      The mortar is 20.0 to 34.6 mm deep.
-      It takes 26.44 L, or 29.08 L with 10% waste.
+      Mark the edge at a height of 33.1 mm on every wall.
+      The mortar is 20.0 to 34.7 mm deep.
+      It takes 26.51 L, or 29.16 L with 10% waste.
       Buy 3 bags of 12.5 L.
 
     Guide heights: the top of the mortar, in mm above your level line
     y \\ x     0   380   600   860  1200
-        0  33.0  33.0  33.0  33.0  33.0
-      100  33.0  29.6  29.6  29.6  33.0
-      330  33.0  21.6  21.6  21.6  33.0
-      400  33.0  21.6  21.6  21.6  33.0
-      600  33.0  27.3  27.3  27.3  33.0
-      700  33.0  30.2  30.2  30.2  33.0
-      800  33.0  33.0  33.0  33.0  33.0
+        0  33.1  33.1  33.1  33.1  33.1
+      100  33.1  29.6  29.6  29.6  33.1
+      330  33.1  21.6  21.6  21.6  33.1
+      400  33.1  21.6  21.6  21.6  33.1
+      600  33.1  27.4  27.4  27.4  33.1
+      700  33.1  30.3  30.3  30.3  33.1
+      800  33.1  33.1  33.1  33.1  33.1
 
     Guide depths: the same points, in mm above the old floor
     y \\ x     0   380   600   860  1200
-        0  33.2  24.9  20.0  25.2  31.9
-      100  33.6  26.8  24.8  26.3  31.7
-      330  34.1  21.8  21.3  21.0  32.0
-      400  34.2  21.9  21.4  21.1  32.2
-      600  34.4  28.0  27.5  27.3  32.7
-      700  34.5  31.0  30.6  30.4  32.9
-      800  34.6  34.0  33.6  33.4  33.1
+        0  33.3  25.0  20.1  25.3  32.0
+      100  33.7  26.9  24.9  26.4  31.8
+      330  34.1  21.9  21.4  21.0  32.1
+      400  34.2  22.0  21.5  21.2  32.2
+      600  34.5  28.0  27.6  27.3  32.7
+      700  34.6  31.1  30.7  30.4  33.0
+      800  34.7  34.1  33.7  33.5  33.2
 
     Depth map: each character is 20 mm across and 40 mm down
     +------------------------------------------------------------+
-    |##*****+++++=====-----:::::......::::::------======++++++***|
-    |##***+++++++=======-------:::::::::---------=========+++++**|
-    D##***+++++++===========------------------==============+++**|
-    D###***++++++===========================================+++**|
-    D###***+++============================--------------===++++**|
+    |##*****+++++=====-----::::::.....::::::------======+++++****|
+    |##***+++++++=======-------:::::::::--------=========++++++**|
+    D##***+++++++============----------------===============+++**|
+    D###***+++++++==========================================+++**|
+    D###***+++==============================------------===+++***|
     D###***+++===---------------------------------------===+++***|
-    D###***+++===--------::::::::::::::::::::::::::::---===+++***|
-    D###***+++===---::::::::::::::::::::::::......:::---===+++***|
-    D###***+++===----:::OOOOOOOOOOOOOOOOOOOOOOOO..:::---===+++***|
+    D###***+++===----------::::::::::::::::::::::::::---===+++***|
+    D###***+++===----::::::::::::::::::::::::::...:::---===+++***|
     D###***+++====---:::OOOOOOOOOOOOOOOOOOOOOOOO..:::---===+++***|
-    D###***++++===---::::::::::::::..............:::----===+++***|
-    D###***++++===---:::::::::::::::::::::::::::::::---===++++***|
-    D###****+++===-------------------------------------===+++***#|
-    D####***+++===========-----------------------------===+++***#|
+    D###***++++===---:::OOOOOOOOOOOOOOOOOOOOOOOO.:::----===+++***|
+    D###****+++===---:::::::::::::::::...........:::---===++++***|
+    D####***+++===---:::::::::::::::::::::::::::::::---===+++***#|
+    D####***+++===-------------------------------------===+++***#|
+    D@###***+++=============---------------------------===+++***#|
     D@###***+++===========================================+++***#|
-    D@###***++++++++++++++++++++++++++++==================+++***#|
-    D@###*******+++++++++++++++++++++++++++++++++++++++++++++***#|
+    D@###***++++++++++++++++++++++++++++++++==============+++***#|
+    D@###*********+++++++++++++++++++++++++++++++++++++++++++***#|
     D@###*******************************************************#|
-    |@######################************************************#|
-    |@###########################################################|
+    |@########################*********************************##|
+    |@@##########################################################|
     +------------------------------------------------------------+
       .  20.0 to 22.0 mm
       :  22.0 to 24.0 mm
@@ -337,7 +337,7 @@ test "a level edge can need less mortar, over a hump near a wall" with scenarios
       +  28.0 to 30.0 mm
       *  30.0 to 32.0 mm
       #  32.0 to 34.0 mm
-      @  34.0 to 34.6 mm
+      @  34.0 to 34.7 mm
       O  drain
       D  doorway
 
@@ -367,50 +367,50 @@ test "there's no edge to mark if the recommended drain's isn't level" with scena
     Floor 1000 x 700 mm, slope 2% to 4.5%, doorway limit 40.0 mm
 
     Drain           Mortar  Bags  At doorway  Steepest  Result
-    Center, level  19.05 L     2     32.3 mm     3.74%  fits
-    Center         18.02 L     2     32.3 mm     2.00%  recommended
+    Center, level  19.09 L     2     32.4 mm     3.74%  fits
+    Center         18.06 L     2     32.4 mm     2.00%  recommended
 
     Recommended: Center
       Set the drain at a height of 21.1 mm.
-      The mortar is 20.0 to 33.5 mm deep.
-      It takes 18.02 L, or 19.82 L with 10% waste.
+      The mortar is 20.0 to 33.6 mm deep.
+      It takes 18.06 L, or 19.87 L with 10% waste.
       Buy 2 bags of 12.5 L.
 
     Guide heights: the top of the mortar, in mm above your level line
     y \\ x     0   500  1000
-        0  32.3  27.1  32.3
+        0  32.4  27.1  32.4
       350  30.1  21.1  30.1
-      700  32.3  27.1  32.3
+      700  32.4  27.1  32.4
 
     Guide depths: the same points, in mm above the old floor
     y \\ x     0   500  1000
-        0  32.7  26.1  30.0
-      350  30.9  20.2  27.5
-      700  33.5  26.3  29.5
+        0  32.8  26.2  30.1
+      350  30.9  20.3  27.6
+      700  33.6  26.3  29.6
 
     Depth map: each character is 17 mm across and 34 mm down
     +-----------------------------------------------------------+
-    |#*******+++++++===========------------=============++++++++D
-    |*******++++++=========---------------------==========++++++D
-    |*****+++++++=======---------------------------=========++++D
-    |*****+++++=======---------:::::::::::-----------========+++D
-    |****+++++======--------:::::::::::::::::----------=======++D
-    |***++++++=====-------::::::::::::::::::::::--------=======+D
-    |***+++++=====------::::::::........:::::::::--------=======D
-    |**++++++=====-----::::::.............::::::::--------======D
-    |**+++++=====------:::::.....OOO........:::::::-------======D
+    |##******+++++++============-----------=============++++++++D
+    |#******++++++=========---------------------==========++++++D
+    |******++++++=======---------------------------=========++++D
+    |*****++++++======----------:::::::::------------========+++D
+    |****++++++======-------:::::::::::::::::---------========++D
+    |***++++++======------:::::::::::::::::::::---------=======+D
+    |***+++++======-----::::::::.......::::::::::--------=======D
+    |***+++++=====-----:::::::............::::::::-------=======D
+    |**+++++======-----:::::.....OOO.......::::::::-------======D
+    |**+++++=====-----::::::...OOOOOOO......:::::::-------======D
     |**+++++=====-----:::::....OOOOOOO......:::::::-------======D
-    |**+++++=====-----:::::....OOOOOOO......::::::::-------=====D
-    |**+++++=====------:::::...OOOOOO.......:::::::--------=====D
+    |***+++++=====-----:::::...OOOOOO.......:::::::-------======D
     |***+++++=====-----::::::..............::::::::-------======D
-    |***+++++=====------::::::...........:::::::::--------======D
-    |****+++++=====------::::::::::::::::::::::::--------=======D
-    |****++++++=====-------::::::::::::::::::::---------========D
-    |*****++++++======--------::::::::::::::-----------========+D
+    |***+++++======-----:::::::..........:::::::::--------======D
+    |****+++++======-----::::::::::::::::::::::::--------=======D
+    |*****+++++======------::::::::::::::::::::---------========D
+    |*****++++++======--------::::::::::::::----------=========+D
     |#*****++++++=======-----------------------------=========++D
-    |##*****+++++++=======-------------------------==========+++D
+    |##******++++++========-----------------------==========++++D
     |###******+++++++=========-----------------============+++++D
-    |####******+++++++=============-------===============+++++++D
+    |####******++++++++=============-----================+++++++D
     +-----------------------------------------------------------+
       .  20.0 to 22.0 mm
       :  22.0 to 24.0 mm
@@ -418,7 +418,7 @@ test "there's no edge to mark if the recommended drain's isn't level" with scena
       =  26.0 to 28.0 mm
       +  28.0 to 30.0 mm
       *  30.0 to 32.0 mm
-      #  32.0 to 33.5 mm
+      #  32.0 to 33.6 mm
       O  drain
       D  doorway
 
@@ -458,46 +458,46 @@ test "a drain that's placed freely can beat those with heights" with scenarios {
 
     Drain      Mortar  Bags  At doorway  Result
     Old pipe  31.83 L     3     41.4 mm  fits
-    New pipe  27.71 L     3     31.2 mm  recommended
+    New pipe  27.79 L     3     31.3 mm  recommended
     Channel   43.55 L     4     46.3 mm  fits
 
     Recommended: New pipe
       Set the drain at a height of 21.8 mm.
       The mortar is 20.0 to 38.6 mm deep.
-      It takes 27.71 L, or 30.48 L with 10% waste.
+      It takes 27.79 L, or 30.57 L with 10% waste.
       Buy 3 bags of 12.5 L.
 
     Guide heights: the top of the mortar, in mm above your level line
     y \\ x     0   100   420   600   700  1200  1400
-        0  30.8  29.2  26.3  27.3  28.6  37.2  41.1
+        0  30.8  29.3  26.3  27.4  28.7  37.3  41.1
       280  29.1  27.1  21.8  24.3  26.3  36.3  40.3
-      600  31.2  29.7  27.1  28.0  29.2  37.5  41.3
-      700  32.5  31.2  29.1  29.8  30.8  38.4  42.0
+      600  31.3  29.8  27.1  28.1  29.3  37.6  41.4
+      700  32.6  31.3  29.1  29.9  30.8  38.5  42.1
 
     Guide depths: the same points, in mm above the old floor
     y \\ x     0   100   420   600   700  1200  1400
-        0  31.0  29.2  25.7  26.5  27.6  35.2  38.6
-      280  30.4  27.8  20.4  21.8  23.2  32.3  36.0
-      600  33.9  31.8  27.3  27.2  27.8  32.9  35.3
-      700  35.6  33.8  30.0  29.8  30.3  33.6  35.5
+        0  31.0  29.3  25.8  26.6  27.7  35.3  38.6
+      280  30.5  27.8  20.5  21.9  23.3  32.4  36.1
+      600  34.0  31.9  27.4  27.3  27.9  32.9  35.4
+      700  35.7  33.9  30.1  29.9  30.3  33.7  35.6
 
     Depth map: each character is 24 mm across and 48 mm down
     +-----------------------------------------------------------+
-    |====--------:::::::::::::----------========+++++++********#|
-    |===-------:::::::::::::::::::--------========+++++++*******|
-    |==------:::::::::...:::::::::::--------=======+++++++******|
-    |==-----::::::............::::::::-------=======+++++++*****|
+    |====---------::::::::::::----------========+++++++********#|
+    |===-------:::::::::::::::::::--------=======++++++++*******|
+    |===------:::::::::.::::::::::::--------=======+++++++******|
+    |==------::::::...........::::::::-------=======+++++++*****|
     |==-----:::::...OOOOO.......:::::::-------=======+++++++****|
     |==-----:::::...OOOOO........:::::::-------=======+++++++***|
-    |==-----:::::...OOOOO.........:::::::-------=======+++++++**|
-    |===----:::::.................:::::::-------=======+++++++**|
-    |====-----:::::............:::::::::--------=======+++++++**|
-    |=====-----:::::::::::::::::::::::---------========++++++++*|
-    |+=====-------::::::::::::::::::---------=========+++++++++*|
-    |++======---------::::::::-------------==========++++++++++*|
-    |++++=======-------------------------===========++++++++++**|
-    |++++++=========---------------===============++++++++++++**|
-    |*+++++++===================================++++++++++++++**|
+    |==-----:::::...OOOOO.........:::::::-------=======++++++***|
+    |===-----:::::................:::::::-------=======+++++++**|
+    |====-----::::::...........:::::::::-------========+++++++**|
+    |=====-----:::::::::::::::::::::::---------========+++++++**|
+    |+=====-------::::::::::::::::::---------=========++++++++**|
+    |++======----------:::::::-------------==========+++++++++**|
+    |++++=======------------------------============++++++++++**|
+    |++++++=========--------------================++++++++++++**|
+    |*+++++++===================================+++++++++++++***|
     +----DDDDDDDDDDDDDDDDDDDDDDDDDD-----------------------------+
       .  20.0 to 23.0 mm
       :  23.0 to 26.0 mm
@@ -829,10 +829,73 @@ const mirrored_drains_job = `
   `
 
 test "of two drains that are mirror images, the one with the lower doorway wins" with scenarios {
+  stdout = """
+    Floor 1200 x 800 mm, slope 2%, doorway limit 40.0 mm
+
+    Drain   Mortar  Bags  At doorway  Result
+    Left   27.60 L     3     28.1 mm  recommended
+    Right  27.60 L     3     38.6 mm  fits
+
+    Recommended: Left
+      Set the drain at a height of 20.6 mm.
+      The mortar is 20.0 to 36.3 mm deep.
+      It takes 27.60 L, or 30.36 L with 10% waste.
+      Buy 3 bags of 12.5 L.
+
+    Guide heights: the top of the mortar, in mm above your level line
+    y \\ x     0   300   600  1200
+        0  29.6  27.6  29.6  39.3
+      100  28.1  25.6  28.1  38.6
+      400  25.6  20.6  25.6  37.6
+      600  26.9  23.6  26.9  38.1
+      700  28.1  25.6  28.1  38.6
+      800  29.6  27.6  29.6  39.3
+
+    Guide depths: the same points, in mm above the old floor
+    y \\ x     0   300   600  1200
+        0  25.6  28.1  34.6  35.3
+      100  24.3  26.0  32.8  34.7
+      400  22.1  20.6  29.1  34.1
+      600  23.6  23.4  29.6  34.8
+      700  25.0  25.3  30.5  35.5
+      800  26.6  27.1  31.6  36.3
+
+    Depth map: each character is 20 mm across and 40 mm down
+    +------------------------------------------------------------+
+    |:::::::------------=======++++++++++++++++++++++++++++++++**|
+    |::::::::::::---------======+++++++++++++++++++++++++++++++++|
+    D:::::::::::::::--------======+++++++++++++++++++++++++++++++|
+    D::::::::::::::::::-------=====++++++++++++++++++++++++++++++|
+    D::::::::::::::::::::------============++++++++++++++++++++++|
+    D.............:::::::::-----===============++++++++++++++++++|
+    D................:::::::-----================++++++++++++++++|
+    D..................::::::-----=================++++++++++++++|
+    D.............OOOO...:::::----==================+++++++++++++|
+    D............OOOOOO..:::::-----=================+++++++++++++|
+    D............OOOOOO..:::::-----=================+++++++++++++|
+    D.............OOOO...:::::-----=================+++++++++++++|
+    D...................::::::-----=================+++++++++++++|
+    D..................::::::------================++++++++++++++|
+    D::.............::::::::------=================++++++++++++++|
+    D::::::::::::::::::::::-------===============++++++++++++++++|
+    D:::::::::::::::::::::-------===============++++++++++++++++*|
+    D::::::::::::::::::---------==============+++++++++++++++++**|
+    |:::::::::::::::----------==============+++++++++++++++++****|
+    |------------------------============++++++++++++++++++******|
+    +------------------------------------------------------------+
+      .  20.0 to 23.0 mm
+      :  23.0 to 26.0 mm
+      -  26.0 to 29.0 mm
+      =  29.0 to 32.0 mm
+      +  32.0 to 35.0 mm
+      *  35.0 to 36.3 mm
+      O  drain
+      D  doorway
+
+    """
   with_tool(() => {
-    result = run_command("- --guide-spacing 600", input: mirrored_drains_job)
-    expect result.stdout.contains("28.1 mm  recommended\n")
-    expect result.stdout.contains("38.6 mm  fits\n")
+    expect run_command("- --guide-spacing 600", input: mirrored_drains_job)
+      == CommandResult { stdout }
   })
 }
 

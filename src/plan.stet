@@ -133,7 +133,7 @@ fn funnel_for(job: Job, drain: Drain) -> Funnel {
   }
 }
 
-// Returns the bed that rises from a drain's own height, or else the lowest of its shape.
+// Returns the bed that rises from a drain's own height, or else from the least that it could have.
 fn bed_for(job: Job, drain: Drain, lowest: Bed) -> Bed {
   proved require lowest.is_at_least(job.floor, job.mortar.min_thickness),
     lowest.touches(job.floor, job.mortar.min_thickness),
@@ -144,10 +144,9 @@ fn bed_for(job: Job, drain: Drain, lowest: Bed) -> Bed {
     result.funnel == lowest.funnel and is_laid_for(result, job, drain)
   }
 
-  height = drain.height else return lowest
-  if micrometers(height) < lowest.drain_height {
-    fail TooLow { name: drain.name, least_height: rounded_up(lowest.drain_height) }
-  }
+  least_height = rounded_up(lowest.drain_height)
+  height = drain.height else least_height
+  if height < least_height { fail TooLow { name: drain.name, least_height } }
 
   lowest.raised_to(job.floor, height)
 }

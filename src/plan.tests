@@ -350,3 +350,9 @@ test "entering the height that a drain was told changes nothing, and a tenth les
     expect compare(entered) fails TooLow { name: candidate.name, least_height: told }
   }
 }
+
+test "a drain with no height may be set more than 1,000 mm from the level line" {
+  floor = Floor { x: [0, 10], y: [0, 100], heights: [[1000, 1000], [1000, 1000]] }
+  mortar = Mortar { min_thickness: 1000, liters_per_bag: 1, waste_percent: 0 }
+  expect compare(Job { ..strip(50, [at_back]), floor, mortar })[0].bed.drain_height == 2_000_000
+}

@@ -50,7 +50,7 @@ fn design(job: Job, old_heights: [List<i32>], drain: Drain) -> PlainBed {
   lift = if drain.height is some(height) {
     height.units * 100
   } else {
-    job.mortar.min_thickness.units * 100 - least
+    (job.mortar.min_thickness.units * 100 - least).ceil_div(100) * 100
   }
 
   PlainBed {

@@ -5,4 +5,4 @@ set -eu
 
 awk -f "$(dirname "$0")/wet_room.awk" > job.json
 "$PROGRAM" job.json > out
-test "$(cksum < out)" = "2151702906 114930" || { echo "the report has changed:"; head out; exit 1; }
+test "$(cksum < out)" = "1303077541 114973" || { echo "the report has changed:"; head out; exit 1; }
