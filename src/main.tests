@@ -1062,3 +1062,14 @@ test "a drain gets the same report once it's set where it was told" with scenari
     expect run_command("- --guide-spacing 600", input: input) == CommandResult { stdout }
   })
 }
+
+test "a channel from wall to wall gets the liters on paper, over a floor that's a hair too high"
+    with scenarios {
+  // The old floor is 0.4004 mm high at the channel's corner, so a height of 30.4 won't do.
+  input = three_bags_job.replace(`"y": [0, 1000]`, `"y": [0, 999]`)
+  with_tool(() => {
+    stdout = run_command("-", input: input).stdout
+    expect stdout.contains("Set the drain at a height of 30.5 mm.\n")
+    expect stdout.contains("It takes 37.56 L, or 37.56 L with 0% waste.\n  Buy 4 bags")
+  })
+}
