@@ -356,3 +356,54 @@ test "a drain with no height may be set more than 1,000 mm from the level line" 
   mortar = Mortar { min_thickness: 1000, liters_per_bag: 1, waste_percent: 0 }
   expect compare(Job { ..strip(50, [at_back]), floor, mortar })[0].bed.drain_height == 2_000_000
 }
+
+// A strip with a ridge along it, which is a fraction of a micrometer above a whole tenth where it
+// crosses the edge of a channel from wall to wall.
+fn any_borderline_job() -> Job {
+  (edge, tenths, bottom) = (70 + Sim.below(60), 3 + Sim.below(4), Sim.below(2000) - 1000)
+  side = edge * tenths - 1
+  (low, high) = (Millimeters.units(bottom), Millimeters.units(bottom + tenths))
+  (floor, grate) = sim.one_of([
+    (
+      Floor { x: [0, 1, 3], y: [0, side], heights: [[low, low, low], [low, high, low]] },
+      Rectangle { x: (0, 3), y: (0, edge) },
+    ),
+    (
+      Floor { x: [0, side], y: [0, 1, 3], heights: [[low, low], [low, high], [low, low]] },
+      Rectangle { x: (0, edge), y: (0, 3) },
+    ),
+  ])
+
+  job = Job {
+    ..strip(50, [Drain { name: "channel", grate: Flat(:channel(grate)) }]),
+    floor,
+    slope_percent: Percent.units(10 * (1 + Sim.below(100))),
+    doorway: Doorway { wall: :back, opening: (0, 1), max_height: 0 },
+  }
+
+  sim.one_of([job, mirrored_left_to_right(job), mirrored_back_to_front(job)])
+}
+
+fn is_thick_enough_on_paper(job: Job, drain_height: Int) -> Bool {
+  (xs, ys) = (job.floor.x, job.floor.y)
+  for row in 0..ys.size - 1 {
+    for column in 0..xs.size - 1 {
+      area = (xs[column + 1] - xs[column]) * (ys[row + 1] - ys[row])
+      least = job.mortar.min_thickness.units * 100 * area
+      for y in ys[row]..=ys[row + 1] {
+        for x in xs[column]..=xs[column + 1] {
+          if scaled_depth(job, drain_height, row, column, x, y) < least { return false }
+        }
+      }
+    }
+  }
+
+  true
+}
+
+test "a channel from wall to wall gets the height of exact arithmetic, on any floor" (_seed: u8) {
+  job = if Sim.below(2) == 0 { any_borderline_job() } else { any_wall_to_wall_job() }
+  height = compare(job)[0].bed.drain_height
+  expect is_thick_enough_on_paper(job, height)
+  expect not is_thick_enough_on_paper(job, height - 100)
+}
