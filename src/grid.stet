@@ -108,6 +108,8 @@ fn fill_rows<T: Lane + Plain>(
 
   var heights = List<Height>.filled(floor.width() + 1, 0)
   for row in 0..out.size / stride {
+    invariant has_rows(out, floor, top, first_row, row)
+
     floor.fill_row(first_row + row, edit heights)
     store_row(heights, top, edit out.chunk(row, stride))
   }
