@@ -5,6 +5,10 @@
   a job to refuse (exit 2), naming the drain and the lowest height that would do. Letting it compete
   would break rule 1, rejecting it rule 4, and raising it rule 11. If you'd rather see it rejected in
   the comparison, beside the other drains, rule 4 needs a third reason.
+- **May rounding lower a channel from wall to wall?** The old floor may be taken to the nearest
+  micrometer, but such a channel has to get the liters of exact arithmetic (rule 14). Those clash if
+  the floor at its edge is under half a micrometer above a whole tenth. Taken as rule 14 winning, so
+  at a slope in whole tenths, that drain is set 0.1 mm higher than the rounded floor would need.
 
 ## Rules that must always hold
 1. With either kind of edge, my mortar is never thinner than the minimum, at any grid point.

@@ -41,6 +41,17 @@ pub fn Floor.height_at(self, x: Position, y: Position) -> Height {
   @ramp(row, column, y).height_at(x - @x[column])
 }
 
+// Returns the first whole micrometer that the old floor isn't above, on paper.
+pub fn Floor.height_rounded_up(self, x: Position, y: Position) -> Int {
+  require x <= @width(), y <= @length()
+  claim every limit: Int { (result > limit) == @on_paper(x, y).is_over(limit) }
+
+  row = span_of(@y, y)
+  column = span_of(@x, x)
+  prove @on_paper(x, y) == @ramp(row, column, y).on_paper(x - @x[column])
+  @ramp(row, column, y).height_rounded_up(x - @x[column])
+}
+
 // Bilinear interpolation as a textbook has it, from the cell of measurements whose back left corner
 // is `heights[row][column]`.
 spec fn Floor.bilinear(self, row: Size, column: Size, x: Position, y: Position) -> Fraction {

@@ -4,6 +4,7 @@ import ./bed { Bed }
 import ./drain { Funnel, Percent, Walls }
 import ./job { Drain, Job, Name }
 import ./units { Millimeters, Position, micrometers, rounded_up }
+import ./wall_to_wall
 
 // What one drain would take. `doorway_height` is in micrometers.
 pub data Candidate {
@@ -59,18 +60,20 @@ spec fn is_shaped_for(funnel: Funnel, job: Job, drain: Drain) -> Bool {
 // Whether a surface that rose from this height, in micrometers, would leave the mortar too thin
 // somewhere.
 spec fn is_too_thin(funnel: Funnel, job: Job, height: Int) -> Bool {
-  any y in 0..job.floor.length() + 1 {
-    any x in 0..job.floor.width() + 1 {
-      height + funnel.rise_at(x, y) - job.floor.height_at(x, y)
-        < job.mortar.min_thickness.units * 100
+  minimum = job.mortar.min_thickness.units * 100
+  wall_to_wall.is_floor_over(job.floor, funnel, height - minimum)
+    or any y in 0..job.floor.length() + 1 {
+      any x in 0..job.floor.width() + 1 {
+        height + funnel.rise_at(x, y) - job.floor.height_at(x, y) < minimum
+      }
     }
-  }
 }
 
 // Whether a bed is thick enough and has the right figures, and rises from exactly its drain's
 // height or, if there's none, from the lowest whole tenth of a millimeter that would do.
 spec fn is_laid_for(bed: Bed, job: Job, drain: Drain) -> Bool {
   bed.is_at_least(job.floor, job.mortar.min_thickness)
+    and not is_too_thin(bed.funnel, job, bed.drain_height)
     and bed.has_its_least_depth(job.floor)
     and bed.has_its_volume(job.floor)
     and if drain.height is some(height) {
@@ -144,11 +147,25 @@ fn bed_for(job: Job, drain: Drain, lowest: Bed) -> Bed {
     result.funnel == lowest.funnel and is_laid_for(result, job, drain)
   }
 
-  least_height = rounded_up(lowest.drain_height)
+  least_height = least_height_for(job, lowest)
   height = drain.height else least_height
   if height < least_height { fail TooLow { name: drain.name, least_height } }
 
   lowest.raised_to(job.floor, height)
+}
+
+// Returns the lowest whole tenth of a millimeter that leaves the minimum thickness everywhere.
+fn least_height_for(job: Job, lowest: Bed) -> Millimeters {
+  proved require lowest.is_at_least(job.floor, job.mortar.min_thickness),
+    lowest.touches(job.floor, job.mortar.min_thickness)
+  claim result.units * 100 >= lowest.drain_height
+  claim every height: Millimeters {
+    is_too_thin(lowest.funnel, job, height.units * 100) == (height < result)
+  }
+
+  highest =
+    wall_to_wall.highest_floor(job.floor, lowest.funnel) else return rounded_up(lowest.drain_height)
+  rounded_up(max(lowest.drain_height, highest + micrometers(job.mortar.min_thickness)))
 }
 
 fn assess(job: Job, drain: Drain, bed: Bed) -> Candidate {

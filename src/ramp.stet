@@ -33,6 +33,12 @@ inline fn Ramp.estimate(self, step: Position) -> F32 {
   F32(F64(@from) / F64(@scale)) + F32(per_step) * F32(i32(step))
 }
 
+pub fn Ramp.height_rounded_up(self, step: Position) -> Int {
+  claim every limit: Int { (result > limit) == @on_paper(step).is_over(limit) }
+
+  (@from * @steps + (@to - @from) * step).ceil_div(@scale * @steps)
+}
+
 pub inline fn Ramp.fill(self, edit out: [Height]) {
   require out.size == @steps + 1
   claim every step in 0..out.size { out[step] == @height_at(step) }

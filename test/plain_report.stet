@@ -10,6 +10,7 @@ import ../src/units { Position }
 data PlainBed {
   drain: Drain,
   funnel: Funnel,
+  least_height: Int,
   drain_height: Int,
   least_depth: Int,
   greatest_depth: Int,
@@ -47,15 +48,14 @@ fn design(job: Job, old_heights: [List<i32>], drain: Drain) -> PlainBed {
     }
   }
 
-  lift = if drain.height is some(height) {
-    height.units * 100
-  } else {
-    (job.mortar.min_thickness.units * 100 - least).ceil_div(100) * 100
-  }
+  needed = job.mortar.min_thickness.units * 100 + max(-least, highest_on_paper(job, drain))
+  least_height = needed.ceil_div(100) * 100
+  lift = if drain.height is some(height) { height.units * 100 } else { least_height }
 
   PlainBed {
     drain,
     funnel,
+    least_height,
     drain_height: lift,
     least_depth: least + lift,
     greatest_depth: greatest + lift,
@@ -63,6 +63,36 @@ fn design(job: Job, old_heights: [List<i32>], drain: Drain) -> PlainBed {
     volume: volume + 4 * width * length * lift - floor_volume(job),
     steepest: if drain.level_edge { steepest(job, drain) } else { job.slope_percent.units },
   }
+}
+
+// With a channel from wall to wall, at a slope in whole tenths, this is the most that the old floor
+// is above the bed's rise at any point, with nothing rounded until the end.
+fn highest_on_paper(job: Job, drain: Drain) -> Int {
+  (xs, ys, heights) = (job.floor.x, job.floor.y, job.floor.heights)
+  (across, down, _) = outline(drain.grate.value)
+  is_wall_to_wall = across == (0, job.floor.width()) or down == (0, job.floor.length())
+  var highest = Int.min_value()
+  if not is_wall_to_wall or job.slope_percent.units % 10 != 0 { return highest }
+
+  for row in 0..ys.size - 1 {
+    for column in 0..xs.size - 1 {
+      area = (xs[column + 1] - xs[column]) * (ys[row + 1] - ys[row])
+      for y in ys[row]..=ys[row + 1] {
+        on_line = [column, column + 1].map(at => {
+          heights[row][at].units * (ys[row + 1] - y) + heights[row + 1][at].units * (y - ys[row])
+        })
+
+        for x in xs[column]..=xs[column + 1] {
+          scaled = on_line[0] * (xs[column + 1] - x) + on_line[1] * (x - xs[column])
+          distance = (x - x.clamp(across.0, across.1)).abs() + (y - y.clamp(down.0, down.1)).abs()
+          rise = distance * job.slope_percent.units / 10
+          highest = max(highest, (100 * scaled).ceil_div(area) - rise)
+        }
+      }
+    }
+  }
+
+  highest
 }
 
 // Each measurement stands for a quarter of every cell that it's a corner of.
@@ -112,10 +142,9 @@ pub fn write(job: Job, spacing: Int) -> Text {
 
   beds = job.drains.map(drain => design(job, old_heights, drain))
   for bed in beds {
-    shortfall = job.mortar.min_thickness.units * 100 - bed.least_depth
-    if shortfall > 0 {
+    if bed.drain_height < bed.least_height {
       return "shower-slope: the drain \"{bed.drain.name}\" is too low for the mortar's minimum "
-        + "thickness: its height must be at least {mm(bed.drain_height + shortfall)} mm\n"
+        + "thickness: its height must be at least {mm(bed.least_height)} mm\n"
     }
   }
 
