@@ -1,9 +1,12 @@
 // Compares the drains, and recommends one.
+part on_paper
+
 import parallel
 import ./bed { Bed }
 import ./drain { Funnel, Percent, Walls }
+import ./floor
 import ./job { Drain, Job, Name }
-import ./units { Millimeters, Position, micrometers, rounded_up }
+import ./units { Fraction, Millimeters, Position, micrometers, rounded_up }
 import ./wall_to_wall
 
 // What one drain would take. `doorway_height` is in micrometers.

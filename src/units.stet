@@ -25,6 +25,10 @@ expect micrometers(-12.5) == -12_500
 // A height in micrometers that hasn't been rounded. It's `scaled / scale`.
 pub spec data Fraction { scaled: Int, scale: Int }
 
+pub spec fn Fraction.plus(self, whole: Int) -> Fraction {
+  Fraction { scaled: @scaled + whole * @scale, scale: @scale }
+}
+
 pub spec fn Fraction.is_over(self, whole: Int) -> Bool { @scaled > whole * @scale }
 
 // Whether this is the nearest whole number, or the even one of two that are as near.

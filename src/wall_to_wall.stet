@@ -67,3 +67,14 @@ fn highest_of(floor: Floor, xs: [Position], ys: [Position]) -> Int {
 
   highest
 }
+
+// The crossings are all under the grate.
+pub proof fn is_under_grate(floor: Floor, funnel: Funnel, height: Int) {
+  claim if is_floor_over(floor, funnel, height) {
+    any y in 0..floor.length() + 1 {
+      any x in 0..floor.width() + 1 {
+        funnel.gap_x(x) == 0 and funnel.gap_y(y) == 0 and floor.on_paper(x, y).is_over(height)
+      }
+    }
+  }
+}

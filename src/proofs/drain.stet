@@ -190,3 +190,76 @@ proof fn rounds_in_turn(
   (lower, upper) = (20 * near - 10 + rim, 20 * far + 10 + rim)
   if near > far + 1 { prove upper * upper < lower * lower }
 }
+
+// If a rise is some tenths of a millimeter above a height on paper, it still is once both are
+// rounded.
+pub proof fn stays_above(
+  profile: Profile,
+  x: Gap,
+  y: Gap,
+  height: Fraction,
+  rounded: Int,
+  tenths: Int,
+) {
+  spec needed = height.plus(100 * tenths)
+
+  require height.scale >= 1, height.rounds_to(rounded)
+  require needed.scaled <= 0 or profile.rise_past(x, y, needed) >= 0
+
+  claim profile.rise(x, y) >= rounded + 100 * tenths
+  claim if x == 0 and y == 0 { not height.is_over(-100 * tenths) }
+
+  rise_is_nearest(profile, x, y)
+  prove height.plus(100 * tenths).rounds_to(rounded + 100 * tenths)
+  rounds_no_lower(
+    profile,
+    x,
+    y,
+    profile.rise(x, y),
+    height.plus(100 * tenths),
+    rounded + 100 * tenths,
+  )
+}
+
+proof fn rounds_no_lower(
+  profile: Profile,
+  x: Gap,
+  y: Gap,
+  rise: Rise,
+  needed: Fraction,
+  rounded: Int,
+) {
+  require profile.rounds_to(x, y, rise), needed.scale >= 1, needed.rounds_to(rounded)
+  require needed.scaled <= 0 or profile.rise_past(x, y, needed) >= 0
+  claim rise >= rounded
+
+  if rise < rounded {
+    rim = profile.slope.units * profile.diameter
+    prove 2 * needed.scaled >= (2 * rise + 1) * needed.scale
+    prove profile.past(x * x + y * y, 20 * rise + 10 + rim) <= 0
+    is_squeezed(
+      profile.past(x * x + y * y, 0),
+      20 * rise + 10 + rim,
+      20 * needed.scaled + rim * needed.scale,
+      needed.scale,
+    )
+    prove 2 * needed.scaled == (2 * rise + 1) * needed.scale
+    prove rise % 2 == 0
+  }
+}
+
+proof fn is_squeezed(square: Int, upper: Int, scaled: Int, scale: Int) {
+  require upper >= 0, scale >= 1, square <= upper * upper
+  require upper * scale <= scaled, scaled * scaled <= square * scale * scale
+  claim square == upper * upper and scaled == upper * scale
+
+  prove square * scale * scale <= (upper * scale) * (upper * scale)
+}
+
+pub proof fn stays_below(profile: Profile, x: Gap, y: Gap, limit: Int) {
+  claim if limit >= 0 and profile.rise_past(x, y, Fraction { scaled: limit, scale: 1 }) <= 0 {
+    profile.rise(x, y) <= limit
+  }
+
+  rise_is_nearest(profile, x, y)
+}
