@@ -2,6 +2,7 @@
 part proofs/bed
 
 import parallel
+import cpu/simd512
 import ./drain { Funnel }
 import ./floor { Floor }
 import ./model
@@ -100,6 +101,7 @@ simd fn greatest_in_row(old_heights: [Height], funnel: Funnel, y: Position) -> i
   claim every x, old_height in old_heights { funnel.rise_at(x, y) - old_height <= result }
   claim any x, old_height in old_heights { funnel.rise_at(x, y) - old_height == result }
 
+  simd512.enable()
   var greatest = i32.min_value()
   for x, old_height in old_heights {
     invariant if x == 0 {

@@ -19,12 +19,18 @@ pub trait Lane {
 
 pub const max_narrow = 32_767
 
+type FitsNarrow = i32 where 0 <= it <= max_narrow
+
 pub type Narrow { value: u16 where it <= max_narrow }
 
 pub Narrow is Lane {
   Depth = u16
 
-  inline fn of(micrometers: i32) -> Narrow { Narrow { value: u16(micrometers) } }
+  inline fn of(micrometers: i32) -> Narrow {
+    checked: FitsNarrow = micrometers  // In a vector, this is much faster than checking the u16.
+    Narrow { value: u16(checked) }
+  }
+
   inline fn greatest() -> Narrow { Narrow { value: max_narrow } }
   inline fn micrometers(self) -> Rise { i32(@value) }
   inline fn plus(self, other: Narrow) -> u16 { @value + other.value }

@@ -116,6 +116,7 @@ pub fn compare(job: Job) -> List<Candidate> {
 
   funnels = job.drains.map(drain => funnel_for(job, drain))
   lowest = bed.design_all(job.floor, funnels, job.mortar.min_thickness)
+  least_heights = parallel.map(lowest, bed => least_height_for(job, bed))
   var beds = List<Bed>()
   for at, drain in job.drains {
     invariant beds.size == at
@@ -123,7 +124,7 @@ pub fn compare(job: Job) -> List<Candidate> {
       bed.funnel == funnels[i] and is_laid_for(bed, job, job.drains[i])
     }
 
-    beds.push(bed_for(job, drain, lowest[at]))
+    beds.push(bed_for(job, drain, lowest[at], least_heights[at]))
   }
 
   parallel.filled_by(beds.size, i => assess(job, job.drains[i], beds[i]))
@@ -140,31 +141,35 @@ fn funnel_for(job: Job, drain: Drain) -> Funnel {
 }
 
 // Returns the bed that rises from a drain's own height, or else from the least that it could have.
-fn bed_for(job: Job, drain: Drain, lowest: Bed) -> Bed {
+fn bed_for(job: Job, drain: Drain, lowest: Bed, least_height: Millimeters) -> Bed {
   proved require lowest.is_at_least(job.floor, job.mortar.min_thickness),
     lowest.touches(job.floor, job.mortar.min_thickness),
     lowest.least_depth == job.mortar.min_thickness.units * 100,
-    lowest.has_its_volume(job.floor)
+    lowest.has_its_volume(job.floor),
+    is_least_height(least_height, job, lowest)
   claim fails == is_too_low(lowest.funnel, job, drain)
   claim if succeeds {
     result.funnel == lowest.funnel and is_laid_for(result, job, drain)
   }
 
-  least_height = least_height_for(job, lowest)
   height = drain.height else least_height
   if height < least_height { fail TooLow { name: drain.name, least_height } }
 
   lowest.raised_to(job.floor, height)
 }
 
-// Returns the lowest whole tenth of a millimeter that leaves the minimum thickness everywhere.
+// Whether this is the lowest whole tenth of a millimeter that leaves the minimum thickness
+// everywhere.
+spec fn is_least_height(least: Millimeters, job: Job, lowest: Bed) -> Bool {
+  least.units * 100 >= lowest.drain_height and every height: Millimeters {
+    is_too_thin(lowest.funnel, job, height.units * 100) == (height < least)
+  }
+}
+
 fn least_height_for(job: Job, lowest: Bed) -> Millimeters {
   proved require lowest.is_at_least(job.floor, job.mortar.min_thickness),
     lowest.touches(job.floor, job.mortar.min_thickness)
-  claim result.units * 100 >= lowest.drain_height
-  claim every height: Millimeters {
-    is_too_thin(lowest.funnel, job, height.units * 100) == (height < result)
-  }
+  claim is_least_height(result, job, lowest)
 
   highest =
     wall_to_wall.highest_floor(job.floor, lowest.funnel) else return rounded_up(lowest.drain_height)
