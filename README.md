@@ -48,12 +48,30 @@ from the line.
 | `max_slope_percent` | The steepest that a bed with a level edge may be, from `slope_percent` to 100. It's needed if a drain has one |
 | `mortar.min_thickness` | The thinnest that the mortar may be, from 0 to 1,000 |
 | `mortar.liters_per_bag` | How much mixed mortar a bag makes |
-| `mortar.waste_percent` | The extra to allow for, from 0 to 100. Always allow some: a bed that's screeded between guides takes a little more than is calculated, such as 1% in a small shower or 2% with a level edge, and more if they're further apart |
+| `mortar.waste_percent` | The extra to allow for, from 0 to 100. Always allow some, since a bed that's screeded between guides takes more than is calculated. See [How much waste to allow](#how-much-waste-to-allow) |
 | `doorway.wall` | `back`, `front`, `left` or `right` |
 | `doorway.opening` | `[from, to]`, in x for the back and front walls and in y for the others |
 | `doorway.max_height` | The highest that the top of the mortar may be in the opening. Take off the tile and its adhesive first |
 | `drains` | Each has a `name` and a `shape`. A `round` one has its center's `x` and `y`, and a `diameter`. A `channel` has the `[from, to]` of its grate in `x` and in `y`. Either may have `"level_edge": true`, if its grate touches no wall |
 | A drain's `height` | The top of the mortar at its grate, if you can't choose that. Take off the tile and its adhesive first. Without it, the drain is set as low as the minimum thickness allows |
+
+## How much waste to allow
+
+A straightedge between two guides mostly passes above the calculated bed, so screeding takes more
+mortar. The thinner the bed and the further apart the guides, the greater the share. These figures
+are for a flat 1200 x 900 floor, with a 110 mm drain in the center, a 2% slope and a doorway that adds
+no guides. Those in parentheses are with a level edge. test/waste.sh measures them.
+
+| Minimum thickness | Guides 150 mm apart | 300 mm apart | 600 mm apart |
+|-|-|-|-|
+| 5 mm | 1.5% (1.9%) | 3.4% (5.1%) | 8.5% (10.7%) |
+| 10 mm | 1.0% (1.4%) | 2.4% (3.7%) | 6.0% (7.8%) |
+| 20 mm | 0.7% (0.9%) | 1.5% (2.5%) | 3.8% (5.1%) |
+| 40 mm | 0.4% (0.6%) | 0.9% (1.5%) | 2.2% (3.1%) |
+
+Allow at least that much, and add what you expect to spill or leave in the bucket. Other rooms can
+take more. With a 5 mm minimum and guides 600 mm apart, it's about 10% (12%) on a 1200 x 1200 floor,
+and about 11% (13%) at a slope of 4%.
 
 ## A level edge
 
