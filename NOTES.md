@@ -1,10 +1,6 @@
 # Notes
 
 ## Open questions about the spec
-- **What if a drain's `height` is so low that its mortar would be thinner than the minimum?** Taken as
-  a job to refuse (exit 2), naming the drain and the lowest height that would do. Letting it compete
-  would break rule 1, rejecting it rule 4, and raising it rule 11. If you'd rather see it rejected in
-  the comparison, beside the other drains, rule 4 needs a third reason.
 - **May rounding lower a channel from wall to wall?** The old floor may be taken to the nearest
   micrometer, but such a channel has to get the liters of exact arithmetic (rule 14). Those clash if
   the floor at its edge is under half a micrometer above a whole tenth. Taken as rule 14 winning, so
@@ -35,21 +31,20 @@
     those of exact arithmetic, on any old floor.
 
 ## Other rules
-- The bags cover the calculated volume plus waste, and not the bed as it's screeded to the guides.
+- The minimum thickness and the bags are for the calculated bed, and not the one that's screeded
+  between guides.
 - The doorway limit applies along the opening only. The bed may be higher elsewhere.
 - A drain's bed has the same shape with a `height` as without, and it competes like any other.
 - A drain with no height may be set more than 1,000 mm from the level line.
 - Every grid point is calculated for each drain, even where it can't be the thinnest.
 - Between measurements, the old floor is interpolated bilinearly, so it's never higher or lower than
   the four around it.
-- A bed's volume has the old floor exactly as it's interpolated, with no rounding.
 - The bed is level under the grate. The minimum thickness applies there, and that mortar is counted.
 - A level edge is above the drain by the fall, which is `slope_percent` of the distance from the grate
   to the furthest corner. The bed rises evenly from the grate's rim to the wall, along each straight
   line from a round grate's center or a channel's nearest point.
-- At each grid point, the old floor and the bed's rise are each taken to the nearest micrometer. An
-  exact half goes to the even one. But with a level edge, a rise that's within 0.0001 micrometers of
-  a half goes up.
+- A height that's exactly half way between two micrometers goes to the even one. But with a level
+  edge, a rise that's within 0.0001 micrometers of a half goes up.
 - A level edge's steepest slope is the fall divided by the distance from the grate to the nearest
   wall. That's the exact fall, and not the one to the nearest micrometer. Any other bed's steepest
   slope is `slope_percent`.
@@ -72,6 +67,6 @@
 - It's also refused if a level-edged drain's grate touches a wall, or if there's such a drain and no
   `max_slope_percent`. One that's out of range is refused even if no drain has a level edge.
 - A `height` that's too low refuses the job even if that drain would have been rejected. The message
-  names the first such drain. A height that leaves exactly the minimum thickness is accepted.
+  names the first such drain, and gives the lowest height that would do.
 - Two names count as one if they differ only in case, in spaces at either end, or in how an accent
   was typed.

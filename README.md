@@ -14,15 +14,15 @@ The report begins like this. All of it is in [examples/bathroom.txt](examples/ba
     Floor 1500 x 900 mm, slope 2%, doorway limit 41.0 mm
 
     Drain          Mortar  Bags  At doorway  Result
-    Center        41.89 L     4     40.2 mm  fits
-    Old pipe      45.98 L     5     49.8 mm  rejected: 8.8 mm too high
+    Center        41.90 L     4     40.2 mm  fits
+    Old pipe      46.03 L     5     49.8 mm  rejected: 8.8 mm too high
     Back channel  40.04 L     4     41.2 mm  rejected: 0.2 mm too high
-    Left channel  41.57 L     4     34.4 mm  recommended
+    Left channel  41.64 L     4     34.5 mm  recommended
 
     Recommended: Left channel
       Set the drain at a height of 20.2 mm.
-      The mortar is 20.0 to 43.4 mm deep.
-      It takes 41.57 L, or 45.73 L with 10% waste.
+      The mortar is 20.0 to 43.5 mm deep.
+      It takes 41.64 L, or 45.80 L with 10% waste.
       Buy 4 bags of 12.5 L.
 
 Guide points are 300 mm apart, unless `--guide-spacing` says otherwise (50 mm or more). Name `-` to
@@ -53,7 +53,7 @@ from the line.
 | `doorway.opening` | `[from, to]`, in x for the back and front walls and in y for the others |
 | `doorway.max_height` | The highest that the top of the mortar may be in the opening. Take off the tile and its adhesive first |
 | `drains` | Each has a `name` and a `shape`. A `round` one has its center's `x` and `y`, and a `diameter`. A `channel` has the `[from, to]` of its grate in `x` and in `y`. Either may have `"level_edge": true`, if its grate touches no wall |
-| A drain's `height` | The top of the mortar at its grate, if you can't choose that. Take off the tile and its adhesive first. Without it, the drain is set as low as the minimum thickness allows |
+| A drain's `height` | The top of the mortar at its grate, if you can't choose that. Take off the tile and its adhesive first. Without it, the drain is set at the lowest whole tenth of a millimeter that leaves the minimum thickness everywhere, and the report is for the bed that rises from there |
 
 ## How much waste to allow
 
@@ -71,7 +71,8 @@ no guides. Those in parentheses are with a level edge. test/waste.sh measures th
 
 Allow at least that much, and add what you expect to spill or leave in the bucket. Other rooms can
 take more. With a 5 mm minimum and guides 600 mm apart, it's about 10% (12%) on a 1200 x 1200 floor,
-and about 11% (13%) at a slope of 4%.
+and about 11% (13%) at a slope of 4%. So can a level edge around a drain that's off center: at
+(300, 300), a 5 mm bed takes about 9% more with guides 300 mm apart.
 
 ## A level edge
 
@@ -88,10 +89,10 @@ That prints [examples/level_edge.txt](examples/level_edge.txt), which begins:
     Floor 1200 x 900 mm, slope 2% to 4%, doorway limit 39.0 mm
 
     Drain          Mortar  Bags  At doorway  Steepest  Result
-    Near center   33.81 L     3     38.8 mm     3.74%  recommended
+    Near center   33.85 L     3     38.8 mm     3.74%  recommended
     Off center    38.99 L     4     45.0 mm     7.40%  rejected: 6.0 mm too high, too steep
-    Old pipe      40.23 L     4     47.7 mm    15.70%  rejected: 8.7 mm too high, too steep
-    Back channel  31.57 L     3     40.3 mm     2.00%  rejected: 1.3 mm too high
+    Old pipe      40.30 L     4     47.8 mm    15.70%  rejected: 8.8 mm too high, too steep
+    Back channel  31.66 L     3     40.4 mm     2.00%  rejected: 1.4 mm too high
 
     Recommended: Near center
       Set the drain at a height of 24.5 mm.
@@ -111,7 +112,7 @@ That prints [examples/old_pipe.txt](examples/old_pipe.txt), which begins:
 
     Drain      Mortar  Bags  At doorway  Result
     Old pipe  31.83 L     3     41.4 mm  recommended
-    New pipe  31.81 L     3     46.2 mm  rejected: 0.2 mm too high
+    New pipe  31.83 L     3     46.2 mm  rejected: 0.2 mm too high
     Channel   43.55 L     4     46.3 mm  rejected: 0.3 mm too high
 
     Recommended: Old pipe
@@ -122,6 +123,31 @@ If a height would leave the mortar thinner than the minimum anywhere, the job is
 message gives the lowest height that would do. To compare the other drains, take that one out of the
 job, or leave out its height.
 
+## How close it is to paper
+
+The old floor is interpolated bilinearly between your measurements. At each grid point, it and the
+bed's rise are each taken to the nearest micrometer (0.001 mm). A bed's volume is a slab up to the
+drain's height, plus the rises, less the old floor. Each square millimeter counts at the mean of the
+rises at its corners. The old floor's part is exact, since it comes straight from the measurements:
+each rectangle between them counts at the mean of its four corners.
+
+These are the same as on paper:
+- A drain that keeps the minimum thickness and the doorway limit is never refused or rejected over
+  them.
+- A room and its mirror image get the same comparison, and drains that mirror each other on a
+  symmetrical floor tie.
+- A channel from wall to wall, at a slope in whole tenths of a percent, gets the height, liters and
+  bags of exact arithmetic. For that, the old floor isn't rounded along its edges.
+
+These can still differ:
+
+| What | By up to | So that |
+|-|-|-|
+| A height | 0.0005 mm | A doorway that's over its limit by no more than that can pass |
+| A depth | 0.001 mm | A bed that's too thin by no more than that can pass, and a drain with no height can be set 0.1 mm lower than on paper. Its whole bed is then that much lower, and takes 0.1 L less for each square meter |
+| A printed height or depth | 0.1 mm | One that's that close to a whole tenth can be rounded the other way, and a cell of the map can get the next shade |
+| A bed's volume | 0.0005 L for each square meter, from rounding the rises. Adding up a curved bed by the millimeter adds about 0.00001 L in a shower | The liters can be 0.01 out in a shower. A bed that's that close to an exact number of bags can get one more or one fewer, and two drains that are that close in mortar can change places |
+
 ## Speed
 
 Every drain's depth is worked out at every grid point, in exact micrometers, with SIMD and on all
@@ -129,6 +155,7 @@ cores. The old floor is filled in once (src/grid.stet), and drains of the same d
 table of the bed's rise, as all channels do (src/rise_table.stet). So a point costs an add and a
 comparison (src/scan.stet). Those take 16 bits if the floor's heights are within 32.7 mm of each
 other and the slope is at most about 6%, and otherwise 32, which takes about twice as long.
+Above 4.5%, a table also takes more than twice as long to fill, which only matters with many diameters.
 
 A bed with a level edge depends on where the walls are, so it can't share a table. Each of its points
 takes a square root and three divisions, in 64-bit floats (src/sweep.stet).
@@ -151,25 +178,24 @@ leaves two gaps:
 - The bed that you screed between guides isn't quite that one. It's mostly higher, by up to 3 mm in the
   examples at the usual spacing, and the bags aren't proved to cover it. With a steep level edge it can
   also be lower, and so thinner than the minimum. Only its height at the doorway is proved.
-- Calculated heights can be out by a few thousandths of a millimeter. So a drain that's exactly at the
-  minimum thickness or the doorway limit on paper can be refused or rejected. And of two drains that
-  need the same mortar on paper, the one with the higher doorway can win. REVIEWS.md has examples.
+- Calculated heights are rounded to micrometers, with the effects that are listed above.
 
 Proved of every drain, for every job that gets a report:
-- The mortar is at least the minimum thickness at every grid point. If the drain has no `height`, it's
-  exactly that at one of them.
-- If the drain has a `height`, its bed rises from exactly there.
-- The old floor's height at a grid point is within 0.007 mm of bilinear interpolation between the
-  four measurements around it.
-- Without a level edge, the bed rises from the grate at the slope that you asked for. Its heights are
-  right to within 0.005 mm at a slope of 2%, and 0.054 mm at 100%.
+- The mortar is at least the minimum thickness at every grid point.
+- If the drain has a `height`, its bed rises from exactly there. If not, it rises from a whole tenth of
+  a millimeter, and a tenth less would be too low.
+- The old floor's height at a grid point is the nearest micrometer to bilinear interpolation between
+  the four measurements around it.
+- Without a level edge, the bed rises from the grate at the slope that you asked for, to the nearest
+  micrometer. If it keeps the minimum thickness on paper, it isn't taken as too low, and if it keeps
+  the doorway limit on paper, it isn't taken as too high.
 - With one, the bed has exactly one height along all four walls, and is level under the grate. It
   rises evenly along each line from the grate to a wall, at no less than your slope. Its heights are
-  right to within 0.004 mm.
+  within 0.00051 mm of that rule's, as 64-bit floats work it out.
 - From every grid point, water has a way to the grate that never goes uphill. That way follows the
   grid, so some of its steps are level: at the gentlest slopes, or across the slope of a bed with a
   level edge.
-- The volume is the sum, over every square millimeter, of the mean of the depths at its corners.
+- The volume is the slab plus the rises, less the old floor, as described above.
 - The bags cover that volume plus waste, and one fewer wouldn't.
 - The drain is rejected just when its bed is above the limit at some grid point of the doorway, or has
   a level edge and is steeper than allowed toward the nearest wall.
@@ -196,14 +222,17 @@ Proved of the report:
   limit that it was within. Only the least depth is rounded down. Liters are rounded up to the next
   hundredth.
 - That report, on the job that was read, is what the command prints. A job that has been read is
-  refused only if some drain's `height` would leave its mortar thinner than the minimum.
+  refused only if some drain's `height` is too low. That means that its mortar would be thinner than
+  the minimum at a grid point, as calculated, or on paper at the edge of a channel from wall to wall.
 
 The proofs start from the job as it's been read, and stop where figures are laid out. They don't say
 that a job gets a report. These are only tested:
 - Reading the job, and refusing a bad one.
 - The message on a drain that's too low, with its name and the lowest height that would do.
-- That each measurement is kept exactly, and that nothing between them is higher or lower.
-- That the heights of a bed with a level edge are rounded to the very nearest micrometer.
+- That a bed with a level edge isn't refused or rejected if it's exactly at its limits on paper.
+- That entering the height that you were told gives the same report, and that mirror images get the
+  same comparison.
+- That a channel from wall to wall gets the height and volume of exact arithmetic.
 - That a valid job doesn't stop the program. Overflow and indexes that aren't proved safe are
   checked at run time, and so is that a number fits its 16-bit lane. A failed check prints no
   report.
@@ -218,5 +247,6 @@ that a job gets a report. These are only tested:
   with shapes that were worked out by hand.
 
 To read the claims, start at `answers` in src/main.stet, `are_for` in src/plan.stet,
-`falls_from_edge` in src/level_edge.stet and `follows_measurements` in src/floor.stet. src/model.stet
-defines the volume, and src/proofs/ has lemmas. NOTES.md has the choices made where the spec is silent.
+`falls_from_edge` in src/level_edge.stet, `follows_measurements` in src/floor.stet, and
+src/on_paper.stet. src/model.stet defines the volume, and src/proofs/ has lemmas. NOTES.md has the
+choices made where the spec is silent.
