@@ -71,8 +71,8 @@ no guides. Those in parentheses are with a level edge. test/waste.sh measures th
 
 Allow at least that much, and add what you expect to spill or leave in the bucket. Other rooms can
 take more. With a 5 mm minimum and guides 600 mm apart, it's about 10% (12%) on a 1200 x 1200 floor,
-and about 11% (13%) at a slope of 4%. So can a level edge around a drain that's off center: at
-(300, 300), a 5 mm bed takes about 9% more with guides 300 mm apart.
+and about 11% (13%) at a slope of 4%. With a level edge and the drain off center, at (300, 300),
+that bed takes about 9% more even with guides 300 mm apart.
 
 ## A level edge
 
@@ -145,7 +145,7 @@ These can still differ:
 |-|-|-|
 | A height | 0.0005 mm | A doorway that's over its limit by no more than that can pass |
 | A depth | 0.001 mm | A bed that's too thin by no more than that can pass, and a drain with no height can be set 0.1 mm lower than on paper. Its whole bed is then that much lower, and takes 0.1 L less for each square meter |
-| A printed height or depth | 0.1 mm | One that's that close to a whole tenth can be rounded the other way, and a cell of the map can get the next shade |
+| A printed height or depth | 0.1 mm | One that's within 0.001 mm of a whole tenth can be rounded the other way, and a cell of the map can get the next shade |
 | A bed's volume | 0.0005 L for each square meter, from rounding the rises. Adding up a curved bed by the millimeter adds about 0.00001 L in a shower | The liters can be 0.01 out in a shower. A bed that's that close to an exact number of bags can get one more or one fewer, and two drains that are that close in mortar can change places |
 
 ## Speed
