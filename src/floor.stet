@@ -48,7 +48,6 @@ pub fn Floor.height_rounded_up(self, x: Position, y: Position) -> Int {
 
   row = span_of(@y, y)
   column = span_of(@x, x)
-  prove @on_paper(x, y) == @ramp(row, column, y).on_paper(x - @x[column])
   @ramp(row, column, y).height_rounded_up(x - @x[column])
 }
 
@@ -85,7 +84,6 @@ pub proof fn follows_measurements(floor: Floor, x: Position, y: Position) {
   claim floor.on_paper(x, y).rounds_to(floor.height_at(x, y))
 
   (row, column) = (span_of(floor.y, y), span_of(floor.x, x))
-  prove floor.on_paper(x, y) == floor.ramp(row, column, y).on_paper(x - floor.x[column])
   ramp.is_nearest(floor.ramp(row, column, y), x - floor.x[column])
 }
 

@@ -66,7 +66,6 @@ pub proof fn is_nearest(ramp: Ramp, step: Position) {
   claim ramp.on_paper(step).rounds_to(ramp.height_at(step))
 
   Fraction { scaled, scale: area } = ramp.on_paper(step)
-  prove scaled.abs() <= 1_000_000 * area
   estimate_is_close(ramp, step)
   below = i32(ramp.estimate(step).floor().to_int_clamped(-1_000_000, 999_999))
   half_is_close(ramp.estimate(step), scaled, area, below)
@@ -77,5 +76,4 @@ pub proof fn is_nearest(ramp: Ramp, step: Position) {
     2 * below + 1,
     i32(area),
   )
-  chooses(scaled, area, below)
 }

@@ -10,20 +10,14 @@ proof fn slopes_everywhere(funnel: Funnel, grate: Grate) {
       funnel.has_slope_at(grate, funnel.profile.slope, x, y) and funnel.drains_at(grate, x, y)
     }
   } by {
-    has_slope(funnel, grate, x, y)
+    // The slope is right because each rise is the nearest micrometer.
+    rise_is_nearest(
+      funnel.profile,
+      gap(x, funnel.left, funnel.right),
+      gap(y, funnel.back, funnel.front),
+    )
     drains(funnel, grate, x, y)
   }
-}
-
-proof fn has_slope(funnel: Funnel, grate: Grate, x: Position, y: Position) {
-  require funnel.is_around(grate), funnel.level_edge is none
-  claim funnel.has_slope_at(grate, funnel.profile.slope, x, y)
-
-  rise_is_nearest(
-    funnel.profile,
-    gap(x, funnel.left, funnel.right),
-    gap(y, funnel.back, funnel.front),
-  )
 }
 
 // `Profile.rise_past`, for a whole number of twentieths from the center.
@@ -42,27 +36,16 @@ proof fn rise_is_nearest(profile: Profile, x: Gap, y: Gap) {
 
   square = x * x + y * y
   slope = profile.slope.units
-  if 4 * square <= profile.diameter * profile.diameter {
-    is_under_grate(profile, x, y)
-  } else if slope <= max_gentle_slope {
-    below = i32(profile.quick_estimate(square).to_int_clamped(0, max_estimate))
-    quick_estimate_is_near(profile, square)
-    is_small(profile, square, below)
-    wraps_back(i32(4 * slope * slope), square, profile.half_above(below))
-    chooses(profile, x, y, below, profile.rise(x, y))
-  } else {
-    below = i32(profile.estimate(square).to_int_clamped(0, max_estimate))
-    estimate_is_near(profile, square)
-    chooses(profile, x, y, below, profile.rise(x, y))
+  if 4 * square > profile.diameter * profile.diameter {
+    if slope <= max_gentle_slope {
+      below = i32(profile.quick_estimate(square).to_int_clamped(0, max_estimate))
+      quick_estimate_is_near(profile, square)
+      is_small(profile, square, below)
+      wraps_back(i32(4 * slope * slope), square, profile.half_above(below))
+    } else {
+      estimate_is_near(profile, square)
+    }
   }
-}
-
-proof fn is_under_grate(profile: Profile, x: Gap, y: Gap) {
-  require 4 * (x * x + y * y) <= profile.diameter * profile.diameter
-  claim profile.rounds_to(x, y, 0)
-
-  rim = profile.slope.units * profile.diameter
-  prove profile.past(x * x + y * y, rim) <= 0
 }
 
 proof fn quick_estimate_is_near(profile: Profile, square: Square) {
@@ -93,8 +76,6 @@ proof fn estimate_is_near(profile: Profile, square: Square) {
   require 4 * square > profile.diameter * profile.diameter
   claim profile.is_near(square, profile.estimate(square).to_int_clamped(0, max_estimate))
 
-  prove -2e7 <= profile.estimate(square) <= 4.64e7
-
   is_near_estimate(profile, square, profile.estimate(square).to_int_clamped(0, max_estimate))
 }
 
@@ -105,8 +86,6 @@ proof fn is_near_estimate(profile: Profile, square: Square, below: Int) {
 
   half = 20 * below + 10 + profile.slope.units * profile.diameter
   whole = 4 * profile.slope.units * profile.slope.units * square
-  root = 20.0 * (F64(square) * profile.gain_squared()).sqrt()
-  prove (root - F64(whole).sqrt()).abs() <= 0.001
   root_is_less(whole, half + 20)
   if below > 0 { root_is_more(whole, half - 20) }
 }
@@ -127,7 +106,6 @@ proof fn is_small(profile: Profile, square: Square, below: Rise) {
   claim profile.past(square, profile.half_above(below)).abs() < 1 << 31
 
   half = profile.half_above(below)
-  prove profile.past(square, profile.slope.units * profile.diameter) > 0
   prove profile.past(square, 0) <= 41_706_000 * 41_706_000
   prove half <= 41_706_020
 }
@@ -135,15 +113,6 @@ proof fn is_small(profile: Profile, square: Square, below: Rise) {
 proof fn wraps_back(a: i32, b: i32, c: i32) {
   require (a * b - c * c).abs() < 1 << 31
   claim a *% b -% c *% c == a * b - c * c
-}
-
-proof fn chooses(profile: Profile, x: Gap, y: Gap, below: Rise, rise: Int) {
-  spec past_half = profile.past(x * x + y * y, profile.half_above(below))
-
-  require profile.is_near(x * x + y * y, below)
-  require rise == below + Int(past_half > 0 or (past_half == 0 and below % 2 != 0))
-
-  claim profile.rounds_to(x, y, rise)
 }
 
 proof fn drains(funnel: Funnel, grate: Grate, x: Position, y: Position) {
@@ -165,7 +134,6 @@ proof fn nearer_is_no_higher(profile: Profile, x: Gap, y: Gap, far_x: Gap, far_y
   claim profile.rise(x, y) <= profile.rise(far_x, far_y)
 
   rise_is_nearest(profile, x, y)
-  rise_is_nearest(profile, far_x, far_y)
   rounds_in_turn(profile, x, y, far_x, far_y, profile.rise(x, y), profile.rise(far_x, far_y))
 }
 
@@ -185,10 +153,6 @@ proof fn rounds_in_turn(
   claim near <= far
 
   prove profile.past(x * x + y * y, 0) <= profile.past(far_x * far_x + far_y * far_y, 0)
-
-  rim = profile.slope.units * profile.diameter
-  (lower, upper) = (20 * near - 10 + rim, 20 * far + 10 + rim)
-  if near > far + 1 { prove upper * upper < lower * lower }
 }
 
 // If a rise is some tenths of a millimeter above a height on paper, it still is once both are
@@ -210,7 +174,6 @@ pub proof fn stays_above(
   claim if x == 0 and y == 0 { not height.is_over(-100 * tenths) }
 
   rise_is_nearest(profile, x, y)
-  prove height.plus(100 * tenths).rounds_to(rounded + 100 * tenths)
   rounds_no_lower(
     profile,
     x,
@@ -235,16 +198,12 @@ proof fn rounds_no_lower(
 
   if rise < rounded {
     rim = profile.slope.units * profile.diameter
-    prove 2 * needed.scaled >= (2 * rise + 1) * needed.scale
-    prove profile.past(x * x + y * y, 20 * rise + 10 + rim) <= 0
     is_squeezed(
       profile.past(x * x + y * y, 0),
       20 * rise + 10 + rim,
       20 * needed.scaled + rim * needed.scale,
       needed.scale,
     )
-    prove 2 * needed.scaled == (2 * rise + 1) * needed.scale
-    prove rise % 2 == 0
   }
 }
 

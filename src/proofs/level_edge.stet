@@ -123,8 +123,6 @@ proof fn rises_in_order(fall: F64, radius: F64, near: F64, far: F64, more: F64, 
   if near >= on_rim {
     prove 1.0 <= 1.0 + radius / far <= 1.0 + radius / near <= 2e10
     rounds_in_order(low, high)
-  } else {
-    prove to_micrometer(low) == 0
   }
 }
 
@@ -142,8 +140,6 @@ proof fn has_more_to_go(
 ) {
   require low <= high <= side, far <= side, is_no_further(near, far, low, high)
   claim still_to_go(far, low, high, side) <= still_to_go(near, low, high, side)
-
-  cases far < low
 }
 
 proof fn is_nearer(profile: Profile, x: OnFloor, y: OnFloor, far_x: OnFloor, far_y: OnFloor) {
@@ -239,13 +235,6 @@ proof fn share_is_close(fall: F64, radius: F64, past_rim: F64, ahead: F64) {
   spec unrounded = part_way_up(fall, radius, past_rim, ahead)
   spec share = fall * past_rim / run_of(radius, past_rim, ahead)
   claim -0.49991 <= F64(to_micrometer(unrounded)) - share <= 0.50011
-
-  rounds_closely(unrounded)
-}
-
-proof fn rounds_closely(micrometers: F64) {
-  require 0.0 <= micrometers <= 4.295e7
-  claim -0.499901 <= F64(to_micrometer(micrometers)) - micrometers <= 0.500101
 }
 
 proof fn rises_evenly(funnel: Funnel, grate: Grate, walls: Walls, x: Position, y: Position) {

@@ -33,9 +33,6 @@ proof fn strips_by_rows(floor: Floor, funnel: Funnel, y: Int) {
   if y > 0 {
     strips_by_rows(floor, funnel, y - 1)
     strip_by_rows(floor, funnel, y - 1, floor.width())
-    prove strip(funnel, y - 1, floor.width())
-      == row_surface(floor, funnel, y - 1, floor.width() + 1)
-        + row_surface(floor, funnel, y, floor.width() + 1)
   }
 }
 
@@ -47,32 +44,12 @@ pub proof fn volume_by_rows(floor: Floor, funnel: Funnel) {
     == range_list(0, floor.length()).sum(row => strip(funnel, row, floor.width()))
 }
 
-proof fn row_by_gaps(floor: Floor, funnel: Funnel, y: Int, x: Int) {
-  require funnel.level_edge is none, x <= floor.width() + 1
-  decreases x
-  claim row_surface(floor, funnel, y, x) == row_rises(floor, funnel, all_gaps(), funnel.gap_y(y), x)
-
-  if x > 0 { row_by_gaps(floor, funnel, y, x - 1) }
-}
-
-proof fn rows_by_gaps(floor: Floor, funnel: Funnel, y: Int) {
-  require funnel.level_edge is none, y <= floor.length() + 1
-  decreases y
-  claim surface(floor, funnel, y) == rises(floor, funnel, all_gaps(), all_gaps(), y)
-
-  if y > 0 {
-    rows_by_gaps(floor, funnel, y - 1)
-    row_by_gaps(floor, funnel, y - 1, floor.width() + 1)
-  }
-}
-
 pub proof fn volume_by_gaps(floor: Floor, funnel: Funnel) {
   require funnel.level_edge is none
   claim volume_of_rises(floor, funnel)
     == rises(floor, funnel, all_gaps(), all_gaps(), floor.length() + 1)
 
   volume_by_rows(floor, funnel)
-  rows_by_gaps(floor, funnel, floor.length() + 1)
 }
 
 // Whether two ranges of gaps make up a third, as far as the gaps in `used` go.

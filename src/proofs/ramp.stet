@@ -51,7 +51,6 @@ proof fn sum_is_close(start: F64, per_step: F64, step: Position) {
 
   gained = F32(per_step) * F32(i32(step))
   prove (F64(gained) - per_step * F64(step)).abs() <= 0.36 by { cases per_step >= 0.0 }
-  prove (F64(F32(start)) - start).abs() <= 0.061
   adds_closely(F32(start), gained)
   errors_add(F32(start) + gained, F32(start), gained, start, per_step * F64(step))
 }
@@ -87,12 +86,4 @@ proof fn half_is_close(estimated: F32, scaled: Int, area: Int, below: i32) {
 proof fn wraps_back(a: Int, b: Int, c: i32, d: i32, e: i32) {
   require (a + b * c - d * e).abs() < 1 << 31
   claim i32.wrap(a) +% i32.wrap(b) *% c -% d *% e == a + b * c - d * e
-}
-
-proof fn chooses(scaled: Int, area: Int, below: i32) {
-  spec past_half = 2 * scaled - (2 * below + 1) * area
-
-  require 1 <= area <= 900_000_000, past_half.abs() < 2 * area, below.abs() <= 1_000_000
-
-  claim Fraction { scaled, scale: area }.rounds_to(nearest(below, i32(past_half)))
 }
