@@ -1,5 +1,6 @@
 // A job's whole report, worked out a point at a time, for drawn_jobs.stet. Its tables aren't lined
 // up. All that it shares with the program is the floor's height and the bed's rise at one point.
+import parallel
 import ../src/doorway { Wall }
 import ../src/drain { Funnel, Grate, Walls }
 import ../src/job { Drain, Job }
@@ -136,11 +137,11 @@ fn steepest(job: Job, drain: Drain) -> Int {
 
 // If a drain is too low, this returns the message that the job is refused with.
 pub fn write(job: Job, spacing: Int) -> Text {
-  old_heights = List.filled_by(job.floor.length() + 1, y => {
+  old_heights = parallel.filled_by(job.floor.length() + 1, y => {
     List.filled_by(job.floor.width() + 1, x => i32(job.floor.height_at(x, y)))
   })
 
-  beds = job.drains.map(drain => design(job, old_heights, drain))
+  beds = parallel.map(job.drains, drain => design(job, old_heights, drain))
   for bed in beds {
     if bed.drain_height < bed.least_height {
       return "shower-slope: the drain \"{bed.drain.name}\" is too low for the mortar's minimum "
