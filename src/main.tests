@@ -1,5 +1,6 @@
 // These tests run the real main on a simulated machine.
 import server/scenarios { CommandResult, run_command }
+import ./job_text { with_another_drain, with_field, with_fields, without_field }
 
 const bathroom: Str = embed "../examples/bathroom.json"
 const bathroom_report: Str = embed "../examples/bathroom.txt"
@@ -46,7 +47,7 @@ test "when every drain is rejected, there's nothing to buy" with scenarios {
 
     """
   with_tool(() => {
-    expect run_command("-", input: small_job.replace("24", "23.9"))
+    expect run_command("-", input: with_field(small_job, "doorway.max_height", "23.9"))
       == CommandResult { exit_code: 1, stdout }
   })
 }
@@ -94,7 +95,7 @@ fn refusal(message: Str) -> CommandResult {
 test "a job that can't be read is refused" with scenarios {
   with_tool(() => {
     expect run_command("missing") == refusal(`"missing": no such file or folder`)
-    expect run_command("-", input: small_job.replace(": 2,", ": 0,"))
+    expect run_command("-", input: with_field(small_job, "slope_percent", "0"))
       == refusal(`"slope_percent": must be 0.01 to 100`)
 
     scenarios.write_file("binary", [0xff, 0xfe])
@@ -115,7 +116,7 @@ test "the level-edged example's report" with scenarios {
 
 test "a greatest slope changes nothing if no edge is level" with scenarios {
   with_tool(() => {
-    expect run_command("-", input: bathroom.replace(": 2,", `: 2, "max_slope_percent": 2,`))
+    expect run_command("-", input: with_field(bathroom, "max_slope_percent", "2"))
       == CommandResult { stdout: bathroom_report }
   })
 }
@@ -215,7 +216,7 @@ test "if a level edge is too steep, the last line gives both limits" with scenar
 
     """
   with_tool(() => {
-    expect run_command("-", input: level_square_job.replace("3.5", "3.49"))
+    expect run_command("-", input: with_field(level_square_job, "max_slope_percent", "3.49"))
       == CommandResult { exit_code: 1, stdout }
   })
 }
@@ -230,20 +231,21 @@ test "a level_edge of false is the same as none" with scenarios {
     No drain keeps the doorway at or below 24.0 mm.
 
     """
+  input =
+    with_fields(level_square_job, [("drains[0].level_edge", "false"), ("doorway.max_height", "24")])
   with_tool(() => {
-    expect run_command("-", input: level_square_job.replace("true", "false").replace("26.5", "24"))
-      == CommandResult { exit_code: 1, stdout }
+    expect run_command("-", input: input) == CommandResult { exit_code: 1, stdout }
   })
 }
 
 test "a level edge is refused without a greatest slope, or with its grate at a wall"
     with scenarios {
   at_wall =
-    `{"name": "Wallside", "shape": "round", "x": 55, "y": 350, "diameter": 110, "level_edge": true`
+    `{"name": "Wallside", "shape": "round", "x": 55, "y": 350, "diameter": 110, "level_edge": true}`
   with_tool(() => {
-    expect run_command("-", input: level_square_job.replace(`"max_slope_percent": 3.5,`, ""))
+    expect run_command("-", input: without_field(level_square_job, "max_slope_percent"))
       == refusal(`"max_slope_percent": is needed when a drain has a level edge`)
-    expect run_command("-", input: level_square_job.replace("true", "true}, " + at_wall))
+    expect run_command("-", input: with_another_drain(level_square_job, at_wall))
       == refusal(`the drain "Wallside" has a level edge, so its grate can't touch a wall`)
   })
 }
@@ -431,12 +433,11 @@ test "there's no edge to mark if the recommended drain's isn't level" with scena
 test "a drain that's too low is refused, with the lowest height that would do" with scenarios {
   message = `the drain "Left channel" is too low for the mortar's minimum thickness: `
     + "its height must be at least 20.2 mm"
-  name = `"Left channel",`
   with_tool(() => {
-    expect run_command("-", input: bathroom.replace(name, name + `"height": 20.1,`))
+    expect run_command("-", input: with_field(bathroom, "drains[3].height", "20.1"))
       == refusal(message)
 
-    result = run_command("-", input: bathroom.replace(name, name + `"height": 20.2,`))
+    result = run_command("-", input: with_field(bathroom, "drains[3].height", "20.2"))
     expect result.exit_code == 0
     expect result.stdout.contains("Left channel\n  Set the drain at a height of 20.2 mm.\n")
   })
@@ -510,7 +511,11 @@ test "a drain that's placed freely can beat those with heights" with scenarios {
       D  doorway
 
     """
-  input = old_pipe.replace(`1165, "y": 210`, `420, "y": 280`).replace(": 46}", ": 46.3}")
+  input = with_fields(old_pipe, [
+    ("drains[1].x", "420"),
+    ("drains[1].y", "280"),
+    ("doorway.max_height", "46.3"),
+  ])
   with_tool(() => {
     expect run_command("- --guide-spacing 600", input: input) == CommandResult { stdout }
   })
@@ -609,8 +614,9 @@ test "a level edge is marked from the drain's own height" with scenarios {
 }
 
 test "a height that's too fine or too far from the line is refused" with scenarios {
+  input = with_field(level_height_job, "drains[0].height", each("33.05", "1000.1"))
   with_tool(() => {
-    result = run_command("-", input: level_height_job.replace("33}", each("33.05}", "1000.1}")))
+    result = run_command("-", input: input)
     expect (result.exit_code, result.stdout) == (2, "")
     expect result.stderr.starts_with(`shower-slope: "drains[0].height": must `)
   })
@@ -711,7 +717,7 @@ test "a drain isn't lowered from its height to fit the doorway" with scenarios {
 
     """
   with_tool(() => {
-    expect run_command("-", input: below_line_job.replace("-470.5", "-470.4"))
+    expect run_command("-", input: with_field(below_line_job, "drains[0].height", "-470.4"))
       == CommandResult { exit_code: 1, stdout }
   })
 }
@@ -801,7 +807,7 @@ test "a drain that's exactly at the minimum and the doorway limit is recommended
       D  doorway
 
     """
-  input = at_limits_job.replace(`, "height": 21.5`, each(`, "height": 21.5`, ""))
+  input = each(at_limits_job, without_field(at_limits_job, "drains[0].height"))
   with_tool(() => {
     expect run_command("- --guide-spacing 600", input: input) == CommandResult { stdout }
   })
@@ -811,7 +817,8 @@ test "a drain that's a tenth below that is refused, and told the exact height" w
   message = `the drain "C" is too low for the mortar's minimum thickness: `
     + "its height must be at least 21.5 mm"
   with_tool(() => {
-    expect run_command("-", input: at_limits_job.replace("21.5", "21.4")) == refusal(message)
+    expect run_command("-", input: with_field(at_limits_job, "drains[0].height", "21.4"))
+      == refusal(message)
   })
 }
 
@@ -924,7 +931,7 @@ test "a bed of exactly three bags takes three, and so does its mirror image" wit
       Buy 3 bags of 12.5 L.
 
     """
-  input = three_bags_job.replace("[0, 4]", each("[0, 4]", "[4, 0]"))
+  input = with_field(three_bags_job, "floor.heights[1]", each("[0, 4]", "[4, 0]"))
   with_tool(() => {
     expect run_command("- --guide-spacing 600", input: input).stdout.starts_with(start)
   })
@@ -944,9 +951,12 @@ test "a bed that's exactly three bags with its waste takes three" with scenarios
       Buy 3 bags of 11 L.
 
     """
-  input = three_bags_job
-    .replace(`"x": [0, 1000]`, `"x": [0, 800]`)
-    .replace(`12.5, "waste_percent": 0`, `11, "waste_percent": 10`)
+  input = with_fields(three_bags_job, [
+    ("floor.x", "[0, 800]"),
+    ("drains[0].x", "[0, 800]"),
+    ("mortar.liters_per_bag", "11"),
+    ("mortar.waste_percent", "10"),
+  ])
   with_tool(() => {
     expect run_command("- --guide-spacing 600", input: input).stdout.starts_with(start)
   })
@@ -955,21 +965,17 @@ test "a bed that's exactly three bags with its waste takes three" with scenarios
 test "a bed of exactly four bags takes four, though its floor's heights don't round evenly"
     with scenarios {
   // A slab of 38.4 L and a wedge of 12.1 L, less 1.5 L for the old floor.
-  input = three_bags_job
-    .replace(`[0, 1000], "heights": [[0, 0], [0, 4]]`, `[0, 1200], "heights": [[0, 0], [0, 5]]`)
-    .replace("12.5", "12.25")
-    .replace(`"max_height": 50`, `"max_height": 54`)
-    .replace("[0, 100]}", `[0, 100], "height": 32}`)
+  input = with_fields(three_bags_job, [
+    ("floor.y", "[0, 1200]"),
+    ("floor.heights[1][1]", "5"),
+    ("mortar.liters_per_bag", "12.25"),
+    ("doorway.max_height", "54"),
+    ("drains[0].height", "32"),
+  ])
   with_tool(() => {
     expect run_command("-", input: input).stdout
       .contains("49.00 L with 0% waste.\n  Buy 4 bags of 12.25 L.\n")
   })
-}
-
-fn bathroom_with(max_height: Str, height: Str) -> Text {
-  bathroom
-    .replace(`"max_height": 41`, `"max_height": ` + max_height)
-    .replace(`"Left channel",`, `"Left channel",` + height)
 }
 
 test "a drain is rejected if the bed that rises from its printed height is too high"
@@ -986,7 +992,8 @@ test "a drain is rejected if the bed that rises from its printed height is too h
     No drain keeps the doorway at or below 34.4 mm.
 
     """
-  input = bathroom_with("34.4", each("", `"height": 20.2,`))
+  source = with_field(bathroom, "doorway.max_height", "34.4")
+  input = each(source, with_field(source, "drains[3].height", "20.2"))
   with_tool(() => {
     expect run_command("-", input: input) == CommandResult { exit_code: 1, stdout }
   })
@@ -1057,7 +1064,8 @@ test "a drain gets the same report once it's set where it was told" with scenari
       D  doorway
 
     """
-  input = bathroom_with("34.5", each("", `"height": 20.2,`))
+  source = with_field(bathroom, "doorway.max_height", "34.5")
+  input = each(source, with_field(source, "drains[3].height", "20.2"))
   with_tool(() => {
     expect run_command("- --guide-spacing 600", input: input) == CommandResult { stdout }
   })
@@ -1066,7 +1074,7 @@ test "a drain gets the same report once it's set where it was told" with scenari
 test "a channel from wall to wall gets the liters on paper, over a floor that's a hair too high"
     with scenarios {
   // The old floor is 0.4004 mm high at the channel's corner, so a height of 30.4 won't do.
-  input = three_bags_job.replace(`"y": [0, 1000]`, `"y": [0, 999]`)
+  input = with_field(three_bags_job, "floor.y", "[0, 999]")
   with_tool(() => {
     stdout = run_command("-", input: input).stdout
     expect stdout.contains("Set the drain at a height of 30.5 mm.\n")
