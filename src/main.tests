@@ -134,74 +134,12 @@ const level_square_job = `
   }
   `
 
+const level_square_report: Str = embed "command/reports/level_square.txt"
+
 test "a level edge that's exactly as steep as allowed is accepted" with scenarios {
-  stdout = """
-    Floor 910 x 710 mm, slope 2.1% to 3.5%, doorway limit 26.5 mm
-
-    Drain    Mortar  Bags  At doorway  Steepest  Result
-    Square  14.51 L     2     26.5 mm     3.50%  recommended
-
-    Recommended: Square
-      Set the drain at a height of 16.0 mm.
-      Mark the edge at a height of 26.5 mm on every wall.
-      The mortar is 16.0 to 26.5 mm deep.
-      It takes 14.51 L, or 15.96 L with 10% waste.
-      Buy 2 bags of 12.5 L.
-
-    Guide heights: the top of the mortar, in mm above your level line
-    y \\ x     0   150   300   400   510   600   750   900   910
-        0  26.5  26.5  26.5  26.5  26.5  26.5  26.5  26.5  26.5
-      300  26.5  22.6  18.7  16.0  16.0  18.4  22.3  26.3  26.5
-      410  26.5  22.6  18.7  16.0  16.0  18.4  22.3  26.3  26.5
-      600  26.5  22.7  22.7  22.7  22.7  22.7  22.7  26.3  26.5
-      710  26.5  26.5  26.5  26.5  26.5  26.5  26.5  26.5  26.5
-
-    Guide depths: the same points, in mm above the old floor
-    y \\ x     0   150   300   400   510   600   750   900   910
-        0  26.5  26.5  26.5  26.5  26.5  26.5  26.5  26.5  26.5
-      300  26.5  22.6  18.7  16.0  16.0  18.4  22.3  26.3  26.5
-      410  26.5  22.6  18.7  16.0  16.0  18.4  22.3  26.3  26.5
-      600  26.5  22.7  22.7  22.7  22.7  22.7  22.7  26.3  26.5
-      710  26.5  26.5  26.5  26.5  26.5  26.5  26.5  26.5  26.5
-
-    Depth map: each character is 16 mm across and 32 mm down
-    +---------DDDDDDDDDDDDDDDDDDDDDDDDDDDDDDDDDDDDDD----------+
-    |*+++++++++++++++++++++++++++++++++++++++++++++++++++++++*|
-    |*+++++++++++++++++++++++++++++++++++++++++++++++++++++++*|
-    |*+++++=============================================+++++*|
-    |*+++++=============================================+++++*|
-    |*+++++=====-----------------------------------=====+++++*|
-    |*+++++=====-----------------------------------=====+++++*|
-    |*+++++=====----::::::::::::::::::::::::::-----=====+++++*|
-    |*+++++=====----::::::::::::::::::::::::::-----=====+++++*|
-    |*+++++=====----:::::.................::::-----=====+++++*|
-    |*+++++=====----:::::.....OOOOOOO.....::::-----=====+++++*|
-    |*+++++=====----:::::.....OOOOOOO.....::::-----=====+++++*|
-    |*+++++=====----:::::.....OOOOOOO.....::::-----=====+++++*|
-    |*+++++=====----:::::.....OOOOOOO.....::::-----=====+++++*|
-    |*+++++=====----:::::.................::::-----=====+++++*|
-    |*+++++=====----:::::.................::::-----=====+++++*|
-    |*+++++=====----::::::::::::::::::::::::::-----=====+++++*|
-    |*+++++=====-----------------------------------=====+++++*|
-    |*+++++=====-----------------------------------=====+++++*|
-    |*+++++=============================================+++++*|
-    |*+++++=============================================+++++*|
-    |*+++++++++++++++++++++++++++++++++++++++++++++++++++++++*|
-    |*+++++++++++++++++++++++++++++++++++++++++++++++++++++++*|
-    |*********************************************************|
-    +---------------------------------------------------------+
-      .  16.0 to 18.0 mm
-      :  18.0 to 20.0 mm
-      -  20.0 to 22.0 mm
-      =  22.0 to 24.0 mm
-      +  24.0 to 26.0 mm
-      *  26.0 to 26.5 mm
-      O  drain
-      D  doorway
-
-    """
   with_tool(() => {
-    expect run_command("-", input: level_square_job) == CommandResult { stdout }
+    expect run_command("-", input: level_square_job)
+      == CommandResult { stdout: level_square_report }
   })
 }
 
@@ -274,78 +212,12 @@ const hump_job = `
   }
   `
 
+const hump_report: Str = embed "command/reports/hump.txt"
+
 test "a level edge can need less mortar, over a hump near a wall" with scenarios {
-  stdout = """
-    Floor 1200 x 800 mm, slope 2.08% to 4.17%, doorway limit 40.0 mm
-
-    Drain            Mortar  Bags  At doorway  Steepest  Result
-    Channel         29.19 L     3     36.3 mm     2.08%  fits
-    Channel, level  26.51 L     3     33.1 mm     3.48%  recommended
-
-    Recommended: Channel, level
-      Set the drain at a height of 21.6 mm.
-      Mark the edge at a height of 33.1 mm on every wall.
-      The mortar is 20.0 to 34.7 mm deep.
-      It takes 26.51 L, or 29.16 L with 10% waste.
-      Buy 3 bags of 12.5 L.
-
-    Guide heights: the top of the mortar, in mm above your level line
-    y \\ x     0   380   600   860  1200
-        0  33.1  33.1  33.1  33.1  33.1
-      100  33.1  29.6  29.6  29.6  33.1
-      330  33.1  21.6  21.6  21.6  33.1
-      400  33.1  21.6  21.6  21.6  33.1
-      600  33.1  27.4  27.4  27.4  33.1
-      700  33.1  30.3  30.3  30.3  33.1
-      800  33.1  33.1  33.1  33.1  33.1
-
-    Guide depths: the same points, in mm above the old floor
-    y \\ x     0   380   600   860  1200
-        0  33.3  25.0  20.1  25.3  32.0
-      100  33.7  26.9  24.9  26.4  31.8
-      330  34.1  21.9  21.4  21.0  32.1
-      400  34.2  22.0  21.5  21.2  32.2
-      600  34.5  28.0  27.6  27.3  32.7
-      700  34.6  31.1  30.7  30.4  33.0
-      800  34.7  34.1  33.7  33.5  33.2
-
-    Depth map: each character is 20 mm across and 40 mm down
-    +------------------------------------------------------------+
-    |##*****+++++=====-----::::::.....::::::------======+++++****|
-    |##***+++++++=======-------:::::::::--------=========++++++**|
-    D##***+++++++============----------------===============+++**|
-    D###***+++++++==========================================+++**|
-    D###***+++==============================------------===+++***|
-    D###***+++===---------------------------------------===+++***|
-    D###***+++===----------::::::::::::::::::::::::::---===+++***|
-    D###***+++===----::::::::::::::::::::::::::...:::---===+++***|
-    D###***+++====---:::OOOOOOOOOOOOOOOOOOOOOOOO..:::---===+++***|
-    D###***++++===---:::OOOOOOOOOOOOOOOOOOOOOOOO.:::----===+++***|
-    D###****+++===---:::::::::::::::::...........:::---===++++***|
-    D####***+++===---:::::::::::::::::::::::::::::::---===+++***#|
-    D####***+++===-------------------------------------===+++***#|
-    D@###***+++=============---------------------------===+++***#|
-    D@###***+++===========================================+++***#|
-    D@###***++++++++++++++++++++++++++++++++==============+++***#|
-    D@###*********+++++++++++++++++++++++++++++++++++++++++++***#|
-    D@###*******************************************************#|
-    |@########################*********************************##|
-    |@@##########################################################|
-    +------------------------------------------------------------+
-      .  20.0 to 22.0 mm
-      :  22.0 to 24.0 mm
-      -  24.0 to 26.0 mm
-      =  26.0 to 28.0 mm
-      +  28.0 to 30.0 mm
-      *  30.0 to 32.0 mm
-      #  32.0 to 34.0 mm
-      @  34.0 to 34.7 mm
-      O  drain
-      D  doorway
-
-    """
   with_tool(() => {
-    expect run_command("- --guide-spacing 600", input: hump_job) == CommandResult { stdout }
+    expect run_command("- --guide-spacing 600", input: hump_job)
+      == CommandResult { stdout: hump_report }
   })
 }
 
@@ -364,69 +236,12 @@ const two_edges_job = `
   }
   `
 
+const two_edges_report: Str = embed "command/reports/two_edges.txt"
+
 test "there's no edge to mark if the recommended drain's isn't level" with scenarios {
-  stdout = """
-    Floor 1000 x 700 mm, slope 2% to 4.5%, doorway limit 40.0 mm
-
-    Drain           Mortar  Bags  At doorway  Steepest  Result
-    Center, level  19.09 L     2     32.4 mm     3.74%  fits
-    Center         18.06 L     2     32.4 mm     2.00%  recommended
-
-    Recommended: Center
-      Set the drain at a height of 21.1 mm.
-      The mortar is 20.0 to 33.6 mm deep.
-      It takes 18.06 L, or 19.87 L with 10% waste.
-      Buy 2 bags of 12.5 L.
-
-    Guide heights: the top of the mortar, in mm above your level line
-    y \\ x     0   500  1000
-        0  32.4  27.1  32.4
-      350  30.1  21.1  30.1
-      700  32.4  27.1  32.4
-
-    Guide depths: the same points, in mm above the old floor
-    y \\ x     0   500  1000
-        0  32.8  26.2  30.1
-      350  30.9  20.3  27.6
-      700  33.6  26.3  29.6
-
-    Depth map: each character is 17 mm across and 34 mm down
-    +-----------------------------------------------------------+
-    |##******+++++++============-----------=============++++++++D
-    |#******++++++=========---------------------==========++++++D
-    |******++++++=======---------------------------=========++++D
-    |*****++++++======----------:::::::::------------========+++D
-    |****++++++======-------:::::::::::::::::---------========++D
-    |***++++++======------:::::::::::::::::::::---------=======+D
-    |***+++++======-----::::::::.......::::::::::--------=======D
-    |***+++++=====-----:::::::............::::::::-------=======D
-    |**+++++======-----:::::.....OOO.......::::::::-------======D
-    |**+++++=====-----::::::...OOOOOOO......:::::::-------======D
-    |**+++++=====-----:::::....OOOOOOO......:::::::-------======D
-    |***+++++=====-----:::::...OOOOOO.......:::::::-------======D
-    |***+++++=====-----::::::..............::::::::-------======D
-    |***+++++======-----:::::::..........:::::::::--------======D
-    |****+++++======-----::::::::::::::::::::::::--------=======D
-    |*****+++++======------::::::::::::::::::::---------========D
-    |*****++++++======--------::::::::::::::----------=========+D
-    |#*****++++++=======-----------------------------=========++D
-    |##******++++++========-----------------------==========++++D
-    |###******+++++++=========-----------------============+++++D
-    |####******++++++++=============-----================+++++++D
-    +-----------------------------------------------------------+
-      .  20.0 to 22.0 mm
-      :  22.0 to 24.0 mm
-      -  24.0 to 26.0 mm
-      =  26.0 to 28.0 mm
-      +  28.0 to 30.0 mm
-      *  30.0 to 32.0 mm
-      #  32.0 to 33.6 mm
-      O  drain
-      D  doorway
-
-    """
   with_tool(() => {
-    expect run_command("- --guide-spacing 1000", input: two_edges_job) == CommandResult { stdout }
+    expect run_command("- --guide-spacing 1000", input: two_edges_job)
+      == CommandResult { stdout: two_edges_report }
   })
 }
 
@@ -453,71 +268,17 @@ test "the report on the example with drain heights" with scenarios {
   })
 }
 
+const new_pipe_moved_report: Str = embed "command/reports/new_pipe_moved.txt"
+
 test "a drain that's placed freely can beat those with heights" with scenarios {
-  stdout = """
-    Floor 1400 x 700 mm, slope 2%, doorway limit 46.3 mm
-
-    Drain      Mortar  Bags  At doorway  Result
-    Old pipe  31.83 L     3     41.4 mm  fits
-    New pipe  27.79 L     3     31.3 mm  recommended
-    Channel   43.55 L     4     46.3 mm  fits
-
-    Recommended: New pipe
-      Set the drain at a height of 21.8 mm.
-      The mortar is 20.0 to 38.6 mm deep.
-      It takes 27.79 L, or 30.57 L with 10% waste.
-      Buy 3 bags of 12.5 L.
-
-    Guide heights: the top of the mortar, in mm above your level line
-    y \\ x     0   100   420   600   700  1200  1400
-        0  30.8  29.3  26.3  27.4  28.7  37.3  41.1
-      280  29.1  27.1  21.8  24.3  26.3  36.3  40.3
-      600  31.3  29.8  27.1  28.1  29.3  37.6  41.4
-      700  32.6  31.3  29.1  29.9  30.8  38.5  42.1
-
-    Guide depths: the same points, in mm above the old floor
-    y \\ x     0   100   420   600   700  1200  1400
-        0  31.0  29.3  25.8  26.6  27.7  35.3  38.6
-      280  30.5  27.8  20.5  21.9  23.3  32.4  36.1
-      600  34.0  31.9  27.4  27.3  27.9  32.9  35.4
-      700  35.7  33.9  30.1  29.9  30.3  33.7  35.6
-
-    Depth map: each character is 24 mm across and 48 mm down
-    +-----------------------------------------------------------+
-    |====---------::::::::::::----------========+++++++********#|
-    |===-------:::::::::::::::::::--------=======++++++++*******|
-    |===------:::::::::.::::::::::::--------=======+++++++******|
-    |==------::::::...........::::::::-------=======+++++++*****|
-    |==-----:::::...OOOOO.......:::::::-------=======+++++++****|
-    |==-----:::::...OOOOO........:::::::-------=======+++++++***|
-    |==-----:::::...OOOOO.........:::::::-------=======++++++***|
-    |===-----:::::................:::::::-------=======+++++++**|
-    |====-----::::::...........:::::::::-------========+++++++**|
-    |=====-----:::::::::::::::::::::::---------========+++++++**|
-    |+=====-------::::::::::::::::::---------=========++++++++**|
-    |++======----------:::::::-------------==========+++++++++**|
-    |++++=======------------------------============++++++++++**|
-    |++++++=========--------------================++++++++++++**|
-    |*+++++++===================================+++++++++++++***|
-    +----DDDDDDDDDDDDDDDDDDDDDDDDDD-----------------------------+
-      .  20.0 to 23.0 mm
-      :  23.0 to 26.0 mm
-      -  26.0 to 29.0 mm
-      =  29.0 to 32.0 mm
-      +  32.0 to 35.0 mm
-      *  35.0 to 38.0 mm
-      #  38.0 to 38.6 mm
-      O  drain
-      D  doorway
-
-    """
   input = with_fields(old_pipe, [
     ("drains[1].x", "420"),
     ("drains[1].y", "280"),
     ("doorway.max_height", "46.3"),
   ])
   with_tool(() => {
-    expect run_command("- --guide-spacing 600", input: input) == CommandResult { stdout }
+    expect run_command("- --guide-spacing 600", input: input)
+      == CommandResult { stdout: new_pipe_moved_report }
   })
 }
 
@@ -539,77 +300,12 @@ const level_height_job = `
   }
   `
 
+const level_height_report: Str = embed "command/reports/level_height.txt"
+
 test "a level edge is marked from the drain's own height" with scenarios {
-  stdout = """
-    Floor 900 x 800 mm, slope 2% to 4%, doorway limit 45.0 mm
-
-    Drain    Mortar  Bags  At doorway  Steepest  Result
-    Center  27.23 L     3     44.2 mm     3.47%  recommended
-
-    Recommended: Center
-      Set the drain at a height of 33.0 mm.
-      Mark the edge at a height of 44.2 mm on every wall.
-      The mortar is 28.6 to 47.5 mm deep.
-      It takes 27.23 L, or 29.95 L with 10% waste.
-      Buy 3 bags of 12.5 L.
-
-    Guide heights: the top of the mortar, in mm above your level line
-    y \\ x     0   100   450   600   700   900
-        0  44.2  44.2  44.2  44.2  44.2  44.2
-      380  44.2  41.4  33.0  35.7  38.5  44.2
-      600  44.2  41.4  38.1  38.2  38.7  44.2
-      800  44.2  44.2  44.2  44.2  44.2  44.2
-
-    Guide depths: the same points, in mm above the old floor
-    y \\ x     0   100   450   600   700   900
-        0  44.3  43.8  42.1  41.6  41.3  40.7
-      380  45.5  41.5  28.9  31.3  34.0  39.5
-      600  46.6  42.8  35.9  35.0  34.8  38.9
-      800  47.5  46.8  44.2  42.3  41.0  38.4
-
-    Depth map: each character is 15 mm across and 30 mm down
-    +------------------------------------------------------------+
-    |***++++++++++++++++++++++++++++++++++++++++++++++===========|
-    |**++++++++++++++++++++++++==================================|
-    |**+++++++++++++=============================================|
-    |**++++++==============================---------------=======|
-    |**++++++==============-------------------------------=======|
-    |**++++++=======--------------------------------------=======|
-    |**++++++=====--------------:::::::::::::::::::--------======|
-    |***+++++=====--------:::::::::::::::::::::::::--------======|
-    |***+++++=====------::::::::::::::::::::::::::::-------======|
-    |***+++++=====-----::::::::.............::::::::--------=====|
-    |***+++++=====-----::::::....OOOO........:::::::--------=====|
-    |***+++++=====-----:::::...OOOOOOOO......::::::::-------=====|
-    |***+++++=====-----:::::...OOOOOOOO.......:::::::--------====|
-    |***+++++=====-----:::::...OOOOOOOO.......:::::::--------====|
-    |****++++=====-----::::::...OOOOOO.......::::::::--------====|
-    |****+++++=====-----::::::...............::::::::--------====|
-    |****+++++=====------:::::::::..........:::::::::--------====|
-    |****++++++=====------::::::::::::::::::::::::::---------====|
-    |*****+++++=====-----------:::::::::::::::::::::---------====|
-    |*****+++++======----------------------::::::::----------====|
-    |*****++++++============---------------------------------====|
-    |******+++++====================-------------------------====|
-    |#*****+++++++++++++=====================----------------====|
-    |#*****+++++++++++++++++++++=====================--------====|
-    |#************++++++++++++++++++++++===================--====|
-    |#*********************++++++++++++++++++++==================|
-    |#####**************************++++++++++++++++=============|
-    +------DDDDDDDDDDDDDDDDDDDDDDDDDDDDDDDDDDDDDDDDD-------------+
-      .  28.6 to 31.6 mm
-      :  31.6 to 34.6 mm
-      -  34.6 to 37.6 mm
-      =  37.6 to 40.6 mm
-      +  40.6 to 43.6 mm
-      *  43.6 to 46.6 mm
-      #  46.6 to 47.5 mm
-      O  drain
-      D  doorway
-
-    """
   with_tool(() => {
-    expect run_command("- --guide-spacing 600", input: level_height_job) == CommandResult { stdout }
+    expect run_command("- --guide-spacing 600", input: level_height_job)
+      == CommandResult { stdout: level_height_report }
   })
 }
 
@@ -638,71 +334,12 @@ const below_line_job = `
   }
   `
 
+const below_line_report: Str = embed "command/reports/below_line.txt"
+
 test "a height below the line that puts the doorway at its limit is accepted" with scenarios {
-  stdout = """
-    Floor 800 x 600 mm, slope 2%, doorway limit -460.5 mm
-
-    Drain     Mortar  Bags  At doorway  Result
-    Channel  21.26 L     2   -460.5 mm  recommended
-
-    Recommended: Channel
-      Set the drain at a height of -470.5 mm.
-      The mortar is 36.8 to 55.0 mm deep.
-      It takes 21.26 L, or 23.39 L with 10% waste.
-      Buy 2 bags of 12.5 L.
-
-    Guide heights: the top of the mortar, in mm above your level line
-    y \\ x       0      60     100     600     700     735     800
-        0  -469.1  -469.9  -469.9  -469.9  -469.9  -469.9  -469.0
-       30  -469.3  -470.5  -470.5  -470.5  -470.5  -470.5  -469.2
-      100  -469.3  -470.5  -470.5  -470.5  -470.5  -470.5  -469.2
-      600  -460.4  -460.5  -460.5  -460.5  -460.5  -460.5  -460.4
-
-    Guide depths: the same points, in mm above the old floor
-    y \\ x     0    60   100   600   700   735   800
-        0  42.9  41.7  41.4  38.1  37.5  37.3  37.8
-       30  42.9  41.3  41.0  37.6  37.1  36.9  37.8
-      100  43.3  41.6  41.3  37.9  37.4  37.2  38.2
-      600  55.0  54.3  53.9  50.1  49.8  49.7  49.6
-
-    Depth map: each character is 14 mm across and 28 mm down
-    +----------------------------------------------------------+
-    |::::::::::::::::::::......................................|
-    |::::OOOOOOOOOOOOOOOOOOOOOOOOOOOOOOOOOOOOOOOOOOOOOOOOO.....|
-    |-:::OOOOOOOOOOOOOOOOOOOOOOOOOOOOOOOOOOOOOOOOOOOOOOOOO.....|
-    |-:::OOOOOOOOOOOOOOOOOOOOOOOOOOOOOOOOOOOOOOOOOOOOOOOOO.....|
-    |--::::::::::::::::::::::::................................|
-    |------::::::::::::::::::::::::::::........................|
-    |------------::::::::::::::::::::::::::::::::..............|
-    |------------------::::::::::::::::::::::::::::::::::::::::|
-    |-----------------------:::::::::::::::::::::::::::::::::::|
-    |====-------------------------:::::::::::::::::::::::::::::|
-    |==========------------------------------::::::::::::::::::|
-    |===============------------------------------------:::::::|
-    |=====================-------------------------------------|
-    |+++=======================--------------------------------|
-    |++++++++==========================------------------------|
-    |+++++++++++++==================================-----------|
-    |++++++++++++++++++========================================|
-    |**+++++++++++++++++++++===================================|
-    |*******+++++++++++++++++++++==============================|
-    |************+++++++++++++++++++++++++++++=================|
-    |****************++++++++++++++++++++++++++++++++++++++++++|
-    |********************++++++++++++++++++++++++++++++++++++++|
-    +-------DDDDDDDDDDDDDDDDDDDDDDDDDDDDDDDDDDDDDDDDDDD--------+
-      .  36.8 to 39.8 mm
-      :  39.8 to 42.8 mm
-      -  42.8 to 45.8 mm
-      =  45.8 to 48.8 mm
-      +  48.8 to 51.8 mm
-      *  51.8 to 54.8 mm
-      #  54.8 to 55.0 mm
-      O  drain
-      D  doorway
-
-    """
   with_tool(() => {
-    expect run_command("- --guide-spacing 600", input: below_line_job) == CommandResult { stdout }
+    expect run_command("- --guide-spacing 600", input: below_line_job)
+      == CommandResult { stdout: below_line_report }
   })
 }
 
@@ -733,83 +370,13 @@ const at_limits_job = `
   }
   `
 
+const at_limits_report: Str = embed "command/reports/at_limits.txt"
+
 test "a drain that's exactly at the minimum and the doorway limit is recommended" with scenarios {
-  stdout = """
-    Floor 1200 x 1200 mm, slope 2%, doorway limit 27.5 mm
-
-    Drain   Mortar  Bags  At doorway  Result
-    C      40.05 L     4     27.5 mm  recommended
-
-    Recommended: C
-      Set the drain at a height of 21.5 mm.
-      The mortar is 20.0 to 41.7 mm deep.
-      It takes 40.05 L, or 44.05 L with 10% waste.
-      Buy 4 bags of 12.5 L.
-
-    Guide heights: the top of the mortar, in mm above your level line
-    y \\ x     0   300   350   600  1200
-        0  27.9  23.5  23.5  26.9  38.7
-      100  27.5  21.5  21.5  26.5  38.5
-      600  27.5  21.5  21.5  26.5  38.5
-     1100  27.5  21.5  21.5  26.5  38.5
-     1200  27.9  23.5  23.5  26.9  38.7
-
-    Guide depths: the same points, in mm above the old floor
-    y \\ x     0   300   350   600  1200
-        0  25.9  22.0  22.1  25.9  38.7
-      100  25.5  20.0  20.1  25.6  38.8
-      600  25.0  20.0  20.2  26.0  40.0
-     1100  24.6  20.0  20.3  26.5  41.3
-     1200  24.9  22.0  22.3  26.9  41.7
-
-    Depth map: each character is 20 mm across and 40 mm down
-    +------------------------------------------------------------+
-    |::::::::...............::::::::-------=======+++++++*******#|
-    |:::::::.................:::::::-------=======+++++++******##|
-    D:::::::........OOO......:::::::-------=======++++++*******##|
-    D:::::::........OOO......:::::::-------======+++++++*******##|
-    D:::::::........OOO......:::::::-------======+++++++*******##|
-    D:::::::........OOO......:::::::------=======+++++++*******##|
-    D::::::.........OOO......:::::::------=======+++++++******###|
-    D::::::.........OOO......:::::::------=======+++++++******###|
-    D::::::.........OOO......::::::-------=======++++++*******###|
-    D::::::.........OOO......::::::-------=======++++++*******###|
-    D::::::.........OOO......::::::-------======+++++++*******###|
-    D::::::.........OOO......::::::-------======+++++++******####|
-    D::::::.........OOO......::::::-------======+++++++******####|
-    D::::::.........OOO......::::::-------======+++++++******####|
-    D::::::.........OOO......::::::------=======++++++*******####|
-    D::::::.........OOO......::::::------=======++++++*******####|
-    D::::::.........OOO......::::::------=======++++++******#####|
-    D::::::.........OOO.....:::::::------=======++++++******#####|
-    D::::::.........OOO.....:::::::------======+++++++******#####|
-    D::::::.........OOO.....:::::::------======+++++++******#####|
-    D::::::.........OOO.....:::::::------======++++++*******#####|
-    D::::::.........OOO.....:::::::------======++++++******######|
-    D::::::.........OOO.....::::::-------======++++++******######|
-    D:::::..........OOO.....::::::-------======++++++******######|
-    D:::::..........OOO.....::::::-------======++++++******######|
-    D:::::..........OOO.....::::::------=======++++++******######|
-    D:::::..........OOO.....::::::------======+++++++******######|
-    D:::::..........OOO.....::::::------======++++++******######@|
-    |:::::..................::::::------======++++++******######@|
-    |::::::................::::::-------======++++++******######@|
-    +------------------------------------------------------------+
-      .  20.0 to 23.0 mm
-      :  23.0 to 26.0 mm
-      -  26.0 to 29.0 mm
-      =  29.0 to 32.0 mm
-      +  32.0 to 35.0 mm
-      *  35.0 to 38.0 mm
-      #  38.0 to 41.0 mm
-      @  41.0 to 41.7 mm
-      O  drain
-      D  doorway
-
-    """
   input = each(at_limits_job, without_field(at_limits_job, "drains[0].height"))
   with_tool(() => {
-    expect run_command("- --guide-spacing 600", input: input) == CommandResult { stdout }
+    expect run_command("- --guide-spacing 600", input: input)
+      == CommandResult { stdout: at_limits_report }
   })
 }
 
@@ -835,74 +402,12 @@ const mirrored_drains_job = `
   }
   `
 
+const mirrored_drains_report: Str = embed "command/reports/mirrored_drains.txt"
+
 test "of two drains that are mirror images, the one with the lower doorway wins" with scenarios {
-  stdout = """
-    Floor 1200 x 800 mm, slope 2%, doorway limit 40.0 mm
-
-    Drain   Mortar  Bags  At doorway  Result
-    Left   27.60 L     3     28.1 mm  recommended
-    Right  27.60 L     3     38.6 mm  fits
-
-    Recommended: Left
-      Set the drain at a height of 20.6 mm.
-      The mortar is 20.0 to 36.3 mm deep.
-      It takes 27.60 L, or 30.36 L with 10% waste.
-      Buy 3 bags of 12.5 L.
-
-    Guide heights: the top of the mortar, in mm above your level line
-    y \\ x     0   300   600  1200
-        0  29.6  27.6  29.6  39.3
-      100  28.1  25.6  28.1  38.6
-      400  25.6  20.6  25.6  37.6
-      600  26.9  23.6  26.9  38.1
-      700  28.1  25.6  28.1  38.6
-      800  29.6  27.6  29.6  39.3
-
-    Guide depths: the same points, in mm above the old floor
-    y \\ x     0   300   600  1200
-        0  25.6  28.1  34.6  35.3
-      100  24.3  26.0  32.8  34.7
-      400  22.1  20.6  29.1  34.1
-      600  23.6  23.4  29.6  34.8
-      700  25.0  25.3  30.5  35.5
-      800  26.6  27.1  31.6  36.3
-
-    Depth map: each character is 20 mm across and 40 mm down
-    +------------------------------------------------------------+
-    |:::::::------------=======++++++++++++++++++++++++++++++++**|
-    |::::::::::::---------======+++++++++++++++++++++++++++++++++|
-    D:::::::::::::::--------======+++++++++++++++++++++++++++++++|
-    D::::::::::::::::::-------=====++++++++++++++++++++++++++++++|
-    D::::::::::::::::::::------============++++++++++++++++++++++|
-    D.............:::::::::-----===============++++++++++++++++++|
-    D................:::::::-----================++++++++++++++++|
-    D..................::::::-----=================++++++++++++++|
-    D.............OOOO...:::::----==================+++++++++++++|
-    D............OOOOOO..:::::-----=================+++++++++++++|
-    D............OOOOOO..:::::-----=================+++++++++++++|
-    D.............OOOO...:::::-----=================+++++++++++++|
-    D...................::::::-----=================+++++++++++++|
-    D..................::::::------================++++++++++++++|
-    D::.............::::::::------=================++++++++++++++|
-    D::::::::::::::::::::::-------===============++++++++++++++++|
-    D:::::::::::::::::::::-------===============++++++++++++++++*|
-    D::::::::::::::::::---------==============+++++++++++++++++**|
-    |:::::::::::::::----------==============+++++++++++++++++****|
-    |------------------------============++++++++++++++++++******|
-    +------------------------------------------------------------+
-      .  20.0 to 23.0 mm
-      :  23.0 to 26.0 mm
-      -  26.0 to 29.0 mm
-      =  29.0 to 32.0 mm
-      +  32.0 to 35.0 mm
-      *  35.0 to 36.3 mm
-      O  drain
-      D  doorway
-
-    """
   with_tool(() => {
     expect run_command("- --guide-spacing 600", input: mirrored_drains_job)
-      == CommandResult { stdout }
+      == CommandResult { stdout: mirrored_drains_report }
   })
 }
 
@@ -999,75 +504,14 @@ test "a drain is rejected if the bed that rises from its printed height is too h
   })
 }
 
+const bathroom_at_limit_report: Str = embed "command/reports/bathroom_at_limit.txt"
+
 test "a drain gets the same report once it's set where it was told" with scenarios {
-  stdout = """
-    Floor 1500 x 900 mm, slope 2%, doorway limit 34.5 mm
-
-    Drain          Mortar  Bags  At doorway  Result
-    Center        41.90 L     4     40.2 mm  rejected: 5.7 mm too high
-    Old pipe      46.03 L     5     49.8 mm  rejected: 15.3 mm too high
-    Back channel  40.04 L     4     41.2 mm  rejected: 6.7 mm too high
-    Left channel  41.64 L     4     34.5 mm  recommended
-
-    Recommended: Left channel
-      Set the drain at a height of 20.2 mm.
-      The mortar is 20.0 to 43.5 mm deep.
-      It takes 41.64 L, or 45.80 L with 10% waste.
-      Buy 4 bags of 12.5 L.
-
-    Guide heights: the top of the mortar, in mm above your level line
-    y \\ x     0    20    90   100   600   800  1200  1500
-        0  21.3  21.2  21.2  21.3  30.5  34.5  42.5  48.5
-       50  20.6  20.2  20.2  20.4  30.4  34.4  42.4  48.4
-      600  20.6  20.2  20.2  20.4  30.4  34.4  42.4  48.4
-      850  20.6  20.2  20.2  20.4  30.4  34.4  42.4  48.4
-      900  21.3  21.2  21.2  21.3  30.5  34.5  42.5  48.5
-
-    Guide depths: the same points, in mm above the old floor
-    y \\ x     0    20    90   100   600   800  1200  1500
-        0  21.3  21.2  21.0  21.0  28.9  32.2  38.3  43.5
-       50  20.8  20.3  20.1  20.3  28.3  31.5  38.1  43.3
-      600  23.6  23.1  22.5  22.6  28.6  31.3  37.8  41.4
-      850  25.3  24.8  24.2  24.3  30.3  32.9  38.3  40.6
-      900  26.3  26.1  25.5  25.5  30.7  33.2  38.5  40.5
-
-    Depth map: each character is 25 mm across and 50 mm down
-    +------------------------------------------------------------+
-    |...........:::::::-------========+++++++********#######@@@@@|
-    |OOOO.......::::::::--------=======+++++++*******#######@@@@@|
-    |OOOO.......:::::::::--------=======+++++++*******######@@@@@|
-    |OOOO.......::::::::::---------======++++++*******#######@@@@|
-    |OOOO........::::::::::----------=====++++++******#######@@@@|
-    |OOOO........::::::::::::---------=====+++++*******#######@@@|
-    |OOOO.......:::::::::::::---------=====+++++*******#######@@@|
-    |OOOO......::::::::::::----------======+++++*******#######@@@|
-    |OOOO.....:::::::::::-----------======++++++******########@@@|
-    |OOOO....:::::::::::-----------======++++++*******#########@@|
-    |OOOO...::::::::::-----------=======+++++++*******#########@@|
-    |OOOO..::::::::::----------========+++++++********#########@@|
-    |OOOO.::::::::::----------========+++++++*********##########@|
-    |OOOO::::::::::----------=========+++++++********###########@|
-    |OOOO:::::::::----------=========+++++++*********############|
-    |OOOO:::::::----------==========++++++++********#############|
-    |OOOO::::::----------==========++++++++*********#############|
-    |:::::::::----------==========++++++++*********##############|
-    +----DDDDDDDDDDDDDDDDDDDDDDDDDDDD----------------------------+
-      .  20.0 to 23.0 mm
-      :  23.0 to 26.0 mm
-      -  26.0 to 29.0 mm
-      =  29.0 to 32.0 mm
-      +  32.0 to 35.0 mm
-      *  35.0 to 38.0 mm
-      #  38.0 to 41.0 mm
-      @  41.0 to 43.5 mm
-      O  drain
-      D  doorway
-
-    """
   source = with_field(bathroom, "doorway.max_height", "34.5")
   input = each(source, with_field(source, "drains[3].height", "20.2"))
   with_tool(() => {
-    expect run_command("- --guide-spacing 600", input: input) == CommandResult { stdout }
+    expect run_command("- --guide-spacing 600", input: input)
+      == CommandResult { stdout: bathroom_at_limit_report }
   })
 }
 
