@@ -57,3 +57,22 @@ test "a job that can't be read is refused" with scenarios {
     expect run_command("").exit_code == 2
   })
 }
+
+const same_names_job = `
+  {
+    "floor": {"x": [0, 900], "y": [0, 700], "heights": [[0, 2], [1, 5]]},
+    "slope_percent": 2,
+    "mortar": {"min_thickness": 20, "liters_per_bag": 12.5, "waste_percent": 10},
+    "doorway": {"wall": "front", "opening": [100, 700], "max_height": 45},
+    "drains": [
+      {"name": "Old pipe", "shape": "round", "x": 300, "y": 350, "diameter": 110},
+      {"name": "old PIPE ", "shape": "round", "x": 600, "y": 350, "diameter": 110}
+    ]
+  }
+  `
+
+test "a job is refused if two names differ only in case and spaces" with scenarios {
+  with_tool(() => {
+    expect run_command("-", input: same_names_job) == refusal(`two drains are named "old PIPE "`)
+  })
+}

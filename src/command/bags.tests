@@ -1,5 +1,5 @@
 // The bags cover the volume plus waste, and one fewer wouldn't.
-import server/scenarios { run_command }
+import server/scenarios { CommandResult, run_command }
 import ../job_text { with_field, with_fields }
 import ../main { with_tool }
 import ./jobs { three_bags_job }
@@ -62,5 +62,24 @@ test "a bed of exactly four bags takes four, though its floor's heights don't ro
   with_tool(() => {
     expect run_command("-", input: input).stdout
       .contains("49.00 L with 0% waste.\n  Buy 4 bags of 12.25 L.\n")
+  })
+}
+
+// The old floor already slopes just as the bed would.
+const no_mortar_job = `
+  {
+    "floor": {"x": [0, 600], "y": [0, 100, 600], "heights": [[0, 0], [0, 0], [10, 10]]},
+    "slope_percent": 2,
+    "mortar": {"min_thickness": 0, "liters_per_bag": 12.5, "waste_percent": 10},
+    "doorway": {"wall": "front", "opening": [0, 600], "max_height": 10},
+    "drains": [{"name": "Channel", "shape": "channel", "x": [0, 600], "y": [0, 100]}]
+  }
+  `
+
+const no_mortar_report: Str = embed "reports/no_mortar.txt"
+
+test "a bed that needs no mortar takes no bags" with scenarios {
+  with_tool(() => {
+    expect run_command("-", input: no_mortar_job) == CommandResult { stdout: no_mortar_report }
   })
 }

@@ -72,3 +72,52 @@ test "of two drains that are mirror images, the one with the lower doorway wins"
       == CommandResult { stdout: mirrored_drains_report }
   })
 }
+
+const exact_tie_job = `
+  {
+    "floor": {"x": [0, 450, 900], "y": [0, 700], "heights": [[1, 3, 1], [-2, 0, -2]]},
+    "slope_percent": 2,
+    "mortar": {"min_thickness": 20, "liters_per_bag": 12.5, "waste_percent": 10},
+    "doorway": {"wall": "front", "opening": [150, 750], "max_height": 45},
+    "drains": [
+      {"name": "Right", "shape": "channel", "x": [830, 900], "y": [0, 700]},
+      {"name": "Left", "shape": "channel", "x": [0, 70], "y": [0, 700]}
+    ]
+  }
+  `
+
+const exact_tie_report: Str = embed "reports/exact_tie.txt"
+
+test "of two drains that tie in mortar and at the doorway, the first wins" with scenarios {
+  with_tool(() => {
+    scenarios.write_file("jobs/shower.json", exact_tie_job)
+    expect run_command("jobs/shower.json") == CommandResult { stdout: exact_tie_report }
+  })
+}
+
+const mixed_drains_job = `
+  {
+    "floor": {"x": [0, 500, 1000], "y": [0, 800], "heights": [[0.4, 2.6, -1.1], [-2.3, 1.2, 3.5]]},
+    "slope_percent": 2,
+    "max_slope_percent": 5,
+    "mortar": {"min_thickness": 20, "liters_per_bag": 12.5, "waste_percent": 10},
+    "doorway": {"wall": "back", "opening": [200, 800], "max_height": 42},
+    "drains": [
+      {"name": "Wall", "shape": "channel", "x": [100, 900], "y": [730, 800]},
+      {"name": "Level",
+       "shape": "round", "x": 500, "y": 400, "diameter": 110, "level_edge": true, "height": 32},
+      {"name": "Pipe", "shape": "round", "x": 700, "y": 300, "diameter": 110, "height": 30.5},
+      {"name": "Corner", "shape": "round", "x": 200, "y": 200, "diameter": 110, "level_edge": true},
+      {"name": "Strip", "shape": "channel", "x": [300, 700], "y": [370, 430], "level_edge": true}
+    ]
+  }
+  `
+
+const mixed_drains_report: Str = embed "reports/mixed_drains.txt"
+
+test "drains of both shapes and both edges compete, with heights and without" with scenarios {
+  with_tool(() => {
+    expect run_command("- --guide-spacing 500", input: mixed_drains_job)
+      == CommandResult { stdout: mixed_drains_report }
+  })
+}
