@@ -63,24 +63,6 @@ test "large floors get the plain version's beds, in tiles of the real size" (min
     == funnels.map(funnel => plain_design(floor, funnel, minimum))
 }
 
-fn depth_range(floor: Floor, bed: Bed) -> (Int, Int) {
-  var thinnest = Int.max_value(), thickest = Int.min_value()
-  for y in 0..=floor.length() {
-    for x in 0..=floor.width() {
-      thinnest = min(thinnest, bed.depth_at(floor, x, y))
-      thickest = max(thickest, bed.depth_at(floor, x, y))
-    }
-  }
-
-  (thinnest, thickest)
-}
-
-test "the mortar goes from exactly the minimum to the greatest depth" (minimum: Thickness) {
-  floor = samples.any_floor()
-  bed = design(floor, Funnel(samples.any_grate(floor), samples.any_slope()), minimum)
-  expect depth_range(floor, bed) == (minimum.units * 100, bed.greatest_depth(floor))
-}
-
 test "drains with both kinds of edge get the plain version's beds, in any order" (
   minimum: Thickness,
 ) {
@@ -94,12 +76,26 @@ test "drains with both kinds of edge get the plain version's beds, in any order"
     == funnels.map(funnel => plain_design(floor, funnel, minimum))
 }
 
-test "with a level edge, the mortar goes from exactly the minimum to the greatest depth" (
+fn depth_range(floor: Floor, bed: Bed) -> (Int, Int) {
+  var thinnest = Int.max_value(), thickest = Int.min_value()
+  for y in 0..=floor.length() {
+    for x in 0..=floor.width() {
+      thinnest = min(thinnest, bed.depth_at(floor, x, y))
+      thickest = max(thickest, bed.depth_at(floor, x, y))
+    }
+  }
+
+  (thinnest, thickest)
+}
+
+test "with either kind of edge, the mortar goes from exactly the minimum to the greatest depth" (
   minimum: Thickness,
 ) {
-  floor = samples.any_floor()
-  bed = design(floor, samples.any_level_funnel(floor, samples.any_slope()), minimum)
-  expect depth_range(floor, bed) == (minimum.units * 100, bed.greatest_depth(floor))
+  (floor, slope) = (samples.any_floor(), samples.any_slope())
+  for funnel in [Funnel(samples.any_grate(floor), slope), samples.any_level_funnel(floor, slope)] {
+    bed = design(floor, funnel, minimum)
+    expect depth_range(floor, bed) == (minimum.units * 100, bed.greatest_depth(floor))
+  }
 }
 
 test "a channel with a level edge leaves a hollow like an upside-down hipped roof" {

@@ -112,7 +112,8 @@ test "with a level edge, a channel's surface is four planes" {
   expect funnel.rise_at(each(100, 810), each(75, 300, 635)) == 7875
 }
 
-// The ticket's rule, a step at a time: finds where the line through the point meets a wall.
+// A plain version of a level edge's rise. It finds where the line from the grate through the point
+// meets a wall, and takes the same share of the fall as the point is of the way there.
 fn rise_on_line(grate: Grate, slope: Slope, walls: Walls, x: Int, y: Int) -> F64 {
   if distance_to(grate, x, y) == 0.0 { return 0.0 }
 
