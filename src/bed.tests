@@ -1,5 +1,5 @@
 import sim
-import ./drain { Circle, Rectangle }
+import ./grate { Circle, Rectangle }
 import ./samples { design }
 import ./units { rounded_up, volume_per_liter }
 

@@ -1,7 +1,8 @@
 import format { Flat }
 import ./doorway { Doorway }
-import ./drain { Circle, Funnel, Grate, Rectangle }
+import ./drain { Funnel }
 import ./floor { Floor }
+import ./grate { Circle, Grate, Rectangle }
 import ./job { Drain }
 import ./mortar { Mortar }
 import ./samples

@@ -1,5 +1,6 @@
 import sim
-import ./drain { Circle, Funnel }
+import ./drain { Funnel }
+import ./grate { Circle }
 import ./samples
 
 fn Doorway.height_at(self, floor: Floor, bed: Bed, along: Position) -> Int {

@@ -1,15 +1,8 @@
-// A drain's grate, and the surface that slopes down to it.
+// The surface that slopes down to a drain's grate.
 part level_edge, proofs/drain, proofs/level_edge
 
-import json { Json }
+import ./grate { Grate, Walls, times_further }
 import ./units { Fraction, Position, Span, nearest }
-
-pub type Grate = round(Circle) | channel(Rectangle)
-pub Grate is Json { tag = :member("shape") }
-
-pub data Circle { x: Position, y: Position, diameter: Diameter }
-pub data Rectangle { x: Span, y: Span }
-pub type Diameter = Position where it >= 1
 
 pub type Percent = Decimal(2)
 pub type Slope = Percent where 0.01 <= it <= 100
@@ -28,45 +21,8 @@ pub const max_rise = 47_000_000
 // Micrometers above the grate.
 pub type Rise = i32 where 0 <= it <= max_rise
 
-pub fn Grate.fits(self, width: Position, length: Position) -> Bool {
-  match self {
-    :round(circle) => {
-      to_walls = [Int(circle.x), width - circle.x, Int(circle.y), length - circle.y]
-      to_walls.all(distance => 2 * distance >= circle.diameter)
-    }
-    :channel(rectangle) => rectangle.x.1 <= width and rectangle.y.1 <= length
-  }
-}
-
-// Where the water from a point is headed: a round grate's center, or a channel's nearest point.
-spec fn Grate.outlet_for(self, x: Position, y: Position) -> (Position, Position) {
-  match self {
-    :round(circle) => (circle.x, circle.y)
-    :channel(rectangle) =>
-      (x.clamp(rectangle.x.0, rectangle.x.1), y.clamp(rectangle.y.0, rectangle.y.1))
-  }
-}
-
-// The distance in millimeters to the nearest part of the grate.
-spec fn Grate.distance_from(self, x: Position, y: Position) -> F64 {
-  (outlet_x, outlet_y) = @outlet_for(x, y)
-  (dx, dy) = (F64((x - outlet_x).abs()), F64((y - outlet_y).abs()))
-  diameter = if self is :round(circle) { Int(circle.diameter) } else { 0 }
-  max((dx * dx + dy * dy).sqrt() - F64(diameter) / 2.0, 0.0)
-}
-
-// The next grid point on the way to the outlet, going in the direction that has further to go.
-spec fn Grate.step_from(self, x: Position, y: Position) -> (Position, Position) {
-  (outlet_x, outlet_y) = @outlet_for(x, y)
-  if (x - outlet_x).abs() >= (y - outlet_y).abs() {
-    (x + (outlet_x - x).sign(), y)
-  } else {
-    (x, y + (outlet_y - y).sign())
-  }
-}
-
-// The shape of a bed's surface. Either kind of grate is all that's within a radius of a rectangle,
-// so that one loop with no branches serves both.
+// The shape of a bed's surface. It holds a grate as its outline, so that one loop with no branches
+// serves both kinds.
 pub type Funnel {
   pub readonly left: Position,
   pub readonly right: Position,
@@ -146,11 +102,7 @@ pub fn Funnel.new(grate: Grate, slope: Slope) -> Funnel {
   claim result.slopes_to(grate, slope)
   claim result.is_around(grate) and result.profile.slope == slope and result.level_edge is none
 
-  ((left, right), (back, front), diameter) = match grate {
-    :round(circle) => ((circle.x, circle.x), (circle.y, circle.y), Int(circle.diameter))
-    :channel(rectangle) => (rectangle.x, rectangle.y, 0)
-  }
-
+  ((left, right), (back, front), diameter) = grate.outline()
   funnel = Funnel { left, right, back, front, profile: Profile { diameter, slope } }
   proof slopes_everywhere(funnel, grate)
   funnel

@@ -1,4 +1,5 @@
-import ./drain { Funnel, Rectangle }
+import ./drain { Funnel }
+import ./grate { Rectangle }
 import ./samples
 
 test "guides are at both walls, at each landmark, and at the spacing, once each" {

@@ -3,8 +3,9 @@ import format { Flat }
 import json { Json }
 import unicode { name_key }
 import ./doorway { Doorway }
-import ./drain { Grate, Percent, Slope, Walls }
+import ./drain { Percent, Slope }
 import ./floor { Floor }
+import ./grate { Grate, Walls }
 import ./mortar { Mortar }
 import ./units { Level }
 
@@ -44,7 +45,7 @@ pub fn Job.slope_limit(self) -> Percent? {
 
 pub spec fn Job.is_valid(self) -> Bool {
   (every drain in @drains {
-    drain.grate.value.fits(@floor.width(), @floor.length())
+    drain.grate.value.fits(@walls())
       and (if drain.level_edge { drain.grate.value.is_clear_of(@walls()) })
   })
     and every j, later in @drains {
@@ -63,7 +64,7 @@ pub fn read(source: Str) -> Job {
       fail InvalidJob { message: "two drains are named \"{drain.name}\"" }
     }
 
-    if not drain.grate.value.fits(job.floor.width(), job.floor.length()) {
+    if not drain.grate.value.fits(job.walls()) {
       fail InvalidJob { message: "the drain \"{drain.name}\" doesn't fit inside the floor" }
     }
 

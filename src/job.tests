@@ -1,4 +1,4 @@
-import ./drain { Circle, Rectangle }
+import ./grate { Circle, Rectangle }
 import ./job_text { with_field, with_fields, without_field }
 
 const bathroom: Str = embed "../examples/bathroom.json"

@@ -1,52 +1,9 @@
 // A surface that meets all four walls at one height, and is steeper toward the nearer ones.
 part of drain
 
-// The right wall is at x = `width`, and the front wall at y = `length`.
-pub data Walls { width: Position, length: Position }
-
-// Whether there's some floor between the grate and each wall, for the bed to rise over.
-pub fn Grate.is_clear_of(self, walls: Walls) -> Bool {
-  match self {
-    :round(circle) => {
-      to_walls = [Int(circle.x), walls.width - circle.x, Int(circle.y), walls.length - circle.y]
-      to_walls.all(distance => 2 * distance > circle.diameter)
-    }
-    :channel(rectangle) => {
-      0 < rectangle.x.0
-        and rectangle.x.1 < walls.width
-        and 0 < rectangle.y.0
-        and rectangle.y.1 < walls.length
-    }
-  }
-}
-
 // A point that's this close to a grate's rim, in millimeters, is on it. No grid point that's
 // outside a grate is as close.
 const on_rim = 1e-6
-
-spec fn Grate.furthest_distance(self, walls: Walls) -> F64 {
-  (left, back) = @outlet_for(0, 0)
-  (right, front) = @outlet_for(walls.width, walls.length)
-  @distance_from(
-    if left >= walls.width - right { 0 } else { walls.width },
-    if back >= walls.length - front { 0 } else { walls.length },
-  )
-}
-
-// How many times as far again a line has to go, after it passes `at`, to get to 0 or to `side`.
-spec fn times_further(from: Position, at: Position, side: Position) -> F64 {
-  if at == from { return F64(units.max_side) }
-  if at < from { F64(at) / F64(from - at) } else { F64(side - at) / F64(at - from) }
-}
-
-// The length, from the grate's rim to a wall, of the straight line from a point's outlet through
-// it.
-spec fn Grate.run_through(self, walls: Walls, x: Position, y: Position) -> F64 {
-  (from_x, from_y) = @outlet_for(x, y)
-  times = min(times_further(from_x, x, walls.width), times_further(from_y, y, walls.length))
-  diameter = if self is :round(circle) { Int(circle.diameter) } else { 0 }
-  @distance_from(x, y) + times * (@distance_from(x, y) + F64(diameter) / 2.0)
-}
 
 // Whether the surface at a point has risen by the same share of the fall as the point is of the way
 // from the rim to the wall, to the nearest micrometer. A half has to go up, with room to spare for

@@ -3,8 +3,9 @@ part on_paper
 
 import parallel
 import ./bed { Bed }
-import ./drain { Funnel, Percent, Walls }
+import ./drain { Funnel, Percent }
 import ./floor
+import ./grate { Walls }
 import ./job { Drain, Job, Name }
 import ./units { Fraction, Millimeters, Position, micrometers, rounded_up }
 import ./wall_to_wall
@@ -111,7 +112,7 @@ pub spec fn has_low_drain(job: Job) -> Bool {
 }
 
 pub fn compare(job: Job) -> List<Candidate> {
-  require job.drains.all(drain => drain.grate.value.fits(job.floor.width(), job.floor.length()))
+  require job.drains.all(drain => drain.grate.value.fits(job.walls()))
   claim if succeeds { are_for(result, job) } else { has_low_drain(job) }
 
   funnels = job.drains.map(drain => funnel_for(job, drain))

@@ -2,8 +2,9 @@
 import format { Flat }
 import sim
 import ./doorway { Doorway, Wall }
-import ./drain { Circle, Grate, Percent, Rectangle }
+import ./drain { Percent }
 import ./floor { Floor }
+import ./grate { Circle, Grate, Rectangle }
 import ./job { Drain, Job, Name }
 import ./mortar { Mortar }
 import ./samples

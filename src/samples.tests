@@ -1,8 +1,9 @@
 // Rooms for the other modules' tests.
 import sim
 import ./bed { Bed, Thickness }
-import ./drain { Circle, Funnel, Grate, Percent, Rectangle, Slope, Walls }
+import ./drain { Funnel, Percent, Slope }
 import ./floor { Floor }
+import ./grate { Circle, Grate, Rectangle, Walls }
 import ./units { Level, Millimeters, Position, Span }
 
 pub fn flat_floor(width: Position, length: Position) -> Floor {

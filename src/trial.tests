@@ -1,4 +1,5 @@
-import ./drain { Circle, Percent, Rectangle }
+import ./drain { Percent }
+import ./grate { Circle, Rectangle }
 import ./units { Millimeters, max_side }
 
 test "a tile that's said to fit in Narrows does, near the grate and far from it" {
