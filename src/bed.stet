@@ -6,6 +6,7 @@ import cpu/simd512
 import ./drain { Funnel }
 import ./floor { Floor }
 import ./model
+import ./profile { max_rise }
 import ./sweep
 import ./trial { Trial }
 import ./units { Height, Level, Millimeters, Position, Volume, micrometers }
@@ -14,7 +15,7 @@ pub type Thickness = Level where it >= 0
 
 pub type Bed {
   pub readonly funnel: Funnel,
-  pub readonly drain_height: Int where -drain.max_rise - 1_000_000 <= it <= 2_000_000,
+  pub readonly drain_height: Int where -max_rise - 1_000_000 <= it <= 2_000_000,
   pub readonly least_depth: Size,
   pub readonly volume: Volume,
 }

@@ -3,11 +3,10 @@ import format { Flat }
 import json { Json }
 import unicode { name_key }
 import ./doorway { Doorway }
-import ./drain { Percent, Slope }
 import ./floor { Floor }
 import ./grate { Grate, Walls }
 import ./mortar { Mortar }
-import ./units { Level }
+import ./units { Level, Percent, Slope }
 
 pub data Job {
   floor: Floor,

@@ -1,6 +1,6 @@
 // The two widths of number that rises and hollows are kept in. Both hold exact micrometers,
 // measured from some base, but a vector has room for twice as many Narrows as Wides.
-import ./drain { Rise }
+import ./profile { Rise, max_rise }
 
 // The grid and the table of rises are read this many points at a time.
 pub const lanes = 32
@@ -44,7 +44,7 @@ pub Wide is Lane {
   Depth = i32
 
   inline fn of(micrometers: i32) -> Wide { Wide { value: micrometers } }
-  inline fn greatest() -> Wide { Wide { value: drain.max_rise } }
+  inline fn greatest() -> Wide { Wide { value: max_rise } }
   inline fn micrometers(self) -> Rise { @value }
   inline fn plus(self, other: Wide) -> i32 { @value + other.value }
   inline fn greatest_depth() -> i32 { i32.max_value() }

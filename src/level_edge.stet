@@ -67,18 +67,18 @@ inline fn Funnel.furthest_gaps(self, walls: Walls) -> (i32, i32) {
 }
 
 // These use F64s, since an F32 is several micrometers out on a large floor.
-inline fn Profile.past_rim(self, gap_x: i32, gap_y: i32) -> F64 {
-  (F64(gap_x) * F64(gap_x) + F64(gap_y) * F64(gap_y)).sqrt() - F64(@diameter) / 2.0
+inline fn distance_past_rim(profile: Profile, gap_x: i32, gap_y: i32) -> F64 {
+  (F64(gap_x) * F64(gap_x) + F64(gap_y) * F64(gap_y)).sqrt() - F64(profile.diameter) / 2.0
 }
 
 // The edge's height above the drain, in micrometers.
 inline fn Funnel.fall(self, walls: Walls) -> F64 {
   (gap_x, gap_y) = @furthest_gaps(walls)
-  @profile.past_rim(gap_x, gap_y) * F64(@profile.slope.units) / 10.0
+  distance_past_rim(@profile, gap_x, gap_y) * F64(@profile.slope.units) / 10.0
 }
 
 inline fn Funnel.rise_to_edge(self, walls: Walls, x: Position, y: Position) -> Rise {
-  past_rim = @profile.past_rim(gap(x, @left, @right), gap(y, @back, @front))
+  past_rim = distance_past_rim(@profile, gap(x, @left, @right), gap(y, @back, @front))
   radius = F64(@profile.diameter) / 2.0
   to_micrometer(part_way_up(@fall(walls), radius, past_rim, @ahead_of(walls, x, y)))
 }

@@ -1,7 +1,6 @@
 // How much mortar to buy.
 import ./bed { Thickness }
-import ./drain { Percent }
-import ./units { Volume, volume_per_liter }
+import ./units { Percent, Volume, volume_per_liter }
 
 pub type Liters = Decimal(2)
 pub type BagYield = Liters where it >= 0.01

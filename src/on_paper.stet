@@ -35,7 +35,7 @@ pub proof fn thickness_on_paper_is_enough(funnel: Funnel, job: Job, height: Mill
     }
   } by {
     floor.follows_measurements(job.floor, x, y)
-    drain.stays_above(
+    stays_above(
       funnel.profile,
       drain.gap(x, funnel.left, funnel.right),
       drain.gap(y, funnel.back, funnel.front),
@@ -67,7 +67,7 @@ pub proof fn doorway_on_paper_is_enough(bed: Bed, job: Job) {
         if job.doorway.has_point(job.floor, x, y) { bed.funnel.rise_at(x, y) <= room.scaled }
       }
     } by {
-      drain.stays_below(
+      stays_below(
         bed.funnel.profile,
         drain.gap(x, bed.funnel.left, bed.funnel.right),
         drain.gap(y, bed.funnel.back, bed.funnel.front),

@@ -3,11 +3,12 @@ part on_paper
 
 import parallel
 import ./bed { Bed }
-import ./drain { Funnel, Percent }
+import ./drain { Funnel }
 import ./floor
 import ./grate { Walls }
 import ./job { Drain, Job, Name }
-import ./units { Fraction, Millimeters, Position, micrometers, rounded_up }
+import ./profile { stays_above, stays_below }
+import ./units { Fraction, Millimeters, Percent, Position, micrometers, rounded_up }
 import ./wall_to_wall
 
 // What one drain would take. `doorway_height` is in micrometers.

@@ -3,9 +3,9 @@
 // radius, wherever it is, and on all four sides of it.
 part proofs/rise_table
 
-import ./drain { Profile, Rise }
 import ./lane { Lane, lane_at, lanes }
 import ./model { Range }
+import ./profile { Profile, Rise, max_gap }
 import ./units { Position }
 
 // The gaps from `from` up to `to`, which is left out.
@@ -57,7 +57,7 @@ inline fn fill_row<T: Lane + Plain>(
   base: Rise,
   edit out: [T],
 ) {
-  require first_gap + out.size <= drain.max_gap
+  require first_gap + out.size <= max_gap
   proved require out.size % lanes == 0
   claim every i, rise in out {
     base + rise.micrometers() == profile.rise_by(first_gap + i, gap_y)

@@ -2,13 +2,12 @@
 import format { Flat }
 import sim
 import ./doorway { Doorway, Wall }
-import ./drain { Percent }
 import ./floor { Floor }
 import ./grate { Circle, Grate, Rectangle }
 import ./job { Drain, Job, Name }
 import ./mortar { Mortar }
 import ./samples
-import ./units { Level, Millimeters, Position, Span }
+import ./units { Level, Millimeters, Percent, Position, Span }
 
 pub fn channel(name: Name, y: Span) -> Drain {
   Drain { name, grate: Flat(:channel(Rectangle { x: (0, 10), y })) }

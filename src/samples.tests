@@ -1,10 +1,10 @@
 // Rooms for the other modules' tests.
 import sim
 import ./bed { Bed, Thickness }
-import ./drain { Funnel, Percent, Slope }
+import ./drain { Funnel }
 import ./floor { Floor }
 import ./grate { Circle, Grate, Rectangle, Walls }
-import ./units { Level, Millimeters, Position, Span }
+import ./units { Level, Millimeters, Percent, Position, Slope, Span }
 
 pub fn flat_floor(width: Position, length: Position) -> Floor {
   Floor { x: [0, width], y: [0, length], heights: [[0, 0], [0, 0]] }

@@ -3,11 +3,12 @@
 part proofs/trial
 
 import parallel
-import ./drain { Funnel, Profile }
+import ./drain { Funnel }
 import ./floor { Floor }
 import ./grid { Grid, has_hollow }
 import ./lane { Lane, Narrow, Wide, lanes, max_narrow }
 import ./model { Range }
+import ./profile { Profile }
 import ./rise_table { Gaps, RiseTable, Tile }
 import ./visit { Visit, reach }
 
@@ -60,7 +61,8 @@ pub fn run(floor: Floor, funnels: [Funnel], sizes: Sizes) -> List<Trial> {
 // That's at most a few micrometers, even at the far corner of the largest floor.
 fn fits_narrow(profile: Profile, sizes: Sizes) -> Bool {
   diagonal = F32(sizes.tile_width.round_up(lanes)).hypot(F32(sizes.tile_height))
-  (diagonal + 1.0) * profile.micrometers_per_mm() + 2.0 <= F32(max_narrow)
+  micrometers_per_mm = F32(profile.slope.units) / 10.0
+  (diagonal + 1.0) * micrometers_per_mm + 2.0 <= F32(max_narrow)
 }
 
 fn run_in<T: Lane + Plain>(floor: Floor, funnels: [Funnel], sizes: Sizes) -> List<Trial> {

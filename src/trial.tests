@@ -1,6 +1,5 @@
-import ./drain { Percent }
 import ./grate { Circle, Rectangle }
-import ./units { Millimeters, max_side }
+import ./units { Millimeters, Percent, max_side }
 
 test "a tile that's said to fit in Narrows does, near the grate and far from it" {
   for hundredths in 1..=600 {

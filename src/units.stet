@@ -22,6 +22,9 @@ pub fn micrometers(level: Level) -> Height { i32(level.units * 100) }
 
 expect micrometers(-12.5) == -12_500
 
+pub type Percent = Decimal(2)
+pub type Slope = Percent where 0.01 <= it <= 100
+
 // A height in micrometers that hasn't been rounded. It's `scaled / scale`.
 pub spec data Fraction { scaled: Int, scale: Int }
 

@@ -9,14 +9,14 @@ spec fn Funnel.is_level_around(self, grate: Grate, walls: Walls) -> Bool {
 }
 
 spec fn Funnel.past_rim_at(self, x: Position, y: Position) -> F64 {
-  @profile.past_rim(gap(x, @left, @right), gap(y, @back, @front))
+  distance_past_rim(@profile, gap(x, @left, @right), gap(y, @back, @front))
 }
 
 spec fn Funnel.furthest(self, walls: Walls) -> F64 {
-  @profile.past_rim(@furthest_gaps(walls).0, @furthest_gaps(walls).1)
+  distance_past_rim(@profile, @furthest_gaps(walls).0, @furthest_gaps(walls).1)
 }
 
-spec fn Profile.half(self) -> F64 { F64(@diameter) / 2.0 }
+spec fn radius_of(profile: Profile) -> F64 { F64(profile.diameter) / 2.0 }
 
 proof fn falls_everywhere(funnel: Funnel, grate: Grate, walls: Walls) {
   require funnel.is_level_around(grate, walls)
@@ -48,10 +48,10 @@ proof fn fall_is_in_range(funnel: Funnel, walls: Walls) {
 
 proof fn is_off_grate(profile: Profile, x: OnFloor, y: OnFloor) {
   require 2 * x > profile.diameter or 2 * y > profile.diameter
-  claim profile.past_rim(x, y) >= 0.4
+  claim distance_past_rim(profile, x, y) >= 0.4
 
   diagonal_is_longest(F64(x), F64(y))
-  prove F64(x) >= profile.half() + 0.49 or F64(y) >= profile.half() + 0.49
+  prove F64(x) >= radius_of(profile) + 0.49 or F64(y) >= radius_of(profile) + 0.49
 }
 
 proof fn diagonal_is_longest(x: F64, y: F64) {
@@ -80,7 +80,7 @@ proof fn has_whole_fall(funnel: Funnel, walls: Walls, x: Position, y: Position) 
   is_off_grate(funnel.profile, gap(x, funnel.left, funnel.right), gap(y, funnel.back, funnel.front))
   is_all_the_way_up(
     funnel.fall(walls),
-    funnel.profile.half(),
+    radius_of(funnel.profile),
     funnel.past_rim_at(x, y),
     funnel.ahead_of(walls, x, y),
   )
@@ -144,7 +144,7 @@ proof fn has_more_to_go(
 
 proof fn is_nearer(profile: Profile, x: OnFloor, y: OnFloor, far_x: OnFloor, far_y: OnFloor) {
   require x <= far_x, y <= far_y
-  claim profile.past_rim(x, y) <= profile.past_rim(far_x, far_y)
+  claim distance_past_rim(profile, x, y) <= distance_past_rim(profile, far_x, far_y)
 
   prove hypot(F64(x), F64(y)) <= hypot(F64(far_x), F64(far_y))
 }
@@ -184,7 +184,7 @@ proof fn step_is_down(
   )
   rises_in_order(
     funnel.fall(walls),
-    funnel.profile.half(),
+    radius_of(funnel.profile),
     funnel.past_rim_at(next_x, next_y),
     funnel.past_rim_at(x, y),
     funnel.ahead_of(walls, next_x, next_y),
@@ -210,7 +210,7 @@ proof fn same_line(funnel: Funnel, grate: Grate, walls: Walls, x: Position, y: P
     identical(grate.distance_from(x, y), funnel.past_rim_at(x, y))
       and identical(
         grate.run_through(walls, x, y),
-        run_of(funnel.profile.half(), funnel.past_rim_at(x, y), funnel.ahead_of(walls, x, y)),
+        run_of(radius_of(funnel.profile), funnel.past_rim_at(x, y), funnel.ahead_of(walls, x, y)),
       )
   }
 
@@ -247,7 +247,7 @@ proof fn rises_evenly(funnel: Funnel, grate: Grate, walls: Walls, x: Position, y
   if funnel.past_rim_at(x, y) >= on_rim {
     share_is_close(
       funnel.fall(walls),
-      funnel.profile.half(),
+      radius_of(funnel.profile),
       funnel.past_rim_at(x, y),
       funnel.ahead_of(walls, x, y),
     )
@@ -272,8 +272,8 @@ proof fn run_is_within(
   require 0.0 <= ahead <= 30_000.0, x + y >= 1, far_x >= 1, far_y >= 1
   require times * F64(x) <= F64(far_x) + 1e-9, times * F64(y) <= F64(far_y) + 1e-9
 
-  claim run_of(profile.half(), profile.past_rim(x, y), ahead)
-    <= profile.past_rim(far_x, far_y) + 0.002
+  claim run_of(radius_of(profile), distance_past_rim(profile, x, y), ahead)
+    <= distance_past_rim(profile, far_x, far_y) + 0.002
 
   diagonal_is_within(F64(x), F64(y), F64(far_x), F64(far_y), times)
 }
@@ -336,13 +336,13 @@ proof fn is_steep_enough(funnel: Funnel, grate: Grate, walls: Walls, x: Position
       far_y,
       ahead,
     )
-    share_is_close(funnel.fall(walls), funnel.profile.half(), past_rim, ahead)
-    run_is_longer(funnel.profile.half(), past_rim, ahead)
+    share_is_close(funnel.fall(walls), radius_of(funnel.profile), past_rim, ahead)
+    run_is_longer(radius_of(funnel.profile), past_rim, ahead)
     short_run_is_steep(
       funnel.furthest(walls),
       F64(funnel.profile.slope.units),
       past_rim,
-      run_of(funnel.profile.half(), past_rim, ahead),
+      run_of(radius_of(funnel.profile), past_rim, ahead),
       F64(funnel.rise_at(x, y)),
     )
   }
