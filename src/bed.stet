@@ -3,8 +3,8 @@ part proofs/bed
 
 import parallel
 import cpu/simd512
-import ./drain { Funnel }
 import ./floor { Floor }
+import ./funnel { Funnel }
 import ./model
 import ./profile { max_rise }
 import ./sweep

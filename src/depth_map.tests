@@ -1,7 +1,7 @@
 import format { Flat }
 import ./doorway { Doorway }
-import ./drain { Funnel }
 import ./floor { Floor }
+import ./funnel { Funnel }
 import ./grate { Circle, Grate, Rectangle }
 import ./job { Drain }
 import ./mortar { Mortar }

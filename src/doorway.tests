@@ -1,5 +1,5 @@
 import sim
-import ./drain { Funnel }
+import ./funnel { Funnel }
 import ./grate { Circle }
 import ./samples
 

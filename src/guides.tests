@@ -1,4 +1,4 @@
-import ./drain { Funnel }
+import ./funnel { Funnel }
 import ./grate { Rectangle }
 import ./samples
 

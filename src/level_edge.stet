@@ -1,5 +1,5 @@
 // A surface that meets all four walls at one height, and is steeper toward the nearer ones.
-part of drain
+part of funnel
 
 // A point that's this close to a grate's rim, in millimeters, is on it. No grid point that's
 // outside a grate is as close.

@@ -2,8 +2,8 @@
 // of this is built. A trial bed has its drain at height 0.
 part proofs/model
 
-import ./drain { Funnel }
 import ./floor { Floor }
+import ./funnel { Funnel }
 import ./units
 
 pub spec fn trial_depth(floor: Floor, funnel: Funnel, x: Int, y: Int) -> Int {

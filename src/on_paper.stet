@@ -37,8 +37,8 @@ pub proof fn thickness_on_paper_is_enough(funnel: Funnel, job: Job, height: Mill
     floor.follows_measurements(job.floor, x, y)
     stays_above(
       funnel.profile,
-      drain.gap(x, funnel.left, funnel.right),
-      drain.gap(y, funnel.back, funnel.front),
+      gap(x, funnel.left, funnel.right),
+      gap(y, funnel.back, funnel.front),
       job.floor.on_paper(x, y),
       job.floor.height_at(x, y),
       job.mortar.min_thickness.units - height.units,
@@ -69,8 +69,8 @@ pub proof fn doorway_on_paper_is_enough(bed: Bed, job: Job) {
     } by {
       stays_below(
         bed.funnel.profile,
-        drain.gap(x, bed.funnel.left, bed.funnel.right),
-        drain.gap(y, bed.funnel.back, bed.funnel.front),
+        gap(x, bed.funnel.left, bed.funnel.right),
+        gap(y, bed.funnel.back, bed.funnel.front),
         room.scaled,
       )
     }

@@ -3,8 +3,8 @@ part on_paper
 
 import parallel
 import ./bed { Bed }
-import ./drain { Funnel }
 import ./floor
+import ./funnel { Funnel, gap }
 import ./grate { Walls }
 import ./job { Drain, Job, Name }
 import ./profile { stays_above, stays_below }

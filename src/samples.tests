@@ -1,8 +1,8 @@
 // Rooms for the other modules' tests.
 import sim
 import ./bed { Bed, Thickness }
-import ./drain { Funnel }
 import ./floor { Floor }
+import ./funnel { Funnel }
 import ./grate { Circle, Grate, Rectangle, Walls }
 import ./units { Level, Millimeters, Percent, Position, Slope, Span }
 

@@ -3,8 +3,8 @@
 part proofs/sweep
 
 import parallel
-import ./drain { Funnel }
 import ./floor { Floor }
+import ./funnel { Funnel }
 import ./model
 import ./trial { Trial }
 import ./units { Height, Position }

@@ -3,8 +3,8 @@
 part proofs/trial
 
 import parallel
-import ./drain { Funnel }
 import ./floor { Floor }
+import ./funnel { Funnel }
 import ./grid { Grid, has_hollow }
 import ./lane { Lane, Narrow, Wide, lanes, max_narrow }
 import ./model { Range }

@@ -2,8 +2,8 @@
 // least depth and its volume there.
 part proofs/visit
 
-import ./drain { Funnel, gap }
 import ./floor { Floor }
+import ./funnel { Funnel, gap }
 import ./grid { Grid, has_hollow, margin }
 import ./lane { Lane, lanes }
 import ./model

@@ -2,8 +2,8 @@
 // exact arithmetic. Its depth is bilinear between the lines of measurements and the channel's
 // edges, so it's least where two of those cross. Its rises are exact, and so is the old floor at a
 // measurement. That leaves the crossings on its edges, where the floor mustn't be rounded down.
-import ./drain { Funnel }
 import ./floor { Floor }
+import ./funnel { Funnel }
 import ./units { Position }
 
 // Whether such a channel has an edge at this point, and a line of measurements crosses it there.

@@ -2,7 +2,7 @@
 // up. All that it shares with the program is the floor's height and the bed's rise at one point.
 import parallel
 import ../src/doorway { Wall }
-import ../src/drain { Funnel }
+import ../src/funnel { Funnel }
 import ../src/grate { Grate, Walls }
 import ../src/job { Drain, Job }
 import ../src/units { Position }

@@ -1,5 +1,5 @@
 // Lemmas on a level edge's heights and its steepest slope.
-part of drain
+part of funnel
 
 // A gap between a grate and a point of the floor.
 type OnFloor = Gap where it <= units.max_side

@@ -1,5 +1,5 @@
 // The surface that slopes down to a drain's grate.
-part level_edge, proofs/drain, proofs/level_edge
+part level_edge, proofs/funnel, proofs/level_edge
 
 import ./grate { Grate, Walls, times_further }
 import ./profile { Gap, Profile, Rise, max_rise, nearer_is_no_higher, rise_is_nearest }

@@ -1,5 +1,5 @@
 // Lemmas on a surface whose edge isn't level.
-part of drain
+part of funnel
 
 proof fn slopes_everywhere(funnel: Funnel, grate: Grate) {
   require funnel.is_around(grate), funnel.level_edge is none
