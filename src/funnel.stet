@@ -68,30 +68,15 @@ pub fn Funnel.new(grate: Grate, slope: Slope) -> Funnel {
   funnel
 }
 
+// The surface's height above the grate at a grid point, with either kind of edge. Code that needs a
+// rise should call this, and a claim whose point may be off the floor can use `model.rise_at`.
 pub inline fn Funnel.rise_at(self, x: Position, y: Position) -> Rise {
-  if @level_edge is some(walls) { return @rise_to_edge(walls, x, y) }
-  @profile.rise(gap(x, @left, @right), gap(y, @back, @front))
+  if @level_edge is some(walls) { return @rise_with_level_edge(walls, x, y) }
+  @profile.rise_at_gaps(gap(x, @left, @right), gap(y, @back, @front))
 }
 
 pub spec fn Funnel.gap_x(self, x: Int) -> Int { max(max(@left - x, x - @right), 0) }
 pub spec fn Funnel.gap_y(self, y: Int) -> Int { max(max(@back - y, y - @front), 0) }
-
-// `Funnel.rise_at` for proofs, which need a value at any point.
-pub spec fn Funnel.rise_over(self, x: Int, y: Int) -> Int {
-  if @level_edge is none { @profile.rise_by(@gap_x(x), @gap_y(y)) } else { @rise_by_edge(x, y) }
-}
-
-spec fn Funnel.rise_by_edge(self, x: Int, y: Int) -> Int {
-  opaque
-
-  claim 0 <= result <= max_rise
-
-  if Position.of(x) is some(at_x) and Position.of(y) is some(at_y) {
-    @rise_at(at_x, at_y)
-  } else {
-    0
-  }
-}
 
 // Whether any of the grate is inside a part of the floor.
 pub fn Funnel.has_grate_in(self, x: Span, y: Span) -> Bool {

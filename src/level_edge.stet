@@ -77,7 +77,7 @@ inline fn Funnel.fall(self, walls: Walls) -> F64 {
   distance_past_rim(@profile, gap_x, gap_y) * F64(@profile.slope.units) / 10.0
 }
 
-inline fn Funnel.rise_to_edge(self, walls: Walls, x: Position, y: Position) -> Rise {
+inline fn Funnel.rise_with_level_edge(self, walls: Walls, x: Position, y: Position) -> Rise {
   past_rim = distance_past_rim(@profile, gap(x, @left, @right), gap(y, @back, @front))
   radius = F64(@profile.diameter) / 2.0
   to_micrometer(part_way_up(@fall(walls), radius, past_rim, @ahead_of(walls, x, y)))

@@ -4,10 +4,43 @@ part proofs/model
 
 import ./floor { Floor }
 import ./funnel { Funnel }
-import ./units
+import ./profile { Gap, Profile, max_rise }
+import ./units { Position }
+
+// `Profile.rise_at_gaps` for proofs, which need a value for any gaps.
+pub spec fn rise_at_gaps(profile: Profile, gap_x: Int, gap_y: Int) -> Int {
+  opaque
+
+  claim 0 <= result <= max_rise
+  claim if gap_x == 0 and gap_y == 0 { result == 0 }
+
+  if Gap.of(gap_x) is some(x) and Gap.of(gap_y) is some(y) { profile.rise_at_gaps(x, y) } else { 0 }
+}
+
+// `Funnel.rise_at` for proofs, which need a value at any point.
+pub spec fn rise_at(funnel: Funnel, x: Int, y: Int) -> Int {
+  if funnel.level_edge is none {
+    rise_at_gaps(funnel.profile, funnel.gap_x(x), funnel.gap_y(y))
+  } else {
+    rise_with_level_edge(funnel, x, y)
+  }
+}
+
+// This is apart from `rise_at` so that the prover needn't look at its floats.
+spec fn rise_with_level_edge(funnel: Funnel, x: Int, y: Int) -> Int {
+  opaque
+
+  claim 0 <= result <= max_rise
+
+  if Position.of(x) is some(at_x) and Position.of(y) is some(at_y) {
+    funnel.rise_at(at_x, at_y)
+  } else {
+    0
+  }
+}
 
 pub spec fn trial_depth(floor: Floor, funnel: Funnel, x: Int, y: Int) -> Int {
-  funnel.rise_over(x, y) - floor.old_height(x, y)
+  rise_at(funnel, x, y) - floor.old_height(x, y)
 }
 
 // A point where a bed is as thin as it gets.
@@ -46,7 +79,7 @@ pub spec fn weighted(position: Int, side: Int, value: Int) -> Int {
 // The sum of a row's rises before x, each times its weight.
 pub spec fn row_surface(floor: Floor, funnel: Funnel, y: Int, x: Int) -> Int {
   if x <= 0 { return 0 }
-  row_surface(floor, funnel, y, x - 1) + weighted(x - 1, floor.width(), funnel.rise_over(x - 1, y))
+  row_surface(floor, funnel, y, x - 1) + weighted(x - 1, floor.width(), rise_at(funnel, x - 1, y))
 }
 
 // The volume between a bed's surface and the level of its drain, in the rows before y.
@@ -67,7 +100,7 @@ pub spec fn all_gaps() -> Range { Range { from: 0, to: units.max_side + 1 } }
 pub spec fn row_rises(floor: Floor, funnel: Funnel, across: Range, gap_y: Int, x: Int) -> Int {
   if x <= 0 { return 0 }
   gap_x = funnel.gap_x(x - 1)
-  rise = if across.has(gap_x) { funnel.profile.rise_by(gap_x, gap_y) } else { 0 }
+  rise = if across.has(gap_x) { rise_at_gaps(funnel.profile, gap_x, gap_y) } else { 0 }
   row_rises(floor, funnel, across, gap_y, x - 1) + weighted(x - 1, floor.width(), rise)
 }
 
@@ -99,10 +132,10 @@ pub spec fn volume_of_rises(floor: Floor, funnel: Funnel) -> Int {
 
   range_list(0, floor.length()).sum(y => {
     range_list(0, floor.width()).sum(x => {
-      funnel.rise_over(x, y)
-        + funnel.rise_over(x + 1, y)
-        + funnel.rise_over(x, y + 1)
-        + funnel.rise_over(x + 1, y + 1)
+      rise_at(funnel, x, y)
+        + rise_at(funnel, x + 1, y)
+        + rise_at(funnel, x, y + 1)
+        + rise_at(funnel, x + 1, y + 1)
     })
   })
 }

@@ -40,8 +40,10 @@ pub spec fn Profile.rounds_to(self, gap_x: Int, gap_y: Int, rise: Int) -> Bool {
 }
 
 // The surface rises in proportion to the distance from the grate's edge, and is level under it.
+// This is for a table of rises, which has gaps and no points. At a point, use `Funnel.rise_at`.
+//
 // A float finds the two nearest micrometers, and whole numbers choose between them.
-pub inline fn Profile.rise(self, gap_x: Gap, gap_y: Gap) -> Rise {
+pub inline fn Profile.rise_at_gaps(self, gap_x: Gap, gap_y: Gap) -> Rise {
   square = gap_x * gap_x + gap_y * gap_y
   slope = i32(@slope.units)
   rise = if slope <= max_gentle_slope {
@@ -83,14 +85,4 @@ inline fn Profile.gain_to_rim(self) -> F64 { F64(@slope.units * @diameter) / 20.
 // Half a micrometer above a rise, in twentieths of one, as if the slope started from the center.
 inline fn Profile.half_above(self, rise: Rise) -> i32 {
   20 * rise + i32(10 + @slope.units * @diameter)
-}
-
-// `Profile.rise` for proofs, which need a value for any gaps.
-pub spec fn Profile.rise_by(self, gap_x: Int, gap_y: Int) -> Int {
-  opaque
-
-  claim 0 <= result <= max_rise
-  claim if gap_x == 0 and gap_y == 0 { result == 0 }
-
-  if Gap.of(gap_x) is some(x) and Gap.of(gap_y) is some(y) { @rise(x, y) } else { 0 }
 }

@@ -39,7 +39,7 @@ pub simd fn RiseTable.new(profile: Profile, tile: Tile) -> RiseTable<T> {
   claim result.tile == tile and result.profile == profile
 
   width = tile.stride()
-  base = profile.rise(i32(tile.x.from), i32(tile.y.from))
+  base = profile.rise_at_gaps(i32(tile.x.from), i32(tile.y.from))
   var rises = List.filled(width * tile.y.size(), T.of(0))
   for row in 0..tile.y.size() {
     invariant every done in 0..row { has_row(rises, base, profile, tile, done) }
@@ -60,7 +60,7 @@ inline fn fill_row<T: Lane + Plain>(
   require first_gap + out.size <= max_gap
   proved require out.size % lanes == 0
   claim every i, rise in out {
-    base + rise.micrometers() == profile.rise_by(first_gap + i, gap_y)
+    base + rise.micrometers() == model.rise_at_gaps(profile, first_gap + i, gap_y)
   }
 
   var at: Size = 0
@@ -69,7 +69,7 @@ inline fn fill_row<T: Lane + Plain>(
 
     var vector: [Rise; lanes] = [0; lanes]
     for k in 0..lanes {
-      vector[k] = profile.rise(i32(first_gap + at + k), i32(gap_y))
+      vector[k] = profile.rise_at_gaps(i32(first_gap + at + k), i32(gap_y))
     }
 
     for k in 0..lanes { out[at + k] = T.of(vector[k] - base) }
@@ -80,7 +80,7 @@ inline fn fill_row<T: Lane + Plain>(
 // The sum of a profile's rises over `count` gaps in x, from `from` on.
 pub spec fn line(profile: Profile, from: Int, count: Int, gap_y: Int) -> Int {
   if count <= 0 { return 0 }
-  line(profile, from, count - 1, gap_y) + profile.rise_by(from + count - 1, gap_y)
+  line(profile, from, count - 1, gap_y) + model.rise_at_gaps(profile, from + count - 1, gap_y)
 }
 
 // The sum of a profile's rises over the first columns and rows of a tile.

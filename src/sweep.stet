@@ -62,8 +62,8 @@ simd fn in_row(old_heights: [Height], funnel: Funnel, y: Position) -> Trial {
   claim any x, old_height in old_heights { funnel.rise_at(x, y) - old_height == result.least }
   claim result.volume
     == 2 * sum_before(funnel, y, old_heights.size)
-      - funnel.rise_over(0, y)
-      - funnel.rise_over(old_heights.size - 1, y)
+      - model.rise_at(funnel, 0, y)
+      - model.rise_at(funnel, old_heights.size - 1, y)
 
   var least = i32.max_value(), sum = 0
   for x, old_height in old_heights {

@@ -9,8 +9,8 @@ test "a tile that's said to fit in Narrows does, near the grate and far from it"
 
       // The rise across a tile is greatest where its diagonal points at the grate.
       for (x, y) in [(0, 0), (width, 160), (19 * width, 19 * 160), (max_side, max_side)] {
-        furthest = profile.rise(i32(x + width - 1), i32(y + 159))
-        expect furthest - profile.rise(i32(x), i32(y)) <= max_narrow
+        furthest = profile.rise_at_gaps(i32(x + width - 1), i32(y + 159))
+        expect furthest - profile.rise_at_gaps(i32(x), i32(y)) <= max_narrow
       }
     }
   }

@@ -3,10 +3,10 @@ part of model
 
 spec fn strip(funnel: Funnel, y: Int, width: Int) -> Int {
   range_list(0, width).sum(x => {
-    funnel.rise_over(x, y)
-      + funnel.rise_over(x + 1, y)
-      + funnel.rise_over(x, y + 1)
-      + funnel.rise_over(x + 1, y + 1)
+    rise_at(funnel, x, y)
+      + rise_at(funnel, x + 1, y)
+      + rise_at(funnel, x, y + 1)
+      + rise_at(funnel, x + 1, y + 1)
   })
 }
 
@@ -14,7 +14,7 @@ proof fn strip_by_rows(floor: Floor, funnel: Funnel, y: Int, x: Int) {
   require 0 <= x <= floor.width()
   decreases x
 
-  spec edge = funnel.rise_over(x, y) + funnel.rise_over(x, y + 1)
+  spec edge = rise_at(funnel, x, y) + rise_at(funnel, x, y + 1)
   claim strip(funnel, y, x)
     == row_surface(floor, funnel, y, x)
       + row_surface(floor, funnel, y + 1, x)

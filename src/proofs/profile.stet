@@ -13,7 +13,7 @@ spec fn Profile.is_near(self, square: Int, below: Int) -> Bool {
 }
 
 pub proof fn rise_is_nearest(profile: Profile, x: Gap, y: Gap) {
-  claim profile.rounds_to(x, y, profile.rise(x, y))
+  claim profile.rounds_to(x, y, profile.rise_at_gaps(x, y))
 
   square = x * x + y * y
   slope = profile.slope.units
@@ -98,10 +98,18 @@ proof fn wraps_back(a: i32, b: i32, c: i32) {
 
 pub proof fn nearer_is_no_higher(profile: Profile, x: Gap, y: Gap, far_x: Gap, far_y: Gap) {
   require x <= far_x, y <= far_y
-  claim profile.rise(x, y) <= profile.rise(far_x, far_y)
+  claim profile.rise_at_gaps(x, y) <= profile.rise_at_gaps(far_x, far_y)
 
   rise_is_nearest(profile, x, y)
-  rounds_in_turn(profile, x, y, far_x, far_y, profile.rise(x, y), profile.rise(far_x, far_y))
+  rounds_in_turn(
+    profile,
+    x,
+    y,
+    far_x,
+    far_y,
+    profile.rise_at_gaps(x, y),
+    profile.rise_at_gaps(far_x, far_y),
+  )
 }
 
 proof fn rounds_in_turn(
@@ -137,7 +145,7 @@ pub proof fn stays_above(
   require height.scale >= 1, height.rounds_to(rounded)
   require needed.scaled <= 0 or profile.rise_past(x, y, needed) >= 0
 
-  claim profile.rise(x, y) >= rounded + 100 * tenths
+  claim profile.rise_at_gaps(x, y) >= rounded + 100 * tenths
   claim if x == 0 and y == 0 { not height.is_over(-100 * tenths) }
 
   rise_is_nearest(profile, x, y)
@@ -145,7 +153,7 @@ pub proof fn stays_above(
     profile,
     x,
     y,
-    profile.rise(x, y),
+    profile.rise_at_gaps(x, y),
     height.plus(100 * tenths),
     rounded + 100 * tenths,
   )
@@ -184,7 +192,7 @@ proof fn is_squeezed(square: Int, upper: Int, scaled: Int, scale: Int) {
 
 pub proof fn stays_below(profile: Profile, x: Gap, y: Gap, limit: Int) {
   claim if limit >= 0 and profile.rise_past(x, y, Fraction { scaled: limit, scale: 1 }) <= 0 {
-    profile.rise(x, y) <= limit
+    profile.rise_at_gaps(x, y) <= limit
   }
 
   rise_is_nearest(profile, x, y)

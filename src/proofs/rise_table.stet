@@ -4,7 +4,7 @@ part of rise_table
 spec fn column(profile: Profile, tile: Tile, index: Int, rows: Int) -> Int {
   if rows <= 0 { return 0 }
   column(profile, tile, index, rows - 1)
-    + profile.rise_by(tile.x.from + index, tile.y.from + rows - 1)
+    + model.rise_at_gaps(profile, tile.x.from + index, tile.y.from + rows - 1)
 }
 
 proof fn block_widens(profile: Profile, tile: Tile, columns: Int, rows: Int) {
@@ -37,6 +37,6 @@ spec fn has_row<T: Lane + Plain>(
 ) -> Bool {
   every column in 0..tile.stride() {
     base + lane_at(rises, row * tile.stride() + column)
-      == profile.rise_by(tile.x.from + column, tile.y.from + row)
+      == model.rise_at_gaps(profile, tile.x.from + column, tile.y.from + row)
   }
 }

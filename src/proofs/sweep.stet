@@ -11,7 +11,7 @@ spec fn has_rows(trial: Trial, floor: Floor, funnel: Funnel, first: Int, end: In
 
 spec fn sum_before(funnel: Funnel, y: Int, x: Int) -> Int {
   if x <= 0 { return 0 }
-  sum_before(funnel, y, x - 1) + funnel.rise_over(x - 1, y)
+  sum_before(funnel, y, x - 1) + model.rise_at(funnel, x - 1, y)
 }
 
 proof fn row_adds_up(floor: Floor, funnel: Funnel, y: Int, x: Int) {
@@ -19,8 +19,8 @@ proof fn row_adds_up(floor: Floor, funnel: Funnel, y: Int, x: Int) {
   decreases x
   claim model.row_surface(floor, funnel, y, x)
     == 2 * sum_before(funnel, y, x)
-      - funnel.rise_over(0, y)
-      - (if x == floor.width() + 1 { funnel.rise_over(x - 1, y) } else { 0 })
+      - model.rise_at(funnel, 0, y)
+      - (if x == floor.width() + 1 { model.rise_at(funnel, x - 1, y) } else { 0 })
 
   if x > 1 { row_adds_up(floor, funnel, y, x - 1) }
 }
