@@ -8,7 +8,8 @@ import ./funnel { Funnel }
 import ./model
 import ./profile { max_rise }
 import ./sweep
-import ./trial { Trial }
+import ./tally { Tally }
+import ./tiling
 import ./units { Height, Level, Millimeters, Position, Volume, micrometers }
 
 pub type Thickness = Level where it >= 0
@@ -151,7 +152,7 @@ pub fn design_all(
   floor: Floor,
   funnels: [Funnel],
   minimum: Thickness,
-  sizes: trial.Sizes = trial.Sizes {},
+  sizes: tiling.Sizes = tiling.Sizes {},
 ) -> List<Bed> {
   require funnels.all(funnel => funnel.right <= floor.width() and funnel.front <= floor.length())
   claim result.size == funnels.size
@@ -163,7 +164,7 @@ pub fn design_all(
   claim every bed in result { bed.least_depth == minimum.units * 100 }
 
   tabled = funnels.filter(funnel => funnel.level_edge is none)
-  from_tables = trial.run(floor, tabled, sizes)
+  from_tables = tiling.run(floor, tabled, sizes)
   floor_volume = floor.volume()
   var beds = List<Bed>(), next = 0
   for at, funnel in funnels {
@@ -188,7 +189,7 @@ pub fn design_all(
 }
 
 fn lifted(
-  tried: Trial,
+  tried: Tally,
   floor: Floor,
   floor_volume: Int,
   funnel: Funnel,
@@ -200,7 +201,7 @@ fn lifted(
   claim result.least_depth == minimum.units * 100
 
   lift = Int(micrometers(minimum)) - tried.least
-  volume = lift * 4 * floor.width() * floor.length() + tried.volume - floor_volume
+  volume = lift * 4 * floor.width() * floor.length() + tried.rise_volume - floor_volume
   bed = Bed { funnel, drain_height: lift, least_depth: micrometers(minimum), volume }
 
   prove every y in 0..floor.length() + 1 {

@@ -44,7 +44,7 @@ test "drains that share a floor get the plain version's beds, however the work i
   floor = if Sim.below(2) == 0 { samples.any_even_floor() } else { samples.any_floor() }
   slope = samples.any_slope()
   funnels = List.filled_by(1 + Sim.below(5), _ => Funnel(samples.any_grate(floor), slope))
-  sizes = trial.Sizes {
+  sizes = tiling.Sizes {
     band: Sim.below(4000),
     tile_width: 1 + Sim.below(100),
     tile_height: 1 + Sim.below(8),

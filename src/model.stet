@@ -127,7 +127,7 @@ pub spec fn rises_in(
 
 // The volume between a bed's surface and the level of its drain, in Volume's unit. Each square
 // millimeter of the floor counts at the mean of the rises at its four corners.
-pub spec fn volume_of_rises(floor: Floor, funnel: Funnel) -> Int {
+pub spec fn rise_volume(floor: Floor, funnel: Funnel) -> Int {
   opaque
 
   range_list(0, floor.length()).sum(y => {
@@ -144,6 +144,6 @@ pub spec fn volume_of_rises(floor: Floor, funnel: Funnel) -> Int {
 // floor.
 pub spec fn volume(floor: Floor, funnel: Funnel, drain_height: Int) -> Int {
   4 * floor.width() * floor.length() * drain_height
-    + volume_of_rises(floor, funnel)
+    + rise_volume(floor, funnel)
     - floor.volume_on_paper()
 }

@@ -1,18 +1,18 @@
-// Lays a trial bed for one drain, a row at a time. A bed with a level edge needs this, since its
-// rises depend on where the walls are, and so it can't share a table of them.
+// Tallies one surface, a row at a time. One with a level edge needs this, since its rises depend on
+// where the walls are, and so it can't share a table of them.
 part proofs/sweep
 
 import parallel
 import ./floor { Floor }
 import ./funnel { Funnel }
 import ./model
-import ./trial { Trial }
+import ./tally { Tally }
 import ./units { Height, Position }
 
 // The rows that a core takes at once.
 const rows_per_part = 32
 
-pub fn run(floor: Floor, funnel: Funnel) -> Trial {
+pub fn run(floor: Floor, funnel: Funnel) -> Tally {
   claim result.is_right(floor, funnel)
 
   rows = floor.length() + 1
@@ -20,26 +20,28 @@ pub fn run(floor: Floor, funnel: Funnel) -> Trial {
     in_rows(floor, funnel, part * rows_per_part, min((part + 1) * rows_per_part, rows))
   })
 
-  var trial = Trial { least: Int.max_value(), volume: 0 }
+  var tally = Tally { least: Int.max_value(), rise_volume: 0 }
   for part, in_part in in_parts {
-    invariant has_rows(trial, floor, funnel, 0, min(part * rows_per_part, rows))
+    invariant has_rows(tally, floor, funnel, 0, min(part * rows_per_part, rows))
 
-    trial.least = min(trial.least, in_part.least)
-    trial.volume += in_part.volume
+    tally.least = min(tally.least, in_part.least)
+    tally.rise_volume += in_part.rise_volume
   }
 
   proof model.volume_by_rows(floor, funnel)
-  trial
+  tally
 }
 
-// Returns the least depth in some rows, and their share of the volume.
-fn in_rows(floor: Floor, funnel: Funnel, first: Size, end: Size) -> Trial {
+// Returns the least depth in some rows, and their share of the rises' volume.
+fn in_rows(floor: Floor, funnel: Funnel, first: Size, end: Size) -> Tally {
   require first < end <= floor.length() + 1
   claim has_rows(result, floor, funnel, first, end)
 
-  var old_heights = List<Height>.filled(floor.width() + 1, 0), least = Int.max_value(), volume = 0
+  var old_heights = List<Height>.filled(floor.width() + 1, 0)
+  var least = Int.max_value()
+  var rise_volume = 0
   for y in first..end {
-    invariant has_rows(Trial { least, volume }, floor, funnel, first, y)
+    invariant has_rows(Tally { least, rise_volume }, floor, funnel, first, y)
 
     floor.fill_row(y, edit old_heights)
     prove every x, old_height in old_heights {
@@ -49,18 +51,18 @@ fn in_rows(floor: Floor, funnel: Funnel, first: Size, end: Size) -> Trial {
     proof row_adds_up(floor, funnel, y, floor.width() + 1)
     row = in_row(old_heights, funnel, y)
     least = min(least, row.least)
-    volume += weight(y, floor.length()) * row.volume
+    rise_volume += weight(y, floor.length()) * row.rise_volume
   }
 
-  Trial { least, volume }
+  Tally { least, rise_volume }
 }
 
 // Returns a row's least depth, and the sum of its rises, each times its weight.
-simd fn in_row(old_heights: [Height], funnel: Funnel, y: Position) -> Trial {
+simd fn in_row(old_heights: [Height], funnel: Funnel, y: Position) -> Tally {
   require 2 <= old_heights.size <= units.max_side + 1
   claim every x, old_height in old_heights { funnel.rise_at(x, y) - old_height >= result.least }
   claim any x, old_height in old_heights { funnel.rise_at(x, y) - old_height == result.least }
-  claim result.volume
+  claim result.rise_volume
     == 2 * sum_before(funnel, y, old_heights.size)
       - model.rise_at(funnel, 0, y)
       - model.rise_at(funnel, old_heights.size - 1, y)
@@ -80,7 +82,7 @@ simd fn in_row(old_heights: [Height], funnel: Funnel, y: Position) -> Trial {
   }
 
   at_walls = funnel.rise_at(0, y) + funnel.rise_at(old_heights.size - 1, y)
-  Trial { least, volume: 2 * sum - at_walls }
+  Tally { least, rise_volume: 2 * sum - at_walls }
 }
 
 // Volumes follow the trapezoid rule: along each side, a point counts twice unless it's at a wall.

@@ -1,5 +1,5 @@
 // Lays a tile of the rise table over the grid, for one drain after another, to find each bed's
-// least depth and its volume there.
+// least depth there, and the volume of its rises. No volume here includes the rest of the mortar.
 part proofs/visit
 
 import ./floor { Floor }
@@ -64,7 +64,7 @@ pub spec fn tile_volume<T: Lane + Plain>(grid: Grid<T>, tile: Tile, funnel: Funn
 }
 
 pub spec fn volume_for(visits: [Visit], drain: Int, floor: Floor, gaps: Gaps) -> Int {
-  visits.sum(visit => if visit.drain == drain { visit.volume(floor, gaps) } else { 0 })
+  visits.sum(visit => if visit.drain == drain { visit.rise_volume(floor, gaps) } else { 0 })
 }
 
 // Adds one drain's visits to a tile. Over all of the tiles, they cover each point of the band once.
@@ -261,12 +261,12 @@ data Term { before: i32, weight: i32, visit: u32 }
 
 // The volume between the bed's surface and the level of its drain, in the visit's rows and at some
 // gaps in x.
-pub spec fn Visit.volume(self, floor: Floor, gaps: Gaps) -> Int {
+pub spec fn Visit.rise_volume(self, floor: Floor, gaps: Gaps) -> Int {
   model.rises_in(floor, @funnel, gaps.range(), model.all_gaps(), @first, @last + 1)
 }
 
 // Adds up each visit's rises by the trapezoid rule.
-pub fn find_volumes<T: Lane + Plain>(
+pub fn find_rise_volumes<T: Lane + Plain>(
   visits: [Visit],
   grid: Grid<T>,
   table: RiseTable<T>,
@@ -277,7 +277,7 @@ pub fn find_volumes<T: Lane + Plain>(
   }
 
   claim result.size == visits.size
-  claim every i, visit in visits { result[i] == visit.volume(grid.floor, table.tile.x) }
+  claim every i, visit in visits { result[i] == visit.rise_volume(grid.floor, table.tile.x) }
 
   terms = terms_of(visits, grid, table.tile)
   var sums = ColumnSums(table), volumes = List.filled(visits.size, 0)
@@ -308,14 +308,14 @@ fn terms_of<T: Lane + Plain>(visits: [Visit], grid: Grid<T>, tile: Tile) -> List
   }
 
   claim every i, visit in visits {
-    total(result, i, grid.floor, visit.funnel, tile) == visit.volume(grid.floor, tile.x)
+    total(result, i, grid.floor, visit.funnel, tile) == visit.rise_volume(grid.floor, tile.x)
   }
 
   var terms = List<Term>()
   for index, visit in visits {
     invariant every i, other in visits {
       total(terms, i, grid.floor, other.funnel, tile)
-        == if i < index { other.volume(grid.floor, tile.x) } else { 0 }
+        == if i < index { other.rise_volume(grid.floor, tile.x) } else { 0 }
     }
 
     visit.add_terms(edit terms, index, grid, tile)
@@ -343,7 +343,7 @@ fn Visit.add_terms<T: Lane + Plain>(
     every term in terms { term.before <= _tile.y.to }
   claim every term in terms { term.before <= _tile.y.to }
   claim total(terms, visit, grid.floor, @funnel, _tile)
-    == total(old terms, visit, grid.floor, @funnel, _tile) + @volume(grid.floor, _tile.x)
+    == total(old terms, visit, grid.floor, @funnel, _tile) + @rise_volume(grid.floor, _tile.x)
   claim every other: Size {
     every funnel: Funnel {
       other == visit

@@ -37,16 +37,16 @@ proof fn strips_by_rows(floor: Floor, funnel: Funnel, y: Int) {
 }
 
 pub proof fn volume_by_rows(floor: Floor, funnel: Funnel) {
-  claim volume_of_rises(floor, funnel) == surface(floor, funnel, floor.length() + 1)
+  claim rise_volume(floor, funnel) == surface(floor, funnel, floor.length() + 1)
 
   strips_by_rows(floor, funnel, floor.length())
-  prove volume_of_rises(floor, funnel)
+  prove rise_volume(floor, funnel)
     == range_list(0, floor.length()).sum(row => strip(funnel, row, floor.width()))
 }
 
 pub proof fn volume_by_gaps(floor: Floor, funnel: Funnel) {
   require funnel.level_edge is none
-  claim volume_of_rises(floor, funnel)
+  claim rise_volume(floor, funnel)
     == rises(floor, funnel, all_gaps(), all_gaps(), floor.length() + 1)
 
   volume_by_rows(floor, funnel)

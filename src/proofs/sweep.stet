@@ -1,12 +1,12 @@
 // Terms and lemmas for the proof that the rows add up to the whole floor.
 part of sweep
 
-// Whether a trial has the least depth and the volume of the rows in `first..end`, and of no others.
-spec fn has_rows(trial: Trial, floor: Floor, funnel: Funnel, first: Int, end: Int) -> Bool {
+// Whether a tally has the least depth and the volume of the rows in `first..end`, and of no others.
+spec fn has_rows(tally: Tally, floor: Floor, funnel: Funnel, first: Int, end: Int) -> Bool {
   least = model.least_depth(floor, funnel)
-  trial.volume == model.surface(floor, funnel, end) - model.surface(floor, funnel, first)
-    and trial.least >= least
-    and (if first <= model.thinnest_point(floor, funnel).1 < end { trial.least == least })
+  tally.rise_volume == model.surface(floor, funnel, end) - model.surface(floor, funnel, first)
+    and tally.least >= least
+    and (if first <= model.thinnest_point(floor, funnel).1 < end { tally.least == least })
 }
 
 spec fn sum_before(funnel: Funnel, y: Int, x: Int) -> Int {

@@ -280,5 +280,5 @@ proof fn place_is_covered(
 // Leaving out columns that a visit doesn't reach leaves its volume the same.
 pub proof fn same_volume(visit: Visit, floor: Floor, part: Gaps, whole: Gaps) {
   require part.from == whole.from, visit.has_same_columns(floor.width(), part, whole)
-  claim visit.volume(floor, part) == visit.volume(floor, whole)
+  claim visit.rise_volume(floor, part) == visit.rise_volume(floor, whole)
 }

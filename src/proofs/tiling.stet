@@ -1,5 +1,5 @@
 // Terms and lemmas for the proof that the bands and tiles add up to the whole floor.
-part of trial
+part of tiling
 
 spec fn is_family(family: [Size], funnels: [Funnel]) -> Bool {
   family.size > 0
@@ -72,17 +72,17 @@ spec fn needs_within<T: Lane + Plain>(
     and max(max(funnel.back - grid.first_row, grid.last_row - funnel.front), 0) <= furthest_y
 }
 
-spec fn Trial.has_rows_before<T: Lane + Plain>(
-  self,
+spec fn has_rows_before<T: Lane + Plain>(
+  tally: Tally,
   row: Int,
   grid: Grid<T>,
   funnel: Funnel,
 ) -> Bool {
-  @volume == model.rises(grid.floor, funnel, model.all_gaps(), model.all_gaps(), row)
-    and @least >= lower_limit(grid, funnel)
+  tally.rise_volume == model.rises(grid.floor, funnel, model.all_gaps(), model.all_gaps(), row)
+    and tally.least >= lower_limit(grid, funnel)
     and (if funnel.back < row { is_shallow(grid, funnel) })
     and (if is_shallow(grid, funnel) and model.thinnest_point(grid.floor, funnel).1 < row {
-      @least <= thinnest(grid, funnel)
+      tally.least <= thinnest(grid, funnel)
     })
 }
 
@@ -113,7 +113,7 @@ spec fn Task.is_done<T: Lane + Plain>(
 }
 
 spec fn volume_found(findings: [Finding], drain: Int) -> Int {
-  findings.sum(finding => if finding.drain == drain { finding.volume } else { 0 })
+  findings.sum(finding => if finding.drain == drain { finding.rise_volume } else { 0 })
 }
 
 // The volume that some tasks are to find for one drain.
@@ -212,7 +212,7 @@ proof fn all_columns<T: Lane + Plain>(grid: Grid<T>, funnel: Funnel, x: Int) {
 proof fn same_volumes(findings: [Finding], visits: [Visit], drain: Int, floor: Floor, gaps: Gaps) {
   require findings.size == visits.size
   require every i, made in visits {
-    findings[i].drain == made.drain and findings[i].volume == made.volume(floor, gaps)
+    findings[i].drain == made.drain and findings[i].rise_volume == made.rise_volume(floor, gaps)
   }
 
   claim volume_found(findings, drain) == visit.volume_for(visits, drain, floor, gaps)

@@ -1,6 +1,6 @@
-// Lays a trial bed for each drain, with the drain at height 0, and works out its depth at every
-// grid point. Those depths may be negative. They're in micrometers.
-part proofs/trial
+// Tallies all of the surfaces that have no level edge at once, by laying tiles of their rises over
+// the grid. sweep.stet is for those that have one. Every volume here is of the rises alone.
+part proofs/tiling
 
 import parallel
 import ./floor { Floor }
@@ -10,10 +10,8 @@ import ./lane { Lane, Narrow, Wide, lanes, max_narrow }
 import ./model { Range }
 import ./profile { Profile }
 import ./rise_table { Gaps, RiseTable, Tile }
+import ./tally { Tally }
 import ./visit { Visit, reach }
-
-// `volume` is between the bed's surface and the level of its drain.
-pub data Trial { least: Int, volume: Int }
 
 // How the work is cut up, in grid points. It changes no answer, so tests pass small sizes to reach
 // the seams. These are for Narrows, and with Wides a band or a tile has half as many.
@@ -29,16 +27,12 @@ pub spec fn all_fit(floor: Floor, funnels: [Funnel]) -> Bool {
   }
 }
 
-pub spec fn Trial.is_right(self, floor: Floor, funnel: Funnel) -> Bool {
-  @least == model.least_depth(floor, funnel) and @volume == model.volume_of_rises(floor, funnel)
+pub spec fn are_right(tallies: [Tally], floor: Floor, funnels: [Funnel]) -> Bool {
+  tallies.size == funnels.size and every i, funnel in funnels { tallies[i].is_right(floor, funnel) }
 }
 
-pub spec fn are_right(trials: [Trial], floor: Floor, funnels: [Funnel]) -> Bool {
-  trials.size == funnels.size and every i, funnel in funnels { trials[i].is_right(floor, funnel) }
-}
-
-// Returns a trial for each funnel, in order. One with a level edge has to use `sweep.run`.
-pub fn run(floor: Floor, funnels: [Funnel], sizes: Sizes) -> List<Trial> {
+// Returns a tally for each funnel, in order.
+pub fn run(floor: Floor, funnels: [Funnel], sizes: Sizes) -> List<Tally> {
   proved require all_fit(floor, funnels)
   claim are_right(result, floor, funnels)
 
@@ -65,18 +59,18 @@ fn fits_narrow(profile: Profile, sizes: Sizes) -> Bool {
   (diagonal + 1.0) * micrometers_per_mm + 2.0 <= F32(max_narrow)
 }
 
-fn run_in<T: Lane + Plain>(floor: Floor, funnels: [Funnel], sizes: Sizes) -> List<Trial> {
+fn run_in<T: Lane + Plain>(floor: Floor, funnels: [Funnel], sizes: Sizes) -> List<Tally> {
   proved require all_fit(floor, funnels)
   claim are_right(result, floor, funnels)
 
   families = by_profile(funnels)
   var grid = Grid<T>.new(floor, sizes.band), first_row = 0
-  var trials = List.filled(funnels.size, Trial { least: Int.max_value(), volume: 0 })
+  var tallies = List.filled(funnels.size, Tally { least: Int.max_value(), rise_volume: 0 })
   while first_row <= floor.length() {
     invariant grid.floor == floor
-      and trials.size == funnels.size
+      and tallies.size == funnels.size
       and 0 <= first_row <= floor.length() + 1
-    invariant every i, funnel in funnels { trials[i].has_rows_before(first_row, grid, funnel) }
+    invariant every i, funnel in funnels { has_rows_before(tallies[i], first_row, grid, funnel) }
 
     grid.fill_band(floor, first_row)
     prove every funnel in funnels {
@@ -85,44 +79,46 @@ fn run_in<T: Lane + Plain>(floor: Floor, funnels: [Funnel], sizes: Sizes) -> Lis
       grate_is_shallow(grid, funnel)
     }
 
-    add_band(edit trials, families, funnels, grid, sizes)
+    add_band(edit tallies, families, funnels, grid, sizes)
     first_row = grid.last_row + 1
   }
 
-  prove every i, funnel in funnels { trials[i].volume == model.volume_of_rises(floor, funnel) } by {
+  prove every i, funnel in funnels {
+    tallies[i].rise_volume == model.rise_volume(floor, funnel)
+  } by {
     model.volume_by_gaps(floor, funnel)
   }
 
   // So far, the depths are those of beds whose drains are level with the grid's top.
-  for edit trial in trials { trial.least -= grid.top }
+  for edit tally in tallies { tally.least -= grid.top }
 
-  trials
+  tallies
 }
 
-// Takes the depths in the grid's band into each trial.
+// Takes the depths in the grid's band into each tally.
 fn add_band<T: Lane + Plain>(
-  edit trials: [Trial],
+  edit tallies: [Tally],
   families: [List<Size>],
   funnels: [Funnel],
   grid: Grid<T>,
   sizes: Sizes,
 ) {
   proved require grid.is_filled(), all_fit(grid.floor, funnels), are_families(families, funnels)
-  proved require trials.size == funnels.size
+  proved require tallies.size == funnels.size
   claim every i, funnel in funnels {
-    min((old trials)[i].least, lower_limit(grid, funnel))
-      <= trials[i].least
-      <= (old trials)[i].least
+    min((old tallies)[i].least, lower_limit(grid, funnel))
+      <= tallies[i].least
+      <= (old tallies)[i].least
   }
 
   claim every i, funnel in funnels {
     if is_in_band(grid, funnel) and is_shallow(grid, funnel) {
-      trials[i].least <= thinnest(grid, funnel)
+      tallies[i].least <= thinnest(grid, funnel)
     }
   }
 
   claim every i, funnel in funnels {
-    trials[i].volume == (old trials)[i].volume + band_volume(grid, funnel)
+    tallies[i].rise_volume == (old tallies)[i].rise_volume + band_volume(grid, funnel)
   }
 
   tasks = tasks_in_band(families, funnels, grid, sizes)
@@ -130,36 +126,37 @@ fn add_band<T: Lane + Plain>(
   prove every at, task in tasks { task.is_done(all_findings[at], funnels, grid) }
   for at, findings in all_findings {
     invariant every done in 0..at {
-      every finding in all_findings[done] { trials[finding.drain].least <= finding.least }
+      every finding in all_findings[done] { tallies[finding.drain].least <= finding.least }
     }
 
     invariant every i, funnel in funnels {
-      trials[i].volume == (old trials)[i].volume + volume_due(tasks[..at], grid, i, funnel)
+      tallies[i].rise_volume
+        == (old tallies)[i].rise_volume + volume_due(tasks[..at], grid, i, funnel)
     }
 
-    record(edit trials, findings)
+    record(edit tallies, findings)
   }
 }
 
-fn record(edit trials: [Trial], findings: [Finding]) {
+fn record(edit tallies: [Tally], findings: [Finding]) {
   claim every finding in findings {
-    finding.drain < trials.size and trials[finding.drain].least <= finding.least
+    finding.drain < tallies.size and tallies[finding.drain].least <= finding.least
   }
 
-  claim every i, trial in trials { trial.least <= (old trials)[i].least }
-  claim every i, trial in trials {
-    trial.least == (old trials)[i].least
-      or any finding in findings { finding.drain == i and finding.least == trial.least }
+  claim every i, tally in tallies { tally.least <= (old tallies)[i].least }
+  claim every i, tally in tallies {
+    tally.least == (old tallies)[i].least
+      or any finding in findings { finding.drain == i and finding.least == tally.least }
   }
 
-  claim every i, trial in trials {
-    trial.volume == (old trials)[i].volume + volume_found(findings, i)
+  claim every i, tally in tallies {
+    tally.rise_volume == (old tallies)[i].rise_volume + volume_found(findings, i)
   }
 
   for finding in findings {
-    edit trial = trials[finding.drain]
-    trial.least = min(trial.least, finding.least)
-    trial.volume += finding.volume
+    edit tally = tallies[finding.drain]
+    tally.least = min(tally.least, finding.least)
+    tally.rise_volume += finding.rise_volume
   }
 }
 
@@ -175,7 +172,7 @@ fn by_profile(funnels: [Funnel]) -> List<List<Size>> {
 data Task { family: [Size], tile: Tile }
 
 // A band's findings are all held at once, so they're kept small.
-data Finding { drain: u32, least: i32, volume: Int }
+data Finding { drain: u32, least: i32, rise_volume: Int }
 
 // Every family's tasks. Between them, they have each drain's points in the band just once.
 fn tasks_in_band<T: Lane + Plain>(
@@ -366,14 +363,16 @@ fn Task.run<T: Lane + Plain>(self, funnels: [Funnel], grid: Grid<T>) -> List<Fin
 
   table = RiseTable<T>.new(funnels[@family[0]].profile, visit.part_needed(visits, grid, @tile))
   leasts = visit.find_leasts(visits, grid, table)
-  volumes = visit.find_volumes(visits, grid, table)
+  volumes = visit.find_rise_volumes(visits, grid, table)
   findings = List.filled_by(visits.size, i => Finding {
     drain: u32(visits[i].drain),
     least: leasts[i],
-    volume: volumes[i],
+    rise_volume: volumes[i],
   })
 
-  prove every i, made in visits { findings[i].volume == made.volume(grid.floor, @tile.x) } by {
+  prove every i, made in visits {
+    findings[i].rise_volume == made.rise_volume(grid.floor, @tile.x)
+  } by {
     visit.same_volume(made, grid.floor, table.tile.x, @tile.x)
   }
 

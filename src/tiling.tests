@@ -27,9 +27,9 @@ test "a pit is found exactly, whether or not it's too deep for Narrows" {
   pit = each(327, 328, 656, 10_000)
   floor = Floor { x: [0, 40], y: [0, 1], heights: [[0, 0], [0, Millimeters.units(-pit)]] }
   whole_floor = Funnel(:channel(Rectangle { x: (0, 40), y: (0, 1) }), 2)
-  [trial] = run(floor, [whole_floor], Sizes {}) else panic("there's one drain")
-  expect trial.least == 0
+  [tally] = run(floor, [whole_floor], Sizes {}) else panic("there's one drain")
+  expect tally.least == 0
 
   // The pit's corner takes a quarter of its depth from the floor.
-  expect trial.volume - floor.volume() == 40 * pit * 100
+  expect tally.rise_volume - floor.volume() == 40 * pit * 100
 }
