@@ -1,7 +1,8 @@
 import sim
 import ./grate { Circle, Rectangle }
-import ./samples { design }
-import ./units { rounded_up, volume_per_liter }
+import ./samples { bed_at, design, design_all }
+import ./tiling
+import ./units { Millimeters, rounded_up, volume_per_liter }
 
 // The plain version goes a point at a time, and adds up the volume a square millimeter at a time.
 // floor.tests checks the old floor's volume.
@@ -144,14 +145,13 @@ test "a raised bed is the plain version's at that height, with either kind of ed
   lowest = design(floor, funnel, 0)
   from = rounded_up(lowest.drain_height).units
   tenths = sim.one_of([from, from + Sim.below(10_001 - from), 10_000])
-  expect lowest.raised_to(floor, Millimeters.units(tenths))
-    == plain_bed(floor, funnel, tenths * 100)
+  expect bed_at(floor, funnel, Millimeters.units(tenths)) == plain_bed(floor, funnel, tenths * 100)
 }
 
 test "raising a wedge adds a slab" {
   floor = samples.flat_floor(100, 550)
   wedge = design(floor, Funnel(:channel(Rectangle { x: (0, 100), y: (0, 50) }), 2), 20)
-  bed = wedge.raised_to(floor, 30)
+  bed = bed_at(floor, wedge.funnel, 30)
   expect (bed.drain_height, bed.least_depth, bed.greatest_depth(floor)) == (30_000, 30_000, 40_000)
 
   // A slab of 100 x 550 x 10 mm is 0.55 liters.

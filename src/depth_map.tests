@@ -17,8 +17,13 @@ fn map_of(floor: Floor, grate: Grate, wall: Wall, opening: Span, height: Level? 
     drains: [Drain { name: "A", grate: Flat(grate) }],
   }
 
-  var designed = samples.design(floor, Funnel(grate, 100), 20)
-  if height is some(given) { designed = designed.raised_to(floor, given) }
+  funnel = Funnel(grate, 100)
+  designed = if height is some(given) {
+    samples.bed_at(floor, funnel, given)
+  } else {
+    samples.design(floor, funnel, 20)
+  }
+
   draw(job, designed, designed.greatest_depth(floor))
 }
 

@@ -45,7 +45,7 @@ pub proof fn thickness_on_paper_is_enough(funnel: Funnel, job: Job, height: Mill
     )
   }
 
-  wall_to_wall.is_under_grate(job.floor, funnel, -above)
+  drain_height.is_under_grate(job.floor, funnel, -above)
 }
 
 // Nor is a bed with no level edge taken as too high, if it keeps the doorway limit on paper.

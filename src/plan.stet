@@ -3,13 +3,14 @@ part on_paper
 
 import parallel
 import ./bed { Bed }
+import ./drain_height { is_too_thin }
 import ./floor
 import ./funnel { Funnel, gap }
 import ./grate { Walls }
 import ./job { Drain, Job, Name }
 import ./profile { stays_above, stays_below }
-import ./units { Fraction, Millimeters, Percent, Position, micrometers, rounded_up }
-import ./wall_to_wall
+import ./trial { Trial }
+import ./units { Fraction, Millimeters, Percent, Position, micrometers }
 
 // What one drain would take. `doorway_height` is in micrometers.
 pub data Candidate {
@@ -21,10 +22,6 @@ pub data Candidate {
   is_too_high: Bool,
   is_too_steep: Bool,
 }
-
-// A drain whose height would leave its mortar thinner than the minimum, and the least that
-// wouldn't.
-pub data TooLow { name: Name, least_height: Millimeters }
 
 pub fn Candidate.is_rejected(self) -> Bool { @is_too_high or @is_too_steep }
 
@@ -62,30 +59,12 @@ spec fn is_shaped_for(funnel: Funnel, job: Job, drain: Drain) -> Bool {
     }
 }
 
-// Whether a surface that rose from this height, in micrometers, would leave the mortar too thin
-// somewhere.
-spec fn is_too_thin(funnel: Funnel, job: Job, height: Int) -> Bool {
-  minimum = job.mortar.min_thickness.units * 100
-  wall_to_wall.is_floor_over(job.floor, funnel, height - minimum)
-    or any y in 0..job.floor.length() + 1 {
-      any x in 0..job.floor.width() + 1 {
-        height + funnel.rise_at(x, y) - job.floor.height_at(x, y) < minimum
-      }
-    }
-}
-
-// Whether a bed is thick enough and has the right figures, and rises from exactly its drain's
-// height or, if there's none, from the lowest whole tenth of a millimeter that would do.
+// Whether a bed is thick enough, has the right figures and rises from the right height.
 spec fn is_laid_for(bed: Bed, job: Job, drain: Drain) -> Bool {
-  bed.is_at_least(job.floor, job.mortar.min_thickness)
-    and not is_too_thin(bed.funnel, job, bed.drain_height)
+  bed.least_depth >= job.mortar.min_thickness.units * 100
     and bed.has_its_least_depth(job.floor)
     and bed.has_its_volume(job.floor)
-    and if drain.height is some(height) {
-      bed.drain_height == height.units * 100
-    } else {
-      bed.drain_height % 100 == 0 and is_too_thin(bed.funnel, job, bed.drain_height - 100)
-    }
+    and drain_height.is_right(bed.drain_height, bed.funnel, job, drain)
 }
 
 // Whether each drain has a candidate, in the job's order, whose bed keeps all of the rules.
@@ -98,38 +77,26 @@ pub spec fn are_for(candidates: [Candidate], job: Job) -> Bool {
   }
 }
 
-spec fn is_too_low(funnel: Funnel, job: Job, drain: Drain) -> Bool {
-  drain.height is some(height) and is_too_thin(funnel, job, height.units * 100)
-}
-
 pub spec fn has_low_drain(job: Job) -> Bool {
   opaque
 
   any drain in job.drains {
     any funnel: Funnel {
-      is_shaped_for(funnel, job, drain) and is_too_low(funnel, job, drain)
+      is_shaped_for(funnel, job, drain) and drain_height.is_too_low(funnel, job, drain)
     }
   }
 }
 
+// If any drains are too low, this fails with the first of them.
 pub fn compare(job: Job) -> List<Candidate> {
   require job.drains.all(drain => drain.grate.value.fits(job.walls()))
   claim if succeeds { are_for(result, job) } else { has_low_drain(job) }
 
-  funnels = job.drains.map(drain => funnel_for(job, drain))
-  lowest = bed.design_all(job.floor, funnels, job.mortar.min_thickness)
-  least_heights = parallel.map(lowest, bed => least_height_for(job, bed))
-  var beds = List<Bed>()
-  for at, drain in job.drains {
-    invariant beds.size == at
-    invariant every i, bed in beds {
-      bed.funnel == funnels[i] and is_laid_for(bed, job, job.drains[i])
-    }
-
-    beds.push(bed_for(job, drain, lowest[at], least_heights[at]))
-  }
-
-  parallel.filled_by(beds.size, i => assess(job, job.drains[i], beds[i]))
+  trials = trial.lay_all(job.floor, job.drains.map(drain => funnel_for(job, drain)))
+  parallel.filled_by(trials.size, i => {
+    drain = job.drains[i]
+    assess(job, drain, bed_for(job, drain, trials[i]))
+  })
 }
 
 fn funnel_for(job: Job, drain: Drain) -> Funnel {
@@ -142,40 +109,14 @@ fn funnel_for(job: Job, drain: Drain) -> Funnel {
   }
 }
 
-// Returns the bed that rises from a drain's own height, or else from the least that it could have.
-fn bed_for(job: Job, drain: Drain, lowest: Bed, least_height: Millimeters) -> Bed {
-  proved require lowest.is_at_least(job.floor, job.mortar.min_thickness),
-    lowest.touches(job.floor, job.mortar.min_thickness),
-    lowest.least_depth == job.mortar.min_thickness.units * 100,
-    lowest.has_its_volume(job.floor),
-    is_least_height(least_height, job, lowest)
-  claim fails == is_too_low(lowest.funnel, job, drain)
+fn bed_for(job: Job, drain: Drain, trial: Trial) -> Bed {
+  proved require trial.is_right(job.floor)
+  claim fails == drain_height.is_too_low(trial.funnel, job, drain)
   claim if succeeds {
-    result.funnel == lowest.funnel and is_laid_for(result, job, drain)
+    result.funnel == trial.funnel and is_laid_for(result, job, drain)
   }
 
-  height = drain.height else least_height
-  if height < least_height { fail TooLow { name: drain.name, least_height } }
-
-  lowest.raised_to(job.floor, height)
-}
-
-// Whether this is the lowest whole tenth of a millimeter that leaves the minimum thickness
-// everywhere.
-spec fn is_least_height(least: Millimeters, job: Job, lowest: Bed) -> Bool {
-  least.units * 100 >= lowest.drain_height and every height: Millimeters {
-    is_too_thin(lowest.funnel, job, height.units * 100) == (height < least)
-  }
-}
-
-fn least_height_for(job: Job, lowest: Bed) -> Millimeters {
-  proved require lowest.is_at_least(job.floor, job.mortar.min_thickness),
-    lowest.touches(job.floor, job.mortar.min_thickness)
-  claim is_least_height(result, job, lowest)
-
-  highest =
-    wall_to_wall.highest_floor(job.floor, lowest.funnel) else return rounded_up(lowest.drain_height)
-  rounded_up(max(lowest.drain_height, highest + micrometers(job.mortar.min_thickness)))
+  Bed(trial, job.floor, drain_height.choose(job, drain, trial).units * 100)
 }
 
 fn assess(job: Job, drain: Drain, bed: Bed) -> Candidate {

@@ -4,14 +4,31 @@ import ./bed { Bed, Thickness }
 import ./floor { Floor }
 import ./funnel { Funnel }
 import ./grate { Circle, Grate, Rectangle, Walls }
+import ./tiling { Sizes }
+import ./trial
 import ./units { Level, Millimeters, Percent, Position, Slope, Span }
 
 pub fn flat_floor(width: Position, length: Position) -> Floor {
   Floor { x: [0, width], y: [0, length], heights: [[0, 0], [0, 0]] }
 }
 
+// The lowest bed of a shape that's at least `minimum` thick, to the micrometer.
 pub fn design(floor: Floor, funnel: Funnel, minimum: Thickness) -> Bed {
-  bed.design_all(floor, [funnel], minimum)[0]
+  design_all(floor, [funnel], minimum)[0]
+}
+
+pub fn design_all(
+  floor: Floor,
+  funnels: [Funnel],
+  minimum: Thickness,
+  sizes: Sizes = Sizes {},
+) -> List<Bed> {
+  trial.lay_all(floor, funnels, sizes)
+    .map(laid => Bed(laid, floor, minimum.units * 100 - laid.least_depth))
+}
+
+pub fn bed_at(floor: Floor, funnel: Funnel, drain_height: Millimeters) -> Bed {
+  Bed(trial.lay_all(floor, [funnel])[0], floor, drain_height.units * 100)
 }
 
 // A floor that's small enough to check at every point, with rows that fill several vectors.
