@@ -1,14 +1,11 @@
 // A mortar bed, with its drain at a known height. All heights and depths here are in micrometers.
-part proofs/bed
-
-import parallel
-import cpu/simd512
 import ./floor { Floor }
 import ./funnel { Funnel }
 import ./model
 import ./profile { max_rise }
+import ./sweep
 import ./trial { Trial }
-import ./units { Height, Level, Position, Volume }
+import ./units { Level, Position, Volume }
 
 pub type Thickness = Level where it >= 0
 
@@ -68,27 +65,8 @@ pub fn Bed.depth_at(self, floor: Floor, x: Position, y: Position) -> Int {
 pub fn Bed.greatest_depth(self, floor: Floor) -> Int {
   claim @is_deepest_at(floor, result)
 
-  rows = floor.length() + 1
-  in_parts = parallel.filled_by(rows.ceil_div(rows_per_part), part => {
-    greatest_in_rows(floor, @funnel, part * rows_per_part, min((part + 1) * rows_per_part, rows))
-  })
-
-  greatest = in_parts.max() else panic("a floor has rows")
-  prove every part, in_part in in_parts {
-    is_greatest(
-      in_part,
-      floor,
-      @funnel,
-      part * rows_per_part,
-      min((part + 1) * rows_per_part, rows),
-    )
-  }
-
-  prove every y in 0..rows {
-    in_parts[y / rows_per_part] <= greatest and row_is_at_most(greatest, floor, @funnel, y)
-  }
-
-  prove every y in 0..rows {
+  greatest = sweep.greatest_depth(floor, @funnel)
+  prove every y in 0..floor.length() + 1 {
     every x in 0..floor.width() + 1 {
       @depth_at(floor, x, y) == @drain_height + model.trial_depth(floor, @funnel, x, y)
     }
@@ -106,51 +84,6 @@ pub spec fn Bed.is_deepest_at(self, floor: Floor, depth: Int) -> Bool {
     and any y in 0..floor.length() + 1 {
       any x in 0..floor.width() + 1 { @depth_at(floor, x, y) == depth }
     }
-}
-
-const rows_per_part = 32
-
-fn greatest_in_rows(floor: Floor, funnel: Funnel, first: Size, end: Size) -> i32 {
-  require first < end <= floor.length() + 1
-  claim is_greatest(result, floor, funnel, first, end)
-
-  var old_heights = List<Height>.filled(floor.width() + 1, 0), greatest = i32.min_value()
-  for y in first..end {
-    invariant if y == first {
-      greatest == i32.min_value()
-    } else {
-      is_greatest(greatest, floor, funnel, first, y)
-    }
-
-    floor.fill_row(y, edit old_heights)
-    prove every x, old_height in old_heights {
-      funnel.rise_at(x, y) - old_height == model.trial_depth(floor, funnel, x, y)
-    }
-
-    greatest = max(greatest, greatest_in_row(old_heights, funnel, y))
-  }
-
-  greatest
-}
-
-simd fn greatest_in_row(old_heights: [Height], funnel: Funnel, y: Position) -> i32 {
-  require 1 <= old_heights.size <= units.max_side + 1
-  claim every x, old_height in old_heights { funnel.rise_at(x, y) - old_height <= result }
-  claim any x, old_height in old_heights { funnel.rise_at(x, y) - old_height == result }
-
-  simd512.enable()
-  var greatest = i32.min_value()
-  for x, old_height in old_heights {
-    invariant if x == 0 {
-      greatest == i32.min_value()
-    } else {
-      any done in 0..x { funnel.rise_at(done, y) - old_heights[done] == greatest }
-    }
-
-    greatest = max(greatest, funnel.rise_at(x, y) - old_height)
-  }
-
-  greatest
 }
 
 // A bed's height is its drain's plus its rise, and its depth is measured from the old floor. The

@@ -135,6 +135,9 @@ pub spec fn Floor.old_height(self, x: Int, y: Int) -> Int {
   if @has_point(x, y) { @height_at(x, y) } else { 0 }
 }
 
+// The rows of the grid that a core fills in at once.
+pub const rows_per_part = 32
+
 // Fills in a whole row of the grid, in vectors.
 pub simd fn Floor.fill_row(self, y: Position, edit out: [Height]) {
   require y <= @length(), out.size == @width() + 1

@@ -3,7 +3,7 @@
 part proofs/grid
 
 import parallel
-import ./floor { Floor }
+import ./floor { Floor, rows_per_part }
 import ./lane { Lane, lane_at, lanes }
 import ./units { Height, Position }
 
@@ -70,9 +70,6 @@ pub proof fn has_hollow<T: Lane + Plain>(grid: Grid<T>, x: Int, y: Int) {
     == hollow<T>(grid.floor, grid.top, x, y)
   claim hollow<T>(grid.floor, grid.top, x, y) <= T.greatest().micrometers()
 }
-
-// The rows that a core fills in at once.
-const rows_per_part = 32
 
 pub fn Grid.fill_band(edit self, floor: Floor, first_row: Position) {
   proved require floor == @floor, first_row <= @length

@@ -32,7 +32,7 @@ pub fn lay_all(floor: Floor, funnels: [Funnel], sizes: Sizes = Sizes {}) -> List
       next += 1
       from_tiles[next - 1]
     } else {
-      sweep.run(floor, funnel)
+      sweep.tally(floor, funnel)
     }
 
     trials.push(Trial {

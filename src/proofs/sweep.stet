@@ -1,6 +1,15 @@
 // Terms and lemmas for the proof that the rows add up to the whole floor.
 part of sweep
 
+// Whether these are the old floor's heights all along a row, as the model's depths have them.
+spec fn is_row(old_heights: [Height], floor: Floor, funnel: Funnel, y: Position) -> Bool {
+  y <= floor.length()
+    and old_heights.size == floor.width() + 1
+    and every x, old_height in old_heights {
+      funnel.rise_at(x, y) - old_height == model.trial_depth(floor, funnel, x, y)
+    }
+}
+
 // Whether a tally has the least depth and the volume of the rows in `first..end`, and of no others.
 spec fn has_rows(tally: Tally, floor: Floor, funnel: Funnel, first: Int, end: Int) -> Bool {
   least = model.least_depth(floor, funnel)
