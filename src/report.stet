@@ -120,37 +120,50 @@ fn none_fits(job: Job) -> Text {
   text + ".\n"
 }
 
+// The comparison's columns, from left to right.
+table Column | title: Str   | align: unicode.Align {
+  drain      | "Drain"      | :left
+  mortar     | "Mortar"     | :right
+  bags       | "Bags"       | :right
+  doorway    | "At doorway" | :right
+  steepest   | "Steepest"   | :right
+  verdict    | "Result"     | :left
+}
+
+// Without a level edge, every drain's steepest slope is the one that was asked for.
+fn columns_for(job: Job) -> List<Column> {
+  has_steepest = job.slope_limit() is not none
+  Column.all.filter(column => column is not :steepest or has_steepest)
+}
+
+fn Column.cell(self, job: Job, candidate: Candidate, best: Candidate?) -> Text {
+  match self {
+    :drain => candidate.name
+    :mortar => "{liters(candidate.bed.volume)} L"
+    :bags => "{candidate.bags}"
+    :doorway => "{rounded_up(candidate.doorway_height)} mm"
+    :steepest => "{candidate.steepest}%"
+    :verdict => verdict(job, candidate, best)
+  }
+}
+
 fn comparison(job: Job, candidates: [Candidate], best: Candidate?) -> Text {
   claim compares(result, job, candidates, best)
 
-  has_steepest = job.slope_limit() is not none
-  var titles: List<Text> = ["Drain", "Mortar", "Bags", "At doorway", "Result"]
-  if has_steepest { titles.insert(4, "Steepest") }
-
-  var rows: List<List<Text>> = [titles]
+  columns = columns_for(job)
+  var rows: List<List<Text>> = [columns.map(column => "{column.title}")]
   for at, candidate in candidates {
     invariant rows.size == at + 1
       and every i in 0..at { is_row_for(rows[i + 1], job, candidates[i], best) }
 
-    var row: List<Text> = [
-      candidate.name,
-      "{liters(candidate.bed.volume)} L",
-      "{candidate.bags}",
-      "{rounded_up(candidate.doorway_height)} mm",
-      verdict(job, candidate, best),
-    ]
-
-    if has_steepest { row.insert(4, "{candidate.steepest}%") }
-    rows.push(row)
+    rows.push(columns.map(column => column.cell(job, candidate, best)))
   }
 
   lined_up(rows, job)
 }
 
 fn lined_up(rows: [List<Text>], job: Job) -> Text {
-  var aligns: List<unicode.Align> = [:left, :right, :right, :right, :left]
-  if job.slope_limit() is not none { aligns.insert(4, :right) }
-  unicode.format_table(rows, aligns)
+  unicode.format_table(rows, columns_for(job).map(column => column.align))
 }
 
 fn verdict(job: Job, candidate: Candidate, best: Candidate?) -> Text {
