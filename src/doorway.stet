@@ -1,6 +1,7 @@
 // The doorway, and how high a bed stands in it.
 import ./bed { Bed }
 import ./floor { Floor }
+import ./lane { i32_lanes }
 import ./units { Level, Position, Span }
 
 // The back wall is at y = 0, and the left wall at x = 0.
@@ -78,7 +79,7 @@ pub simd fn Doorway.highest(self, floor: Floor, bed: Bed) -> Int {
   bed.drain_height + rise
 }
 
-// Takes the points 16 at a time, which makes the compiler use vectors.
+// Takes the points a whole vector at a time, and then the few that are left.
 inline fn greatest(from: Position, to: Position, rise_at: pure fn(Position) -> i32) -> i32 {
   require from <= to
   claim every along in from..to + 1 { rise_at(along) <= result }
@@ -86,14 +87,14 @@ inline fn greatest(from: Position, to: Position, rise_at: pure fn(Position) -> i
 
   var best = rise_at(from), at: Size = from
   spec var best_at: Int = from
-  while at + 16 <= to {
+  while at + i32_lanes <= to {
     invariant every done in from..at { rise_at(done) <= best }
     invariant from <= best_at <= to and rise_at(best_at) == best
 
-    var rises = [i32(0); 16]
-    for k in 0..16 { rises[k] = rise_at(at + k) }
+    var rises = [i32(0); i32_lanes]
+    for k in 0..i32_lanes { rises[k] = rise_at(at + k) }
 
-    for k in 0..16 {
+    for k in 0..i32_lanes {
       invariant every done in from..at + k { rise_at(done) <= best }
       invariant from <= best_at <= to and rise_at(best_at) == best
 
@@ -101,7 +102,7 @@ inline fn greatest(from: Position, to: Position, rise_at: pure fn(Position) -> i
       best = max(best, rises[k])
     }
 
-    at += 16
+    at += i32_lanes
   }
 
   for next in at..to + 1 {

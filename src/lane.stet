@@ -2,8 +2,12 @@
 // measured from some base, but a vector has room for twice as many Narrows as Wides.
 import ./profile { Rise, max_rise }
 
-// The grid and the table of rises are read this many points at a time.
+// The grid and the table of rises are read this many points at a time, which is a 512-bit vector of
+// Narrows.
 pub const lanes = 32
+
+// The same vector holds this many i32s or F32s. A loop over just that many is compiled to vectors.
+pub const i32_lanes = lanes / 2
 
 pub trait Lane {
   // Holds the sum of any two.

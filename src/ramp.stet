@@ -1,6 +1,7 @@
 // The old floor along part of a row of the grid, from one measured column to the next.
 part proofs/ramp
 
+import ./lane { i32_lanes }
 import ./units { Fraction, Height, Position, nearest }
 
 // The millimeters from one line of measurements to the next.
@@ -43,7 +44,7 @@ pub inline fn Ramp.fill(self, edit out: [Height]) {
   require out.size == @steps + 1
   claim every step in 0..out.size { out[step] == @height_at(step) }
 
-  if out.size < 16 {
+  if out.size < i32_lanes {
     for step in 0..out.size { out[step] = @height_at(step) }
     return
   }
@@ -52,12 +53,12 @@ pub inline fn Ramp.fill(self, edit out: [Height]) {
   while done < out.size {
     invariant every step in 0..min(done, out.size) { out[step] == @height_at(step) }
 
-    start = min(done, out.size - 16)  // The last vector overlaps the one before it.
-    var vector: [Height; 16] = [0; 16]
-    for k in 0..16 { vector[k] = @height_at(start + k) }
-    prove every step in start..start + 16 { vector[step - start] == @height_at(step) }
-    for k in 0..16 { out[start + k] = vector[k] }
-    done += 16
+    start = min(done, out.size - i32_lanes)  // The last vector overlaps the one before it.
+    var vector: [Height; i32_lanes] = [0; i32_lanes]
+    for k in 0..i32_lanes { vector[k] = @height_at(start + k) }
+    prove every step in start..start + i32_lanes { vector[step - start] == @height_at(step) }
+    for k in 0..i32_lanes { out[start + k] = vector[k] }
+    done += i32_lanes
   }
 }
 
