@@ -16,7 +16,9 @@ spec fn Funnel.rises_evenly_at(self, grate: Grate, walls: Walls, x: Position, y:
 }
 
 // Whether a point's line has no further to go than the distance that the fall was taken over, and
-// the surface there is as high as the slope needs, to within 4 micrometers.
+// the surface there is as high as the slope needs. Floats may make the line 0.002 mm too long,
+// which costs 2 micrometers at the steepest slope, and rounding the rise costs about half of one
+// more.
 spec fn Funnel.is_steep_enough_at(
   self,
   grate: Grate,
@@ -27,7 +29,7 @@ spec fn Funnel.is_steep_enough_at(
   distance = grate.distance_from(x, y)
   distance < on_rim
     or (grate.run_through(walls, x, y) <= grate.furthest_distance(walls) + 0.002
-      and F64(@rise_at(x, y)) >= distance * F64(@profile.slope.units) / 10.0 - 4.0)
+      and F64(@rise_at(x, y)) >= distance * F64(@profile.slope.units) / 10.0 - 2.51)
 }
 
 spec fn Funnel.is_level_at(self, walls: Walls, x: Position, y: Position) -> Bool {

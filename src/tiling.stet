@@ -51,8 +51,9 @@ pub fn run(floor: Floor, funnels: [Funnel], sizes: Sizes) -> List<Tally> {
   run_in<Wide>(floor, funnels, halved)
 }
 
-// No two of a tile's rises differ by more than the slope along its diagonal, apart from rounding.
-// That's at most a few micrometers, even at the far corner of the largest floor.
+// On paper, no two of a tile's rises differ by more than the slope along its diagonal. Each is the
+// nearest micrometer, which adds at most 1 to that. The second micrometer and the extra millimeter
+// are to spare, so that the floats here needn't be exact.
 fn fits_narrow(profile: Profile, sizes: Sizes) -> Bool {
   diagonal = F32(sizes.tile_width.round_up(lanes)).hypot(F32(sizes.tile_height))
   micrometers_per_mm = F32(profile.slope.units) / 10.0

@@ -310,8 +310,8 @@ proof fn run_is_longer(radius: F64, past_rim: F64, ahead: F64) {
 proof fn short_run_is_steep(furthest: F64, slope: F64, distance: F64, run: F64, rise: F64) {
   require on_rim <= distance <= run <= furthest + 0.002, 0.4 <= furthest <= 42_500.0
   require 1.0 <= slope <= 10_000.0, 0.0 <= rise <= 5e7
-  require (rise - furthest * slope / 10.0 * distance / run).abs() <= 1.7
-  claim rise >= distance * slope / 10.0 - 4.0
+  require (rise - furthest * slope / 10.0 * distance / run).abs() <= 0.501
+  claim rise >= distance * slope / 10.0 - 2.51
 }
 
 proof fn is_steep_enough(funnel: Funnel, grate: Grate, walls: Walls, x: Position, y: Position) {
