@@ -93,6 +93,7 @@ inline fn greatest(from: Position, to: Position, rise_at: pure fn(Position) -> i
 
     var rises = [i32(0); i32_lanes]
     for k in 0..i32_lanes { rises[k] = rise_at(at + k) }
+    prove every along in at..at + i32_lanes { rises[along - at] == rise_at(along) }
 
     for k in 0..i32_lanes {
       invariant every done in from..at + k { rise_at(done) <= best }

@@ -13,6 +13,7 @@
 import ./floor { Floor }
 import ./funnel { Funnel }
 import ./job { Drain, Job, Name }
+import ./model
 import ./trial { Trial }
 import ./units { Millimeters, Position, micrometers, rounded_up }
 
@@ -61,6 +62,14 @@ fn least_height_for(job: Job, trial: Trial) -> Millimeters {
   proved require trial.is_right(job.floor)
   claim every height: Millimeters {
     is_too_thin(trial.funnel, job, height.units * 100) == (height < result)
+  }
+
+  prove every y in 0..job.floor.length() + 1 {
+    every x in 0..job.floor.width() + 1 {
+      trial.funnel.rise_at(x, y) - job.floor.height_at(x, y) >= trial.least_depth
+    }
+  } by {
+    model.is_trial_depth(job.floor, trial.funnel, x, y)
   }
 
   // With its drain at this height, the bed would just touch the old floor.

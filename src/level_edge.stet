@@ -55,7 +55,9 @@ pub fn Funnel.with_level_edge(grate: Grate, slope: Slope, walls: Walls) -> Funne
   claim result.is_around(grate) and result.profile.slope == slope and result.level_edge == walls
   claim result.falls_from_edge(grate, walls)
 
-  funnel = Funnel { ..Funnel(grate, slope), level_edge: walls }
+  sloped = Funnel(grate, slope)
+  prove 2 * sloped.to_nearest(walls) > sloped.profile.diameter by { cases grate }
+  funnel = Funnel { ..sloped, level_edge: walls }
   proof falls_everywhere(funnel, grate, walls)
   funnel
 }

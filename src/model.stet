@@ -43,6 +43,12 @@ pub spec fn trial_depth(floor: Floor, funnel: Funnel, x: Int, y: Int) -> Int {
   rise_at(funnel, x, y) - floor.old_height(x, y)
 }
 
+// The model's depths are those of the code's own rises and heights.
+pub proof fn is_trial_depth(floor: Floor, funnel: Funnel, x: Position, y: Position) {
+  require floor.has_point(x, y)
+  claim trial_depth(floor, funnel, x, y) == funnel.rise_at(x, y) - floor.height_at(x, y)
+}
+
 // A point where a bed is as thin as it gets.
 pub spec fn thinnest_point(floor: Floor, funnel: Funnel) -> (Int, Int) {
   opaque

@@ -69,12 +69,15 @@ spec fn is_laid_for(bed: Bed, job: Job, drain: Drain) -> Bool {
 
 // Whether each drain has a candidate, in the job's order, whose bed keeps all of the rules.
 pub spec fn are_for(candidates: [Candidate], job: Job) -> Bool {
-  candidates.size == job.drains.size and every i, candidate in candidates {
-    candidate.name == job.drains[i].name
-      and is_shaped_for(candidate.bed.funnel, job, job.drains[i])
-      and is_laid_for(candidate.bed, job, job.drains[i])
-      and candidate.follows_rules(job)
-  }
+  candidates.size == job.drains.size
+    and every i, candidate in candidates { candidate.is_for(job, job.drains[i]) }
+}
+
+spec fn Candidate.is_for(self, job: Job, drain: Drain) -> Bool {
+  @name == drain.name
+    and is_shaped_for(@bed.funnel, job, drain)
+    and is_laid_for(@bed, job, drain)
+    and @follows_rules(job)
 }
 
 pub spec fn has_low_drain(job: Job) -> Bool {
@@ -93,10 +96,7 @@ pub fn compare(job: Job) -> List<Candidate> {
   claim if succeeds { are_for(result, job) } else { has_low_drain(job) }
 
   trials = trial.lay_all(job.floor, job.drains.map(drain => funnel_for(job, drain)))
-  parallel.filled_by(trials.size, i => {
-    drain = job.drains[i]
-    assess(job, drain, bed_for(job, drain, trials[i]))
-  })
+  parallel.filled_by(trials.size, i => candidate_for(job, job.drains[i], trials[i]))
 }
 
 fn funnel_for(job: Job, drain: Drain) -> Funnel {
@@ -109,14 +109,13 @@ fn funnel_for(job: Job, drain: Drain) -> Funnel {
   }
 }
 
-fn bed_for(job: Job, drain: Drain, trial: Trial) -> Bed {
-  proved require trial.is_right(job.floor)
+fn candidate_for(job: Job, drain: Drain, trial: Trial) -> Candidate {
+  proved require is_shaped_for(trial.funnel, job, drain), trial.is_right(job.floor)
   claim fails == drain_height.is_too_low(trial.funnel, job, drain)
-  claim if succeeds {
-    result.funnel == trial.funnel and is_laid_for(result, job, drain)
-  }
+  claim if succeeds { result.is_for(job, drain) }
 
-  Bed(trial, job.floor, drain_height.choose(job, drain, trial).units * 100)
+  height = drain_height.choose(job, drain, trial)
+  assess(job, drain, Bed(trial, job.floor, height.units * 100))
 }
 
 fn assess(job: Job, drain: Drain, bed: Bed) -> Candidate {

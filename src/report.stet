@@ -156,7 +156,9 @@ fn comparison(job: Job, candidates: [Candidate], best: Candidate?) -> Text {
     invariant rows.size == at + 1
       and every i in 0..at { is_row_for(rows[i + 1], job, candidates[i], best) }
 
-    rows.push(columns.map(column => column.cell(job, candidate, best)))
+    row = columns.map(column => column.cell(job, candidate, best))
+    prove is_row_for(row, job, candidate, best)
+    rows.push(row)
   }
 
   lined_up(rows, job)
