@@ -24,7 +24,7 @@
 
 ## Other rules
 - A drain with no height may be set more than 1,000 mm from the level line.
-- The minimum thickness applies under the grate too, and that mortar is counted.
+- The bed is level under the grate. The minimum thickness applies there, and that mortar is counted.
 - With a level edge, the bed rises evenly from the grate's rim to the wall along each straight line
   from a round grate's center, or from a channel's nearest point.
 - A height that's exactly half way between two micrometers goes to the even one. But with a level
@@ -42,4 +42,3 @@
   was typed.
 - A `height` that's too low refuses the job even if that drain would have been rejected. The message
   names the first such drain.
-- Each character of the map shows the depth at its middle, so a small hump may not show there.
