@@ -47,7 +47,7 @@ pub fn Bed.new(trial: Trial, floor: Floor, drain_height: Int) -> Bed {
       bed.depth_at(floor, x, y) == drain_height + model.trial_depth(floor, trial.funnel, x, y)
     }
   } by {
-    is_trial_depth(bed, floor, x, y)
+    model.is_trial_depth(floor, trial.funnel, x, y)
   }
 
   bed
@@ -71,7 +71,7 @@ pub fn Bed.greatest_depth(self, floor: Floor) -> Int {
       @depth_at(floor, x, y) == @drain_height + model.trial_depth(floor, @funnel, x, y)
     }
   } by {
-    is_trial_depth(self, floor, x, y)
+    model.is_trial_depth(floor, @funnel, x, y)
   }
 
   @drain_height + greatest
@@ -92,10 +92,4 @@ pub proof fn heights_and_depths(bed: Bed, floor: Floor, x: Position, y: Position
   require floor.has_point(x, y)
   claim bed.height_at(x, y) - bed.drain_height == bed.funnel.rise_at(x, y)
   claim floor.height_at(x, y) + bed.depth_at(floor, x, y) == bed.height_at(x, y)
-}
-
-// The model's depths are the ones that the guides and the map show.
-pub proof fn is_trial_depth(bed: Bed, floor: Floor, x: Position, y: Position) {
-  require floor.has_point(x, y)
-  claim bed.depth_at(floor, x, y) == bed.drain_height + model.trial_depth(floor, bed.funnel, x, y)
 }

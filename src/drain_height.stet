@@ -102,7 +102,7 @@ spec fn is_over_at(floor: Floor, x: Position, y: Position, height: Int) -> Bool 
 }
 
 // Whether the old floor is above a height, on paper, at one of those crossings.
-pub spec fn is_floor_over(floor: Floor, funnel: Funnel, height: Int) -> Bool {
+spec fn is_floor_over(floor: Floor, funnel: Funnel, height: Int) -> Bool {
   opaque
 
   any x: Position {

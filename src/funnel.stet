@@ -1,4 +1,5 @@
-// The surface that slopes down to a drain's grate.
+// The surface that slopes down to a drain's grate. profile.stet rounds its rises, unless its edge
+// is level.
 part level_edge, proofs/funnel, proofs/level_edge
 
 import ./grate { Grate, Walls, times_further }

@@ -43,7 +43,8 @@ pub spec fn trial_depth(floor: Floor, funnel: Funnel, x: Int, y: Int) -> Int {
   rise_at(funnel, x, y) - floor.old_height(x, y)
 }
 
-// The model's depths are those of the code's own rises and heights.
+// The model's depths come from the same rises and heights as those that the guides and the map
+// show.
 pub proof fn is_trial_depth(floor: Floor, funnel: Funnel, x: Position, y: Position) {
   require floor.has_point(x, y)
   claim trial_depth(floor, funnel, x, y) == funnel.rise_at(x, y) - floor.height_at(x, y)
