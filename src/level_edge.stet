@@ -56,6 +56,8 @@ pub fn Funnel.with_level_edge(grate: Grate, slope: Slope, walls: Walls) -> Funne
   claim result.falls_from_edge(grate, walls)
 
   sloped = Funnel(grate, slope)
+
+  // A grate that's clear of the walls leaves the floor that a Funnel with a level edge has to have.
   prove 2 * sloped.to_nearest(walls) > sloped.profile.diameter by { cases grate }
   funnel = Funnel { ..sloped, level_edge: walls }
   proof falls_everywhere(funnel, grate, walls)

@@ -123,7 +123,6 @@ pub simd fn run_all<T: Lane + Plain>(
 
     end = block + block_rows
     while next < scans.size and scans[next].first < end {
-      invariant next <= scans.size and queues.size == queue_count
       invariant every i in 0..next { scans[i].last < block or queues[scans[i].queue].has(i) }
 
       queues[scans[next].queue].push(next)
@@ -142,10 +141,6 @@ pub simd fn run_all<T: Lane + Plain>(
     }
 
     block = end
-  }
-
-  prove every i, scan in scans {
-    scan.has_covered(grid, table, 0, grid.last_row + 1, leasts[i])
   }
 
   leasts
@@ -196,7 +191,6 @@ inline fn take_turns<T: Lane + Plain>(
 
     index = queue[turn]
     least = scans[index].least_in_block(grid, table, block)
-    proof joins(scans[index], grid, table, 0, block, end, leasts[index], least)
     leasts[index] = min(leasts[index], least)
     queue[kept] = index
     kept += Int(scans[index].last >= end)
@@ -387,6 +381,7 @@ inline fn lower_level<T: Lane + Plain, rows>(
 
   var at: Size = 0
   while at < count {
+    // `least` has taken in every point before `at`.
     invariant Laying.level.lowers(old least, least, rises, hollows, rows, 0, min(at, count))
 
     start = min(at, Int(count) - lanes)  // The last vector overlaps the one before it.

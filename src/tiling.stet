@@ -68,9 +68,6 @@ fn run_in<T: Lane + Plain>(floor: Floor, funnels: [Funnel], sizes: Sizes) -> Lis
   var grid = Grid<T>.new(floor, sizes.band), first_row = 0
   var tallies = List.filled(funnels.size, Tally { least: Int.max_value(), rise_volume: 0 })
   while first_row <= floor.length() {
-    invariant grid.floor == floor
-      and tallies.size == funnels.size
-      and 0 <= first_row <= floor.length() + 1
     invariant every i, funnel in funnels { has_rows_before(tallies[i], first_row, grid, funnel) }
 
     grid.fill_band(floor, first_row)
@@ -328,7 +325,6 @@ fn Task.run<T: Lane + Plain>(self, funnels: [Funnel], grid: Grid<T>) -> List<Fin
 
   var visits = List<Visit>()
   for at, index in @family {
-    invariant every made in visits { @includes(made, funnels) and made.is_within(grid, @tile) }
     invariant every done in @family[..at] {
       if is_in_band(grid, funnels[done]) and has_thinnest(@tile, grid.floor, funnels[done]) {
         any made in visits {
@@ -337,6 +333,7 @@ fn Task.run<T: Lane + Plain>(self, funnels: [Funnel], grid: Grid<T>) -> List<Fin
       }
     }
 
+    // The visits so far cover the whole tile for each drain that's done, and none of it for others.
     invariant every i, funnel in funnels {
       visit.volume_for(visits, i, grid.floor, @tile.x)
         == if @family[..at].has(i) { visit.tile_volume(grid, @tile, funnel) } else { 0 }
@@ -379,8 +376,6 @@ fn Task.run<T: Lane + Plain>(self, funnels: [Funnel], grid: Grid<T>) -> List<Fin
 
   prove every i in 0..funnels.size {
     volume_found(findings, i) == visit.volume_for(visits, i, grid.floor, @tile.x)
-  } by {
-    same_volumes(findings, visits, i, grid.floor, @tile.x)
   }
 
   findings

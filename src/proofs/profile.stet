@@ -22,6 +22,8 @@ pub proof fn rise_is_nearest(profile: Profile, x: Gap, y: Gap) {
       below = i32(profile.quick_estimate(square).to_int_clamped(0, max_estimate))
       quick_estimate_is_near(profile, square)
       is_small(profile, square, below)
+
+      // Since the difference is small, it's exact even if its products wrap.
       wraps_back(i32(4 * slope * slope), square, profile.half_above(below))
     } else {
       estimate_is_near(profile, square)
@@ -87,7 +89,6 @@ proof fn is_small(profile: Profile, square: Square, below: Rise) {
   claim profile.past(square, profile.half_above(below)).abs() < 1 << 31
 
   half = profile.half_above(below)
-  prove profile.past(square, 0) <= 41_706_000 * 41_706_000
   prove half <= 41_706_020
 }
 

@@ -1,22 +1,6 @@
 // Terms and lemmas for the proof that each scan finds its least depth.
 part of scan
 
-proof fn joins<T: Lane + Plain>(
-  scan: Scan,
-  grid: Grid<T>,
-  table: RiseTable<T>,
-  from: Int,
-  middle: Int,
-  to: Int,
-  a: Int,
-  b: Int,
-) {
-  require scan.has_covered(grid, table, from, middle, a),
-    scan.has_covered(grid, table, middle, to, b)
-  claim scan.has_covered(grid, table, from, to, min(a, b))
-  claim scan.has_covered(grid, table, from, middle, min(a, b))
-}
-
 // The ways that rises are laid over a row of hollows.
 spec type Laying = rightward | leftward(count: Int) | level
 

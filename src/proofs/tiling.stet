@@ -190,6 +190,7 @@ proof fn one_more_column<T: Lane + Plain>(
   claim due_before(grid, funnel, to)
     == due_before(grid, funnel, across.from) + in_band(grid, funnel, across, down)
 
+  // The gaps before this column and those in it make up all that are before the next.
   model.joins_across(
     grid.floor,
     funnel,
@@ -207,13 +208,4 @@ proof fn all_columns<T: Lane + Plain>(grid: Grid<T>, funnel: Funnel, x: Int) {
   claim if x >= model.gaps_across(grid.floor, funnel).to {
     due_before(grid, funnel, x) == band_volume(grid, funnel)
   }
-}
-
-proof fn same_volumes(findings: [Finding], visits: [Visit], drain: Int, floor: Floor, gaps: Gaps) {
-  require findings.size == visits.size
-  require every i, made in visits {
-    findings[i].drain == made.drain and findings[i].rise_volume == made.rise_volume(floor, gaps)
-  }
-
-  claim volume_found(findings, drain) == visit.volume_for(visits, drain, floor, gaps)
 }
